@@ -1,0 +1,97 @@
+// Binary PGM (P5) and PPM (P6): a header in text, and then the pixels, row by row from the top.
+must not panic
+
+// Netpbm's own tools keep a width or a height in a C int.
+pub type Side = Int where 1 <= it < 1 << 31
+pub type Channels = Int where it == 1 or it == 3
+pub type MaxValue = Int where 1 <= it <= 65_535
+
+pub data Layout { width: Side, height: Side, channels: Channels, max_value: MaxValue = 255 }
+pub data Header { layout: Layout, size: Size }
+
+pub table Problem | message: Str {
+  not_netpbm      | "not a binary PGM or PPM picture"
+  bad_header      | "its header is damaged"
+  cut_short       | "it ends too soon"
+  extra_data      | "it has more data after its pixels"
+  bad_sample      | "a pixel is brighter than its header allows"
+}
+
+pub fn Layout.row_samples(self) -> Size { @width * @channels }
+
+pub fn Layout.row_bytes(self) -> Size { @row_samples() * sample_bytes(@max_value) }
+
+fn sample_bytes(max_value: MaxValue) -> Int {
+  if max_value > 255 { 2 } else { 1 }
+}
+
+const spaces = ascii_set_where(c => c is ' ' | '\t'..='\r')
+const digits = ascii_set("0123456789")
+const line_ends = ascii_set("\r\n")
+
+type Scanner { rest: [u8] }
+
+fn Scanner.peek(self) -> u8 { @rest.first() else fail Problem.cut_short }
+
+// Passes one whitespace character, or a comment with its line ending. Returns false at anything
+// else.
+fn Scanner.skip_separator(edit self) -> Bool {
+  next = @peek()
+  if next != '#' and not spaces.has(next) { return false }
+  last = if next == '#' { @rest.find_in(line_ends) else fail Problem.cut_short } else { 0 }
+  @rest = @rest[last + 1..]
+  true
+}
+
+// Passes just one separator, since the first pixel may look like another.
+fn Scanner.end_field(edit self) {
+  if not @skip_separator() { fail Problem.bad_header }
+}
+
+fn Scanner.number(edit self) -> Int {
+  while @skip_separator() {}
+  end = @rest.skip(0, digits)
+  number = @rest[..end].to_int() else fail Problem.bad_header
+  @rest = @rest[end..]
+  @end_field()
+  number
+}
+
+// Reads the header from a file's first bytes. It fails with `cut_short` if it needs more of them.
+pub fn parse_header(start: [u8]) -> Header {
+  channels: Channels = match start {
+    ['P', '5', ..] => 1
+    ['P', '6', ..] => 3
+    else => fail Problem.not_netpbm
+  }
+
+  var scanner = Scanner { rest: start[2..] }
+  scanner.end_field()
+  width = Side.of(scanner.number()) else fail Problem.bad_header
+  height = Side.of(scanner.number()) else fail Problem.bad_header
+  max_value = MaxValue.of(scanner.number()) else fail Problem.bad_header
+  Header {
+    layout: Layout { width, height, channels, max_value },
+    size: start.size - scanner.rest.size,
+  }
+}
+
+// Fails unless the file holds just this picture. Extra data may be a second picture, which would be
+// lost if the file were removed as a copy of the first.
+pub fn Header.check_file_size(self, file_size: Int) {
+  expected = i128(@layout.row_bytes()) * @layout.height + @size
+  if file_size < expected { fail Problem.cut_short }
+  if file_size > expected { fail Problem.extra_data }
+}
+
+// Rescales samples as they're stored to one byte each, with 255 as white.
+pub fn to_eight_bits(stored: [u8], max_value: MaxValue) -> List<u8> {
+  var samples = List.filled(stored.size / sample_bytes(max_value), u8(0))
+  for i in 0..samples.size {
+    value = if max_value > 255 { Int(stored.load_be16(2 * i)) } else { Int(stored[i]) }
+    if value > max_value { fail Problem.bad_sample }
+    samples[i] = u8((value * 255 + max_value / 2) / max_value)
+  }
+
+  samples
+}
