@@ -1,0 +1,52 @@
+// Whole pictures in memory, for other modules' tests to draw and edit.
+import random
+import ./netpbm { Channels, Layout }
+import ./orientation { Orientation }
+import ./thumbnail { Shrinker, Thumbnail }
+
+pub data Canvas { layout: Layout, samples: List<u8> }
+
+// `paint` is given x, y and the color's number. What it returns is clipped, as a camera would.
+pub fn draw(
+  width: Int,
+  height: Int,
+  channels: Channels,
+  paint: fn(Int, Int, Int) -> Int,
+) -> Canvas {
+  var samples = List<u8>()
+  for y in 0..height {
+    for x in 0..width {
+      for color in 0..channels { samples.push(u8(paint(x, y, color).clamp(0, 255))) }
+    }
+  }
+
+  Canvas { layout: Layout { width, height, channels }, samples }
+}
+
+pub fn noise(seed: u16, width: Int, height: Int, channels: Channels) -> Canvas {
+  var rng = random.new(seed)
+  draw(width, height, channels, (_, _, _) => rng.below(256))
+}
+
+pub fn Canvas.at(self, x: Int, y: Int, color: Int) -> Int {
+  @samples[(y * @layout.width + x) * @layout.channels + color % @layout.channels]
+}
+
+pub fn Canvas.oriented(self, way: Orientation) -> Canvas {
+  Layout { width, height, channels, .. } = @layout
+  (new_width, new_height) = if way.swaps_sides { (height, width) } else { (width, height) }
+  draw(new_width, new_height, channels, (new_x, new_y, color) => {
+    (x, y) = if way.swaps_sides { (new_y, new_x) } else { (new_x, new_y) }
+    @at(
+      if way.flips_x { width - 1 - x } else { x },
+      if way.flips_y { height - 1 - y } else { y },
+      color,
+    )
+  })
+}
+
+pub fn Canvas.thumbnail(self) -> Thumbnail {
+  var shrinker = Shrinker(@layout)
+  for row in @samples.chunks(@layout.row_samples()) { shrinker.add_row(row) }
+  shrinker.finish()
+}

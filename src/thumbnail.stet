@@ -1,0 +1,105 @@
+// A picture squeezed into a small square, in which each cell is the average of the area it covers.
+import ./netpbm { Layout }
+import ./orientation { Orientation }
+
+pub const side = 32
+pub const cell_count = side * side
+pub const sample_count = 3 * cell_count
+
+// The red, green and blue of each cell, row by row.
+pub data Thumbnail { samples: [u8; sample_count] }
+
+// How light a cell looks, in 256ths of a sample's step.
+pub fn Thumbnail.lightness(self, cell: Size) -> Int {
+  require cell < cell_count
+
+  77 * Int(@samples[3 * cell])
+    + 150 * Int(@samples[3 * cell + 1])
+    + 29 * Int(@samples[3 * cell + 2])
+}
+
+pub fn Thumbnail.oriented(self, way: Orientation) -> Thumbnail {
+  var samples = [u8(0); sample_count]
+  for cell in 0..cell_count {
+    source = way.source_of(cell, side)
+    for color in 0..3 { samples[3 * cell + color] = @samples[3 * source + color] }
+  }
+
+  Thumbnail { samples }
+}
+
+// Makes a thumbnail from a picture's rows as they arrive.
+//
+// Lengths here are in 32nds of a pixel, so a cell is exactly `width` by `height` of them, and a
+// pixel on a border is shared out with no rounding. That's why turning a picture only turns its
+// thumbnail.
+pub type Shrinker {
+  layout: Layout,
+  depth: Int = 0,      // how far down the picture we've got
+  columns: List<u32>,  // the weighted sum of the rows that aren't in `totals` yet
+  pending: Int = 0,    // the total weight of those rows
+  totals: List<Int>,
+}
+
+// This much weight, and one more row's, can't overflow a column.
+const max_pending = 1 << 23
+
+pub fn Shrinker.new(layout: Layout) -> Shrinker {
+  Shrinker {
+    layout,
+    columns: List.filled(layout.row_samples(), u32(0)),
+    totals: List.filled(cell_count * layout.channels, 0),
+  }
+}
+
+pub fn Shrinker.add_row(edit self, row: [u8]) {
+  bottom = @depth + side
+  while @depth < bottom {
+    cell_row = @depth / @layout.height
+    border = (cell_row + 1) * @layout.height
+    weight = min(bottom, border) - @depth
+    add_weighted(edit @columns, row, u8(weight))
+    @depth += weight
+    @pending += weight
+    if @depth == border or @pending >= max_pending { @empty_columns_into(cell_row) }
+  }
+}
+
+simd fn add_weighted(edit columns: [u32], row: [u8], weight: u8) {
+  require columns.size == row.size
+
+  // `max_pending` keeps this from wrapping.
+  for i in 0..row.size { columns[i] = columns[i] +% u32(u16(row[i]) * u16(weight)) }
+}
+
+fn Shrinker.empty_columns_into(edit self, cell_row: Int) {
+  Layout { width, channels, .. } = @layout
+  for cell_column in 0..side {
+    (left, right) = (cell_column * width, (cell_column + 1) * width)
+    (first, last) = (left / side, (right - 1) / side)
+    for color in 0..channels {
+      var touched = 0
+      for x in first..=last { touched += @columns[x * channels + color] }
+      overhang = (left - first * side) * @columns[first * channels + color]
+        + ((last + 1) * side - right) * @columns[last * channels + color]
+      @totals[(cell_row * side + cell_column) * channels + color] += touched * side - overhang
+    }
+  }
+
+  @columns.fill(0)
+  @pending = 0
+}
+
+pub fn Shrinker.finish(self) -> Thumbnail {
+  Layout { width, height, channels, .. } = @layout
+  if @depth != height * side { panic("the picture's rows weren't all added") }
+
+  area = width * height
+  var samples = [u8(0); sample_count]
+  for i in 0..sample_count {
+    total = @totals[if channels == 1 { i / 3 } else { i }]
+    samples[i] = u8((total + area / 2) / area)
+  }
+
+  Thumbnail { samples }
+}
