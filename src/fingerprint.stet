@@ -1,0 +1,40 @@
+// 256 bits that say which of a picture's 16 by 16 areas are light.
+import ./orientation { Orientation }
+import ./thumbnail { Thumbnail }
+
+const side = thumbnail.side / 2
+pub const bit_count = side * side
+pub const byte_count = bit_count / 8
+
+// The areas go row by row, from the lowest bit of the first byte.
+pub type Fingerprint = [u8; byte_count]
+
+// A picture's fingerprint in each orientation, in the order of `Orientation.all`.
+pub type Fingerprints = [Fingerprint; 8]
+
+fn area_lightness(small: Thumbnail, area: Size) -> Int {
+  corner = 2 * (area / side * thumbnail.side + area % side)
+  [0, 1, thumbnail.side, thumbnail.side + 1].sum(offset => small.lightness(corner + offset))
+}
+
+// The level above which an area is light. The median would hold up best under brightening, but it
+// lies within any large flat background, whose bits would then be noise. So go halfway to the mean.
+fn dividing_level(areas: [Int]) -> Int {
+  ordered = areas.sorted()
+  median = (ordered[bit_count / 2 - 1] + ordered[bit_count / 2]) / 2
+  (median + areas.sum() / bit_count) / 2
+}
+
+pub fn all_of(small: Thumbnail) -> Fingerprints {
+  areas = List.filled_by(bit_count, area => area_lightness(small, area))
+  level = dividing_level(areas)
+  var prints = [[u8(0); byte_count]; 8]
+  for way in Orientation.all {
+    for bit in 0..bit_count {
+      is_light = areas[way.source_of(bit, side)] > level
+      prints[Int(way)][bit / 8] |= u8(Int(is_light) << (bit % 8))
+    }
+  }
+
+  prints
+}
