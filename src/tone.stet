@@ -1,0 +1,80 @@
+// Works out how one picture's brightness was changed to give another's.
+//
+// The change is modeled as one curve for all three colors, `a + b√x + cx`, clipped to black and
+// white. That's exact for added or multiplied light, and close for a change of gamma.
+
+const lanes = 8
+
+pub type Curve { a: F64, b: F64, c: F64 }
+
+pub inline fn Curve.apply(self, level: u8) -> F64 {
+  (@a + @b * root(level) + @c * F64(level)).clamp(0.0, 255.0)
+}
+
+inline fn root(level: u8) -> F64 { F32(level).sqrt() }
+
+// A sample at black or white could have been anything beyond it, so it says little about the curve.
+pub inline fn is_clipped(level: u8) -> Bool { (level <= 2) | (level >= 253) }
+
+// What least squares needs. With t = √x, these are the sums of 1 to t⁴, and of y, yt and yt².
+type Sums { powers: [F64; 5] = [0.0; 5], products: [F64; 3] = [0.0; 3] }
+
+simd fn Sums.add(edit self, before: [u8], after: [u8], weight: F64) {
+  require before.size == after.size, before.size % lanes == 0
+
+  var powers = [[0.0; lanes]; 5], products = [[0.0; lanes]; 3]
+  for block in 0..before.size / lanes {
+    for k in 0..lanes {
+      (from, to) = (before[block * lanes + k], after[block * lanes + k])
+      counts = F64(Int(not is_clipped(to)))
+      (t, y) = (counts * root(from), counts * F64(to))
+      x = t * t  // The root is rounded, so with `from` here the sums would disagree.
+      powers[0][k] += counts
+      powers[1][k] += t
+      powers[2][k] += x
+      powers[3][k] += x * t
+      powers[4][k] += x * x
+      products[0][k] += y
+      products[1][k] += y * t
+      products[2][k] += y * x
+    }
+  }
+
+  for i in 0..5 { @powers[i] += weight * powers[i].sum() }
+  for i in 0..3 { @products[i] += weight * products[i].sum() }
+}
+
+// Every fit faintly includes these levels, unchanged, so it has one answer even with no other data.
+const anchors: [u8; lanes] = [4, 16, 40, 80, 120, 160, 200, 250]
+
+// Returns the curve that best takes each sample of `before` to the same one of `after`.
+pub fn Curve.fit(before: [u8], after: [u8]) -> Curve {
+  var sums = Sums {}
+  sums.add(anchors, anchors, 0.01)
+  sums.add(before, after, 1.0)
+
+  // Solve by elimination. Cramer's rule loses too many digits on a picture with few levels.
+  [n, t, x, tx, xx] = sums.powers
+  [y, yt, yx] = sums.products
+  (t_spread, x_spread, t_with_x) = (x - t * t / n, xx - x * x / n, tx - t * x / n)
+  (y_with_t, y_with_x) = (yt - y * t / n, yx - y * x / n)
+  x_per_t = t_with_x / t_spread
+  c = (y_with_x - x_per_t * y_with_t) / (x_spread - x_per_t * t_with_x)
+  b = y_with_t / t_spread - c * x_per_t
+  Curve { a: (y - b * t - c * x) / n, b, c }
+}
+
+// The root mean square of what the curve leaves unexplained.
+pub simd fn Curve.error(self, before: [u8], after: [u8]) -> F64 {
+  require before.size == after.size, before.size % lanes == 0
+
+  var squares = [0.0; lanes]
+  for block in 0..before.size / lanes {
+    for k in 0..lanes {
+      miss = @apply(before[block * lanes + k]) - F64(after[block * lanes + k])
+      squares[k] += miss * miss
+    }
+  }
+
+  (squares.sum() / F64(before.size)).sqrt()
+}

@@ -1,0 +1,30 @@
+fn error_after(change: fn(F64) -> F64) -> F64 {
+  before = List.filled_by(256, level => u8(level))
+  after = before.map(level => u8(change(F64(level)).round().to_int_clamped(0, 255)))
+  Curve.fit(before, after).error(before, after)
+}
+
+test "added and multiplied light are explained, even where they clip" {
+  (gain, offset) = (each(0.5, 1.0, 1.7), each(-40.0, 0.0, 60.0))
+  expect error_after(level => gain * level + offset) < 0.5
+}
+
+test "a change of gamma is nearly explained" {
+  // The curve bends most in the shadows, so it follows brightening better than darkening.
+  (gamma, limit) = each((0.45, 2.0), (0.7, 2.0), (1.3, 3.0))
+  expect error_after(level => 255.0 * (level / 255.0).pow(gamma)) < limit
+}
+
+test "a change that isn't one of brightness is left unexplained" {
+  expect error_after(level => 128.0 + 100.0 * (level / 10.0).sin()) > 50.0
+}
+
+test "unchanged samples fit, however few levels they have" (levels: [u8; 2]) {
+  samples = List.filled_by(3072, i => levels[i % 2])
+  expect Curve.fit(samples, samples).error(samples, samples) < 0.01
+}
+
+test "a single level fits" {
+  samples = List.filled(3072, u8(each(0, 148, 255)))
+  expect Curve.fit(samples, samples).error(samples, samples) < 0.01
+}
