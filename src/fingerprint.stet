@@ -17,12 +17,14 @@ fn area_lightness(small: Thumbnail, area: Size) -> Int {
   [0, 1, thumbnail.side, thumbnail.side + 1].sum(offset => small.lightness(corner + offset))
 }
 
-// The level above which an area is light. The median would hold up best under brightening, but it
-// lies within any large flat background, whose bits would then be noise. So go halfway to the mean.
+// The level above which an area is light. Brightening keeps each area on its side of the median,
+// but the median lies within any large flat background, whose bits would then be noise. So divide a
+// little below it, or a little above if the background is the darkest part.
 fn dividing_level(areas: [Int]) -> Int {
   ordered = areas.sorted()
   median = (ordered[bit_count / 2 - 1] + ordered[bit_count / 2]) / 2
-  (median + areas.sum() / bit_count) / 2
+  margin = areas.sum(area => (area - median).abs()) / bit_count / 8
+  max(median - margin, ordered[0] + margin)
 }
 
 pub fn all_of(small: Thumbnail) -> Fingerprints {

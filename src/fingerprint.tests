@@ -24,3 +24,13 @@ test "grain in a flat background changes no bit" (seed: u16) {
   grainy = canvas.draw(32, 32, 1, (x, y, _) => clean.at(x, y, 0) + grain.at(x, y, 0) % 5)
   expect all_of(grainy.thumbnail()) == all_of(clean.thumbnail())
 }
+
+test "a gray background stays on one side as the highlights change" {
+  prints = [200, 250].map(highlight => {
+    picture =
+      canvas.draw(32, 32, 1, (x, _, _) => if x < 4 { 20 } else if x < 8 { highlight } else { 120 })
+    all_of(picture.thumbnail())
+  })
+
+  expect prints[0] == prints[1]
+}
