@@ -50,3 +50,31 @@ pub fn Canvas.thumbnail(self) -> Thumbnail {
   for row in @samples.chunks(@layout.row_samples()) { shrinker.add_row(row) }
   shrinker.finish()
 }
+
+// Soft colored hills with a fine grain, which stand in for a photo. Levels are from 20 to 200.
+pub fn scene(seed: u16) -> Canvas {
+  hills = noise(seed, 9, 7, 3)
+  var rng = random.new(seed)
+  draw(96, 72, 3, (x, y, color) => {
+    (column, row, across, down) = (x / 12, y / 12, x % 12, y % 12)
+    top = hills.at(column, row, color) * (12 - across) + hills.at(column + 1, row, color) * across
+    bottom = hills.at(column, row + 1, color) * (12 - across)
+      + hills.at(column + 1, row + 1, color) * across
+    20 + (top * (12 - down) + bottom * down) / 230 + rng.below(21)
+  })
+}
+
+// Picks the nearest pixel, which is the roughest way to resize.
+pub fn Canvas.resized(self, width: Int, height: Int) -> Canvas {
+  draw(width, height, @layout.channels, (x, y, color) => {
+    @at(x * @layout.width / width, y * @layout.height / height, color)
+  })
+}
+
+pub fn Canvas.repainted(self, paint: fn(Int, Int, Int) -> Int) -> Canvas {
+  draw(@layout.width, @layout.height, @layout.channels, paint)
+}
+
+pub fn Canvas.toned(self, change: fn(Int) -> Int) -> Canvas {
+  @repainted((x, y, color) => change(@at(x, y, color)))
+}

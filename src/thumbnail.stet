@@ -18,6 +18,18 @@ pub fn Thumbnail.lightness(self, cell: Size) -> Int {
     + 29 * Int(@samples[3 * cell + 2])
 }
 
+// The standard deviation of the cells' lightness, in a sample's steps.
+pub fn Thumbnail.contrast(self) -> F64 {
+  var sum = 0, squares = 0
+  for cell in 0..cell_count {
+    lightness = @lightness(cell)
+    sum += lightness
+    squares += lightness * lightness
+  }
+
+  F64(squares * cell_count - sum * sum).sqrt() / F64(256 * cell_count)
+}
+
 pub fn Thumbnail.oriented(self, way: Orientation) -> Thumbnail {
   var samples = [u8(0); sample_count]
   for cell in 0..cell_count {

@@ -4,6 +4,8 @@
 // white. That's exact for added or multiplied light, and close for a change of gamma.
 
 const lanes = 8
+const black = 2
+pub const white = 253
 
 pub type Curve { a: F64, b: F64, c: F64 }
 
@@ -14,7 +16,7 @@ pub inline fn Curve.apply(self, level: u8) -> F64 {
 inline fn root(level: u8) -> F64 { F32(level).sqrt() }
 
 // A sample at black or white could have been anything beyond it, so it says little about the curve.
-pub inline fn is_clipped(level: u8) -> Bool { (level <= 2) | (level >= 253) }
+inline fn is_clipped(level: u8) -> Bool { (level <= black) | (level >= white) }
 
 // What least squares needs. With t = √x, these are the sums of 1 to t⁴, and of y, yt and yt².
 type Sums { powers: [F64; 5] = [0.0; 5], products: [F64; 3] = [0.0; 3] }
@@ -62,19 +64,4 @@ pub fn Curve.fit(before: [u8], after: [u8]) -> Curve {
   c = (y_with_x - x_per_t * y_with_t) / (x_spread - x_per_t * t_with_x)
   b = y_with_t / t_spread - c * x_per_t
   Curve { a: (y - b * t - c * x) / n, b, c }
-}
-
-// The root mean square of what the curve leaves unexplained.
-pub simd fn Curve.error(self, before: [u8], after: [u8]) -> F64 {
-  require before.size == after.size, before.size % lanes == 0
-
-  var squares = [0.0; lanes]
-  for block in 0..before.size / lanes {
-    for k in 0..lanes {
-      miss = @apply(before[block * lanes + k]) - F64(after[block * lanes + k])
-      squares[k] += miss * miss
-    }
-  }
-
-  (squares.sum() / F64(before.size)).sqrt()
 }

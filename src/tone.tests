@@ -1,3 +1,10 @@
+// The root mean square of what the curve leaves unexplained.
+fn Curve.error(self, before: [u8], after: [u8]) -> F64 {
+  var squares = 0.0
+  for i, level in before { squares += (@apply(level) - F64(after[i])).powi(2) }
+  (squares / F64(before.size)).sqrt()
+}
+
 fn error_after(change: fn(F64) -> F64) -> F64 {
   before = List.filled_by(256, level => u8(level))
   after = before.map(level => u8(change(F64(level)).round().to_int_clamped(0, 255)))

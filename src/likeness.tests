@@ -1,0 +1,57 @@
+import ./canvas { Canvas }
+
+fn comes_from(duplicate: Canvas, original: Canvas) -> Bool {
+  shortest_side = min(duplicate.layout.height, original.layout.height)
+  is_derived(duplicate.thumbnail(), original.thumbnail(), shortest_side)
+}
+
+fn are_unrelated(a: Canvas, b: Canvas) -> Bool { not comes_from(a, b) and not comes_from(b, a) }
+
+test "the extremes are those of the cells around" (seed: u16) {
+  picture = canvas.noise(seed, side, side, 3)
+  (lows, highs) = extremes_nearby(picture.thumbnail().samples)
+  for i in [0, 95, 96, seed % sample_count, sample_count - 1] {
+    (x, y) = (i / 3 % side, i / row_samples)
+    around = List.filled_by(9, k => {
+      picture.at((x + k % 3 - 1).clamp(0, side - 1), (y + k / 3 - 1).clamp(0, side - 1), i % 3)
+    })
+
+    expect around.min() == Int(lows[i]) and around.max() == Int(highs[i])
+  }
+}
+
+test "resized and brightened copies pass" (seed: u16) {
+  photo = canvas.scene(seed)
+  expect comes_from(photo.resized(50, 37), photo)
+  expect comes_from(photo.toned(level => level + 70), photo)
+  expect comes_from(photo.resized(64, 48).toned(level => level * 3 / 2), photo)
+  expect comes_from(photo.toned(level => (255 * level).isqrt()), photo)
+  expect comes_from(photo, photo.toned(level => level + 40))
+}
+
+test "another picture doesn't pass" (seed: u16) {
+  expect are_unrelated(canvas.scene(seed), canvas.scene(seed ^ 1))
+}
+
+test "the same view with something small added is another picture" {
+  photo = canvas.scene(each(1, 2, 3))
+  visited = photo.repainted((x, y, color) => if x / 6 == 5 and y / 6 == 5 {
+    240
+  } else {
+    photo.at(x, y, color)
+  })
+
+  expect are_unrelated(photo, visited)
+}
+
+test "other colors make another picture" {
+  photo = canvas.scene(1)
+  expect are_unrelated(photo, photo.repainted((x, y, _) => photo.at(x, y, 1)))
+  expect are_unrelated(photo, photo.repainted((x, y, color) => photo.at(x, y, 2 - color)))
+}
+
+test "an original isn't a copy of its washed-out version" {
+  photo = canvas.scene(1)
+  washed_out = photo.toned(level => level + 125)
+  expect comes_from(washed_out, photo) and not comes_from(photo, washed_out)
+}
