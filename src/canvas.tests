@@ -78,3 +78,10 @@ pub fn Canvas.repainted(self, paint: fn(Int, Int, Int) -> Int) -> Canvas {
 pub fn Canvas.toned(self, change: fn(Int) -> Int) -> Canvas {
   @repainted((x, y, color) => change(@at(x, y, color)))
 }
+
+pub fn Canvas.blurred(self) -> Canvas {
+  @repainted((x, y, color) => {
+    (@at(x, y, color) + @at(max(x - 1, 0), y, color) + @at(min(x + 1, @layout.width - 1), y, color))
+      / 3
+  })
+}

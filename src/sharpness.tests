@@ -1,0 +1,25 @@
+import ./canvas { Canvas }
+import ./orientation { Orientation }
+
+fn score_of(picture: Canvas) -> F64 {
+  var meter = Meter(picture.layout)
+  for row in picture.samples.chunks(picture.layout.row_samples()) { meter.add_row(row) }
+  meter.score(picture.thumbnail())
+}
+
+test "blurring or burning out lowers the score, and turning leaves it" (
+  seed: u16,
+  way: Orientation,
+) {
+  photo = canvas.scene(seed)
+  score = score_of(photo)
+  expect score_of(photo.blurred()) < score
+  expect score_of(photo.toned(level => level * 2)) < score
+  expect score_of(photo.oriented(way)) == score
+}
+
+test "a long row of the largest differences is summed exactly" {
+  size = 2 * run_size + 5
+  expect squared_differences(List.filled(size, u8(0)), List.filled(size, u8(255)))
+    == size * 255 * 255
+}
