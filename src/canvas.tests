@@ -1,7 +1,9 @@
 // Whole pictures in memory, for other modules' tests to draw and edit.
 import random
+import sha256
 import ./netpbm { Channels, Layout }
 import ./orientation { Orientation }
+import ./picture { Picture, Survey }
 import ./thumbnail { Shrinker, Thumbnail }
 
 pub data Canvas { layout: Layout, samples: List<u8> }
@@ -84,4 +86,10 @@ pub fn Canvas.blurred(self) -> Canvas {
     (@at(x, y, color) + @at(max(x - 1, 0), y, color) + @at(min(x + 1, @layout.width - 1), y, color))
       / 3
   })
+}
+
+pub fn Canvas.picture(self) -> Picture {
+  var survey = Survey(@layout)
+  survey.add_rows(@samples)
+  survey.finish(() => sha256.sha256(@samples))
 }

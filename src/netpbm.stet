@@ -17,6 +17,8 @@ pub table Problem | message: Str {
   bad_sample      | "a pixel is brighter than its header allows"
 }
 
+pub fn Layout.shorter_side(self) -> Side { min(@width, @height) }
+
 pub fn Layout.row_samples(self) -> Size { @width * @channels }
 
 pub fn Layout.row_bytes(self) -> Size { @row_samples() * sample_bytes(@max_value) }

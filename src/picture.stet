@@ -1,0 +1,103 @@
+// What's remembered of each picture, and the rule for when one is a copy of another.
+import ./fingerprint { Fingerprints }
+import ./likeness
+import ./netpbm { Layout }
+import ./orientation { Orientation }
+import ./sharpness { Meter }
+import ./thumbnail { Shrinker, Thumbnail, cell_count }
+
+// The SHA-256 of a picture's layout and pixels.
+pub type Digest = [u8; 32]
+
+pub data Detail { thumbnail: Thumbnail, prints: Fingerprints }
+
+// Nearly blank pictures all look alike once they're shrunk, whatever small thing each one shows.
+pub type Look = blank(Digest) | detailed(Detail)
+
+pub data Picture { layout: Layout, sharpness: F64, look: Look }
+
+// A picture is nearly blank if all but a few cells fall in one band of this many levels of
+// lightness.
+const band = 12
+const few_cells = cell_count / 32
+
+fn is_nearly_blank(small: Thumbnail) -> Bool {
+  var counts = [0; 256]
+  for cell in 0..cell_count { counts[small.lightness(cell) / 256] += 1 }
+  for darkest in 0..=256 - band {
+    if counts[darkest..darkest + band].sum() >= cell_count - few_cells { return true }
+  }
+
+  false
+}
+
+// Takes in a picture row by row, with a byte for each sample, so that it's never held whole.
+pub type Survey { layout: Layout, shrinker: Shrinker, meter: Meter }
+
+pub fn Survey.new(layout: Layout) -> Survey {
+  Survey { layout, shrinker: Shrinker(layout), meter: Meter(layout) }
+}
+
+pub fn Survey.add_rows(edit self, samples: [u8]) {
+  for row in samples.chunks(@layout.row_samples()) {
+    @shrinker.add_row(row)
+    @meter.add_row(row)
+  }
+}
+
+// Only calls `digest` for a nearly blank picture, since hashing is slower than all the rest.
+pub fn Survey.finish<E>(self, digest: fn() -> Digest fails E) -> Picture {
+  small = @shrinker.finish()
+  if is_nearly_blank(small) {
+    return Picture { layout: @layout, sharpness: 0.0, look: :blank(digest()) }
+  }
+
+  detail = Detail { thumbnail: small, prints: fingerprint.all_of(small) }
+  Picture { layout: @layout, sharpness: @meter.score(small), look: :detailed(detail) }
+}
+
+pub fn Picture.pixel_count(self) -> Int { @layout.width * @layout.height }
+
+// A blank picture's digest stands in for its fingerprints. It has 256 bits too, and keeps the
+// picture far from every other blank one.
+pub fn Picture.prints(self) -> Fingerprints {
+  match @look {
+    :blank(digest) => [digest; 8]
+    :detailed(detail) => detail.prints
+  }
+}
+
+// Allows 2%, and the rounding of each side to a whole pixel.
+fn has_same_proportions(duplicate: Layout, original: Layout, way: Orientation) -> Bool {
+  (width, height) = if way.swaps_sides {
+    (original.height, original.width)
+  } else {
+    (original.width, original.height)
+  }
+
+  (a, b) = (duplicate.width * height, duplicate.height * width)
+  (a - b).abs() <= max(a, b) / 50 + max(max(width, height), max(duplicate.width, duplicate.height))
+}
+
+// Whether this is `original` after it's been turned in that way, and perhaps resized or brightened.
+pub fn Picture.is_copy_of(self, original: Picture, way: Orientation) -> Bool {
+  // A nearly blank picture matches just the ones with the same layout and digest.
+  claim if @look is :blank(_) or original.look is :blank(_) {
+    result
+      == (@look is :blank(mine)
+        and original.look is :blank(theirs)
+        and mine == theirs
+        and @layout == original.layout
+        and way == :same)
+  }
+
+  match (@look, original.look) {
+    (:blank(mine), :blank(theirs)) => way == :same and @layout == original.layout and mine == theirs
+    (:detailed(mine), :detailed(theirs)) => {
+      shortest_side = min(@layout.shorter_side(), original.layout.shorter_side())
+      has_same_proportions(@layout, original.layout, way)
+        and likeness.is_derived(mine.thumbnail, theirs.thumbnail.oriented(way), shortest_side)
+    }
+    else => false
+  }
+}

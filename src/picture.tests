@@ -1,0 +1,34 @@
+import ./canvas
+
+test "a turned, resized and brightened copy matches in just its own orientation" (
+  seed: u16,
+  way: Orientation,
+) {
+  photo = canvas.scene(seed)
+  original = photo.picture()
+  duplicate = photo.resized(70, 52).toned(level => level + 30).oriented(way).picture()
+  expect Orientation.all.filter(tried => duplicate.is_copy_of(original, tried)) == [way]
+}
+
+test "a stretched picture isn't a copy" {
+  photo = canvas.scene(1)
+  expect not photo.resized(96, 66).picture().is_copy_of(photo.picture(), :same)
+}
+
+test "any picture matches itself" (levels: [u8; 6], width: u8, height: u8) {
+  odd = canvas
+    .draw(1 + width % 40, 1 + height % 40, 1, (x, y, _) => levels[(x / 3 + y) % 6])
+    .picture()
+  expect odd.is_copy_of(odd, :same)
+}
+
+test "plain, faint and barely marked pictures are nearly blank" {
+  expect canvas.draw(1, 1, 3, (_, _, color) => 100 * color).picture().look is :blank(_)
+  expect canvas.scene(1).toned(level => level / 20).picture().look is :blank(_)
+  expect canvas.draw(64, 64, 1, (x, y, _) => if x < 20 and y < 4 { 0 } else { 255 }).picture().look
+    is :blank(_)
+}
+
+test "a dim picture isn't blank" {
+  expect canvas.scene(1).toned(level => level / 5).picture().look is :detailed(_)
+}
