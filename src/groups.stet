@@ -1,0 +1,72 @@
+// Chooses which pictures to keep, and which are copies of those.
+import parallel
+import ./distance { Close, Index }
+import ./orientation { Orientation }
+import ./picture { Picture }
+
+// Copies seldom differ in over 25 of the 256 bits, and unrelated pictures typically differ in 120.
+const max_distance = 40
+
+// A picture and the file that holds it.
+pub data Photo { name: Text, file_size: Int, picture: Picture }
+
+// Sorts the best first. Of equals, the shortest name is likeliest to be the original's.
+pub fn rank(edit photos: [Photo]) {
+  photos.sort_by(
+    photo => (
+      -photo.picture.pixel_count(),
+      -photo.picture.sharpness,
+      photo.name.size,
+      photo.name[..],
+    )
+  )
+}
+
+// `duplicate` and `keeper` are positions in the ranked list.
+pub data Removal { duplicate: Size, keeper: Size, way: Orientation, distance: Int }
+
+// Finds the best photo that `duplicate` is a copy of, among those above it from `from` on.
+fn first_match(
+  photos: [Photo],
+  index: Index,
+  duplicate: Size,
+  from: Size,
+  is_eligible: fn(Size) -> Bool,
+) -> Removal? {
+  mine = photos[duplicate].picture
+  Close { position, query, distance } = try index.first_accepted(
+    mine.prints(),
+    max_distance,
+    from,
+    duplicate,
+    close => {
+      is_eligible(close.position)
+        and mine.is_copy_of(photos[close.position].picture, Orientation.all[close.query])
+    },
+  )
+
+  Removal { duplicate, keeper: position, way: Orientation.all[query], distance }
+}
+
+// Goes down the ranked photos, and keeps each one unless it's a copy of one that's already kept.
+pub fn removals(photos: [Photo]) -> List<Removal> {
+  index = Index(photos.map(photo => photo.picture.prints()[0]))
+
+  // Nearly all of the work is here, where it doesn't yet matter which photos are kept.
+  firsts = parallel.filled_by(photos.size, at => first_match(photos, index, at, 0, _ => true))
+
+  var is_kept = List.filled(photos.size, true), found = List<Removal>()
+  for at, first in firsts {
+    var removal = first else continue
+    if not is_kept[removal.keeper] {
+      // Matching a copy isn't enough, so search on for a match that stays.
+      removal =
+        first_match(photos, index, at, removal.keeper + 1, other => is_kept[other]) else continue
+    }
+
+    is_kept[at] = false
+    found.push(removal)
+  }
+
+  found
+}

@@ -1,0 +1,53 @@
+import ./canvas { Canvas }
+
+fn photo(name: Str, drawn: Canvas) -> Photo {
+  Photo { name, file_size: drawn.samples.size, picture: drawn.picture() }
+}
+
+// One scene fading into another. Neighboring steps match, and distant ones don't.
+fn fade(step: Int) -> Photo {
+  (from, to) = (canvas.noise(1, 4, 4, 1).resized(32, 32), canvas.noise(2, 4, 4, 1).resized(32, 32))
+  photo(
+    "{step}",
+    from.repainted((x, y, _) => (from.at(x, y, 0) * (30 - step) + to.at(x, y, 0) * step) / 30),
+  )
+}
+
+fn pairs(photos: [Photo]) -> List<(Int, Int)> {
+  removals(photos).map(removal => (Int(removal.duplicate), Int(removal.keeper)))
+}
+
+test "a copy of a copy is kept if it doesn't match what's kept" {
+  photos = [fade(0), fade(1), fade(2)]
+  expect photos[2].picture.is_copy_of(photos[1].picture, :same)
+  expect pairs(photos) == [(1, 0)]
+}
+
+test "it agrees with trying each kept photo in turn" (steps: [u8; 36]) {
+  photos = steps.map(step => fade(step % 31))
+  var kept = List<Int>(), expected = List<(Int, Int)>()
+  for at, each_photo in photos {
+    match kept.first_where(other => each_photo.picture.is_copy_of(photos[other].picture, :same)) {
+      some(keeper) => expected.push((at, keeper))
+      none => kept.push(at)
+    }
+  }
+
+  expect pairs(photos) == expected
+}
+
+test "size comes first, then sharpness, and then the name" {
+  scene = canvas.scene(1)
+  var photos = [
+    photo("a", scene.resized(48, 36)),
+    photo("b", scene.blurred()),
+    photo("c copy", scene),
+    photo("d", scene),
+    photo("c", scene),
+  ]
+  rank(edit photos)
+  expect photos.map(ranked => ranked.name).join(",") == "c,d,c copy,b,a"
+  expect pairs(photos) == [(1, 0), (2, 0), (3, 0), (4, 0)]
+}
+
+expect removals([]).is_empty()
