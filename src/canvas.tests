@@ -93,3 +93,8 @@ pub fn Canvas.picture(self) -> Picture {
   survey.add_rows(@samples)
   survey.finish(() => sha256.sha256(@samples))
 }
+
+pub fn Canvas.file(self) -> List<u8> {
+  magic = if @layout.channels == 1 { "P5" } else { "P6" }
+  concat(["{magic}\n{@layout.width} {@layout.height}\n255\n", @samples])
+}
