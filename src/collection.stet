@@ -5,12 +5,17 @@ import ./groups { Photo }
 import ./load
 import ./netpbm
 
+// The same for every name that a file has.
+pub type FileId = (Int, Int)
+
+fn id_of(stat: io.Stat) -> FileId { (stat.device, stat.inode) }
+
 pub data Unreadable { name: Text, reason: Text }
 
 pub data Collection {
   photos: List<Photo> = [],
   unreadable: List<Unreadable> = [],
-  passed_over: Int = 0,  // links, and files whose names aren't a picture's
+  passed_over: Set<FileId> = Set(),  // links, and files whose names aren't a picture's
 }
 
 data Source { name: Text, path: Path, stat: io.Stat }
@@ -34,7 +39,7 @@ fn Collection.sources_in(edit self, place: Path) -> List<Source> {
     if entry.stat.kind == :file and has_picture_extension(entry.name) {
       sources.push(Source { name: prefix + entry.name, path: entry.path, stat: entry.stat })
     } else if entry.stat.kind != :folder {
-      @passed_over += 1
+      _ = @passed_over.add(id_of(entry.stat))
     }
   }
 
@@ -63,8 +68,8 @@ pub fn gather(places: [Path]) -> Collection {
 
   // Links and overlapping folders lead to one file twice, and it mustn't be called a copy of
   // itself.
-  var seen = Set<(Int, Int)>()
-  sources.retain(source => seen.add((source.stat.device, source.stat.inode)))
+  var seen = Set<FileId>()
+  sources.retain(source => seen.add(id_of(source.stat)))
 
   // A fold, since a map would hold every thumbnail twice.
   cores.fold(

@@ -14,7 +14,7 @@ fn Collection.names(self) -> Text { @photos.map(photo => photo.name).join(" ") }
 test "folders are searched by extension, and a named file is always read" {
   make_album()
   expect gather(["album/"]).names() == "album/a.ppm album/old/B.PGM"
-  expect gather(["album"]).passed_over == 1
+  expect gather(["album", "album"]).passed_over.size == 1
   expect gather(["album/notes.txt"]).names() == "album/notes.txt"
 }
 

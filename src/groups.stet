@@ -25,6 +25,9 @@ pub fn rank(edit photos: [Photo]) {
 // `duplicate` and `keeper` are positions in the ranked list.
 pub data Removal { duplicate: Size, keeper: Size, way: Orientation, distance: Int }
 
+// A query turns the duplicate to look like the keeper, so the duplicate was made by the opposite.
+fn way_from_keeper(query: Size) -> Orientation { Orientation.all[query].inverse() }
+
 // Finds the best photo that `duplicate` is a copy of, among those above it from `from` on.
 fn first_match(
   photos: [Photo],
@@ -41,11 +44,11 @@ fn first_match(
     duplicate,
     close => {
       is_eligible(close.position)
-        and mine.is_copy_of(photos[close.position].picture, Orientation.all[close.query])
+        and mine.is_copy_of(photos[close.position].picture, way_from_keeper(close.query))
     },
   )
 
-  Removal { duplicate, keeper: position, way: Orientation.all[query], distance }
+  Removal { duplicate, keeper: position, way: way_from_keeper(query), distance }
 }
 
 // Goes down the ranked photos, and keeps each one unless it's a copy of one that's already kept.

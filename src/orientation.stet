@@ -11,6 +11,15 @@ pub table Orientation | swaps_sides: Bool | flips_x: Bool | flips_y: Bool | labe
   mirrored_left       | true              | false         | false         | "mirrored and turned left"
 }
 
+// The orientation that undoes this one.
+pub fn Orientation.inverse(self) -> Orientation {
+  match self {
+    :turned_right => :turned_left
+    :turned_left => :turned_right
+    else => self
+  }
+}
+
 // Returns which cell of a square grid ends up at `cell`. Cells are numbered row by row.
 pub inline fn Orientation.source_of(self, cell: Size, side: Size) -> Size {
   require cell < side * side
@@ -26,4 +35,9 @@ test "each label says what happens to the grid ab/cd" {
     way => [0, 1, 2, 3].map(i => ["a", "b", "c", "d"][way.source_of(i, 2)]).join("")
   )
   expect grids == ["abcd", "cadb", "dcba", "bdac", "badc", "dbca", "cdab", "acbd"]
+}
+
+test "the inverse puts every cell back" {
+  (way, cell) = (each(Orientation.all), each(0..9))
+  expect way.source_of(way.inverse().source_of(cell, 3), 3) == cell
 }
