@@ -1,7 +1,6 @@
 // Scores how much fine detail a picture has, to choose among copies of one size.
 import ./netpbm { Layout }
 import ./thumbnail { Thumbnail, sample_count }
-import ./tone
 
 // Adds up the squared differences between neighboring pixels, across and down. The sum is exact, so
 // a picture and its turned copy tie.
@@ -36,12 +35,14 @@ simd fn squared_differences(a: [u8], b: [u8]) -> Int {
   total
 }
 
-// Brightening mustn't pass for sharpening, so the score is relative to the picture's contrast, and
-// drops with the share of it that's burnt out.
+// A change of brightness mustn't pass for sharpening, so the score is relative to the picture's
+// contrast. It drops by up to half as detail is lost to black or white, and it leans a little
+// toward the darker picture, so that an original comes ahead of its brightened copy.
 pub fn Meter.score(self, small: Thumbnail) -> F64 {
   require small.contrast() > 0.0
 
-  samples = @layout.row_samples() * @layout.height
-  intact = F64(small.samples.count(level => level < tone.white)) / F64(sample_count)
-  (F64(@energy) / F64(samples)).sqrt() / small.contrast() * intact
+  detail = (F64(@energy) / F64(@layout.row_samples() * @layout.height)).sqrt()
+  clipped_share = F64(small.clipped_samples()) / F64(sample_count)
+  mean_level = F64(small.samples.sum(level => Int(level))) / F64(sample_count)
+  detail / small.contrast() / (1.0 + clipped_share) / mean_level.pow(0.1)
 }

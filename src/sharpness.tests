@@ -23,3 +23,9 @@ test "a long row of the largest differences is summed exactly" {
   expect squared_differences(List.filled(size, u8(0)), List.filled(size, u8(255)))
     == size * 255 * 255
 }
+
+test "an original scores above its brightened copy" (seed: u16) {
+  photo = canvas.scene(seed)
+  expect score_of(photo.toned(level => level + 20)) < score_of(photo)
+  expect score_of(photo.toned(level => level * 6 / 5)) < score_of(photo)
+}

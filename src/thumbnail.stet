@@ -1,6 +1,7 @@
 // A picture squeezed into a small square, in which each cell is the average of the area it covers.
 import ./netpbm { Layout }
 import ./orientation { Orientation }
+import ./tone
 
 pub const side = 32
 pub const cell_count = side * side
@@ -29,6 +30,8 @@ pub fn Thumbnail.contrast(self) -> F64 {
 
   F64(squares * cell_count - sum * sum).sqrt() / F64(256 * cell_count)
 }
+
+pub fn Thumbnail.clipped_samples(self) -> Int { @samples.count(tone.is_clipped) }
 
 pub fn Thumbnail.oriented(self, way: Orientation) -> Thumbnail {
   var samples = [u8(0); sample_count]

@@ -16,7 +16,7 @@ pub inline fn Curve.apply(self, level: u8) -> F64 {
 inline fn root(level: u8) -> F64 { F32(level).sqrt() }
 
 // A sample at black or white could have been anything beyond it, so it says little about the curve.
-inline fn is_clipped(level: u8) -> Bool { (level <= black) | (level >= white) }
+pub inline fn is_clipped(level: u8) -> Bool { (level <= black) | (level >= white) }
 
 // What least squares needs. With t = √x, these are the sums of 1 to t⁴, and of y, yt and yt².
 type Sums { powers: [F64; 5] = [0.0; 5], products: [F64; 3] = [0.0; 3] }
