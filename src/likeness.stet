@@ -42,8 +42,8 @@ simd fn extremes_nearby(samples: Samples) -> (Samples, Samples) {
 // height. That's next to nothing for a full-size photo.
 fn edge_drift(shortest_side: Int) -> F64 { min(0.05 + 1.5 * F64(side) / F64(shortest_side), 0.75) }
 
-// `shortest_side` is the least width or height of the two pictures, in pixels.
-pub simd fn is_derived(duplicate: Thumbnail, original: Thumbnail, shortest_side: Int) -> Bool {
+// Whether a brightness curve takes `original` to `duplicate`.
+simd fn is_derived(duplicate: Thumbnail, original: Thumbnail, shortest_side: Int) -> Bool {
   (before, after) = (original.samples, duplicate.samples)
   (lows_before, highs_before) = extremes_nearby(before)
   (lows_after, highs_after) = extremes_nearby(after)
@@ -72,4 +72,15 @@ pub simd fn is_derived(duplicate: Thumbnail, original: Thumbnail, shortest_side:
 
   worst.all(error => error <= max_local_error)
     and (squares.sum() / F64(sample_count)).sqrt() <= max_overall_error * duplicate.contrast()
+}
+
+// Whether `duplicate` shows the same as `original`, and nothing more. `shortest_side` is the least
+// width or height of the two pictures, in pixels.
+pub fn is_copy(duplicate: Thumbnail, original: Thumbnail, shortest_side: Int) -> Bool {
+  if is_derived(duplicate, original, shortest_side) { return true }
+
+  // The curve can follow a change of gamma without being able to undo it. So try the other
+  // direction too, unless `original` has lost more to black and white.
+  original.clipped_samples() <= duplicate.clipped_samples()
+    and is_derived(original, duplicate, shortest_side)
 }

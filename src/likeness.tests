@@ -2,7 +2,7 @@ import ./canvas { Canvas }
 
 fn comes_from(duplicate: Canvas, original: Canvas) -> Bool {
   shortest_side = min(duplicate.layout.height, original.layout.height)
-  is_derived(duplicate.thumbnail(), original.thumbnail(), shortest_side)
+  is_copy(duplicate.thumbnail(), original.thumbnail(), shortest_side)
 }
 
 fn are_unrelated(a: Canvas, b: Canvas) -> Bool { not comes_from(a, b) and not comes_from(b, a) }
@@ -54,4 +54,10 @@ test "an original isn't a copy of its washed-out version" {
   photo = canvas.scene(1)
   washed_out = photo.toned(level => level + 125)
   expect comes_from(washed_out, photo) and not comes_from(photo, washed_out)
+}
+
+test "a strong change of gamma passes in both directions" {
+  photo = canvas.noise(1, 4, 4, 1).resized(64, 64).toned(level => 3 + level * level / 270)
+  lifted = photo.toned(level => (240 * level).isqrt())
+  expect comes_from(lifted, photo) and comes_from(photo, lifted)
 }

@@ -96,7 +96,7 @@ pub fn Picture.is_copy_of(self, original: Picture, way: Orientation) -> Bool {
     (:detailed(mine), :detailed(theirs)) => {
       shortest_side = min(@layout.shorter_side(), original.layout.shorter_side())
       has_same_proportions(@layout, original.layout, way)
-        and likeness.is_derived(mine.thumbnail, theirs.thumbnail.oriented(way), shortest_side)
+        and likeness.is_copy(mine.thumbnail, theirs.thumbnail.oriented(way), shortest_side)
     }
     else => false
   }
