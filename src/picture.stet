@@ -3,13 +3,14 @@ import ./fingerprint { Fingerprints }
 import ./likeness
 import ./netpbm { Layout }
 import ./orientation { Orientation }
+import ./outline { Outline }
 import ./sharpness { Meter }
 import ./thumbnail { Shrinker, Thumbnail, cell_count }
 
 // The SHA-256 of a picture's layout and pixels.
 pub type Digest = [u8; 32]
 
-pub data Detail { thumbnail: Thumbnail, prints: Fingerprints }
+pub data Detail { thumbnail: Thumbnail, outline: Outline, prints: Fingerprints }
 
 // Nearly blank pictures all look alike once they're shrunk, whatever small thing each one shows.
 pub type Look = blank(Digest) | detailed(Detail)
@@ -52,7 +53,7 @@ pub fn Survey.finish<E>(self, digest: fn() -> Digest fails E) -> Picture {
     return Picture { layout: @layout, sharpness: 0.0, look: :blank(digest()) }
   }
 
-  detail = Detail { thumbnail: small, prints: fingerprint.all_of(small) }
+  detail = Detail { thumbnail: small, outline: Outline(small), prints: fingerprint.all_of(small) }
   Picture { layout: @layout, sharpness: @meter.score(small), look: :detailed(detail) }
 }
 
@@ -96,6 +97,7 @@ pub fn Picture.is_copy_of(self, original: Picture, way: Orientation) -> Bool {
     (:detailed(mine), :detailed(theirs)) => {
       shortest_side = min(@layout.shorter_side(), original.layout.shorter_side())
       has_same_proportions(@layout, original.layout, way)
+        and mine.outline.agrees_with(theirs.outline, way)
         and likeness.is_copy(mine.thumbnail, theirs.thumbnail.oriented(way), shortest_side)
     }
     else => false
