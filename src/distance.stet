@@ -9,17 +9,58 @@ const half = byte_count / 2
 // adds up its own picture's distance, and nothing has to be summed across lanes.
 type Block = [[u8; lanes]; byte_count]
 
-// Returns the distance from `print` to each fingerprint in the block.
-inline fn distances(block: Block, print: Fingerprint) -> [u16; lanes] {
-  // A byte can't count to 256, so each half of the bits has its own.
-  var low = [u8(0); lanes], high = [u8(0); lanes]
+spec fn differing_bits(a: u8, b: u8) -> Int {
+  [0, 1, 2, 3, 4, 5, 6, 7].count(bit => has_bit(a, bit) != has_bit(b, bit))
+}
+
+// The plain count for one lane, over the bytes `from..end`.
+spec fn plain_count(block: Block, lane: Int, print: Fingerprint, from: Int, end: Int) -> Int {
+  require 0 <= lane < lanes, 0 <= from <= end <= byte_count
+
+  if end == from { return 0 }
+  plain_count(block, lane, print, from, end - 1)
+    + differing_bits(block[end - 1][lane], print[end - 1])
+}
+
+inline fn byte_distance(a: u8, b: u8) -> u8 {
+  claim result == differing_bits(a, b) and result <= 8
+
+  u8((a ^ b).count_ones())
+}
+
+// A byte can't count to 256, so a fingerprint is counted in halves.
+inline fn half_distances(block: Block, print: Fingerprint, from: Size) -> [u8; lanes] {
+  require from <= half
+  claim every k in 0..lanes { result[k] == plain_count(block, k, print, from, from + half) }
+
+  var sums = [u8(0); lanes]
   for i in 0..half {
-    for k in 0..lanes { low[k] = low[k] +% u8((block[i][k] ^ print[i]).count_ones()) }
+    invariant every k in 0..lanes {
+      sums[k] <= 8 * i and sums[k] == plain_count(block, k, print, from, from + i)
+    }
+
+    spec before = sums
     for k in 0..lanes {
-      high[k] = high[k] +% u8((block[half + i][k] ^ print[half + i]).count_ones())
+      invariant every j in 0..lanes {
+        sums[j]
+          == before[j] + if j < k { byte_distance(block[from + i][j], print[from + i]) } else { 0 }
+      }
+
+      sums[k] = sums[k] +% byte_distance(block[from + i][k], print[from + i])
     }
   }
 
+  sums
+}
+
+// Returns the distance from `print` to each fingerprint in the block.
+inline fn distances(block: Block, print: Fingerprint) -> [u16; lanes] {
+  claim every k in 0..lanes {
+    result[k]
+      == plain_count(block, k, print, 0, half) + plain_count(block, k, print, half, byte_count)
+  }
+
+  (low, high) = (half_distances(block, print, 0), half_distances(block, print, half))
   var total = [u16(0); lanes]
   for k in 0..lanes { total[k] = u16(low[k]) + u16(high[k]) }
   total
@@ -50,6 +91,7 @@ pub simd fn Index.first_accepted(
   accepts: fn(Close) -> Bool,
 ) -> Close? {
   require end <= @size
+  claim if result is some(close) { from <= close.position < end and accepts(close) }
 
   var counts = [[u16(0); lanes]; 8]
   for number in from / lanes..end.ceil_div(lanes) {

@@ -23,6 +23,10 @@ test "a copy of a copy is kept if it doesn't match what's kept" {
   expect pairs(photos) == [(1, 0)]
 }
 
+test "a photo whose first match is removed can still match a kept one" {
+  expect pairs([fade(0), fade(1), fade(3), fade(2)]) == [(1, 0), (3, 2)]
+}
+
 test "it agrees with trying each kept photo in turn" (steps: [u8; 36]) {
   photos = steps.map(step => fade(step % 31))
   var kept = List<Int>(), expected = List<(Int, Int)>()

@@ -15,7 +15,7 @@ pub data Detail { thumbnail: Thumbnail, outline: Outline, prints: Fingerprints }
 // Nearly blank pictures all look alike once they're shrunk, whatever small thing each one shows.
 pub type Look = blank(Digest) | detailed(Detail)
 
-pub data Picture { layout: Layout, sharpness: F64, look: Look }
+pub data Picture { layout: Layout, sharpness: Int, look: Look }
 
 // A picture is nearly blank if all but a few cells fall in one band of this many levels of
 // lightness.
@@ -50,7 +50,7 @@ pub fn Survey.add_rows(edit self, samples: [u8]) {
 pub fn Survey.finish<E>(self, digest: fn() -> Digest fails E) -> Picture {
   small = @shrinker.finish()
   if is_nearly_blank(small) {
-    return Picture { layout: @layout, sharpness: 0.0, look: :blank(digest()) }
+    return Picture { layout: @layout, sharpness: 0, look: :blank(digest()) }
   }
 
   detail = Detail { thumbnail: small, outline: Outline(small), prints: fingerprint.all_of(small) }

@@ -38,11 +38,12 @@ simd fn squared_differences(a: [u8], b: [u8]) -> Int {
 // A change of brightness mustn't pass for sharpening, so the score is relative to the picture's
 // contrast. It drops by up to half as detail is lost to black or white, and it leans a little
 // toward the darker picture, so that an original comes ahead of its brightened copy.
-pub fn Meter.score(self, small: Thumbnail) -> F64 {
+pub fn Meter.score(self, small: Thumbnail) -> Int {
   require small.contrast() > 0.0
 
   detail = (F64(@energy) / F64(@layout.row_samples() * @layout.height)).sqrt()
   clipped_share = F64(small.clipped_samples()) / F64(sample_count)
   mean_level = F64(small.samples.sum(level => Int(level))) / F64(sample_count)
-  detail / small.contrast() / (1.0 + clipped_share) / mean_level.pow(0.1)
+  score = detail / small.contrast() / (1.0 + clipped_share) / mean_level.pow(0.1)
+  (score * 1e9).to_int() else panic("a picture with contrast has a finite score")
 }

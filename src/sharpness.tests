@@ -1,7 +1,7 @@
 import ./canvas { Canvas }
 import ./orientation { Orientation }
 
-fn score_of(picture: Canvas) -> F64 {
+fn score_of(picture: Canvas) -> Int {
   var meter = Meter(picture.layout)
   for row in picture.samples.chunks(picture.layout.row_samples()) { meter.add_row(row) }
   meter.score(picture.thumbnail())
