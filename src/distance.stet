@@ -39,13 +39,7 @@ inline fn half_distances(block: Block, print: Fingerprint, from: Size) -> [u8; l
       sums[k] <= 8 * i and sums[k] == plain_count(block, k, print, from, from + i)
     }
 
-    spec before = sums
     for k in 0..lanes {
-      invariant every j in 0..lanes {
-        sums[j]
-          == before[j] + if j < k { byte_distance(block[from + i][j], print[from + i]) } else { 0 }
-      }
-
       sums[k] = sums[k] +% byte_distance(block[from + i][k], print[from + i])
     }
   }
