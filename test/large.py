@@ -1,0 +1,48 @@
+#!/usr/bin/env python3
+# Runs the built program on many pictures, and on very large ones.
+import os
+import random
+import subprocess
+
+
+def save(path, width, height, pixels):
+    os.makedirs(os.path.dirname(path), exist_ok=True)
+    with open(path, "wb") as file:
+        file.write(b"P5 %d %d 255\n" % (width, height) + pixels)
+
+
+def keepers_by_removal(folder):
+    report = subprocess.check_output([os.environ["PROGRAM"], folder], text=True)
+    found = {}
+    for words in map(str.split, report.splitlines()):
+        if words[:1] == ["keep"]:
+            keeper = words[4]
+        elif words[:1] == ["remove"]:
+            found[words[4]] = keeper
+    return found
+
+
+def stretched(pixels, times):
+    return b"".join(bytes([level]) * times for level in pixels)
+
+
+random.seed(1)
+expected = {}
+for n in range(20_000):
+    pixels = random.randbytes(256)
+    save(f"many/{n}.pgm", 16, 16, pixels)
+    if n % 10 == 0:
+        save(f"many/{n}-turned.pgm", 16, 16, pixels[::-1])
+        expected[f"many/{n}-turned.pgm"] = f"many/{n}.pgm"
+assert keepers_by_removal("many") == expected
+
+rows = [random.randbytes(60) for _ in range(40)]
+save("large/small.pgm", 60, 40, b"".join(rows))
+save("large/full.pgm", 6000, 4000, b"".join(stretched(row, 100) * 100 for row in rows))
+strip = stretched(rows[0], 100_000)
+save("large/tall.pgm", 1, len(strip), strip)
+save("large/wide.pgm", len(strip), 1, strip)
+assert keepers_by_removal("large") == {
+    "large/small.pgm": "large/full.pgm",
+    "large/wide.pgm": "large/tall.pgm",
+}
