@@ -18,3 +18,21 @@
 5. The copy that I keep is the largest in its group, and the sharpest of that size.
 6. The wasted space is the total size of the suggested removals, with each file counted once.
 7. My files are never changed, and a damaged one is reported without stopping the search.
+
+## Other rules
+- A picture is nearly blank if 31/32 of its thumbnail lies within 12 of the 256 levels of lightness.
+- Identical pixels means the same width, height, channels, depth and samples, so a turned blank
+  picture isn't a copy. Comments in the header don't matter.
+- A copy's proportions may be off by 2%, and by the rounding of its sides.
+- Sharpness is the difference between neighboring pixels, relative to the picture's contrast. Noise
+  raises it, and areas of pure black or white lower it.
+- Of copies that differ only in brightness, the darker is usually kept, even if it's the edited one.
+- Of equally large and sharp copies, the one with the shortest path is kept, and then the first by
+  its bytes.
+- A picture that matches several kept ones goes with the best of them.
+- Groups are listed with the most wasteful first. Space is the files' lengths, and a kB is 1,000 bytes.
+- A file with several names is listed once, by the first that's found. Its space is only freed when
+  its hard links are all gone.
+- A symbolic link is followed if the command line names it, and passed over inside a folder.
+- A file with anything after its pixels is skipped with a message, since that may be a second picture.
+- A name with control characters or invalid UTF-8 is shown in quotes, with escapes.
