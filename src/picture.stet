@@ -40,6 +40,8 @@ pub fn Survey.new(layout: Layout) -> Survey {
 }
 
 pub fn Survey.add_rows(edit self, samples: [u8]) {
+  require samples.size % @layout.row_samples() == 0
+
   for row in samples.chunks(@layout.row_samples()) {
     @shrinker.add_row(row)
     @meter.add_row(row)

@@ -9,6 +9,8 @@ pub type Meter { layout: Layout, row_above: List<u8> = [], energy: Int = 0 }
 pub fn Meter.new(layout: Layout) -> Meter { Meter { layout } }
 
 pub fn Meter.add_row(edit self, row: [u8]) {
+  require row.size == @layout.row_samples()
+
   @energy += squared_differences(row[@layout.channels..], row[..row.size - @layout.channels])
   if not @row_above.is_empty() { @energy += squared_differences(row, @row_above) }
   @row_above.clear()

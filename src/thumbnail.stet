@@ -68,6 +68,8 @@ pub fn Shrinker.new(layout: Layout) -> Shrinker {
 }
 
 pub fn Shrinker.add_row(edit self, row: [u8]) {
+  require row.size == @layout.row_samples()
+
   bottom = @depth + side
   while @depth < bottom {
     cell_row = @depth / @layout.height

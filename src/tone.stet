@@ -51,6 +51,8 @@ const anchors: [u8; lanes] = [4, 16, 40, 80, 120, 160, 200, 250]
 
 // Returns the curve that best takes each sample of `before` to the same one of `after`.
 pub fn Curve.fit(before: [u8], after: [u8]) -> Curve {
+  require before.size == after.size, before.size % lanes == 0
+
   var sums = Sums {}
   sums.add(anchors, anchors, 0.01)
   sums.add(before, after, 1.0)
