@@ -98,3 +98,36 @@ pub fn Canvas.file(self) -> List<u8> {
   magic = if @layout.channels == 1 { "P5" } else { "P6" }
   concat(["{magic}\n{@layout.width} {@layout.height}\n255\n", @samples])
 }
+
+// Soft hills under a smooth sky, so that any two are laid out alike.
+pub fn landscape(seed: u16) -> Canvas {
+  (hills, sky) = (noise(seed, 8, 6, 3), noise(seed, 1, 1, 3))
+  draw(48, 36, 3, (x, y, color) => {
+    if y < 18 { 150 + sky.at(0, 0, color) / 4 + y } else { 30 + hills.at(x / 6, y / 6, color) / 8 }
+  })
+}
+
+// A random edit. Some leave a copy and some don't, and many come close to a limit.
+pub fn Canvas.edited(self, edit rng: random.Rng) -> Canvas {
+  Layout { width, height, .. } = @layout
+  (left, top, amount) = (rng.below(width), rng.below(height), rng.below(161) - 80)
+  match rng.below(8) {
+    0 => @oriented(Orientation.all[rng.below(8)])
+    1 => @resized(width * 3 / 4 + rng.below(3), height * 3 / 4 + 1)
+    2 => @toned(level => level + amount)
+    3 => @toned(level => level * (100 + amount) / 100)
+    4 => @toned(level => level + rng.below(2 + amount.abs() / 4))
+    5 => draw(width, height, 1, (x, y, _) => @at(x, y, 1))
+    else => @repainted((x, y, color) => {
+      @at(x, y, color) + amount * Int(left <= x < left + 3 and top <= y < top + 3)
+    })
+  }
+}
+
+// Look-alikes and a blank picture, and then edits of those and of each other.
+pub fn album(seed: u16, size: Int) -> List<Canvas> {
+  var rng = random.new(seed)
+  var drawn: List<Canvas> = [landscape(seed), landscape(seed ^ 1), draw(8, 6, 1, (_, _, _) => 9)]
+  while drawn.size < size { drawn.push(drawn[rng.below(drawn.size)].edited(edit rng)) }
+  drawn
+}

@@ -1,4 +1,5 @@
 import ./canvas { Canvas }
+import ./plain { Model }
 
 fn photo(name: Str, drawn: Canvas) -> Photo {
   Photo { name, file_size: drawn.samples.size, picture: drawn.picture() }
@@ -38,6 +39,13 @@ test "it agrees with trying each kept photo in turn" (steps: [u8; 36]) {
   }
 
   expect pairs(photos) == expected
+}
+
+test "it agrees with the plain rules" (seed: u16) {
+  drawn = canvas.album(seed, 14)
+  found = removals(drawn.map(each_one => photo("", each_one)))
+  expect found.map(it => (Int(it.duplicate), Int(it.keeper), it.way, it.distance))
+    == plain.removals(drawn.map(Model.new))
 }
 
 test "size comes first, then sharpness, and then the name" {

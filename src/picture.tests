@@ -1,4 +1,5 @@
 import ./canvas
+import ./plain { Model }
 
 test "a turned, resized and brightened copy matches in just its own orientation" (
   seed: u16,
@@ -31,4 +32,16 @@ test "plain, faint and barely marked pictures are nearly blank" {
 
 test "a dim picture isn't blank" {
   expect canvas.scene(1).toned(level => level / 5).picture().look is :detailed(_)
+}
+
+test "a picture is measured as the plain rules say" (seed: u16) {
+  for drawn in canvas.album(seed, 6) {
+    (picture, model) = (drawn.picture(), Model(drawn))
+    expect (picture.look is :blank(_)) == model.is_nearly_blank()
+    :detailed(detail) = picture.look else continue
+    expect detail.thumbnail.samples.map(level => Int(level)) == model.small
+    expect List.filled_by(256, bit => detail.prints[0][bit / 8] >> (bit % 8) & 1 == 1)
+      == model.bits()
+    expect picture.sharpness == model.sharpness()
+  }
 }
