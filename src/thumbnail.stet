@@ -1,4 +1,5 @@
 // A picture squeezed into a small square, in which each cell is the average of the area it covers.
+import cpu/simd512
 import ./netpbm { Layout }
 import ./orientation { Orientation }
 import ./tone
@@ -6,9 +7,12 @@ import ./tone
 pub const side = 32
 pub const cell_count = side * side
 pub const sample_count = 3 * cell_count
+pub const row_samples = 3 * side
+
+pub type Samples = [u8; sample_count]
 
 // The red, green and blue of each cell, row by row.
-pub data Thumbnail { samples: [u8; sample_count] }
+pub data Thumbnail { samples: Samples }
 
 // How light a cell looks, in 256ths of a sample's step.
 pub fn Thumbnail.lightness(self, cell: Size) -> Int {
@@ -31,16 +35,46 @@ pub fn Thumbnail.contrast(self) -> F64 {
   F64(squares * cell_count - sum * sum).sqrt() / F64(256 * cell_count)
 }
 
-pub fn Thumbnail.clipped_samples(self) -> Int { @samples.count(tone.is_clipped) }
-
-pub fn Thumbnail.oriented(self, way: Orientation) -> Thumbnail {
-  var samples = [u8(0); sample_count]
-  for cell in 0..cell_count {
-    source = way.source_of(cell, side)
-    for color in 0..3 { samples[3 * cell + color] = @samples[3 * source + color] }
+pub simd fn Thumbnail.clipped_samples(self) -> Int {
+  var counts = [u8(0); 64]
+  for block in 0..sample_count / 64 {
+    for k in 0..64 {
+      counts[k] += u8(Int(tone.is_clipped(@samples[64 * block + k])))
+    }
   }
 
-  Thumbnail { samples }
+  counts.sum(count => Int(count))
+}
+
+pub simd fn Thumbnail.oriented(self, way: Orientation) -> Thumbnail {
+  simd512.enable()
+
+  var samples = [u8(0); sample_count]
+  for y in 0..side {
+    from = @samples.chunk(if way.flips_y { side - 1 - y } else { y }, row_samples)
+    edit row = samples.chunk(y, row_samples)
+    if way.flips_x {
+      for x in 0..side {
+        for color in 0..3 { row[3 * x + color] = from[3 * (side - 1 - x) + color] }
+      }
+    } else {
+      row.copy_from(from)
+    }
+  }
+
+  Thumbnail { samples: if way.swaps_sides { transposed(samples) } else { samples } }
+}
+
+fn transposed(samples: Samples) -> Samples {
+  var turned = samples
+  for y in 0..side {
+    for x in 0..side {
+      (from, to) = (3 * (x * side + y), 3 * (y * side + x))
+      turned[to..to + 3].copy_from(samples[from..from + 3])
+    }
+  }
+
+  turned
 }
 
 // Makes a thumbnail from a picture's rows as they arrive.

@@ -15,6 +15,8 @@ pub inline fn Curve.apply(self, level: u8) -> F64 {
 
 inline fn root(level: u8) -> F64 { F32(level).sqrt() }
 
+pub inline fn difference(a: u8, b: u8) -> u8 { max(a, b) - min(a, b) }
+
 // A sample at black or white could have been anything beyond it, so it says little about the curve.
 pub inline fn is_clipped(level: u8) -> Bool { (level <= black) | (level >= white) }
 
@@ -24,26 +26,37 @@ type Sums { powers: [F64; 5] = [0.0; 5], products: [F64; 3] = [0.0; 3] }
 simd fn Sums.add(edit self, before: [u8], after: [u8], weight: F64) {
   require before.size == after.size, before.size % lanes == 0
 
-  var powers = [[0.0; lanes]; 5], products = [[0.0; lanes]; 3]
+  // A sample that's left out becomes zero, which adds nothing to any sum.
+  var roots = List.filled(before.size, F32(0)), targets = List.filled(before.size, u8(0))
+  var count = 0, total = 0
+  for i in 0..before.size {
+    targets[i] = if is_clipped(after[i]) { 0 } else { after[i] }
+    count += Int(targets[i] != 0)
+    total += targets[i]
+  }
+
+  for i in 0..before.size {
+    roots[i] = F32(if targets[i] == 0 { 0 } else { before[i] }).sqrt()
+  }
+
+  var powers = [[0.0; lanes]; 4], products = [[0.0; lanes]; 2]
   for block in 0..before.size / lanes {
     for k in 0..lanes {
-      (from, to) = (before[block * lanes + k], after[block * lanes + k])
-      counts = F64(Int(not is_clipped(to)))
-      (t, y) = (counts * root(from), counts * F64(to))
-      x = t * t  // The root is rounded, so with `from` here the sums would disagree.
-      powers[0][k] += counts
-      powers[1][k] += t
-      powers[2][k] += x
-      powers[3][k] += x * t
-      powers[4][k] += x * x
-      products[0][k] += y
-      products[1][k] += y * t
-      products[2][k] += y * x
+      (t, y) = (F64(roots[block * lanes + k]), F64(targets[block * lanes + k]))
+      x = t * t  // The root is rounded, so with the level here the sums would disagree.
+      powers[0][k] += t
+      powers[1][k] += x
+      powers[2][k] += x * t
+      powers[3][k] += x * x
+      products[0][k] = y.mul_add(t, products[0][k])  // This product is exact, so fusing is free.
+      products[1][k] += y * x
     }
   }
 
-  for i in 0..5 { @powers[i] += weight * powers[i].sum() }
-  for i in 0..3 { @products[i] += weight * products[i].sum() }
+  @powers[0] += weight * F64(count)
+  @products[0] += weight * F64(total)
+  for i in 0..4 { @powers[i + 1] += weight * powers[i].sum() }
+  for i in 0..2 { @products[i + 1] += weight * products[i].sum() }
 }
 
 // Every fit faintly includes these levels, unchanged, so it has one answer even with no other data.

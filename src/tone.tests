@@ -1,3 +1,6 @@
+import random
+import ./plain
+
 // The root mean square of what the curve leaves unexplained.
 fn Curve.error(self, before: [u8], after: [u8]) -> F64 {
   var squares = 0.0
@@ -34,4 +37,12 @@ test "unchanged samples fit, however few levels they have" (levels: [u8; 2]) {
 test "a single level fits" {
   samples = List.filled(3072, u8(each(0, 148, 255)))
   expect Curve.fit(samples, samples).error(samples, samples) < 0.01
+}
+
+test "the curve is the plain one's, to the last bit" (seed: u16, size: u8) {
+  var rng = random.new(seed)
+  before = List.filled_by(24 * Int(size), _ => rng.below(256))
+  after = before.map(level => min(level + rng.below(40), 255))
+  curve = Curve.fit(before.map(level => u8(level)), after.map(level => u8(level)))
+  expect (curve.a, curve.b, curve.c) == plain.fit(before, after)
 }
