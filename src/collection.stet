@@ -1,9 +1,9 @@
 // Finds and reads the pictures in the files and folders that the user named.
 import cores
 import io
-import ./groups { Photo }
 import ./load
 import ./netpbm
+import ./picture { Photo }
 
 // The same for every name that a file has.
 pub type FileId = (Int, Int)

@@ -1,4 +1,5 @@
 // 256 bits that say which of a picture's 16 by 16 areas are light.
+import masks
 import ./orientation { Orientation }
 import ./thumbnail { Thumbnail }
 
@@ -27,14 +28,33 @@ fn dividing_level(areas: [Int]) -> Int {
   max(median - margin, ordered[0] + margin)
 }
 
-pub fn all_of(small: Thumbnail) -> Fingerprints {
+pub fn of(small: Thumbnail) -> Fingerprint {
   areas = List.filled_by(bit_count, area => area_lightness(small, area))
   level = dividing_level(areas)
-  var prints = [[u8(0); byte_count]; 8]
+  var print = [u8(0); byte_count]
+  for bit in 0..bit_count { print[bit / 8] |= u8(Int(areas[bit] > level) << (bit % 8)) }
+  print
+}
+
+// Turning a picture only moves its fingerprint's bits.
+pub simd fn all_ways(print: Fingerprint) -> Fingerprints {
+  var rows = [u16(0); side], columns = [u16(0); side]
+  for y in 0..side { rows[y] = print.load_le16(2 * y) }
+  for x in 0..side {
+    columns[x] = masks.bitmask_x16(y => rows[y] & u16(1 << x) != 0)
+  }
+
+  var prints = [print; 8]
   for way in Orientation.all {
-    for bit in 0..bit_count {
-      is_light = areas[way.source_of(bit, side)] > level
-      prints[Int(way)][bit / 8] |= u8(Int(is_light) << (bit % 8))
+    (lines, reverses_order, reverses_bits) = if way.swaps_sides {
+      (columns, way.flips_x, way.flips_y)
+    } else {
+      (rows, way.flips_y, way.flips_x)
+    }
+
+    for y in 0..side {
+      line = lines[if reverses_order { side - 1 - y } else { y }]
+      prints[Int(way)].store_le16(2 * y, if reverses_bits { line.reverse_bits() } else { line })
     }
   }
 

@@ -2,34 +2,34 @@ import ./canvas
 
 test "the light areas' bits are set" {
   picture = canvas.draw(48, 20, 1, (x, y, _) => if x < 12 and y < 10 { 200 } else { 30 })
-  expect all_of(picture.thumbnail())[0][..]
+  expect of(picture.thumbnail())[..]
     == List.filled_by(32, i => u8(if i < 16 and i % 2 == 0 { 15 } else { 0 }))
 }
 
 test "each orientation's fingerprint is that of the turned picture" (seed: u16, way: Orientation) {
   picture = canvas.noise(seed, 37, 22, 3)
-  expect all_of(picture.oriented(way).thumbnail())[0] == all_of(picture.thumbnail())[Int(way)]
+  expect of(picture.oriented(way).thumbnail()) == all_ways(of(picture.thumbnail()))[Int(way)]
 }
 
 test "adding light everywhere changes no bit" (seed: u16) {
   noise = canvas.noise(seed, 40, 30, 3)
   dark = canvas.draw(40, 30, 3, (x, y, color) => noise.at(x, y, color) / 2)
   light = canvas.draw(40, 30, 3, (x, y, color) => dark.at(x, y, color) + 100)
-  expect all_of(light.thumbnail()) == all_of(dark.thumbnail())
+  expect of(light.thumbnail()) == of(dark.thumbnail())
 }
 
 test "grain in a flat background changes no bit" (seed: u16) {
   grain = canvas.noise(seed, 32, 32, 1)
   clean = canvas.draw(32, 32, 1, (x, y, _) => if x < 12 and y < 12 { 20 } else { 220 })
   grainy = canvas.draw(32, 32, 1, (x, y, _) => clean.at(x, y, 0) + grain.at(x, y, 0) % 5)
-  expect all_of(grainy.thumbnail()) == all_of(clean.thumbnail())
+  expect of(grainy.thumbnail()) == of(clean.thumbnail())
 }
 
 test "a gray background stays on one side as the highlights change" {
   prints = [200, 250].map(highlight => {
     picture =
       canvas.draw(32, 32, 1, (x, _, _) => if x < 4 { 20 } else if x < 8 { highlight } else { 120 })
-    all_of(picture.thumbnail())
+    of(picture.thumbnail())
   })
 
   expect prints[0] == prints[1]

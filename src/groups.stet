@@ -1,14 +1,13 @@
 // Chooses which pictures to keep, and which are copies of those.
 import parallel
-import ./distance { Close, Index }
+import ./netpbm { Layout }
 import ./orientation { Orientation }
-import ./picture { Picture }
+import ./picture { Digest, Photo, Picture }
+import ./roster { Entry, Roster }
 
-// Copies seldom differ in over 25 of the 256 bits, and unrelated pictures typically differ in 120.
-const max_distance = 40
-
-// A picture and the file that holds it.
-pub data Photo { name: Text, file_size: Int, picture: Picture }
+// How many pictures are settled at a time. Their roster should fit in the processor's cache.
+type RoundSize = Size where it > 0
+const round_size = 2048
 
 spec fn is_no_worse(a: Picture, b: Picture) -> Bool {
   (a_pixels, b_pixels) = (a.layout.width * a.layout.height, b.layout.width * b.layout.height)
@@ -40,68 +39,101 @@ spec fn is_justified(removal: Removal, photos: [Photo]) -> Bool {
     and photos[removal.duplicate].picture.is_copy_of(photos[removal.keeper].picture, removal.way)
 }
 
-// A query turns the duplicate to look like the keeper, so the duplicate was made by the opposite.
-fn way_from_keeper(query: Size) -> Orientation { Orientation.all[query].inverse() }
-
-// Finds the best photo that `duplicate` is a copy of, among those above it from `from` on.
+// Finds the best photo on the roster that's above `duplicate`, and that it's a copy of.
 fn first_match(
   photos: [Photo],
-  index: Index,
+  roster: Roster,
   duplicate: Size,
-  from: Size,
   is_eligible: fn(Size) -> Bool,
 ) -> Removal? {
-  claim if result is some(removal) {
+  tested claim if result is some(removal) {
     removal.duplicate == duplicate and is_eligible(removal.keeper) and is_justified(removal, photos)
   }
 
   mine = photos[duplicate].picture
-  Close { position, query, distance } = try index.first_accepted(
-    mine.prints(),
-    max_distance,
-    from,
-    duplicate,
-    close => {
-      is_eligible(close.position)
-        and mine.is_copy_of(photos[close.position].picture, way_from_keeper(close.query))
-    },
-  )
+  Entry { position, way } = try roster.first_accepted(mine, entry => {
+    entry.position < duplicate
+      and is_eligible(entry.position)
+      and mine.is_copy_of(photos[entry.position].picture, entry.way)
+  })
 
-  Removal { duplicate, keeper: position, way: way_from_keeper(query), distance }
+  distance = mine.distance_from(photos[position].picture, way)
+  Removal { duplicate, keeper: position, way, distance }
+}
+
+// Returns a verdict for each photo, which is none unless it's a copy of a nearly blank one.
+fn blank_copies(photos: [Photo]) -> List<Removal?> {
+  var verdicts = List<Removal?>.filled(photos.size, none), keepers = Map<(Layout, Digest), Size>()
+  for at, photo in photos {
+    :blank(digest) = photo.picture.look else continue
+    keeper = keepers.get_or_insert((photo.picture.layout, digest), at)
+    if keeper < at {
+      verdicts[at] = Removal { duplicate: at, keeper, way: :same, distance: 0 }
+    }
+  }
+
+  verdicts
+}
+
+// The photos in `from..end` that could still be a copy, or have one.
+fn undecided(photos: [Photo], verdicts: [Removal?], from: Size, end: Size) -> List<Size> {
+  var positions = List<Size>()
+  for at in from..end {
+    if verdicts[at] is none and photos[at].picture.look is :detailed(_) { positions.push(at) }
+  }
+
+  positions
+}
+
+// Settles the photos in `from..end`, none of which is a copy of one that's kept above them.
+fn settle_round(photos: [Photo], edit verdicts: [Removal?], from: Size, end: Size) {
+  round = undecided(photos, verdicts, from, end)
+  roster = Roster(photos, round)
+
+  // Nearly all of the work is here, where it doesn't yet matter which photos are kept.
+  firsts = parallel.map(round, at => first_match(photos, roster, at, _ => true))
+  for first in firsts {
+    removal = first else continue
+    verdicts[removal.duplicate] = if verdicts[removal.keeper] is none {
+      removal
+    } else {
+      // Matching a copy isn't enough, so search on for a match that stays.
+      first_match(
+        photos,
+        roster,
+        removal.duplicate,
+        other => other > removal.keeper and verdicts[other] is none,
+      )
+    }
+  }
+}
+
+// Settles each photo from `end` on that's a copy of one that's kept in `from..end`.
+fn find_later_copies(photos: [Photo], edit verdicts: [Removal?], from: Size, end: Size) {
+  kept = Roster(photos, undecided(photos, verdicts, from, end))
+  later = undecided(photos, verdicts, end, photos.size)
+  for found in parallel.map(later, at => first_match(photos, kept, at, _ => true)) {
+    if found is some(removal) { verdicts[removal.duplicate] = removal }
+  }
 }
 
 // Goes down the ranked photos, and keeps each one unless it's a copy of one that's already kept.
-pub fn removals(photos: [Photo]) -> List<Removal> {
-  claim every removal in result { is_justified(removal, photos) }
+pub fn removals(photos: [Photo], per_round: RoundSize = round_size) -> List<Removal> {
+  tested claim every removal in result { is_justified(removal, photos) }
 
   // Making every removal still leaves each keeper, and no photo's space is counted twice.
-  claim every removal in result {
+  tested claim every removal in result {
     every other in result { other.duplicate != removal.keeper }
   }
 
-  claim every i in 1..result.size { result[i - 1].duplicate < result[i].duplicate }
+  tested claim every i in 1..result.size { result[i - 1].duplicate < result[i].duplicate }
 
-  index = Index(photos.map(photo => photo.picture.prints()[0]))
-
-  // Nearly all of the work is here, where it doesn't yet matter which photos are kept.
-  firsts = parallel.filled_by(photos.size, at => first_match(photos, index, at, 0, _ => true))
-
-  var is_kept = List.filled(photos.size, true), found = List<Removal>()
-  for at, first in firsts {
-    invariant every done in found {
-      done.keeper < done.duplicate < at and is_kept[done.keeper] and not is_kept[done.duplicate]
-    }
-
-    var removal = first else continue
-    if not is_kept[removal.keeper] {
-      // Matching a copy isn't enough, so search on for a match that stays.
-      removal =
-        first_match(photos, index, at, removal.keeper + 1, other => is_kept[other]) else continue
-    }
-
-    is_kept[at] = false
-    found.push(removal)
+  var verdicts = blank_copies(photos)
+  for from in 0..photos.size by per_round {
+    end = min(from + per_round, photos.size)
+    settle_round(photos, edit verdicts, from, end)
+    if end < photos.size { find_later_copies(photos, edit verdicts, from, end) }
   }
 
-  found
+  verdicts.filter_map(verdict => verdict)
 }

@@ -41,9 +41,9 @@ test "it agrees with trying each kept photo in turn" (steps: [u8; 36]) {
   expect pairs(photos) == expected
 }
 
-test "it agrees with the plain rules" (seed: u16) {
+test "it agrees with the plain rules, in rounds of any size" (seed: u16) {
   drawn = canvas.album(seed, 14)
-  found = removals(drawn.map(each_one => photo("", each_one)))
+  found = removals(drawn.map(each_one => photo("", each_one)), 1 + seed % 16)
   expect found.map(it => (Int(it.duplicate), Int(it.keeper), it.way, it.distance))
     == plain.removals(drawn.map(Model.new))
 }

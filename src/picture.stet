@@ -1,21 +1,26 @@
 // What's remembered of each picture, and the rule for when one is a copy of another.
-import ./fingerprint { Fingerprints }
+import ./distance
+import ./fingerprint { Fingerprint }
 import ./likeness
 import ./netpbm { Layout }
 import ./orientation { Orientation }
 import ./outline { Outline }
+import ./proportions { Shape }
 import ./sharpness { Meter }
 import ./thumbnail { Shrinker, Thumbnail, cell_count }
 
 // The SHA-256 of a picture's layout and pixels.
 pub type Digest = [u8; 32]
 
-pub data Detail { thumbnail: Thumbnail, outline: Outline, prints: Fingerprints }
+pub data Detail { thumbnail: Thumbnail, outline: Outline, print: Fingerprint }
 
 // Nearly blank pictures all look alike once they're shrunk, whatever small thing each one shows.
 pub type Look = blank(Digest) | detailed(Detail)
 
 pub data Picture { layout: Layout, sharpness: Int, look: Look }
+
+// A picture and the file that holds it.
+pub data Photo { name: Text, file_size: Int, picture: Picture }
 
 // A picture is nearly blank if all but a few cells fall in one band of this many levels of
 // lightness.
@@ -55,31 +60,21 @@ pub fn Survey.finish<E>(self, digest: fn() -> Digest fails E) -> Picture {
     return Picture { layout: @layout, sharpness: 0, look: :blank(digest()) }
   }
 
-  detail = Detail { thumbnail: small, outline: Outline(small), prints: fingerprint.all_of(small) }
+  detail = Detail { thumbnail: small, outline: Outline(small), print: fingerprint.of(small) }
   Picture { layout: @layout, sharpness: @meter.score(small), look: :detailed(detail) }
 }
 
 pub fn Picture.pixel_count(self) -> Int { @layout.width * @layout.height }
 
-// A blank picture's digest stands in for its fingerprints. It has 256 bits too, and keeps the
-// picture far from every other blank one.
-pub fn Picture.prints(self) -> Fingerprints {
-  match @look {
-    :blank(digest) => [digest; 8]
-    :detailed(detail) => detail.prints
-  }
+pub fn Picture.detail(self) -> read Detail {
+  :detailed(detail) = @look else panic("a nearly blank picture has no detail")
+  detail
 }
 
-// Allows 2%, and the rounding of each side to a whole pixel.
-fn has_same_proportions(duplicate: Layout, original: Layout, way: Orientation) -> Bool {
-  (width, height) = if way.swaps_sides {
-    (original.height, original.width)
-  } else {
-    (original.width, original.height)
-  }
-
-  (a, b) = (duplicate.width * height, duplicate.height * width)
-  (a - b).abs() <= max(a, b) / 50 + max(max(width, height), max(duplicate.width, duplicate.height))
+// The bits in which this picture's fingerprint differs from that of `original`, turned that way.
+pub fn Picture.distance_from(self, original: Picture, way: Orientation) -> Int {
+  (:detailed(mine), :detailed(theirs)) = (@look, original.look) else return 0
+  distance.between(mine.print, fingerprint.all_ways(theirs.print)[Int(way)])
 }
 
 // Whether this is `original` after it's been turned in that way, and perhaps resized or brightened.
@@ -98,7 +93,7 @@ pub fn Picture.is_copy_of(self, original: Picture, way: Orientation) -> Bool {
     (:blank(mine), :blank(theirs)) => way == :same and @layout == original.layout and mine == theirs
     (:detailed(mine), :detailed(theirs)) => {
       shortest_side = min(@layout.shorter_side(), original.layout.shorter_side())
-      has_same_proportions(@layout, original.layout, way)
+      Shape(@layout).matches(Shape(original.layout, way))
         and mine.outline.agrees_with(theirs.outline, way)
         and likeness.is_copy(mine.thumbnail, theirs.thumbnail.oriented(way), shortest_side)
     }

@@ -2,7 +2,8 @@
 import codec
 import printf
 import system
-import ./groups { Photo, Removal }
+import ./groups { Removal }
+import ./picture { Photo }
 
 // Escapes a name that has control characters, so that it can't forge a line of the report.
 pub fn shown_name(name: Str) -> Text {
