@@ -9,6 +9,9 @@ import ./roster { Entry, Roster }
 type RoundSize = Size where it > 0
 const round_size = 2048
 
+// How many photos one core compares with a roster at a time.
+const batch_size = 128
+
 spec fn is_no_worse(a: Picture, b: Picture) -> Bool {
   (a_pixels, b_pixels) = (a.layout.width * a.layout.height, b.layout.width * b.layout.height)
   a_pixels > b_pixels or (a_pixels == b_pixels and a.sharpness >= b.sharpness)
@@ -39,11 +42,11 @@ spec fn is_justified(removal: Removal, photos: [Photo]) -> Bool {
     and photos[removal.duplicate].picture.is_copy_of(photos[removal.keeper].picture, removal.way)
 }
 
-// Finds the best photo on the roster that's above `duplicate`, and that it's a copy of.
+// Finds the best of the suspects that's above `duplicate`, and that it's a copy of.
 fn first_match(
   photos: [Photo],
-  roster: Roster,
   duplicate: Size,
+  suspects: [Entry],
   is_eligible: fn(Size) -> Bool,
 ) -> Removal? {
   tested claim if result is some(removal) {
@@ -51,14 +54,35 @@ fn first_match(
   }
 
   mine = photos[duplicate].picture
-  Entry { position, way } = try roster.first_accepted(mine, entry => {
-    entry.position < duplicate
-      and is_eligible(entry.position)
-      and mine.is_copy_of(photos[entry.position].picture, entry.way)
-  })
+  var first: Entry? = none
+  for entry in suspects {
+    if first is some(best) and best.order() < entry.order() { continue }
+    if entry.position < duplicate
+        and is_eligible(entry.position)
+        and mine.is_copy_of(photos[entry.position].picture, entry.way) {
+      first = entry
+    }
+  }
 
+  Entry { position, way } = try first
   distance = mine.distance_from(photos[position].picture, way)
   Removal { duplicate, keeper: position, way, distance }
+}
+
+// Finds the first match of each of the photos at `positions` that has one.
+fn first_matches(photos: [Photo], roster: Roster, positions: [Size]) -> List<Removal> {
+  parallel
+    .map(positions.chunks(batch_size).list(), batch => {
+      var found = List<Removal>()
+      for i, suspects in roster.suspects(photos, batch) {
+        if first_match(photos, batch[i], suspects, _ => true) is some(removal) {
+          found.push(removal)
+        }
+      }
+
+      found
+    })
+    .flatten()
 }
 
 // Returns a verdict for each photo, which is none unless it's a copy of a nearly blank one.
@@ -91,17 +115,15 @@ fn settle_round(photos: [Photo], edit verdicts: [Removal?], from: Size, end: Siz
   roster = Roster(photos, round)
 
   // Nearly all of the work is here, where it doesn't yet matter which photos are kept.
-  firsts = parallel.map(round, at => first_match(photos, roster, at, _ => true))
-  for first in firsts {
-    removal = first else continue
+  for removal in first_matches(photos, roster, round) {
     verdicts[removal.duplicate] = if verdicts[removal.keeper] is none {
       removal
     } else {
       // Matching a copy isn't enough, so search on for a match that stays.
       first_match(
         photos,
-        roster,
         removal.duplicate,
+        roster.suspects(photos, [removal.duplicate])[0],
         other => other > removal.keeper and verdicts[other] is none,
       )
     }
@@ -112,9 +134,7 @@ fn settle_round(photos: [Photo], edit verdicts: [Removal?], from: Size, end: Siz
 fn find_later_copies(photos: [Photo], edit verdicts: [Removal?], from: Size, end: Size) {
   kept = Roster(photos, undecided(photos, verdicts, from, end))
   later = undecided(photos, verdicts, end, photos.size)
-  for found in parallel.map(later, at => first_match(photos, kept, at, _ => true)) {
-    if found is some(removal) { verdicts[removal.duplicate] = removal }
-  }
+  for removal in first_matches(photos, kept, later) { verdicts[removal.duplicate] = removal }
 }
 
 // Goes down the ranked photos, and keeps each one unless it's a copy of one that's already kept.

@@ -2,7 +2,9 @@
 //
 // The fingerprints lie side by side, one in each bit of a vector. So do their counts, with a vector
 // for each binary digit, and so one instruction takes a step in all 512 sums.
+import arrays
 import masks
+import cpu/filters
 import ./fingerprint { Fingerprint, bit_count, byte_count }
 
 pub const lane_count = 512
@@ -52,29 +54,42 @@ pub simd fn Panel.new(prints: [Fingerprint]) -> Panel {
 
 type RowNumber = u16 where it <= bit_count
 
+const first_numbers: [u16; 32] = arrays.filled_by(number => u16(number))
+
+// How many items past the end of its list `list_set_bits` may change.
+pub const overrun = 32
+
+// Writes the numbers of the bits that are set, and returns how many there are.
+pub inline fn list_set_bits<n>(words: [u64; n], edit numbers: [u16]) -> Int {
+  var count = 0
+  for part in 0..2 * n {
+    var row = first_numbers
+    for k in 0..32 { row[k] += u16(32 * part) }
+    bits = (words[part / 2] >> (part % 2 * 32)) & 0xffff_ffff
+    count = filters.append_selected_u16(row, bits, edit numbers, count)
+  }
+
+  count
+}
+
 // A fingerprint that's ready to be compared. Only the rows of its light areas have to be added up,
 // or those of its dark ones if they're fewer. Take a lane's dark count, and add twice its ones in
 // those rows. Its distance is then `lights + 256 - sum`, or for dark rows `lights - 256 + sum`.
 pub type Query {
-  picks: [[RowNumber; 16]; 8],  // padded with the row of zeros
+  picks: [RowNumber; 128],  // padded with the row of zeros
   group_count: Int where 0 <= it <= 8,
   offset: [u64; digit_count],  // digits that make a sum carry when it crosses the limit
   inverts: u64,                // all ones if a carry means that the lane is too far
 }
 
-pub fn Query.new(print: Fingerprint, limit: u8) -> Query {
+pub simd fn Query.new(print: Fingerprint, limit: u8) -> Query {
   lights = light_count(print)
   picks_dark = lights > bit_count / 2
   inverts = if picks_dark { u64.max_value() } else { 0 }
-  var picks = [[RowNumber(bit_count); 16]; 8], count = 0
-  for word in 0..bit_count / 64 {
-    var bits = print.load_le64(8 * word) ^ inverts
-    while bits != 0 {
-      picks[count / 16][count % 16] = u16(64 * word + masks.first_set_bit(bits))
-      bits = masks.clear_first_set_bit(bits)
-      count += 1
-    }
-  }
+  var words = [u64(0); 4], picks = [u16(0); 128 + overrun]
+  for k in 0..4 { words[k] = print.load_le64(8 * k) ^ inverts }
+  count = list_set_bits(words, edit picks)
+  picks[count..][..16].fill(bit_count)
 
   crossing = if picks_dark { bit_count - lights + limit + 1 } else { bit_count + lights - limit }
   var offset = [u64(0); digit_count]
@@ -83,7 +98,9 @@ pub fn Query.new(print: Fingerprint, limit: u8) -> Query {
     offset[digit] = if is_set { u64.max_value() } else { 0 }
   }
 
-  Query { picks, group_count: count.ceil_div(16), offset, inverts }
+  var rows = [RowNumber(0); 128]
+  for k in 0..128 { rows[k] = min(picks[k], bit_count) }
+  Query { picks: rows, group_count: count.ceil_div(16), offset, inverts }
 }
 
 // Adds three bits in each lane, and returns the sum's low digit and its carry.
@@ -118,17 +135,30 @@ inline fn Panel.add_eight(self, picks: [RowNumber], edit ones: Row, edit twos: R
 // Returns the lanes whose fingerprints are within the query's limit.
 pub inline fn Panel.near(self, query: Query) -> Row {
   // Each row counts twice, so the lowest digit never changes.
-  var sum = @dark_counts
+  var ones = @dark_counts[1], twos = @dark_counts[2]
+  var higher = [
+    @dark_counts[3],
+    @dark_counts[4],
+    @dark_counts[5],
+    @dark_counts[6],
+    @dark_counts[7],
+    @dark_counts[8],
+  ]
   for group in 0..query.group_count {
-    (a, b) = @add_eight(query.picks[group][..8], edit sum[1], edit sum[2])
-    (c, d) = @add_eight(query.picks[group][8..], edit sum[1], edit sum[2])
+    (a, b) = @add_eight(query.picks[16 * group..][..8], edit ones, edit twos)
+    (c, d) = @add_eight(query.picks[16 * group + 8..][..8], edit ones, edit twos)
     (e, e_carry) = add(a, b, c)
-    var carry = add_to(edit sum[4], e_carry, add_to(edit sum[3], e, d))
-    for digit in 5..digit_count { carry = add_to(edit sum[digit], carry, zeros) }
+    var carry = add_to(edit higher[1], e_carry, add_to(edit higher[0], e, d))
+    for digit in 2..6 { carry = add_to(edit higher[digit], carry, zeros) }
   }
 
-  var near = zeros
-  for digit in 0..digit_count { near = add(near, sum[digit], [query.offset[digit]; 8]).1 }
+  var near = add(zeros, @dark_counts[0], [query.offset[0]; 8]).1
+  near = add(near, ones, [query.offset[1]; 8]).1
+  near = add(near, twos, [query.offset[2]; 8]).1
+  for digit in 0..6 {
+    near = add(near, higher[digit], [query.offset[3 + digit]; 8]).1
+  }
+
   for k in 0..8 { near[k] = (near[k] ^ query.inverts) & @used[k] }
   near
 }

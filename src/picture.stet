@@ -12,7 +12,7 @@ import ./thumbnail { Shrinker, Thumbnail, cell_count }
 // The SHA-256 of a picture's layout and pixels.
 pub type Digest = [u8; 32]
 
-pub data Detail { thumbnail: Thumbnail, outline: Outline, print: Fingerprint }
+pub data Detail { thumbnail: Box<Thumbnail>, outline: Outline, print: Fingerprint }
 
 // Nearly blank pictures all look alike once they're shrunk, whatever small thing each one shows.
 pub type Look = blank(Digest) | detailed(Detail)
@@ -60,7 +60,12 @@ pub fn Survey.finish<E>(self, digest: fn() -> Digest fails E) -> Picture {
     return Picture { layout: @layout, sharpness: 0, look: :blank(digest()) }
   }
 
-  detail = Detail { thumbnail: small, outline: Outline(small), print: fingerprint.of(small) }
+  detail = Detail {
+    thumbnail: Box.of(small),
+    outline: Outline(small),
+    print: fingerprint.of(small),
+  }
+
   Picture { layout: @layout, sharpness: @meter.score(small), look: :detailed(detail) }
 }
 
@@ -94,8 +99,8 @@ pub fn Picture.is_copy_of(self, original: Picture, way: Orientation) -> Bool {
     (:detailed(mine), :detailed(theirs)) => {
       shortest_side = min(@layout.shorter_side(), original.layout.shorter_side())
       Shape(@layout).matches(Shape(original.layout, way))
-        and mine.outline.agrees_with(theirs.outline, way)
-        and likeness.is_copy(mine.thumbnail, theirs.thumbnail.oriented(way), shortest_side)
+        and mine.outline.agrees_with(theirs.outline.oriented(way))
+        and likeness.is_copy(mine.thumbnail.value, theirs.thumbnail.oriented(way), shortest_side)
     }
     else => false
   }

@@ -17,27 +17,22 @@ pub fn Shape.matches(self, other: Shape) -> Bool {
 
 pub fn Shape.ratio(self) -> F64 { F64(@width) / F64(@height) }
 
-// What's known of many shapes at once.
-pub type Spread { narrowest: F64, widest: F64, least_height: Side }
+// What's known of many shapes at once. `pixel` is the largest share of a height that one pixel is.
+pub type Spread { narrowest: F32, widest: F32, pixel: F32 }
 
 pub fn Spread.new(shapes: [Shape]) -> Spread {
-  require not shapes.is_empty()
-
-  var narrowest = shapes[0].ratio(), widest = narrowest, least_height = shapes[0].height
+  var narrowest = F32.infinity(), widest = F32(0), pixel = F32(0)
   for shape in shapes {
-    (narrowest, widest) = (min(narrowest, shape.ratio()), max(widest, shape.ratio()))
-    least_height = min(least_height, shape.height)
+    (narrowest, widest) = (min(narrowest, F32(shape.ratio())), max(widest, F32(shape.ratio())))
+    pixel = max(pixel, 1.0 / F32(shape.height))
   }
 
-  Spread { narrowest, widest, least_height }
+  Spread { narrowest, widest, pixel }
 }
 
-// False only if none of the shapes matches this one. It's the rule of `matches`, divided by both
-// heights, with a little to spare for rounding.
-pub fn Spread.may_match(self, shape: Shape) -> Bool {
-  ratio = shape.ratio()
-  nearest = min(max(ratio, @narrowest), @widest)
-  wider = max(ratio, nearest)
-  (ratio - nearest).abs()
-    <= 0.0201 * wider + max(wider, 1.0) / F64(min(shape.height, @least_height))
+// False only if no shape of one spread matches a shape of the other. It's the rule of `matches`,
+// divided by both heights, with a little to spare for rounding.
+pub inline fn Spread.may_match(self, other: Spread) -> Bool {
+  (wider, narrower) = (max(@narrowest, other.narrowest), min(@widest, other.widest))
+  wider - narrower <= 0.0201 * wider + max(wider, 1.0) * max(@pixel, other.pixel)
 }

@@ -8,8 +8,8 @@ test "a spread never rules out a shape that matches" (sides: [u8; 4], scale: u16
     for across in 1..=400 {
       small = shape(across, down)
       if small.matches(original) {
-        expect spread.may_match(small) and Spread([original]).may_match(small)
-        expect Spread([small]).may_match(original)
+        expect spread.may_match(Spread([small]))
+        expect Spread([small]).may_match(Spread([original]))
       }
     }
   }
@@ -17,5 +17,5 @@ test "a spread never rules out a shape that matches" (sides: [u8; 4], scale: u16
 
 test "a spread rules out other proportions" {
   spread = Spread([shape(4000, 3000), shape(97, 72)])
-  expect not spread.may_match(each(shape(120, 80), shape(72, 96), shape(100, 100)))
+  expect not spread.may_match(Spread([each(shape(120, 80), shape(72, 96), shape(100, 100))]))
 }
