@@ -1,5 +1,6 @@
 // Chooses which pictures to keep, and which are copies of those.
 import parallel
+import ./screen { Lineup, Screen }
 import ./netpbm { Layout }
 import ./orientation { Orientation }
 import ./picture { Digest, Photo, Picture }
@@ -47,6 +48,8 @@ fn first_match(
   photos: [Photo],
   duplicate: Size,
   suspects: [Entry],
+  lineup: Lineup,
+  edit screen: Screen,
   is_eligible: fn(Size) -> Bool,
 ) -> Removal? {
   tested claim if result is some(removal) {
@@ -55,10 +58,12 @@ fn first_match(
 
   mine = photos[duplicate].picture
   var first: Entry? = none
-  for entry in suspects {
+  for i, entry in suspects {
+    if suspects.get(i + 2) is some(next) { screen.prefetch(lineup, next) }
     if first is some(best) and best.order() < entry.order() { continue }
     if entry.position < duplicate
         and is_eligible(entry.position)
+        and screen.passes(photos, lineup, duplicate, entry)
         and mine.is_copy_of(photos[entry.position].picture, entry.way) {
       first = entry
     }
@@ -70,12 +75,18 @@ fn first_match(
 }
 
 // Finds the first match of each of the photos at `positions` that has one.
-fn first_matches(photos: [Photo], roster: Roster, positions: [Size]) -> List<Removal> {
+fn first_matches(
+  photos: [Photo],
+  lineup: Lineup,
+  roster: Roster,
+  positions: [Size],
+) -> List<Removal> {
   parallel
     .map(positions.chunks(batch_size).list(), batch => {
-      var found = List<Removal>()
+      var found = List<Removal>(), screen = Screen(lineup)
       for i, suspects in roster.suspects(photos, batch) {
-        if first_match(photos, batch[i], suspects, _ => true) is some(removal) {
+        if first_match(photos, batch[i], suspects, lineup, edit screen, _ => true)
+            is some(removal) {
           found.push(removal)
         }
       }
@@ -110,12 +121,20 @@ fn undecided(photos: [Photo], verdicts: [Removal?], from: Size, end: Size) -> Li
 }
 
 // Settles the photos in `from..end`, none of which is a copy of one that's kept above them.
-fn settle_round(photos: [Photo], edit verdicts: [Removal?], from: Size, end: Size) {
+fn settle_round(
+  photos: [Photo],
+  edit lineup: Lineup,
+  edit verdicts: [Removal?],
+  from: Size,
+  end: Size,
+) {
   round = undecided(photos, verdicts, from, end)
   roster = Roster(photos, round)
+  lineup.fill(photos, round)
+  var screen = Screen(lineup)
 
   // Nearly all of the work is here, where it doesn't yet matter which photos are kept.
-  for removal in first_matches(photos, roster, round) {
+  for removal in first_matches(photos, lineup, roster, round) {
     verdicts[removal.duplicate] = if verdicts[removal.keeper] is none {
       removal
     } else {
@@ -124,6 +143,8 @@ fn settle_round(photos: [Photo], edit verdicts: [Removal?], from: Size, end: Siz
         photos,
         removal.duplicate,
         roster.suspects(photos, [removal.duplicate])[0],
+        lineup,
+        edit screen,
         other => other > removal.keeper and verdicts[other] is none,
       )
     }
@@ -131,10 +152,18 @@ fn settle_round(photos: [Photo], edit verdicts: [Removal?], from: Size, end: Siz
 }
 
 // Settles each photo from `end` on that's a copy of one that's kept in `from..end`.
-fn find_later_copies(photos: [Photo], edit verdicts: [Removal?], from: Size, end: Size) {
+fn find_later_copies(
+  photos: [Photo],
+  lineup: Lineup,
+  edit verdicts: [Removal?],
+  from: Size,
+  end: Size,
+) {
   kept = Roster(photos, undecided(photos, verdicts, from, end))
   later = undecided(photos, verdicts, end, photos.size)
-  for removal in first_matches(photos, kept, later) { verdicts[removal.duplicate] = removal }
+  for removal in first_matches(photos, lineup, kept, later) {
+    verdicts[removal.duplicate] = removal
+  }
 }
 
 // Goes down the ranked photos, and keeps each one unless it's a copy of one that's already kept.
@@ -148,11 +177,11 @@ pub fn removals(photos: [Photo], per_round: RoundSize = round_size) -> List<Remo
 
   tested claim every i in 1..result.size { result[i - 1].duplicate < result[i].duplicate }
 
-  var verdicts = blank_copies(photos)
+  var verdicts = blank_copies(photos), lineup = Lineup()
   for from in 0..photos.size by per_round {
     end = min(from + per_round, photos.size)
-    settle_round(photos, edit verdicts, from, end)
-    if end < photos.size { find_later_copies(photos, edit verdicts, from, end) }
+    settle_round(photos, edit lineup, edit verdicts, from, end)
+    if end < photos.size { find_later_copies(photos, lineup, edit verdicts, from, end) }
   }
 
   verdicts.filter_map(verdict => verdict)

@@ -2,101 +2,86 @@
 //
 // It has a direction. Brightening can wipe out detail but can't add any, so a washed-out picture is
 // a copy of its original, and the original isn't a copy of it.
-import arrays
-import cpu/simd512
+import ./surroundings
 import ./thumbnail { Samples, Thumbnail, row_samples, sample_count, side }
 import ./tone { Curve }
+import ./orientation { Orientation }
+import ./picture { Picture }
 
 // What may be left unexplained: across the picture, as a share of the copy's contrast, and in any
 // one sample, in levels. The first rejects a similar view, and the second a small added object.
 const max_overall_error = 0.05
-const max_local_error = 24.0
+pub const max_local_error = 24
 
-// For each sample, the highest of its color in its cell and the cells around it, and how far the
-// lowest is below that.
-data Surroundings { highs: Samples, edges: Samples }
+// A picture's thumbnail, with what every comparison needs to know about it.
+pub data Study {
+  small: Thumbnail = Thumbnail { samples: [0; sample_count] },
+  edges: Samples = [0; sample_count],
+  clipped: Int = 0,
+  shorter_side: Int = 1,
+}
 
-// All ones for a sample at that end of its row.
-const leftmost: Samples = arrays.filled_by(i => u8(if i % row_samples < 3 { 255 } else { 0 }))
-const rightmost: Samples = arrays.filled_by(i => leftmost[sample_count - 1 - i])
-
-simd fn Surroundings.new(small: Thumbnail) -> Surroundings {
-  simd512.enable()
-
-  // First up and down. These have a spare cell at each end.
-  var lows = [u8(0); sample_count + 6], highs = [u8(0); sample_count + 6]
-  for y in 0..side {
-    row = small.samples.chunk(y, row_samples)
-    above = small.samples.chunk(max(y - 1, 0), row_samples)
-    below = small.samples.chunk(min(y + 1, side - 1), row_samples)
-    for i in 0..row_samples {
-      lows[3 + y * row_samples + i] = min(min(above[i], row[i]), below[i])
-      highs[3 + y * row_samples + i] = max(max(above[i], row[i]), below[i])
-    }
-  }
-
-  var tops = [u8(0); sample_count], edges = [u8(0); sample_count]
-  for i in 0..sample_count {
-    low = min(min(lows[i] | leftmost[i], lows[i + 3]), lows[i + 6] | rightmost[i])
-    tops[i] = max(max(highs[i] & ~leftmost[i], highs[i + 3]), highs[i + 6] & ~rightmost[i])
-    edges[i] = tone.difference(tops[i], low)
-  }
-
-  Surroundings { highs: tops, edges }
+// Makes this the study of a picture that isn't nearly blank, turned that way.
+pub fn Study.examine(edit self, picture: Picture, way: Orientation) {
+  detail = picture.detail()
+  detail.thumbnail.turn_into(edit @small.samples, way)
+  surroundings.find_edges(@small, edit @edges)
+  (@clipped, @shorter_side) = (detail.clipped, picture.layout.shorter_side())
 }
 
 // Resizing moves an edge by up to a pixel or so, which changes a cell by this share of the edge's
 // height. That's next to nothing for a full-size photo.
-fn edge_drift(shortest_side: Int) -> F64 { min(0.05 + 1.5 * F64(side) / F64(shortest_side), 0.75) }
+pub fn edge_drift(a: Study, b: Study) -> F64 {
+  min(0.05 + 1.5 * F64(side) / F64(min(a.shorter_side, b.shorter_side)), 0.75)
+}
 
-// Whether a brightness curve takes `before` to `after`.
-simd fn is_derived(
-  after: Thumbnail,
-  near_after: Surroundings,
-  before: Thumbnail,
-  near_before: Surroundings,
-  drift: F64,
-) -> Bool {
-  // A cell beside one that has burnt out is partly burnt out too, so keep it out of the fit.
-  var trusted = [u8(0); sample_count], edges = [u8(0); sample_count]
+// A cell beside one that has burnt out is partly burnt out too, so keep it out of the fit.
+simd fn fit(before: Study, after: Study) -> Curve {
+  if after.clipped == 0 { return Curve.fit(before.small.samples, after.small.samples) }
+
+  (highs_before, highs_after) = (surroundings.highs(before.small), surroundings.highs(after.small))
+  var trusted = [u8(0); sample_count]
   for i in 0..sample_count {
-    is_burnt = (near_after.highs[i] >= tone.white) & (near_before.highs[i] < tone.white)
-    trusted[i] = if is_burnt { 255 } else { after.samples[i] }
-
-    // Only an edge that's in both pictures counts, or an added object would excuse itself.
-    edges[i] = min(near_before.edges[i], near_after.edges[i])
+    is_burnt = (highs_after[i] >= tone.white) & (highs_before[i] < tone.white)
+    trusted[i] = if is_burnt { 255 } else { after.small.samples[i] }
   }
 
-  curve = Curve.fit(before.samples, trusted)
+  Curve.fit(before.small.samples, trusted)
+}
+
+// Whether a brightness curve takes `before` to `after`, with `spare` levels added to each limit.
+pub simd fn is_derived(after: Study, before: Study, spare: F64 = 0.0) -> Bool {
+  (curve, drift) = (fit(before, after), edge_drift(before, after))
   var squares = [0.0; 8]
   for y in 0..side {
     var worst = [0.0; 8]
     for block in 0..row_samples / 8 {
       for k in 0..8 {
         i = y * row_samples + 8 * block + k
-        miss = (curve.apply(before.samples[i]) - F64(after.samples[i])).abs()
-        error = max(miss - drift * F64(edges[i]), 0.0)
+
+        // Only an edge that's in both pictures counts, or an added object would excuse itself.
+        edge = min(before.edges[i], after.edges[i])
+        miss = (curve.apply(before.small.samples[i]) - F64(after.small.samples[i])).abs()
+        error = max(miss - drift * F64(edge), 0.0)
         squares[k] += error * error
         worst[k] = max(worst[k], error)
       }
     }
 
-    if not worst.all(error => error <= max_local_error) { return false }
+    if not worst.all(error => error <= F64(max_local_error) + spare) { return false }
   }
 
-  (squares.sum() / F64(sample_count)).sqrt() <= max_overall_error * after.contrast()
+  (squares.sum() / F64(sample_count)).sqrt() <= max_overall_error * after.small.contrast() + spare
 }
 
-// Whether `duplicate` shows the same as `original`, and nothing more. `shortest_side` is the least
-// width or height of the two pictures, in pixels.
-pub fn is_copy(duplicate: Thumbnail, original: Thumbnail, shortest_side: Int) -> Bool {
-  near_duplicate = Surroundings(duplicate)
-  near_original = Surroundings(original)
-  drift = edge_drift(shortest_side)
-  if is_derived(duplicate, near_duplicate, original, near_original, drift) { return true }
+// Whether `duplicate` shows the same as `original` turned that way, and nothing more. Neither may
+// be nearly blank.
+pub fn is_copy(duplicate: Picture, original: Picture, way: Orientation) -> Bool {
+  var mine = Study {}, theirs = Study {}
+  mine.examine(duplicate, :same)
+  theirs.examine(original, way)
 
   // The curve can follow a change of gamma without being able to undo it. So try the other
   // direction too, unless `original` has lost more to black and white.
-  original.clipped_samples() <= duplicate.clipped_samples()
-    and is_derived(original, near_original, duplicate, near_duplicate, drift)
+  is_derived(mine, theirs) or (theirs.clipped <= mine.clipped and is_derived(theirs, mine))
 }

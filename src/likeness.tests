@@ -1,24 +1,10 @@
 import ./canvas { Canvas }
 
 fn comes_from(duplicate: Canvas, original: Canvas) -> Bool {
-  shortest_side = min(duplicate.layout.height, original.layout.height)
-  is_copy(duplicate.thumbnail(), original.thumbnail(), shortest_side)
+  is_copy(duplicate.picture(), original.picture(), :same)
 }
 
 fn are_unrelated(a: Canvas, b: Canvas) -> Bool { not comes_from(a, b) and not comes_from(b, a) }
-
-test "the extremes are those of the cells around" (seed: u16) {
-  picture = canvas.noise(seed, side, side, 3)
-  Surroundings { highs, edges } = Surroundings(picture.thumbnail())
-  for i in [0, 95, 96, seed % sample_count, sample_count - 1] {
-    (x, y) = (i / 3 % side, i / row_samples)
-    around = List.filled_by(9, k => {
-      picture.at((x + k % 3 - 1).clamp(0, side - 1), (y + k / 3 - 1).clamp(0, side - 1), i % 3)
-    })
-
-    expect around.min() == Int(highs[i] - edges[i]) and around.max() == Int(highs[i])
-  }
-}
 
 test "resized and brightened copies pass" (seed: u16) {
   photo = canvas.scene(seed)

@@ -12,7 +12,7 @@ import ./thumbnail { Shrinker, Thumbnail, cell_count }
 // The SHA-256 of a picture's layout and pixels.
 pub type Digest = [u8; 32]
 
-pub data Detail { thumbnail: Box<Thumbnail>, outline: Outline, print: Fingerprint }
+pub data Detail { thumbnail: Box<Thumbnail>, outline: Outline, print: Fingerprint, clipped: Int }
 
 // Nearly blank pictures all look alike once they're shrunk, whatever small thing each one shows.
 pub type Look = blank(Digest) | detailed(Detail)
@@ -64,6 +64,7 @@ pub fn Survey.finish<E>(self, digest: fn() -> Digest fails E) -> Picture {
     thumbnail: Box.of(small),
     outline: Outline(small),
     print: fingerprint.of(small),
+    clipped: small.clipped_samples(),
   }
 
   Picture { layout: @layout, sharpness: @meter.score(small), look: :detailed(detail) }
@@ -97,10 +98,9 @@ pub fn Picture.is_copy_of(self, original: Picture, way: Orientation) -> Bool {
   match (@look, original.look) {
     (:blank(mine), :blank(theirs)) => way == :same and @layout == original.layout and mine == theirs
     (:detailed(mine), :detailed(theirs)) => {
-      shortest_side = min(@layout.shorter_side(), original.layout.shorter_side())
       Shape(@layout).matches(Shape(original.layout, way))
         and mine.outline.agrees_with(theirs.outline.oriented(way))
-        and likeness.is_copy(mine.thumbnail.value, theirs.thumbnail.oriented(way), shortest_side)
+        and likeness.is_copy(self, original, way)
     }
     else => false
   }

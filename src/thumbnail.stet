@@ -46,13 +46,31 @@ pub simd fn Thumbnail.clipped_samples(self) -> Int {
   counts.sum(count => Int(count))
 }
 
-pub simd fn Thumbnail.oriented(self, way: Orientation) -> Thumbnail {
+pub fn Thumbnail.oriented(self, way: Orientation) -> Thumbnail {
+  var turned = Thumbnail { samples: [0; sample_count] }
+  @turn_into(edit turned.samples, way)
+  turned
+}
+
+pub simd fn Thumbnail.turn_into(self, edit turned: Samples, way: Orientation) {
   simd512.enable()
 
-  var samples = [u8(0); sample_count]
+  if way.swaps_sides {
+    for y in 0..side {
+      x = if way.flips_x { side - 1 - y } else { y }
+      for row in 0..side {
+        (from, to) =
+          (3 * (row * side + x), 3 * (y * side + if way.flips_y { side - 1 - row } else { row }))
+        turned[to..to + 3].copy_from(@samples[from..from + 3])
+      }
+    }
+
+    return
+  }
+
   for y in 0..side {
     from = @samples.chunk(if way.flips_y { side - 1 - y } else { y }, row_samples)
-    edit row = samples.chunk(y, row_samples)
+    edit row = turned.chunk(y, row_samples)
     if way.flips_x {
       for x in 0..side {
         for color in 0..3 { row[3 * x + color] = from[3 * (side - 1 - x) + color] }
@@ -61,20 +79,6 @@ pub simd fn Thumbnail.oriented(self, way: Orientation) -> Thumbnail {
       row.copy_from(from)
     }
   }
-
-  Thumbnail { samples: if way.swaps_sides { transposed(samples) } else { samples } }
-}
-
-fn transposed(samples: Samples) -> Samples {
-  var turned = samples
-  for y in 0..side {
-    for x in 0..side {
-      (from, to) = (3 * (x * side + y), 3 * (y * side + x))
-      turned[to..to + 3].copy_from(samples[from..from + 3])
-    }
-  }
-
-  turned
 }
 
 // Makes a thumbnail from a picture's rows as they arrive.

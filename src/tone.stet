@@ -27,22 +27,19 @@ simd fn Sums.add(edit self, before: [u8], after: [u8], weight: F64) {
   require before.size == after.size, before.size % lanes == 0
 
   // A sample that's left out becomes zero, which adds nothing to any sum.
-  var roots = List.filled(before.size, F32(0)), targets = List.filled(before.size, u8(0))
   var count = 0, total = 0
-  for i in 0..before.size {
-    targets[i] = if is_clipped(after[i]) { 0 } else { after[i] }
-    count += Int(targets[i] != 0)
-    total += targets[i]
-  }
-
-  for i in 0..before.size {
-    roots[i] = F32(if targets[i] == 0 { 0 } else { before[i] }).sqrt()
+  for level in after {
+    target = if is_clipped(level) { 0 } else { level }
+    count += Int(target != 0)
+    total += target
   }
 
   var powers = [[0.0; lanes]; 4], products = [[0.0; lanes]; 2]
   for block in 0..before.size / lanes {
     for k in 0..lanes {
-      (t, y) = (F64(roots[block * lanes + k]), F64(targets[block * lanes + k]))
+      (from, to) = (i32(before[block * lanes + k]), i32(after[block * lanes + k]))
+      counts = (to > black) & (to < white)
+      (t, y) = (F64(F32(if counts { from } else { 0 }).sqrt()), F64(to))
       x = t * t  // The root is rounded, so with the level here the sums would disagree.
       powers[0][k] += t
       powers[1][k] += x

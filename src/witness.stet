@@ -1,0 +1,116 @@
+// Shows that no brightness curve takes one thumbnail to another, usually from a part of each.
+//
+// Whatever the curve is, it takes equal levels to equal levels. So none fits if two samples were
+// equal, and have ended up too far apart for both to be near any one level. A good guess at one of
+// the two, a witness, is where an object has appeared.
+import masks
+import ./likeness { Study }
+import ./thumbnail { sample_count }
+import ./tone
+
+// The samples are read in runs, which are a vector and a line of the cache.
+const run_size = 64
+const run_count = sample_count / run_size
+pub type Run = u8 where it < run_count
+
+// A part is every fourth run, so it's spread over the whole picture.
+const part_count = 4
+const part_size = run_count / part_count
+
+inline fn average(a: u8, b: u8) -> u8 { u8((u16(a) + u16(b) + 1) / 2) }
+
+// Returns a witness from `count` runs of a part. It prefers a sample that has changed a lot, at an
+// edge that's new and not at one that's in both pictures.
+simd fn find(after: Study, before: Study, first: Size, count: Size) -> Int {
+  require first + part_count * (count - 1) < run_count
+
+  var scores = [u8(0); run_size], runs = [u8(first); run_size]
+  for n in 0..count {
+    run = first + part_count * n
+    for k in 0..run_size {
+      i = run_size * run + k
+      change = tone.difference(after.small.samples[i], before.small.samples[i])
+      shared_edge = min(after.edges[i], before.edges[i])
+      new_edge = after.edges[i] - shared_edge
+      score = average(min(change, new_edge), change).saturating_sub(average(shared_edge, 0))
+      runs[k] = if score > scores[k] { u8(run) } else { runs[k] }
+      scores[k] = max(scores[k], score)
+    }
+  }
+
+  var best: u8 = 0
+  for k in 0..run_size { best = max(best, scores[k]) }
+  lane = masks.first_set_bit(masks.bitmask_x64(k => scores[k] == best))
+  run_size * Int(runs[lane]) + lane
+}
+
+// How far an edge may move a sample, rounded up. `drift` is in 256ths.
+inline fn leeway(edge: u8, drift: u8) -> u8 { u8((u16(edge) * u16(drift) + 255) >> 8) }
+
+// Whether a sample in those runs was equal to the witness, and has ended up too far from it.
+simd fn is_borne_out(
+  witness: Int,
+  after: Study,
+  before: Study,
+  first: Size,
+  count: Size,
+  drift: u8,
+) -> Bool {
+  require first + part_count * (count - 1) < run_count
+
+  (level_before, level_after) = (before.small.samples[witness], after.small.samples[witness])
+  var widest = [u8(0); run_size]
+  for n in 0..count {
+    for k in 0..run_size {
+      i = run_size * (first + part_count * n) + k
+      edge = min(after.edges[i], before.edges[i])
+      gap = tone.difference(after.small.samples[i], level_after).saturating_sub(leeway(edge, drift))
+      widest[k] = max(widest[k], if before.small.samples[i] == level_before { gap } else { 0 })
+    }
+  }
+
+  allowed = u8(
+    2 * likeness.max_local_error + leeway(min(after.edges[witness], before.edges[witness]), drift)
+  )
+  masks.bitmask_x64(k => widest[k] > allowed) != 0
+}
+
+// True only if no brightness curve takes `before` to `after`.
+//
+// `lead` is where a witness was last found in `after`, and is tried first. What sets a picture
+// apart from one look-alike usually sets it apart from the rest.
+pub fn rules_out(after: Study, before: Study, edge_drift: F64, edit lead: Run?) -> Bool {
+  drift = u8((edge_drift * 256.0).to_int_clamped(0, 254) + 1)
+  if lead is some(run) and is_borne_out(find(after, before, run, 1), after, before, run, 1, drift) {
+    return true
+  }
+
+  // Each part's witness is tried in its own part, and only then in the others.
+  var witnesses = [0; part_count]
+  for shift in 0..part_count {
+    for own in 0..part_count {
+      if shift == 0 { witnesses[own] = find(after, before, own, part_size) }
+      part = (own + shift) % part_count
+      if is_borne_out(witnesses[own], after, before, part, part_size, drift) {
+        lead = u8(witnesses[own] / run_size)
+        return true
+      }
+    }
+  }
+
+  false
+}
+
+// Starts loading what `rules_out` will read first.
+pub inline fn prefetch(study: Study, lead: Run?) {
+  if lead is some(run) {
+    study.small.samples.prefetch(run_size * Int(run))
+    study.edges.prefetch(run_size * Int(run))
+    return
+  }
+
+  for run in 0..run_count by part_count {
+    study.small.samples.prefetch(run_size * run)
+    study.edges.prefetch(run_size * run)
+  }
+}
