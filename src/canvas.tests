@@ -1,6 +1,7 @@
 // Whole pictures in memory, for other modules' tests to draw and edit.
 import random
 import sha256
+import ./likeness { Study }
 import ./netpbm { Channels, Layout }
 import ./orientation { Orientation }
 import ./picture { Picture, Survey }
@@ -130,4 +131,10 @@ pub fn album(seed: u16, size: Int) -> List<Canvas> {
   var drawn: List<Canvas> = [landscape(seed), landscape(seed ^ 1), draw(8, 6, 1, (_, _, _) => 9)]
   while drawn.size < size { drawn.push(drawn[rng.below(drawn.size)].edited(edit rng)) }
   drawn
+}
+
+pub fn Canvas.study(self) -> Study {
+  var study = Study {}
+  study.examine(@picture(), :same)
+  study
 }

@@ -5,6 +5,7 @@
 import ./surroundings
 import ./thumbnail { Samples, Thumbnail, row_samples, sample_count, side }
 import ./tone { Curve }
+import ./estimate { Basis }
 import ./orientation { Orientation }
 import ./picture { Picture }
 
@@ -19,6 +20,7 @@ pub data Study {
   edges: Samples = [0; sample_count],
   clipped: Int = 0,
   shorter_side: Int = 1,
+  basis: Basis = estimate.no_basis,
 }
 
 // Makes this the study of a picture that isn't nearly blank, turned that way.
@@ -27,6 +29,7 @@ pub fn Study.examine(edit self, picture: Picture, way: Orientation) {
   detail.thumbnail.turn_into(edit @small.samples, way)
   surroundings.find_edges(@small, edit @edges)
   (@clipped, @shorter_side) = (detail.clipped, picture.layout.shorter_side())
+  @basis = detail.basis
 }
 
 // Resizing moves an edge by up to a pixel or so, which changes a cell by this share of the edge's
@@ -35,8 +38,10 @@ pub fn edge_drift(a: Study, b: Study) -> F64 {
   min(0.05 + 1.5 * F64(side) / F64(min(a.shorter_side, b.shorter_side)), 0.75)
 }
 
+pub fn overall_limit(after: Study) -> F64 { max_overall_error * after.small.contrast() }
+
 // A cell beside one that has burnt out is partly burnt out too, so keep it out of the fit.
-simd fn fit(before: Study, after: Study) -> Curve {
+pub simd fn fit(before: Study, after: Study) -> Curve {
   if after.clipped == 0 { return Curve.fit(before.small.samples, after.small.samples) }
 
   (highs_before, highs_after) = (surroundings.highs(before.small), surroundings.highs(after.small))
@@ -49,8 +54,8 @@ simd fn fit(before: Study, after: Study) -> Curve {
   Curve.fit(before.small.samples, trusted)
 }
 
-// Whether a brightness curve takes `before` to `after`, with `spare` levels added to each limit.
-pub simd fn is_derived(after: Study, before: Study, spare: F64 = 0.0) -> Bool {
+// Whether a brightness curve takes `before` to `after`.
+pub simd fn is_derived(after: Study, before: Study) -> Bool {
   (curve, drift) = (fit(before, after), edge_drift(before, after))
   var squares = [0.0; 8]
   for y in 0..side {
@@ -68,10 +73,10 @@ pub simd fn is_derived(after: Study, before: Study, spare: F64 = 0.0) -> Bool {
       }
     }
 
-    if not worst.all(error => error <= F64(max_local_error) + spare) { return false }
+    if not worst.all(error => error <= F64(max_local_error)) { return false }
   }
 
-  (squares.sum() / F64(sample_count)).sqrt() <= max_overall_error * after.small.contrast() + spare
+  (squares.sum() / F64(sample_count)).sqrt() <= overall_limit(after)
 }
 
 // Whether `duplicate` shows the same as `original` turned that way, and nothing more. Neither may

@@ -1,5 +1,6 @@
 // What's remembered of each picture, and the rule for when one is a copy of another.
 import ./distance
+import ./estimate { Basis }
 import ./fingerprint { Fingerprint }
 import ./likeness
 import ./netpbm { Layout }
@@ -12,7 +13,13 @@ import ./thumbnail { Shrinker, Thumbnail, cell_count }
 // The SHA-256 of a picture's layout and pixels.
 pub type Digest = [u8; 32]
 
-pub data Detail { thumbnail: Box<Thumbnail>, outline: Outline, print: Fingerprint, clipped: Int }
+pub data Detail {
+  thumbnail: Box<Thumbnail>,
+  outline: Outline,
+  print: Fingerprint,
+  clipped: Int,
+  basis: Basis,
+}
 
 // Nearly blank pictures all look alike once they're shrunk, whatever small thing each one shows.
 pub type Look = blank(Digest) | detailed(Detail)
@@ -65,6 +72,7 @@ pub fn Survey.finish<E>(self, digest: fn() -> Digest fails E) -> Picture {
     outline: Outline(small),
     print: fingerprint.of(small),
     clipped: small.clipped_samples(),
+    basis: Basis(small),
   }
 
   Picture { layout: @layout, sharpness: @meter.score(small), look: :detailed(detail) }

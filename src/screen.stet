@@ -1,15 +1,12 @@
 // Puts many pairs through the second check, far faster than one at a time, by reusing what it has
 // worked out about each picture. It passes every pair that the check itself does, and hardly any
 // other.
+import ./estimate { Estimate }
 import ./likeness { Study }
 import ./orientation { Orientation }
 import ./picture { Photo }
 import ./roster { Entry }
 import ./witness { Run }
-
-// The screen turns the duplicate, while the check turns the original, so their sums are added in
-// different orders. This many levels is far more than the rounding can come to.
-const spare = 0.05
 
 // The photos that others are compared with, which are at most a round apart.
 pub type Lineup { from: Size = 0, studies: List<Box<Study>> = [] }
@@ -41,8 +38,13 @@ pub fn Screen.new(lineup: Lineup) -> Screen {
 
 fn may_be_derived(after: Study, before: Study, edit lead: Run?) -> Bool {
   drift = likeness.edge_drift(after, before)
+  if lead is some(run) and witness.rules_out_at(after, before, drift, run) { return false }
+  if after.clipped == 0 {
+    return not Estimate(after, before).rules_out(after, before, edit lead)
+  }
+
   not witness.rules_out(after, before, drift, edit lead)
-    and likeness.is_derived(after, before, spare)
+    and not Estimate.exactly(likeness.fit(before, after)).rules_out(after, before, edit lead)
 }
 
 // False only if the photo at `duplicate` isn't a copy of the entry.

@@ -35,6 +35,8 @@ pub fn Thumbnail.contrast(self) -> F64 {
   F64(squares * cell_count - sum * sum).sqrt() / F64(256 * cell_count)
 }
 
+pub simd fn Thumbnail.total(self) -> Int { @samples.sum(level => Int(level)) }
+
 pub simd fn Thumbnail.clipped_samples(self) -> Int {
   var counts = [u8(0); 64]
   for block in 0..sample_count / 64 {

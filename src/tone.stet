@@ -2,16 +2,25 @@
 //
 // The change is modeled as one curve for all three colors, `a + b√x + cx`, clipped to black and
 // white. That's exact for added or multiplied light, and close for a change of gamma.
+import arrays
+import ./thumbnail { Samples, sample_count }
 
 const lanes = 8
 const black = 2
 pub const white = 253
 
-pub type Curve { a: F64, b: F64, c: F64 }
+pub data Curve { a: F64, b: F64, c: F64 }
 
 pub inline fn Curve.apply(self, level: u8) -> F64 {
   (@a + @b * root(level) + @c * F64(level)).clamp(0.0, 255.0)
 }
+
+pub inline fn Curve.plus(self, other: Curve, times: F64) -> Curve {
+  Curve { a: @a + times * other.a, b: @b + times * other.b, c: @c + times * other.c }
+}
+
+// No term of the curve, and no sum of them, is further from zero than this.
+pub inline fn Curve.reach(self) -> F64 { @a.abs() + 16.0 * @b.abs() + 255.0 * @c.abs() }
 
 inline fn root(level: u8) -> F64 { F32(level).sqrt() }
 
@@ -67,9 +76,26 @@ pub fn Curve.fit(before: [u8], after: [u8]) -> Curve {
   sums.add(anchors, anchors, 0.01)
   sums.add(before, after, 1.0)
 
-  // Solve by elimination. Cramer's rule loses too many digits on a picture with few levels.
-  [n, t, x, tx, xx] = sums.powers
-  [y, yt, yx] = sums.products
+  sums.solve()
+}
+
+// Returns what a fit of all of `before` gains for each 1 that's added to the sum of y, yt or yt².
+pub fn responses(before: Samples) -> [Curve; 3] {
+  var sums = Sums {}
+  sums.add(anchors, anchors, 0.01)
+  sums.add(before, gray, 1.0)
+  arrays.map(
+    [[1.0, 0.0, 0.0], [0.0, 1.0, 0.0], [0.0, 0.0, 1.0]],
+    products => Sums { powers: sums.powers, products }.solve(),
+  )
+}
+
+const gray: Samples = [128; sample_count]
+
+// Solves by elimination. Cramer's rule loses too many digits on a picture with few levels.
+fn Sums.solve(self) -> Curve {
+  [n, t, x, tx, xx] = @powers
+  [y, yt, yx] = @products
   (t_spread, x_spread, t_with_x) = (x - t * t / n, xx - x * x / n, tx - t * x / n)
   (y_with_t, y_with_x) = (yt - y * t / n, yx - y * x / n)
   x_per_t = t_with_x / t_spread

@@ -9,8 +9,8 @@ import ./thumbnail { sample_count }
 import ./tone
 
 // The samples are read in runs, which are a vector and a line of the cache.
-const run_size = 64
-const run_count = sample_count / run_size
+pub const run_size = 64
+pub const run_count = sample_count / run_size
 pub type Run = u8 where it < run_count
 
 // A part is every fourth run, so it's spread over the whole picture.
@@ -75,15 +75,17 @@ simd fn is_borne_out(
   masks.bitmask_x64(k => widest[k] > allowed) != 0
 }
 
-// True only if no brightness curve takes `before` to `after`.
-//
-// `lead` is where a witness was last found in `after`, and is tried first. What sets a picture
-// apart from one look-alike usually sets it apart from the rest.
+fn in_256ths(edge_drift: F64) -> u8 { u8((edge_drift * 256.0).to_int_clamped(0, 254) + 1) }
+
+// Like `rules_out`, but only looks in one run. What sets a picture apart from one look-alike
+// usually sets it apart from the rest, so it's worth trying the run that last did.
+pub fn rules_out_at(after: Study, before: Study, edge_drift: F64, run: Run) -> Bool {
+  is_borne_out(find(after, before, run, 1), after, before, run, 1, in_256ths(edge_drift))
+}
+
+// True only if no brightness curve takes `before` to `after`. Then `lead` is the witness's run.
 pub fn rules_out(after: Study, before: Study, edge_drift: F64, edit lead: Run?) -> Bool {
-  drift = u8((edge_drift * 256.0).to_int_clamped(0, 254) + 1)
-  if lead is some(run) and is_borne_out(find(after, before, run, 1), after, before, run, 1, drift) {
-    return true
-  }
+  drift = in_256ths(edge_drift)
 
   // Each part's witness is tried in its own part, and only then in the others.
   var witnesses = [0; part_count]

@@ -1,17 +1,13 @@
 import random
-import ./canvas { Canvas }
-
-fn study_of(drawn: Canvas) -> Study {
-  var study = Study {}
-  study.examine(drawn.picture(), :same)
-  study
-}
+import ./canvas
 
 // A ramp with two flat patches of one level, which `first` and `second` are added to.
 fn patches(first: Int, second: Int) -> Study {
-  study_of(canvas.draw(32, 32, 1, (x, y, _) => {
+  drawn = canvas.draw(32, 32, 1, (x, y, _) => {
     if x >= 8 { 6 * x } else if y < 16 { 100 + first } else { 100 + second }
-  }))
+  })
+
+  drawn.study()
 }
 
 test "equal levels may end up twice the local limit apart, and no more" {
@@ -26,14 +22,15 @@ test "equal levels may end up twice the local limit apart, and no more" {
   }
 }
 
-test "it never rules out what the check accepts, whatever its lead" (seed: u16, run: Run) {
+test "it never rules out what the check accepts" (seed: u16, run: Run) {
   var rng = random.new(seed), lead: Run? = run
   original = if seed % 2 == 0 { canvas.landscape(seed) } else { canvas.scene(seed) }
   for _ in 0..8 {
     edited = original.edited(edit rng).edited(edit rng)
     if edited.picture().look is :blank(_) { continue }
-    (after, before) = (study_of(edited), study_of(original))
-    if rules_out(after, before, likeness.edge_drift(after, before), edit lead) {
+    (after, before) = (edited.study(), original.study())
+    drift = likeness.edge_drift(after, before)
+    if rules_out(after, before, drift, edit lead) or rules_out_at(after, before, drift, run) {
       expect not likeness.is_derived(after, before)
     }
   }
