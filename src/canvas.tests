@@ -4,7 +4,7 @@ import sha256
 import ./likeness { Study }
 import ./netpbm { Channels, Layout }
 import ./orientation { Orientation }
-import ./picture { Picture, Survey }
+import ./picture { Picture }
 import ./thumbnail { Shrinker, Thumbnail }
 
 pub data Canvas { layout: Layout, samples: List<u8> }
@@ -90,9 +90,7 @@ pub fn Canvas.blurred(self) -> Canvas {
 }
 
 pub fn Canvas.picture(self) -> Picture {
-  var survey = Survey(@layout)
-  survey.add_rows(@samples)
-  survey.finish(() => sha256.sha256(@samples))
+  picture.of_samples(@layout, @samples, () => sha256.sha256(@samples))
 }
 
 pub fn Canvas.file(self) -> List<u8> {

@@ -1,5 +1,6 @@
 // Finds and reads the pictures in the files and folders that the user named.
 import cores
+import file_details
 import io
 import ./load
 import ./netpbm
@@ -49,7 +50,8 @@ fn Collection.sources_in(edit self, place: Path) -> List<Source> {
 type Outcome = read(Photo) | unreadable(Unreadable)
 
 fn Source.read(self) -> Outcome {
-  picture = load.read_picture(@path) catch e {
+  var buffer = List<u8>()
+  picture = load.read_picture(file_details.open_regular_file(@path), edit buffer) catch e {
     reason: Text = match e {
       netpbm.Problem(problem) => problem.message
       io.Error(error) => "{error.reason}"

@@ -1,7 +1,8 @@
 // 256 bits that say which of a picture's 16 by 16 areas are light.
 import masks
+import cpu/simd512
 import ./orientation { Orientation }
-import ./thumbnail { Thumbnail }
+import ./thumbnail { Lightness }
 
 const side = thumbnail.side / 2
 pub const bit_count = side * side
@@ -13,26 +14,65 @@ pub type Fingerprint = [u8; byte_count]
 // A picture's fingerprint in each orientation, in the order of `Orientation.all`.
 pub type Fingerprints = [Fingerprint; 8]
 
-fn area_lightness(small: Thumbnail, area: Size) -> Int {
-  corner = 2 * (area / side * thumbnail.side + area % side)
-  [0, 1, thumbnail.side, thumbnail.side + 1].sum(offset => small.lightness(corner + offset))
+// The lightness of each area, which is that of its four cells.
+pub type Areas = [Area; bit_count]
+type Area = i32 where 0 <= it < 1 << 18
+
+pub simd fn areas_of(cells: Lightness) -> Areas {
+  var areas = [Area(0); bit_count]
+  for y in 0..side {
+    (top, bottom) = (cells.chunk(2 * y, 2 * side), cells.chunk(2 * y + 1, 2 * side))
+    for x in 0..side {
+      areas[y * side + x] =
+        i32(top[2 * x]) + i32(top[2 * x + 1]) + i32(bottom[2 * x]) + i32(bottom[2 * x + 1])
+    }
+  }
+
+  areas
+}
+
+// Finds the two in the middle a bit at a time, since counting is much faster than sorting.
+inline fn median(areas: Areas) -> i32 {
+  var lower: i32 = 0, upper: i32 = 0
+  for bit in reverse 0..18 {
+    (lower_guess, upper_guess) = (lower | i32(1 << bit), upper | i32(1 << bit))
+    var below_lower = 0, below_upper = 0
+    for y in 0..side {
+      below_lower += masks.bitmask_x16(x => areas[y * side + x] < lower_guess).count_ones()
+      below_upper += masks.bitmask_x16(x => areas[y * side + x] < upper_guess).count_ones()
+    }
+
+    lower |= i32(Int(below_lower < bit_count / 2) << bit)
+    upper |= i32(Int(below_upper <= bit_count / 2) << bit)
+  }
+
+  (lower + upper) / 2
 }
 
 // The level above which an area is light. Brightening keeps each area on its side of the median,
 // but the median lies within any large flat background, whose bits would then be noise. So divide a
 // little below it, or a little above if the background is the darkest part.
-fn dividing_level(areas: [Int]) -> Int {
-  ordered = areas.sorted()
-  median = (ordered[bit_count / 2 - 1] + ordered[bit_count / 2]) / 2
-  margin = areas.sum(area => (area - median).abs()) / bit_count / 8
-  max(median - margin, ordered[0] + margin)
+inline fn dividing_level(areas: Areas) -> i32 {
+  middle = median(areas)
+  var spread = 0, darkest = i32.max_value()
+  for area in areas {
+    spread += (area - middle).abs()
+    darkest = min(darkest, area)
+  }
+
+  margin = i32(spread / bit_count / 8)
+  max(middle - margin, darkest + margin)
 }
 
-pub fn of(small: Thumbnail) -> Fingerprint {
-  areas = List.filled_by(bit_count, area => area_lightness(small, area))
+pub simd fn of(areas: Areas) -> Fingerprint {
+  simd512.enable()
+
   level = dividing_level(areas)
   var print = [u8(0); byte_count]
-  for bit in 0..bit_count { print[bit / 8] |= u8(Int(areas[bit] > level) << (bit % 8)) }
+  for y in 0..side {
+    print.store_le16(2 * y, masks.bitmask_x16(x => areas[y * side + x] > level))
+  }
+
   print
 }
 

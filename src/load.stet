@@ -1,9 +1,8 @@
 // Reads a picture file, a band of rows at a time.
-import file_details
 import io
 import sha256 { Sha256 }
-import ./netpbm { Header, Problem }
-import ./picture { Digest, Picture, Survey }
+import ./netpbm { Header, Layout, Problem }
+import ./picture { Picture, Survey }
 
 // Small enough to stay in the processor's cache while it's worked on.
 const band_bytes = 1 << 18
@@ -39,20 +38,42 @@ fn survey_pixels(file: io.File, header: Header) -> Survey {
   survey
 }
 
-// Hashes the samples at their full depth, and leaves out the header's spacing and comments.
-fn digest_pixels(file: io.File, header: Header) -> Digest {
-  layout = header.layout
+// A digest covers the samples at their full depth, and leaves out the header's spacing and
+// comments.
+fn start_digest(layout: Layout) -> Sha256 {
   var hash = Sha256()
   hash.add("{layout.width} {layout.height} {layout.channels} {layout.max_value}\n")
-  file.read_with(at: header.size, chunk => hash.add(chunk))
-  hash.digest()
+  hash
 }
 
-pub fn read_picture(path: Path) -> Picture {
-  file = file_details.open_regular_file(path)
+fn read_in_bands(file: io.File, size: Size) -> Picture {
+  header = read_header(file)
+  header.check_file_size(size)  // Nothing is allocated on the header's word alone.
+  survey_pixels(file, header).finish(() => {
+    var hash = start_digest(header.layout)
+    file.read_with(at: header.size, chunk => hash.add(chunk))
+    hash.digest()
+  })
+}
+
+fn from_bytes(bytes: [u8]) -> Picture {
+  header = netpbm.parse_header(bytes)
+  header.check_file_size(bytes.size)
+  (layout, stored) = (header.layout, bytes[header.size..])
+  scaled = if layout.max_value == 255 { [] } else { netpbm.to_eight_bits(stored, layout.max_value) }
+  samples = if layout.max_value == 255 { stored } else { scaled[..] }
+  picture.of_samples(layout, samples, () => start_digest(layout).digest_with(stored))
+}
+
+// A file that's no larger than a band is read with one call, into `buffer`, which is only for
+// reuse.
+pub fn read_picture(file: io.File, edit buffer: List<u8>) -> Picture {
   file.fail_if_changed(() => {
-    header = read_header(file)
-    header.check_file_size(file.size())  // Nothing is allocated on the header's word alone.
-    survey_pixels(file, header).finish(() => digest_pixels(file, header))
+    size = file.size()
+
+    // A file that the system makes up, as in /proc, may have bytes though its size is 0.
+    if size == 0 or size > band_bytes { return read_in_bands(file, size) }
+    buffer.grow_to(size, 0)
+    from_bytes(buffer[..file.read_at(0, edit buffer[..size])])
   })
 }

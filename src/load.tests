@@ -5,7 +5,8 @@ with Fs, Disk, FileInfo, FileControl = FakeDisk.new()
 
 fn loaded(bytes: [u8]) -> Picture {
   io.save("picture", bytes)
-  read_picture("picture")
+  var buffer = List<u8>()
+  read_picture(io.open("picture"), edit buffer)
 }
 
 test "a file of several bands gives the same picture as its pixels do" {
@@ -14,7 +15,7 @@ test "a file of several bands gives the same picture as its pixels do" {
 }
 
 test "a comment can be any length" {
-  comment = "x".repeat(each(242, 243, 244, 245, 5000))
+  comment = "x".repeat(each(242, 243, 244, 245, 5000, band_bytes))
   expect loaded("P5 #{comment}\n2 1 255\n0z") == loaded("P5 2 1 255\n0z")
 }
 
@@ -40,4 +41,8 @@ test "a damaged file is read or refused, and never panics" (position: u8, new_by
   if new_byte is some(byte) { bytes[at] = byte } else { bytes.truncate(at) }
   _ = loaded(bytes) catch Problem(_) { return }
   expect new_byte is not none
+}
+
+test "a blank picture has one digest, whether it's read whole or in bands" {
+  expect loaded("P5 #{"x".repeat(band_bytes)}\n2 1 255\nzz") == loaded("P5 2 1 255\nzz")
 }

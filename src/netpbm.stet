@@ -87,13 +87,25 @@ pub fn Header.check_file_size(self, file_size: Int) {
 }
 
 // Rescales samples as they're stored to one byte each, with 255 as white.
-pub fn to_eight_bits(stored: [u8], max_value: MaxValue) -> List<u8> {
-  var samples = List.filled(stored.size / sample_bytes(max_value), u8(0))
-  for i in 0..samples.size {
-    value = if max_value > 255 { Int(stored.load_be16(2 * i)) } else { Int(stored[i]) }
-    if value > max_value { fail Problem.bad_sample }
-    samples[i] = u8((value * 255 + max_value / 2) / max_value)
+pub simd fn to_eight_bits(stored: [u8], max_value: MaxValue) -> List<u8> {
+  // Multiplying is much faster than dividing. The extra half keeps each quotient so far from a
+  // whole number that rounding can't cross one.
+  share = 1.0 / F64(max_value)
+  (scale, offset) = (255.0 * share, (F64(max_value / 2) + 0.5) * share)
+  var samples = List.filled(stored.size / sample_bytes(max_value), u8(0)), brightest: u16 = 0
+  if max_value > 255 {
+    for i in 0..samples.size {
+      value = (u16(stored[2 * i]) << 8) | u16(stored[2 * i + 1])
+      brightest = max(brightest, value)
+      samples[i] = u8((F64(value) * scale + offset).to_int_clamped(0, 255))
+    }
+  } else {
+    for i in 0..samples.size {
+      brightest = max(brightest, stored[i])
+      samples[i] = u8((F64(stored[i]) * scale + offset).to_int_clamped(0, 255))
+    }
   }
 
+  if brightest > max_value { fail Problem.bad_sample }
   samples
 }

@@ -46,3 +46,15 @@ test "samples of any depth are scaled to bytes" {
   expect to_eight_bits([0, 0, 128, 0, 255, 255], 65_535) == [0, 128, 255]
   expect to_eight_bits([16], 15) fails :bad_sample
 }
+
+test "every sample is scaled as a division would" (max_value: MaxValue) {
+  values =
+    List.filled_by(min(max_value + 1, 2000), i => (max_value - 33 * i).floor_mod(max_value + 1))
+  var stored = List<u8>()
+  for value in values {
+    if max_value > 255 { stored.put_be16(u16(value)) } else { stored.push(u8(value)) }
+  }
+
+  expect to_eight_bits(stored, max_value)
+    == values.map(value => u8((value * 255 + max_value / 2) / max_value))
+}

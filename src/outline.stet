@@ -4,26 +4,26 @@
 // often go opposite ways aren't copies, and needn't have the much slower second check.
 import arrays
 import cpu/simd512
+import ./fingerprint { Areas }
 import ./orientation { Orientation }
 import ./panel
-import ./thumbnail { Thumbnail }
 
 const side = 8
-const cells_across = thumbnail.side / side
 
 // The lightness of 8 by 8 areas, row by row.
 pub type Outline { levels: [u8; side * side] }
 
-pub fn Outline.new(small: Thumbnail) -> Outline {
-  var sums = [0; side * side]
-  for y in 0..thumbnail.side {
-    for x in 0..thumbnail.side {
-      sums[y / cells_across * side + x / cells_across] += small.lightness(y * thumbnail.side + x)
+// Each of its areas is four of a fingerprint's, or 16 cells.
+pub fn Outline.new(areas: Areas) -> Outline {
+  var levels = [u8(0); side * side]
+  for y in 0..side {
+    (top, bottom) = (areas.chunk(2 * y, 2 * side), areas.chunk(2 * y + 1, 2 * side))
+    for x in 0..side {
+      sum = top[2 * x] + top[2 * x + 1] + bottom[2 * x] + bottom[2 * x + 1]
+      levels[y * side + x] = u8(sum / (256 * 16))
     }
   }
 
-  var levels = [u8(0); side * side]
-  for area, sum in sums { levels[area] = u8(sum / (256 * cells_across * cells_across)) }
   Outline { levels }
 }
 

@@ -1,7 +1,9 @@
 import random
 import ./canvas { Canvas }
 
-fn outline_of(picture: Canvas) -> Outline { Outline(picture.thumbnail()) }
+fn outline_of(picture: Canvas) -> Outline {
+  Outline(fingerprint.areas_of(picture.thumbnail().lightness()))
+}
 
 test "a copy's outline agrees" (seed: u16, way: Orientation) {
   photo = canvas.scene(seed)

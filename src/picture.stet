@@ -8,7 +8,8 @@ import ./orientation { Orientation }
 import ./outline { Outline }
 import ./proportions { Shape }
 import ./sharpness { Meter }
-import ./thumbnail { Shrinker, Thumbnail, cell_count }
+import ./shrinking
+import ./thumbnail { Lightness, Shrinker, Thumbnail, cell_count }
 
 // The SHA-256 of a picture's layout and pixels.
 pub type Digest = [u8; 32]
@@ -34,9 +35,17 @@ pub data Photo { name: Text, file_size: Int, picture: Picture }
 const band = 12
 const few_cells = cell_count / 32
 
-fn is_nearly_blank(small: Thumbnail) -> Bool {
+simd fn is_nearly_blank(cells: Lightness) -> Bool {
+  // Most pictures have too many cells on both sides of their mean for a band to leave either out.
+  mean = cells.sum(cell => Int(cell)) / cell_count / 256
+  (dark, light) = (i32(mean - band / 2), i32(mean + band / 2))
+  darker = cells.count(cell => i32(cell / 256) <= dark)
+  if darker > few_cells and cells.count(cell => i32(cell / 256) >= light) > few_cells {
+    return false
+  }
+
   var counts = [0; 256]
-  for cell in 0..cell_count { counts[small.lightness(cell) / 256] += 1 }
+  for cell in cells { counts[cell / 256] += 1 }
   for darkest in 0..=256 - band {
     if counts[darkest..darkest + band].sum() >= cell_count - few_cells { return true }
   }
@@ -54,28 +63,43 @@ pub fn Survey.new(layout: Layout) -> Survey {
 pub fn Survey.add_rows(edit self, samples: [u8]) {
   require samples.size % @layout.row_samples() == 0
 
-  for row in samples.chunks(@layout.row_samples()) {
-    @shrinker.add_row(row)
-    @meter.add_row(row)
-  }
+  for row in samples.chunks(@layout.row_samples()) { @shrinker.add_row(row) }
+  @meter.add_rows(samples)
+}
+
+pub fn Survey.finish<E>(self, digest: fn() -> Digest fails E) -> Picture {
+  describe(@layout, @shrinker.finish(), @meter, digest)
+}
+
+// Surveys a picture that's held whole, with a byte for each sample.
+pub fn of_samples<E>(layout: Layout, samples: [u8], digest: fn() -> Digest fails E) -> Picture {
+  var meter = Meter(layout)
+  meter.add_rows(samples)
+  describe(layout, shrinking.shrink(layout, samples), meter, digest)
 }
 
 // Only calls `digest` for a nearly blank picture, since hashing is slower than all the rest.
-pub fn Survey.finish<E>(self, digest: fn() -> Digest fails E) -> Picture {
-  small = @shrinker.finish()
-  if is_nearly_blank(small) {
-    return Picture { layout: @layout, sharpness: 0, look: :blank(digest()) }
+fn describe<E>(
+  layout: Layout,
+  small: Thumbnail,
+  meter: Meter,
+  digest: fn() -> Digest fails E,
+) -> Picture {
+  cells = small.lightness()
+  if is_nearly_blank(cells) {
+    return Picture { layout, sharpness: 0, look: :blank(digest()) }
   }
 
+  areas = fingerprint.areas_of(cells)
   detail = Detail {
     thumbnail: Box.of(small),
-    outline: Outline(small),
-    print: fingerprint.of(small),
+    outline: Outline(areas),
+    print: fingerprint.of(areas),
     clipped: small.clipped_samples(),
     basis: Basis(small),
   }
 
-  Picture { layout: @layout, sharpness: @meter.score(small), look: :detailed(detail) }
+  Picture { layout, sharpness: meter.score(small), look: :detailed(detail) }
 }
 
 pub fn Picture.pixel_count(self) -> Int { @layout.width * @layout.height }

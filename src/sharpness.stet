@@ -1,4 +1,5 @@
 // Scores how much fine detail a picture has, to choose among copies of one size.
+import cpu/simd512
 import ./netpbm { Layout }
 import ./thumbnail { Thumbnail, sample_count }
 
@@ -8,27 +9,41 @@ pub type Meter { layout: Layout, row_above: List<u8> = [], energy: Int = 0 }
 
 pub fn Meter.new(layout: Layout) -> Meter { Meter { layout } }
 
-pub fn Meter.add_row(edit self, row: [u8]) {
-  require row.size == @layout.row_samples()
+// Takes all the rows as one long run, and then takes back the steps from each row to the next.
+pub fn Meter.add_rows(edit self, samples: [u8]) {
+  require samples.size % @layout.row_samples() == 0, not samples.is_empty()
 
-  @energy += squared_differences(row[@layout.channels..], row[..row.size - @layout.channels])
-  if not @row_above.is_empty() { @energy += squared_differences(row, @row_above) }
+  (channels, row_size) = (@layout.channels, @layout.row_samples())
+  @energy += squared_differences(samples[channels..], samples[..samples.size - channels])
+  for start in row_size..samples.size by row_size {
+    for i in start..start + channels {
+      step = Int(samples[i]) - samples[i - channels]
+      @energy -= step * step
+    }
+  }
+
+  @energy += squared_differences(samples[row_size..], samples[..samples.size - row_size])
+  if not @row_above.is_empty() {
+    @energy += squared_differences(samples[..row_size], @row_above)
+  }
+
   @row_above.clear()
-  @row_above.extend(row)
+  @row_above.extend(samples[samples.size - row_size..])
 }
 
-// This many squares fit in a u32, which is what lets the inner loop use narrow lanes.
-const run_size = 1 << 16
+// This many squares fit in an i32, which is what lets the inner loop use narrow lanes.
+const run_size = 1 << 15
 
 simd fn squared_differences(a: [u8], b: [u8]) -> Int {
   require a.size == b.size
 
+  simd512.enable()
   var total = 0
   for start in 0..a.size by run_size {
-    var sum: u32 = 0
+    var sum: i32 = 0
     for i in start..min(start + run_size, a.size) {
-      difference = u16(max(a[i], b[i]) - min(a[i], b[i]))
-      sum = sum +% u32(difference * difference)
+      difference = i32(i16(a[i]) - i16(b[i]))
+      sum = sum +% difference * difference
     }
 
     total += sum
@@ -41,8 +56,6 @@ simd fn squared_differences(a: [u8], b: [u8]) -> Int {
 // contrast. It drops by up to half as detail is lost to black or white, and it leans a little
 // toward the darker picture, so that an original comes ahead of its brightened copy.
 pub fn Meter.score(self, small: Thumbnail) -> Int {
-  require small.contrast() > 0.0
-
   detail = (F64(@energy) / F64(@layout.row_samples() * @layout.height)).sqrt()
   clipped_share = F64(small.clipped_samples()) / F64(sample_count)
   mean_level = F64(small.total()) / F64(sample_count)

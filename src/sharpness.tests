@@ -3,7 +3,7 @@ import ./orientation { Orientation }
 
 fn score_of(picture: Canvas) -> Int {
   var meter = Meter(picture.layout)
-  for row in picture.samples.chunks(picture.layout.row_samples()) { meter.add_row(row) }
+  for band in picture.samples.chunks(5 * picture.layout.row_samples()) { meter.add_rows(band) }
   meter.score(picture.thumbnail())
 }
 

@@ -14,22 +14,29 @@ pub type Samples = [u8; sample_count]
 // The red, green and blue of each cell, row by row.
 pub data Thumbnail { samples: Samples }
 
-// How light a cell looks, in 256ths of a sample's step.
-pub fn Thumbnail.lightness(self, cell: Size) -> Int {
-  require cell < cell_count
+// How light each cell looks, in 256ths of a sample's step.
+pub type Lightness = [u16; cell_count]
 
-  77 * Int(@samples[3 * cell])
-    + 150 * Int(@samples[3 * cell + 1])
-    + 29 * Int(@samples[3 * cell + 2])
+pub simd fn Thumbnail.lightness(self) -> Lightness {
+  simd512.enable()
+
+  var cells = [u16(0); cell_count]
+  for cell in 0..cell_count {
+    (red, green, blue) = (@samples[3 * cell], @samples[3 * cell + 1], @samples[3 * cell + 2])
+    cells[cell] = 77 * u16(red) + 150 * u16(green) + 29 * u16(blue)
+  }
+
+  cells
 }
 
 // The standard deviation of the cells' lightness, in a sample's steps.
-pub fn Thumbnail.contrast(self) -> F64 {
+pub simd fn Thumbnail.contrast(self) -> F64 {
+  simd512.enable()
+
   var sum = 0, squares = 0
-  for cell in 0..cell_count {
-    lightness = @lightness(cell)
+  for lightness in @lightness() {
     sum += lightness
-    squares += lightness * lightness
+    squares += u32(lightness) * u32(lightness)
   }
 
   F64(squares * cell_count - sum * sum).sqrt() / F64(256 * cell_count)
@@ -124,6 +131,8 @@ pub fn Shrinker.add_row(edit self, row: [u8]) {
 
 simd fn add_weighted(edit columns: [u32], row: [u8], weight: u8) {
   require columns.size == row.size
+
+  simd512.enable()
 
   // `max_pending` keeps this from wrapping.
   for i in 0..row.size { columns[i] = columns[i] +% u32(u16(row[i]) * u16(weight)) }

@@ -1,0 +1,106 @@
+// Makes the thumbnail of a small picture that's all in memory. It's the one that a Shrinker would
+// make, but that spends most of its time on the ends of rows when they're short.
+import cpu/simd512
+import ./netpbm { Layout }
+import ./thumbnail { Shrinker, Thumbnail, sample_count, side }
+
+const lanes = 32
+
+// How many rows of cells are worked on side by side.
+const strip = 8
+
+// The pixels that a cell touches along one side, and the 32nds of the end ones that lie outside it.
+data Span { first: Size, last: Size, lead: u8, trail: u8 }
+
+inline fn Span.new(cell: Size, length: Size) -> Span {
+  (start, end) = (cell * length, (cell + 1) * length)
+  (first, last) = (start / side, (end - 1) / side)
+  Span { first, last, lead: u8(start - first * side), trail: u8((last + 1) * side - end) }
+}
+
+// Within these sizes a cell's column fits in a u16, and its weighted total in an i32. So none of
+// the sums below wraps.
+fn is_suited(layout: Layout) -> Bool {
+  layout.row_samples() >= lanes
+    and layout.height <= 4096
+    and layout.width * layout.height <= 1 << 22
+}
+
+// Adds up each column of the rows in `span`, in 32nds.
+inline fn sum_down(samples: [u8], row_size: Size, span: Span, edit columns: [i32]) {
+  require row_size >= lanes
+
+  for from in 0..row_size by lanes {
+    x = min(from, row_size - lanes)  // The last vector overlaps the one before it.
+    top = samples[span.first * row_size + x..][..lanes]
+    bottom = samples[span.last * row_size + x..][..lanes]
+    var sums = [u16(0); lanes], outside = [u16(0); lanes]
+    for k in 0..lanes {
+      sums[k] = top[k]
+      outside[k] = u16(top[k]) * u16(span.lead) +% u16(bottom[k]) * u16(span.trail)
+    }
+
+    for y in span.first + 1..span.last + 1 {
+      row = samples[y * row_size + x..][..lanes]
+      for k in 0..lanes { sums[k] = sums[k] +% u16(row[k]) }
+    }
+
+    edit out = columns[x..][..lanes]
+    for k in 0..lanes { out[k] = side * i32(sums[k]) - i32(outside[k]) }
+  }
+}
+
+simd fn shrink_suited(layout: Layout, samples: [u8]) -> Thumbnail {
+  simd512.enable()
+
+  // A pixel is loaded as four numbers, whatever its channels, and the spare ones are dropped.
+  (row_size, stride) = (layout.row_samples(), layout.row_samples() + 3)
+  var columns = List.filled(strip * stride, i32(0)), totals = [i32(0); sample_count + side]
+  for top in 0..side by strip {
+    for n in 0..strip {
+      sum_down(samples, row_size, Span(top + n, layout.height), edit columns[n * stride..])
+    }
+
+    for cell in 0..side {
+      span = Span(cell, layout.width)
+      var sums = [[i32(0); 4]; strip]
+      for x in span.first..span.last + 1 {
+        weight = i32(side - Int(x == span.first) * span.lead - Int(x == span.last) * span.trail)
+        for n in 0..strip {
+          pixel = columns[n * stride + x * layout.channels..][..4]
+          for k in 0..4 { sums[n][k] = sums[n][k] +% weight *% pixel[k] }
+        }
+      }
+
+      for n in 0..strip {
+        edit out = totals[(top + n) * (3 * side + 1) + 3 * cell..][..4]
+        for k in 0..4 {
+          out[k] = if layout.channels == 1 { sums[n][0] } else { sums[n][k] }
+        }
+      }
+    }
+  }
+
+  // The extra half keeps each quotient so far from a whole number that rounding can't cross one.
+  area = layout.width * layout.height
+  (offset, share) = (F64(area / 2) + 0.5, 1.0 / F64(area))
+  var levels = [u8(0); sample_count]
+  for y in 0..side {
+    for i in 0..3 * side {
+      average = (F64(totals[y * (3 * side + 1) + i]) + offset) * share
+      levels[y * 3 * side + i] = u8(average.to_int_clamped(0, 255))
+    }
+  }
+
+  Thumbnail { samples: levels }
+}
+
+pub fn shrink(layout: Layout, samples: [u8]) -> Thumbnail {
+  require samples.size == layout.row_samples() * layout.height
+
+  if is_suited(layout) { return shrink_suited(layout, samples) }
+
+  var shrinker = Shrinker(layout)
+  for row in samples.chunks(layout.row_samples()) { shrinker.add_row(row) }
+  shrinker.finish()
+}
