@@ -2,14 +2,10 @@
 import cores
 import file_details
 import io
+import ./listing { Batch, FileId, Found, id_of }
 import ./load
 import ./netpbm
 import ./picture { Photo }
-
-// The same for every name that a file has.
-pub type FileId = (Int, Int)
-
-fn id_of(stat: io.Stat) -> FileId { (stat.device, stat.inode) }
 
 pub data Unreadable { name: Text, reason: Text }
 
@@ -19,71 +15,93 @@ pub data Collection {
   passed_over: Set<FileId> = Set(),  // links, and files whose names aren't a picture's
 }
 
-data Source { name: Text, path: Path, stat: io.Stat }
+// What one core reads at a time: a file that the user named, or some files below a folder.
+type Job = named(Path, Found) | below(Path, Batch)
 
-fn has_picture_extension(name: Str) -> Bool {
-  lower = name.lower_ascii()
-  [".ppm", ".pgm", ".pnm"].any(extension => lower.ends_with(extension))
-}
+fn prefix_of(place: Path) -> Text { "{place.display().trim_suffix("/")}/" }
 
-fn Collection.sources_in(edit self, place: Path) -> List<Source> {
+// Links and overlapping folders lead to one file twice, and it mustn't be called a copy of itself.
+// So this leaves out the files that are in `seen`, and adds the rest to it.
+fn Collection.jobs_in(edit self, place: Path, edit seen: Set<FileId>) -> List<Job> {
   stat = io.stat(place) else fail io.error(place, :missing)
-  if stat.kind != :folder { return [Source { name: place.display(), path: place, stat }] }
-
-  prefix = "{place.display().trim_suffix("/")}/"
-  entries = io.walk(place, enter: _ => true, on_failure: (below, e) => {
-    @unreadable.push(Unreadable { name: prefix + below, reason: "{e.reason}" })
-  })
-
-  var sources = List<Source>()
-  for entry in entries {
-    if entry.stat.kind == :file and has_picture_extension(entry.name) {
-      sources.push(Source { name: prefix + entry.name, path: entry.path, stat: entry.stat })
-    } else if entry.stat.kind != :folder {
-      _ = @passed_over.add(id_of(entry.stat))
-    }
+  if stat.kind != :folder {
+    if not seen.add(id_of(stat)) { return [] }
+    return [:named(place, Found { name: place.display(), id: id_of(stat), size: stat.size })]
   }
 
-  sources
+  var tree = listing.list_tree(place), jobs = List<Job>()
+  @passed_over.extend(tree.others)
+  for (path, reason) in tree.unreadable {
+    @unreadable.push(Unreadable { name: prefix_of(place) + path, reason })
+  }
+
+  for edit batch in tree.batches { batch.files.retain(file => seen.add(file.id)) }
+  for batch in take tree.batches { jobs.push(:below(place, batch)) }
+  jobs
 }
 
-type Outcome = read(Photo) | unreadable(Unreadable)
-
-fn Source.read(self) -> Outcome {
-  var buffer = List<u8>()
-  picture = load.read_picture(file_details.open_regular_file(@path), edit buffer) catch e {
+fn Collection.read(
+  edit self,
+  take name: Text,
+  file_size: Int,
+  edit buffer: List<u8>,
+  open: fn() -> io.File fails io.Error,
+) {
+  picture = load.read_picture(open(), edit buffer) catch e {
     reason: Text = match e {
       netpbm.Problem(problem) => problem.message
       io.Error(error) => "{error.reason}"
     }
 
-    return :unreadable(Unreadable { name: @name, reason })
+    @unreadable.push(Unreadable { name, reason })
+    return
   }
 
-  :read(Photo { name: @name, file_size: @stat.size, picture })
+  @photos.push(Photo { name, file_size, picture })
+}
+
+fn Job.run(self) -> Collection {
+  var part = Collection {}, buffer = List<u8>()
+  match self {
+    :named(path, file) => {
+      part.read(file.name, file.size, edit buffer, () => file_details.open_regular_file(path))
+    }
+    :below(place, batch) => {
+      prefix = prefix_of(place) + batch.below
+      folder = open_below(place, batch.below) catch e {
+        reason = "{e.reason}"
+        return Collection {
+          unreadable: batch.files.map(file => Unreadable { name: prefix + file.name, reason }),
+        }
+      }
+
+      part.photos.reserve(batch.files.size)
+      for file in batch.files {
+        part.read(prefix + file.name, file.size, edit buffer, () => folder.open(file.name))
+      }
+    }
+  }
+
+  part
+}
+
+// Opening files from their own folder saves looking up the whole path for each.
+fn open_below(place: Path, below: Str) -> io.Folder {
+  top = io.Folder.open_to_read(place)
+  if below.is_empty() { top } else { top.subfolder(below.trim_suffix("/")) }
 }
 
 // Fails only if one of `places` itself can't be found or listed.
 pub fn gather(places: [Path]) -> Collection {
-  var collection = Collection {}, sources = List<Source>()
-  for place in places { sources.append(collection.sources_in(place)) }
+  var collection = Collection {}, jobs = List<Job>(), seen = Set<FileId>()
+  for place in places { jobs.append(collection.jobs_in(place, edit seen)) }
+  collection.photos.reserve(seen.size)
+  _ = take seen
+  for part in take cores.map(jobs, job => job.run()) {
+    Collection { photos, unreadable, .. } = take part
+    collection.photos.append(photos)
+    collection.unreadable.append(unreadable)
+  }
 
-  // Links and overlapping folders lead to one file twice, and it mustn't be called a copy of
-  // itself.
-  var seen = Set<FileId>()
-  sources.retain(source => seen.add(id_of(source.stat)))
-
-  // A fold, since a map would hold every thumbnail twice.
-  cores.fold(
-    sources,
-    :in_order,
-    collection,
-    source => source.read(),
-    (edit total, take outcome) => {
-      match take outcome {
-        :read(photo) => total.photos.push(photo)
-        :unreadable(file) => total.unreadable.push(file)
-      }
-    },
-  )
+  collection
 }

@@ -62,6 +62,10 @@ pub fn Basis.new(small: Thumbnail) -> Basis {
   }
 }
 
+pub inline fn Basis.prefetch(self) {
+  for i in 0..3 { @responses.prefetch(i) }
+}
+
 pub const no_basis = Basis {
   total: 0,
   with_bends: 0,

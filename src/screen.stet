@@ -6,7 +6,7 @@ import ./likeness { Study }
 import ./orientation { Orientation }
 import ./picture { Photo }
 import ./roster { Entry }
-import ./witness { Run }
+import ./witness { Run, run_size }
 
 // The photos that others are compared with, which are at most a round apart.
 pub type Lineup { from: Size = 0, studies: List<Box<Study>> = [] }
@@ -70,6 +70,10 @@ pub fn Screen.passes(
 pub fn Screen.prefetch(self, lineup: Lineup, entry: Entry) {
   at = entry.position - lineup.from
   study = lineup.studies[at].value
-  witness.prefetch(study, @my_lead)
-  witness.prefetch(study, @their_leads[at])
+  study.basis.prefetch()
+  for lead in [@my_lead, @their_leads[at]] {
+    run = lead else return study.small.prefetch()
+    study.small.samples.prefetch(run_size * Int(run))
+    study.edges.prefetch(run_size * Int(run))
+  }
 }

@@ -42,6 +42,11 @@ pub simd fn Thumbnail.contrast(self) -> F64 {
   F64(squares * cell_count - sum * sum).sqrt() / F64(256 * cell_count)
 }
 
+// Starts loading it into the cache.
+pub inline fn Thumbnail.prefetch(self) {
+  for i in 0..sample_count by 64 { @samples.prefetch(i) }
+}
+
 pub simd fn Thumbnail.total(self) -> Int { @samples.sum(level => Int(level)) }
 
 pub simd fn Thumbnail.clipped_samples(self) -> Int {

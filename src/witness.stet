@@ -102,17 +102,3 @@ pub fn rules_out(after: Study, before: Study, edge_drift: F64, edit lead: Run?) 
 
   false
 }
-
-// Starts loading what `rules_out` will read first.
-pub inline fn prefetch(study: Study, lead: Run?) {
-  if lead is some(run) {
-    study.small.samples.prefetch(run_size * Int(run))
-    study.edges.prefetch(run_size * Int(run))
-    return
-  }
-
-  for run in 0..run_count by part_count {
-    study.small.samples.prefetch(run_size * run)
-    study.edges.prefetch(run_size * run)
-  }
-}

@@ -1,0 +1,91 @@
+// Finds the picture files in a folder and all those below it, listing several folders at once.
+import cores
+import io
+
+// The same for every name that a file has.
+pub type FileId = (Int, Int)
+
+pub fn id_of(stat: io.Stat) -> FileId { (stat.device, stat.inode) }
+
+pub data Found { name: Text, id: FileId, size: Int }
+
+// Files that are next to each other in the order of their paths, and so are in one folder. `below`
+// is that folder's path from the top, which ends in a slash unless it's empty.
+pub data Batch { below: Text, files: List<Found> }
+
+// Enough to be worth handing to a core, and little enough that the cores finish together.
+const batch_bytes = 1 << 22
+
+pub data Listing {
+  batches: List<Batch> = [],
+  others: List<FileId> = [],            // links, and files whose names aren't a picture's
+  unreadable: List<(Text, Text)> = [],  // each folder's path from the top, with the reason
+  subfolders: List<Text> = [],
+}
+
+fn has_picture_extension(name: Str) -> Bool {
+  ending = name.bytes.last_items(4)
+  [".ppm", ".pgm", ".pnm"].any(extension => ending.equals_no_case_ascii(extension))
+}
+
+fn Listing.new(below: Str, take entries: List<io.Entry>) -> Listing {
+  // With a slash on its name, a folder is sorted to where its files' paths belong.
+  for edit entry in entries {
+    if entry.stat.kind == :folder { entry.name.add("/") }
+  }
+
+  entries.sort_by(entry => entry.name[..])
+  var listing = Listing {}, room = 0
+  for entry in take entries {
+    if entry.stat.kind == :folder {
+      listing.subfolders.push(below + entry.name)
+      room = 0
+    } else if entry.stat.kind == :file and has_picture_extension(entry.name) {
+      if room <= 0 {
+        listing.batches.push(Batch { below, files: [] })
+        room = batch_bytes
+      }
+
+      room -= entry.stat.size
+      found = Found { id: id_of(entry.stat), size: entry.stat.size, name: take entry.name }
+      listing.batches[listing.batches.size - 1].files.push(found)
+    } else {
+      listing.others.push(id_of(entry.stat))
+    }
+  }
+
+  listing
+}
+
+fn list_below(top: io.Folder, below: Str) -> Listing {
+  path = below.trim_suffix("/")
+  entries = top.list(path) catch e {
+    if e.reason is :missing { return Listing {} }
+    return Listing { unreadable: [(path, "{e.reason}")] }
+  }
+
+  Listing(below, entries)
+}
+
+// Fails only if `place` itself can't be listed. The batches are in the order of their paths.
+pub fn list_tree(place: Path) -> Listing {
+  var whole = Listing("", io.list(place))
+  top = io.Folder.open_to_read(place)
+  while not whole.subfolders.is_empty() {
+    level = replace(edit whole.subfolders, [])
+    for part in take cores.map(level, below => list_below(top, below)) {
+      Listing { batches, others, unreadable, subfolders } = take part
+      whole.batches.append(batches)
+      whole.others.append(others)
+      whole.unreadable.append(unreadable)
+      whole.subfolders.append(subfolders)
+    }
+  }
+
+  whole.batches.sort_by(batch => batch.below + batch.files[0].name)
+
+  // These have always been reported last folder first.
+  whole.unreadable.sort_by(((path, _)) => path.split('/').list())
+  whole.unreadable.reverse()
+  whole
+}
