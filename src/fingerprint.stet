@@ -100,3 +100,24 @@ pub simd fn all_ways(print: Fingerprint) -> Fingerprints {
 
   prints
 }
+
+pub inline fn xor(a: Fingerprint, b: Fingerprint) -> Fingerprint {
+  var print = [u8(0); byte_count]
+  for i in 0..byte_count { print[i] = a[i] ^ b[i] }
+  print
+}
+
+// Sets each bit that most of them have.
+pub simd fn majority(prints: [Fingerprint]) -> Fingerprint {
+  var common = [u8(0); byte_count]
+  for bit in 0..8 {
+    var counts = [0; byte_count]
+    for print in prints {
+      for i in 0..byte_count { counts[i] += (print[i] >> bit) & 1 }
+    }
+
+    for i in 0..byte_count { common[i] |= u8(Int(2 * counts[i] > prints.size) << bit) }
+  }
+
+  common
+}

@@ -36,3 +36,5 @@ test "a gray background stays on one side as the highlights change" {
 
   expect prints[0] == prints[1]
 }
+
+expect majority([[0b011; 32], [0b110; 32], [0b1010; 32]]) == [0b010; 32]

@@ -108,7 +108,7 @@ inline fn add(a: Row, b: Row, c: Row) -> (Row, Row) {
   var low = zeros, carry = zeros
   for k in 0..8 {
     low[k] = a[k] ^ b[k] ^ c[k]
-    carry[k] = (a[k] & b[k]) | ((a[k] ^ b[k]) & c[k])
+    carry[k] = (b[k] & c[k]) | ((b[k] ^ c[k]) & ~low[k])  // Without `a`, no input has to be copied.
   }
 
   (low, carry)

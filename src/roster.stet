@@ -2,7 +2,7 @@
 import masks
 import parallel
 import ./distance
-import ./fingerprint
+import ./fingerprint { Fingerprint }
 import ./orientation { Orientation }
 import ./outline { Gallery, Probe }
 import ./panel { Panel, Query, Row, lane_count }
@@ -18,7 +18,9 @@ pub fn Entry.order(self) -> Int { 8 * @position + Int(@way.inverse()) }
 // As many entries as a panel has lanes. The panel is boxed to line its rows up with the cache.
 type Page { entries: List<Entry>, spread: Spread, panel: Box<Panel>, outlines: Gallery }
 
-pub type Roster { pages: List<Page> }
+// A query takes time for each bit that it has set, and pictures that are laid out alike share many.
+// So all fingerprints are XORed with a typical one, which changes no distance.
+pub type Roster { pages: List<Page>, typical: Fingerprint }
 
 // Entries of one shape share their pages, so that a photo can pass over the pages of other shapes.
 fn shelf(shape: Shape) -> Int { (shape.ratio().ln() * 16.0).round().to_int_clamped() }
@@ -29,6 +31,7 @@ pub fn Roster.new(photos: [Photo], positions: [Size]) -> Roster {
   outlines = positions.map(at => photos[at].picture.detail().outline)
   layouts = positions.map(at => photos[at].picture.layout)
   shelves = layouts.map(layout => shelf(Shape(layout)))
+  typical = fingerprint.majority(prints.first_items(255).map(ways => ways[0]))
   var turns = List<(Size, Orientation)>()
   for way in Orientation.all {
     for member in 0..positions.size { turns.push((member, way)) }
@@ -39,12 +42,14 @@ pub fn Roster.new(photos: [Photo], positions: [Size]) -> Roster {
     Page {
       entries: part.map(((member, way)) => Entry { position: positions[member], way }),
       spread: Spread(part.map(((member, way)) => Shape(layouts[member], way))),
-      panel: Box.of(Panel(part.map(((member, way)) => prints[member][Int(way)]))),
+      panel: Box.of(
+        Panel(part.map(((member, way)) => fingerprint.xor(prints[member][Int(way)], typical)))
+      ),
       outlines: Gallery(part.map(((member, way)) => outlines[member].oriented(way))),
     }
   })
 
-  Roster { pages }
+  Roster { pages, typical }
 }
 
 // The lanes of a page that are near each photo of a batch. They're in groups of eight, which belong
@@ -76,7 +81,9 @@ inline fn NearLanes.add(edit self, owner: u32, near: Row) {
 // predicted.
 pub simd fn Roster.suspects(self, photos: [Photo], batch: [Size]) -> List<List<Entry>> {
   spreads = batch.map(at => Spread([Shape(photos[at].picture.layout)]))
-  queries = batch.map(at => Query(photos[at].picture.detail().print, distance.limit))
+  queries = batch.map(
+    at => Query(fingerprint.xor(photos[at].picture.detail().print, @typical), distance.limit)
+  )
   probes = batch.map(at => Probe(photos[at].picture.detail().outline))
   var suspects = List.filled(batch.size, List<Entry>()), near = NearLanes(batch.size)
   var owners = List.filled(batch.size, u32(0)), rows = List.filled(batch.size, [u64(0); 8])
