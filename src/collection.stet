@@ -10,7 +10,7 @@ import ./picture { Photo }
 pub data Unreadable { name: Text, reason: Text }
 
 pub data Collection {
-  photos: List<Photo> = [],
+  photos: List<Photo> = [],  // in no particular order
   unreadable: List<Unreadable> = [],
   passed_over: Set<FileId> = Set(),  // links, and files whose names aren't a picture's
 }
@@ -95,13 +95,24 @@ fn open_below(place: Path, below: Str) -> io.Folder {
 pub fn gather(places: [Path]) -> Collection {
   var collection = Collection {}, jobs = List<Job>(), seen = Set<FileId>()
   for place in places { jobs.append(collection.jobs_in(place, edit seen)) }
-  collection.photos.reserve(seen.size)
+  var photos = List<Photo>()
+  photos.reserve(seen.size)
   _ = take seen
-  for part in take cores.map(jobs, job => job.run()) {
-    Collection { photos, unreadable, .. } = take part
-    collection.photos.append(photos)
-    collection.unreadable.append(unreadable)
-  }
 
+  // A map would hold every photo twice, and an ordered fold would wait for each large picture.
+  var (all, failures) = cores.fold(
+    List.filled_by(jobs.size, number => number),
+    :any_order,
+    (photos, List<(Int, Unreadable)>()),
+    number => (number, jobs[number].run()),
+    (edit total, take done) => {
+      total.0.append(take done.1.photos)
+      for file in done.1.unreadable { total.1.push((done.0, file)) }
+    },
+  )
+
+  failures.sort_by(((number, _)) => number)
+  for (_, file) in failures { collection.unreadable.push(file) }
+  collection.photos = all
   collection
 }

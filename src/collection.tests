@@ -9,7 +9,7 @@ fn make_album() {
   io.save("album/old/B.PGM", "P5 1 1 255\nx")
 }
 
-fn Collection.names(self) -> Text { @photos.map(photo => photo.name).join(" ") }
+fn Collection.names(self) -> Text { @photos.map(photo => photo.name).sorted().join(" ") }
 
 test "folders are searched by extension, and a named file is always read" {
   make_album()

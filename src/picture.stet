@@ -9,13 +9,13 @@ import ./outline { Outline }
 import ./proportions { Shape }
 import ./sharpness { Meter }
 import ./shrinking
-import ./thumbnail { Lightness, Shrinker, Thumbnail, cell_count }
+import ./thumbnail { Lightness, Shrinker, Stored, Thumbnail, cell_count }
 
 // The SHA-256 of a picture's layout and pixels.
 pub type Digest = [u8; 32]
 
 pub data Detail {
-  thumbnail: Box<Thumbnail>,
+  thumbnail: Stored,
   outline: Outline,
   print: Fingerprint,
   clipped: Int,
@@ -92,7 +92,7 @@ fn describe<E>(
 
   areas = fingerprint.areas_of(cells)
   detail = Detail {
-    thumbnail: Box.of(small),
+    thumbnail: Stored(small),
     outline: Outline(areas),
     print: fingerprint.of(areas),
     clipped: small.clipped_samples(),

@@ -39,7 +39,7 @@ test "a picture is measured as the plain rules say" (seed: u16) {
     (picture, model) = (drawn.picture(), Model(drawn))
     expect (picture.look is :blank(_)) == model.is_nearly_blank()
     :detailed(detail) = picture.look else continue
-    expect detail.thumbnail.samples.map(level => Int(level)) == model.small
+    expect drawn.study().small.samples.map(level => Int(level)) == model.small
     expect List.filled_by(256, bit => detail.print[bit / 8] >> (bit % 8) & 1 == 1) == model.bits()
     expect picture.sharpness == model.sharpness()
   }

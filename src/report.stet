@@ -1,5 +1,6 @@
 // The text that the user reads.
 import codec
+import parallel
 import printf
 import system
 import ./groups { Removal }
@@ -48,10 +49,9 @@ fn group_text(number: Int, photos: [Photo], removals: [Removal]) -> Text {
 // Lists the groups, with the most wasteful first, and then the totals.
 pub fn render(photos: [Photo], removals: [Removal], passed_over: Int) -> Text {
   var by_keeper = removals.group_by(removal => removal.keeper).values()
-  by_keeper.sort_by(group => -wasted_bytes(photos, group))
-  var text = ""
-  for index, group in by_keeper { text.add("{group_text(index + 1, photos, group)}\n") }
-
+  by_keeper.sort_by_int(group => -wasted_bytes(photos, group))
+  var text =
+    parallel.filled_by(by_keeper.size, i => "{group_text(i + 1, photos, by_keeper[i])}\n").join("")
   text.add("Compared {photos.size.with_noun("picture", "pictures")}")
   if passed_over > 0 {
     text.add(", and passed over {passed_over.with_noun("other file", "other files")}")

@@ -60,12 +60,6 @@ pub simd fn Thumbnail.clipped_samples(self) -> Int {
   counts.sum(count => Int(count))
 }
 
-pub fn Thumbnail.oriented(self, way: Orientation) -> Thumbnail {
-  var turned = Thumbnail { samples: [0; sample_count] }
-  @turn_into(edit turned.samples, way)
-  turned
-}
-
 pub simd fn Thumbnail.turn_into(self, edit turned: Samples, way: Orientation) {
   simd512.enable()
 
@@ -92,6 +86,45 @@ pub simd fn Thumbnail.turn_into(self, edit turned: Samples, way: Orientation) {
     } else {
       row.copy_from(from)
     }
+  }
+}
+
+// A thumbnail as it's kept for the whole run. These are nearly all of the program's memory, so one
+// with no color has just a byte for each cell.
+pub type Stored = gray(Box<[u8; cell_count]>) | color(Box<Thumbnail>)
+
+pub simd fn Stored.new(small: Thumbnail) -> Stored {
+  var levels = [u8(0); cell_count], tint: u8 = 0
+  for cell in 0..cell_count {
+    (red, green, blue) =
+      (small.samples[3 * cell], small.samples[3 * cell + 1], small.samples[3 * cell + 2])
+    levels[cell] = red
+    tint |= (red ^ green) | (red ^ blue)
+  }
+
+  if tint == 0 { :gray(Box.of(levels)) } else { :color(Box.of(small)) }
+}
+
+pub simd fn Stored.turn_into(self, edit turned: Samples, way: Orientation) {
+  simd512.enable()
+
+  match self {
+    :color(small) => small.turn_into(edit turned, way)
+    :gray(levels) => {
+      var samples = [u8(0); sample_count]
+      for cell in 0..cell_count {
+        for color in 0..3 { samples[3 * cell + color] = levels.value[cell] }
+      }
+
+      Thumbnail { samples }.turn_into(edit turned, way)
+    }
+  }
+}
+
+pub inline fn Stored.prefetch(self) {
+  match self {
+    :color(small) => small.prefetch()
+    :gray(levels) => for i in 0..cell_count by 64 { levels.value.prefetch(i) }
   }
 }
 

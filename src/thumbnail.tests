@@ -39,7 +39,10 @@ test "turning a picture only turns its thumbnail" (
   width: SmallSide,
   height: SmallSide,
   way: Orientation,
+  is_gray: Bool,
 ) {
-  picture = canvas.noise(seed, width, height, 3)
-  expect picture.oriented(way).thumbnail() == picture.thumbnail().oriented(way)
+  picture = canvas.noise(seed, width, height, if is_gray { 1 } else { 3 })
+  var turned = [u8(0); sample_count]
+  Stored(picture.thumbnail()).turn_into(edit turned, way)
+  expect picture.oriented(way).thumbnail().samples == turned
 }
