@@ -4,7 +4,6 @@
 // A fit is linear in its target, and takes a picture to itself unchanged. So the curve is "no
 // change", plus the fit of the changes. That needs just three sums of them: plain, times the root
 // of the level, and times the level. Only the root is inexact, since it comes from a table.
-import arrays
 import masks
 import cpu/simd512
 import ./likeness { Study }
@@ -20,13 +19,21 @@ const root_error = 0.036
 // The fit uses the square of a rounded root in place of a level, and that's at most this far off.
 const level_error = 0.00004
 
-fn bend_at(level: F64) -> i8 {
-  i8(((level.sqrt() - slope * level) * bend_scale - 128.0).round().to_int_clamped(-128, 127))
+// Each entry is for `step` levels.
+fn bends(step: Int) -> [i8; 64] {
+  var entries = [i8(0); 64]
+  for i in 0..64 {
+    level = F64(step * i) + F64(step - 1) / 2.0
+    bent = (level.sqrt() - slope * level) * bend_scale - 128.0
+    entries[i] = i8(bent.round().to_int() else panic("a root is finite"))
+  }
+
+  entries
 }
 
 // Roots bend less from 64 up, so there four levels share an entry.
-const low_bends: [i8; 64] = arrays.filled_by(level => bend_at(F64(level)))
-const high_bends: [i8; 64] = arrays.filled_by(i => bend_at(F64(4 * i) + 1.5))
+const low_bends = bends(1)
+const high_bends = bends(4)
 
 inline fn bend(level: u8) -> i8 {
   if level < 64 { low_bends[level & 63] } else { high_bends[level >> 2] }

@@ -2,7 +2,6 @@
 //
 // No change of brightness turns a step up in lightness into a step down. So pictures whose steps
 // often go opposite ways aren't copies, and needn't have the much slower second check.
-import arrays
 import cpu/simd512
 import ./fingerprint { Areas }
 import ./orientation { Orientation }
@@ -28,8 +27,16 @@ pub fn Outline.new(areas: Areas) -> Outline {
 }
 
 // For each orientation, the area that ends up in each place.
-const sources: [[u8; side * side]; 8] =
-  arrays.filled_by(way => arrays.filled_by(area => u8(Orientation.all[way].source_of(area, side))))
+const sources = all_sources()
+
+fn all_sources() -> [[u8; side * side]; 8] {
+  var places = [[u8(0); side * side]; 8]
+  for way in Orientation.all {
+    for area in 0..side * side { places[Int(way)][area] = u8(way.source_of(area, side)) }
+  }
+
+  places
+}
 
 pub simd fn Outline.oriented(self, way: Orientation) -> Outline {
   (levels, from) = (@levels, sources[Int(way)])

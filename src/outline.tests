@@ -21,7 +21,9 @@ test "two landscapes with one horizon disagree" {
 }
 
 fn any_outline(edit rng: random.Rng, like: Outline, noise: Int) -> Outline {
-  Outline { levels: arrays.map(like.levels, level => u8((level + rng.below(noise + 1)) % 256)) }
+  var levels = like.levels
+  for edit level in levels { level = u8((level + rng.below(noise + 1)) % 256) }
+  Outline { levels }
 }
 
 test "a probe finds the outlines that agree, and only those unless a step is tall" (seed: u32) {

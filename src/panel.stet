@@ -2,7 +2,6 @@
 //
 // The fingerprints lie side by side, one in each bit of a vector. So do their counts, with a vector
 // for each binary digit, and so one instruction takes a step in all 512 sums.
-import arrays
 import masks
 import cpu/filters
 import ./fingerprint { Fingerprint, bit_count, byte_count }
@@ -54,8 +53,6 @@ pub simd fn Panel.new(prints: [Fingerprint]) -> Panel {
 
 type RowNumber = u16 where it <= bit_count
 
-const first_numbers: [u16; 32] = arrays.filled_by(number => u16(number))
-
 // How many items past the end of its list `list_set_bits` may change.
 pub const overrun = 32
 
@@ -63,8 +60,8 @@ pub const overrun = 32
 pub inline fn list_set_bits<n>(words: [u64; n], edit numbers: [u16]) -> Int {
   var count = 0
   for part in 0..2 * n {
-    var row = first_numbers
-    for k in 0..32 { row[k] += u16(32 * part) }
+    var row = [u16(0); 32]
+    for k in 0..32 { row[k] = u16(32 * part + k) }
     bits = (words[part / 2] >> (part % 2 * 32)) & 0xffff_ffff
     count = filters.append_selected_u16(row, bits, edit numbers, count)
   }

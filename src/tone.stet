@@ -2,7 +2,6 @@
 //
 // The change is modeled as one curve for all three colors, `a + b√x + cx`, clipped to black and
 // white. That's exact for added or multiplied light, and close for a change of gamma.
-import arrays
 import ./thumbnail { Samples, sample_count }
 
 const lanes = 8
@@ -84,10 +83,14 @@ pub fn responses(before: Samples) -> [Curve; 3] {
   var sums = Sums {}
   sums.add(anchors, anchors, 0.01)
   sums.add(before, gray, 1.0)
-  arrays.map(
-    [[1.0, 0.0, 0.0], [0.0, 1.0, 0.0], [0.0, 0.0, 1.0]],
-    products => Sums { powers: sums.powers, products }.solve(),
-  )
+  var curves = [Curve { a: 0.0, b: 0.0, c: 0.0 }; 3]
+  for i in 0..3 {
+    sums.products = [0.0; 3]
+    sums.products[i] = 1.0
+    curves[i] = sums.solve()
+  }
+
+  curves
 }
 
 const gray: Samples = [128; sample_count]

@@ -1,5 +1,6 @@
 #!/usr/bin/env python3
 # Runs the built program on many pictures, and on very large ones.
+import itertools
 import os
 import random
 import subprocess
@@ -46,3 +47,17 @@ assert keepers_by_removal("large") == {
     "large/small.pgm": "large/full.pgm",
     "large/wide.pgm": "large/tall.pgm",
 }
+
+# A fixed camera's frames, over several rounds. Each has two specks and one copy, and is alike enough
+# to all the others to reach the second check.
+view = [60 + x // 8 * 20 + y // 8 * 10 for y in range(32) for x in range(32)]
+expected = {}
+places = [32 * y + x for y in range(0, 32, 3) for x in range(0, 32, 3)]
+for n, cells in enumerate(random.sample(list(itertools.combinations(places, 2)), 2500)):
+    frame = list(view)
+    for cell in cells:
+        frame[cell] += 100
+    save(f"frames/{n}.pgm", 32, 32, bytes(frame))
+    save(f"frames/{n}-copy.pgm", 32, 32, bytes(frame))
+    expected[f"frames/{n}-copy.pgm"] = f"frames/{n}.pgm"
+assert keepers_by_removal("frames") == expected
