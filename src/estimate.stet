@@ -36,7 +36,7 @@ const low_bends = bends(1)
 const high_bends = bends(4)
 
 inline fn bend(level: u8) -> i8 {
-  if level < 64 { low_bends[level & 63] } else { high_bends[level >> 2] }
+  if level < 64 { low_bends[level] } else { high_bends[level >> 2] }
 }
 
 // Sums of one picture's samples, times another's bends and times its levels less 128.
@@ -45,12 +45,11 @@ data Products { with_bends: i32, with_levels: i32, distance: i32 }
 simd fn Products.new(after: Samples, before: Samples) -> Products {
   simd512.enable()
 
-  // None of these can reach 3072 * 255 * 128, so they don't wrap.
   var with_bends: i32 = 0, with_levels: i32 = 0, distance: i32 = 0
   for i in 0..sample_count {
-    with_bends = with_bends +% i32(after[i]) * i32(bend(before[i]))
-    with_levels = with_levels +% i32(after[i]) * i32(i8.wrap(before[i] ^ 128))
-    distance = distance +% i32(tone.difference(after[i], before[i]))
+    with_bends = with_bends + i32(after[i]) * i32(bend(before[i]))
+    with_levels = with_levels + i32(after[i]) * i32(i8.wrap(before[i] ^ 128))
+    distance = distance + i32(tone.difference(after[i], before[i]))
   }
 
   Products { with_bends, with_levels, distance }

@@ -96,7 +96,7 @@ pub simd fn Query.new(print: Fingerprint, limit: u8) -> Query {
   }
 
   var rows = [RowNumber(0); 128]
-  for k in 0..128 { rows[k] = min(picks[k], bit_count) }
+  for k in 0..128 { rows[k] = RowNumber(picks[k]) }
   Query { picks: rows, group_count: count.ceil_div(16), offset, inverts }
 }
 

@@ -10,7 +10,8 @@ const lanes = 32
 const strip = 8
 
 // The pixels that a cell touches along one side, and the 32nds of the end ones that lie outside it.
-data Span { first: Size, last: Size, lead: u8, trail: u8 }
+data Span { first: Size, last: Size, lead: Share, trail: Share }
+type Share = u8 where it < side
 
 inline fn Span.new(cell: Size, length: Size) -> Span {
   (start, end) = (cell * length, (cell + 1) * length)
@@ -18,17 +19,19 @@ inline fn Span.new(cell: Size, length: Size) -> Span {
   Span { first, last, lead: u8(start - first * side), trail: u8((last + 1) * side - end) }
 }
 
-// Within these sizes a cell's column fits in a u16, and its weighted total in an i32. So none of
-// the sums below wraps.
+// Within these sizes a cell touches at most 34 rows and 66 columns, so its sums fit in narrow
+// lanes.
 fn is_suited(layout: Layout) -> Bool {
-  layout.row_samples() >= lanes
-    and layout.height <= 4096
-    and layout.width * layout.height <= 1 << 22
+  layout.row_samples() >= lanes and layout.height <= 1024 and layout.width <= 2048
 }
 
+const most_in_column = 34 * side * 255
+type Weight = i32 where 0 <= it <= side
+type Column = i32 where -most_in_column <= it <= most_in_column
+
 // Adds up each column of the rows in `span`, in 32nds.
-inline fn sum_down(samples: [u8], row_size: Size, span: Span, edit columns: [i32]) {
-  require row_size >= lanes
+inline fn sum_down(samples: [u8], row_size: Size, span: Span, edit columns: [Column]) {
+  require row_size >= lanes, span.first <= span.last < span.first + 34
 
   for from in 0..row_size by lanes {
     x = min(from, row_size - lanes)  // The last vector overlaps the one before it.
@@ -37,12 +40,14 @@ inline fn sum_down(samples: [u8], row_size: Size, span: Span, edit columns: [i32
     var sums = [u16(0); lanes], outside = [u16(0); lanes]
     for k in 0..lanes {
       sums[k] = top[k]
-      outside[k] = u16(top[k]) * u16(span.lead) +% u16(bottom[k]) * u16(span.trail)
+      outside[k] = u16(top[k]) * u16(span.lead) + u16(bottom[k]) * u16(span.trail)
     }
 
     for y in span.first + 1..span.last + 1 {
+      invariant every k in 0..lanes { sums[k] <= 255 * (y - span.first) }
+
       row = samples[y * row_size + x..][..lanes]
-      for k in 0..lanes { sums[k] = sums[k] +% u16(row[k]) }
+      for k in 0..lanes { sums[k] = sums[k] + u16(row[k]) }
     }
 
     edit out = columns[x..][..lanes]
@@ -50,12 +55,34 @@ inline fn sum_down(samples: [u8], row_size: Size, span: Span, edit columns: [i32
   }
 }
 
+// Adds up the pixels in `span` for each row of a strip, in 32nds. A pixel is loaded as four
+// numbers, whatever its channels, and the spare ones are dropped later.
+inline fn sum_across(
+  columns: [Column],
+  stride: Size,
+  channels: Size,
+  span: Span,
+) -> [[i32; 4]; strip] {
+  require span.first <= span.last < span.first + 66
+
+  // These can't wrap, since 66 * side * most_in_column is under 2^30.
+  var sums = [[i32(0); 4]; strip]
+  for x in span.first..span.last + 1 {
+    weight = Weight(side - Int(x == span.first) * span.lead - Int(x == span.last) * span.trail)
+    for n in 0..strip {
+      pixel = columns[n * stride + x * channels..][..4]
+      for k in 0..4 { sums[n][k] = sums[n][k] +% weight * pixel[k] }
+    }
+  }
+
+  sums
+}
+
 simd fn shrink_suited(layout: Layout, samples: [u8]) -> Thumbnail {
   simd512.enable()
 
-  // A pixel is loaded as four numbers, whatever its channels, and the spare ones are dropped.
   (row_size, stride) = (layout.row_samples(), layout.row_samples() + 3)
-  var columns = List.filled(strip * stride, i32(0)), totals = [i32(0); sample_count + side]
+  var columns = List.filled(strip * stride, Column(0)), totals = [i32(0); sample_count + side]
   for top in 0..side by strip {
     for n in 0..strip {
       sum_down(samples, row_size, Span(top + n, layout.height), edit columns[n * stride..])
@@ -63,15 +90,7 @@ simd fn shrink_suited(layout: Layout, samples: [u8]) -> Thumbnail {
 
     for cell in 0..side {
       span = Span(cell, layout.width)
-      var sums = [[i32(0); 4]; strip]
-      for x in span.first..span.last + 1 {
-        weight = i32(side - Int(x == span.first) * span.lead - Int(x == span.last) * span.trail)
-        for n in 0..strip {
-          pixel = columns[n * stride + x * layout.channels..][..4]
-          for k in 0..4 { sums[n][k] = sums[n][k] +% weight *% pixel[k] }
-        }
-      }
-
+      sums = sum_across(columns, stride, layout.channels, span)
       for n in 0..strip {
         edit out = totals[(top + n) * (3 * side + 1) + 3 * cell..][..4]
         for k in 0..4 {

@@ -7,8 +7,9 @@ test "it makes a Shrinker's thumbnail" (seed: u16, width: u8, height: u8, is_gra
 
 test "the largest sums fit" {
   layout = each(
-    Layout { width: 1024, height: 4096, channels: 1 },
-    Layout { width: 1024, height: 4097, channels: 1 },
+    Layout { width: 2047, height: 1023, channels: 1 },
+    Layout { width: 2048, height: 1025, channels: 1 },
   )
-  expect shrink(layout, List.filled(1024 * layout.height, u8(255))).samples == [255; sample_count]
+  expect shrink(layout, List.filled(layout.width * layout.height, u8(255))).samples
+    == [255; sample_count]
 }
