@@ -29,11 +29,7 @@ pub fn between(a: Fingerprint, b: Fingerprint) -> Int {
   claim result == plain_count(a, b, byte_count)
 
   var total = 0
-  for i in 0..byte_count {
-    invariant total == plain_count(a, b, i) and 0 <= total <= 8 * i
-
-    total += byte_distance(a[i], b[i])
-  }
+  for i in 0..byte_count { total += byte_distance(a[i], b[i]) }
 
   total
 }

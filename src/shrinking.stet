@@ -44,6 +44,7 @@ inline fn sum_down(samples: [u8], row_size: Size, span: Span, edit columns: [Col
     }
 
     for y in span.first + 1..span.last + 1 {
+      // This is what lets the sums go without a guard.
       invariant every k in 0..lanes { sums[k] <= 255 * (y - span.first) }
 
       row = samples[y * row_size + x..][..lanes]
