@@ -73,6 +73,8 @@ pub fn Survey.finish<E>(self, digest: fn() -> Digest fails E) -> Picture {
 
 // Surveys a picture that's held whole, with a byte for each sample.
 pub fn of_samples<E>(layout: Layout, samples: [u8], digest: fn() -> Digest fails E) -> Picture {
+  require samples.size == layout.row_samples() * layout.height
+
   var meter = Meter(layout)
   meter.add_rows(samples)
   describe(layout, shrinking.shrink(layout, samples), meter, digest)
