@@ -1,4 +1,6 @@
 // 256 bits that say which of a picture's 16 by 16 areas are light.
+part proofs/fingerprint
+
 import masks
 import cpu/simd512
 import ./orientation { Orientation }
@@ -10,6 +12,21 @@ pub const byte_count = bit_count / 8
 
 // The areas go row by row, from the lowest bit of the first byte.
 pub type Fingerprint = [u8; byte_count]
+
+pub spec fn is_light(print: Fingerprint, area: Int) -> Bool {
+  0 <= area < bit_count and has_bit(print[area / 8], area % 8)
+}
+
+// Whether an area is light once the picture has been turned that way.
+pub spec fn is_light_when_turned(print: Fingerprint, way: Orientation, area: Int) -> Bool {
+  0 <= area < bit_count and is_light(print, way.source_of(area, side))
+}
+
+pub spec fn is_turned(turned: Fingerprint, print: Fingerprint, way: Orientation) -> Bool {
+  every area in 0..bit_count {
+    is_light(turned, area) == is_light_when_turned(print, way, area)
+  }
+}
 
 // A picture's fingerprint in each orientation, in the order of `Orientation.all`.
 pub type Fingerprints = [Fingerprint; 8]
@@ -76,32 +93,128 @@ pub simd fn of(areas: Areas) -> Fingerprint {
   print
 }
 
-// Turning a picture only moves its fingerprint's bits.
-pub simd fn all_ways(print: Fingerprint) -> Fingerprints {
-  var rows = [u16(0); side], columns = [u16(0); side]
-  for y in 0..side { rows[y] = print.load_le16(2 * y) }
+// A fingerprint's rows or its columns, with a bit for each area.
+type Lines = [u16; side]
+
+spec fn are_rows_of(rows: Lines, print: Fingerprint) -> Bool {
+  every y in 0..side {
+    every x in 0..side { has_bit(rows[y], x) == is_light(print, side * y + x) }
+  }
+}
+
+inline fn rows_of(print: Fingerprint) -> Lines {
+  claim are_rows_of(result, print)
+
+  var rows = [u16(0); side]
+  for y in 0..side {
+    invariant every done in 0..y { rows[done] == print[2 * done] + 256 * print[2 * done + 1] }
+
+    rows[y] = print.load_le16(2 * y)
+  }
+
+  prove every y in 0..side {
+    every x in 0..side { has_bit(rows[y], x) == is_light(print, side * y + x) }
+  } by {
+    row_has_its_areas(print, y, rows[y], x)
+  }
+
+  rows
+}
+
+inline fn from_rows(rows: Lines) -> Fingerprint {
+  claim are_rows_of(rows, result)
+
+  var print = [u8(0); byte_count]
+  for y in 0..side {
+    invariant every done in 0..y { rows[done] == print[2 * done] + 256 * print[2 * done + 1] }
+
+    print.store_le16(2 * y, rows[y])
+  }
+
+  prove every y in 0..side {
+    every x in 0..side { has_bit(rows[y], x) == is_light(print, side * y + x) }
+  } by {
+    row_has_its_areas(print, y, rows[y], x)
+  }
+
+  print
+}
+
+inline fn transposed(rows: Lines) -> Lines {
+  claim every x in 0..side {
+    every y in 0..side { has_bit(result[x], y) == has_bit(rows[y], x) }
+  }
+
+  var columns = [u16(0); side]
   for x in 0..side {
+    invariant every done in 0..x {
+      every y in 0..side { has_bit(columns[done], y) == has_bit(rows[y], done) }
+    }
+
     columns[x] = masks.bitmask_x16(y => rows[y] & u16(1 << x) != 0)
   }
 
-  var prints = [print; 8]
-  for way in Orientation.all {
-    (lines, reverses_order, reverses_bits) = if way.swaps_sides {
-      (columns, way.flips_x, way.flips_y)
-    } else {
-      (rows, way.flips_y, way.flips_x)
+  columns
+}
+
+spec fn place(at: Int, is_reversed: Bool) -> Int {
+  if is_reversed { side - 1 - at } else { at }
+}
+
+inline fn reversed(lines: Lines, in_order: Bool, in_bits: Bool) -> Lines {
+  claim every y in 0..side {
+    every x in 0..side {
+      has_bit(result[y], x) == has_bit(lines[place(y, in_order)], place(x, in_bits))
+    }
+  }
+
+  var flipped = [u16(0); side]
+  for y in 0..side {
+    invariant every done in 0..y {
+      every x in 0..side {
+        has_bit(flipped[done], x) == has_bit(lines[place(done, in_order)], place(x, in_bits))
+      }
     }
 
-    for y in 0..side {
-      line = lines[if reverses_order { side - 1 - y } else { y }]
-      prints[Int(way)].store_le16(2 * y, if reverses_bits { line.reverse_bits() } else { line })
+    line = lines[if in_order { side - 1 - y } else { y }]
+    proof reversing_moves_bits(line)
+    flipped[y] = if in_bits { line.reverse_bits() } else { line }
+  }
+
+  flipped
+}
+
+// Turning a picture only moves its fingerprint's bits.
+pub simd fn all_ways(print: Fingerprint) -> Fingerprints {
+  claim every way: Orientation { is_turned(result[Int(way)], print, way) }
+
+  rows = rows_of(print)
+  columns = transposed(rows)
+  var prints = [print; 8]
+  for number, way in Orientation.all {
+    invariant every done: Orientation {
+      if Int(done) < number { is_turned(prints[Int(done)], print, done) }
     }
+
+    lines = if way.swaps_sides {
+      reversed(columns, way.flips_x, way.flips_y)
+    } else {
+      reversed(rows, way.flips_y, way.flips_x)
+    }
+
+    turned = from_rows(lines)
+    proof lines_are_turned(print, way, lines, turned)
+    prints[number] = turned
   }
 
   prints
 }
 
 pub inline fn xor(a: Fingerprint, b: Fingerprint) -> Fingerprint {
+  claim every area in 0..bit_count {
+    is_light(result, area) == (is_light(a, area) != is_light(b, area))
+  }
+
   var print = [u8(0); byte_count]
   for i in 0..byte_count { print[i] = a[i] ^ b[i] }
   print

@@ -29,10 +29,12 @@ pub fn rank(edit photos: [Photo]) {
 // `duplicate` and `keeper` are positions in the ranked list.
 pub data Removal { duplicate: Size, keeper: Size, way: Orientation, distance: Int }
 
-// The duplicate directly matches the keeper, which is ranked above it.
+// The duplicate directly matches the keeper, which is ranked above it, and the distance is theirs.
 spec fn is_justified(removal: Removal, photos: [Photo]) -> Bool {
   removal.keeper < removal.duplicate < photos.size
     and photos[removal.duplicate].picture.is_copy_of(photos[removal.keeper].picture, removal.way)
+    and removal.distance
+      == photos[removal.duplicate].picture.bits_apart(photos[removal.keeper].picture, removal.way)
 }
 
 // Checks one of the search's matches against the rule itself.

@@ -112,9 +112,16 @@ pub fn Picture.detail(self) -> read Detail {
 }
 
 // The bits in which this picture's fingerprint differs from that of `original`, turned that way.
-pub fn Picture.distance_from(self, original: Picture, way: Orientation) -> Int {
+pub spec fn Picture.bits_apart(self, original: Picture, way: Orientation) -> Int {
   (:detailed(mine), :detailed(theirs)) = (@look, original.look) else return 0
-  distance.between(mine.print, fingerprint.all_ways(theirs.print)[Int(way)])
+  distance.plain_count_turned(mine.print, theirs.print, way)
+}
+
+pub fn Picture.distance_from(self, original: Picture, way: Orientation) -> Int {
+  claim result == @bits_apart(original, way)
+
+  (:detailed(mine), :detailed(theirs)) = (@look, original.look) else return 0
+  distance.after_turning(mine.print, theirs.print, way)
 }
 
 // Whether this is `original` after it's been turned in that way, and perhaps resized or brightened.
