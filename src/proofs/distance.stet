@@ -1,6 +1,6 @@
 part of distance
 
-spec fn count_before(a: Fingerprint, b: Fingerprint, end: Int) -> Int {
+pub spec fn count_before(a: Fingerprint, b: Fingerprint, end: Int) -> Int {
   decreases end
 
   if end <= 0 { return 0 }
@@ -26,7 +26,7 @@ proof fn one_more_byte(a: Fingerprint, b: Fingerprint, at: Int, bits: Int) {
   }
 }
 
-proof fn count_is_a_count(a: Fingerprint, b: Fingerprint, end: Int) {
+pub proof fn count_is_a_count(a: Fingerprint, b: Fingerprint, end: Int) {
   require end >= 0
   claim count_before(a, b, end)
     == range_list(0, end).count(area => is_light(a, area) != is_light(b, area))
