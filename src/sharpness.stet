@@ -42,8 +42,11 @@ simd fn squared_differences(a: [u8], b: [u8]) -> Int {
   for start in 0..a.size by run_size {
     var sum: i32 = 0
     for i in start..min(start + run_size, a.size) {
+      // This is what lets the sum go without a guard.
+      invariant 0 <= sum <= 255 * 255 * (i - start)
+
       difference = i32(i16(a[i]) - i16(b[i]))
-      sum = sum +% difference * difference
+      sum = sum + difference * difference
     }
 
     total += sum

@@ -56,6 +56,15 @@ inline fn sum_down(samples: [u8], row_size: Size, span: Span, edit columns: [Col
   }
 }
 
+// The sums never wrap. With a plain `+`, each would be tested as it runs.
+inline fn add_pixel(edit sums: [i32; 4], pixel: [Column], weight: Weight) {
+  require pixel.size == 4
+  proved require every sum in sums { -(1 << 30) <= sum <= 1 << 30 }
+  claim every k in 0..4 { sums[k] == (old sums)[k] + weight * pixel[k] }
+
+  for k in 0..4 { sums[k] = sums[k] +% weight * pixel[k] }
+}
+
 // Adds up the pixels in `span` for each row of a strip, in 32nds. A pixel is loaded as four
 // numbers, whatever its channels, and the spare ones are dropped later.
 inline fn sum_across(
@@ -66,13 +75,22 @@ inline fn sum_across(
 ) -> [[i32; 4]; strip] {
   require span.first <= span.last < span.first + 66
 
-  // These can't wrap, since 66 * side * most_in_column is under 2^30.
   var sums = [[i32(0); 4]; strip]
   for x in span.first..span.last + 1 {
+    spec most = side * most_in_column * (x - span.first)
+
+    invariant every n in 0..strip {
+      every k in 0..4 { -most <= sums[n][k] <= most }
+    }
+
     weight = Weight(side - Int(x == span.first) * span.lead - Int(x == span.last) * span.trail)
     for n in 0..strip {
-      pixel = columns[n * stride + x * channels..][..4]
-      for k in 0..4 { sums[n][k] = sums[n][k] +% weight * pixel[k] }
+      invariant every m in 0..strip {
+        spec bound = if m < n { most + side * most_in_column } else { most }
+        every k in 0..4 { -bound <= sums[m][k] <= bound }
+      }
+
+      add_pixel(edit sums[n], columns[n * stride + x * channels..][..4], weight)
     }
   }
 

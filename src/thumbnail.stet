@@ -140,6 +140,8 @@ pub type Shrinker {
   pending: Int = 0,    // the total weight of those rows
   totals: List<Int>,
 }
+  claim 0 <= @pending < max_pending
+  claim every column in @columns { column <= 255 * @pending }
 
 // This much weight, and one more row's, can't overflow a column.
 const max_pending = 1 << 23
@@ -157,41 +159,47 @@ pub fn Shrinker.add_row(edit self, row: [u8]) {
 
   bottom = @depth + side
   while @depth < bottom {
+    invariant 0 <= @pending < max_pending and bottom - side <= @depth
+    invariant every column in @columns { column <= 255 * @pending }
+
     cell_row = @depth / @layout.height
     border = (cell_row + 1) * @layout.height
     weight = min(bottom, border) - @depth
     add_weighted(edit @columns, row, u8(weight))
     @depth += weight
     @pending += weight
-    if @depth == border or @pending >= max_pending { @empty_columns_into(cell_row) }
+    if @depth == border or @pending >= max_pending {
+      add_columns(edit @totals, @columns, @layout, cell_row)
+      @columns.fill(0)
+      @pending = 0
+    }
   }
 }
 
+// The sums never wrap. With a plain `+`, each would be tested as it runs.
 simd fn add_weighted(edit columns: [u32], row: [u8], weight: u8) {
   require columns.size == row.size
+  proved require every column in columns { column + 255 * weight <= u32.max_value() }
+  claim every i in 0..row.size { columns[i] == (old columns)[i] + row[i] * weight }
 
   simd512.enable()
 
-  // `max_pending` keeps this from wrapping.
   for i in 0..row.size { columns[i] = columns[i] +% u32(u16(row[i]) * u16(weight)) }
 }
 
-fn Shrinker.empty_columns_into(edit self, cell_row: Int) {
-  Layout { width, channels, .. } = @layout
+fn add_columns(edit totals: [Int], columns: [u32], layout: Layout, cell_row: Int) {
+  Layout { width, channels, .. } = layout
   for cell_column in 0..side {
     (left, right) = (cell_column * width, (cell_column + 1) * width)
     (first, last) = (left / side, (right - 1) / side)
     for color in 0..channels {
       var touched = 0
-      for x in first..=last { touched += @columns[x * channels + color] }
-      overhang = (left - first * side) * @columns[first * channels + color]
-        + ((last + 1) * side - right) * @columns[last * channels + color]
-      @totals[(cell_row * side + cell_column) * channels + color] += touched * side - overhang
+      for x in first..=last { touched += columns[x * channels + color] }
+      overhang = (left - first * side) * columns[first * channels + color]
+        + ((last + 1) * side - right) * columns[last * channels + color]
+      totals[(cell_row * side + cell_column) * channels + color] += touched * side - overhang
     }
   }
-
-  @columns.fill(0)
-  @pending = 0
 }
 
 pub fn Shrinker.finish(self) -> Thumbnail {
