@@ -2,6 +2,8 @@
 //
 // No change of brightness turns a step up in lightness into a step down. So pictures whose steps
 // often go opposite ways aren't copies, and needn't have the much slower second check.
+part proofs/outline
+
 import cpu/simd512
 import ./fingerprint { Areas }
 import ./orientation { Orientation }
@@ -46,10 +48,20 @@ pub simd fn Outline.oriented(self, way: Orientation) -> Outline {
 }
 
 // Whether at most a twentieth of the steps, by height, go the other way in `original`.
+pub spec fn agree(mine: Outline, original: Outline) -> Bool {
+  opaque
+
+  opposition(mine, original, step_count) <= 0
+}
+
 pub simd fn Outline.agrees_with(self, original: Outline) -> Bool {
+  claim result == agree(self, original)
+
   (mine, theirs) = (@steps(), original.steps())
   var total = 0, opposed = 0
   for i in 0..step_count {
+    invariant 20 * opposed - total == opposition(self, original, i)
+
     height = min(mine[i].abs(), theirs[i].abs())
     total += height
     opposed += if (mine[i] < 0) != (theirs[i] < 0) { height } else { 0 }
@@ -63,8 +75,12 @@ type Step = i16 where -255 <= it <= 255
 
 // Steps go across, from a row's end to the next one's start too, and down. The spare ones are 0.
 inline fn Outline.steps(self) -> [Step; step_count] {
+  claim every i in 0..step_count { result[i] == @step(i) }
+
   var steps = [Step(0); step_count]
   for area in 0..side * side {
+    invariant every i in 0..area { steps[i] == @step(i) and steps[64 + i] == @step(64 + i) }
+
     level = i16(@levels[area])
     steps[area] = level - i16(@levels[max(area - 1, 0)])
     steps[side * side + area] = level - i16(@levels[if area < side { area } else { area - side }])
@@ -79,6 +95,11 @@ pub type Slopes = [[u8; 64]; 2]
 const tallest = 127
 
 inline fn slopes_of(steps: [Step; step_count], sign: i16) -> Slopes {
+  require sign == 1 or sign == -1
+  claim every half in 0..2 {
+    every i in 0..64 { result[half][i] == slope(steps[64 * half + i], sign) }
+  }
+
   var slopes = [[u8(0); 64]; 2]
   for half in 0..2 {
     for i in 0..64 {
@@ -89,60 +110,124 @@ inline fn slopes_of(steps: [Step; step_count], sign: i16) -> Slopes {
   slopes
 }
 
-inline fn total_height(steps: [Step; step_count]) -> i32 {
+inline fn total_height(outline: Outline) -> i32 {
+  claim result == outline.height(step_count)
+
   var total: i32 = 0
-  for step in steps { total += min(step.abs(), tallest) }
+  for i, step in outline.steps() {
+    invariant total == outline.height(i)
+
+    total += min(step.abs(), tallest)
+  }
+
   total
 }
 
 // Outlines that are ready to be compared with a probe. There's one for each lane of a panel, and
 // then `nobody`, which agrees with nothing.
-pub type Gallery { slopes: List<Slopes>, heights: List<u16> }
-  where slopes.size == nobody + 1 and heights.size == nobody + 1
+pub type Gallery {
+  pub readonly outlines: ProofOnly<List<Outline>>,
+  slopes: List<Slopes>,
+  heights: List<u16>,
+} where slopes.size == nobody + 1 and heights.size == nobody + 1
+  claim @outlines.size <= nobody and @heights[nobody] == u16.max_value()
+  claim every i, outline in @outlines {
+    are_slopes_of(@slopes[i], outline, 1) and @heights[i] == outline.height(step_count)
+  }
 
 pub const nobody = panel.lane_count
 
 pub simd fn Gallery.new(outlines: [Outline]) -> Gallery {
   require outlines.size <= nobody
+  claim result.outlines == outlines
 
   var slopes = List.filled(nobody + 1, [[u8(0); 64]; 2])
   var heights = List.filled(nobody + 1, u16.max_value())
   for i, outline in outlines {
-    steps = outline.steps()
-    slopes[i] = slopes_of(steps, 1)
-    heights[i] = u16(total_height(steps))
+    invariant heights[nobody] == u16.max_value()
+    invariant every done in 0..i {
+      are_slopes_of(slopes[done], outlines[done], 1)
+        and heights[done] == outlines[done].height(step_count)
+    }
+
+    slopes[i] = slopes_of(outline.steps(), 1)
+    prove are_slopes_of(slopes[i], outline, 1)
+    heights[i] = u16(total_height(outline))
   }
 
-  Gallery { slopes, heights }
+  Gallery { outlines: proof_only(outlines), slopes, heights }
 }
 
-pub type Probe { slopes: Slopes, reversed: Slopes, allowance: i32 }
+pub type Probe {
+  pub readonly outline: ProofOnly<Outline>,
+  slopes: Slopes,
+  reversed: Slopes,
+  allowance: i32,
+}
+  claim are_slopes_of(@slopes, @outline, 1) and are_slopes_of(@reversed, @outline, -1)
+  claim @allowance == 2 * @outline.cut_off(step_count) - 18 * @outline.height(step_count)
 
 pub simd fn Probe.new(outline: Outline) -> Probe {
+  claim result.outline == outline
+
   steps = outline.steps()
   var cut_off: i32 = 0
-  for step in steps { cut_off += max(step.abs() - tallest, 0) }
+  for i, step in steps {
+    invariant cut_off == outline.cut_off(i)
+
+    cut_off += max(step.abs() - tallest, 0)
+  }
+
   Probe {
+    outline: proof_only(outline),
     slopes: slopes_of(steps, 1),
     reversed: slopes_of(steps, -1),
-    allowance: 2 * cut_off - 18 * total_height(steps),
+    allowance: 2 * cut_off - 18 * total_height(outline),
   }
+}
+
+// Sums the differences between two rows of bytes, eight at a time.
+inline fn gaps_in(a: [u8; 64], b: [u8; 64]) -> [u64; 8] {
+  claim total(result) == gaps(a, b, 64)
+  claim every sum in result { sum <= 8 * 255 }
+
+  sums = simd512.sum_abs_diff_u8x64(a, b)
+  prove every k in 0..8 { sums[k] == range_list(0, 8).sum(i => gap(a, b, 8 * k + i)) }
+  prove every k in 0..8 { sums[k] == gaps(a, b, 8 * k + 8) - gaps(a, b, 8 * k) } by {
+    eight_gaps(a, b, 8 * k, 8)
+  }
+
+  sums
 }
 
 // Sums the differences from the probe's slopes in the low half of each number, and those from their
-// reverse in the high half. Neither total can pass 128 * 255, so nothing wraps, here or in `fold`.
+// reverse in the high half.
 inline fn Probe.differences(self, theirs: Slopes) -> [u64; 8] {
-  a = simd512.sum_abs_diff_u8x64(theirs[0], @slopes[0])
-  b = simd512.sum_abs_diff_u8x64(theirs[1], @slopes[1])
-  c = simd512.sum_abs_diff_u8x64(theirs[0], @reversed[0])
-  d = simd512.sum_abs_diff_u8x64(theirs[1], @reversed[1])
+  claim total(result) == all_gaps(theirs, @slopes) + (1 << 32) * all_gaps(theirs, @reversed)
+
+  (a, b) = (gaps_in(theirs[0], @slopes[0]), gaps_in(theirs[1], @slopes[1]))
+  (c, d) = (gaps_in(theirs[0], @reversed[0]), gaps_in(theirs[1], @reversed[1]))
   var both = [u64(0); 8]
-  for k in 0..8 { both[k] = (a[k] +% b[k]) | ((c[k] +% d[k]) <<% 32) }
+  for k in 0..8 { both[k] = pack(a[k], b[k], c[k], d[k]) }
   both
+}
+
+// The sums here and in `fold` never wrap. With a plain `+`, each would be tested as it runs.
+inline fn pack(a: u64, b: u64, c: u64, d: u64) -> u64 {
+  proved require a < 1 << 16, b < 1 << 16, c < 1 << 16, d < 1 << 16
+  claim result == a + b + (1 << 32) * (c + d) by bits
+
+  (a +% b) | ((c +% d) <<% 32)
 }
 
 // Adds up each pair of neighbors in `a`, and then in `b`.
 inline fn fold(a: [u64; 8], b: [u64; 8]) -> [u64; 8] {
+  proved require total(a) < 1 << 64, total(b) < 1 << 64
+  claim result[0] == a[0] + a[1], result[1] == a[2] + a[3]
+  claim result[2] == a[4] + a[5], result[3] == a[6] + a[7]
+  claim result[4] == b[0] + b[1], result[5] == b[2] + b[3]
+  claim result[6] == b[4] + b[5], result[7] == b[6] + b[7]
+
   var both = [u64(0); 16], sums = [u64(0); 8]
   for k in 0..8 {
     both[k] = a[k]
@@ -151,6 +236,16 @@ inline fn fold(a: [u64; 8], b: [u64; 8]) -> [u64; 8] {
 
   for k in 0..8 { sums[k] = both[2 * k] +% both[2 * k + 1] }
   sums
+}
+
+inline fn totals(rows: [[u64; 8]; 8]) -> [u64; 8] {
+  proved require every i in 0..8 { total(rows[i]) < 1 << 48 }
+  claim every i in 0..8 { result[i] == total(rows[i]) }
+
+  fold(
+    fold(fold(rows[0], rows[1]), fold(rows[2], rows[3])),
+    fold(fold(rows[4], rows[5]), fold(rows[6], rows[7])),
+  )
 }
 
 // Returns a bit for each of eight outlines, which is set if it may agree with the probe's. That's
@@ -163,18 +258,46 @@ inline fn fold(a: [u64; 8], b: [u64; 8]) -> [u64; 8] {
 pub inline fn Gallery.may_agree(self, probe: Probe, numbers: [u16]) -> u8 {
   require numbers.size == 8
 
-  var rows = [[u64(0); 8]; 8]
-  for i in 0..8 { rows[i] = probe.differences(@slopes[numbers[i]]) }
-  sums = fold(
-    fold(fold(rows[0], rows[1]), fold(rows[2], rows[3])),
-    fold(fold(rows[4], rows[5]), fold(rows[6], rows[7])),
-  )
+  // No outline that agrees is lost.
+  claim every k in 0..8 {
+    if numbers[k] < @outlines.size and agree(probe.outline, @outlines[numbers[k]]) {
+      has_bit(result, k)
+    }
+  }
 
+  claim every k in 0..8 { numbers[k] != nobody or not has_bit(result, k) }
+
+  var rows = [[u64(0); 8]; 8]
+  for i in 0..8 {
+    invariant every done in 0..i {
+      numbers[done] <= nobody and total(rows[done]) == probe.packed_gaps(@slopes[numbers[done]])
+    }
+
+    rows[i] = probe.differences(@slopes[numbers[i]])
+  }
+
+  sums = totals(rows)
   var agreeing: u8 = 0
   for k in 0..8 {
+    invariant every j in 0..8 {
+      has_bit(agreeing, j)
+        == (j < k and probe.is_balanced(@slopes[numbers[j]], @heights[numbers[j]]))
+    }
+
+    spec theirs = @slopes[numbers[k]]
+    proof halves_unpack(sums[k], all_gaps(theirs, probe.slopes), all_gaps(theirs, probe.reversed))
     (from_slopes, from_reversed) = (i32(u16.wrap(sums[k])), i32(u16.wrap(sums[k] >> 32)))
     balance = from_slopes - 19 * from_reversed + 18 * i32(@heights[numbers[k]])
+    proof one_more_bit(agreeing, k, balance <= probe.allowance)
     agreeing |= if balance <= probe.allowance { u8(1) << k } else { 0 }
+  }
+
+  prove every k in 0..8 {
+    if numbers[k] < @outlines.size and agree(probe.outline, @outlines[numbers[k]]) {
+      has_bit(agreeing, k)
+    }
+  } by {
+    agreement_balances(probe, @outlines[numbers[k]], @slopes[numbers[k]])
   }
 
   agreeing
