@@ -1,4 +1,6 @@
 // Whether two pictures have the same shape.
+part proofs/proportions
+
 import ./netpbm { Layout, Side }
 import ./orientation { Orientation }
 
@@ -17,22 +19,55 @@ pub fn Shape.matches(self, other: Shape) -> Bool {
 
 pub fn Shape.ratio(self) -> F64 { F64(@width) / F64(@height) }
 
+// Ratios and shares are in fixed point here, so that their rounding can be reasoned about.
+const one = 1 << 15
+type Ratio = Int where 0 <= it <= one << 31
+type Share = Int where 0 <= it <= one
+
 // What's known of many shapes at once. `pixel` is the largest share of a height that one pixel is.
-pub type Spread { narrowest: F32, widest: F32, pixel: F32 }
+pub type Spread {
+  pub readonly shapes: ProofOnly<List<Shape>>,
+  narrowest: Ratio,
+  widest: Ratio,
+  pixel: Share,
+}
+  claim every shape in @shapes { lies_within(shape, @narrowest, @widest, @pixel) }
 
 pub fn Spread.new(shapes: [Shape]) -> Spread {
-  var narrowest = F32.infinity(), widest = F32(0), pixel = F32(0)
-  for shape in shapes {
-    (narrowest, widest) = (min(narrowest, F32(shape.ratio())), max(widest, F32(shape.ratio())))
-    pixel = max(pixel, 1.0 / F32(shape.height))
+  claim result.shapes == shapes
+
+  var narrowest: Ratio = one << 31, widest: Ratio = 0, pixel: Share = 0
+  for i, shape in shapes {
+    invariant every done in 0..i { lies_within(shapes[done], narrowest, widest, pixel) }
+
+    ratio = one * shape.width / shape.height
+    (narrowest, widest) = (min(narrowest, ratio), max(widest, ratio + 1))
+    pixel = max(pixel, one.ceil_div(shape.height))
   }
 
-  Spread { narrowest, widest, pixel }
+  Spread { shapes: proof_only(shapes), narrowest, widest, pixel }
 }
 
-// False only if no shape of one spread matches a shape of the other. It's the rule of `matches`,
-// divided by both heights, with a little to spare for rounding.
+// The rule of `matches`, divided by both heights, with a little to spare for rounding.
 pub inline fn Spread.may_match(self, other: Spread) -> Bool {
+  // No pair of shapes that match is lost.
+  claim every mine in @shapes {
+    every theirs in other.shapes { result or not mine.matches(theirs) }
+  }
+
   (wider, narrower) = (max(@narrowest, other.narrowest), min(@widest, other.widest))
-  wider - narrower <= 0.0201 * wider + max(wider, 1.0) * max(@pixel, other.pixel)
+  pixel = max(@pixel, other.pixel)
+  prove every mine in @shapes {
+    every theirs in other.shapes {
+      if mine.matches(theirs) { is_near_enough(wider, narrower, pixel) }
+    }
+  } by {
+    matching_shapes_are_near(mine, theirs, wider, narrower, pixel)
+  }
+
+  is_near_enough(wider, narrower, pixel)
+}
+
+inline fn is_near_enough(wider: Ratio, narrower: Ratio, pixel: Share) -> Bool {
+  wider - narrower <= wider / 50 + max(wider, one) * pixel / one + 1
 }
