@@ -124,6 +124,21 @@ pub fn Picture.distance_from(self, original: Picture, way: Orientation) -> Int {
   distance.after_turning(mine.print, theirs.print, way)
 }
 
+pub spec fn Picture.is_close_to(self, original: Picture, way: Orientation) -> Bool {
+  opaque
+
+  @bits_apart(original, way) <= 40
+}
+
+// The whole rule: the fingerprints are close, and the pair passes the second check.
+pub spec fn Picture.matches(self, original: Picture, way: Orientation) -> Bool {
+  opaque
+
+  @is_close_to(original, way)
+    and @is_copy_of(original, way) returns _
+    and @is_copy_of(original, way)
+}
+
 // Whether this is `original` after it's been turned in that way, and perhaps resized or brightened.
 pub fn Picture.is_copy_of(self, original: Picture, way: Orientation) -> Bool {
   // A nearly blank picture matches just the ones with the same layout and digest.
@@ -134,6 +149,11 @@ pub fn Picture.is_copy_of(self, original: Picture, way: Orientation) -> Bool {
         and mine == theirs
         and @layout == original.layout
         and way == :same)
+  }
+
+  claim if result and @look is :detailed(mine) and original.look is :detailed(theirs) {
+    Shape(@layout).matches(Shape(original.layout, way))
+      and outline.agree(mine.outline, theirs.outline.oriented(way))
   }
 
   match (@look, original.look) {

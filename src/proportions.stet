@@ -48,12 +48,16 @@ pub fn Spread.new(shapes: [Shape]) -> Spread {
   Spread { shapes: proof_only(shapes), narrowest, widest, pixel }
 }
 
+pub spec fn Spread.has_match_in(self, other: Spread) -> Bool {
+  any mine in @shapes {
+    any theirs in other.shapes { mine.matches(theirs) }
+  }
+}
+
 // The rule of `matches`, divided by both heights, with a little to spare for rounding.
 pub inline fn Spread.may_match(self, other: Spread) -> Bool {
   // No pair of shapes that match is lost.
-  claim every mine in @shapes {
-    every theirs in other.shapes { result or not mine.matches(theirs) }
-  }
+  claim result or not @has_match_in(other)
 
   (wider, narrower) = (max(@narrowest, other.narrowest), min(@widest, other.widest))
   pixel = max(@pixel, other.pixel)

@@ -136,7 +136,7 @@ spec fn count_set(word: u64, end: Int) -> Int {
 
 proof fn ones_are_counted(word: u64) { claim word.count_ones() == count_set(word, 64) }
 
-proof fn byte_has_its_bits(word: u64, bit: Int) {
+pub proof fn byte_has_its_bits(word: u64, bit: Int) {
   require 0 <= bit < 64
   claim has_bit(word, bit) == has_bit(byte_of(word, bit / 8), bit % 8) by bits
 }
