@@ -1,4 +1,6 @@
 // A picture squeezed into a small square, in which each cell is the average of the area it covers.
+part proofs/thumbnail
+
 import cpu/simd512
 import ./netpbm { Layout }
 import ./orientation { Orientation }
@@ -60,38 +62,95 @@ pub simd fn Thumbnail.clipped_samples(self) -> Int {
   counts.sum(count => Int(count))
 }
 
+// Which sample ends up at `i` when a thumbnail is turned that way.
+pub spec fn source(way: Orientation, i: Int) -> Int {
+  opaque
+
+  claim 0 <= result < sample_count
+
+  if 0 <= i < sample_count { 3 * way.source_of(i / 3, side) + i % 3 } else { 0 }
+}
+
 pub simd fn Thumbnail.turn_into(self, edit turned: Samples, way: Orientation) {
+  claim every i in 0..sample_count { turned[i] == @samples[source(way, i)] }
+
   simd512.enable()
 
-  if way.swaps_sides {
-    for y in 0..side {
-      x = if way.flips_x { side - 1 - y } else { y }
-      for row in 0..side {
-        (from, to) =
-          (3 * (row * side + x), 3 * (y * side + if way.flips_y { side - 1 - row } else { row }))
-        turned[to..to + 3].copy_from(@samples[from..from + 3])
-      }
+  for y in 0..side {
+    invariant every i in 0..y * row_samples { turned[i] == @samples[source(way, i)] }
+
+    if way.swaps_sides {
+      @copy_column(
+        if way.flips_x { side - 1 - y } else { y },
+        way.flips_y,
+        edit turned.chunk(y, row_samples),
+      )
+    } else {
+      @copy_row(
+        if way.flips_y { side - 1 - y } else { y },
+        way.flips_x,
+        edit turned.chunk(y, row_samples),
+      )
     }
 
-    return
+    prove every j in 0..row_samples {
+      turned[y * row_samples + j] == @samples[source(way, y * row_samples + j)]
+    } by {
+      source_is(way, j / 3, y, j % 3)
+      prove turned[y * row_samples + j] == turned[y * row_samples..y * row_samples + row_samples][j]
+    }
+
+    prove every i in y * row_samples..y * row_samples + row_samples {
+      turned[i] == @samples[source(way, i)]
+    } by {
+      prove i == y * row_samples + (i - y * row_samples)
+    }
+  }
+}
+
+inline fn Thumbnail.copy_column(self, x: Int, is_reversed: Bool, edit row: [u8]) {
+  require 0 <= x < side, row.size == row_samples
+  claim every j in 0..row_samples {
+    row[j] == @samples[index(x, place(j / 3, is_reversed), j % 3)]
   }
 
-  for y in 0..side {
-    from = @samples.chunk(if way.flips_y { side - 1 - y } else { y }, row_samples)
-    edit row = turned.chunk(y, row_samples)
-    if way.flips_x {
-      for x in 0..side {
-        for color in 0..3 { row[3 * x + color] = from[3 * (side - 1 - x) + color] }
-      }
-    } else {
-      row.copy_from(from)
+  for cell in 0..side {
+    invariant every j in 0..3 * cell {
+      row[j] == @samples[index(x, place(j / 3, is_reversed), j % 3)]
     }
+
+    from = 3 * (x + side * if is_reversed { side - 1 - cell } else { cell })
+    row[3 * cell..3 * cell + 3].copy_from(@samples[from..from + 3])
+  }
+}
+
+inline fn Thumbnail.copy_row(self, y: Int, is_reversed: Bool, edit row: [u8]) {
+  require 0 <= y < side, row.size == row_samples
+  claim every j in 0..row_samples {
+    row[j] == @samples[index(place(j / 3, is_reversed), y, j % 3)]
+  }
+
+  from = @samples.chunk(y, row_samples)
+  if not is_reversed { return row.copy_from(from) }
+  for x in 0..side {
+    invariant every j in 0..3 * x { row[j] == @samples[index(side - 1 - j / 3, y, j % 3)] }
+
+    for color in 0..3 { row[3 * x + color] = from[3 * (side - 1 - x) + color] }
   }
 }
 
 // A thumbnail as it's kept for the whole run. These are nearly all of the program's memory, so one
 // with no color has just a byte for each cell.
 pub type Stored = gray(Box<[u8; cell_count]>) | color(Box<Thumbnail>)
+
+pub spec fn Stored.sample(self, i: Int) -> u8 {
+  require 0 <= i < sample_count
+
+  match self {
+    :color(small) => small.samples[i]
+    :gray(levels) => levels.value[i / 3]
+  }
+}
 
 pub simd fn Stored.new(small: Thumbnail) -> Stored {
   var levels = [u8(0); cell_count], tint: u8 = 0
@@ -106,6 +165,8 @@ pub simd fn Stored.new(small: Thumbnail) -> Stored {
 }
 
 pub simd fn Stored.turn_into(self, edit turned: Samples, way: Orientation) {
+  claim every i in 0..sample_count { turned[i] == @sample(source(way, i)) }
+
   simd512.enable()
 
   match self {
@@ -113,6 +174,8 @@ pub simd fn Stored.turn_into(self, edit turned: Samples, way: Orientation) {
     :gray(levels) => {
       var samples = [u8(0); sample_count]
       for cell in 0..cell_count {
+        invariant every i in 0..3 * cell { samples[i] == levels.value[i / 3] }
+
         for color in 0..3 { samples[3 * cell + color] = levels.value[cell] }
       }
 
