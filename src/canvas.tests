@@ -131,8 +131,4 @@ pub fn album(seed: u16, size: Int) -> List<Canvas> {
   drawn
 }
 
-pub fn Canvas.study(self) -> Study {
-  var study = Study {}
-  study.examine(@picture(), :same)
-  study
-}
+pub fn Canvas.study(self) -> Study { Study(@picture(), :same) }

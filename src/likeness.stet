@@ -2,10 +2,14 @@
 //
 // It has a direction. Brightening can wipe out detail but can't add any, so a washed-out picture is
 // a copy of its original, and the original isn't a copy of it.
+part proofs/likeness
+
 import ./surroundings
 import ./thumbnail { Samples, Thumbnail, row_samples, sample_count, side }
 import ./tone { Curve }
+import ./witness
 import ./estimate { Basis }
+import ./netpbm { Side }
 import ./orientation { Orientation }
 import ./picture { Picture }
 
@@ -19,12 +23,27 @@ pub data Study {
   small: Thumbnail = Thumbnail { samples: [0; sample_count] },
   edges: Samples = [0; sample_count],
   clipped: Int = 0,
-  shorter_side: Int = 1,
+  shorter_side: Side = 1,
   basis: Basis = estimate.no_basis,
+}
+
+pub spec fn Study.is_of(self, picture: Picture, way: Orientation) -> Bool {
+  opaque
+
+  picture.look is :detailed(detail)
+    and (every i in 0..sample_count {
+      @small.samples[i] == detail.thumbnail.sample(thumbnail.source(way, i))
+    })
+    and (every i in 0..sample_count { @edges[i] == surroundings.edge(@small.samples, i) })
+    and @clipped == detail.clipped
+    and @shorter_side == picture.layout.shorter_side()
+    and identical(@basis, detail.basis)
 }
 
 // Makes this the study of a picture that isn't nearly blank, turned that way.
 pub fn Study.examine(edit self, picture: Picture, way: Orientation) {
+  claim @is_of(picture, way)
+
   detail = picture.detail()
   detail.thumbnail.turn_into(edit @small.samples, way)
   surroundings.find_edges(@small, edit @edges)
@@ -32,10 +51,22 @@ pub fn Study.examine(edit self, picture: Picture, way: Orientation) {
   @basis = detail.basis
 }
 
+pub fn Study.new(picture: Picture, way: Orientation) -> Study {
+  claim result.is_of(picture, way)
+
+  var study = Study {}
+  study.examine(picture, way)
+  study
+}
+
 // Resizing moves an edge by up to a pixel or so, which changes a cell by this share of the edge's
 // height. That's next to nothing for a full-size photo.
-pub fn edge_drift(a: Study, b: Study) -> F64 {
-  min(0.05 + 1.5 * F64(side) / F64(min(a.shorter_side, b.shorter_side)), 0.75)
+pub fn edge_drift(a: Study, b: Study) -> F64 { drift_for(min(a.shorter_side, b.shorter_side)) }
+
+fn drift_for(shortest: Side) -> F64 {
+  claim 0.0 <= result <= 0.75
+
+  min(0.05 + 1.5 * F64(side) / F64(shortest), 0.75)
 }
 
 pub fn overall_limit(after: Study) -> F64 { max_overall_error * after.small.contrast() }
@@ -54,20 +85,48 @@ pub simd fn fit(before: Study, after: Study) -> Curve {
   Curve.fit(before.small.samples, trusted)
 }
 
+inline fn unexplained(expected: F64, level: u8, edge: u8, drift: F64) -> F64 {
+  max((expected - F64(level)).abs() - drift * F64(edge), 0.0)
+}
+
+// Whether two samples were equal, and have ended up too far apart for both to be near any one
+// level. Then no curve fits.
+pub spec fn has_clash(after: Study, before: Study) -> Bool {
+  opaque
+
+  spec drift = witness.in_256ths(edge_drift(after, before))
+  any i in 0..sample_count {
+    any j in 0..sample_count { clash(after, before, drift, i, j) }
+  }
+}
+
 // Whether a brightness curve takes `before` to `after`.
 pub simd fn is_derived(after: Study, before: Study) -> Bool {
+  claim if result { not has_clash(after, before) }
+
   (curve, drift) = (fit(before, after), edge_drift(before, after))
   var squares = [0.0; 8]
   for y in 0..side {
+    invariant every i in 0..y * row_samples { is_explained(after, before, curve, drift, i) }
+
     var worst = [0.0; 8]
     for block in 0..row_samples / 8 {
+      invariant every i in y * row_samples..y * row_samples + 8 * block {
+        if worst[i % 8] <= 24.0 { is_explained(after, before, curve, drift, i) }
+      }
+
       for k in 0..8 {
+        invariant every i in y * row_samples..y * row_samples + 8 * block + k {
+          if worst[i % 8] <= 24.0 { is_explained(after, before, curve, drift, i) }
+        }
+
         i = y * row_samples + 8 * block + k
 
         // Only an edge that's in both pictures counts, or an added object would excuse itself.
         edge = min(before.edges[i], after.edges[i])
-        miss = (curve.apply(before.small.samples[i]) - F64(after.small.samples[i])).abs()
-        error = max(miss - drift * F64(edge), 0.0)
+        error =
+          unexplained(curve.apply(before.small.samples[i]), after.small.samples[i], edge, drift)
+        prove i % 8 == k and (error <= 24.0) == is_explained(after, before, curve, drift, i)
         squares[k] += error * error
         worst[k] = max(worst[k], error)
       }
@@ -76,15 +135,14 @@ pub simd fn is_derived(after: Study, before: Study) -> Bool {
     if not worst.all(error => error <= F64(max_local_error)) { return false }
   }
 
+  proof explained_never_clash(after, before, curve, drift)
   (squares.sum() / F64(sample_count)).sqrt() <= overall_limit(after)
 }
 
 // Whether `duplicate` shows the same as `original` turned that way, and nothing more. Neither may
 // be nearly blank.
 pub fn is_copy(duplicate: Picture, original: Picture, way: Orientation) -> Bool {
-  var mine = Study {}, theirs = Study {}
-  mine.examine(duplicate, :same)
-  theirs.examine(original, way)
+  (mine, theirs) = (Study(duplicate, :same), Study(original, way))
 
   // The curve can follow a change of gamma without being able to undo it. So try the other
   // direction too, unless `original` has lost more to black and white.

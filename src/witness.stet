@@ -45,7 +45,7 @@ simd fn find(after: Study, before: Study, first: Size, count: Size) -> Int {
 }
 
 // How far an edge may move a sample, rounded up. `drift` is in 256ths.
-inline fn leeway(edge: u8, drift: u8) -> u8 { u8((u16(edge) * u16(drift) + 255) >> 8) }
+pub inline fn leeway(edge: u8, drift: u8) -> u8 { u8((u16(edge) * u16(drift) + 255) >> 8) }
 
 // Whether a sample in those runs was equal to the witness, and has ended up too far from it.
 simd fn is_borne_out(
@@ -57,34 +57,55 @@ simd fn is_borne_out(
   drift: u8,
 ) -> Bool {
   require first + part_count * (count - 1) < run_count
+  claim if result { is_witness(after, before, drift, witness) }
 
   (level_before, level_after) = (before.small.samples[witness], after.small.samples[witness])
+  allowed = u8(
+    2 * likeness.max_local_error + leeway(min(after.edges[witness], before.edges[witness]), drift)
+  )
   var widest = [u8(0); run_size]
   for n in 0..count {
+    invariant every gap in widest { gap <= allowed or is_witness(after, before, drift, witness) }
+
     for k in 0..run_size {
+      invariant every gap in widest { gap <= allowed or is_witness(after, before, drift, witness) }
+
       i = run_size * (first + part_count * n) + k
       edge = min(after.edges[i], before.edges[i])
       gap = tone.difference(after.small.samples[i], level_after).saturating_sub(leeway(edge, drift))
+      prove if before.small.samples[i] == level_before and gap > allowed {
+        likeness.clash(after, before, drift, witness, i)
+      }
+
       widest[k] = max(widest[k], if before.small.samples[i] == level_before { gap } else { 0 })
     }
   }
 
-  allowed = u8(
-    2 * likeness.max_local_error + leeway(min(after.edges[witness], before.edges[witness]), drift)
-  )
   masks.bitmask_x64(k => widest[k] > allowed) != 0
 }
 
-fn in_256ths(edge_drift: F64) -> u8 { u8((edge_drift * 256.0).to_int_clamped(0, 254) + 1) }
+spec fn is_witness(after: Study, before: Study, drift: u8, witness: Int) -> Bool {
+  any other in 0..sample_count { likeness.clash(after, before, drift, witness, other) }
+}
+
+pub fn in_256ths(edge_drift: F64) -> u8 { u8((edge_drift * 256.0).to_int_clamped(0, 254) + 1) }
 
 // Like `rules_out`, but only looks in one run. What sets a picture apart from one look-alike
 // usually sets it apart from the rest, so it's worth trying the run that last did.
 pub fn rules_out_at(after: Study, before: Study, edge_drift: F64, run: Run) -> Bool {
+  claim if result and identical(edge_drift, likeness.edge_drift(after, before)) {
+    likeness.has_clash(after, before)
+  }
+
   is_borne_out(find(after, before, run, 1), after, before, run, 1, in_256ths(edge_drift))
 }
 
 // True only if no brightness curve takes `before` to `after`. Then `lead` is the witness's run.
 pub fn rules_out(after: Study, before: Study, edge_drift: F64, edit lead: Run?) -> Bool {
+  claim if result and identical(edge_drift, likeness.edge_drift(after, before)) {
+    likeness.has_clash(after, before)
+  }
+
   drift = in_256ths(edge_drift)
 
   // Each part's witness is tried in its own part, and only then in the others.
