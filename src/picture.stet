@@ -154,6 +154,8 @@ pub fn Picture.is_copy_of(self, original: Picture, way: Orientation) -> Bool {
   claim if result and @look is :detailed(mine) and original.look is :detailed(theirs) {
     Shape(@layout).matches(Shape(original.layout, way))
       and outline.agree(mine.outline, theirs.outline.oriented(way))
+      and likeness.is_copy(self, original, way) returns _
+      and likeness.is_copy(self, original, way)
   }
 
   match (@look, original.look) {

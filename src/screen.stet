@@ -1,26 +1,49 @@
 // Puts many pairs through the second check, far faster than one at a time, by reusing what it has
 // worked out about each picture. It passes every pair that the check itself does, and hardly any
 // other.
+part proofs/screen
+
 import ./estimate { Estimate }
 import ./likeness { Study }
 import ./orientation { Orientation }
-import ./picture { Photo }
+import ./picture { Photo, Picture }
 import ./roster { Entry }
 import ./witness { Run, run_size }
 
 // The photos that others are compared with, which are at most a round apart.
 pub type Lineup { from: Size = 0, studies: List<Box<Study>> = [] }
 
+pub spec fn Lineup.has(self, photos: [Photo], at: Int) -> Bool {
+  opaque
+
+  @from <= at < photos.size
+    and at - @from < @studies.size
+    and @studies[at - @from].value.is_of(photos[at].picture, :same)
+}
+
 pub fn Lineup.new() -> Lineup { Lineup {} }
 
 // Replaces the photos with those at `positions`, which are in order and not nearly blank.
 pub fn Lineup.fill(edit self, photos: [Photo], positions: [Size]) {
+  claim every at in positions { @has(photos, at) }
+
   @from = positions.first() else return
   while @studies.size <= positions[positions.size - 1] - @from { @studies.push(Box.of(Study {})) }
   var is_wanted = List.filled(@studies.size, false)
-  for at in positions { is_wanted[at - @from] = true }
+  for i, at in positions {
+    invariant every done in positions[..i] { is_wanted.get(done - @from) == true }
+
+    is_wanted[at - @from] = true
+  }
+
   from = @from
   @studies.parallel_each((i, edit study) => {
+    invariant every done in 0..i {
+      if is_wanted[done] {
+        from + done < photos.size and @studies[done].value.is_of(photos[from + done].picture, :same)
+      }
+    }
+
     if is_wanted[i] { study.value.examine(photos[from + i].picture, :same) }
   })
 }
@@ -32,19 +55,83 @@ pub type Screen {
   their_leads: List<Run?>,
 }
 
+// What it remembers is about these photos.
+pub spec fn Screen.is_for(self, photos: [Photo]) -> Bool {
+  opaque
+
+  (at, way) = @examined else return true
+  at < photos.size and @mine.is_of(photos[at].picture, way.inverse())
+}
+
 pub fn Screen.new(lineup: Lineup) -> Screen {
+  claim every photos: List<Photo> { result.is_for(photos) }
+
   Screen { their_leads: List<Run?>.filled(lineup.studies.size, none) }
 }
 
-fn may_be_derived(after: Study, before: Study, edit lead: Run?) -> Bool {
-  drift = likeness.edge_drift(after, before)
-  if lead is some(run) and witness.rules_out_at(after, before, drift, run) { return false }
-  if after.clipped == 0 {
-    return not Estimate(after, before).rules_out(after, before, edit lead)
+fn estimate_rules_out(after: Study, before: Study, edit lead: Run?) -> Bool {
+  guess = if after.clipped == 0 {
+    Estimate(after, before)
+  } else {
+    Estimate.exactly(likeness.fit(before, after))
   }
 
-  not witness.rules_out(after, before, drift, edit lead)
-    and not Estimate.exactly(likeness.fit(before, after)).rules_out(after, before, edit lead)
+  guess.rules_out(after, before, edit lead)
+}
+
+fn estimate_rules_out_from(after: Study, before: Study, lead: Run?) -> Bool {
+  var moved: Run? = lead
+  estimate_rules_out(after, before, edit moved)
+}
+
+fn is_ever_ruled_out(after: Study, before: Study) -> Bool {
+  claim result or every lead: Run? { not estimate_rules_out_from(after, before, lead) }
+
+  if estimate_rules_out_from(after, before, none) { return true }
+  for run in 0..witness.run_count {
+    invariant every done: Run {
+      done >= run or not estimate_rules_out_from(after, before, done)
+    }
+
+    if estimate_rules_out_from(after, before, Run(run)) { return true }
+  }
+
+  false
+}
+
+// Whether the estimate could rule out a direction in which the second check accepts this pair. Its
+// bounds on rounding are meant to make this always false. That's the one thing that the proofs
+// about finding copies leave to the tests. The program never calls it.
+pub fn is_misjudged(duplicate: Picture, original: Picture, way: Orientation) -> Bool {
+  (mine, theirs) = (Study(duplicate, :same), Study(original, way))
+  (mine_back, theirs_back) = (Study(duplicate, way.inverse()), Study(original, :same))
+  (likeness.is_derived(mine, theirs) and is_ever_ruled_out(mine_back, theirs_back))
+    or (likeness.is_derived(theirs, mine) and is_ever_ruled_out(theirs_back, mine_back))
+}
+
+pub spec fn is_judged_fairly(duplicate: Picture, original: Picture, way: Orientation) -> Bool {
+  opaque
+
+  is_misjudged(duplicate, original, way) returns _ and not is_misjudged(duplicate, original, way)
+}
+
+// The photo at `duplicate` matches the entry, and the estimate doesn't misjudge them.
+pub spec fn is_findable(photos: [Photo], duplicate: Size, entry: Entry) -> Bool {
+  entry.is_original_of(photos, duplicate)
+    and (photos[duplicate].picture.look is :blank(_)
+      or is_judged_fairly(photos[duplicate].picture, photos[entry.position].picture, entry.way))
+}
+
+fn may_be_derived(after: Study, before: Study, edit lead: Run?) -> Bool {
+  claim result or is_ruled_out(after, before)
+
+  drift = likeness.edge_drift(after, before)
+  if lead is some(run) and witness.rules_out_at(after, before, drift, run) { return false }
+  if after.clipped != 0 and witness.rules_out(after, before, drift, edit lead) { return false }
+  spec first = lead
+  is_out = estimate_rules_out(after, before, edit lead)
+  prove is_out == estimate_rules_out_from(after, before, first)
+  not is_out
 }
 
 // False only if the photo at `duplicate` isn't a copy of the entry.
@@ -55,12 +142,20 @@ pub fn Screen.passes(
   duplicate: Size,
   entry: Entry,
 ) -> Bool {
+  spec is_ready = (old self).is_for(photos) and lineup.has(photos, entry.position)
+  claim if is_ready { @is_for(photos) }
+  claim if is_ready and is_findable(photos, duplicate, entry) { result }
+
   if @examined != (duplicate, entry.way) {
     @mine.examine(photos[duplicate].picture, entry.way.inverse())
     (@examined, @my_lead) = ((duplicate, entry.way), none)
   }
 
   theirs = lineup.studies[entry.position - lineup.from].value
+  proof if is_ready {
+    copies_are_not_ruled_out(photos, duplicate, entry, @mine, theirs)
+  }
+
   may_be_derived(@mine, theirs, edit @my_lead)
     or (theirs.clipped <= @mine.clipped
       and may_be_derived(theirs, @mine, edit @their_leads[entry.position - lineup.from]))

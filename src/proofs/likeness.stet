@@ -75,3 +75,64 @@ proof fn explained_never_clash(after: Study, before: Study, curve: Curve, drift:
     near_one_level(expected, a, b, witness.leeway(a_edge, steps), witness.leeway(b_edge, steps))
   }
 }
+
+pub proof fn studies_are_alike(a: Study, b: Study, picture: Picture, way: Orientation) {
+  require a.is_of(picture, way), b.is_of(picture, way)
+  claim identical(a, b)
+
+  prove a.small.samples == b.small.samples
+  prove a.edges == b.edges
+}
+
+// `turned` is `study`, turned that way.
+pub spec fn Study.is_turned(self, study: Study, way: Orientation) -> Bool {
+  opaque
+
+  @shorter_side == study.shorter_side and @clipped == study.clipped and every i in 0..sample_count {
+    @small.samples[i] == study.small.samples[thumbnail.source(way, i)]
+      and @edges[i] == study.edges[thumbnail.source(way, i)]
+  }
+}
+
+pub proof fn studies_turn(turned: Study, study: Study, picture: Picture, way: Orientation) {
+  require turned.is_of(picture, way), study.is_of(picture, :same)
+  claim turned.is_turned(study, way) and study.is_turned(turned, way.inverse())
+
+  prove every i in 0..sample_count {
+    turned.small.samples[i] == study.small.samples[thumbnail.source(way, i)]
+  } by {
+    thumbnail.turning_back(way, thumbnail.source(way, i))
+  }
+
+  prove every i in 0..sample_count { turned.edges[i] == study.edges[thumbnail.source(way, i)] } by {
+    surroundings.edges_turn(turned.small.samples, study.small.samples, way, i)
+  }
+
+  prove every i in 0..sample_count {
+    study.small.samples[i] == turned.small.samples[thumbnail.source(way.inverse(), i)]
+      and study.edges[i] == turned.edges[thumbnail.source(way.inverse(), i)]
+  } by {
+    thumbnail.turning_back(way, i)
+  }
+}
+
+pub proof fn clashes_turn(
+  after: Study,
+  before: Study,
+  turned_after: Study,
+  turned_before: Study,
+  way: Orientation,
+) {
+  require turned_after.is_turned(after, way), turned_before.is_turned(before, way)
+  claim if has_clash(turned_after, turned_before) { has_clash(after, before) }
+
+  drift = witness.in_256ths(edge_drift(after, before))
+  prove drift == witness.in_256ths(edge_drift(turned_after, turned_before))
+  prove every i in 0..sample_count {
+    every j in 0..sample_count {
+      if clash(turned_after, turned_before, drift, i, j) { has_clash(after, before) }
+    }
+  } by {
+    prove clash(after, before, drift, thumbnail.source(way, i), thumbnail.source(way, j))
+  }
+}

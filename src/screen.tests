@@ -1,0 +1,59 @@
+import random
+import ./canvas { Canvas }
+
+// Few levels make a fit touchy, and so does a picture that's mostly burnt out or black.
+fn touchy_picture(edit rng: random.Rng) -> Canvas {
+  seed = u16(rng.below(1000))
+  base = if rng.below(2) == 0 { canvas.landscape(seed) } else { canvas.scene(seed).resized(40, 30) }
+  (levels, darkest, range) =
+    (2 + rng.below(1 << rng.below(8)), rng.below(200) - 60, 30 + rng.below(300))
+  base.toned(level => darkest + level * levels / 201 * range / levels)
+}
+
+// Adds an object or some grain, which grows with `amount`.
+fn Canvas.marred(self, seed: u16, amount: Int) -> Canvas {
+  grain = canvas.noise(seed, @layout.width, @layout.height, 1)
+  (left, top) = (seed % 29, seed % 23)
+  @repainted(
+    (x, y, color) => @at(x, y, color)
+      + if seed % 2 == 0 {
+        amount * Int(left <= x < left + 5 and top <= y < top + 5)
+      } else {
+        amount * (grain.at(x, y, 0) - 128) / 256
+      }
+  )
+}
+
+fn is_accepted(duplicate: Canvas, original: Picture, way: Orientation) -> Bool {
+  picture = duplicate.picture()
+  picture.look is :detailed(_) and likeness.is_copy(picture, original, way)
+}
+
+// A bound that's too tight shows at the limit, so this looks for the worst copy that's accepted.
+test "the estimate doesn't misjudge a copy that only just passes" (seed: u16, way: Orientation) {
+  set_time_limit(120s)
+  var rng = random.new(seed)
+  drawn = touchy_picture(edit rng)
+  (gain, lift) = (60 + rng.below(100), rng.below(80) - 40)
+  (original, toned) =
+    (drawn.picture(), drawn.toned(level => level * gain / 100 + lift).oriented(way))
+  if original.look is :blank(_) or not is_accepted(toned, original, way) { return }
+
+  var amount = 0
+  for bit in reverse 0..7 {
+    if is_accepted(toned.marred(seed, amount + (1 << bit)), original, way) { amount += 1 << bit }
+  }
+
+  expect not is_misjudged(toned.marred(seed, amount).picture(), original, way)
+}
+
+test "a picture's exact copy is never misjudged" (levels: [u8; 6], way: Orientation) {
+  drawn = canvas.draw(24, 18, 1, (x, y, _) => levels[(x / 3 + y / 5) % 6])
+  if drawn.picture().look is :blank(_) { return }
+  expect is_accepted(drawn.oriented(way), drawn.picture(), way)
+  expect not is_misjudged(drawn.oriented(way).picture(), drawn.picture(), way)
+}
+
+test "an estimate that rules a pair out is noticed" {
+  expect is_ever_ruled_out(canvas.scene(1).study(), canvas.scene(2).study())
+}
