@@ -1,8 +1,8 @@
 // Chooses which pictures to keep, and which are copies of those.
-import parallel
 import ./orientation { Orientation }
 import ./picture { Photo, Picture }
 import ./roster { Entry }
+import ./screen { is_findable }
 import ./search { RoundSize }
 
 spec fn is_no_worse(a: Picture, b: Picture) -> Bool {
@@ -29,33 +29,21 @@ pub fn rank(edit photos: [Photo]) {
 // `duplicate` and `keeper` are positions in the ranked list.
 pub data Removal { duplicate: Size, keeper: Size, way: Orientation, distance: Int }
 
-// The duplicate directly matches the keeper, which is ranked above it, and the distance is theirs.
-spec fn is_justified(removal: Removal, photos: [Photo]) -> Bool {
-  removal.keeper < removal.duplicate < photos.size
-    and photos[removal.duplicate].picture.is_copy_of(photos[removal.keeper].picture, removal.way)
-    and removal.distance
-      == photos[removal.duplicate].picture.bits_apart(photos[removal.keeper].picture, removal.way)
+// The duplicate directly matches the keeper, which is ranked above it. The distance is the plain
+// count for those two pictures, and is within the limit.
+pub spec fn is_justified(removal: Removal, photos: [Photo]) -> Bool {
+  if not removal.keeper < removal.duplicate < photos.size { return false }
+  (mine, theirs) = (photos[removal.duplicate].picture, photos[removal.keeper].picture)
+  mine.is_copy_of(theirs, removal.way)
+    and removal.distance == mine.bits_apart(theirs, removal.way)
+    and removal.distance <= 40
 }
 
-// Checks one of the search's matches against the rule itself.
-fn confirmed(photos: [Photo], duplicate: Size, found: Entry?) -> Removal? {
-  claim (result is none) == (found is none)
-  claim if result is some(removal) {
-    removal.duplicate == duplicate and is_justified(removal, photos)
-  }
-
-  Entry { position, way } = try found
-  (mine, theirs) = (photos[duplicate].picture, photos[position].picture)
-  if position >= duplicate or not mine.is_copy_of(theirs, way) {
-    panic("the search's match is false")
-  }
-
-  Removal { duplicate, keeper: position, way, distance: mine.distance_from(theirs, way) }
+spec fn is_removed(at: Int, removals: [Removal]) -> Bool {
+  any removal in removals { removal.duplicate == at }
 }
 
 // Goes down the ranked photos, and keeps each one unless it's a copy of one that's already kept.
-//
-// The search is built for speed, so nothing that it says is taken on trust.
 pub fn removals(photos: [Photo], per_round: RoundSize = search.round_size) -> List<Removal> {
   claim every removal in result { is_justified(removal, photos) }
 
@@ -66,18 +54,43 @@ pub fn removals(photos: [Photo], per_round: RoundSize = search.round_size) -> Li
 
   claim every i in 1..result.size { result[i - 1].duplicate < result[i].duplicate }
 
-  matches = search.matches(photos, per_round)
-  verdicts = parallel.filled_by(photos.size, at => confirmed(photos, at, matches[at]))
-  var is_kept = List.filled(photos.size, true), found = List<Removal>()
-  for at, verdict in verdicts {
-    invariant every done in found {
-      done.keeper < done.duplicate < at and is_kept[done.keeper] and not is_kept[done.duplicate]
+  // A photo that matches a kept one above it is removed, and goes with the best such one.
+  // - This leaves out a pair that the estimate misjudges. That it never does is only tested.
+  claim every at in 0..photos.size {
+    every original: Entry {
+      if original.position < at
+          and is_findable(photos, at, original)
+          and not is_removed(original.position, result) {
+        any removal in result {
+          removal.duplicate == at and removal.keeper <= original.position
+        }
+      }
+    }
+  }
+
+  statuses = search.statuses(photos, per_round)
+  var found = List<Removal>()
+  for at, status in statuses {
+    invariant every removal in found {
+      removal.duplicate < at
+        and is_justified(removal, photos)
+        and statuses[removal.keeper] is :kept
+        and statuses[removal.duplicate] is :removed(_)
     }
 
-    removal = verdict else continue
-    if not is_kept[removal.keeper] { panic("the search matched a photo with one that's removed") }
-    is_kept[at] = false
-    found.push(removal)
+    invariant every i in 1..found.size { found[i - 1].duplicate < found[i].duplicate }
+    invariant every done in 0..at {
+      if statuses[done] is :removed(entry) {
+        any removal in found {
+          removal.duplicate == done and removal.keeper == entry.position
+        }
+      }
+    }
+
+    prove search.is_final(status, at, statuses, photos)
+    :removed(Entry { position, way }) = status else continue
+    distance = photos[at].picture.distance_from(photos[position].picture, way)
+    found.push(Removal { duplicate: at, keeper: position, way, distance })
   }
 
   found

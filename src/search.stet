@@ -3,11 +3,12 @@
 // It works in rounds. A round's photos are settled among themselves, and then all the later ones
 // are compared with those that it kept. So nothing is compared with a photo that was removed in an
 // earlier round, and only one round at a time has to be laid out for comparing.
-import parallel
+part proofs/search
+
 import ./netpbm { Layout }
 import ./picture { Digest, Photo }
 import ./roster { Entry, Roster }
-import ./screen { Lineup, Screen }
+import ./screen { Lineup, Screen, is_findable }
 
 pub type RoundSize = Size where it > 0
 pub const round_size = 2048
@@ -15,25 +16,45 @@ pub const round_size = 2048
 // The most photos that one core compares with a roster at a time.
 const largest_batch = 128
 
-// For each photo, the entry that it's a copy of.
-pub type Matches = List<Entry?>
+// What's known of one photo. The last two are final.
+pub type Status =
+  | seeking(Size)    // it has no match among the kept photos above this position
+  | in_doubt(Entry)  // it matches this entry, which may yet be removed
+  | removed(Entry)
+  | kept
 
-// Finds the best of the suspects that's eligible, and that the photo at `duplicate` is a copy of.
+// Whether a photo that's seeking should try the one at `other`.
+inline fn is_eligible(statuses: [Status], at: Size, other: Size) -> Bool {
+  :seeking(from) = statuses[at] else return false
+  from <= other < at and statuses[other] is not :removed(_)
+}
+
+// Finds the best of the suspects that's eligible, and that the photo at `at` is a copy of.
 inline fn first_match(
   photos: [Photo],
+  statuses: [Status],
   lineup: Lineup,
   edit screen: Screen,
-  duplicate: Size,
+  at: Size,
   suspects: [Entry],
-  is_eligible: fn(Size) -> Bool,
 ) -> Entry? {
+  proved require screen.is_for(photos), at < statuses.size
+  proved require every entry in suspects {
+    lineup.has(photos, entry.position) and entry.is_close_to(photos, at)
+  }
+
+  claim screen.is_for(photos) and is_first_of(result, suspects, photos, statuses, at)
+
   var first: Entry? = none
   for i, entry in suspects {
+    invariant screen.is_for(photos) and is_first_of(first, suspects[..i], photos, statuses, at)
+
     if first is some(best) and best.order() < entry.order() { continue }
-    if not is_eligible(entry.position) { continue }
+    if not is_eligible(statuses, at, entry.position) { continue }
     if suspects.get(i + 2) is some(next) { screen.prefetch(lineup, next) }
-    if screen.passes(photos, lineup, duplicate, entry)
-        and photos[duplicate].picture.is_copy_of(photos[entry.position].picture, entry.way) {
+    if screen.passes(photos, lineup, at, entry)
+        and photos[at].picture.is_copy_of(photos[entry.position].picture, entry.way) {
+      prove entry.is_original_of(photos, at)
       first = entry
     }
   }
@@ -41,92 +62,314 @@ inline fn first_match(
   first
 }
 
-// Returns each of `positions` that has a match on the roster, with its first. `is_eligible` is
-// given the photo's position and the entry's.
-fn first_matches(
+fn search_batch(
   photos: [Photo],
+  statuses: [Status],
   lineup: Lineup,
   roster: Roster,
-  positions: [Size],
-  is_eligible: pure fn(Size, Size) -> Bool,
-) -> List<(Size, Entry)> {
-  // A short list is cut finer, so that the cores finish together.
-  batches = positions.chunks((positions.size / 64).clamp(2, largest_batch)).list()
-  parts = parallel.map(batches, batch => {
-    var found = List<(Size, Entry)>(), screen = Screen(lineup)
-    suspects = roster.suspects(photos, batch)
-    busy = List.filled_by(batch.size, i => i).filter(i => not suspects[i].is_empty())
-    for n, i in busy {
-      if busy.get(n + 1) is some(next) {
-        photos[batch[next]].picture.detail().thumbnail.prefetch()
-        for entry in suspects[next].first_items(2) { screen.prefetch(lineup, entry) }
-      }
+  batch: [Size],
+) -> List<Entry?> {
+  proved require is_ready(photos, lineup, roster), statuses.size == photos.size
+  claim result.size == batch.size
+  claim every i, at in batch { is_first_on(result[i], roster, photos, statuses, at) }
 
-      at = batch[i]
-      first =
-        first_match(photos, lineup, edit screen, at, suspects[i], other => is_eligible(at, other))
-      if first is some(entry) { found.push((at, entry)) }
-    }
-
-    found
-  })
-
-  parts.flatten()
-}
-
-// Settles the photos at `round`, none of which is a copy of one that's kept above them.
-//
-// They all look for a match at once, before it's known which are kept. A match is in doubt until
-// its keeper is settled. If that turns out to be a copy itself, the photo searches on from there.
-fn settle(photos: [Photo], lineup: Lineup, round: [Size], edit matches: [Entry?]) {
-  from = round.first() else return
-  roster = Roster(photos, round)
-  var is_in_doubt = List.filled(round[round.size - 1] + 1 - from, false), seekers = copy round
-  while not seekers.is_empty() {
-    found = first_matches(photos, lineup, roster, seekers, (at, other) => {
-      other < at
-        and (is_in_doubt[other - from] or matches[other] is none)
-        and other > (matches[at]?.position else -1)
-    })
-
-    for at in seekers { (matches[at], is_in_doubt[at - from]) = (none, false) }
-    for (at, entry) in found { (matches[at], is_in_doubt[at - from]) = (entry, true) }
-    seekers.clear()
-    for at in round {
-      keeper = matches[at]?.position else continue
-      if not is_in_doubt[at - from] or is_in_doubt[keeper - from] { continue }
-      if matches[keeper] is none { is_in_doubt[at - from] = false } else { seekers.push(at) }
-    }
-  }
-}
-
-pub fn matches(photos: [Photo], per_round: RoundSize) -> Matches {
-  var found = List<Entry?>.filled(photos.size, none), waiting = List<Size>()
-  var blank_keepers = Map<(Layout, Digest), Size>()
-  for at, photo in photos {
-    match photo.picture.look {
-      :detailed(_) => waiting.push(at)
-      :blank(digest) => {
-        keeper = blank_keepers.get_or_insert((photo.picture.layout, digest), at)
-        if keeper < at { found[at] = Entry { position: keeper, way: :same } }
+  var found = List<Entry?>.filled(batch.size, none), screen = Screen(lineup)
+  suspects = roster.suspects(photos, batch)
+  busy = List.filled_by(batch.size, i => i).filter(i => not suspects[i].is_empty())
+  prove every i in 0..batch.size { suspects[i].is_empty() or busy.has(i) }
+  for n, i in busy {
+    invariant screen.is_for(photos) and found.size == batch.size
+    invariant every j, at in batch {
+      if suspects[j].is_empty() or busy[..n].has(j) {
+        is_first_of(found[j], suspects[j], photos, statuses, at)
       }
     }
-  }
 
-  var lineup = Lineup()
-  while waiting.first() is some(from) {
-    end = waiting.partition_point(at => at - from < per_round)
-    (round, later) = (waiting[..end], waiting[end..])
-    lineup.fill(photos, round)
-    settle(photos, lineup, round, edit found)
-    if later.is_empty() { break }
-    kept = Roster(photos, round.filter(at => found[at] is none))
-    for (at, entry) in first_matches(photos, lineup, kept, later, (_, _) => true) {
-      found[at] = entry
+    if busy.get(n + 1) is some(next) {
+      photos[batch[next]].picture.detail().thumbnail.prefetch()
+      for entry in suspects[next].first_items(2) { screen.prefetch(lineup, entry) }
     }
 
-    waiting = later.filter(at => found[at] is none)
+    prove roster.are_suspects(suspects[i], photos, batch[i])
+    found[i] = first_match(photos, statuses, lineup, edit screen, batch[i], suspects[i])
+  }
+
+  prove every i, at in batch { is_first_on(found[i], roster, photos, statuses, at) } by {
+    first_suspect_is_first(found[i], suspects[i], roster, photos, statuses, at)
   }
 
   found
+}
+
+// Finds the first eligible match on the roster for each of `seekers`.
+fn first_matches(
+  photos: [Photo],
+  statuses: [Status],
+  lineup: Lineup,
+  roster: Roster,
+  seekers: [Size],
+) -> List<Entry?> {
+  proved require is_ready(photos, lineup, roster), statuses.size == photos.size
+  claim result.size == seekers.size
+  claim every i, at in seekers { is_first_on(result[i], roster, photos, statuses, at) }
+
+  // A short list is cut finer, so that the cores finish together.
+  var found = List<Entry?>.filled(seekers.size, none)
+  found.parallel_chunks((seekers.size / 64).clamp(2, largest_batch), (first, edit part) => {
+    invariant every i in 0..min(first, seekers.size) {
+      is_first_on(found[i], roster, photos, statuses, seekers[i])
+    }
+
+    batch = seekers[first..first + part.size]
+    firsts = search_batch(photos, statuses, lineup, roster, batch)
+    prove every i in first..first + part.size {
+      is_first_on(firsts[i - first], roster, photos, statuses, seekers[i])
+    } by {
+      prove batch[i - first] == seekers[i]
+    }
+
+    part.copy_from(firsts)
+  })
+
+  found
+}
+
+// The positions in `from..end` whose statuses pass a test.
+inline fn positions(
+  statuses: [Status],
+  from: Size,
+  end: Size,
+  passes: fn(Status) -> Bool,
+) -> List<Size> {
+  require from <= end <= statuses.size
+  claim every at in result { from <= at < end and passes(statuses[at]) }
+  claim every at in from..end { not passes(statuses[at]) or result.has(at) }
+  claim every j in 0..result.size {
+    every i in 0..j { result[i] < result[j] }
+  }
+
+  var found = List<Size>()
+  for at in from..end {
+    invariant every done in found { from <= done < at and passes(statuses[done]) }
+    invariant every done in from..at { not passes(statuses[done]) or found.has(done) }
+    invariant every j in 0..found.size {
+      every i in 0..j { found[i] < found[j] }
+    }
+
+    if passes(statuses[at]) { found.push(at) }
+  }
+
+  found
+}
+
+// Has each seeker in a round look for its first match there. One that has none is kept.
+fn seek(
+  photos: [Photo],
+  lineup: Lineup,
+  roster: Roster,
+  from: Size,
+  end: Size,
+  edit statuses: [Status],
+) {
+  proved require is_ready(photos, lineup, roster), from <= end <= photos.size
+  proved require is_sound(statuses, photos, from), covers(roster, statuses, photos, from, end)
+  claim is_sound(statuses, photos, from) and has_moved_on(statuses, old statuses, from, end)
+  claim every at in from..end { statuses[at] is not :seeking(_) }
+
+  seekers = positions(statuses, from, end, status => status is :seeking(_))
+  found = first_matches(photos, statuses, lineup, roster, seekers)
+  for i, at in seekers {
+    invariant is_sound(statuses, photos, from) and has_moved_on(statuses, old statuses, from, end)
+    invariant every done in 0..i { statuses[seekers[done]] is not :seeking(_) }
+    invariant every later in i..seekers.size { statuses[seekers[later]] is :seeking(_) }
+
+    spec before = statuses
+    statuses[at] = if found[i] is some(entry) { :in_doubt(entry) } else { :kept }
+    proof first_leaves_none_above(found[i], roster, photos, old statuses, before, at, from, end)
+    proof one_changes(before, statuses, photos, at, from)
+  }
+}
+
+// Settles each match in a round whose keeper is settled. If that's a copy itself, the photo has to
+// search on from there. Returns whether any has to.
+fn resolve(photos: ProofOnly<List<Photo>>, from: Size, end: Size, edit statuses: [Status]) -> Bool {
+  proved require from <= end <= photos.size, is_sound(statuses, photos, from)
+  proved require every at in from..end { statuses[at] is not :seeking(_) }
+  claim is_sound(statuses, photos, from) and has_moved_on(statuses, old statuses, from, end)
+  claim result or every at in from..end { is_settled(statuses[at]) }
+
+  var is_open = false
+  for at in from..end {
+    invariant is_sound(statuses, photos, from) and has_moved_on(statuses, old statuses, from, end)
+    invariant every later in at..end { statuses[later] is not :seeking(_) }
+    invariant is_open or every done in 0..at { is_settled(statuses[done]) }
+
+    spec before = statuses
+    :in_doubt(entry) = statuses[at] else continue
+    proof doubt_can_be_settled(statuses, photos, at, from, entry)
+    match statuses[entry.position] {
+      :kept => statuses[at] = :removed(entry)
+      :removed(_) => (statuses[at], is_open) = (:seeking(entry.position + 1), true)
+      :seeking(_) | :in_doubt(_) => {}
+    }
+
+    proof one_changes(before, statuses, photos, at, from)
+  }
+
+  is_open
+}
+
+// Settles the photos in `from..end`. They all look for a match at once, before it's known which are
+// kept, so a match is in doubt until its keeper is settled.
+fn settle(
+  photos: [Photo],
+  lineup: Lineup,
+  roster: Roster,
+  from: Size,
+  end: Size,
+  edit statuses: [Status],
+) {
+  proved require is_ready(photos, lineup, roster), from <= end <= photos.size
+  proved require is_sound(statuses, photos, from), covers(roster, statuses, photos, from, end)
+  claim is_sound(statuses, photos, from) and has_moved_on(statuses, old statuses, from, end)
+  claim every at in from..end { is_settled(statuses[at]) }
+
+  loop {
+    invariant is_sound(statuses, photos, from) and has_moved_on(statuses, old statuses, from, end)
+
+    seek(photos, lineup, roster, from, end, edit statuses)
+    if not resolve(proof_only(photos), from, end, edit statuses) { return }
+  }
+}
+
+// Compares the photos from `end` on with those that a round kept.
+fn sweep(
+  photos: [Photo],
+  lineup: Lineup,
+  roster: Roster,
+  from: Size,
+  end: Size,
+  edit statuses: [Status],
+) {
+  proved require is_ready(photos, lineup, roster), from <= end <= photos.size
+  proved require is_sound(statuses, photos, from), covers(roster, statuses, photos, from, end)
+  proved require is_between_rounds(statuses, photos, end)
+  claim is_sound(statuses, photos, end) and is_between_rounds(statuses, photos, end)
+
+  later = positions(statuses, end, photos.size, status => status is :seeking(_))
+  found = first_matches(photos, statuses, lineup, roster, later)
+  for i, at in later {
+    invariant is_sound(statuses, photos, from) and is_between_rounds(statuses, photos, end)
+    invariant has_moved_on(statuses, old statuses, end, photos.size)
+    invariant every done in 0..i {
+      statuses[later[done]] is :removed(_) or is_clear(old statuses, photos, later[done], end)
+    }
+
+    invariant every next in i..later.size { statuses[later[next]] is :seeking(_) }
+
+    spec before = statuses
+    proof first_leaves_none_above(
+      found[i],
+      roster,
+      photos,
+      old statuses,
+      old statuses,
+      at,
+      from,
+      end,
+    )
+    proof first_leaves_none_above(found[i], roster, photos, old statuses, before, at, from, end)
+    entry = found[i] else continue
+    statuses[at] = :removed(entry)
+    proof one_changes(before, statuses, photos, at, from)
+  }
+
+  prove every at in end..photos.size {
+    statuses[at] is not :seeking(_) or is_clear(statuses, photos, at, end)
+  } by {
+    stays_clear(old statuses, statuses, photos, at, end)
+  }
+
+  proof round_is_over(statuses, photos, from, end)
+}
+
+// Settles the nearly blank photos, which only match their identical copies.
+fn settle_blanks(photos: [Photo]) -> List<Status> {
+  claim is_sound(result, photos, 0) and is_between_rounds(result, photos, 0)
+
+  var statuses = List<Status>(), keepers = Map<(Layout, Digest), Size>()
+  for at, photo in photos {
+    invariant statuses.size == at
+    invariant every key, keeper in keepers {
+      keeper < at and key_of(photos[keeper]) == key and statuses[keeper] is :kept
+    }
+
+    invariant every done in 0..at { starts_as(statuses[done], photos[done], done, keepers) }
+
+    match photo.picture.look {
+      :detailed(_) => statuses.push(:seeking(0))
+      :blank(digest) => {
+        keeper = keepers.get_or_insert((photo.picture.layout, digest), at)
+        statuses.push(
+          if keeper < at { :removed(Entry { position: keeper, way: :same }) } else { :kept }
+        )
+      }
+    }
+  }
+
+  proof blanks_are_settled(statuses, photos, keepers)
+  statuses
+}
+
+// Says of each photo that it's kept, or which entry it's removed as a copy of.
+pub fn statuses(photos: [Photo], per_round: RoundSize) -> List<Status> {
+  claim result.size == photos.size
+  claim every at, status in result { is_final(status, at, result, photos) }
+
+  var statuses = settle_blanks(photos), lineup = Lineup(), from: Size = 0
+  while from < photos.size {
+    invariant from <= photos.size and is_sound(statuses, photos, from)
+    invariant is_between_rounds(statuses, photos, from)
+
+    end = min(from + per_round, photos.size)
+    round = positions(statuses, from, end, status => status is :seeking(_))
+    lineup.fill(photos, round)
+    settle(photos, lineup, Roster(photos, round), from, end, edit statuses)
+    kept = round.filter(at => statuses[at] is :kept)
+    if end < photos.size and not kept.is_empty() {
+      sweep(photos, lineup, Roster(photos, kept), from, end, edit statuses)
+    } else {
+      prove every at in end..photos.size {
+        statuses[at] is not :seeking(_) or is_clear(statuses, photos, at, end)
+      } by {
+        empty_round_is_clear(statuses, photos, at, from, end)
+      }
+
+      proof round_is_over(statuses, photos, from, end)
+    }
+
+    from = end
+  }
+
+  prove every at, status in statuses { is_final(status, at, statuses, photos) } by {
+    settled_is_final(statuses, photos, at)
+  }
+
+  statuses
+}
+
+// A photo is removed only as a direct copy of a kept one above it. It matches no kept photo above
+// that one, or above itself if it's kept.
+pub spec fn is_final(status: Status, at: Size, statuses: [Status], photos: [Photo]) -> Bool {
+  spec first = if status is :removed(entry) { entry.position } else { at }
+  (status is :kept
+      or (status is :removed(entry)
+        and entry.position < min(at, statuses.size)
+        and statuses[entry.position] is :kept
+        and entry.is_original_of(photos, at)))
+    and every other: Entry {
+      if other.position < min(first, statuses.size) and is_findable(photos, at, other) {
+        statuses[other.position] is :removed(_)
+      }
+    }
 }

@@ -1,0 +1,366 @@
+part of search
+
+// ---- Finding a first match
+
+spec fn is_ready(photos: [Photo], lineup: Lineup, roster: Roster) -> Bool {
+  roster.is_of(photos)
+    and every entry: Entry { not roster.has(entry) or lineup.has(photos, entry.position) }
+}
+
+spec fn may_try(statuses: [Status], at: Int, other: Int) -> Bool {
+  0 <= at < statuses.size
+    and statuses[at] is :seeking(from)
+    and from <= other < at
+    and statuses[other] is not :removed(_)
+}
+
+spec fn is_at_or_above(first: Entry?, position: Int) -> Bool {
+  first is some(entry) and entry.position <= position
+}
+
+spec fn is_first_of(
+  first: Entry?,
+  suspects: [Entry],
+  photos: [Photo],
+  statuses: [Status],
+  at: Size,
+) -> Bool {
+  (if first is some(entry) {
+    suspects.has(entry)
+      and may_try(statuses, at, entry.position)
+      and entry.is_original_of(photos, at)
+  } else {
+    true
+  })
+    and every other in suspects {
+      if may_try(statuses, at, other.position) and is_findable(photos, at, other) {
+        is_at_or_above(first, other.position)
+      }
+    }
+}
+
+spec fn is_first_on(
+  first: Entry?,
+  roster: Roster,
+  photos: [Photo],
+  statuses: [Status],
+  at: Size,
+) -> Bool {
+  opaque
+
+  (if first is some(entry) {
+    roster.has(entry) and may_try(statuses, at, entry.position) and entry.is_original_of(photos, at)
+  } else {
+    true
+  })
+    and every other: Entry {
+      if roster.has(other)
+          and may_try(statuses, at, other.position)
+          and is_findable(photos, at, other) {
+        is_at_or_above(first, other.position)
+      }
+    }
+}
+
+proof fn first_suspect_is_first(
+  first: Entry?,
+  suspects: [Entry],
+  roster: Roster,
+  photos: [Photo],
+  statuses: [Status],
+  at: Size,
+) {
+  require roster.are_suspects(suspects, photos, at),
+    is_first_of(first, suspects, photos, statuses, at)
+  claim is_first_on(first, roster, photos, statuses, at)
+}
+
+// ---- What the statuses mean
+
+spec fn is_settled(status: Status) -> Bool { status is :kept | :removed(_) }
+
+spec fn is_detailed(photos: [Photo], at: Int) -> Bool {
+  0 <= at < photos.size and photos[at].picture.look is :detailed(_)
+}
+
+// Each photo above `end` that the one at `at` matches has been removed.
+spec fn is_clear(statuses: [Status], photos: [Photo], at: Size, end: Int) -> Bool {
+  opaque
+
+  every other: Entry {
+    if other.position < min(min(end, at), statuses.size) and is_findable(photos, at, other) {
+      statuses[other.position] is :removed(_)
+    }
+  }
+}
+
+spec fn is_first_match(entry: Entry, statuses: [Status], photos: [Photo], at: Size) -> Bool {
+  entry.position < at < statuses.size
+    and entry.is_original_of(photos, at)
+    and is_clear(statuses, photos, at, entry.position)
+}
+
+// What a photo's status says is true, in the round that starts at `from`.
+spec fn is_true(statuses: [Status], photos: [Photo], at: Size, from: Int) -> Bool {
+  opaque
+
+  if at >= statuses.size { return false }
+  match statuses[at] {
+    :seeking(start) => {
+      at >= from and is_detailed(photos, at) and is_clear(statuses, photos, at, max(start, from))
+    }
+    :in_doubt(entry) => {
+      entry.position >= from
+        and is_detailed(photos, at)
+        and is_first_match(entry, statuses, photos, at)
+    }
+    :removed(entry) =>
+      is_first_match(entry, statuses, photos, at) and statuses[entry.position] is :kept
+    :kept => is_clear(statuses, photos, at, at)
+  }
+}
+
+spec fn is_sound(statuses: [Status], photos: [Photo], from: Int) -> Bool {
+  statuses.size == photos.size
+    and (every at in 0..min(from, statuses.size) { is_settled(statuses[at]) })
+    and every at in 0..statuses.size { is_true(statuses, photos, at, from) }
+}
+
+// All is settled above `end`, and from there on a photo is either untried or settled without a fit.
+spec fn is_between_rounds(statuses: [Status], photos: [Photo], end: Int) -> Bool {
+  every at, status in statuses {
+    if at < end {
+      is_settled(status)
+    } else {
+      status is :seeking(_) | :removed(_) or (status is :kept and not is_detailed(photos, at))
+    }
+  }
+}
+
+spec fn keeps_settled(statuses: [Status], before: [Status]) -> Bool {
+  statuses.size == before.size
+    and every at in 0..before.size { not is_settled(before[at]) or statuses[at] == before[at] }
+}
+
+// Only photos in `from..end` that weren't settled have changed.
+spec fn has_moved_on(statuses: [Status], before: [Status], from: Int, end: Int) -> Bool {
+  keeps_settled(statuses, before)
+    and every at in 0..before.size { from <= at < end or statuses[at] == before[at] }
+}
+
+// The roster has each photo of the round that could be a keeper, and none from outside it.
+spec fn covers(roster: Roster, statuses: [Status], photos: [Photo], from: Int, end: Int) -> Bool {
+  (every entry: Entry { not roster.has(entry) or from <= entry.position < end })
+    and every entry: Entry {
+      if from <= entry.position < min(end, statuses.size)
+          and is_detailed(photos, entry.position)
+          and statuses[entry.position] is not :removed(_) {
+        roster.has(entry)
+      }
+    }
+}
+
+proof fn matches_are_of_a_kind(photos: [Photo], at: Size, entry: Entry) {
+  require entry.is_original_of(photos, at)
+  claim is_detailed(photos, at) == is_detailed(photos, entry.position)
+  claim key_of(photos[at]) == key_of(photos[entry.position])
+}
+
+proof fn stays_clear(before: [Status], statuses: [Status], photos: [Photo], at: Size, end: Int) {
+  require keeps_settled(statuses, before)
+  claim if is_clear(before, photos, at, end) { is_clear(statuses, photos, at, end) }
+}
+
+proof fn stays_true(before: [Status], statuses: [Status], photos: [Photo], at: Size, from: Int) {
+  require keeps_settled(statuses, before), is_true(before, photos, at, from)
+  require at < before.size, statuses[at] == before[at]
+  claim is_true(statuses, photos, at, from)
+
+  prove every end in 0..1 << 57 {
+    if is_clear(before, photos, at, end) { is_clear(statuses, photos, at, end) }
+  } by {
+    stays_clear(before, statuses, photos, at, end)
+  }
+
+  if before[at] is :seeking(start) { stays_clear(before, statuses, photos, at, max(start, from)) }
+  cases before[at]
+}
+
+// What has to be true before a photo that isn't settled is given this status.
+spec fn may_become(status: Status, before: [Status], photos: [Photo], at: Size, from: Int) -> Bool {
+  match status {
+    :seeking(start) => is_clear(before, photos, at, max(start, from))
+    :in_doubt(entry) => entry.position >= from and is_first_match(entry, before, photos, at)
+    :removed(entry) => is_first_match(entry, before, photos, at) and before[entry.position] is :kept
+    :kept => is_clear(before, photos, at, at)
+  }
+}
+
+proof fn one_changes(before: [Status], statuses: [Status], photos: [Photo], at: Size, from: Int) {
+  require is_sound(before, photos, from), at < before.size, not is_settled(before[at])
+  require has_moved_on(statuses, before, at, at + 1),
+    may_become(statuses[at], before, photos, at, from)
+  claim is_sound(statuses, photos, from)
+
+  prove every other in 0..statuses.size {
+    other == at or is_true(statuses, photos, other, from)
+  } by {
+    if other != at { stays_true(before, statuses, photos, other, from) }
+  }
+
+  prove is_true(before, photos, at, from) and at >= from and is_detailed(photos, at)
+
+  stays_clear(before, statuses, photos, at, at)
+  if statuses[at] is :seeking(start) { stays_clear(before, statuses, photos, at, max(start, from)) }
+  if statuses[at] is :in_doubt(entry) { stays_clear(before, statuses, photos, at, entry.position) }
+  if statuses[at] is :removed(entry) { stays_clear(before, statuses, photos, at, entry.position) }
+  prove is_true(statuses, photos, at, from) by { cases statuses[at] }
+}
+
+// `first` was found when the statuses were `then`.
+proof fn first_leaves_none_above(
+  first: Entry?,
+  roster: Roster,
+  photos: [Photo],
+  then: [Status],
+  now: [Status],
+  at: Size,
+  from: Int,
+  end: Int,
+) {
+  spec limit = if first is some(entry) { min(entry.position, end) } else { end }
+
+  require is_first_on(first, roster, photos, then, at), is_sound(then, photos, from)
+  require covers(roster, then, photos, from, end), keeps_settled(now, then)
+  require at < then.size, then[at] is :seeking(_)
+
+  claim is_clear(now, photos, at, limit)
+  claim if first is none and at < end { is_clear(now, photos, at, at) }
+  claim if first is some(entry) {
+    roster.has(entry) and may_try(then, at, entry.position) and entry.is_original_of(photos, at)
+  }
+
+  prove is_true(then, photos, at, from)
+  prove every other: Entry {
+    if other.position < min(limit, at) and is_findable(photos, at, other) {
+      then[other.position] is :removed(_)
+    }
+  } by {
+    matches_are_of_a_kind(photos, at, other)
+  }
+
+  prove is_clear(then, photos, at, limit)
+  stays_clear(then, now, photos, at, limit)
+}
+
+proof fn doubt_can_be_settled(
+  statuses: [Status],
+  photos: [Photo],
+  at: Size,
+  from: Int,
+  entry: Entry,
+) {
+  require is_sound(statuses, photos, from), at < statuses.size, statuses[at] == :in_doubt(entry)
+  claim is_first_match(entry, statuses, photos, at) and entry.position >= from
+  claim if statuses[entry.position] is :removed(_) {
+    is_clear(statuses, photos, at, entry.position + 1)
+  }
+
+  prove is_true(statuses, photos, at, from)
+}
+
+proof fn empty_round_is_clear(statuses: [Status], photos: [Photo], at: Size, from: Int, end: Int) {
+  require is_sound(statuses, photos, from), 0 <= from <= end <= at < statuses.size
+  require every other in from..end {
+    statuses[other] is :removed(_) or not is_detailed(photos, other)
+  }
+
+  claim statuses[at] is not :seeking(_) or is_clear(statuses, photos, at, end)
+
+  if statuses[at] is :seeking(_) {
+    prove is_true(statuses, photos, at, from)
+    prove every other: Entry {
+      if other.position < end and is_findable(photos, at, other) {
+        statuses[other.position] is :removed(_)
+      }
+    } by {
+      matches_are_of_a_kind(photos, at, other)
+    }
+  }
+}
+
+proof fn round_is_over(statuses: [Status], photos: [Photo], from: Int, end: Int) {
+  require 0 <= from <= end,
+    is_sound(statuses, photos, from),
+    is_between_rounds(statuses, photos, end)
+  require every at in end..photos.size {
+    statuses[at] is not :seeking(_) or is_clear(statuses, photos, at, end)
+  }
+
+  claim is_sound(statuses, photos, end)
+
+  prove every at in 0..statuses.size { is_true(statuses, photos, at, end) } by {
+    prove is_true(statuses, photos, at, from)
+    cases statuses[at]
+  }
+}
+
+proof fn settled_is_final(statuses: [Status], photos: [Photo], at: Size) {
+  require is_sound(statuses, photos, photos.size), at < photos.size
+  claim is_final(statuses[at], at, statuses, photos)
+
+  prove is_true(statuses, photos, at, photos.size) and is_settled(statuses[at])
+}
+
+// ---- Nearly blank photos
+
+spec fn key_of(photo: Photo) -> (Layout, Digest)? {
+  if photo.picture.look is :blank(digest) { (photo.picture.layout, digest) } else { none }
+}
+
+spec fn starts_as(
+  status: Status,
+  photo: Photo,
+  at: Int,
+  keepers: Map<(Layout, Digest), Size>,
+) -> Bool {
+  key = key_of(photo) else return status == :seeking(0)
+  keepers.get(key) is some(keeper)
+    and keeper <= at
+    and status == if keeper < at { :removed(Entry { position: keeper, way: :same }) } else { :kept }
+}
+
+proof fn identical_blanks_match(photos: [Photo], at: Size, other: Size) {
+  require at < photos.size, other < photos.size
+  require key_of(photos[at]) is not none, key_of(photos[at]) == key_of(photos[other])
+  claim Entry { position: other, way: :same }.is_original_of(photos, at)
+}
+
+proof fn blanks_are_settled(
+  statuses: [Status],
+  photos: [Photo],
+  keepers: Map<(Layout, Digest), Size>,
+) {
+  require statuses.size == photos.size
+  require every key, keeper in keepers {
+    keeper < photos.size and key_of(photos[keeper]) == key and statuses[keeper] is :kept
+  }
+
+  require every at in 0..photos.size { starts_as(statuses[at], photos[at], at, keepers) }
+  claim is_sound(statuses, photos, 0) and is_between_rounds(statuses, photos, 0)
+
+  prove every at in 0..photos.size { is_true(statuses, photos, at, 0) } by {
+    prove starts_as(statuses[at], photos[at], at, keepers)
+    if key_of(photos[at]) is some(key) and keepers.get(key) is some(keeper) {
+      prove every other: Entry {
+        other.position >= keeper or not is_findable(photos, at, other)
+      } by {
+        matches_are_of_a_kind(photos, at, other)
+        prove starts_as(statuses[other.position], photos[other.position], other.position, keepers)
+      }
+
+      prove is_clear(statuses, photos, at, keeper)
+      identical_blanks_match(photos, at, keeper)
+    }
+  }
+}
