@@ -68,6 +68,10 @@ pub fn removals(photos: [Photo], per_round: RoundSize = search.round_size) -> Li
     }
   }
 
+  // No collection can cost the user the report.
+  claim never panics
+  claim terminates
+
   statuses = search.statuses(photos, per_round)
   var found = List<Removal>()
   for at, status in statuses {

@@ -42,6 +42,8 @@ pub spec fn Study.is_of(self, picture: Picture, way: Orientation) -> Bool {
 
 // Makes this the study of a picture that isn't nearly blank, turned that way.
 pub fn Study.examine(edit self, picture: Picture, way: Orientation) {
+  proved require picture.look is :detailed(_)
+  claim never panics
   claim @is_of(picture, way)
 
   detail = picture.detail()
@@ -52,6 +54,8 @@ pub fn Study.examine(edit self, picture: Picture, way: Orientation) {
 }
 
 pub fn Study.new(picture: Picture, way: Orientation) -> Study {
+  proved require picture.look is :detailed(_)
+  claim never panics
   claim result.is_of(picture, way)
 
   var study = Study {}
@@ -142,6 +146,9 @@ pub simd fn is_derived(after: Study, before: Study) -> Bool {
 // Whether `duplicate` shows the same as `original` turned that way, and nothing more. Neither may
 // be nearly blank.
 pub fn is_copy(duplicate: Picture, original: Picture, way: Orientation) -> Bool {
+  proved require duplicate.look is :detailed(_), original.look is :detailed(_)
+  claim never panics
+
   (mine, theirs) = (Study(duplicate, :same), Study(original, way))
 
   // The curve can follow a change of gamma without being able to undo it. So try the other

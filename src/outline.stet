@@ -257,6 +257,8 @@ inline fn totals(rows: [[u64; 8]; 8]) -> [u64; 8] {
 // opposed height is at most the shared.
 pub inline fn Gallery.may_agree(self, probe: Probe, numbers: [u16]) -> u8 {
   require numbers.size == 8
+  proved require every number in numbers { number <= nobody }
+  claim never panics
 
   // No outline that agrees is lost.
   claim every k in 0..8 {

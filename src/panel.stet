@@ -122,6 +122,7 @@ inline fn digits_of_counts(counts: [u16; 64], digit: Int) -> u64 {
 
 pub simd fn Panel.new(prints: [Fingerprint]) -> Panel {
   require prints.size <= lane_count
+  claim never panics
   claim result.prints == prints
 
   var rows = [zeros; bit_count + 1], dark_counts = [zeros; digit_count], used = zeros
@@ -178,6 +179,8 @@ pub spec fn set_bits(words: [u64], end: Int) -> List<Int> {
 
 // Writes the numbers of the bits that are set, and returns how many there are.
 pub inline fn list_set_bits<n>(words: [u64; n], edit numbers: [u16]) -> Int {
+  proved require n <= 8 and set_bits(words, 64 * n).size + overrun <= numbers.size
+  claim never panics
   claim result == set_bits(words, 64 * n).size and result <= numbers.size
   claim every i in 0..result { numbers[i] == set_bits(words, 64 * n)[i] }
 
@@ -186,6 +189,7 @@ pub inline fn list_set_bits<n>(words: [u64; n], edit numbers: [u16]) -> Int {
     invariant count == set_bits(words, 32 * part).size and count <= numbers.size
     invariant every i in 0..count { numbers[i] == set_bits(words, 32 * part)[i] }
 
+    proof set_bits_grow(words, 32 * part, 64 * n)
     var row = [u16(0); 32]
     for k in 0..32 { row[k] = u16(32 * part + k) }
     bits = (words[part / 2] >> (part % 2 * 32)) & 0xffff_ffff
@@ -211,16 +215,17 @@ pub type Query {
   claim are_digits_of(@offset, 512 - crossing_of(@print, @limit))
   claim @inverts == all_or_none(picks_dark_rows(@print))
 
-// The numbers of the `count` bits that are set, padded to a whole group.
+// The numbers of the `count` bits that are set, padded with that of the row of zeros.
 inline fn pick_rows(words: [u64; 4]) -> ([RowNumber; 128], Int) {
+  claim never panics
   proved require set_bits(words, bit_count).size <= 128
   claim result.1 == set_bits(words, bit_count).size
   claim every i in 0..result.1 { result.0[i] == set_bits(words, bit_count)[i] }
-  claim every i in result.1..min(result.1 + 16, 128) { result.0[i] == bit_count }
+  claim every i in result.1..128 { result.0[i] == bit_count }
 
   var picks = [u16(0); 128 + overrun]
   count = list_set_bits(words, edit picks)
-  picks[count..][..16].fill(bit_count)
+  picks[count..].fill(bit_count)
   var rows = [RowNumber(0); 128]
   for k in 0..128 { rows[k] = RowNumber(picks[k]) }
   (rows, count)
@@ -242,6 +247,7 @@ inline fn digits_of(number: Int) -> [u64; digit_count] {
 }
 
 pub simd fn Query.new(print: Fingerprint, limit: u8) -> Query {
+  claim never panics
   claim result.print == print and result.limit == limit
 
   lights = light_count(print)

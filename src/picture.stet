@@ -30,6 +30,10 @@ pub data Picture { layout: Layout, sharpness: Int, look: Look }
 // A picture and the file that holds it.
 pub data Photo { name: Text, file_size: Int, picture: Picture }
 
+pub spec fn is_detailed(photos: [Photo], at: Int) -> Bool {
+  0 <= at < photos.size and photos[at].picture.look is :detailed(_)
+}
+
 // A picture is nearly blank if all but a few cells fall in one band of this many levels of
 // lightness.
 const band = 12
@@ -107,6 +111,9 @@ fn describe<E>(
 pub fn Picture.pixel_count(self) -> Int { @layout.width * @layout.height }
 
 pub fn Picture.detail(self) -> read Detail {
+  proved require @look is :detailed(_)
+  claim never panics
+
   :detailed(detail) = @look else panic("a nearly blank picture has no detail")
   detail
 }
@@ -141,6 +148,8 @@ pub spec fn Picture.matches(self, original: Picture, way: Orientation) -> Bool {
 
 // Whether this is `original` after it's been turned in that way, and perhaps resized or brightened.
 pub fn Picture.is_copy_of(self, original: Picture, way: Orientation) -> Bool {
+  claim never panics
+
   // A nearly blank picture matches just the ones with the same layout and digest.
   claim if @look is :blank(_) or original.look is :blank(_) {
     result

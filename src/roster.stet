@@ -9,7 +9,7 @@ import ./netpbm { Layout }
 import ./orientation { Orientation }
 import ./outline { Gallery, Outline, Probe, nobody }
 import ./panel { Panel, Query, Row, is_set, lane_count }
-import ./picture { Photo, Picture }
+import ./picture { Photo, Picture, is_detailed }
 import ./proportions { Shape, Spread }
 
 // The photo at this position in the ranked list, turned one way.
@@ -30,6 +30,9 @@ pub spec fn Entry.is_original_of(self, photos: [Photo], at: Size) -> Bool {
     and photos[at].picture.matches(photos[@position].picture, @way)
 }
 
+// The most photos that are compared with a roster at a time.
+pub const largest_batch = 128
+
 // As many entries as a panel has lanes. The panel is boxed to line its rows up with the cache.
 type Page { entries: List<Entry>, spread: Spread, panel: Box<Panel>, outlines: Gallery }
 
@@ -38,7 +41,9 @@ type Page { entries: List<Entry>, spread: Spread, panel: Box<Panel>, outlines: G
 pub type Roster { pages: List<Page>, typical: Fingerprint }
 
 // Entries of one shape share their pages, so that a photo can pass over the pages of other shapes.
-fn shelf(shape: Shape) -> Int { (shape.ratio().ln() * 16.0).round().to_int_clamped() }
+fn shelf(shape: Shape) -> Int {
+  (shape.ratio().ln() * 16.0).round().to_int_clamped(-999, 999)
+}
 
 // Whether it was laid out from these photos.
 pub spec fn Roster.is_of(self, photos: [Photo]) -> Bool {
@@ -57,6 +62,8 @@ pub spec fn Roster.has(self, entry: Entry) -> Bool {
 data Member { position: Size, layout: Layout, prints: Fingerprints, outline: Outline }
 
 fn Member.new(photos: [Photo], position: Size) -> Member {
+  proved require is_detailed(photos, position)
+  claim never panics
   claim result.position == position and result.is_of(photos)
 
   picture = photos[position].picture
@@ -68,6 +75,7 @@ fn Member.new(photos: [Photo], position: Size) -> Member {
 type Turn = (Size, Orientation)
 
 fn shelved_turns(members: [Member]) -> List<Turn> {
+  claim never panics
   claim every turn in result { turn.0 < members.size }
   claim every way: Orientation {
     every member in 0..members.size { result.has((member, way)) }
@@ -98,6 +106,8 @@ fn shelved_turns(members: [Member]) -> List<Turn> {
 }
 
 fn Page.new(members: [Member], turns: [Turn], typical: Fingerprint) -> Page {
+  proved require turns.size <= lane_count, every turn in turns { turn.0 < members.size }
+  claim never panics
   claim result.lays_out(members, turns, typical)
 
   prints = turns.map(((member, way)) => fingerprint.xor(members[member].prints[Int(way)], typical))
@@ -109,8 +119,9 @@ fn Page.new(members: [Member], turns: [Turn], typical: Fingerprint) -> Page {
   }
 }
 
-// None of the photos at `positions` may be nearly blank.
 pub fn Roster.new(photos: [Photo], positions: [Size]) -> Roster {
+  proved require every at in positions { is_detailed(photos, at) }
+  claim never panics
   claim result.is_of(photos)
   claim every entry: Entry { result.has(entry) == positions.has(entry.position) }
 
@@ -130,6 +141,10 @@ pub fn Roster.new(photos: [Photo], positions: [Size]) -> Roster {
 data Seekers { spreads: List<Spread>, queries: List<Query>, probes: List<Probe> }
 
 fn Seekers.new(photos: [Photo], batch: [Size], typical: Fingerprint) -> Seekers {
+  proved require every at in batch { is_detailed(photos, at) }
+  claim never panics
+  claim result.spreads.size == batch.size
+  claim result.queries.size == batch.size and result.probes.size == batch.size
   claim result.are_of(photos, batch, typical)
 
   Seekers {
@@ -143,6 +158,9 @@ fn Seekers.new(photos: [Photo], batch: [Size], typical: Fingerprint) -> Seekers 
 
 // Lists the seekers whose shapes may be on the page, and returns how many there are.
 inline fn Page.list_shaped(self, spreads: [Spread], edit owners: [u32]) -> Int {
+  proved require spreads.size == owners.size and owners.size <= largest_batch
+  claim never panics
+  claim every i in 0..result { owners[i] < spreads.size }
   claim 0 <= result <= owners.size
   claim every owner, spread in spreads {
     if spread.has_match_in(@spread) { is_listed(owner, owners, result) }
@@ -150,7 +168,7 @@ inline fn Page.list_shaped(self, spreads: [Spread], edit owners: [u32]) -> Int {
 
   var count = 0
   for owner, spread in spreads {
-    invariant 0 <= count <= owners.size
+    invariant 0 <= count <= owner and every i in 0..count { owners[i] < spreads.size }
     invariant every done in 0..owner {
       if spreads[done].has_match_in(@spread) { is_listed(done, owners, count) }
     }
@@ -172,7 +190,9 @@ inline fn Page.keep_near(
   edit owners: [u32],
   edit rows: [Row],
 ) -> Int {
-  proved require 0 <= count <= owners.size
+  proved require 0 <= count <= owners.size and count <= rows.size
+  proved require every i in 0..count { owners[i] < queries.size }
+  claim never panics
   claim 0 <= result <= owners.size and result <= rows.size
   claim every i in 0..result { @has_near_lanes(queries, owners[i], rows[i]) }
   claim every i in 0..count {
@@ -207,6 +227,10 @@ type NearLanes { lanes: List<u16>, owners: List<u32>, group_count: Size = 0 }
 const most_groups = lane_count / 8
 
 fn NearLanes.new(batch_size: Size) -> NearLanes {
+  proved require batch_size <= largest_batch
+  claim never panics
+  claim result.has_room_for(batch_size)
+
   NearLanes {
     lanes: List.filled(batch_size * lane_count + panel.overrun, u16(0)),
     owners: List.filled(batch_size * most_groups, u32(0)),
@@ -215,6 +239,9 @@ fn NearLanes.new(batch_size: Size) -> NearLanes {
 
 // Lists a row's lanes, and pads them to a whole group. Returns the number of groups.
 inline fn list_in_groups(near: Row, edit room: [u16]) -> Int {
+  proved require room.size == lane_count + panel.overrun
+  claim never panics
+  claim every group in 0..result { room[8 * group] != nobody }
   claim 0 <= result <= most_groups and 8 * result <= room.size
   claim every at in 0..8 * result { room[at] == nobody or is_set(near, room[at]) }
   claim every lane in 0..lane_count {
@@ -230,6 +257,11 @@ inline fn list_in_groups(near: Row, edit room: [u16]) -> Int {
 }
 
 inline fn NearLanes.add(edit self, owner: u32, near: Row) {
+  proved require 8 * @group_count + lane_count + panel.overrun <= @lanes.size
+  proved require @group_count + most_groups <= @owners.size
+  claim never panics
+  claim @lanes.size == old @lanes.size and @owners.size == old @owners.size
+  claim @group_count <= old @group_count + most_groups
   claim every who in 0..1 << 32 {
     every lane in 0..lane_count {
       @has(who, lane) == ((old self).has(who, lane) or (who == owner and is_set(near, lane)))
@@ -247,6 +279,10 @@ inline fn NearLanes.add(edit self, owner: u32, near: Row) {
 }
 
 inline fn NearLanes.refill(edit self, owners: [u32], rows: [Row], count: Int) {
+  proved require @has_room_for(count)
+  claim never panics
+  claim @lanes.size == old @lanes.size and @owners.size == old @owners.size
+  claim @group_count <= most_groups * count
   proved require 0 <= count <= owners.size and count <= rows.size
   claim @is_whole()
   claim every who in 0..1 << 32 {
@@ -257,7 +293,8 @@ inline fn NearLanes.refill(edit self, owners: [u32], rows: [Row], count: Int) {
 
   @group_count = 0
   for i in 0..count {
-    invariant @is_whole()
+    invariant @lanes.size == old @lanes.size and @owners.size == old @owners.size
+    invariant @is_whole() and @group_count <= most_groups * i
     invariant every who in 0..1 << 32 {
       every lane in 0..lane_count {
         @has(who, lane) == any done in 0..i { owners[done] == who and is_set(rows[done], lane) }
@@ -270,8 +307,9 @@ inline fn NearLanes.refill(edit self, owners: [u32], rows: [Row], count: Int) {
 
 // Sets a bit for each of the near lanes whose outline may agree, and clears a word after those.
 inline fn Page.flag_agreeing(self, probes: [Probe], near: NearLanes, edit flags: [u8]) {
-  proved require near.is_whole()
-  claim near.group_count + 8 <= flags.size
+  proved require near.is_whole(), near.group_count + 8 <= flags.size
+  proved require every group in 0..near.group_count { near.owners[group] < probes.size }
+  claim never panics
   claim every group in 0..near.group_count { @has_flags(probes, near, group, flags[group]) }
   claim every group in near.group_count..near.group_count + 8 { flags[group] == 0 }
 
@@ -288,6 +326,12 @@ inline fn Page.flag_agreeing(self, probes: [Probe], near: NearLanes, edit flags:
 
 // Adds the entry of each flagged lane to its owner's list.
 inline fn Page.add_flagged(self, near: NearLanes, flags: [u8], edit suspects: [List<Entry>]) {
+  proved require near.group_count + 8 <= flags.size
+  proved require every at in 0..64 * near.group_count.ceil_div(8) {
+    if is_flagged(flags, at) { @is_in_range(near, at, suspects.size) }
+  }
+
+  claim never panics
   spec end = 64 * near.group_count.ceil_div(8)
   claim @are_added(near, flags, end, old suspects, suspects)
 
@@ -334,7 +378,9 @@ inline fn Page.add_flagged(self, near: NearLanes, flags: [u8], edit suspects: [L
 // stores every result and counts only those that pass, since a branch on them couldn't be
 // predicted.
 pub simd fn Roster.suspects(self, photos: [Photo], batch: [Size]) -> List<List<Entry>> {
-  proved require @is_of(photos)
+  proved require @is_of(photos), batch.size <= largest_batch
+  proved require every at in batch { is_detailed(photos, at) }
+  claim never panics
   claim result.size == batch.size
   claim every i, at in batch { @are_suspects(result[i], photos, at) }
 
@@ -343,7 +389,7 @@ pub simd fn Roster.suspects(self, photos: [Photo], batch: [Size]) -> List<List<E
   var owners = List.filled(batch.size, u32(0)), rows = List.filled(batch.size, [u64(0); 8])
   var flags = List.filled(batch.size * most_groups + 8, u8(0))
   for number, page in @pages {
-    invariant suspects.size == batch.size
+    invariant suspects.size == batch.size and near.has_room_for(batch.size)
     invariant every i, at in batch { @are_suspects_before(number, suspects[i], photos, at) }
 
     shaped_count = page.list_shaped(seekers.spreads, edit owners)
@@ -351,7 +397,10 @@ pub simd fn Roster.suspects(self, photos: [Photo], batch: [Size]) -> List<List<E
     near_count = page.keep_near(seekers.queries, shaped_count, edit owners, edit rows)
     near.refill(owners, rows, near_count)
     proof near_lanes_are_listed(page, seekers, shaped, owners, rows, near_count, near)
+    proof owners_are_seekers(page, seekers, near)
     page.flag_agreeing(seekers.probes, near, edit flags)
+    prove page.is_of(photos, @typical)
+    proof flagged_are_near(page, seekers, near, flags)
     spec before = suspects
     page.add_flagged(near, flags, edit suspects)
     prove every i, at in batch { @are_suspects_before(number + 1, suspects[i], photos, at) } by {

@@ -6,7 +6,7 @@ part proofs/screen
 import ./estimate { Estimate }
 import ./likeness { Study }
 import ./orientation { Orientation }
-import ./picture { Photo, Picture }
+import ./picture { Photo, Picture, is_detailed }
 import ./roster { Entry }
 import ./witness { Run, run_size }
 
@@ -23,14 +23,21 @@ pub spec fn Lineup.has(self, photos: [Photo], at: Int) -> Bool {
 
 pub fn Lineup.new() -> Lineup { Lineup {} }
 
-// Replaces the photos with those at `positions`, which are in order and not nearly blank.
+// Replaces the photos with those at `positions`, which are in order.
 pub fn Lineup.fill(edit self, photos: [Photo], positions: [Size]) {
+  proved require every at in positions {
+    is_detailed(photos, at) and positions[0] <= at <= positions[positions.size - 1]
+  }
+
+  claim never panics
   claim every at in positions { @has(photos, at) }
 
   @from = positions.first() else return
   while @studies.size <= positions[positions.size - 1] - @from { @studies.push(Box.of(Study {})) }
   var is_wanted = List.filled(@studies.size, false)
   for i, at in positions {
+    invariant is_wanted.size == @studies.size
+    invariant every j, wanted in is_wanted { not wanted or is_detailed(photos, @from + j) }
     invariant every done in positions[..i] { is_wanted.get(done - @from) == true }
 
     is_wanted[at - @from] = true
@@ -56,15 +63,16 @@ pub type Screen {
 }
 
 // What it remembers is about these photos.
-pub spec fn Screen.is_for(self, photos: [Photo]) -> Bool {
+pub spec fn Screen.is_for(self, photos: [Photo], lineup: Lineup) -> Bool {
   opaque
 
+  if @their_leads.size != lineup.studies.size { return false }
   (at, way) = @examined else return true
   at < photos.size and @mine.is_of(photos[at].picture, way.inverse())
 }
 
 pub fn Screen.new(lineup: Lineup) -> Screen {
-  claim every photos: List<Photo> { result.is_for(photos) }
+  claim every photos: List<Photo> { result.is_for(photos, lineup) }
 
   Screen { their_leads: List<Run?>.filled(lineup.studies.size, none) }
 }
@@ -103,6 +111,8 @@ fn is_ever_ruled_out(after: Study, before: Study) -> Bool {
 // bounds on rounding are meant to make this always false. That's the one thing that the proofs
 // about finding copies leave to the tests. The program never calls it.
 pub fn is_misjudged(duplicate: Picture, original: Picture, way: Orientation) -> Bool {
+  if duplicate.look is :blank(_) or original.look is :blank(_) { return false }
+
   (mine, theirs) = (Study(duplicate, :same), Study(original, way))
   (mine_back, theirs_back) = (Study(duplicate, way.inverse()), Study(original, :same))
   (likeness.is_derived(mine, theirs) and is_ever_ruled_out(mine_back, theirs_back))
@@ -123,6 +133,7 @@ pub spec fn is_findable(photos: [Photo], duplicate: Size, entry: Entry) -> Bool 
 }
 
 fn may_be_derived(after: Study, before: Study, edit lead: Run?) -> Bool {
+  claim never panics
   claim result or is_ruled_out(after, before)
 
   drift = likeness.edge_drift(after, before)
@@ -142,9 +153,11 @@ pub fn Screen.passes(
   duplicate: Size,
   entry: Entry,
 ) -> Bool {
-  spec is_ready = (old self).is_for(photos) and lineup.has(photos, entry.position)
-  claim if is_ready { @is_for(photos) }
-  claim if is_ready and is_findable(photos, duplicate, entry) { result }
+  proved require @is_for(photos, lineup), lineup.has(photos, entry.position)
+  proved require is_detailed(photos, duplicate)
+  claim never panics
+  claim @is_for(photos, lineup)
+  claim if is_findable(photos, duplicate, entry) { result }
 
   if @examined != (duplicate, entry.way) {
     @mine.examine(photos[duplicate].picture, entry.way.inverse())
@@ -152,17 +165,17 @@ pub fn Screen.passes(
   }
 
   theirs = lineup.studies[entry.position - lineup.from].value
-  proof if is_ready {
-    copies_are_not_ruled_out(photos, duplicate, entry, @mine, theirs)
-  }
-
+  proof copies_are_not_ruled_out(photos, duplicate, entry, @mine, theirs)
   may_be_derived(@mine, theirs, edit @my_lead)
     or (theirs.clipped <= @mine.clipped
       and may_be_derived(theirs, @mine, edit @their_leads[entry.position - lineup.from]))
 }
 
 // Starts loading an entry that's about to be screened.
-pub fn Screen.prefetch(self, lineup: Lineup, entry: Entry) {
+pub fn Screen.prefetch(self, _photos: [Photo], lineup: Lineup, entry: Entry) {
+  proved require @is_for(_photos, lineup), lineup.has(_photos, entry.position)
+  claim never panics
+
   at = entry.position - lineup.from
   study = lineup.studies[at].value
   study.basis.prefetch()

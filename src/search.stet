@@ -6,15 +6,12 @@
 part proofs/search
 
 import ./netpbm { Layout }
-import ./picture { Digest, Photo }
-import ./roster { Entry, Roster }
+import ./picture { Digest, Photo, is_detailed }
+import ./roster { Entry, Roster, largest_batch }
 import ./screen { Lineup, Screen, is_findable }
 
 pub type RoundSize = Size where it > 0
 pub const round_size = 2048
-
-// The most photos that one core compares with a roster at a time.
-const largest_batch = 128
 
 // What's known of one photo. The last two are final.
 pub type Status =
@@ -22,6 +19,29 @@ pub type Status =
   | in_doubt(Entry)  // it matches this entry, which may yet be removed
   | removed(Entry)
   | kept
+
+// The positions in `from..end` whose items pass a test.
+inline fn positions<T>(items: [T], from: Size, end: Size, passes: fn(T) -> Bool) -> List<Size> {
+  require from <= end <= items.size
+  claim every at in result { from <= at < end and passes(items[at]) }
+  claim every at in from..end { not passes(items[at]) or result.has(at) }
+  claim every j in 0..result.size {
+    every i in 0..j { result[i] < result[j] }
+  }
+
+  var found = List<Size>()
+  for at in from..end {
+    invariant every done in found { from <= done < at and passes(items[done]) }
+    invariant every done in from..at { not passes(items[done]) or found.has(done) }
+    invariant every j in 0..found.size {
+      every i in 0..j { found[i] < found[j] }
+    }
+
+    if passes(items[at]) { found.push(at) }
+  }
+
+  found
+}
 
 // Whether a photo that's seeking should try the one at `other`.
 inline fn is_eligible(statuses: [Status], at: Size, other: Size) -> Bool {
@@ -38,20 +58,23 @@ inline fn first_match(
   at: Size,
   suspects: [Entry],
 ) -> Entry? {
-  proved require screen.is_for(photos), at < statuses.size
+  proved require screen.is_for(photos, lineup), statuses.size == photos.size
+  proved require is_detailed(photos, at)
   proved require every entry in suspects {
     lineup.has(photos, entry.position) and entry.is_close_to(photos, at)
   }
 
-  claim screen.is_for(photos) and is_first_of(result, suspects, photos, statuses, at)
+  claim never panics
+  claim screen.is_for(photos, lineup) and is_first_of(result, suspects, photos, statuses, at)
 
   var first: Entry? = none
   for i, entry in suspects {
-    invariant screen.is_for(photos) and is_first_of(first, suspects[..i], photos, statuses, at)
+    invariant screen.is_for(photos, lineup)
+      and is_first_of(first, suspects[..i], photos, statuses, at)
 
     if first is some(best) and best.order() < entry.order() { continue }
     if not is_eligible(statuses, at, entry.position) { continue }
-    if suspects.get(i + 2) is some(next) { screen.prefetch(lineup, next) }
+    if suspects.get(i + 2) is some(next) { screen.prefetch(photos, lineup, next) }
     if screen.passes(photos, lineup, at, entry)
         and photos[at].picture.is_copy_of(photos[entry.position].picture, entry.way) {
       prove entry.is_original_of(photos, at)
@@ -70,15 +93,16 @@ fn search_batch(
   batch: [Size],
 ) -> List<Entry?> {
   proved require is_ready(photos, lineup, roster), statuses.size == photos.size
+  proved require batch.size <= largest_batch, every at in batch { is_detailed(photos, at) }
+  claim never panics
   claim result.size == batch.size
   claim every i, at in batch { is_first_on(result[i], roster, photos, statuses, at) }
 
   var found = List<Entry?>.filled(batch.size, none), screen = Screen(lineup)
   suspects = roster.suspects(photos, batch)
-  busy = List.filled_by(batch.size, i => i).filter(i => not suspects[i].is_empty())
-  prove every i in 0..batch.size { suspects[i].is_empty() or busy.has(i) }
+  busy = positions(suspects, 0, batch.size, entries => not entries.is_empty())
   for n, i in busy {
-    invariant screen.is_for(photos) and found.size == batch.size
+    invariant screen.is_for(photos, lineup) and found.size == batch.size
     invariant every j, at in batch {
       if suspects[j].is_empty() or busy[..n].has(j) {
         is_first_of(found[j], suspects[j], photos, statuses, at)
@@ -87,7 +111,7 @@ fn search_batch(
 
     if busy.get(n + 1) is some(next) {
       photos[batch[next]].picture.detail().thumbnail.prefetch()
-      for entry in suspects[next].first_items(2) { screen.prefetch(lineup, entry) }
+      for entry in suspects[next].first_items(2) { screen.prefetch(photos, lineup, entry) }
     }
 
     prove roster.are_suspects(suspects[i], photos, batch[i])
@@ -110,6 +134,8 @@ fn first_matches(
   seekers: [Size],
 ) -> List<Entry?> {
   proved require is_ready(photos, lineup, roster), statuses.size == photos.size
+  proved require every at in seekers { is_detailed(photos, at) }
+  claim never panics
   claim result.size == seekers.size
   claim every i, at in seekers { is_first_on(result[i], roster, photos, statuses, at) }
 
@@ -134,34 +160,6 @@ fn first_matches(
   found
 }
 
-// The positions in `from..end` whose statuses pass a test.
-inline fn positions(
-  statuses: [Status],
-  from: Size,
-  end: Size,
-  passes: fn(Status) -> Bool,
-) -> List<Size> {
-  require from <= end <= statuses.size
-  claim every at in result { from <= at < end and passes(statuses[at]) }
-  claim every at in from..end { not passes(statuses[at]) or result.has(at) }
-  claim every j in 0..result.size {
-    every i in 0..j { result[i] < result[j] }
-  }
-
-  var found = List<Size>()
-  for at in from..end {
-    invariant every done in found { from <= done < at and passes(statuses[done]) }
-    invariant every done in from..at { not passes(statuses[done]) or found.has(done) }
-    invariant every j in 0..found.size {
-      every i in 0..j { found[i] < found[j] }
-    }
-
-    if passes(statuses[at]) { found.push(at) }
-  }
-
-  found
-}
-
 // Has each seeker in a round look for its first match there. One that has none is kept.
 fn seek(
   photos: [Photo],
@@ -175,11 +173,15 @@ fn seek(
   proved require is_sound(statuses, photos, from), covers(roster, statuses, photos, from, end)
   claim is_sound(statuses, photos, from) and has_moved_on(statuses, old statuses, from, end)
   claim every at in from..end { statuses[at] is not :seeking(_) }
+  claim every at in from..end { is_fresh(statuses[at], old statuses, at) }
+  claim never panics
 
+  proof unsettled_are_detailed(statuses, photos, from)
   seekers = positions(statuses, from, end, status => status is :seeking(_))
   found = first_matches(photos, statuses, lineup, roster, seekers)
   for i, at in seekers {
     invariant is_sound(statuses, photos, from) and has_moved_on(statuses, old statuses, from, end)
+    invariant every other in from..end { is_fresh(statuses[other], old statuses, other) }
     invariant every done in 0..i { statuses[seekers[done]] is not :seeking(_) }
     invariant every later in i..seekers.size { statuses[seekers[later]] is :seeking(_) }
 
@@ -197,11 +199,22 @@ fn resolve(photos: ProofOnly<List<Photo>>, from: Size, end: Size, edit statuses:
   proved require every at in from..end { statuses[at] is not :seeking(_) }
   claim is_sound(statuses, photos, from) and has_moved_on(statuses, old statuses, from, end)
   claim result or every at in from..end { is_settled(statuses[at]) }
+  claim if result {
+    any at in from..end { not is_settled(statuses[at]) }
+  }
+
+  claim every at in from..end { is_resolved(statuses, old statuses, at) }
+  claim never panics
 
   var is_open = false
   for at in from..end {
     invariant is_sound(statuses, photos, from) and has_moved_on(statuses, old statuses, from, end)
-    invariant every later in at..end { statuses[later] is not :seeking(_) }
+    invariant every later in at..end { statuses[later] == (old statuses)[later] }
+    invariant every done in from..at { is_resolved(statuses, old statuses, done) }
+    invariant if is_open {
+      any done in from..at { not is_settled(statuses[done]) }
+    }
+
     invariant is_open or every done in 0..at { is_settled(statuses[done]) }
 
     spec before = statuses
@@ -232,13 +245,27 @@ fn settle(
   proved require is_ready(photos, lineup, roster), from <= end <= photos.size
   proved require is_sound(statuses, photos, from), covers(roster, statuses, photos, from, end)
   claim is_sound(statuses, photos, from) and has_moved_on(statuses, old statuses, from, end)
+  proved require is_between_rounds(statuses, photos, from)
   claim every at in from..end { is_settled(statuses[at]) }
+  claim never panics
+  claim terminates
 
+  // Each pass settles at least the first photo that isn't yet.
+  spec var done = from
   loop {
+    decreases end - done
+    invariant from <= done <= end and every at in 0..done { is_settled(statuses[at]) }
+    invariant every at in from..end { is_waiting(statuses, at) }
     invariant is_sound(statuses, photos, from) and has_moved_on(statuses, old statuses, from, end)
 
+    spec before = statuses
     seek(photos, lineup, roster, from, end, edit statuses)
+    spec sought = statuses
     if not resolve(proof_only(photos), from, end, edit statuses) { return }
+    prove done < end
+    prove is_waiting(before, done) and is_fresh(sought[done], before, done)
+    prove is_resolved(statuses, sought, done)
+    spec done += 1
   }
 }
 
@@ -255,7 +282,9 @@ fn sweep(
   proved require is_sound(statuses, photos, from), covers(roster, statuses, photos, from, end)
   proved require is_between_rounds(statuses, photos, end)
   claim is_sound(statuses, photos, end) and is_between_rounds(statuses, photos, end)
+  claim never panics
 
+  proof unsettled_are_detailed(statuses, photos, from)
   later = positions(statuses, end, photos.size, status => status is :seeking(_))
   found = first_matches(photos, statuses, lineup, roster, later)
   for i, at in later {
@@ -295,6 +324,7 @@ fn sweep(
 
 // Settles the nearly blank photos, which only match their identical copies.
 fn settle_blanks(photos: [Photo]) -> List<Status> {
+  claim never panics
   claim is_sound(result, photos, 0) and is_between_rounds(result, photos, 0)
 
   var statuses = List<Status>(), keepers = Map<(Layout, Digest), Size>()
@@ -325,6 +355,8 @@ fn settle_blanks(photos: [Photo]) -> List<Status> {
 pub fn statuses(photos: [Photo], per_round: RoundSize) -> List<Status> {
   claim result.size == photos.size
   claim every at, status in result { is_final(status, at, result, photos) }
+  claim never panics
+  claim terminates
 
   var statuses = settle_blanks(photos), lineup = Lineup(), from: Size = 0
   while from < photos.size {
@@ -332,10 +364,12 @@ pub fn statuses(photos: [Photo], per_round: RoundSize) -> List<Status> {
     invariant is_between_rounds(statuses, photos, from)
 
     end = min(from + per_round, photos.size)
+    proof unsettled_are_detailed(statuses, photos, from)
     round = positions(statuses, from, end, status => status is :seeking(_))
     lineup.fill(photos, round)
     settle(photos, lineup, Roster(photos, round), from, end, edit statuses)
-    kept = round.filter(at => statuses[at] is :kept)
+    kept = positions(statuses, from, end, status => status is :kept)
+      .filter(at => photos[at].picture.look is :detailed(_))
     if end < photos.size and not kept.is_empty() {
       sweep(photos, lineup, Roster(photos, kept), from, end, edit statuses)
     } else {

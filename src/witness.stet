@@ -22,7 +22,9 @@ inline fn average(a: u8, b: u8) -> u8 { u8((u16(a) + u16(b) + 1) / 2) }
 // Returns a witness from `count` runs of a part. It prefers a sample that has changed a lot, at an
 // edge that's new and not at one that's in both pictures.
 simd fn find(after: Study, before: Study, first: Size, count: Size) -> Int {
-  require first + part_count * (count - 1) < run_count
+  require count > 0, first + part_count * (count - 1) < run_count
+  claim 0 <= result < sample_count
+  claim never panics
 
   var scores = [u8(0); run_size], runs = [u8(first); run_size]
   for n in 0..count {
@@ -57,6 +59,8 @@ simd fn is_borne_out(
   drift: u8,
 ) -> Bool {
   require first + part_count * (count - 1) < run_count
+  proved require 0 <= witness < sample_count, drift <= 193
+  claim never panics
   claim if result { is_witness(after, before, drift, witness) }
 
   (level_before, level_after) = (before.small.samples[witness], after.small.samples[witness])
@@ -93,6 +97,8 @@ pub fn in_256ths(edge_drift: F64) -> u8 { u8((edge_drift * 256.0).to_int_clamped
 // Like `rules_out`, but only looks in one run. What sets a picture apart from one look-alike
 // usually sets it apart from the rest, so it's worth trying the run that last did.
 pub fn rules_out_at(after: Study, before: Study, edge_drift: F64, run: Run) -> Bool {
+  proved require 0.0 <= edge_drift <= 0.75
+  claim never panics
   claim if result and identical(edge_drift, likeness.edge_drift(after, before)) {
     likeness.has_clash(after, before)
   }
@@ -102,6 +108,8 @@ pub fn rules_out_at(after: Study, before: Study, edge_drift: F64, run: Run) -> B
 
 // True only if no brightness curve takes `before` to `after`. Then `lead` is the witness's run.
 pub fn rules_out(after: Study, before: Study, edge_drift: F64, edit lead: Run?) -> Bool {
+  proved require 0.0 <= edge_drift <= 0.75
+  claim never panics
   claim if result and identical(edge_drift, likeness.edge_drift(after, before)) {
     likeness.has_clash(after, before)
   }

@@ -286,6 +286,11 @@ proof fn half_has_its_bits(word: u64, half: Int, bit: Int) {
   claim has_bit((word >> (half * 32)) & 0xffff_ffff, bit) == has_bit(word, 32 * half + bit) by bits
 }
 
+proof fn set_bits_grow(words: [u64], from: Int, end: Int) {
+  require from <= end
+  claim set_bits(words, from).size <= set_bits(words, end).size
+}
+
 proof fn selects_set_bits(words: [u64], part: Int, row: [u16; 32], bits: u64, end: Int) {
   require 0 <= part < 2 * words.size, 0 <= end <= 32, every k in 0..32 { row[k] == 32 * part + k }
   require bits == (words[part / 2] >> (part % 2 * 32)) & 0xffff_ffff

@@ -204,11 +204,16 @@ proof fn empty_row_has_none(page: Page, queries: [Query], owner: Int, row: Row) 
   prove every lane in 0..lane_count { row != [0; 8] or not is_set(row, lane) }
 }
 
-// Its groups are all there, and each place has a lane or `nobody`.
+// Its groups are all there, and each has a lane, and then lanes or `nobody`.
 spec fn NearLanes.is_whole(self) -> Bool {
   8 * @group_count <= @lanes.size
     and @group_count <= @owners.size
-    and every at in 0..8 * @group_count { @lanes[at] <= nobody }
+    and (every at in 0..8 * @group_count { @lanes[at] <= nobody })
+    and every group in 0..@group_count { @lanes[8 * group] != nobody }
+}
+
+spec fn NearLanes.has_room_for(self, rows: Int) -> Bool {
+  rows * lane_count + panel.overrun <= @lanes.size and rows * most_groups <= @owners.size
 }
 
 spec fn NearLanes.has_at(self, at: Int, owner: Int, lane: Int) -> Bool {
@@ -430,6 +435,58 @@ proof fn one_more_is_added(
   prove page.flags_at(near, flags, at, near.owners[at / 8], page.entries[near.lanes[at]])
 }
 
+spec fn Page.is_in_range(self, near: NearLanes, at: Int, owner_count: Int) -> Bool {
+  0 <= at < near.lanes.size
+    and at / 8 < near.owners.size
+    and near.lanes[at] < @entries.size
+    and near.owners[at / 8] < owner_count
+}
+
+proof fn owners_are_seekers(page: Page, seekers: Seekers, near: NearLanes) {
+  require near.is_whole(), page.has_near_lanes_in(seekers, near)
+  claim every group in 0..near.group_count { near.owners[group] < seekers.queries.size } by {
+    prove near.has_at(8 * group, near.owners[group], near.lanes[8 * group])
+    prove near.has(near.owners[group], near.lanes[8 * group])
+    prove page.is_near(seekers.queries, near.owners[group], near.lanes[8 * group])
+  }
+}
+
+proof fn flagged_are_near(page: Page, seekers: Seekers, near: NearLanes, flags: [u8]) {
+  spec (groups, end) = (near.group_count, 64 * near.group_count.ceil_div(8))
+
+  require near.is_whole(), page.has_near_lanes_in(seekers, near), groups + 8 <= flags.size
+  require every group in 0..groups { page.has_flags(seekers.probes, near, group, flags[group]) }
+  require every group in groups..groups + 8 { flags[group] == 0 }
+
+  claim every at in 8 * groups..end { not is_flagged(flags, at) }
+  claim every at in 0..8 * groups {
+    if is_flagged(flags, at) {
+      page.is_near(seekers.queries, near.owners[at / 8], near.lanes[at])
+    } else {
+      not page.agrees(seekers.probes, near.owners[at / 8], near.lanes[at])
+    }
+  }
+
+  claim every at in 0..end {
+    if page.is_even() and is_flagged(flags, at) { page.is_in_range(near, at, seekers.queries.size) }
+  }
+
+  zero_has_no_bits()
+  prove every at in 8 * groups..end { not is_flagged(flags, at) } by { prove flags[at / 8] == 0 }
+  prove every at in 0..8 * groups {
+    if is_flagged(flags, at) {
+      page.is_near(seekers.queries, near.owners[at / 8], near.lanes[at])
+    } else {
+      not page.agrees(seekers.probes, near.owners[at / 8], near.lanes[at])
+    }
+  } by {
+    prove page.has_flags(seekers.probes, near, at / 8, flags[at / 8])
+    prove near.lanes[at] == near.lanes[8 * (at / 8) + at % 8]
+    prove near.has_at(at, near.owners[at / 8], near.lanes[at])
+    prove near.has(near.owners[at / 8], near.lanes[at])
+  }
+}
+
 // The list has gained only near lanes' entries, and all of those whose shapes and outlines match.
 spec fn Page.has_added(self, seekers: Seekers, owner: Int, before: [Entry], list: [Entry]) -> Bool {
   0 <= owner < seekers.spreads.size
@@ -466,21 +523,7 @@ proof fn page_adds_its_suspects(
 
   claim page.has_added(seekers, owner, before[owner], lists[owner])
 
-  zero_has_no_bits()
-  prove every at in 8 * groups..end { not is_flagged(flags, at) } by { prove flags[at / 8] == 0 }
-  prove every at in 0..8 * groups {
-    if is_flagged(flags, at) {
-      page.is_near(seekers.queries, near.owners[at / 8], near.lanes[at])
-    } else {
-      not page.agrees(seekers.probes, near.owners[at / 8], near.lanes[at])
-    }
-  } by {
-    prove page.has_flags(seekers.probes, near, at / 8, flags[at / 8])
-    prove near.lanes[at] == near.lanes[8 * (at / 8) + at % 8]
-    prove near.has_at(at, near.owners[at / 8], near.lanes[at])
-    prove near.has(near.owners[at / 8], near.lanes[at])
-  }
-
+  flagged_are_near(page, seekers, near, flags)
   prove every at in 0..8 * groups {
     if near.owners[at / 8] == owner
         and near.lanes[at] < page.entries.size

@@ -79,10 +79,6 @@ proof fn first_suspect_is_first(
 
 spec fn is_settled(status: Status) -> Bool { status is :kept | :removed(_) }
 
-spec fn is_detailed(photos: [Photo], at: Int) -> Bool {
-  0 <= at < photos.size and photos[at].picture.look is :detailed(_)
-}
-
 // Each photo above `end` that the one at `at` matches has been removed.
 spec fn is_clear(statuses: [Status], photos: [Photo], at: Size, end: Int) -> Bool {
   opaque
@@ -158,6 +154,35 @@ spec fn covers(roster: Roster, statuses: [Status], photos: [Photo], from: Int, e
         roster.has(entry)
       }
     }
+}
+
+// A seeker's new match is with a photo that hadn't been removed.
+spec fn is_fresh(status: Status, before: [Status], at: Size) -> Bool {
+  at < before.size
+    and (status == before[at]
+      or (before[at] is :seeking(_)
+        and (status is :kept
+          or (status is :in_doubt(entry) and may_try(before, at, entry.position)))))
+}
+
+// If it's in doubt, then it's waiting for a photo above it.
+spec fn is_waiting(statuses: [Status], at: Size) -> Bool {
+  if at >= statuses.size { return false }
+  :in_doubt(entry) = statuses[at] else return true
+  entry.position < at and not is_settled(statuses[entry.position])
+}
+
+spec fn is_resolved(statuses: [Status], before: [Status], at: Size) -> Bool {
+  is_waiting(statuses, at)
+    and (is_settled(statuses[at])
+      or (before.get(at) is some(:in_doubt(entry)) and before.get(entry.position) != :kept))
+}
+
+proof fn unsettled_are_detailed(statuses: [Status], photos: [Photo], from: Int) {
+  require is_sound(statuses, photos, from)
+  claim every at, status in statuses { is_settled(status) or is_detailed(photos, at) } by {
+    prove is_true(statuses, photos, at, from)
+  }
 }
 
 proof fn matches_are_of_a_kind(photos: [Photo], at: Size, entry: Entry) {
