@@ -143,11 +143,11 @@ pub simd fn is_derived(after: Study, before: Study) -> Bool {
   (squares.sum() / F64(sample_count)).sqrt() <= overall_limit(after)
 }
 
-// Whether `duplicate` shows the same as `original` turned that way, and nothing more. Neither may
-// be nearly blank.
+// Whether `duplicate` shows the same as `original` turned that way, and nothing more.
 pub fn is_copy(duplicate: Picture, original: Picture, way: Orientation) -> Bool {
   proved require duplicate.look is :detailed(_), original.look is :detailed(_)
   claim never panics
+  claim terminates
 
   (mine, theirs) = (Study(duplicate, :same), Study(original, way))
 

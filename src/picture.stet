@@ -141,14 +141,13 @@ pub spec fn Picture.is_close_to(self, original: Picture, way: Orientation) -> Bo
 pub spec fn Picture.matches(self, original: Picture, way: Orientation) -> Bool {
   opaque
 
-  @is_close_to(original, way)
-    and @is_copy_of(original, way) returns _
-    and @is_copy_of(original, way)
+  @is_close_to(original, way) and @is_copy_of(original, way)
 }
 
 // Whether this is `original` after it's been turned in that way, and perhaps resized or brightened.
 pub fn Picture.is_copy_of(self, original: Picture, way: Orientation) -> Bool {
   claim never panics
+  claim terminates
 
   // A nearly blank picture matches just the ones with the same layout and digest.
   claim if @look is :blank(_) or original.look is :blank(_) {
@@ -163,7 +162,6 @@ pub fn Picture.is_copy_of(self, original: Picture, way: Orientation) -> Bool {
   claim if result and @look is :detailed(mine) and original.look is :detailed(theirs) {
     Shape(@layout).matches(Shape(original.layout, way))
       and outline.agree(mine.outline, theirs.outline.oriented(way))
-      and likeness.is_copy(self, original, way) returns _
       and likeness.is_copy(self, original, way)
   }
 

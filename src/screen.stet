@@ -111,6 +111,9 @@ fn is_ever_ruled_out(after: Study, before: Study) -> Bool {
 // bounds on rounding are meant to make this always false. That's the one thing that the proofs
 // about finding copies leave to the tests. The program never calls it.
 pub fn is_misjudged(duplicate: Picture, original: Picture, way: Orientation) -> Bool {
+  claim never panics
+  claim terminates
+
   if duplicate.look is :blank(_) or original.look is :blank(_) { return false }
 
   (mine, theirs) = (Study(duplicate, :same), Study(original, way))
@@ -119,17 +122,10 @@ pub fn is_misjudged(duplicate: Picture, original: Picture, way: Orientation) -> 
     or (likeness.is_derived(theirs, mine) and is_ever_ruled_out(theirs_back, mine_back))
 }
 
-pub spec fn is_judged_fairly(duplicate: Picture, original: Picture, way: Orientation) -> Bool {
-  opaque
-
-  is_misjudged(duplicate, original, way) returns _ and not is_misjudged(duplicate, original, way)
-}
-
 // The photo at `duplicate` matches the entry, and the estimate doesn't misjudge them.
 pub spec fn is_findable(photos: [Photo], duplicate: Size, entry: Entry) -> Bool {
   entry.is_original_of(photos, duplicate)
-    and (photos[duplicate].picture.look is :blank(_)
-      or is_judged_fairly(photos[duplicate].picture, photos[entry.position].picture, entry.way))
+    and not is_misjudged(photos[duplicate].picture, photos[entry.position].picture, entry.way)
 }
 
 fn may_be_derived(after: Study, before: Study, edit lead: Run?) -> Bool {

@@ -24,10 +24,8 @@ proof fn copies_are_not_ruled_out(
   if is_findable(photos, duplicate, entry) {
     (picture, original, way) =
       (photos[duplicate].picture, photos[entry.position].picture, entry.way)
-    prove is_misjudged(picture, original, way) returns _
-      and not is_misjudged(picture, original, way)
-    prove likeness.is_copy(picture, original, way) returns _
-      and likeness.is_copy(picture, original, way)
+    prove not is_misjudged(picture, original, way)
+    prove likeness.is_copy(picture, original, way)
     (mine, theirs) = (Study(picture, :same), Study(original, way))
     likeness.studies_are_alike(mine_back, Study(picture, way.inverse()), picture, way.inverse())
     likeness.studies_are_alike(theirs_back, Study(original, :same), original, :same)
