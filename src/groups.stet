@@ -10,11 +10,15 @@ spec fn is_no_worse(a: Picture, b: Picture) -> Bool {
   a_pixels > b_pixels or (a_pixels == b_pixels and a.sharpness >= b.sharpness)
 }
 
-// Sorts the best first. Of equals, the shortest name is likeliest to be the original's.
-pub fn rank(edit photos: [Photo]) {
-  claim every j in 0..photos.size {
+spec fn is_ranked(photos: [Photo]) -> Bool {
+  every j in 0..photos.size {
     every i in 0..j { is_no_worse(photos[i].picture, photos[j].picture) }
   }
+}
+
+// Sorts the best first. Of equals, the shortest name is likeliest to be the original's.
+pub fn rank(edit photos: [Photo]) {
+  claim is_ranked(photos) and is_permutation(photos, old photos)
 
   photos.sort_by(
     photo => (
@@ -39,8 +43,17 @@ pub spec fn is_justified(removal: Removal, photos: [Photo]) -> Bool {
     and removal.distance <= 40
 }
 
-spec fn is_removed(at: Int, removals: [Removal]) -> Bool {
+pub spec fn is_removed(at: Int, removals: [Removal]) -> Bool {
   any removal in removals { removal.duplicate == at }
+}
+
+// What a user who removes all of these relies on.
+pub spec fn are_safe(removals: [Removal], photos: [Photo]) -> Bool {
+  (every removal in removals {
+    is_justified(removal, photos)
+      and not is_removed(removal.keeper, removals)
+      and is_no_worse(photos[removal.keeper].picture, photos[removal.duplicate].picture)
+  }) and every i in 1..removals.size { removals[i - 1].duplicate < removals[i].duplicate }
 }
 
 // Goes down the ranked photos, and keeps each one unless it's a copy of one that's already kept.
@@ -53,6 +66,16 @@ pub fn removals(photos: [Photo], per_round: RoundSize = search.round_size) -> Li
   }
 
   claim every i in 1..result.size { result[i - 1].duplicate < result[i].duplicate }
+
+  claim if is_ranked(photos) { are_safe(result, photos) }
+
+  // A nearly blank photo is only ever grouped with one that has the same layout and digest.
+  claim every removal in result {
+    spec (mine, theirs) = (photos[removal.duplicate].picture, photos[removal.keeper].picture)
+    if mine.look is :blank(_) or theirs.look is :blank(_) {
+      mine.look is :blank(digest) and theirs.look == :blank(digest) and mine.layout == theirs.layout
+    }
+  }
 
   // A photo that matches a kept one above it is removed, and goes with the best such one.
   // - This leaves out a pair that the estimate misjudges. That it never does is only tested.

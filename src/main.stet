@@ -15,6 +15,9 @@ data Options { places: Places }
 
 Options is cli.Cli { places as "PATH" }
 
+// No file is ever changed.
+claim never uses files except [files.read]
+
 fn main() -> u8 {
   options = cli.read<Options>("dupes") catch e { return cli.report(e) }
   var found = collection.gather(options.places.map(place => place.path())) catch e {

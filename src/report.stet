@@ -1,9 +1,11 @@
 // The text that the user reads.
+part proofs/report
+
 import codec
 import parallel
 import printf
 import system
-import ./groups { Removal }
+import ./groups { Removal, is_removed }
 import ./picture { Photo }
 
 // Escapes a name that has control characters, so that it can't forge a line of the report.
@@ -14,7 +16,23 @@ pub fn shown_name(name: Str) -> Text {
 
 fn shown_size(bytes: Int) -> Text { printf.format_size(bytes, :decimal) }
 
+// The space that making these removals frees. It goes through the photos, so none counts twice.
+spec fn freed_bytes(photos: [Photo], removals: [Removal]) -> Int {
+  range_list(0, photos.size)
+    .sum(at => if is_removed(at, removals) { size_of(photos, at) } else { 0 })
+}
+
+spec fn size_of(photos: [Photo], at: Int) -> Int {
+  if 0 <= at < photos.size { photos[at].file_size } else { 0 }
+}
+
+spec fn listed_bytes(photos: [Photo], removals: [Removal]) -> Int {
+  removals.sum(removal => size_of(photos, removal.duplicate))
+}
+
 fn wasted_bytes(photos: [Photo], removals: [Removal]) -> Int {
+  claim result == listed_bytes(photos, removals)
+
   removals.sum(removal => photos[removal.duplicate].file_size)
 }
 
@@ -33,8 +51,44 @@ fn evidence(duplicate: Photo, keeper: Photo, removal: Removal) -> Text {
   notes.join(", ")
 }
 
-// All of `removals` have the same keeper.
+// All the removals that have one keeper, in their order.
+spec fn is_group(group: [Removal], removals: [Removal]) -> Bool {
+  group.size > 0 and group == removals.filter(removal => removal.keeper == group[0].keeper)
+}
+
+// Sorts the removals into groups, with the most wasteful first.
+fn grouped(photos: [Photo], removals: [Removal]) -> List<List<Removal>> {
+  claim every group in result { is_group(group, removals) }
+  claim every removal in removals {
+    any group in result { group.has(removal) }
+  }
+
+  // The groups' totals add up to the whole.
+  claim result.sum(group => listed_bytes(photos, group)) == listed_bytes(photos, removals)
+
+  by_keeper = removals.group_by(removal => removal.keeper)
+  proof sum_by_groups(
+    removals,
+    removal => removal.keeper,
+    by_keeper,
+    removal => size_of(photos, removal.duplicate),
+  )
+  var found = by_keeper.values()
+  prove every group in found { is_group(group, removals) }
+  prove every removal in removals {
+    any group in found { group.has(removal) }
+  } by {
+    prove by_keeper[removal.keeper].has(removal)
+  }
+
+  found.sort_by_int(group => -wasted_bytes(photos, group))
+  found
+}
+
 fn group_text(number: Int, photos: [Photo], removals: [Removal]) -> Text {
+  // Each one is listed under the picture that it directly matches.
+  proved require every removal in removals { removal.keeper == removals[0].keeper }
+
   keeper = photos[removals[0].keeper]
   var text = "Group {number} wastes {shown_size(wasted_bytes(photos, removals))}\n"
   text.add("  keep   {columns(keeper)}\n")
@@ -48,8 +102,16 @@ fn group_text(number: Int, photos: [Photo], removals: [Removal]) -> Text {
 
 // Lists the groups, with the most wasteful first, and then the totals.
 pub fn render(photos: [Photo], removals: [Removal], passed_over: Int) -> Text {
-  var by_keeper = removals.group_by(removal => removal.keeper).values()
-  by_keeper.sort_by_int(group => -wasted_bytes(photos, group))
+  // Nothing else can be put in a report.
+  proved require groups.are_safe(removals, photos)
+
+  // The total is the size of the photos that it says to remove, with each counted once.
+  claim if removals.size > 0 {
+    spec ending = "(" + decimal_with_commas(freed_bytes(photos, removals)) + " bytes)."
+    appears_at(result, ending, result.size - ending.size)
+  }
+
+  by_keeper = grouped(photos, removals)
   var text =
     parallel.filled_by(by_keeper.size, i => "{group_text(i + 1, photos, by_keeper[i])}\n").join("")
   text.add("Compared {photos.size.with_noun("picture", "pictures")}")
@@ -59,6 +121,7 @@ pub fn render(photos: [Photo], removals: [Removal], passed_over: Int) -> Text {
 
   if removals.is_empty() { return "{text}.\nFound no copies." }
 
+  proof each_counts_once(photos, removals)
   wasted = wasted_bytes(photos, removals)
   text.add(".\nFound {removals.size.with_noun("copy", "copies")}")
   text.add(" in {by_keeper.size.with_noun("group", "groups")}")
