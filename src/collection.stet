@@ -20,24 +20,78 @@ type Job = named(Path, Found) | below(Path, Batch)
 
 fn prefix_of(place: Path) -> Text { "{place.display().trim_suffix("/")}/" }
 
-// Links and overlapping folders lead to one file twice, and it mustn't be called a copy of itself.
-// So this leaves out the files that are in `seen`, and adds the rest to it.
-fn Collection.jobs_in(edit self, place: Path, edit seen: Set<FileId>) -> List<Job> {
-  stat = io.stat(place) else fail io.error(place, :missing)
-  if stat.kind != :folder {
-    if not seen.add(id_of(stat)) { return [] }
-    return [:named(place, Found { name: place.display(), id: id_of(stat), size: stat.size })]
+spec fn Job.files(self) -> [Found] {
+  match self {
+    :named(_, file) => [file]
+    :below(_, batch) => batch.files
+  }
+}
+
+// The files to read. Links and overlapping folders lead to one file twice, and it mustn't be called
+// a copy of itself.
+type Plan { jobs: List<Job> = [], seen: Set<FileId> = Set() }
+  // Each file that's been seen is read once, however many names it has.
+  claim every id: FileId {
+    @jobs.sum(job => times_in(job.files(), id)) == Int(@seen.has(id))
   }
 
-  var tree = listing.list_tree(place), jobs = List<Job>()
+spec fn times_in(files: [Found], id: FileId) -> Int { files.count(file => file.id == id) }
+
+fn Plan.add_named(edit self, place: Path, take file: Found) {
+  claim every id: FileId { @seen.has(id) == ((old @seen).has(id) or id == file.id) }
+
+  if @seen.add(file.id) { @jobs.push(:named(place, file)) }
+}
+
+fn Plan.add_batch(edit self, place: Path, take batch: Batch) {
+  claim every id: FileId {
+    @seen.has(id) == ((old @seen).has(id) or times_in(batch.files, id) > 0)
+  }
+
+  files = unseen(take batch.files, edit @seen)
+  @jobs.push(:below(place, Batch { below: take batch.below, files }))
+}
+
+// Leaves out the files that are in `seen`, and adds the rest to it.
+fn unseen(take files: List<Found>, edit seen: Set<FileId>) -> List<Found> {
+  claim every id: FileId {
+    seen.has(id) == ((old seen).has(id) or times_in(files, id) > 0)
+  }
+
+  claim every id: FileId {
+    times_in(result, id) == Int(seen.has(id)) - Int((old seen).has(id))
+  }
+
+  var fresh = List<Found>()
+  fresh.reserve(files.size)
+  for at, file in take files {
+    invariant every id: FileId {
+      seen.has(id) == ((old seen).has(id) or times_in((old files)[..at], id) > 0)
+    }
+
+    invariant every id: FileId {
+      times_in(fresh, id) == Int(seen.has(id)) - Int((old seen).has(id))
+    }
+
+    if seen.add(file.id) { fresh.push(file) }
+  }
+
+  fresh
+}
+
+fn Collection.look_in(edit self, place: Path, edit plan: Plan) {
+  stat = io.stat(place) else fail io.error(place, :missing)
+  if stat.kind != :folder {
+    return plan.add_named(place, Found { name: place.display(), id: id_of(stat), size: stat.size })
+  }
+
+  var tree = listing.list_tree(place)
   @passed_over.extend(tree.others)
   for (path, reason) in tree.unreadable {
     @unreadable.push(Unreadable { name: prefix_of(place) + path, reason })
   }
 
-  for edit batch in tree.batches { batch.files.retain(file => seen.add(file.id)) }
-  for batch in take tree.batches { jobs.push(:below(place, batch)) }
-  jobs
+  for batch in take tree.batches { plan.add_batch(place, batch) }
 }
 
 fn Collection.read(
@@ -47,6 +101,8 @@ fn Collection.read(
   edit buffer: List<u8>,
   open: fn() -> io.File fails io.Error,
 ) {
+  claim @photos.size + @unreadable.size == old @photos.size + old @unreadable.size + 1
+
   picture = load.read_picture(open(), edit buffer) catch e {
     reason: Text = match e {
       netpbm.Problem(problem) => problem.message
@@ -61,6 +117,9 @@ fn Collection.read(
 }
 
 fn Job.run(self) -> Collection {
+  // Each file gives one photo or one message, so a damaged one doesn't stop the rest.
+  claim result.photos.size + result.unreadable.size == @files().size
+
   var part = Collection {}, buffer = List<u8>()
   match self {
     :named(path, file) => {
@@ -76,7 +135,9 @@ fn Job.run(self) -> Collection {
       }
 
       part.photos.reserve(batch.files.size)
-      for file in batch.files {
+      for done, file in batch.files {
+        invariant part.photos.size + part.unreadable.size == done
+
         part.read(prefix + file.name, file.size, edit buffer, () => folder.open(file.name))
       }
     }
@@ -93,8 +154,9 @@ fn open_below(place: Path, below: Str) -> io.Folder {
 
 // Fails only if one of `places` itself can't be found or listed.
 pub fn gather(places: [Path]) -> Collection {
-  var collection = Collection {}, jobs = List<Job>(), seen = Set<FileId>()
-  for place in places { jobs.append(collection.jobs_in(place, edit seen)) }
+  var collection = Collection {}, plan = Plan {}
+  for place in places { collection.look_in(place, edit plan) }
+  Plan { jobs, seen } = take plan
   var photos = List<Photo>()
   photos.reserve(seen.size)
   _ = take seen

@@ -40,3 +40,41 @@ test "what can't be read is listed, and the rest is still gathered" {
 test "a missing place is an error" {
   expect gather(["nowhere"]) fails io.Error { reason: :missing, .. }
 }
+
+// A name in one of three folders, for one of four files.
+data Link { folder: Int where 0 <= it < 3, file: Int where 0 <= it < 4 }
+type Links = List<Link> where it.size <= 6
+type Place = Int where 0 <= it < 6
+type Places = List<Place> where it.size <= 4
+
+test "each file is gathered once with its size, whatever order the cores finish in" (
+  links: Links,
+  named: Places,
+) {
+  folders: List<Path> = ["top", "top/a", "other"]
+  for folder in folders { io.make_folders(folder) }
+  for file in 0..4 {
+    io.save("file{file}", "P5 {file + 1} 1 255\n{"x".repeat(file + 1)}")
+  }
+
+  for n, link in links {
+    file_details.make_hard_link("file{link.file}", "{folders[link.folder]}/{n}.pgm")
+  }
+
+  file_details.make_symlink("file0", "soft")
+  places: List<Path> = ["top", "top/a", "other", "./top/a/", "file1", "soft"]
+  reached = [0, 1, 2, 3].filter(file => named.any(place => match place {
+    0 => links.any(link => link.file == file and link.folder < 2)
+    1 | 3 => links.has(Link { folder: 1, file })
+    2 => links.has(Link { folder: 2, file })
+    4 => file == 1
+    else => file == 0
+  }))
+
+  simulate(only: [], () => {
+    found = gather(named.map(place => places[place]))
+    expect found.unreadable.is_empty()
+    expect found.photos.map(photo => (Int(photo.picture.layout.width), photo.file_size)).sorted()
+      == reached.map(file => (file + 1, file + 12))
+  })
+}
