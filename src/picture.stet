@@ -1,4 +1,6 @@
 // What's remembered of each picture, and the rule for when one is a copy of another.
+part proofs/picture
+
 import ./distance
 import ./estimate { Basis }
 import ./fingerprint { Fingerprint }
@@ -39,18 +41,44 @@ pub spec fn is_detailed(photos: [Photo], at: Int) -> Bool {
 const band = 12
 const few_cells = cell_count / 32
 
+spec fn fill_one_band(cells: Lightness) -> Bool {
+  any darkest in 0..=244 {
+    count_between(cells, darkest, darkest + 12) >= 1024 * 31 / 32
+  }
+}
+
+spec fn count_between(cells: [u16], darkest: Int, end: Int) -> Int {
+  cells.count(cell => darkest <= cell / 256 < end)
+}
+
 simd fn is_nearly_blank(cells: Lightness) -> Bool {
+  claim result == fill_one_band(cells)
+
   // Most pictures have too many cells on both sides of their mean for a band to leave either out.
   mean = cells.sum(cell => Int(cell)) / cell_count / 256
   (dark, light) = (i32(mean - band / 2), i32(mean + band / 2))
   darker = cells.count(cell => i32(cell / 256) <= dark)
   if darker > few_cells and cells.count(cell => i32(cell / 256) >= light) > few_cells {
+    prove every darkest in 0..=244 { count_between(cells, darkest, darkest + 12) < 992 } by {
+      band_misses_one_side(cells, dark, light, darkest)
+    }
+
     return false
   }
 
   var counts = [0; 256]
-  for cell in cells { counts[cell / 256] += 1 }
-  for darkest in 0..=256 - band {
+  for done, cell in cells {
+    invariant every level in 0..256 {
+      counts[level] == count_between(cells[..done], level, level + 1)
+    }
+
+    counts[cell / 256] += 1
+  }
+
+  for darkest in 0..257 - band {
+    invariant every tried in 0..darkest { count_between(cells, tried, tried + 12) < 992 }
+
+    proof counts_add_up(cells, counts, darkest, darkest + band)
     if counts[darkest..darkest + band].sum() >= cell_count - few_cells { return true }
   }
 
@@ -91,6 +119,10 @@ fn describe<E>(
   meter: Meter,
   digest: fn() -> Digest fails E,
 ) -> Picture {
+  claim if succeeds {
+    (result.look is :blank(_)) == fill_one_band(small.lightness())
+  }
+
   cells = small.lightness()
   if is_nearly_blank(cells) {
     return Picture { layout, sharpness: 0, look: :blank(digest()) }
