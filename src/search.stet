@@ -368,8 +368,7 @@ pub fn statuses(photos: [Photo], per_round: RoundSize) -> List<Status> {
     round = positions(statuses, from, end, status => status is :seeking(_))
     lineup.fill(photos, round)
     settle(photos, lineup, Roster(photos, round), from, end, edit statuses)
-    kept = positions(statuses, from, end, status => status is :kept)
-      .filter(at => photos[at].picture.look is :detailed(_))
+    kept = round.filter(at => statuses.get(at) is some(:kept))
     if end < photos.size and not kept.is_empty() {
       sweep(photos, lineup, Roster(photos, kept), from, end, edit statuses)
     } else {

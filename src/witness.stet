@@ -41,8 +41,17 @@ simd fn find(after: Study, before: Study, first: Size, count: Size) -> Int {
   }
 
   var best: u8 = 0
-  for k in 0..run_size { best = max(best, scores[k]) }
-  lane = masks.first_set_bit(masks.bitmask_x64(k => scores[k] == best))
+  for k in 0..run_size {
+    invariant (k == 0 and best == 0) or any done in 0..k { scores[done] == best }
+
+    best = max(best, scores[k])
+  }
+
+  bests = masks.bitmask_x64(k => scores[k] == best)
+  prove every k in 0..run_size { has_bit(bests, k) == (scores[k] == best) }
+  proof zero_has_no_bits()
+  prove bests != 0
+  lane = masks.first_set_bit(bests)
   run_size * Int(runs[lane]) + lane
 }
 
