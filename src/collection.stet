@@ -69,10 +69,6 @@ fn unseen(take files: List<Found>, edit seen: Set<FileId>) -> List<Found> {
       seen.has(id) == ((old seen).has(id) or times_in((old files)[..at], id) > 0)
     }
 
-    invariant every id: FileId {
-      times_in(fresh, id) == Int(seen.has(id)) - Int((old seen).has(id))
-    }
-
     if seen.add(file.id) { fresh.push(file) }
   }
 
@@ -135,9 +131,7 @@ fn Job.run(self) -> Collection {
       }
 
       part.photos.reserve(batch.files.size)
-      for done, file in batch.files {
-        invariant part.photos.size + part.unreadable.size == done
-
+      for file in batch.files {
         part.read(prefix + file.name, file.size, edit buffer, () => folder.open(file.name))
       }
     }

@@ -106,11 +106,7 @@ inline fn rows_of(print: Fingerprint) -> Lines {
   claim are_rows_of(result, print)
 
   var rows = [u16(0); side]
-  for y in 0..side {
-    invariant every done in 0..y { rows[done] == print[2 * done] + 256 * print[2 * done + 1] }
-
-    rows[y] = print.load_le16(2 * y)
-  }
+  for y in 0..side { rows[y] = print.load_le16(2 * y) }
 
   prove every y in 0..side {
     every x in 0..side { has_bit(rows[y], x) == is_light(print, side * y + x) }
@@ -125,17 +121,7 @@ inline fn from_rows(rows: Lines) -> Fingerprint {
   claim are_rows_of(rows, result)
 
   var print = [u8(0); byte_count]
-  for y in 0..side {
-    invariant every done in 0..y { rows[done] == print[2 * done] + 256 * print[2 * done + 1] }
-
-    print.store_le16(2 * y, rows[y])
-  }
-
-  prove every y in 0..side {
-    every x in 0..side { has_bit(rows[y], x) == is_light(print, side * y + x) }
-  } by {
-    row_has_its_areas(print, y, rows[y], x)
-  }
+  for y in 0..side { print.store_le16(2 * y, rows[y]) }
 
   print
 }
@@ -147,10 +133,6 @@ inline fn transposed(rows: Lines) -> Lines {
 
   var columns = [u16(0); side]
   for x in 0..side {
-    invariant every done in 0..x {
-      every y in 0..side { has_bit(columns[done], y) == has_bit(rows[y], done) }
-    }
-
     columns[x] = masks.bitmask_x16(y => rows[y] & u16(1 << x) != 0)
   }
 
@@ -192,10 +174,6 @@ pub simd fn all_ways(print: Fingerprint) -> Fingerprints {
   columns = transposed(rows)
   var prints = [print; 8]
   for number, way in Orientation.all {
-    invariant every done: Orientation {
-      if Int(done) < number { is_turned(prints[Int(done)], print, done) }
-    }
-
     lines = if way.swaps_sides {
       reversed(columns, way.flips_x, way.flips_y)
     } else {

@@ -105,7 +105,6 @@ pub fn removals(photos: [Photo], per_round: RoundSize = search.round_size) -> Li
         and statuses[removal.duplicate] is :removed(_)
     }
 
-    invariant every i in 1..found.size { found[i - 1].duplicate < found[i].duplicate }
     invariant every done in 0..at {
       if statuses[done] is :removed(entry) {
         any removal in found {

@@ -79,8 +79,6 @@ inline fn Outline.steps(self) -> [Step; step_count] {
 
   var steps = [Step(0); step_count]
   for area in 0..side * side {
-    invariant every i in 0..area { steps[i] == @step(i) and steps[64 + i] == @step(64 + i) }
-
     level = i16(@levels[area])
     steps[area] = level - i16(@levels[max(area - 1, 0)])
     steps[side * side + area] = level - i16(@levels[if area < side { area } else { area - side }])
@@ -114,11 +112,7 @@ inline fn total_height(outline: Outline) -> i32 {
   claim result == outline.height(step_count)
 
   var total: i32 = 0
-  for i, step in outline.steps() {
-    invariant total == outline.height(i)
-
-    total += min(step.abs(), tallest)
-  }
+  for step in outline.steps() { total += min(step.abs(), tallest) }
 
   total
 }
@@ -144,14 +138,7 @@ pub simd fn Gallery.new(outlines: [Outline]) -> Gallery {
   var slopes = List.filled(nobody + 1, [[u8(0); 64]; 2])
   var heights = List.filled(nobody + 1, u16.max_value())
   for i, outline in outlines {
-    invariant heights[nobody] == u16.max_value()
-    invariant every done in 0..i {
-      are_slopes_of(slopes[done], outlines[done], 1)
-        and heights[done] == outlines[done].height(step_count)
-    }
-
     slopes[i] = slopes_of(outline.steps(), 1)
-    prove are_slopes_of(slopes[i], outline, 1)
     heights[i] = u16(total_height(outline))
   }
 
@@ -192,7 +179,6 @@ inline fn gaps_in(a: [u8; 64], b: [u8; 64]) -> [u64; 8] {
   claim every sum in result { sum <= 8 * 255 }
 
   sums = simd512.sum_abs_diff_u8x64(a, b)
-  prove every k in 0..8 { sums[k] == range_list(0, 8).sum(i => gap(a, b, 8 * k + i)) }
   prove every k in 0..8 { sums[k] == gaps(a, b, 8 * k + 8) - gaps(a, b, 8 * k) } by {
     eight_gaps(a, b, 8 * k, 8)
   }

@@ -48,22 +48,9 @@ inline fn Block.new(prints: [Fingerprint]) -> Block {
 
   var bytes = [[u8(0); 64]; byte_count], darks = [u16(0); 64], used: u64 = 0
   for lane, print in prints {
-    invariant every other in 0..64 { has_bit(used, other) == (other < lane) }
-    invariant every done in 0..lane { is_in_block(prints[done], done, bytes, darks) }
-
-    spec before = bytes
-    for i in 0..byte_count {
-      invariant every j in 0..byte_count {
-        every other in 0..64 {
-          bytes[j][other] == if j < i and other == lane { print[j] } else { before[j][other] }
-        }
-      }
-
-      bytes[i][lane] = print[i]
-    }
+    for i in 0..byte_count { bytes[i][lane] = print[i] }
 
     darks[lane] = u16(bit_count - light_count(print))
-    proof set_bit_if(used, lane, true)
     used |= u64(1) << lane
   }
 
@@ -77,13 +64,7 @@ inline fn Block.spread_bits(self, edit rows: [Row; bit_count + 1], word: Int) {
   claim every area in 0..bit_count { has_bits_of(rows[area][word], @bytes[area / 8], area % 8) }
 
   for i in 0..byte_count {
-    invariant has_same_other_words(rows, old rows, word)
-      and rows[bit_count] == (old rows)[bit_count]
-    invariant every area in 0..8 * i { has_bits_of(rows[area][word], @bytes[area / 8], area % 8) }
-
     for bit in 0..8 {
-      invariant has_same_other_words(rows, old rows, word)
-      invariant rows[bit_count] == (old rows)[bit_count]
       invariant every area in 0..8 * i + bit {
         has_bits_of(rows[area][word], @bytes[area / 8], area % 8)
       }
@@ -98,12 +79,7 @@ inline fn Block.spread_darks(self, edit counts: [Row; digit_count], word: Int) {
   claim has_same_other_words(counts, old counts, word)
   claim every digit in 0..digit_count { has_digits_of(counts[digit][word], @darks, digit) }
 
-  for digit in 0..digit_count {
-    invariant has_same_other_words(counts, old counts, word)
-    invariant every done in 0..digit { has_digits_of(counts[done][word], @darks, done) }
-
-    counts[digit][word] = digits_of_counts(@darks, digit)
-  }
+  for digit in 0..digit_count { counts[digit][word] = digits_of_counts(@darks, digit) }
 }
 
 inline fn bits_of_bytes(bytes: [u8; 64], bit: Int) -> u64 {
@@ -127,11 +103,6 @@ pub simd fn Panel.new(prints: [Fingerprint]) -> Panel {
 
   var rows = [zeros; bit_count + 1], dark_counts = [zeros; digit_count], used = zeros
   for word in 0..prints.size.ceil_div(64) {
-    invariant rows[bit_count] == zeros
-    invariant every lane in 0..lane_count {
-      is_set(used, lane) == (lane < prints.size and lane < 64 * word)
-    }
-
     invariant every lane in 0..min(64 * word, prints.size) {
       is_laid_out(prints[lane], lane, rows, dark_counts)
     }
@@ -238,8 +209,6 @@ inline fn digits_of(number: Int) -> [u64; digit_count] {
 
   var digits = [u64(0); digit_count]
   for digit in 0..digit_count {
-    invariant every done in 0..digit { digits[done] == all_or_none(has_bit(u64(number), done)) }
-
     digits[digit] = if number & (1 << digit) != 0 { u64.max_value() } else { 0 }
   }
 

@@ -59,10 +59,6 @@ simd fn is_nearly_blank(cells: Lightness) -> Bool {
   (dark, light) = (i32(mean - band / 2), i32(mean + band / 2))
   darker = cells.count(cell => i32(cell / 256) <= dark)
   if darker > few_cells and cells.count(cell => i32(cell / 256) >= light) > few_cells {
-    prove every darkest in 0..=244 { count_between(cells, darkest, darkest + 12) < 992 } by {
-      band_misses_one_side(cells, dark, light, darkest)
-    }
-
     return false
   }
 
@@ -76,8 +72,6 @@ simd fn is_nearly_blank(cells: Lightness) -> Bool {
   }
 
   for darkest in 0..257 - band {
-    invariant every tried in 0..darkest { count_between(cells, tried, tried + 12) < 992 }
-
     proof counts_add_up(cells, counts, darkest, darkest + band)
     if counts[darkest..darkest + band].sum() >= cell_count - few_cells { return true }
   }

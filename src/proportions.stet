@@ -37,9 +37,7 @@ pub fn Spread.new(shapes: [Shape]) -> Spread {
   claim result.shapes == shapes
 
   var narrowest: Ratio = one << 31, widest: Ratio = 0, pixel: Share = 0
-  for i, shape in shapes {
-    invariant every done in 0..i { lies_within(shapes[done], narrowest, widest, pixel) }
-
+  for shape in shapes {
     ratio = one * shape.width / shape.height
     (narrowest, widest) = (min(narrowest, ratio), max(widest, ratio + 1))
     pixel = max(pixel, one.ceil_div(shape.height))

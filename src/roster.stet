@@ -88,16 +88,7 @@ fn shelved_turns(members: [Member]) -> List<Turn> {
       every member in 0..members.size { Int(done) >= number or turns.has((member, done)) }
     }
 
-    for member in 0..members.size {
-      invariant every turn in turns { turn.0 < members.size }
-      invariant every done: Orientation {
-        every other in 0..members.size {
-          if Int(done) < number or (done == way and other < member) { turns.has((other, done)) }
-        }
-      }
-
-      turns.push((member, way))
-    }
+    for member in 0..members.size { turns.push((member, way)) }
   }
 
   shelves = members.map(member => shelf(Shape(member.layout)))
@@ -168,14 +159,7 @@ inline fn Page.list_shaped(self, spreads: [Spread], edit owners: [u32]) -> Int {
 
   var count = 0
   for owner, spread in spreads {
-    invariant 0 <= count <= owner and every i in 0..count { owners[i] < spreads.size }
-    invariant every done in 0..owner {
-      if spreads[done].has_match_in(@spread) { is_listed(done, owners, count) }
-    }
-
-    spec before = owners
     owners[count] = u32(owner)
-    proof stays_listed(before, owners, count)
     count += Int(spread.may_match(@spread))
   }
 
@@ -201,19 +185,13 @@ inline fn Page.keep_near(
 
   var kept = 0
   for i in 0..count {
-    invariant 0 <= kept <= i and kept <= rows.size
     invariant every later in i..count { owners[later] == (old owners)[later] }
-    invariant every done in 0..kept { @has_near_lanes(queries, owners[done], rows[done]) }
     invariant every done in 0..i {
       if @is_near_any(queries, (old owners)[done]) { is_listed((old owners)[done], owners, kept) }
     }
 
-    spec before = owners
     row = @panel.near(queries[owners[i]])
-    prove @has_near_lanes(queries, owners[i], row)
-    proof empty_row_has_none(self, queries, owners[i], row)
     (owners[kept], rows[kept]) = (owners[i], row)
-    proof stays_listed(before, owners, kept)
     kept += Int(row != [0; 8])
   }
 
@@ -252,7 +230,6 @@ inline fn list_in_groups(near: Row, edit room: [u16]) -> Int {
 
   count = panel.list_set_bits(near, edit room)
   room[count..][..8].fill(nobody)
-  prove every at in 0..count { room[at] == panel.set_bits(near, lane_count)[at] }
   count.ceil_div(8)
 }
 
@@ -292,17 +269,7 @@ inline fn NearLanes.refill(edit self, owners: [u32], rows: [Row], count: Int) {
   }
 
   @group_count = 0
-  for i in 0..count {
-    invariant @lanes.size == old @lanes.size and @owners.size == old @owners.size
-    invariant @is_whole() and @group_count <= most_groups * i
-    invariant every who in 0..1 << 32 {
-      every lane in 0..lane_count {
-        @has(who, lane) == any done in 0..i { owners[done] == who and is_set(rows[done], lane) }
-      }
-    }
-
-    @add(owners[i], rows[i])
-  }
+  for i in 0..count { @add(owners[i], rows[i]) }
 }
 
 // Sets a bit for each of the near lanes whose outline may agree, and clears a word after those.
@@ -314,11 +281,7 @@ inline fn Page.flag_agreeing(self, probes: [Probe], near: NearLanes, edit flags:
   claim every group in near.group_count..near.group_count + 8 { flags[group] == 0 }
 
   for group in 0..near.group_count {
-    invariant group <= flags.size
-    invariant every done in 0..group { @has_flags(probes, near, done, flags[done]) }
-
     flags[group] = @outlines.may_agree(probes[near.owners[group]], near.lanes.chunk(group, 8))
-    prove @has_flags(probes, near, group, flags[group])
   }
 
   flags[near.group_count..][..8].fill(0)
@@ -336,8 +299,6 @@ inline fn Page.add_flagged(self, near: NearLanes, flags: [u8], edit suspects: [L
   claim @are_added(near, flags, end, old suspects, suspects)
 
   for word in 0..near.group_count.ceil_div(8) {
-    invariant @are_added(near, flags, 64 * word, old suspects, suspects)
-
     var left = flags.load_le64(8 * word)
     proof word_has_flags(flags, word)
     spec var from = 0
@@ -347,8 +308,6 @@ inline fn Page.add_flagged(self, near: NearLanes, flags: [u8], edit suspects: [L
         has_bit(left, k) == (k >= from and is_flagged(flags, 64 * word + k))
       }
 
-      invariant @are_added(near, flags, 64 * word + from, old suspects, suspects)
-
       spec before = suspects
       at = 64 * word + masks.first_set_bit(left)
       proof unflagged_add_nothing(self, near, flags, 64 * word + from, at, old suspects, suspects)
@@ -357,17 +316,6 @@ inline fn Page.add_flagged(self, near: NearLanes, flags: [u8], edit suspects: [L
       proof one_more_is_added(self, near, flags, at, old suspects, before, suspects)
       spec from = at - 64 * word + 1
     }
-
-    proof zero_has_no_bits()
-    proof unflagged_add_nothing(
-      self,
-      near,
-      flags,
-      64 * word + from,
-      64 * word + 64,
-      old suspects,
-      suspects,
-    )
   }
 }
 
@@ -389,7 +337,6 @@ pub simd fn Roster.suspects(self, photos: [Photo], batch: [Size]) -> List<List<E
   var owners = List.filled(batch.size, u32(0)), rows = List.filled(batch.size, [u64(0); 8])
   var flags = List.filled(batch.size * most_groups + 8, u8(0))
   for number, page in @pages {
-    invariant suspects.size == batch.size and near.has_room_for(batch.size)
     invariant every i, at in batch { @are_suspects_before(number, suspects[i], photos, at) }
 
     shaped_count = page.list_shaped(seekers.spreads, edit owners)
@@ -399,7 +346,6 @@ pub simd fn Roster.suspects(self, photos: [Photo], batch: [Size]) -> List<List<E
     proof near_lanes_are_listed(page, seekers, shaped, owners, rows, near_count, near)
     proof owners_are_seekers(page, seekers, near)
     page.flag_agreeing(seekers.probes, near, edit flags)
-    prove page.is_of(photos, @typical)
     proof flagged_are_near(page, seekers, near, flags)
     spec before = suspects
     page.add_flagged(near, flags, edit suspects)

@@ -35,10 +35,8 @@ pub fn Lineup.fill(edit self, photos: [Photo], positions: [Size]) {
   @from = positions.first() else return
   while @studies.size <= positions[positions.size - 1] - @from { @studies.push(Box.of(Study {})) }
   var is_wanted = List.filled(@studies.size, false)
-  for i, at in positions {
-    invariant is_wanted.size == @studies.size
+  for at in positions {
     invariant every j, wanted in is_wanted { not wanted or is_detailed(photos, @from + j) }
-    invariant every done in positions[..i] { is_wanted.get(done - @from) == true }
 
     is_wanted[at - @from] = true
   }
@@ -135,10 +133,7 @@ fn may_be_derived(after: Study, before: Study, edit lead: Run?) -> Bool {
   drift = likeness.edge_drift(after, before)
   if lead is some(run) and witness.rules_out_at(after, before, drift, run) { return false }
   if after.clipped != 0 and witness.rules_out(after, before, drift, edit lead) { return false }
-  spec first = lead
-  is_out = estimate_rules_out(after, before, edit lead)
-  prove is_out == estimate_rules_out_from(after, before, first)
-  not is_out
+  not estimate_rules_out(after, before, edit lead)
 }
 
 // False only if the photo at `duplicate` isn't a copy of the entry.

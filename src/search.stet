@@ -31,12 +31,6 @@ inline fn positions<T>(items: [T], from: Size, end: Size, passes: fn(T) -> Bool)
 
   var found = List<Size>()
   for at in from..end {
-    invariant every done in found { from <= done < at and passes(items[done]) }
-    invariant every done in from..at { not passes(items[done]) or found.has(done) }
-    invariant every j in 0..found.size {
-      every i in 0..j { found[i] < found[j] }
-    }
-
     if passes(items[at]) { found.push(at) }
   }
 
@@ -77,7 +71,6 @@ inline fn first_match(
     if suspects.get(i + 2) is some(next) { screen.prefetch(photos, lineup, next) }
     if screen.passes(photos, lineup, at, entry)
         and photos[at].picture.is_copy_of(photos[entry.position].picture, entry.way) {
-      prove entry.is_original_of(photos, at)
       first = entry
     }
   }
@@ -102,7 +95,6 @@ fn search_batch(
   suspects = roster.suspects(photos, batch)
   busy = positions(suspects, 0, batch.size, entries => not entries.is_empty())
   for n, i in busy {
-    invariant screen.is_for(photos, lineup) and found.size == batch.size
     invariant every j, at in batch {
       if suspects[j].is_empty() or busy[..n].has(j) {
         is_first_of(found[j], suspects[j], photos, statuses, at)
@@ -114,12 +106,7 @@ fn search_batch(
       for entry in suspects[next].first_items(2) { screen.prefetch(photos, lineup, entry) }
     }
 
-    prove roster.are_suspects(suspects[i], photos, batch[i])
     found[i] = first_match(photos, statuses, lineup, edit screen, batch[i], suspects[i])
-  }
-
-  prove every i, at in batch { is_first_on(found[i], roster, photos, statuses, at) } by {
-    first_suspect_is_first(found[i], suspects[i], roster, photos, statuses, at)
   }
 
   found
@@ -146,15 +133,7 @@ fn first_matches(
       is_first_on(found[i], roster, photos, statuses, seekers[i])
     }
 
-    batch = seekers[first..first + part.size]
-    firsts = search_batch(photos, statuses, lineup, roster, batch)
-    prove every i in first..first + part.size {
-      is_first_on(firsts[i - first], roster, photos, statuses, seekers[i])
-    } by {
-      prove batch[i - first] == seekers[i]
-    }
-
-    part.copy_from(firsts)
+    part.copy_from(search_batch(photos, statuses, lineup, roster, seekers[first..][..part.size]))
   })
 
   found
@@ -176,13 +155,11 @@ fn seek(
   claim every at in from..end { is_fresh(statuses[at], old statuses, at) }
   claim never panics
 
-  proof unsettled_are_detailed(statuses, photos, from)
   seekers = positions(statuses, from, end, status => status is :seeking(_))
   found = first_matches(photos, statuses, lineup, roster, seekers)
   for i, at in seekers {
     invariant is_sound(statuses, photos, from) and has_moved_on(statuses, old statuses, from, end)
     invariant every other in from..end { is_fresh(statuses[other], old statuses, other) }
-    invariant every done in 0..i { statuses[seekers[done]] is not :seeking(_) }
     invariant every later in i..seekers.size { statuses[seekers[later]] is :seeking(_) }
 
     spec before = statuses
@@ -208,14 +185,12 @@ fn resolve(photos: ProofOnly<List<Photo>>, from: Size, end: Size, edit statuses:
 
   var is_open = false
   for at in from..end {
-    invariant is_sound(statuses, photos, from) and has_moved_on(statuses, old statuses, from, end)
+    // A keeper comes before its copies, so if nothing has to search on, no doubt is left.
+    invariant is_open or every done in 0..at { is_settled(statuses[done]) }
     invariant every later in at..end { statuses[later] == (old statuses)[later] }
-    invariant every done in from..at { is_resolved(statuses, old statuses, done) }
     invariant if is_open {
       any done in from..at { not is_settled(statuses[done]) }
     }
-
-    invariant is_open or every done in 0..at { is_settled(statuses[done]) }
 
     spec before = statuses
     :in_doubt(entry) = statuses[at] else continue
@@ -258,13 +233,8 @@ fn settle(
     invariant every at in from..end { is_waiting(statuses, at) }
     invariant is_sound(statuses, photos, from) and has_moved_on(statuses, old statuses, from, end)
 
-    spec before = statuses
     seek(photos, lineup, roster, from, end, edit statuses)
-    spec sought = statuses
     if not resolve(proof_only(photos), from, end, edit statuses) { return }
-    prove done < end
-    prove is_waiting(before, done) and is_fresh(sought[done], before, done)
-    prove is_resolved(statuses, sought, done)
     spec done += 1
   }
 }
@@ -284,12 +254,10 @@ fn sweep(
   claim is_sound(statuses, photos, end) and is_between_rounds(statuses, photos, end)
   claim never panics
 
-  proof unsettled_are_detailed(statuses, photos, from)
   later = positions(statuses, end, photos.size, status => status is :seeking(_))
   found = first_matches(photos, statuses, lineup, roster, later)
   for i, at in later {
     invariant is_sound(statuses, photos, from) and is_between_rounds(statuses, photos, end)
-    invariant has_moved_on(statuses, old statuses, end, photos.size)
     invariant every done in 0..i {
       statuses[later[done]] is :removed(_) or is_clear(old statuses, photos, later[done], end)
     }
@@ -297,16 +265,6 @@ fn sweep(
     invariant every next in i..later.size { statuses[later[next]] is :seeking(_) }
 
     spec before = statuses
-    proof first_leaves_none_above(
-      found[i],
-      roster,
-      photos,
-      old statuses,
-      old statuses,
-      at,
-      from,
-      end,
-    )
     proof first_leaves_none_above(found[i], roster, photos, old statuses, before, at, from, end)
     entry = found[i] else continue
     statuses[at] = :removed(entry)
@@ -315,11 +273,7 @@ fn sweep(
 
   prove every at in end..photos.size {
     statuses[at] is not :seeking(_) or is_clear(statuses, photos, at, end)
-  } by {
-    stays_clear(old statuses, statuses, photos, at, end)
   }
-
-  proof round_is_over(statuses, photos, from, end)
 }
 
 // Settles the nearly blank photos, which only match their identical copies.
@@ -364,7 +318,6 @@ pub fn statuses(photos: [Photo], per_round: RoundSize) -> List<Status> {
     invariant is_between_rounds(statuses, photos, from)
 
     end = min(from + per_round, photos.size)
-    proof unsettled_are_detailed(statuses, photos, from)
     round = positions(statuses, from, end, status => status is :seeking(_))
     lineup.fill(photos, round)
     settle(photos, lineup, Roster(photos, round), from, end, edit statuses)

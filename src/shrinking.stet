@@ -85,11 +85,6 @@ inline fn sum_across(
 
     weight = Weight(side - Int(x == span.first) * span.lead - Int(x == span.last) * span.trail)
     for n in 0..strip {
-      invariant every m in 0..strip {
-        spec bound = if m < n { most + side * most_in_column } else { most }
-        every k in 0..4 { -bound <= sums[m][k] <= bound }
-      }
-
       add_pixel(edit sums[n], columns[n * stride + x * channels..][..4], weight)
     }
   }

@@ -16,13 +16,6 @@ inline fn across(small: Thumbnail, y: Size) -> (Row, Row) {
   samples = small.samples.chunk(y, row_samples)
   var lows = [[u8(0); 32]; 3], highs = [[u8(0); 32]; 3]
   for part in 0..3 {
-    invariant every done in 0..part {
-      every k in 0..32 {
-        lows[done][k] == low_across(small.samples, y, 32 * done + k)
-          and highs[done][k] == high_across(small.samples, y, 32 * done + k)
-      }
-    }
-
     var here = [u8(0); 32], left = [u8(0); 32], right = [u8(0); 32]
     for k in 0..32 { here[k] = samples[32 * part + k] }
     if part == 0 {
@@ -39,12 +32,6 @@ inline fn across(small: Thumbnail, y: Size) -> (Row, Row) {
       }
     } else {
       for k in 0..32 { right[k] = samples[32 * part + k + 3] }
-    }
-
-    prove every k in 0..32 {
-      here[k] == level(small.samples, y, 32 * part + k)
-        and left[k] == level(small.samples, y, left_of(32 * part + k))
-        and right[k] == level(small.samples, y, right_of(32 * part + k))
     }
 
     for k in 0..32 {
@@ -66,9 +53,6 @@ inline fn fill(edit values: Samples, small: Thumbnail, value: fn(u8, u8) -> u8) 
   for y in 0..side {
     invariant are_across(here, small.samples, min(y, side - 1))
     invariant are_across(above, small.samples, max(y - 1, 0))
-    invariant every i in 0..y * row_samples {
-      values[i] == value(lowest(small.samples, i), highest(small.samples, i))
-    }
 
     below = across(small, min(y + 1, side - 1))
     for part in 0..3 {
@@ -83,7 +67,6 @@ inline fn fill(edit values: Samples, small: Thumbnail, value: fn(u8, u8) -> u8) 
 
         low = min(min(above.0[part][k], here.0[part][k]), below.0[part][k])
         high = max(max(above.1[part][k], here.1[part][k]), below.1[part][k])
-        proof three_rows_surround(small.samples, y, part, k, above, here, below)
         values[y * row_samples + 32 * part + k] = value(low, high)
       }
     }

@@ -77,8 +77,6 @@ pub simd fn Thumbnail.turn_into(self, edit turned: Samples, way: Orientation) {
   simd512.enable()
 
   for y in 0..side {
-    invariant every i in 0..y * row_samples { turned[i] == @samples[source(way, i)] }
-
     if way.swaps_sides {
       @copy_column(
         if way.flips_x { side - 1 - y } else { y },
@@ -92,19 +90,6 @@ pub simd fn Thumbnail.turn_into(self, edit turned: Samples, way: Orientation) {
         edit turned.chunk(y, row_samples),
       )
     }
-
-    prove every j in 0..row_samples {
-      turned[y * row_samples + j] == @samples[source(way, y * row_samples + j)]
-    } by {
-      source_is(way, j / 3, y, j % 3)
-      prove turned[y * row_samples + j] == turned[y * row_samples..y * row_samples + row_samples][j]
-    }
-
-    prove every i in y * row_samples..y * row_samples + row_samples {
-      turned[i] == @samples[source(way, i)]
-    } by {
-      prove i == y * row_samples + (i - y * row_samples)
-    }
   }
 }
 
@@ -115,10 +100,6 @@ inline fn Thumbnail.copy_column(self, x: Int, is_reversed: Bool, edit row: [u8])
   }
 
   for cell in 0..side {
-    invariant every j in 0..3 * cell {
-      row[j] == @samples[index(x, place(j / 3, is_reversed), j % 3)]
-    }
-
     from = 3 * (x + side * if is_reversed { side - 1 - cell } else { cell })
     row[3 * cell..3 * cell + 3].copy_from(@samples[from..from + 3])
   }
@@ -133,8 +114,6 @@ inline fn Thumbnail.copy_row(self, y: Int, is_reversed: Bool, edit row: [u8]) {
   from = @samples.chunk(y, row_samples)
   if not is_reversed { return row.copy_from(from) }
   for x in 0..side {
-    invariant every j in 0..3 * x { row[j] == @samples[index(side - 1 - j / 3, y, j % 3)] }
-
     for color in 0..3 { row[3 * x + color] = from[3 * (side - 1 - x) + color] }
   }
 }
@@ -222,9 +201,6 @@ pub fn Shrinker.add_row(edit self, row: [u8]) {
 
   bottom = @depth + side
   while @depth < bottom {
-    invariant 0 <= @pending < max_pending and bottom - side <= @depth
-    invariant every column in @columns { column <= 255 * @pending }
-
     cell_row = @depth / @layout.height
     border = (cell_row + 1) * @layout.height
     weight = min(bottom, border) - @depth

@@ -47,11 +47,7 @@ simd fn find(after: Study, before: Study, first: Size, count: Size) -> Int {
     best = max(best, scores[k])
   }
 
-  bests = masks.bitmask_x64(k => scores[k] == best)
-  prove every k in 0..run_size { has_bit(bests, k) == (scores[k] == best) }
-  proof zero_has_no_bits()
-  prove bests != 0
-  lane = masks.first_set_bit(bests)
+  lane = masks.first_set_bit(masks.bitmask_x64(k => scores[k] == best))
   run_size * Int(runs[lane]) + lane
 }
 
@@ -81,15 +77,9 @@ simd fn is_borne_out(
     invariant every gap in widest { gap <= allowed or is_witness(after, before, drift, witness) }
 
     for k in 0..run_size {
-      invariant every gap in widest { gap <= allowed or is_witness(after, before, drift, witness) }
-
       i = run_size * (first + part_count * n) + k
       edge = min(after.edges[i], before.edges[i])
       gap = tone.difference(after.small.samples[i], level_after).saturating_sub(leeway(edge, drift))
-      prove if before.small.samples[i] == level_before and gap > allowed {
-        likeness.clash(after, before, drift, witness, i)
-      }
-
       widest[k] = max(widest[k], if before.small.samples[i] == level_before { gap } else { 0 })
     }
   }

@@ -19,11 +19,7 @@ proof fn one_more_byte(a: Fingerprint, b: Fingerprint, at: Int, bits: Int) {
   claim count_before(a, b, 8 * at + bits)
     == count_before(a, b, 8 * at) + differing_bits(a[at], b[at], bits)
 
-  if bits > 0 {
-    one_more_byte(a, b, at, bits - 1)
-    prove is_light(a, 8 * at + bits - 1) == has_bit(a[at], bits - 1)
-    prove is_light(b, 8 * at + bits - 1) == has_bit(b[at], bits - 1)
-  }
+  if bits > 0 { one_more_byte(a, b, at, bits - 1) }
 }
 
 pub proof fn count_is_a_count(a: Fingerprint, b: Fingerprint, end: Int) {

@@ -1,17 +1,8 @@
 part of fingerprint
 
-proof fn pair_has_its_bits(low: u8, high: u8, pair: u16) {
-  require pair == low + 256 * high
-  claim every x in 0..8 { has_bit(pair, x) == has_bit(low, x) } by bits
-  claim every x in 8..16 { has_bit(pair, x) == has_bit(high, x - 8) } by bits
-}
-
 proof fn row_has_its_areas(print: Fingerprint, y: Int, row: u16, x: Int) {
   require 0 <= y < side, 0 <= x < side, row == print[2 * y] + 256 * print[2 * y + 1]
   claim has_bit(row, x) == is_light(print, side * y + x)
-
-  pair_has_its_bits(print[2 * y], print[2 * y + 1], row)
-  cases x < 8
 }
 
 proof fn reversing_moves_bits(line: u16) {
@@ -39,6 +30,5 @@ proof fn lines_are_turned(print: Fingerprint, way: Orientation, lines: Lines, tu
   } by {
     (y, x) = (area / side, area % side)
     prove has_bit(lines[y], x) == is_light(turned, area)
-    prove way.source_of(area, side) == source(way, y, x)
   }
 }

@@ -27,12 +27,6 @@ spec fn is_explained(after: Study, before: Study, curve: Curve, drift: F64, i: I
 proof fn leeway_covers_drift(drift: F64, edge: u8) {
   require 0.0 <= drift <= 0.75
   claim drift * F64(edge) <= F64(witness.leeway(edge, witness.in_256ths(drift))) + 0.01
-
-  steps = witness.in_256ths(drift)
-  prove drift * 256.0 <= F64(steps)
-  prove edge * steps <= 256 * witness.leeway(edge, steps)
-  prove drift * F64(edge) <= F64(steps) * F64(edge) / 256.0 + 0.001
-  prove F64(steps) * F64(edge) <= 256.0 * F64(witness.leeway(edge, steps)) + 0.001
 }
 
 proof fn explained_is_near(expected: F64, level: u8, edge: u8, drift: F64) {
@@ -51,9 +45,6 @@ proof fn near_one_level(expected: F64, a: u8, b: u8, a_leeway: u8, b_leeway: u8)
   require (expected - F64(a)).abs() <= 24.1 + F64(a_leeway)
   require (expected - F64(b)).abs() <= 24.1 + F64(b_leeway)
   claim (Int(a) - b).abs() <= 48 + a_leeway + b_leeway
-
-  prove F64(a) - F64(b) <= 48.3 + F64(a_leeway) + F64(b_leeway)
-  prove F64(b) - F64(a) <= 48.3 + F64(a_leeway) + F64(b_leeway)
 }
 
 proof fn explained_never_clash(after: Study, before: Study, curve: Curve, drift: F64) {
@@ -68,8 +59,6 @@ proof fn explained_never_clash(after: Study, before: Study, curve: Curve, drift:
     expected = curve.apply(before.small.samples[i])
     (a, a_edge) = (after.small.samples[i], shared_edge(after, before, i))
     (b, b_edge) = (after.small.samples[j], shared_edge(after, before, j))
-    prove is_explained(after, before, curve, drift, i)
-      and is_explained(after, before, curve, drift, j)
     explained_is_near(expected, a, a_edge, drift)
     explained_is_near(expected, b, b_edge, drift)
     near_one_level(expected, a, b, witness.leeway(a_edge, steps), witness.leeway(b_edge, steps))
@@ -79,9 +68,6 @@ proof fn explained_never_clash(after: Study, before: Study, curve: Curve, drift:
 pub proof fn studies_are_alike(a: Study, b: Study, picture: Picture, way: Orientation) {
   require a.is_of(picture, way), b.is_of(picture, way)
   claim identical(a, b)
-
-  prove a.small.samples == b.small.samples
-  prove a.edges == b.edges
 }
 
 // `turned` is `study`, turned that way.
@@ -97,12 +83,6 @@ pub spec fn Study.is_turned(self, study: Study, way: Orientation) -> Bool {
 pub proof fn studies_turn(turned: Study, study: Study, picture: Picture, way: Orientation) {
   require turned.is_of(picture, way), study.is_of(picture, :same)
   claim turned.is_turned(study, way) and study.is_turned(turned, way.inverse())
-
-  prove every i in 0..sample_count {
-    turned.small.samples[i] == study.small.samples[thumbnail.source(way, i)]
-  } by {
-    thumbnail.turning_back(way, thumbnail.source(way, i))
-  }
 
   prove every i in 0..sample_count { turned.edges[i] == study.edges[thumbnail.source(way, i)] } by {
     surroundings.edges_turn(turned.small.samples, study.small.samples, way, i)
@@ -125,14 +105,4 @@ pub proof fn clashes_turn(
 ) {
   require turned_after.is_turned(after, way), turned_before.is_turned(before, way)
   claim if has_clash(turned_after, turned_before) { has_clash(after, before) }
-
-  drift = witness.in_256ths(edge_drift(after, before))
-  prove drift == witness.in_256ths(edge_drift(turned_after, turned_before))
-  prove every i in 0..sample_count {
-    every j in 0..sample_count {
-      if clash(turned_after, turned_before, drift, i, j) { has_clash(after, before) }
-    }
-  } by {
-    prove clash(after, before, drift, thumbnail.source(way, i), thumbnail.source(way, j))
-  }
 }

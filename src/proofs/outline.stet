@@ -96,18 +96,6 @@ proof fn one_more_bit(mask: u8, k: Int, is_set: Bool) {
   } by bits
 }
 
-// Cutting a step down takes no more from the shared height than the allowance gives back.
-proof fn one_step_balances(mine: Int, theirs: Int) {
-  claim (slope(theirs, 1) - slope(mine, 1)).abs()
-      - 19 * (slope(theirs, 1) - slope(mine, -1)).abs()
-      + 18 * min(theirs.abs(), tallest)
-      + 18 * min(mine.abs(), tallest)
-      - 2 * max(mine.abs() - tallest, 0)
-    <= 2 * strain(mine, theirs)
-
-  cases mine < 0, theirs < 0, mine.abs() < theirs.abs()
-}
-
 // The part of the balance that comes from the first `end` steps.
 spec fn excess(mine: Outline, theirs: Outline, end: Int) -> Int {
   18 * theirs.height(end)
@@ -127,10 +115,7 @@ proof fn half_balances(probe: Probe, theirs: Outline, slopes: Slopes, half: Int,
     half_balances(probe, theirs, slopes, half, end - 1)
     (my_step, their_step) =
       (probe.outline.step(64 * half + end - 1), theirs.step(64 * half + end - 1))
-    prove slopes[half][end - 1] == slope(their_step, 1)
-    prove probe.slopes[half][end - 1] == slope(my_step, 1)
     prove probe.reversed[half][end - 1] == slope(my_step, -1)
-    one_step_balances(my_step, their_step)
   }
 }
 

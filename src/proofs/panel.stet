@@ -105,18 +105,10 @@ proof fn lanes_add(a: Row, b: Row, c: Row, low: Row, carry: Row, lane: Int) {
   bits_add(a[k], b[k], c[k], low[k], carry[k], lane % 64)
 }
 
-proof fn masks_bit(crossed: u64, inverts: Bool, used: u64, bit: Int) {
-  require 0 <= bit < 64
-  claim has_bit((crossed ^ all_or_none(inverts)) & used, bit)
-    == (has_bit(used, bit) and has_bit(crossed, bit) != inverts) by bits
-}
-
 proof fn masks_lane(crossed: Row, inverts: Bool, used: Row, near: Row, lane: Int) {
   require 0 <= lane < lane_count
   require every k in 0..8 { near[k] == (crossed[k] ^ all_or_none(inverts)) & used[k] }
   claim is_set(near, lane) == (is_set(used, lane) and (at(crossed, lane) == 1) != inverts)
-
-  masks_bit(crossed[lane / 64], inverts, used[lane / 64], lane % 64)
 }
 
 // ---- Counting a fingerprint's light areas
@@ -134,8 +126,6 @@ spec fn count_set(word: u64, end: Int) -> Int {
   if end <= 0 { 0 } else { count_set(word, end - 1) + Int(has_bit(word, end - 1)) }
 }
 
-proof fn ones_are_counted(word: u64) { claim word.count_ones() == count_set(word, 64) }
-
 pub proof fn byte_has_its_bits(word: u64, bit: Int) {
   require 0 <= bit < 64
   claim has_bit(word, bit) == has_bit(byte_of(word, bit / 8), bit % 8) by bits
@@ -145,9 +135,7 @@ proof fn word_has_area(print: Fingerprint, k: Int, bit: Int) {
   require 0 <= k < 4, 0 <= bit < 64
   claim has_bit(print.load_le64(8 * k), bit) == is_light(print, 64 * k + bit)
 
-  loaded_word_has_bytes(print, 8 * k)
   byte_has_its_bits(print.load_le64(8 * k), bit)
-  prove byte_of(print.load_le64(8 * k), bit / 8) == print[(64 * k + bit) / 8]
 }
 
 proof fn word_counts_light(print: Fingerprint, k: Int, end: Int) {
@@ -173,7 +161,6 @@ proof fn words_count_light(print: Fingerprint) {
       == count_light(print, 64 * k) + print.load_le64(8 * k).count_ones()
   } by {
     word_counts_light(print, k, 64)
-    ones_are_counted(print.load_le64(8 * k))
   }
 }
 
@@ -233,15 +220,9 @@ proof fn stays_laid_out(
   require has_same_other_words(rows, old_rows, word), has_same_other_words(counts, old_counts, word)
   claim is_laid_out(print, lane, rows, counts)
 
-  prove every area in 0..=bit_count { at(rows[area], lane) == at(old_rows[area], lane) } by {
-    prove rows[area][lane / 64] == old_rows[area][lane / 64]
-  }
+  prove every area in 0..=bit_count { at(rows[area], lane) == at(old_rows[area], lane) }
 
-  prove every digit in 0..digit_count {
-    at(counts[digit], lane) == at(old_counts[digit], lane)
-  } by {
-    prove counts[digit][lane / 64] == old_counts[digit][lane / 64]
-  }
+  prove every digit in 0..digit_count { at(counts[digit], lane) == at(old_counts[digit], lane) }
 }
 
 proof fn block_is_laid_out(
@@ -261,13 +242,8 @@ proof fn block_is_laid_out(
   require every digit in 0..digit_count { has_digits_of(counts[digit][word], block.darks, digit) }
   claim is_laid_out(print, lane, rows, counts)
 
-  prove lane / 64 == word and lane % 64 == lane - 64 * word
-
   zeros_are_zero()
-  prove every area in 0..bit_count { at(rows[area], lane) == Int(is_light(print, area)) } by {
-    prove has_bit(rows[area][word], lane % 64)
-      == has_bit(block.bytes[area / 8][lane % 64], area % 8)
-  }
+  prove every area in 0..bit_count { at(rows[area], lane) == Int(is_light(print, area)) }
 
   prove every digit in 0..digit_count {
     at(counts[digit], lane) == Int(has_bit(block.darks[lane % 64], digit))
@@ -276,15 +252,9 @@ proof fn block_is_laid_out(
   }
 
   digits_add_up(block.darks[lane % 64])
-  prove nine_digits(counts, lane) == block.darks[lane % 64]
 }
 
 // ---- Listing bits
-
-proof fn half_has_its_bits(word: u64, half: Int, bit: Int) {
-  require 0 <= half < 2, 0 <= bit < 32
-  claim has_bit((word >> (half * 32)) & 0xffff_ffff, bit) == has_bit(word, 32 * half + bit) by bits
-}
 
 proof fn set_bits_grow(words: [u64], from: Int, end: Int) {
   require from <= end
@@ -301,7 +271,6 @@ proof fn selects_set_bits(words: [u64], part: Int, row: [u16; 32], bits: u64, en
 
   if end > 0 {
     selects_set_bits(words, part, row, bits, end - 1)
-    half_has_its_bits(words[part / 2], part % 2, end - 1)
     prove has_bit(bits, end - 1) == is_set(words, 32 * part + end - 1)
   }
 }
@@ -371,10 +340,7 @@ proof fn few_are_picked(print: Fingerprint, words: [u64; 4], end: Int) {
   claim set_bits(words, end).size
     == if picks_dark_rows(print) { end - count_light(print, end) } else { count_light(print, end) }
 
-  if end > 0 {
-    few_are_picked(print, words, end - 1)
-    prove is_set(words, end - 1) == is_picked(print, end - 1)
-  }
+  if end > 0 { few_are_picked(print, words, end - 1) }
 }
 
 proof fn listed_are_picked(
@@ -391,19 +357,7 @@ proof fn listed_are_picked(
 
   claim count_listed(picks, other, listed.size) == count_picked(print, other, end)
 
-  if end > 0 {
-    prove every i in 0..set_bits(words, end - 1).size { set_bits(words, end - 1)[i] == listed[i] }
-    listed_are_picked(print, words, picks, other, end - 1)
-    prove is_set(words, end - 1) == is_picked(print, end - 1)
-    prove if is_set(words, end - 1) { picks[listed.size - 1] == end - 1 }
-  }
-}
-
-proof fn padding_adds_nothing(picks: [RowNumber; 128], other: Fingerprint, count: Int, end: Int) {
-  require 0 <= count <= end <= 128, every i in count..end { picks[i] == bit_count }
-  claim count_listed(picks, other, end) == count_listed(picks, other, count)
-
-  if end > count { padding_adds_nothing(picks, other, count, end - 1) }
+  if end > 0 { listed_are_picked(print, words, picks, other, end - 1) }
 }
 
 proof fn picks_are_complete(
@@ -422,7 +376,6 @@ proof fn picks_are_complete(
     count_listed(picks, other, end) == count_picked(print, other, bit_count)
   } by {
     listed_are_picked(print, words, picks, other, bit_count)
-    padding_adds_nothing(picks, other, count, end)
   }
 }
 
@@ -456,15 +409,6 @@ proof fn eight_more(
   require is_laid_out(other, lane, rows, counts), 0 <= from <= 120
   claim count_listed(picks, other, from + 8)
     == count_listed(picks, other, from) + sum_of_eight(rows, picks[from..][..8], lane)
-
-  prove every i in from..from + 8 {
-    count_listed(picks, other, i + 1) == count_listed(picks, other, i) + at(rows[picks[i]], lane)
-  }
-}
-
-proof fn listed_grows(picks: [RowNumber; 128], other: Fingerprint, from: Int, end: Int) {
-  require 0 <= from <= end <= 128
-  claim count_listed(picks, other, from) <= count_listed(picks, other, end)
 }
 
 // The heart of it: how the picked rows give the number of areas that differ.
@@ -489,7 +433,6 @@ proof fn sum_fits(other: Fingerprint, query: Query, end: Int) {
   require 0 <= end <= 16 * query.group_count
   claim sum_for(other, query.picks, end) <= 384
 
-  listed_grows(query.picks, other, end, 16 * query.group_count)
   picked_tell_differences(query.print, other, bit_count)
 }
 

@@ -13,31 +13,18 @@ proof fn ratios_are_near(a: Shape, b: Shape, wider: Int, narrower: Int, pixel: I
 
   (x, y, both) = (a.width * b.height, a.height * b.width, a.height * b.height)
   longest = max(max(a.width, a.height), max(b.width, b.height))
-  scales(wider * a.height, one * a.width, b.height)
-  scales(one * b.width, narrower * b.height, a.height)
   prove both > 0 and wider * both <= one * x and one * y <= narrower * both
   scales(narrower, wider, both)
   prove y <= x and 49 * x - 50 * y <= 50 * longest
 
-  // Each side is at most a pixel's share of one of these.
+  // Each side is at most a pixel's share of `x` or of `both`.
   scales(one, pixel * b.height, a.width)
   scales(one, pixel * b.height, a.height)
   scales(one, pixel * a.height, b.width)
-  scales(one, pixel * a.height, b.height)
-  scales(y, x, pixel)
-  prove one * longest <= pixel * x or one * longest <= pixel * both
-  if pixel * 50 >= 49 * one {
-    scales(49 * one, 50 * pixel, wider)
-    scales(wider, max(wider, one), pixel)
-  } else if one * longest <= pixel * both {
-    prove (49 * wider - 50 * narrower) * both <= 50 * pixel * both
-    cancels(49 * wider - 50 * narrower, 50 * pixel, both)
-    scales(one, max(wider, one), pixel)
-  } else {
-    scales(wider * both, one * x, 49 * one - 50 * pixel)
-    prove (49 * one - 50 * pixel) * wider * both <= 50 * one * narrower * both
+
+  // The hard case is where the longest side is a width, and neither height is just one pixel.
+  if pixel * 50 < 49 * one and one * longest > pixel * both {
     cancels((49 * one - 50 * pixel) * wider, 50 * one * narrower, both)
-    scales(wider, max(wider, one), pixel)
   }
 }
 
@@ -49,17 +36,10 @@ proof fn matching_shapes_are_near(a: Shape, b: Shape, wider: Ratio, narrower: Ra
 
   claim is_near_enough(wider, narrower, pixel)
 
-  scales(one.ceil_div(a.height), pixel, a.height)
-  scales(one.ceil_div(b.height), pixel, b.height)
-  prove b.matches(a)
   if narrower < wider {
     if a_ratio >= b_ratio {
-      scales(wider, a_ratio, a.height)
-      scales(b_ratio + 1, narrower, b.height)
       ratios_are_near(a, b, wider, narrower, pixel)
     } else {
-      scales(wider, b_ratio, b.height)
-      scales(a_ratio + 1, narrower, a.height)
       ratios_are_near(b, a, wider, narrower, pixel)
     }
   }

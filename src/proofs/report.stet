@@ -4,14 +4,6 @@ spec fn are_in_order(removals: [Removal]) -> Bool {
   every i in 1..removals.size { removals[i - 1].duplicate < removals[i].duplicate }
 }
 
-proof fn last_is_highest(removals: [Removal], i: Int) {
-  require are_in_order(removals), 0 <= i < removals.size - 1
-  decreases removals.size - i
-  claim removals[i].duplicate < removals[removals.size - 1].duplicate
-
-  if i < removals.size - 2 { last_is_highest(removals, i + 1) }
-}
-
 proof fn each_counts_once(photos: [Photo], removals: [Removal]) {
   require are_in_order(removals), every removal in removals { removal.duplicate < photos.size }
   claim listed_bytes(photos, removals) == freed_bytes(photos, removals)
@@ -19,13 +11,7 @@ proof fn each_counts_once(photos: [Photo], removals: [Removal]) {
   if removals.last() is some(last) {
     rest = removals[..removals.size - 1]
     each_counts_once(photos, rest)
-    prove every i in 0..rest.size { rest[i].duplicate < last.duplicate } by {
-      last_is_highest(removals, i)
-    }
-
-    prove every at in 0..photos.size {
-      is_removed(at, removals) == (is_removed(at, rest) or at == last.duplicate)
-    }
+    prove every i in 0..rest.size { rest[i].duplicate < last.duplicate }
 
     sum_differs_at(
       range_list(0, photos.size),

@@ -85,10 +85,6 @@ proof fn page_is_of(
   prove every lane in 0..page.entries.size { page.shows(lane, photos, typical) } by {
     (member, way) = (members[turns[lane].0], turns[lane].1)
     prove member.is_of(photos)
-    if photos[member.position].picture.look is :detailed(detail) {
-      prove fingerprint.is_turned(member.prints[Int(way)], detail.print, way)
-      prove is_masked(page.panel.prints[lane], detail.print, way, typical)
-    }
   }
 }
 
@@ -130,14 +126,6 @@ proof fn pages_have_all(
   } by {
     (number, lane) = (at / lane_count, at % lane_count)
     page_is_of(roster.pages[number], photos, members, turns_on(turns, number), roster.typical)
-    prove turns_on(turns, number)[lane] == turn
-    prove roster.pages[number].entries[lane] == Entry { position: positions[turn.0], way: turn.1 }
-  }
-
-  prove every way: Orientation {
-    every i, position in positions { roster.has(Entry { position, way }) }
-  } by {
-    prove turns.has((i, way))
   }
 }
 
@@ -164,18 +152,6 @@ spec fn is_listed(owner: Int, owners: [u32], count: Int) -> Bool {
   any i in 0..min(count, owners.size) { owners[i] == owner }
 }
 
-proof fn stays_listed(before: [u32], owners: [u32], at: Int) {
-  require 0 <= at < owners.size, before.size == owners.size
-  require every i in 0..at { owners[i] == before[i] }
-  claim every owner in 0..1 << 32 {
-    if is_listed(owner, before, at) {
-      is_listed(owner, owners, at) and is_listed(owner, owners, at + 1)
-    }
-  }
-
-  claim is_listed(owners[at], owners, at + 1)
-}
-
 spec fn Page.is_near(self, queries: [Query], owner: Int, lane: Int) -> Bool {
   opaque
 
@@ -194,14 +170,6 @@ spec fn Page.has_near_lanes(self, queries: [Query], owner: Int, row: Row) -> Boo
   opaque
 
   every lane in 0..lane_count { is_set(row, lane) == @is_near(queries, owner, lane) }
-}
-
-proof fn empty_row_has_none(page: Page, queries: [Query], owner: Int, row: Row) {
-  require page.has_near_lanes(queries, owner, row)
-  claim if row == [0; 8] { not page.is_near_any(queries, owner) }
-
-  zero_has_no_bits()
-  prove every lane in 0..lane_count { row != [0; 8] or not is_set(row, lane) }
 }
 
 // Its groups are all there, and each has a lane, and then lanes or `nobody`.
@@ -251,17 +219,6 @@ proof fn groups_are_added(before: NearLanes, near: NearLanes, room: [u16], owner
       near.has(who, lane) == (before.has(who, lane) or (who == owner and is_set(row, lane)))
     }
   }
-
-  prove every at in from..to {
-    near.lanes[at] == room[at - from] and near.owners[at / 8] == owner
-  }
-
-  prove every at in 0..to - from { near.has(owner, room[at]) } by {
-    prove near.has_at(from + at, owner, room[at])
-  }
-
-  prove every at in 0..from { near.has_at(at, before.owners[at / 8], before.lanes[at]) }
-  prove every at in 0..from { before.has_at(at, near.owners[at / 8], near.lanes[at]) }
 }
 
 // Just the near lanes are listed, for every seeker whose shape is on the page.
@@ -321,9 +278,6 @@ proof fn near_lanes_are_listed(
         near.has(owner, lane)
       }
     }
-  } by {
-    prove page.is_near_any(seekers.queries, owner)
-    prove is_listed(owner, owners, count)
   }
 }
 
@@ -352,14 +306,6 @@ proof fn word_has_flags(flags: [u8], word: Int) {
   require 0 <= word, 8 * word + 8 <= flags.size
   claim every k in 0..64 {
     has_bit(flags.load_le64(8 * word), k) == is_flagged(flags, 64 * word + k)
-  }
-
-  loaded_word_has_bytes(flags, 8 * word)
-  prove every k in 0..64 {
-    has_bit(flags.load_le64(8 * word), k) == is_flagged(flags, 64 * word + k)
-  } by {
-    panel.byte_has_its_bits(flags.load_le64(8 * word), k)
-    prove byte_of(flags.load_le64(8 * word), k / 8) == flags[(64 * word + k) / 8]
   }
 }
 
@@ -431,8 +377,6 @@ proof fn one_more_is_added(
   }
 
   claim page.are_added(near, flags, at + 1, first, lists)
-
-  prove page.flags_at(near, flags, at, near.owners[at / 8], page.entries[near.lanes[at]])
 }
 
 spec fn Page.is_in_range(self, near: NearLanes, at: Int, owner_count: Int) -> Bool {
@@ -446,8 +390,6 @@ proof fn owners_are_seekers(page: Page, seekers: Seekers, near: NearLanes) {
   require near.is_whole(), page.has_near_lanes_in(seekers, near)
   claim every group in 0..near.group_count { near.owners[group] < seekers.queries.size } by {
     prove near.has_at(8 * group, near.owners[group], near.lanes[8 * group])
-    prove near.has(near.owners[group], near.lanes[8 * group])
-    prove page.is_near(seekers.queries, near.owners[group], near.lanes[8 * group])
   }
 }
 
@@ -469,21 +411,6 @@ proof fn flagged_are_near(page: Page, seekers: Seekers, near: NearLanes, flags: 
 
   claim every at in 0..end {
     if page.is_even() and is_flagged(flags, at) { page.is_in_range(near, at, seekers.queries.size) }
-  }
-
-  zero_has_no_bits()
-  prove every at in 8 * groups..end { not is_flagged(flags, at) } by { prove flags[at / 8] == 0 }
-  prove every at in 0..8 * groups {
-    if is_flagged(flags, at) {
-      page.is_near(seekers.queries, near.owners[at / 8], near.lanes[at])
-    } else {
-      not page.agrees(seekers.probes, near.owners[at / 8], near.lanes[at])
-    }
-  } by {
-    prove page.has_flags(seekers.probes, near, at / 8, flags[at / 8])
-    prove near.lanes[at] == near.lanes[8 * (at / 8) + at % 8]
-    prove near.has_at(at, near.owners[at / 8], near.lanes[at])
-    prove near.has(near.owners[at / 8], near.lanes[at])
   }
 }
 
@@ -523,15 +450,12 @@ proof fn page_adds_its_suspects(
 
   claim page.has_added(seekers, owner, before[owner], lists[owner])
 
-  flagged_are_near(page, seekers, near, flags)
   prove every at in 0..8 * groups {
     if near.owners[at / 8] == owner
         and near.lanes[at] < page.entries.size
         and page.agrees(seekers.probes, owner, near.lanes[at]) {
       lists[owner].has(page.entries[near.lanes[at]])
     }
-  } by {
-    prove page.flags_at(near, flags, at, owner, page.entries[near.lanes[at]])
   }
 
   prove every lane, entry in page.entries {
@@ -608,10 +532,6 @@ proof fn lane_stands_for_photo(
       page.panel.prints[lane],
     )
   }
-
-  if page.entries[lane].is_original_of(photos, at) {
-    prove seekers.spreads[owner].shapes[0].matches(page.spread.shapes[lane])
-  }
 }
 
 proof fn one_more_page(
@@ -631,7 +551,6 @@ proof fn one_more_page(
   claim roster.are_suspects_before(number + 1, list, photos, batch[owner])
 
   (page, at) = (roster.pages[number], batch[owner])
-  prove page.is_of(photos, roster.typical)
   prove every lane, entry in page.entries {
     roster.has(entry)
       and page.is_near(seekers.queries, owner, lane) == entry.is_close_to(photos, at)

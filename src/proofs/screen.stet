@@ -24,13 +24,15 @@ proof fn copies_are_not_ruled_out(
   if is_findable(photos, duplicate, entry) {
     (picture, original, way) =
       (photos[duplicate].picture, photos[entry.position].picture, entry.way)
-    prove not is_misjudged(picture, original, way)
-    prove likeness.is_copy(picture, original, way)
     (mine, theirs) = (Study(picture, :same), Study(original, way))
     likeness.studies_are_alike(mine_back, Study(picture, way.inverse()), picture, way.inverse())
     likeness.studies_are_alike(theirs_back, Study(original, :same), original, :same)
+
+    // The screen's pair is the rule's pair with both turned back.
     likeness.studies_turn(mine_back, mine, picture, way.inverse())
     likeness.studies_turn(theirs, theirs_back, original, way)
+
+    // So a clash in the screen's pair is one in the rule's, in either direction.
     likeness.clashes_turn(mine, theirs, mine_back, theirs_back, way.inverse())
     likeness.clashes_turn(theirs, mine, theirs_back, mine_back, way.inverse())
   }

@@ -62,19 +62,6 @@ spec fn is_first_on(
     }
 }
 
-proof fn first_suspect_is_first(
-  first: Entry?,
-  suspects: [Entry],
-  roster: Roster,
-  photos: [Photo],
-  statuses: [Status],
-  at: Size,
-) {
-  require roster.are_suspects(suspects, photos, at),
-    is_first_of(first, suspects, photos, statuses, at)
-  claim is_first_on(first, roster, photos, statuses, at)
-}
-
 // ---- What the statuses mean
 
 spec fn is_settled(status: Status) -> Bool { status is :kept | :removed(_) }
@@ -178,39 +165,6 @@ spec fn is_resolved(statuses: [Status], before: [Status], at: Size) -> Bool {
       or (before.get(at) is some(:in_doubt(entry)) and before.get(entry.position) != :kept))
 }
 
-proof fn unsettled_are_detailed(statuses: [Status], photos: [Photo], from: Int) {
-  require is_sound(statuses, photos, from)
-  claim every at, status in statuses { is_settled(status) or is_detailed(photos, at) } by {
-    prove is_true(statuses, photos, at, from)
-  }
-}
-
-proof fn matches_are_of_a_kind(photos: [Photo], at: Size, entry: Entry) {
-  require entry.is_original_of(photos, at)
-  claim is_detailed(photos, at) == is_detailed(photos, entry.position)
-  claim key_of(photos[at]) == key_of(photos[entry.position])
-}
-
-proof fn stays_clear(before: [Status], statuses: [Status], photos: [Photo], at: Size, end: Int) {
-  require keeps_settled(statuses, before)
-  claim if is_clear(before, photos, at, end) { is_clear(statuses, photos, at, end) }
-}
-
-proof fn stays_true(before: [Status], statuses: [Status], photos: [Photo], at: Size, from: Int) {
-  require keeps_settled(statuses, before), is_true(before, photos, at, from)
-  require at < before.size, statuses[at] == before[at]
-  claim is_true(statuses, photos, at, from)
-
-  prove every end in 0..1 << 57 {
-    if is_clear(before, photos, at, end) { is_clear(statuses, photos, at, end) }
-  } by {
-    stays_clear(before, statuses, photos, at, end)
-  }
-
-  if before[at] is :seeking(start) { stays_clear(before, statuses, photos, at, max(start, from)) }
-  cases before[at]
-}
-
 // What has to be true before a photo that isn't settled is given this status.
 spec fn may_become(status: Status, before: [Status], photos: [Photo], at: Size, from: Int) -> Bool {
   match status {
@@ -226,20 +180,6 @@ proof fn one_changes(before: [Status], statuses: [Status], photos: [Photo], at: 
   require has_moved_on(statuses, before, at, at + 1),
     may_become(statuses[at], before, photos, at, from)
   claim is_sound(statuses, photos, from)
-
-  prove every other in 0..statuses.size {
-    other == at or is_true(statuses, photos, other, from)
-  } by {
-    if other != at { stays_true(before, statuses, photos, other, from) }
-  }
-
-  prove is_true(before, photos, at, from) and at >= from and is_detailed(photos, at)
-
-  stays_clear(before, statuses, photos, at, at)
-  if statuses[at] is :seeking(start) { stays_clear(before, statuses, photos, at, max(start, from)) }
-  if statuses[at] is :in_doubt(entry) { stays_clear(before, statuses, photos, at, entry.position) }
-  if statuses[at] is :removed(entry) { stays_clear(before, statuses, photos, at, entry.position) }
-  prove is_true(statuses, photos, at, from) by { cases statuses[at] }
 }
 
 // `first` was found when the statuses were `then`.
@@ -264,18 +204,6 @@ proof fn first_leaves_none_above(
   claim if first is some(entry) {
     roster.has(entry) and may_try(then, at, entry.position) and entry.is_original_of(photos, at)
   }
-
-  prove is_true(then, photos, at, from)
-  prove every other: Entry {
-    if other.position < min(limit, at) and is_findable(photos, at, other) {
-      then[other.position] is :removed(_)
-    }
-  } by {
-    matches_are_of_a_kind(photos, at, other)
-  }
-
-  prove is_clear(then, photos, at, limit)
-  stays_clear(then, now, photos, at, limit)
 }
 
 proof fn doubt_can_be_settled(
@@ -290,8 +218,6 @@ proof fn doubt_can_be_settled(
   claim if statuses[entry.position] is :removed(_) {
     is_clear(statuses, photos, at, entry.position + 1)
   }
-
-  prove is_true(statuses, photos, at, from)
 }
 
 proof fn empty_round_is_clear(statuses: [Status], photos: [Photo], at: Size, from: Int, end: Int) {
@@ -301,17 +227,6 @@ proof fn empty_round_is_clear(statuses: [Status], photos: [Photo], at: Size, fro
   }
 
   claim statuses[at] is not :seeking(_) or is_clear(statuses, photos, at, end)
-
-  if statuses[at] is :seeking(_) {
-    prove is_true(statuses, photos, at, from)
-    prove every other: Entry {
-      if other.position < end and is_findable(photos, at, other) {
-        statuses[other.position] is :removed(_)
-      }
-    } by {
-      matches_are_of_a_kind(photos, at, other)
-    }
-  }
 }
 
 proof fn round_is_over(statuses: [Status], photos: [Photo], from: Int, end: Int) {
@@ -323,18 +238,11 @@ proof fn round_is_over(statuses: [Status], photos: [Photo], from: Int, end: Int)
   }
 
   claim is_sound(statuses, photos, end)
-
-  prove every at in 0..statuses.size { is_true(statuses, photos, at, end) } by {
-    prove is_true(statuses, photos, at, from)
-    cases statuses[at]
-  }
 }
 
 proof fn settled_is_final(statuses: [Status], photos: [Photo], at: Size) {
   require is_sound(statuses, photos, photos.size), at < photos.size
   claim is_final(statuses[at], at, statuses, photos)
-
-  prove is_true(statuses, photos, at, photos.size) and is_settled(statuses[at])
 }
 
 // ---- Nearly blank photos
@@ -355,12 +263,6 @@ spec fn starts_as(
     and status == if keeper < at { :removed(Entry { position: keeper, way: :same }) } else { :kept }
 }
 
-proof fn identical_blanks_match(photos: [Photo], at: Size, other: Size) {
-  require at < photos.size, other < photos.size
-  require key_of(photos[at]) is not none, key_of(photos[at]) == key_of(photos[other])
-  claim Entry { position: other, way: :same }.is_original_of(photos, at)
-}
-
 proof fn blanks_are_settled(
   statuses: [Status],
   photos: [Photo],
@@ -373,19 +275,4 @@ proof fn blanks_are_settled(
 
   require every at in 0..photos.size { starts_as(statuses[at], photos[at], at, keepers) }
   claim is_sound(statuses, photos, 0) and is_between_rounds(statuses, photos, 0)
-
-  prove every at in 0..photos.size { is_true(statuses, photos, at, 0) } by {
-    prove starts_as(statuses[at], photos[at], at, keepers)
-    if key_of(photos[at]) is some(key) and keepers.get(key) is some(keeper) {
-      prove every other: Entry {
-        other.position >= keeper or not is_findable(photos, at, other)
-      } by {
-        matches_are_of_a_kind(photos, at, other)
-        prove starts_as(statuses[other.position], photos[other.position], other.position, keepers)
-      }
-
-      prove is_clear(statuses, photos, at, keeper)
-      identical_blanks_match(photos, at, keeper)
-    }
-  }
 }

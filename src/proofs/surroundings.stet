@@ -55,27 +55,6 @@ spec fn highest(samples: Samples, i: Int) -> u8 {
   )
 }
 
-proof fn three_rows_surround(
-  samples: Samples,
-  y: Int,
-  part: Int,
-  k: Int,
-  above: (Row, Row),
-  here: (Row, Row),
-  below: (Row, Row),
-) {
-  spec i = y * row_samples + 32 * part + k
-
-  require 0 <= y < side, 0 <= part < 3, 0 <= k < 32, are_across(here, samples, y)
-  require are_across(above, samples, max(y - 1, 0)),
-    are_across(below, samples, min(y + 1, side - 1))
-
-  claim lowest(samples, i) == min(min(above.0[part][k], here.0[part][k]), below.0[part][k])
-  claim highest(samples, i) == max(max(above.1[part][k], here.1[part][k]), below.1[part][k])
-
-  prove i / row_samples == y and i % row_samples == 32 * part + k
-}
-
 // ---- Turning a thumbnail turns its edges
 
 // A cell's level, where those just outside the thumbnail repeat its border.
@@ -102,9 +81,6 @@ proof fn row_has_extremes(samples: Samples, x: Int, y: Int, color: Int) {
 
   claim low_across(samples, row, j) == min(min(left, right), middle)
   claim high_across(samples, row, j) == max(max(left, right), middle)
-
-  prove left == level(samples, row, left_of(j)) and right == level(samples, row, right_of(j))
-  prove middle == level(samples, row, j)
 }
 
 proof fn extremes_are_around(samples: Samples, x: Int, y: Int, color: Int) {
@@ -118,17 +94,7 @@ proof fn extremes_are_around(samples: Samples, x: Int, y: Int, color: Int) {
     if is_around(samples, x, y, color, value) { lowest(samples, i) <= value <= highest(samples, i) }
   }
 
-  prove i / row_samples == y and i % row_samples == 3 * x + color
   row_has_extremes(samples, x, y - 1, color)
-  row_has_extremes(samples, x, y, color)
-  row_has_extremes(samples, x, y + 1, color)
-  prove every down in y - 1..y + 2 {
-    every across in x - 1..x + 2 {
-      lowest(samples, i) <= cell(samples, across, down, color) <= highest(samples, i)
-    }
-  } by {
-    cases down == y - 1, down == y, across == x - 1, across == x
-  }
 }
 
 pub spec fn is_turned(turned: Samples, samples: Samples, way: Orientation) -> Bool {
@@ -156,9 +122,6 @@ proof fn cell_turns(
 
   (column, row) = (x.clamp(0, side - 1), y.clamp(0, side - 1))
   thumbnail.source_is(way, column, row, color)
-  prove source_x(way, x, y).clamp(0, side - 1) == source_x(way, column, row)
-  prove source_y(way, x, y).clamp(0, side - 1) == source_y(way, column, row)
-  prove cell(turned, x, y, color) == turned[thumbnail.index(column, row, color)]
 }
 
 proof fn surroundings_turn(
@@ -208,14 +171,10 @@ pub proof fn edges_turn(turned: Samples, samples: Samples, way: Orientation, i: 
   claim edge(turned, i) == edge(samples, from)
 
   (x, y, color) = (i / 3 % side, i / row_samples, i % 3)
-  prove i == thumbnail.index(x, y, color)
-  thumbnail.source_is(way, x, y, color)
-  prove from == thumbnail.index(source_x(way, x, y), source_y(way, x, y), color)
   extremes_are_around(turned, x, y, color)
   extremes_are_around(samples, source_x(way, x, y), source_y(way, x, y), color)
   surroundings_turn(turned, samples, way, x, y, color, lowest(turned, i))
   surroundings_turn(turned, samples, way, x, y, color, highest(turned, i))
   surroundings_turn(turned, samples, way, x, y, color, lowest(samples, from))
   surroundings_turn(turned, samples, way, x, y, color, highest(samples, from))
-  prove lowest(turned, i) == lowest(samples, from) and highest(turned, i) == highest(samples, from)
 }

@@ -14,9 +14,6 @@ pub proof fn source_is(way: Orientation, x: Int, y: Int, color: Int) {
     } else {
       index(place(x, way.flips_x), place(y, way.flips_y), color)
     }
-
-  prove index(x, y, color) / 3 == side * y + x and index(x, y, color) % 3 == color
-  prove (side * y + x) / side == y and (side * y + x) % side == x
 }
 
 pub proof fn turning_back(way: Orientation, i: Int) {
@@ -24,14 +21,5 @@ pub proof fn turning_back(way: Orientation, i: Int) {
   claim source(:same, i) == i and source(way, source(way.inverse(), i)) == i
 
   (x, y, color, back) = (i / 3 % side, i / row_samples, i % 3, way.inverse())
-  prove i == index(x, y, color)
-  source_is(:same, x, y, color)
   source_is(back, x, y, color)
-  if back.swaps_sides {
-    source_is(way, place(y, back.flips_x), place(x, back.flips_y), color)
-  } else {
-    source_is(way, place(x, back.flips_x), place(y, back.flips_y), color)
-  }
-
-  cases way
 }
