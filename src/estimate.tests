@@ -20,6 +20,28 @@ fn any_picture(edit rng: random.Rng) -> Canvas {
   base.toned(level => darkest + level * levels / 201 * range / levels)
 }
 
+// How far the table's root is above the real one.
+fn table_error(level: Int) -> F64 {
+  slope * F64(level) + (F64(bend(u8(level))) + 128.0) / bend_scale - F64(level).sqrt()
+}
+
+// Random changes let the table's errors cancel, so they'd pass a bound that's far too tight.
+test "the bounds hold when every change adds to the table's error" {
+  (least, change) = (each(0.0, 0.02, 0.03), each(-20, 1, 20))
+  ramp = canvas.draw(32, 32, 1, (x, y, _) => 24 + (32 * y + x) / 5)
+  edited = ramp.toned(level => {
+    error = table_error(level)
+    if error > least { level + change } else if error < -least { level - change } else { level }
+  })
+
+  (after, before) = (edited.study(), ramp.study())
+  (guess, curve) = (Estimate(after, before), likeness.fit(before, after))
+  for level in before.small.samples {
+    miss = (guess.curve.unclipped(level) - curve.unclipped(level)).abs()
+    expect miss <= guess.doubt.unclipped(level).abs() + guess.margin - 0.04
+  }
+}
+
 test "the real curve is within the estimate's bounds" (seed: u32) {
   var rng = random.new(seed)
   (a, b) = (any_picture(edit rng), any_picture(edit rng))
