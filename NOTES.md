@@ -11,13 +11,15 @@
 
 ## Rules that must always hold
 1. A bit distance is exactly what I'd get by counting the differing bits one at a time.
-2. Every picture that I'm told to remove directly matches the one that I'm told to keep. A chain of
-   slight differences never condemns an unrelated picture.
+2. Every picture that I'm told to remove directly matches the one that I'm told to keep, and is
+   within 40 bits of it. A chain of slight differences never condemns an unrelated picture.
 3. Nearly blank pictures are grouped only when their pixels are identical.
 4. If I remove all that's suggested, I still have every picture: no file is both kept and removed.
 5. The copy that I keep is the largest in its group, and the sharpest of that size.
 6. The wasted space is the total size of the suggested removals, with each file counted once.
 7. My files are never changed, and a damaged one is reported without stopping the search.
+8. A picture that matches a better one that's kept is suggested for removal. No shortcut in the
+   search changes the answer.
 
 ## Other rules
 - A picture is nearly blank if 31/32 of its thumbnail lies within 12 of the 256 levels of lightness.

@@ -41,21 +41,37 @@ all of that memory is the thumbnails.
 one word on a form, isn't seen. Copies that are badly burnt out or roughly shrunk may be missed.
 
 ## What's proved
-- The distance that's reported for a copy is counted by a function that equals a count of the bits
-  one at a time. Turning the fingerprints, and the vector code that picks out the close pairs, are
-  only tested against a plain count.
-- The ranking is by pixels and then by sharpness score.
-- A picture that was judged nearly blank matches only another with the same dimensions and digest.
-  Judging and hashing it are only tested.
-- Parsing a header and rescaling samples can't panic.
+These proofs start from each picture's fingerprint, thumbnail and sharpness score.
 
-Three rules are checked on every run, and it's proved that no removal gets past those checks without
-meeting them: each removal passes the match rule directly against its keeper, the keeper is ranked
-above it, and no keeper is chosen for removal. If the search ever broke one, the program would panic
-and print no report. It's also proved that nothing is chosen twice.
+- **Distances.** The vector code picks just the pairs that a count of the bits one at a time puts
+  within the limit. A removal's distance is that count for its two pictures, with the keeper turned
+  the way that the removal says, and is at most 40.
+- **Removals are safe.** Each one passes the match rule directly against its keeper. The keeper
+  isn't removed, and has more pixels, or as many and a sharpness score that's no lower. Nothing is
+  removed twice, and no other list of removals can reach the report.
+- **Copies are found,** with one exception. A picture that matches a kept one above it is removed,
+  and goes with the best such one. So the rounds, and the shape, outline and witness shortcuts, lose
+  no match. The exception is a pair that the estimate of the brightness curve wrongly rules out
+  (`is_misjudged` in src/screen.stet). **That there's no such pair is only tested,** on copies that
+  only just pass, since it rests on bounds for the rounding of floats.
+- **The search always ends, and never panics,** whatever the pictures are. It can still run out of
+  memory. Parsing a header and rescaling samples can't panic either, but the rest of reading a
+  picture, and writing the report, keep some checks at run time.
+- **Nearly blank pictures.** A picture is judged nearly blank just when 31/32 of its thumbnail lies
+  within 12 levels of lightness. It's then grouped only with one that has the same dimensions, depth
+  and digest. Hashing its pixels is only tested.
+- **Wasted space.** The number of bytes that ends the report is the sum of the removed pictures'
+  file sizes, with each picture counted once. The groups divide the removals by their keepers.
+- **Files with several names.** The list of files to read has each device and inode at most once.
+  Listing the folders, taking each file's size and joining what the cores read are only tested.
+- **No sum wraps** in the outlines, the thumbnail or the shrinking of small pictures, where wrapping
+  operators are used for speed. The sharpness sum uses none.
 
-The rest is only tested: that the match rule and the sharpness score agree with the eye, that copies
-are found and the quick bounds lose none, that a file with several names counts once, and the report
-with its totals. src/plain.tests has the rules in their plain form, which the tests compare the fast
-code with. The limits in package.stet, which are enforced as the program runs, let it read only the
-paths it's given.
+The compiler checks that the program has no way to change a file. The limits in package.stet, which
+are enforced as it runs, let it read only the paths it's given.
+
+The rest is only tested: that the thumbnails, fingerprints and sharpness scores are the right ones
+for the pixels, that the match rule accepts real copies and agrees with the eye, and the report's
+other text, such as the rounded sizes. src/plain.tests has the rules in their plain form, which the
+tests compare the fast code with. Lemmas are in src/proofs/, and `stet prove --list-claims` lists
+the claims.

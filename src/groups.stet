@@ -91,7 +91,7 @@ pub fn removals(photos: [Photo], per_round: RoundSize = search.round_size) -> Li
     }
   }
 
-  // No collection can cost the user the report.
+  // It gives an answer for any collection that fits in memory.
   claim never panics
   claim terminates
 
