@@ -62,4 +62,18 @@ test "size comes first, then sharpness, and then the name" {
   expect pairs(photos) == [(1, 0), (2, 0), (3, 0), (4, 0)]
 }
 
+// The names of the pictures that the user is told to remove.
+fn removed(drawn: [(Str, Canvas)]) -> List<Text> {
+  var photos = drawn.map(((name, each_one)) => photo(name, each_one))
+  rank(edit photos)
+  removals(photos).map(removal => photos[removal.duplicate].name)
+}
+
+test "a night picture isn't removed for a larger copy that's burnt out" {
+  scene = canvas.scene(1)
+  night = scene.repainted((x, y, color) => if y < 40 { 0 } else { scene.at(x, y, color) + 40 })
+  burnt = night.resized(192, 144).toned(level => level + 130)
+  expect removed([("night", night), ("burnt", burnt)]).is_empty()
+}
+
 expect removals([]).is_empty()
