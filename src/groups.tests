@@ -76,4 +76,28 @@ test "a night picture isn't removed for a larger copy that's burnt out" {
   expect removed([("night", night), ("burnt", burnt)]).is_empty()
 }
 
+type Backdrop = black | white | black_and_white
+type Rows = Int where 0 <= it <= 40
+type Loss = Int where 60 <= it <= 110
+
+// The subject runs from 30 to 225, and the edit turns `loss` of those levels to white or to black.
+test "no picture is removed for an edit that has wiped out part of it" (
+  backdrop: Backdrop,
+  rows: Rows,
+  loss: Loss,
+  is_brightened: Bool,
+  is_enlarged: Bool,
+  way: Orientation,
+) {
+  original = canvas.draw(64, 64, 1, (x, y, _) => {
+    is_white = backdrop == :white or (backdrop == :black_and_white and x < 16)
+    if y < rows { 255 * Int(is_white) } else { 30 + 195 * x / 63 }
+  })
+
+  shift = if is_brightened { 30 + loss } else { -30 - loss }
+  size = if is_enlarged { 128 } else { 64 }
+  edited = original.resized(size, size).toned(level => level + shift).oriented(way)
+  expect not removed([("original", original), ("edited", edited)]).has("original")
+}
+
 expect removals([]).is_empty()
