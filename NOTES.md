@@ -7,7 +7,7 @@
 - **What if the largest copy isn't the sharpest?** The one with the most pixels is kept, and
   sharpness only breaks ties. So an enlargement is kept in place of its original.
 - **What if the largest copy was brightened until much of it is plain white?** A smaller one that
-  still shows those parts isn't suggested for removal, so both stay.
+  still shows those parts isn't suggested for removal, so both stay. The same goes for plain black.
 
 ## Rules that must always hold
 1. A bit distance is exactly what I'd get by counting the differing bits one at a time.

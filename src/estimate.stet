@@ -91,7 +91,7 @@ pub fn Estimate.exactly(curve: Curve) -> Estimate {
 
 // A fit leaves out clipped samples, which the basis has in it. So `after` can't have any.
 pub fn Estimate.new(after: Study, before: Study) -> Estimate {
-  require after.clipped == 0
+  require after.clipped.total() == 0
 
   (products, own) = (Products(after.small.samples, before.small.samples), before.basis)
   plain = F64(Int(after.basis.total) - own.total)

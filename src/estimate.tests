@@ -63,7 +63,8 @@ test "it never rules out what the check accepts, whatever its lead" (seed: u16, 
     (after, before) = (edited.study(), original.study())
     if not likeness.is_derived(after, before) { continue }
     expect not Estimate.exactly(likeness.fit(before, after)).rules_out(after, before, edit lead)
-    expect after.clipped > 0 or not Estimate(after, before).rules_out(after, before, edit lead)
+    expect after.clipped.total() > 0
+      or not Estimate(after, before).rules_out(after, before, edit lead)
   }
 }
 

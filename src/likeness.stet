@@ -5,7 +5,7 @@
 part proofs/likeness
 
 import ./surroundings
-import ./thumbnail { Samples, Thumbnail, row_samples, sample_count, side }
+import ./thumbnail { Clipped, Samples, Thumbnail, row_samples, sample_count, side }
 import ./tone { Curve }
 import ./witness
 import ./estimate { Basis }
@@ -22,7 +22,7 @@ pub const max_local_error = 24
 pub data Study {
   small: Thumbnail = Thumbnail { samples: [0; sample_count] },
   edges: Samples = [0; sample_count],
-  clipped: Int = 0,
+  clipped: Clipped = Clipped {},
   shorter_side: Side = 1,
   basis: Basis = estimate.no_basis,
 }
@@ -77,7 +77,7 @@ pub fn overall_limit(after: Study) -> F64 { max_overall_error * after.small.cont
 
 // A cell beside one that has burnt out is partly burnt out too, so keep it out of the fit.
 pub simd fn fit(before: Study, after: Study) -> Curve {
-  if after.clipped == 0 { return Curve.fit(before.small.samples, after.small.samples) }
+  if after.clipped.total() == 0 { return Curve.fit(before.small.samples, after.small.samples) }
 
   (highs_before, highs_after) = (surroundings.highs(before.small), surroundings.highs(after.small))
   var trusted = [u8(0); sample_count]
@@ -152,6 +152,6 @@ pub fn is_copy(duplicate: Picture, original: Picture, way: Orientation) -> Bool 
   (mine, theirs) = (Study(duplicate, :same), Study(original, way))
 
   // The curve can follow a change of gamma without being able to undo it. So try the other
-  // direction too, unless `original` has lost more to black and white.
-  is_derived(mine, theirs) or (theirs.clipped <= mine.clipped and is_derived(theirs, mine))
+  // direction too, unless `original` has lost more to black, or more to white.
+  is_derived(mine, theirs) or (theirs.clipped.is_within(mine.clipped) and is_derived(theirs, mine))
 }

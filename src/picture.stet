@@ -11,7 +11,7 @@ import ./outline { Outline }
 import ./proportions { Shape }
 import ./sharpness { Meter }
 import ./shrinking
-import ./thumbnail { Lightness, Shrinker, Stored, Thumbnail, cell_count }
+import ./thumbnail { Clipped, Lightness, Shrinker, Stored, Thumbnail, cell_count }
 
 // The SHA-256 of a picture's layout and pixels.
 pub type Digest = [u8; 32]
@@ -20,7 +20,7 @@ pub data Detail {
   thumbnail: Stored,
   outline: Outline,
   print: Fingerprint,
-  clipped: Int,
+  clipped: Clipped,
   basis: Basis,
 }
 
@@ -127,7 +127,7 @@ fn describe<E>(
     thumbnail: Stored(small),
     outline: Outline(areas),
     print: fingerprint.of(areas),
-    clipped: small.clipped_samples(),
+    clipped: small.clipped(),
     basis: Basis(small),
   }
 

@@ -174,7 +174,8 @@ pub fn Model.is_copy_of(self, original: Model, way: Orientation) -> Bool {
   shortest_side = min(min(width, height), min(@layout.width, @layout.height))
   outlines_agree(@small, theirs)
     and (is_derived(@small, theirs, shortest_side)
-      or (theirs.count(is_clipped) <= @small.count(is_clipped)
+      or (theirs.count(level => level <= 2) <= @small.count(level => level <= 2)
+        and theirs.count(level => level >= 253) <= @small.count(level => level >= 253)
         and is_derived(theirs, @small, shortest_side)))
 }
 

@@ -76,7 +76,7 @@ pub fn Screen.new(lineup: Lineup) -> Screen {
 }
 
 fn estimate_rules_out(after: Study, before: Study, edit lead: Run?) -> Bool {
-  guess = if after.clipped == 0 {
+  guess = if after.clipped.total() == 0 {
     Estimate(after, before)
   } else {
     Estimate.exactly(likeness.fit(before, after))
@@ -132,7 +132,10 @@ fn may_be_derived(after: Study, before: Study, edit lead: Run?) -> Bool {
 
   drift = likeness.edge_drift(after, before)
   if lead is some(run) and witness.rules_out_at(after, before, drift, run) { return false }
-  if after.clipped != 0 and witness.rules_out(after, before, drift, edit lead) { return false }
+  if after.clipped.total() != 0 and witness.rules_out(after, before, drift, edit lead) {
+    return false
+  }
+
   not estimate_rules_out(after, before, edit lead)
 }
 
@@ -158,7 +161,7 @@ pub fn Screen.passes(
   theirs = lineup.studies[entry.position - lineup.from].value
   proof copies_are_not_ruled_out(photos, duplicate, entry, @mine, theirs)
   may_be_derived(@mine, theirs, edit @my_lead)
-    or (theirs.clipped <= @mine.clipped
+    or (theirs.clipped.is_within(@mine.clipped)
       and may_be_derived(theirs, @mine, edit @their_leads[entry.position - lineup.from]))
 }
 

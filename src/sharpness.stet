@@ -60,7 +60,7 @@ simd fn squared_differences(a: [u8], b: [u8]) -> Int {
 // toward the darker picture, so that an original comes ahead of its brightened copy.
 pub fn Meter.score(self, small: Thumbnail) -> Int {
   detail = (F64(@energy) / F64(@layout.row_samples() * @layout.height)).sqrt()
-  clipped_share = F64(small.clipped_samples()) / F64(sample_count)
+  clipped_share = F64(small.clipped().total()) / F64(sample_count)
   mean_level = F64(small.total()) / F64(sample_count)
   score = detail / small.contrast() / (1.0 + clipped_share) / mean_level.pow(0.1)
   (score * 1e9).to_int() else panic("a picture with contrast has a finite score")

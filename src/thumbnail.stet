@@ -51,15 +51,21 @@ pub inline fn Thumbnail.prefetch(self) {
 
 pub simd fn Thumbnail.total(self) -> Int { @samples.sum(level => Int(level)) }
 
-pub simd fn Thumbnail.clipped_samples(self) -> Int {
-  var counts = [u8(0); 64]
-  for block in 0..sample_count / 64 {
-    for k in 0..64 {
-      counts[k] += u8(Int(tone.is_clipped(@samples[64 * block + k])))
-    }
-  }
+// How many of a thumbnail's samples are black, and how many are white.
+pub data Clipped { black: u16 = 0, white: u16 = 0 }
 
-  counts.sum(count => Int(count))
+pub fn Clipped.total(self) -> Int { Int(@black) + @white }
+
+// Each end counts by itself, since lifting the shadows doesn't make up for burning the highlights.
+pub fn Clipped.is_within(self, other: Clipped) -> Bool {
+  @black <= other.black and @white <= other.white
+}
+
+pub simd fn Thumbnail.clipped(self) -> Clipped {
+  Clipped {
+    black: u16(@samples.count(level => level <= tone.black)),
+    white: u16(@samples.count(level => level >= tone.white)),
+  }
 }
 
 // Which sample ends up at `i` when a thumbnail is turned that way.

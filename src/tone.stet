@@ -5,7 +5,7 @@
 import ./thumbnail { Samples, sample_count }
 
 const lanes = 8
-const black = 2
+pub const black = 2
 pub const white = 253
 
 pub data Curve { a: F64, b: F64, c: F64 }

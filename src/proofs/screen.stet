@@ -18,7 +18,8 @@ proof fn copies_are_not_ruled_out(
   require theirs_back.is_of(photos[entry.position].picture, :same)
   claim if is_findable(photos, duplicate, entry) {
     not is_ruled_out(mine_back, theirs_back)
-      or (theirs_back.clipped <= mine_back.clipped and not is_ruled_out(theirs_back, mine_back))
+      or (theirs_back.clipped.is_within(mine_back.clipped)
+        and not is_ruled_out(theirs_back, mine_back))
   }
 
   if is_findable(photos, duplicate, entry) {
