@@ -1,3 +1,4 @@
+import random
 import ./canvas { Canvas }
 import ./plain { Model }
 
@@ -98,6 +99,28 @@ test "no picture is removed for an edit that has wiped out part of it" (
   size = if is_enlarged { 128 } else { 64 }
   edited = original.resized(size, size).toned(level => level + shift).oriented(way)
   expect not removed([("original", original), ("edited", edited)]).has("original")
+}
+
+// A page of small print, with the scanner's dark bed showing below it.
+fn scanned_page(seed: u16) -> Canvas {
+  var rng = random.new(seed)
+  canvas.draw(400, 560, 1, (x, y, _) => {
+    is_ink = 40 <= x < 360 and 40 <= y < 400 and y % 8 < 5 and rng.below(4) == 0
+    if y >= 440 or is_ink { 20 } else { 245 }
+  })
+}
+
+test "different pages that were scanned on a dark bed are all kept" {
+  expect removed([("1", scanned_page(1)), ("2", scanned_page(2)), ("3", scanned_page(3))]) == []
+}
+
+test "a slide isn't removed for a larger one that lacks its figure" {
+  empty = canvas.draw(320, 240, 1, (_, y, _) => if y < 60 { 30 } else { 230 })
+  figure = empty.repainted((x, y, _) => {
+    if 96 <= x < 192 and 120 <= y < 180 { 120 } else { empty.at(x, y, 0) }
+  })
+
+  expect removed([("empty", empty), ("figure", figure.resized(256, 192))]) == []
 }
 
 expect removals([]).is_empty()
