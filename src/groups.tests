@@ -123,4 +123,39 @@ test "a slide isn't removed for a larger one that lacks its figure" {
   expect removed([("empty", empty), ("figure", figure.resized(256, 192))]) == []
 }
 
+type Subject = nothing | pattern | other_pattern | figure
+type Paper = Int where 70 <= it <= 240
+type Ink = Int where 24 <= it <= 60
+
+// The subject fills a quarter of the picture, and is never as dark as the band across the top.
+fn Subject.drawn(self, seed: u16, paper: Paper, ink: Ink, size: Int) -> Canvas {
+  marks = canvas.noise(seed ^ u16(Int(self)), 32, 32, 1)
+  cells = marks.repainted((x, y, _) => {
+    if y < 10 { return 10 }
+    if not (8 <= x < 24 and 14 <= y < 30) { return paper }
+    match self {
+      :nothing => paper
+      :pattern | :other_pattern => paper - ink * marks.at(x, y, 0) / 255
+      :figure => paper - ink
+    }
+  })
+
+  cells.resized(size, size)
+}
+
+test "pictures of different subjects are both kept, whatever they have in common" (
+  seed: u16,
+  first: Subject,
+  second: Subject,
+  paper: Paper,
+  ink: Ink,
+  is_smaller: Bool,
+  way: Orientation,
+) {
+  set_time_limit(120s)
+  a = first.drawn(seed, paper, ink, 384)
+  b = second.drawn(seed, paper, ink, if is_smaller { 320 } else { 384 }).oriented(way)
+  expect removed([("a", a), ("b", b)]).size == Int(first == second)
+}
+
 expect removals([]).is_empty()
