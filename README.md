@@ -29,9 +29,10 @@ couldn't read, and with 2 for a wrong command line, or a path that it can't find
    that are kept are laid out in all eight orientations, and SIMD counts the differing bits between
    them and each picture below, 512 at a time. Pairs that can't change the result aren't counted:
    most of those with different proportions, and those with a picture that's already settled as a copy.
-3. A pair within 40 bits matches if it has the same proportions, and one brightness curve turns one
-   thumbnail into the other. Quick bounds on that curve rule out nearly all look-alikes before it's
-   fitted. Nearly blank pictures are compared by the SHA-256 of their pixels.
+3. A pair within 40 bits matches if it has the same proportions, one brightness curve turns one
+   thumbnail into the other, and each of their 16 patches has the same detail. Quick bounds on that
+   curve rule out nearly all look-alikes before it's fitted.
+   Nearly blank pictures are compared by the SHA-256 of their pixels.
 
 bench/collection.c writes 100,000 pictures like those that years of backups leave, 9 GB in all. From
 the disk's cache, on four cores with AVX-512, they take 2.6 s and 350 MB, or 5.2 s with AVX2. Nearly

@@ -5,6 +5,7 @@
 part proofs/likeness
 
 import ./surroundings
+import ./texture
 import ./thumbnail { Clipped, Samples, Thumbnail, row_samples, sample_count, side }
 import ./tone { Curve }
 import ./witness
@@ -150,6 +151,7 @@ pub fn is_copy(duplicate: Picture, original: Picture, way: Orientation) -> Bool 
   claim terminates
 
   (mine, theirs) = (Study(duplicate, :same), Study(original, way))
+  if not texture.agrees(mine, theirs) { return false }
 
   // The curve can follow a change of gamma without being able to undo it. So try the other
   // direction too, unless `original` has lost more to black, or more to white.

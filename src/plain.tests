@@ -142,14 +142,13 @@ fn extremes(small: [Int]) -> List<(Int, Int)> {
   })
 }
 
-pub fn is_derived(after: [Int], before: [Int], shortest_side: Int) -> Bool {
+pub fn is_derived(after: [Int], before: [Int], drift: F64) -> Bool {
   (near_before, near_after) = (extremes(before), extremes(after))
   trusted = List.filled_by(3072, i => {
     if near_after[i].1 >= 253 and near_before[i].1 < 253 { 255 } else { after[i] }
   })
 
   (a, b, c) = fit(before, trusted)
-  drift = min(0.05 + 48.0 / F64(shortest_side), 0.75)
   var squares = [0.0; 8], worst = 0.0
   for i in 0..3072 {
     expected = (a + b * F64(F32(before[i]).sqrt()) + c * F64(before[i])).clamp(0.0, 255.0)
@@ -162,6 +161,34 @@ pub fn is_derived(after: [Int], before: [Int], shortest_side: Int) -> Bool {
   worst <= 24.0 and (squares.sum() / 3072.0).sqrt() <= 0.05 * contrast(after)
 }
 
+// In each of 16 patches, my steps go the way that theirs do, and are from a quarter to four times
+// as tall.
+pub fn textures_agree(mine: [Int], theirs: [Int], drift: F64) -> Bool {
+  (near_mine, near_theirs) = (extremes(mine), extremes(theirs))
+  edges = List.filled_by(3072, i => {
+    min(near_mine[i].1 - near_mine[i].0, near_theirs[i].1 - near_theirs[i].0)
+  })
+
+  gain = contrast(mine) / contrast(theirs)
+  var errors = [0.0; 16], heights = [0.0; 16]
+  for i in 0..3072 {
+    (x, y) = (i / 3 % 32, i / 96)
+    for (j, is_inside) in [(i + 3, x < 31), (i + 96, y < 31)] {
+      if not is_inside { continue }
+      step = F64(if theirs[j] < theirs[i] { mine[i] - mine[j] } else { mine[j] - mine[i] })
+      height = F64((theirs[j] - theirs[i]).abs()) * gain
+      least = if is_clipped(mine[i]) or is_clipped(mine[j]) { 0.0 } else { height / 4.0 }
+      miss = (step - step.clamp(least, height * 4.0)).abs()
+      errors[y / 8 * 4 + x / 8] += max(miss - drift * F64(max(edges[i], edges[j])), 0.0).powi(2)
+      heights[y / 8 * 4 + x / 8] += step * step
+    }
+  }
+
+  every patch in 0..16 {
+    (errors[patch] / 384.0).sqrt() <= 0.75 + 0.1 * (heights[patch] / 384.0).sqrt()
+  }
+}
+
 // For pictures that aren't nearly blank.
 pub fn Model.is_copy_of(self, original: Model, way: Orientation) -> Bool {
   Layout { width, height, .. } = original.layout
@@ -172,11 +199,13 @@ pub fn Model.is_copy_of(self, original: Model, way: Orientation) -> Bool {
 
   theirs = List.filled_by(3072, i => original.small[3 * way.source_of(i / 3, 32) + i % 3])
   shortest_side = min(min(width, height), min(@layout.width, @layout.height))
+  drift = min(0.05 + 48.0 / F64(shortest_side), 0.75)
   outlines_agree(@small, theirs)
-    and (is_derived(@small, theirs, shortest_side)
+    and textures_agree(@small, theirs, drift)
+    and (is_derived(@small, theirs, drift)
       or (theirs.count(level => level <= 2) <= @small.count(level => level <= 2)
         and theirs.count(level => level >= 253) <= @small.count(level => level >= 253)
-        and is_derived(theirs, @small, shortest_side)))
+        and is_derived(theirs, @small, drift)))
 }
 
 // Returns each duplicate's position with its keeper's, how it was turned, and their distance.

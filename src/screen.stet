@@ -1,6 +1,6 @@
 // Puts many pairs through the second check, far faster than one at a time, by reusing what it has
-// worked out about each picture. It passes every pair that the check itself does, and hardly any
-// other.
+// worked out about each picture. It passes every pair that the check itself does, and few others
+// that no brightness curve fits. It leaves textures to the check.
 part proofs/screen
 
 import ./estimate { Estimate }
