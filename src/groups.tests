@@ -158,4 +158,14 @@ test "pictures of different subjects are both kept, whatever they have in common
   expect removed([("a", a), ("b", b)]).size == Int(first == second)
 }
 
+test "a picture with muted colors isn't removed for its black-and-white version" {
+  scene = canvas.scene(1).resized(192, 144)
+  gray = canvas.draw(192, 144, 1, (x, y, _) => 2 * scene.at(x, y, 1) - 100)
+  muted = canvas.draw(96, 72, 3, (x, y, color) => {
+    gray.at(2 * x, 2 * y, 0) + (1 - color) * scene.at(2 * x, 2 * y, 0) / 16
+  })
+
+  expect removed([("gray", gray), ("muted", muted)]) == []
+}
+
 expect removals([]).is_empty()
