@@ -77,6 +77,14 @@ pub fn removals(photos: [Photo], per_round: RoundSize = search.round_size) -> Li
     }
   }
 
+  // A photo that shows any color is never grouped with a black-and-white one.
+  claim every removal in result {
+    spec (mine, theirs) = (photos[removal.duplicate].picture, photos[removal.keeper].picture)
+    if mine.look is :detailed(a) and theirs.look is :detailed(b) {
+      a.thumbnail.has_color() == b.thumbnail.has_color()
+    }
+  }
+
   // A photo that matches a kept one above it is removed, and goes with the best such one.
   // - This leaves out a pair that the estimate misjudges. That it never does is only tested.
   claim every at in 0..photos.size {

@@ -137,6 +137,12 @@ pub spec fn Stored.sample(self, i: Int) -> u8 {
   }
 }
 
+pub spec fn Stored.has_color(self) -> Bool {
+  any cell in 0..cell_count {
+    @sample(3 * cell) != @sample(3 * cell + 1) or @sample(3 * cell) != @sample(3 * cell + 2)
+  }
+}
+
 pub simd fn Stored.new(small: Thumbnail) -> Stored {
   var levels = [u8(0); cell_count], tint: u8 = 0
   for cell in 0..cell_count {
