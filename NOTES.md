@@ -4,6 +4,7 @@
 - **Which "simple pixel format"?** We read binary PGM and PPM (P5 and P6), at any depth.
 - **Is a stretched, cropped, recolored or black-and-white version a copy?** The spec doesn't list
   them, so we say no. A missed copy wastes a little space, while a wrong one loses a picture.
+  A very slight change of color does pass for a copy, unless it leaves one of the two all gray.
 - **What if the largest copy isn't the sharpest?** The one with the most pixels is kept, and
   sharpness only breaks ties. So an enlargement is kept in place of its original.
 - **What if the largest copy was brightened until much of it is plain white?** A smaller one that

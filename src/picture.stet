@@ -187,6 +187,7 @@ pub fn Picture.is_copy_of(self, original: Picture, way: Orientation) -> Bool {
 
   claim if result and @look is :detailed(mine) and original.look is :detailed(theirs) {
     Shape(@layout).matches(Shape(original.layout, way))
+      and mine.thumbnail.has_color() == theirs.thumbnail.has_color()
       and outline.agree(mine.outline, theirs.outline.oriented(way))
       and likeness.is_copy(self, original, way)
   }
@@ -195,6 +196,7 @@ pub fn Picture.is_copy_of(self, original: Picture, way: Orientation) -> Bool {
     (:blank(mine), :blank(theirs)) => way == :same and @layout == original.layout and mine == theirs
     (:detailed(mine), :detailed(theirs)) => {
       Shape(@layout).matches(Shape(original.layout, way))
+        and mine.thumbnail.has_color() == theirs.thumbnail.has_color()
         and mine.outline.agrees_with(theirs.outline.oriented(way))
         and likeness.is_copy(self, original, way)
     }

@@ -16,6 +16,18 @@ test "a stretched picture isn't a copy" {
   expect not photo.resized(96, 66).picture().is_copy_of(photo.picture(), :same)
 }
 
+test "a gray picture matches itself saved with three channels, unless that has some color" (
+  seed: u16,
+  cell: u16,
+) {
+  gray = canvas.noise(seed, 32, 32, 1).toned(level => level / 2)
+  var saved = canvas.draw(32, 32, 3, (x, y, _) => gray.at(x, y, 0))
+  expect saved.picture().is_copy_of(gray.picture(), :same)
+  saved.samples[cell % 3072] += 1
+  expect not saved.picture().is_copy_of(gray.picture(), :same)
+  expect not gray.picture().is_copy_of(saved.picture(), :same)
+}
+
 test "any picture matches itself" (levels: [u8; 6], width: u8, height: u8) {
   odd = canvas
     .draw(1 + width % 40, 1 + height % 40, 1, (x, y, _) => levels[(x / 3 + y) % 6])

@@ -45,6 +45,8 @@ fn contrast(small: [Int]) -> F64 {
   F64(cells.sum(cell => cell * cell) * 1024 - cells.sum().pow(2)).sqrt() / F64(256 * 1024)
 }
 
+fn is_gray(small: [Int]) -> Bool { small.chunks(3).all(cell => cell.min() == cell.max()) }
+
 fn is_clipped(level: Int) -> Bool { level <= 2 or level >= 253 }
 
 pub fn Model.is_nearly_blank(self) -> Bool {
@@ -200,7 +202,8 @@ pub fn Model.is_copy_of(self, original: Model, way: Orientation) -> Bool {
   theirs = List.filled_by(3072, i => original.small[3 * way.source_of(i / 3, 32) + i % 3])
   shortest_side = min(min(width, height), min(@layout.width, @layout.height))
   drift = min(0.05 + 48.0 / F64(shortest_side), 0.75)
-  outlines_agree(@small, theirs)
+  is_gray(@small) == is_gray(theirs)
+    and outlines_agree(@small, theirs)
     and textures_agree(@small, theirs, drift)
     and (is_derived(@small, theirs, drift)
       or (theirs.count(level => level <= 2) <= @small.count(level => level <= 2)

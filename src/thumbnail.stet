@@ -137,9 +137,11 @@ pub spec fn Stored.sample(self, i: Int) -> u8 {
   }
 }
 
-pub spec fn Stored.has_color(self) -> Bool {
+pub fn Stored.has_color(self) -> Bool {
+  :color(small) = self else return false
+  samples = small.samples
   any cell in 0..cell_count {
-    @sample(3 * cell) != @sample(3 * cell + 1) or @sample(3 * cell) != @sample(3 * cell + 2)
+    samples[3 * cell] != samples[3 * cell + 1] or samples[3 * cell] != samples[3 * cell + 2]
   }
 }
 
