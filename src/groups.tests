@@ -168,4 +168,16 @@ test "a picture with muted colors isn't removed for its black-and-white version"
   expect removed([("gray", gray), ("muted", muted)]) == []
 }
 
+// A fixed camera's view of a wall and a floor, with a small object in front of the wall.
+fn frame(left: Int, paint: [Int; 3]) -> Canvas {
+  canvas.draw(128, 72, 3, (x, y, color) => {
+    if left <= x < left + 8 and 20 <= y < 27 { return paint[color] }
+    if y < 52 { [220, 210, 180][color] } else { [60, 70, 30][color] + x / 4 }
+  })
+}
+
+test "small frames that show different objects are both kept" {
+  expect removed([("blue", frame(40, [70, 70, 150])), ("gray", frame(41, [130, 110, 130]))]) == []
+}
+
 expect removals([]).is_empty()
