@@ -1,5 +1,6 @@
 import random
 import ./canvas { Canvas }
+import ./netpbm { Layout }
 import ./plain { Model }
 
 fn photo(name: Str, drawn: Canvas) -> Photo {
@@ -178,6 +179,27 @@ fn frame(left: Int, paint: [Int; 3]) -> Canvas {
 
 test "small frames that show different objects are both kept" {
   expect removed([("blue", frame(40, [70, 70, 150])), ("gray", frame(41, [130, 110, 130]))]) == []
+}
+
+// Repeating each pixel leaves a picture's thumbnail as it was.
+fn Picture.enlarged(self, times: Int) -> Picture {
+  Picture {
+    ..self,
+    layout: Layout { ..@layout, width: @layout.width * times, height: @layout.height * times },
+  }
+}
+
+// Neither has been resized, so having few pixels is no excuse for a difference between them.
+test "pictures of one size match just when their enlargements do" (seed: u16) {
+  var rng = random.new(seed)
+  paint = [rng.below(256), rng.below(256), rng.below(256)]
+  left = rng.below(100)
+  a = frame(left, paint).picture()
+  for shift in 0..4 {
+    other = [paint[0] + rng.below(121) - 60, paint[1] + rng.below(121) - 60, paint[2]]
+    (b, times) = (frame(left + shift, other).picture(), 2 + rng.below(12))
+    expect b.is_copy_of(a, :same) == b.enlarged(times).is_copy_of(a.enlarged(times), :same)
+  }
 }
 
 expect removals([]).is_empty()
