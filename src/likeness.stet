@@ -65,13 +65,14 @@ pub fn Study.new(picture: Picture, way: Orientation) -> Study {
 }
 
 // Resizing moves an edge by up to a pixel or so, which changes a cell by this share of the edge's
-// height. That's next to nothing for a full-size photo.
-pub fn edge_drift(a: Study, b: Study) -> F64 { drift_for(min(a.shorter_side, b.shorter_side)) }
+// height. That's next to nothing for a full-size photo. Between pictures of one size nothing has
+// moved, though a change of brightness still alters a cell on an edge a little.
+pub fn edge_drift(a: Study, b: Study) -> F64 { drift_for(a.shorter_side, b.shorter_side) }
 
-fn drift_for(shortest: Side) -> F64 {
+fn drift_for(a: Side, b: Side) -> F64 {
   claim 0.0 <= result <= 0.75
 
-  min(0.05 + 1.5 * F64(side) / F64(shortest), 0.75)
+  min(0.05 + 1.5 * F64(side) / F64(min(a, b)), if a == b { 0.1 } else { 0.75 })
 }
 
 pub fn overall_limit(after: Study) -> F64 { max_overall_error * after.small.contrast() }

@@ -201,7 +201,8 @@ pub fn Model.is_copy_of(self, original: Model, way: Orientation) -> Bool {
 
   theirs = List.filled_by(3072, i => original.small[3 * way.source_of(i / 3, 32) + i % 3])
   shortest_side = min(min(width, height), min(@layout.width, @layout.height))
-  drift = min(0.05 + 48.0 / F64(shortest_side), 0.75)
+  is_resized = min(width, height) != min(@layout.width, @layout.height)
+  drift = min(0.05 + 48.0 / F64(shortest_side), if is_resized { 0.75 } else { 0.1 })
   is_gray(@small) == is_gray(theirs)
     and outlines_agree(@small, theirs)
     and textures_agree(@small, theirs, drift)
