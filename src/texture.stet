@@ -16,7 +16,7 @@ const patch_row = 3 * patch_side
 const patch_steps = 2 * patch_side * patch_row
 
 // A change of gamma may make a step this many times taller or lower than the contrast would.
-const max_stretch = 4.0
+const max_stretch: F32 = 4.0
 
 // What may be left unmatched in a patch: in levels, and as a share of the height of its steps.
 const noise = 0.75
@@ -48,37 +48,41 @@ fn Row.neighbors(self) -> Row {
 }
 
 // Sums of squares, for each column of samples in a band of patches.
-data Band { unmatched: [F64; row_samples], heights: [F64; row_samples] }
+data Band { unmatched: [F32; row_samples], heights: [F32; row_samples] }
 
 // Adds the step from each sample of one row to the same one of another. `gain` is how many times
 // the original's contrast the duplicate has.
-simd fn Band.add(edit self, from: Row, to: Row, gain: F64, drift: F64) {
+simd fn Band.add(edit self, from: Row, to: Row, gain: F32, drift: F32) {
   simd512.enable()
 
-  for x in 0..row_samples {
-    step = F64(to.mine[x]) - F64(from.mine[x])
-    expected = (F64(to.theirs[x]) - F64(from.theirs[x])) * gain
+  for block in 0..row_samples / 16 {
+    for k in 0..16 {
+      x = 16 * block + k
+      (start, end) = (i32(from.mine[x]), i32(to.mine[x]))
+      step = F32(end - start)
+      expected = (F32(to.theirs[x]) - F32(from.theirs[x])) * gain
 
-    // The duplicate may have lost a step to black or white. The original may not.
-    is_lost = tone.is_clipped(from.mine[x]) | tone.is_clipped(to.mine[x])
-    gentlest = if is_lost { 0.0 } else { expected / max_stretch }
-    steepest = expected * max_stretch
-    miss = max(min(gentlest, steepest) - step, step - max(gentlest, steepest))
-    unmatched = max(miss - drift * F64(max(from.edges[x], to.edges[x])), 0.0)
-    @unmatched[x] += unmatched * unmatched
-    @heights[x] += step * step
+      // The duplicate may have lost a step to black or white. The original may not.
+      is_lost = (min(start, end) <= tone.black) | (max(start, end) >= tone.white)
+      gentlest = if is_lost { 0.0 } else { expected * (1.0 / max_stretch) }
+      steepest = expected * max_stretch
+      miss = max(min(gentlest, steepest) - step, step - max(gentlest, steepest))
+      unmatched = max(miss - drift * F32(max(from.edges[x], to.edges[x])), 0.0)
+      @unmatched[x] += unmatched * unmatched
+      @heights[x] += step * step
+    }
   }
 }
 
-fn typical(squares: [F64]) -> F64 { (squares.sum() / F64(patch_steps)).sqrt() }
+fn typical(squares: [F32]) -> F64 { (F64(squares.sum()) / F64(patch_steps)).sqrt() }
 
 // Whether each patch of the duplicate, `mine`, shows just what the original does there.
 pub fn agrees(mine: Study, theirs: Study) -> Bool {
   claim never panics
   claim terminates
 
-  (gain, drift) =
-    (mine.small.contrast() / theirs.small.contrast(), likeness.edge_drift(mine, theirs))
+  gain = F32(mine.small.contrast() / theirs.small.contrast())
+  drift = F32(likeness.edge_drift(mine, theirs))
   var row = Row(mine, theirs, 0)
   for top in 0..side by patch_side {
     var band = Band { unmatched: [0.0; row_samples], heights: [0.0; row_samples] }
