@@ -202,4 +202,14 @@ test "pictures of one size match just when their enlargements do" (seed: u16) {
   }
 }
 
+test "a sharp picture on white isn't removed for a blurred copy that's a little darker" {
+  scene = canvas.scene(1)
+  sharp = scene.repainted((x, y, color) => {
+    if 30 <= x < 66 and 20 <= y < 52 { scene.at(x, y, color) } else { 255 }
+  })
+
+  blurred = sharp.blurred().toned(level => level - 5)
+  expect removed([("sharp", sharp), ("blurred", blurred)]) == ["blurred"]
+}
+
 expect removals([]).is_empty()
