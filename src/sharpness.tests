@@ -18,6 +18,24 @@ test "blurring or burning out lowers the score, and turning leaves it" (
   expect score_of(photo.oriented(way)) == score
 }
 
+type Margin = Int where 0 <= it <= 28
+type Shift = Int where -20 <= it <= 20
+
+test "a blurred copy scores lower, whatever the backdrop and however it's been toned" (
+  seed: u16,
+  margin: Margin,
+  shift: Shift,
+) {
+  (scene, backdrop) = (canvas.scene(seed), each(0, 128, 255))
+  sharp = scene.repainted((x, y, color) => {
+    is_inside = margin <= x < 96 - margin and margin <= y < 72 - margin
+    if is_inside { scene.at(x, y, color) } else { backdrop }
+  })
+
+  blurred = sharp.blurred().oriented(:turned_left).blurred().toned(level => level + shift)
+  expect score_of(blurred) < score_of(sharp)
+}
+
 test "a long row of the largest differences is summed exactly" {
   size = 2 * run_size + 5
   expect squared_differences(List.filled(size, u8(0)), List.filled(size, u8(255)))
