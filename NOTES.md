@@ -28,7 +28,7 @@
   picture isn't a copy. Comments in the header don't matter.
 - A copy's proportions may be off by 2%, and by the rounding of its sides.
 - Sharpness is the difference between neighboring pixels, relative to the picture's contrast. Noise
-  raises it, and areas of pure black or white lower it.
+  raises it, and areas of pure black or white lower it by up to a sixth.
 - Of copies that differ only in brightness, the darker is usually kept, even if it's the edited one.
 - Of equally large and sharp copies, the one with the shortest path is kept, and then the first by
   its bytes.

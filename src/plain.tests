@@ -69,7 +69,7 @@ pub fn Model.sharpness(self) -> Int {
 
   detail = (F64(energy) / F64(@samples.size)).sqrt()
   (clipped_share, mean_level) = (F64(@small.count(is_clipped)) / 3072.0, F64(@small.sum()) / 3072.0)
-  score = detail / contrast(@small) / (1.0 + clipped_share) / mean_level.pow(0.1)
+  score = detail / contrast(@small) / (1.0 + min(clipped_share, 0.2)) / mean_level.pow(0.15)
   (score * 1e9).to_int() else panic("a blank picture has no score")
 }
 

@@ -56,12 +56,13 @@ simd fn squared_differences(a: [u8], b: [u8]) -> Int {
 }
 
 // A change of brightness mustn't pass for sharpening, so the score is relative to the picture's
-// contrast. It drops by up to half as detail is lost to black or white, and it leans a little
-// toward the darker picture, so that an original comes ahead of its brightened copy.
+// contrast. It leans toward the picture with less black and white, and toward the darker one, so
+// that an original comes ahead of its brightened copy. But it mustn't lean far enough to outweigh a
+// blur, since the black or white may be a backdrop that was always there.
 pub fn Meter.score(self, small: Thumbnail) -> Int {
   detail = (F64(@energy) / F64(@layout.row_samples() * @layout.height)).sqrt()
   clipped_share = F64(small.clipped().total()) / F64(sample_count)
   mean_level = F64(small.total()) / F64(sample_count)
-  score = detail / small.contrast() / (1.0 + clipped_share) / mean_level.pow(0.1)
+  score = detail / small.contrast() / (1.0 + min(clipped_share, 0.2)) / mean_level.pow(0.15)
   (score * 1e9).to_int() else panic("a picture with contrast has a finite score")
 }
