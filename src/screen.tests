@@ -24,9 +24,13 @@ fn Canvas.marred(self, seed: u16, amount: Int) -> Canvas {
   )
 }
 
+// Leaves out the textures, which would refuse most marred copies well before the curve's limit.
 fn is_accepted(duplicate: Canvas, original: Picture, way: Orientation) -> Bool {
   picture = duplicate.picture()
-  picture.look is :detailed(_) and likeness.is_copy(picture, original, way)
+  if picture.look is :blank(_) { return false }
+  (mine, theirs) = (Study(picture, :same), Study(original, way))
+  likeness.is_derived(mine, theirs)
+    or (theirs.clipped.is_within(mine.clipped) and likeness.is_derived(theirs, mine))
 }
 
 // A bound that's too tight shows at the limit, so this looks for the worst copy that's accepted.
@@ -35,8 +39,11 @@ test "the estimate doesn't misjudge a copy that only just passes" (seed: u16, wa
   var rng = random.new(seed)
   drawn = touchy_picture(edit rng)
   (gain, lift) = (60 + rng.below(100), rng.below(80) - 40)
-  (original, toned) =
-    (drawn.picture(), drawn.toned(level => level * gain / 100 + lift).oriented(way))
+  toned = drawn.toned(level => level * gain / 100 + lift).oriented(way)
+
+  // Edges are allowed to drift much further if the sizes differ.
+  times = 1 + rng.below(2)
+  original = drawn.resized(times * drawn.layout.width, times * drawn.layout.height).picture()
   if original.look is :blank(_) or not is_accepted(toned, original, way) { return }
 
   var amount = 0
