@@ -4,11 +4,19 @@
 - **Which "simple pixel format"?** We read binary PGM and PPM (P5 and P6), at any depth.
 - **Is a stretched, cropped, recolored or black-and-white version a copy?** The spec doesn't list
   them, so we say no. A missed copy wastes a little space, while a wrong one loses a picture.
-  A very slight change of color does pass for a copy, unless it leaves one of the two all gray.
+  A very slight change of color does pass for a copy.
 - **What if the largest copy isn't the sharpest?** The one with the most pixels is kept, and
   sharpness only breaks ties. So an enlargement is kept in place of its original.
 - **What if the largest copy was brightened until much of it is plain white?** A smaller one that
   still shows those parts isn't suggested for removal, so both stay. The same goes for plain black.
+- **Should more depth count as larger?** It doesn't now. So a 16-bit master may be removed for its
+  8-bit export, and either for a 4-bit version, whose banding passes for sharpness.
+- **How alike may different shots be?** Shots that are a fraction of a cell apart pass for copies,
+  as do small ones of different sizes whose faint detail differs. On bench/collection.c that removes
+  about 4,900 shots of bursts, 53 of the camera's 4,000 frames, and one unrelated picture. A stricter
+  rule would miss more resized and brightened copies.
+- **Should a link that's named on the command line be listed by its target?** It's listed by its own
+  name, so removing it frees none of the space that's counted for it.
 
 ## Rules that must always hold
 1. A bit distance is exactly what I'd get by counting the differing bits one at a time.
@@ -27,6 +35,7 @@
 - Identical pixels means the same width, height, channels, depth and samples, so a turned blank
   picture isn't a copy. Comments in the header don't matter.
 - A copy's proportions may be off by 2%, and by the rounding of its sides.
+- A picture with any color in its thumbnail is never grouped with one that has none.
 - Sharpness is the difference between neighboring pixels, relative to the picture's contrast. Noise
   raises it, and areas of pure black or white lower it by up to a sixth.
 - Of copies that differ only in brightness, the darker is usually kept, even if it's the edited one.

@@ -31,15 +31,17 @@ couldn't read, and with 2 for a wrong command line, or a path that it can't find
    most of those with different proportions, and those with a picture that's already settled as a copy.
 3. A pair within 40 bits matches if it has the same proportions, one brightness curve turns one
    thumbnail into the other, and each of their 16 patches has the same detail. Quick bounds on that
-   curve rule out nearly all look-alikes before it's fitted.
-   Nearly blank pictures are compared by the SHA-256 of their pixels.
+   curve rule out nearly all look-alikes before it's fitted. Nearly blank pictures are compared by
+   the SHA-256 of their pixels.
 
 bench/collection.c writes 100,000 pictures like those that years of backups leave, 9 GB in all. From
-the disk's cache, on four cores with AVX-512, they take 2.6 s and 350 MB, or 5.2 s with AVX2. Nearly
-all of that memory is the thumbnails.
+the disk's cache, on four cores with AVX-512, they take about 5 s and 350 MB. Nearly all of that
+memory is the thumbnails. Pictures that differ only in fine detail are slower, since every pair has
+to be checked: 3,000 scanned pages that are laid out alike take about 14 s.
 
-**Look before you remove.** A difference that's too small to show in a thumbnail, such as a blink or
-one word on a form, isn't seen. Copies that are badly burnt out or roughly shrunk may be missed.
+**Look before you remove.** A difference that barely shows in a thumbnail, such as a blink, one word
+on a form or the shift between two shots of a burst, may not be seen. That's likeliest in pictures
+of a few hundred pixels or less. Copies that are badly burnt out or roughly shrunk may be missed.
 
 ## What's proved
 These proofs start from each picture's fingerprint, thumbnail and sharpness score.
@@ -47,9 +49,11 @@ These proofs start from each picture's fingerprint, thumbnail and sharpness scor
 - **Distances.** The vector code picks just the pairs that a count of the bits one at a time puts
   within the limit. A removal's distance is that count for its two pictures, with the keeper turned
   the way that the removal says, and is at most 40.
-- **Removals are safe.** Each one passes the match rule directly against its keeper. The keeper
+- **Removals are direct.** Each one passes the match rule directly against its keeper. The keeper
   isn't removed, and has more pixels, or as many and a sharpness score that's no lower. Nothing is
-  removed twice, and no other list of removals can reach the report.
+  removed twice, and no other list of removals can reach the report. A thumbnail with any color is
+  never grouped with one that has none. **That the match rule tells different pictures apart is only
+  tested,** and so is that it never trades a picture for a burnt-out copy.
 - **Copies are found,** with one exception. A picture that matches a kept one above it is removed,
   and goes with the best such one. So the rounds, and the shape, outline and witness shortcuts, lose
   no match. The exception is a pair that the estimate of the brightness curve wrongly rules out
@@ -72,7 +76,6 @@ The compiler checks that the program has no way to change a file. The limits in 
 are enforced as it runs, let it read only the paths it's given.
 
 The rest is only tested: that the thumbnails, fingerprints and sharpness scores are the right ones
-for the pixels, that the match rule accepts real copies and agrees with the eye, and the report's
-other text, such as the rounded sizes. src/plain.tests has the rules in their plain form, which the
-tests compare the fast code with. Lemmas are in src/proofs/, and `stet prove --list-claims` lists
-the claims.
+for the pixels, that the match rule accepts real copies, and the report's other text, such as the
+rounded sizes. src/plain.tests has the rules in their plain form, which the tests compare the fast
+code with. Lemmas are in src/proofs/, and `stet prove --list-claims` lists the claims.
