@@ -7,7 +7,9 @@ import ./search { RoundSize }
 
 spec fn is_no_worse(a: Picture, b: Picture) -> Bool {
   (a_pixels, b_pixels) = (a.layout.width * a.layout.height, b.layout.width * b.layout.height)
-  a_pixels > b_pixels or (a_pixels == b_pixels and a.sharpness >= b.sharpness)
+  if a_pixels != b_pixels { return a_pixels > b_pixels }
+  if a.layout.max_value != b.layout.max_value { return a.layout.max_value > b.layout.max_value }
+  a.sharpness >= b.sharpness
 }
 
 spec fn is_ranked(photos: [Photo]) -> Bool {
@@ -33,12 +35,13 @@ pub fn rank(edit photos: [Photo]) {
 // `duplicate` and `keeper` are positions in the ranked list.
 pub data Removal { duplicate: Size, keeper: Size, way: Orientation, distance: Int }
 
-// The duplicate directly matches the keeper, which is ranked above it. The distance is the plain
-// count for those two pictures, and is within the limit.
+// The duplicate directly matches the keeper, which is ranked above it and is at least as deep. The
+// distance is the plain count for those two pictures, and is within the limit.
 pub spec fn is_justified(removal: Removal, photos: [Photo]) -> Bool {
   if not removal.keeper < removal.duplicate < photos.size { return false }
   (mine, theirs) = (photos[removal.duplicate].picture, photos[removal.keeper].picture)
   mine.is_copy_of(theirs, removal.way)
+    and theirs.layout.max_value >= mine.layout.max_value
     and removal.distance == mine.bits_apart(theirs, removal.way)
     and removal.distance <= 40
 }

@@ -1,6 +1,6 @@
 import random
 import ./canvas { Canvas }
-import ./netpbm { Layout }
+import ./netpbm { Layout, MaxValue }
 import ./plain { Model }
 
 fn photo(name: Str, drawn: Canvas) -> Photo {
@@ -48,6 +48,37 @@ test "it agrees with the plain rules, in rounds of any size" (seed: u16) {
   found = removals(drawn.map(each_one => photo("", each_one)), 1 + seed % 16)
   expect found.map(it => (Int(it.duplicate), Int(it.keeper), it.way, it.distance))
     == plain.removals(drawn.map(Model.new))
+}
+
+// Only the header's depth changes, since a picture's samples are scaled to 8 bits as it's read.
+fn Canvas.at_depth(self, max_value: MaxValue) -> Canvas {
+  Canvas { ..self, layout: Layout { ..@layout, max_value } }
+}
+
+const depths: List<MaxValue> = [15, 255, 256, 1023, 4095, 65_535]
+
+test "at any mix of depths, each copy goes with the best kept one that's as deep" (seed: u16) {
+  var rng = random.new(seed)
+  drawn = canvas.album(seed, 14).map(each_one => each_one.at_depth(depths[rng.below(depths.size)]))
+  found = removals(drawn.map(each_one => photo("", each_one)), 1 + seed % 16)
+  for removal in found {
+    expect drawn[removal.keeper].layout.max_value >= drawn[removal.duplicate].layout.max_value
+  }
+
+  expect found.map(it => (Int(it.duplicate), Int(it.keeper), it.way, it.distance))
+    == plain.removals(drawn.map(Model.new))
+}
+
+test "depth comes after size, and before sharpness" {
+  scene = canvas.scene(1)
+  var photos = [
+    photo("small", scene.resized(48, 36).at_depth(65_535)),
+    photo("sharp", scene.at_depth(1023)),
+    photo("blurred", scene.blurred().at_depth(4095)),
+  ]
+  rank(edit photos)
+  expect photos.map(ranked => ranked.name).join(",") == "blurred,sharp,small"
+  expect pairs(photos) == [(1, 0)]
 }
 
 test "size comes first, then sharpness, and then the name" {

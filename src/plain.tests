@@ -219,6 +219,7 @@ pub fn removals(ranked: [Model]) -> List<(Int, Int, Orientation, Int)> {
   for at, mine in ranked {
     var matches = List<(Int, Int, Orientation, Int)>()
     for keeper in kept {
+      if ranked[keeper].layout.max_value < mine.layout.max_value { continue }
       if blanks[at] or blanks[keeper] {
         if mine == ranked[keeper] { matches.push((at, keeper, :same, 0)) }
         continue
