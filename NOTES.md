@@ -9,8 +9,6 @@
   sharpness only breaks ties. So an enlargement is kept in place of its original.
 - **What if the largest copy was brightened until much of it is plain white?** A smaller one that
   still shows those parts isn't suggested for removal, so both stay. The same goes for plain black.
-- **Should more depth count as larger?** It doesn't now. So a 16-bit master may be removed for its
-  8-bit export, and either for a 4-bit version, whose banding passes for sharpness.
 - **How alike may different shots be?** Shots that are a fraction of a cell apart pass for copies,
   as do small ones of different sizes whose faint detail differs. On bench/collection.c that removes
   about 4,900 shots of bursts, 53 of the camera's 4,000 frames, and one unrelated picture. A stricter
@@ -24,11 +22,13 @@
    within 40 bits of it. A chain of slight differences never condemns an unrelated picture.
 3. Nearly blank pictures are grouped only when their pixels are identical.
 4. If I remove all that's suggested, I still have every picture: no file is both kept and removed.
-5. The copy that I keep is the largest in its group, and the sharpest of that size.
+5. The copy that I keep is the best in its group: it has the most pixels, then the most depth, and
+   then the most sharpness.
 6. The wasted space is the total size of the suggested removals, with each file counted once.
 7. My files are never changed, and a damaged one is reported without stopping the search.
-8. A picture that matches a better one that's kept is suggested for removal. No shortcut in the
-   search changes the answer.
+8. A picture that matches a better one that's kept, and at least as deep, is suggested for removal.
+   No shortcut in the search changes the answer.
+9. Every picture that I'm told to remove is listed under one that's at least as deep.
 
 ## Other rules
 - A picture is nearly blank if 31/32 of its thumbnail lies within 12 of the 256 levels of lightness.
@@ -39,9 +39,10 @@
 - Sharpness is the difference between neighboring pixels, relative to the picture's contrast. Noise
   raises it, and areas of pure black or white lower it by up to a sixth.
 - Of copies that differ only in brightness, the darker is usually kept, even if it's the edited one.
-- Of equally large and sharp copies, the one with the shortest path is kept, and then the first by
-  its bytes.
-- A picture that matches several kept ones goes with the best of them.
+- Of equally large, deep and sharp copies, the one with the shortest path is kept, and then the first
+  by its bytes.
+- A picture that matches several better, kept ones goes with the best that's at least as deep.
+- A group's removals are listed best first.
 - Groups are listed with the most wasteful first. Space is the files' lengths, and a kB is 1,000 bytes.
 - A file with several names is listed once, by the first that's found. Its space is only freed when
   its hard links are all gone.

@@ -22,10 +22,15 @@ Name any number of files and folders. Folders are searched to any depth for .ppm
 files. It exits with 0 whether or not there are copies, with 1 if it had to skip something that it
 couldn't read, and with 2 for a wrong command line, or a path that it can't find or list.
 
+The better of two pictures is the one with more pixels, then the deeper, then the sharper. A picture
+is never suggested for removal under a shallower one, so a 16-bit master and its 8-bit enlargement
+both stay. Depth is the maximum value in the header, so 4095 is deeper than 1023. **The header alone
+decides:** an 8-bit picture that was saved again at 16 bits counts as 16-bit.
+
 ## How it works
 1. Each picture is shrunk to a 32x32 color thumbnail, which gives a 256-bit fingerprint of its light
    and dark areas. A large picture is streamed, so it's never held whole.
-2. The pictures are ranked by size and then by sharpness, and settled about 2,000 at a time. Those
+2. The pictures are ranked by size, depth and sharpness, and settled about 2,000 at a time. Those
    that are kept are laid out in all eight orientations, and SIMD counts the differing bits between
    them and each picture below, 512 at a time. Pairs that can't change the result aren't counted:
    most of those with different proportions, and those with a picture that's already settled as a copy.
@@ -44,21 +49,22 @@ on a form or the shift between two shots of a burst, may not be seen. That's lik
 of a few hundred pixels or less. Copies that are badly burnt out or roughly shrunk may be missed.
 
 ## What's proved
-These proofs start from each picture's fingerprint, thumbnail and sharpness score.
+These proofs start from each picture's header, fingerprint, thumbnail and sharpness score.
 
 - **Distances.** The vector code picks just the pairs that a count of the bits one at a time puts
   within the limit. A removal's distance is that count for its two pictures, with the keeper turned
   the way that the removal says, and is at most 40.
 - **Removals are direct.** Each one passes the match rule directly against its keeper. The keeper
-  isn't removed, and has more pixels, or as many and a sharpness score that's no lower. Nothing is
-  removed twice, and no other list of removals can reach the report. A thumbnail with any color is
-  never grouped with one that has none. **That the match rule tells different pictures apart is only
-  tested,** and so is that it never trades a picture for a burnt-out copy.
-- **Copies are found,** with one exception. A picture that matches a kept one above it is removed,
-  and goes with the best such one. So the rounds, and the shape, outline and witness shortcuts, lose
-  no match. The exception is a pair that the estimate of the brightness curve wrongly rules out
-  (`is_misjudged` in src/screen.stet). **That there's no such pair is only tested,** on copies that
-  only just pass, since it rests on bounds for the rounding of floats.
+  isn't removed, is at least as deep, and has at least as many pixels. If the two are equal in both,
+  the keeper's sharpness score is no lower. Nothing is removed twice, and no other list of removals
+  can reach the report. A thumbnail with any color is never grouped with one that has none. **That
+  the match rule tells different pictures apart is only tested,** and so is that it never trades a
+  picture for a burnt-out copy.
+- **Copies are found,** with one exception. A picture that matches a kept one above it, which is at
+  least as deep, is removed, and goes with the best such one. So the rounds, and the shape, outline
+  and witness shortcuts, lose no match. The exception is a pair that the estimate of the brightness
+  curve wrongly rules out (`is_misjudged` in src/screen.stet). **That there's no such pair is only
+  tested,** on copies that only just pass, since it rests on bounds for the rounding of floats.
 - **The search always ends, and never panics,** whatever the pictures are. It can still run out of
   memory. Parsing a header and rescaling samples can't panic either, but the rest of reading a
   picture, and writing the report, keep some checks at run time.

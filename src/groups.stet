@@ -25,6 +25,7 @@ pub fn rank(edit photos: [Photo]) {
   photos.sort_by(
     photo => (
       -photo.picture.pixel_count(),
+      -photo.picture.depth(),
       -photo.picture.sharpness,
       photo.name.size,
       photo.name[..],
@@ -59,7 +60,8 @@ pub spec fn are_safe(removals: [Removal], photos: [Photo]) -> Bool {
   }) and every i in 1..removals.size { removals[i - 1].duplicate < removals[i].duplicate }
 }
 
-// Goes down the ranked photos, and keeps each one unless it's a copy of one that's already kept.
+// Goes down the ranked photos, and keeps each one unless it's a copy of one that's already kept,
+// and at least as deep.
 pub fn removals(photos: [Photo], per_round: RoundSize = search.round_size) -> List<Removal> {
   claim every removal in result { is_justified(removal, photos) }
 
@@ -88,7 +90,8 @@ pub fn removals(photos: [Photo], per_round: RoundSize = search.round_size) -> Li
     }
   }
 
-  // A photo that matches a kept one above it is removed, and goes with the best such one.
+  // A photo that matches a kept one above it, which is at least as deep, is removed, and goes with
+  // the best such one.
   // - This leaves out a pair that the estimate misjudges. That it never does is only tested.
   claim every at in 0..photos.size {
     every original: Entry {

@@ -5,7 +5,7 @@ import ./distance
 import ./estimate { Basis }
 import ./fingerprint { Fingerprint }
 import ./likeness
-import ./netpbm { Layout }
+import ./netpbm { Layout, MaxValue }
 import ./orientation { Orientation }
 import ./outline { Outline }
 import ./proportions { Shape }
@@ -135,6 +135,9 @@ fn describe<E>(
 }
 
 pub fn Picture.pixel_count(self) -> Int { @layout.width * @layout.height }
+
+// The header alone decides, whatever tones the pixels use.
+pub fn Picture.depth(self) -> MaxValue { @layout.max_value }
 
 pub fn Picture.detail(self) -> read Detail {
   proved require @look is :detailed(_)

@@ -24,9 +24,11 @@ pub spec fn Entry.is_close_to(self, photos: [Photo], at: Size) -> Bool {
     and photos[at].picture.is_close_to(photos[@position].picture, @way)
 }
 
+// The photo at `at` matches this entry, and isn't deeper than it.
 pub spec fn Entry.is_original_of(self, photos: [Photo], at: Size) -> Bool {
   at < photos.size
     and @position < photos.size
+    and photos[at].picture.layout.max_value <= photos[@position].picture.layout.max_value
     and photos[at].picture.matches(photos[@position].picture, @way)
 }
 

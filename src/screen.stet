@@ -120,7 +120,7 @@ pub fn is_misjudged(duplicate: Picture, original: Picture, way: Orientation) -> 
     or (likeness.is_derived(theirs, mine) and is_ever_ruled_out(theirs_back, mine_back))
 }
 
-// The photo at `duplicate` matches the entry, and the estimate doesn't misjudge them.
+// The entry is an original of the photo at `duplicate`, and the estimate doesn't misjudge them.
 pub spec fn is_findable(photos: [Photo], duplicate: Size, entry: Entry) -> Bool {
   entry.is_original_of(photos, duplicate)
     and not is_misjudged(photos[duplicate].picture, photos[entry.position].picture, entry.way)

@@ -43,7 +43,8 @@ inline fn is_eligible(statuses: [Status], at: Size, other: Size) -> Bool {
   from <= other < at and statuses[other] is not :removed(_)
 }
 
-// Finds the best of the suspects that's eligible, and that the photo at `at` is a copy of.
+// Finds the best of the suspects that's eligible, that the photo at `at` is a copy of, and that's
+// at least as deep.
 inline fn first_match(
   photos: [Photo],
   statuses: [Status],
@@ -68,6 +69,7 @@ inline fn first_match(
 
     if first is some(best) and best.order() < entry.order() { continue }
     if not is_eligible(statuses, at, entry.position) { continue }
+    if photos[entry.position].picture.depth() < photos[at].picture.depth() { continue }
     if suspects.get(i + 2) is some(next) { screen.prefetch(photos, lineup, next) }
     if screen.passes(photos, lineup, at, entry)
         and photos[at].picture.is_copy_of(photos[entry.position].picture, entry.way) {
@@ -345,7 +347,7 @@ pub fn statuses(photos: [Photo], per_round: RoundSize) -> List<Status> {
 }
 
 // A photo is removed only as a direct copy of a kept one above it. It matches no kept photo above
-// that one, or above itself if it's kept.
+// that one, or above itself if it's kept, apart from shallower ones.
 pub spec fn is_final(status: Status, at: Size, statuses: [Status], photos: [Photo]) -> Bool {
   spec first = if status is :removed(entry) { entry.position } else { at }
   (status is :kept
