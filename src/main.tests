@@ -1,5 +1,6 @@
 // These tests run the real main on a simulated machine.
-import server/scenarios { CommandResult, run_command, start_command, write_file }
+import file_details
+import server/scenarios { CommandResult, main_host, run_command, start_command, write_file }
 import ./canvas
 import ./orientation { Orientation }
 
@@ -154,6 +155,43 @@ test "blank pictures of different depths both stay" with scenarios {
     write_file("p/wall.pgm", "P5 2 2 255\ndddd")
     write_file("p/wall-16.pgm", "P5 2 2 65535\ndddddddd")
     expect run_command("p") == CommandResult { stdout: "Compared 2 pictures.\nFound no copies.\n" }
+  })
+}
+
+fn write_link(target: Path, at: Path) {
+  main_host().edit_disk(disk => {
+    with Fs, Disk, FileInfo, FileControl = edit disk { file_details.make_symlink(target, at) }
+  })
+}
+
+fn write_linked_folder() {
+  write_file("p/small.pgm", shallow_2x2)
+  write_file("p/large.pgm", shallow_4x4)
+  write_link("small.pgm", "p/best.pgm")
+}
+
+test "a named link to a file is passed over, and counted once" with scenarios {
+  command = each("p/best.pgm p/large.pgm p/small.pgm", "p/best.pgm p p/best.pgm")
+  with_tool(() => {
+    write_linked_folder()
+    stdout = """
+      Group 1 wastes 15 B
+        keep          4x4      27 B  p/large.pgm
+        remove        2x2      15 B  p/small.pgm  (smaller, 0 bits apart)
+
+      Compared 2 pictures, and passed over 1 other file.
+      Found 1 copy in 1 group, wasting 15 B (15 bytes).
+
+      """
+    expect run_command(command) == CommandResult { stdout }
+  })
+}
+
+test "a named link is passed over even if nothing else leads to its target" with scenarios {
+  with_tool(() => {
+    write_linked_folder()
+    stdout = "Compared 1 picture, and passed over 1 other file.\nFound no copies.\n"
+    expect run_command("p/best.pgm p/large.pgm") == CommandResult { stdout }
   })
 }
 
