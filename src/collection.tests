@@ -41,6 +41,11 @@ test "a missing place is an error" {
   expect gather(["nowhere"]) fails io.Error { reason: :missing, .. }
 }
 
+test "a named link that leads nowhere is an error" {
+  file_details.make_symlink("nowhere", "broken.pgm")
+  expect gather(["broken.pgm"]) fails io.Error { reason: :missing, .. }
+}
+
 // A name in one of three folders, for one of four files.
 data Link { folder: Int where 0 <= it < 3, file: Int where 0 <= it < 4 }
 type Links = List<Link> where it.size <= 6
@@ -77,4 +82,40 @@ test "each file is gathered once with its size, whatever order the cores finish 
     expect found.photos.map(photo => (Int(photo.picture.layout.width), photo.file_size)).sorted()
       == reached.map(file => (file + 1, file + 12))
   })
+}
+
+type Picks = List<u8> where it.size <= 6
+
+// Two pictures are followed by links, each to a picture or an earlier link. The user names any of
+// those or their folder, either directly or through a link to the folder.
+test "no link is gathered, and each counts once, however it's reached" (
+  targets: Picks,
+  named: Picks,
+) {
+  top = io.Folder.open_or_create("top")
+  file_details.make_symlink("top", "alias")
+  for n in 0..2 { top.save("{n}.pgm", "P5 1 1 255\nx") }
+  for n, target in targets {
+    file_details.make_symlink_below(top, "{2 + n}.pgm", "{target % (2 + n)}.pgm")
+  }
+
+  count = 2 + targets.size
+  var places = List<Path>(), reached = Set<Int>()
+  for pick in named {
+    folder: Path = if pick % 2 == 0 { "top" } else { "alias" }
+    n = pick / 2 % (count + 1)
+    if n == count {
+      places.push(folder)
+      reached.extend(List.filled_by(count, each_one => each_one))
+    } else {
+      places.push("{folder}/{n}.pgm")
+      _ = reached.add(n)
+    }
+  }
+
+  found = gather(places)
+  expect found.unreadable.is_empty()
+  expect found.photos.map(photo => photo.name.replace("alias", "top")).sorted()
+    == [0, 1].filter(n => reached.has(n)).map(n => "top/{n}.pgm")
+  expect found.passed_over.size == reached.count(n => n >= 2)
 }
