@@ -13,8 +13,6 @@
   as do small ones of different sizes whose faint detail differs. On bench/collection.c that removes
   about 4,900 shots of bursts, 53 of the camera's 4,000 frames, and one unrelated picture. A stricter
   rule would miss more resized and brightened copies.
-- **Should a link that's named on the command line be listed by its target?** It's listed by its own
-  name, so removing it frees none of the space that's counted for it.
 
 ## Rules that must always hold
 1. A bit distance is exactly what I'd get by counting the differing bits one at a time.
@@ -29,6 +27,7 @@
 8. A picture that matches a better one that's kept, and at least as deep, is suggested for removal.
    No shortcut in the search changes the answer.
 9. Every picture that I'm told to remove is listed under one that's at least as deep.
+10. No file that I'm told to keep or remove is a symbolic link.
 
 ## Other rules
 - A picture is nearly blank if 31/32 of its thumbnail lies within 12 of the 256 levels of lightness.
@@ -46,6 +45,7 @@
 - Groups are listed with the most wasteful first. Space is the files' lengths, and a kB is 1,000 bytes.
 - A file with several names is listed once, by the first that's found. Its space is only freed when
   its hard links are all gone.
-- A symbolic link is followed if the command line names it, and passed over inside a folder.
+- A symbolic link that's passed over counts as one other file, however often it's named or found.
+- A named link to a pipe or a device is skipped with a message, as the pipe or device would be.
 - A file with anything after its pixels is skipped with a message, since that may be a second picture.
 - A name with control characters or invalid UTF-8 is shown in quotes, with escapes.

@@ -19,8 +19,10 @@ prints
     Found 1 copy in 1 group, wasting 15 B (15 bytes).
 
 Name any number of files and folders. Folders are searched to any depth for .ppm, .pgm and .pnm
-files. It exits with 0 whether or not there are copies, with 1 if it had to skip something that it
-couldn't read, and with 2 for a wrong command line, or a path that it can't find or list.
+files. A symbolic link to a file is passed over even if you name it, and one to a folder is followed
+only if you name it. It exits with 0 whether or not there are copies, with 1 if it had to skip
+something that it couldn't read, and with 2 for a wrong command line, or a path that it can't find or
+list, such as a named link that leads nowhere.
 
 The better of two pictures is the one with more pixels, then the deeper, then the sharper. A picture
 is never suggested for removal under a shallower one, so a 16-bit master and its 8-bit enlargement
@@ -74,7 +76,8 @@ These proofs start from each picture's header, fingerprint, thumbnail and sharpn
 - **Wasted space.** The number of bytes that ends the report is the sum of the removed pictures'
   file sizes, with each picture counted once. The groups divide the removals by their keepers.
 - **Files with several names.** The list of files to read has each device and inode at most once.
-  Listing the folders, taking each file's size and joining what the cores read are only tested.
+  Listing the folders, passing over symbolic links, taking each file's size and joining what the
+  cores read are only tested.
 - **No sum wraps** in the outlines, the thumbnail or the shrinking of small pictures, where wrapping
   operators are used for speed. The sharpness sum uses none.
 

@@ -77,6 +77,16 @@ fn unseen(take files: List<Found>, edit seen: Set<FileId>) -> List<Found> {
 
 fn Collection.look_in(edit self, place: Path, edit plan: Plan) {
   stat = io.stat(place) else fail io.error(place, :missing)
+
+  // Removing a link frees nothing. It's counted by its own id, as it is inside a folder.
+  if stat.kind == :file {
+    entry = file_details.metadata(place, follow: false) else fail io.error(place, :missing)
+    if entry.kind == :link {
+      _ = @passed_over.add((entry.device, entry.inode))
+      return
+    }
+  }
+
   if stat.kind != :folder {
     return plan.add_named(place, Found { name: place.display(), id: id_of(stat), size: stat.size })
   }

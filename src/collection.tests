@@ -73,7 +73,7 @@ test "each file is gathered once with its size, whatever order the cores finish 
     1 | 3 => links.has(Link { folder: 1, file })
     2 => links.has(Link { folder: 2, file })
     4 => file == 1
-    else => file == 0
+    else => false  // The symbolic link is passed over.
   }))
 
   simulate(only: [], () => {

@@ -23,3 +23,27 @@ Group 1 wastes 15 B
 Compared 2 pictures, and passed over 3 other files.
 Found 1 copy in 1 group, wasting 15 B (15 bytes).
 END
+
+# A link counts once, whether it's named or found, and even if it leads out of its folder.
+printf 'P5 2 2 255\n0Hdz' > outside.pgm
+ln -s ../outside.pgm album/away.pgm
+ln -s album alias
+rm album/cut.pgm album/old/odd*
+"$PROGRAM" album/soft.pgm album/away.pgm alias alias/soft.pgm > out
+diff - out <<'END'
+Compared 1 picture, and passed over 4 other files.
+Found no copies.
+END
+
+ln -s nowhere broken.pgm
+code=0
+"$PROGRAM" album broken.pgm 2> err || code=$?
+test "$code" = 2
+echo 'dupes: "broken.pgm": no such file or folder' | diff - err
+
+# A link to a pipe is reported, as the pipe is.
+ln -s album/pipe.pgm piped.pgm
+code=0
+"$PROGRAM" piped.pgm > out 2> err || code=$?
+test "$code" = 1
+echo "dupes: skipped piped.pgm: it's a pipe, a socket or a device that can't be used here" | diff - err
