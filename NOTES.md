@@ -1,18 +1,7 @@
 # Notes
 
 ## Open questions
-- **Which "simple pixel format"?** We read binary PGM and PPM (P5 and P6), at any depth.
-- **Is a stretched, cropped, recolored or black-and-white version a copy?** The spec doesn't list
-  them, so we say no. A missed copy wastes a little space, while a wrong one loses a picture.
-  A very slight change of color does pass for a copy.
-- **What if the largest copy isn't the sharpest?** The one with the most pixels is kept, and
-  sharpness only breaks ties. So an enlargement is kept in place of its original.
-- **What if the largest copy was brightened until much of it is plain white?** A smaller one that
-  still shows those parts isn't suggested for removal, so both stay. The same goes for plain black.
-- **How alike may different shots be?** Shots that are a fraction of a cell apart pass for copies,
-  as do small ones of different sizes whose faint detail differs. On bench/collection.c that removes
-  about 4,900 shots of bursts, 53 of the camera's 4,000 frames, and one unrelated picture. A stricter
-  rule would miss more resized and brightened copies.
+None.
 
 ## Rules that must always hold
 1. A bit distance is exactly what I'd get by counting the differing bits one at a time.
@@ -30,6 +19,9 @@
 10. No file that I'm told to keep or remove is a symbolic link.
 
 ## Other rules
+- A stretched, cropped, recolored or black-and-white version isn't a copy, though a very slight
+  change of color passes for one.
+- A burnt-out or blacked-out copy and a smaller picture that still shows the lost parts both stay.
 - A picture is nearly blank if 31/32 of its thumbnail lies within 12 of the 256 levels of lightness.
 - Identical pixels means the same width, height, channels, depth and samples, so a turned blank
   picture isn't a copy. Comments in the header don't matter.

@@ -48,7 +48,9 @@ to be checked: 3,000 scanned pages that are laid out alike take about 14 s.
 
 **Look before you remove.** A difference that barely shows in a thumbnail, such as a blink, one word
 on a form or the shift between two shots of a burst, may not be seen. That's likeliest in pictures
-of a few hundred pixels or less. Copies that are badly burnt out or roughly shrunk may be missed.
+of a few hundred pixels or less. On bench/collection.c it wrongly suggests removing about 4,900 shots
+of bursts, 53 of a fixed camera's 4,000 frames, and one unrelated picture. Copies that are badly
+burnt out or roughly shrunk may be missed.
 
 ## What's proved
 These proofs start from each picture's header, fingerprint, thumbnail and sharpness score.
