@@ -12,11 +12,18 @@ None.
 5. The copy that I keep is the best in its group: it has the most pixels, then the most depth, and
    then the most sharpness.
 6. The wasted space is the total size of the suggested removals, with each file counted once.
-7. My files are never changed, and a damaged one is reported without stopping the search.
+7. Without `--move-to` or `--put-back`, no file is changed. A damaged one is reported without
+   stopping the search, and isn't set aside.
 8. A picture that matches a better one that's kept, and at least as deep, is suggested for removal.
    No shortcut in the search changes the answer.
 9. Every picture that I'm told to remove is listed under one that's at least as deep.
 10. No file that I'm told to keep or remove is a symbolic link.
+11. Setting aside never costs me a picture. Only reported copies move, and each leaves its keeper in
+    place outside ASIDE. A copy stays if it or its keeper has gone or changed since it was read.
+12. Nothing is ever replaced, removed or copied between disks. Even if a command is killed midway,
+    every file is whole at its old path or its new one.
+13. If I move copies to an empty ASIDE and then put them back with the same PATHs, every file is
+    where it was, with its bytes, permissions, modification time and hard links.
 
 ## Other rules
 - A stretched, cropped, recolored or black-and-white version isn't a copy, though a very slight
@@ -41,3 +48,13 @@ None.
 - A named link to a pipe or a device is skipped with a message, as the pipe or device would be.
 - A file with anything after its pixels is skipped with a message, since that may be a second picture.
 - A name with control characters or invalid UTF-8 is shown in quotes, with escapes.
+- A file counts as changed even if only its permissions, owner or names have.
+- If one name of a copy can't be moved, its other names still are.
+- If a copy or its keeper changes during the move itself, the copy is moved back.
+- ASIDE is made before the search, even if there are no copies. If it can't be made or opened, or is
+  a link that leads nowhere, the exit status is 2.
+- If the report can't be written, nothing is moved.
+- ASIDE may be a link to a folder, but no move follows a link below ASIDE or below a PATH. So what
+  was set aside through a named link only comes back if that link is named again.
+- A folder in ASIDE that can't be listed is reported as left.
+- New folders get the usual permissions, and not those of the folders that the files came from.
