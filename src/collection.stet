@@ -6,6 +6,7 @@ import ./listing { Batch, FileId, Found, id_of }
 import ./load
 import ./netpbm
 import ./picture { Photo }
+import ./spot { prefix_of }
 
 pub data Unreadable { name: Text, reason: Text }
 
@@ -17,8 +18,6 @@ pub data Collection {
 
 // What one core reads at a time: a file that the user named, or some files below a folder.
 type Job = named(Path, Found) | below(Path, Batch)
-
-fn prefix_of(place: Path) -> Text { "{place.display().trim_suffix("/")}/" }
 
 spec fn Job.files(self) -> [Found] {
   match self {
