@@ -6,7 +6,7 @@ pub fn home_of(path: Str) -> Text {
   path.split('/').filter(name => name != "" and name != ".").join("/")
 }
 
-pub table Problem | message: Str {
+pub table Problem | message: LogLine {
   not_folder      | "it isn't a folder"
   inside_aside    | "it's ASIDE, or lies inside it"
   climbs          | "a PATH can't have a .. part"
@@ -14,6 +14,10 @@ pub table Problem | message: Str {
 }
 
 pub data Refusal { name: Text, problem: Problem }
+
+pub Refusal is Shown {
+  fn text(self) -> LogLine { "{@name}: {@problem.message}" }
+}
 
 fn is_absolute(place: Path) -> Bool { place.display().starts_with("/") }
 

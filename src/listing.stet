@@ -28,6 +28,10 @@ fn has_picture_extension(name: Str) -> Bool {
   [".ppm", ".pgm", ".pnm"].any(extension => ending.equals_no_case_ascii(extension))
 }
 
+pub fn is_picture(entry: io.Entry) -> Bool {
+  entry.stat.kind == :file and has_picture_extension(entry.name)
+}
+
 fn Listing.new(below: Str, take entries: List<io.Entry>) -> Listing {
   // With a slash on its name, a folder is sorted to where its files' paths belong.
   for edit entry in entries {
@@ -40,7 +44,7 @@ fn Listing.new(below: Str, take entries: List<io.Entry>) -> Listing {
     if entry.stat.kind == :folder {
       listing.subfolders.push(below + entry.name)
       room = 0
-    } else if entry.stat.kind == :file and has_picture_extension(entry.name) {
+    } else if is_picture(entry) {
       if room <= 0 {
         listing.batches.push(Batch { below, files: [] })
         room = batch_bytes

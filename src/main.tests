@@ -1,5 +1,6 @@
 // These tests run the real main on a simulated machine.
 import file_details
+import system { FsError }
 import server/scenarios { CommandResult, main_host, run_command, start_command, write_file }
 import ./canvas
 import ./orientation { Orientation }
@@ -221,5 +222,21 @@ test "a reader that goes away ends the tool with 141" with scenarios {
     process = start_command("in")
     process.close_output()
     expect process.wait_for_exit(1m) == 141
+  })
+}
+
+test "putting back counts the files, and names those that are left" with scenarios {
+  with_tool(() => {
+    for name in ["aside/in/a.pgm", "aside/in/b\n.pgm", "in/b\n.pgm"] { write_file(name, name) }
+    expect run_command("--put-back aside/ in") == CommandResult {
+      exit_code: 1,
+      stdout: "Put back 1 file.\n",
+      stderr: "dupes: left \"aside/in/b\\n.pgm\": {FsError.exists}\n",
+    }
+
+    expect run_command("--put-back nowhere in")
+      == CommandResult { exit_code: 2, stderr: "dupes: \"nowhere\": no such file or folder\n" }
+    expect run_command("--put-back aside in in/notes.txt")
+      == CommandResult { exit_code: 2, stderr: "dupes: \"in/notes.txt\": it isn't a folder\n" }
   })
 }
