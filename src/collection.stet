@@ -6,7 +6,7 @@ import ./listing { Batch, FileId, Found, id_of }
 import ./load
 import ./netpbm
 import ./picture { Photo }
-import ./spot { prefix_of }
+import ./spot { Spot, prefix_of }
 
 pub data Unreadable { name: Text, reason: Text }
 
@@ -14,6 +14,26 @@ pub data Collection {
   photos: List<Photo> = [],  // in no particular order
   unreadable: List<Unreadable> = [],
   passed_over: Set<FileId> = Set(),  // links, and files whose names aren't a picture's
+  spots: Spots = Spots {},           // only for a search that has an ASIDE
+}
+
+// Every picture name that each file was found under, with the one in the report first.
+pub type Spots {
+  by_file: Map<FileId, List<Spot>> = Map(),
+  seen: Set<(FileId, Text)> = Set(),  // by folder, since several paths can lead to one name
+}
+
+fn Spots.add(edit self, place: Path, batch: Batch) {
+  for file in batch.files {
+    if @seen.add((batch.folder.id, file.name)) {
+      name = Spot { top: place, below: batch.folder.below + file.name }
+      @by_file.get_or_insert(file.id, []).push(name)
+    }
+  }
+}
+
+pub fn Spots.of(self, id: FileId) -> [Spot] {
+  @by_file.get(id) else panic("a file that was found in a folder has a name")
 }
 
 // What one core reads at a time: a file that the user named, or some files below a folder.
@@ -48,7 +68,7 @@ fn Plan.add_batch(edit self, place: Path, take batch: Batch) {
   }
 
   files = unseen(take batch.files, edit @seen)
-  @jobs.push(:below(place, Batch { below: take batch.below, files }))
+  @jobs.push(:below(place, Batch { folder: take batch.folder, files }))
 }
 
 // Leaves out the files that are in `seen`, and adds the rest to it.
@@ -74,7 +94,7 @@ fn unseen(take files: List<Found>, edit seen: Set<FileId>) -> List<Found> {
   fresh
 }
 
-fn Collection.look_in(edit self, place: Path, edit plan: Plan) {
+fn Collection.look_in(edit self, place: Path, aside: FileId?, edit plan: Plan) {
   stat = io.stat(place) else fail io.error(place, :missing)
 
   // Removing a link frees nothing. It's counted by its own id, as it is inside a folder.
@@ -90,13 +110,16 @@ fn Collection.look_in(edit self, place: Path, edit plan: Plan) {
     return plan.add_named(place, Found { name: place.display(), id: id_of(stat), size: stat.size })
   }
 
-  var tree = listing.list_tree(place)
+  var tree = listing.list_tree(place, left_out: aside)
   @passed_over.extend(tree.others)
   for (path, reason) in tree.unreadable {
     @unreadable.push(Unreadable { name: prefix_of(place) + path, reason })
   }
 
-  for batch in take tree.batches { plan.add_batch(place, batch) }
+  for batch in take tree.batches {
+    if aside is not none { @spots.add(place, batch) }
+    plan.add_batch(place, batch)
+  }
 }
 
 fn Collection.read(
@@ -131,8 +154,8 @@ fn Job.run(self) -> Collection {
       part.read(file.name, file.size, edit buffer, () => file_details.open_regular_file(path))
     }
     :below(place, batch) => {
-      prefix = prefix_of(place) + batch.below
-      folder = open_below(place, batch.below) catch e {
+      prefix = prefix_of(place) + batch.folder.below
+      folder = open_below(place, batch.folder.below) catch e {
         reason = "{e.reason}"
         return Collection {
           unreadable: batch.files.map(file => Unreadable { name: prefix + file.name, reason }),
@@ -155,10 +178,11 @@ fn open_below(place: Path, below: Str) -> io.Folder {
   if below.is_empty() { top } else { top.subfolder(below.trim_suffix("/")) }
 }
 
-// Fails only if one of `places` itself can't be found or listed.
-pub fn gather(places: [Path]) -> Collection {
+// Fails only if one of `places` itself can't be found or listed. Nothing in the folder `aside` is
+// searched or counted.
+pub fn gather(places: [Path], aside: FileId? = none) -> Collection {
   var collection = Collection {}, plan = Plan {}
-  for place in places { collection.look_in(place, edit plan) }
+  for place in places { collection.look_in(place, aside, edit plan) }
   Plan { jobs, seen } = take plan
   var photos = List<Photo>()
   photos.reserve(seen.size)

@@ -119,3 +119,30 @@ test "no link is gathered, and each counts once, however it's reached" (
     == [0, 1].filter(n => reached.has(n)).map(n => "top/{n}.pgm")
   expect found.passed_over.size == reached.count(n => n >= 2)
 }
+
+fn id_at(path: Path) -> FileId { id_of(io.stat(path) else panic("the test made it")) }
+
+test "nothing in ASIDE is searched or counted, by whichever path it's reached" {
+  make_album()
+  io.make_folders("album/old/aside/deep")
+  for name in ["b.pgm", "cut.pgm", "notes.txt"] { io.save("album/old/aside/deep/{name}", "P5") }
+  file_details.make_hard_link("album/a.ppm", "album/old/aside/hard.ppm")
+  file_details.make_symlink("album/old", "alias")
+  found = gather(["album", "alias"], id_at("album/old/aside"))
+  expect found.names() == "album/a.ppm album/old/B.PGM"
+  expect found.passed_over.size == 1 and found.unreadable.is_empty()
+  expect found.spots.of(id_at("album/a.ppm")).size == 1
+}
+
+test "each picture name of a file is kept once, however many paths lead to it" {
+  make_album()
+  io.make_folders("aside")
+  for name in ["a.ppm", "a.txt"] {
+    file_details.make_hard_link("album/a.ppm", "album/old/{name}")
+  }
+
+  file_details.make_symlink("album", "alias")
+  found = gather(["./album/old", "alias", "album"], id_at("aside"))
+  expect found.spots.of(id_at("album/a.ppm")).map(name => name.name())
+    == ["./album/old/a.ppm", "alias/a.ppm"]
+}

@@ -1,5 +1,6 @@
 // Finds the picture files in a folder and all those below it, listing several folders at once.
 import cores
+import file_details
 import io
 
 // The same for every name that a file has.
@@ -9,9 +10,11 @@ pub fn id_of(stat: io.Stat) -> FileId { (stat.device, stat.inode) }
 
 pub data Found { name: Text, id: FileId, size: Int }
 
-// Files that are next to each other in the order of their paths, and so are in one folder. `below`
-// is that folder's path from the top, which ends in a slash unless it's empty.
-pub data Batch { below: Text, files: List<Found> }
+// `below` is the folder's path from the top, which ends in a slash unless it's empty.
+pub data Subfolder { below: Text, id: FileId }
+
+// Files that are next to each other in the order of their paths, and so are in one folder.
+pub data Batch { folder: Subfolder, files: List<Found> }
 
 // Enough to be worth handing to a core, and little enough that the cores finish together.
 const batch_bytes = 1 << 22
@@ -20,7 +23,7 @@ pub data Listing {
   batches: List<Batch> = [],
   others: List<FileId> = [],            // links, and files whose names aren't a picture's
   unreadable: List<(Text, Text)> = [],  // each folder's path from the top, with the reason
-  subfolders: List<Text> = [],
+  subfolders: List<Subfolder> = [],
 }
 
 fn has_picture_extension(name: Str) -> Bool {
@@ -32,7 +35,7 @@ pub fn is_picture(entry: io.Entry) -> Bool {
   entry.stat.kind == :file and has_picture_extension(entry.name)
 }
 
-fn Listing.new(below: Str, take entries: List<io.Entry>) -> Listing {
+fn Listing.new(folder: Subfolder, take entries: List<io.Entry>) -> Listing {
   // With a slash on its name, a folder is sorted to where its files' paths belong.
   for edit entry in entries {
     if entry.stat.kind == :folder { entry.name.add("/") }
@@ -42,11 +45,11 @@ fn Listing.new(below: Str, take entries: List<io.Entry>) -> Listing {
   var listing = Listing {}, room = 0
   for entry in take entries {
     if entry.stat.kind == :folder {
-      listing.subfolders.push(below + entry.name)
+      listing.subfolders.push(Subfolder { below: folder.below + entry.name, id: id_of(entry.stat) })
       room = 0
     } else if is_picture(entry) {
       if room <= 0 {
-        listing.batches.push(Batch { below, files: [] })
+        listing.batches.push(Batch { folder, files: [] })
         room = batch_bytes
       }
 
@@ -61,23 +64,27 @@ fn Listing.new(below: Str, take entries: List<io.Entry>) -> Listing {
   listing
 }
 
-fn list_below(top: io.Folder, below: Str) -> Listing {
-  path = below.trim_suffix("/")
+fn list_below(top: io.Folder, folder: Subfolder) -> Listing {
+  path = folder.below.trim_suffix("/")
   entries = top.list(path) catch e {
     if e.reason is :missing { return Listing {} }
     return Listing { unreadable: [(path, "{e.reason}")] }
   }
 
-  Listing(below, entries)
+  Listing(folder, entries)
 }
 
-// Fails only if `place` itself can't be listed. The batches are in the order of their paths.
-pub fn list_tree(place: Path) -> Listing {
-  var whole = Listing("", io.list(place))
+// Fails only if `place` itself can't be listed. The batches are in the order of their paths. The
+// folder that's `left_out` isn't entered.
+pub fn list_tree(place: Path, left_out: FileId? = none) -> Listing {
+  entries = io.list(place)
   top = io.Folder.open_to_read(place)
+  itself = file_details.metadata_of(top)
+  var whole = Listing(Subfolder { below: "", id: (itself.device, itself.inode) }, entries)
   while not whole.subfolders.is_empty() {
+    whole.subfolders.retain(folder => folder.id != left_out)
     level = replace(edit whole.subfolders, [])
-    for part in take cores.map(level, below => list_below(top, below)) {
+    for part in take cores.map(level, folder => list_below(top, folder)) {
       Listing { batches, others, unreadable, subfolders } = take part
       whole.batches.append(batches)
       whole.others.append(others)
@@ -86,7 +93,7 @@ pub fn list_tree(place: Path) -> Listing {
     }
   }
 
-  whole.batches.sort_by(batch => batch.below + batch.files[0].name)
+  whole.batches.sort_by(batch => batch.folder.below + batch.files[0].name)
 
   // These have always been reported last folder first.
   whole.unreadable.sort_by(((path, _)) => path.split('/').list())

@@ -26,7 +26,7 @@ test "it finds what a plain walk does, in the same order" (picks: List<u8>, deni
       and file.name != "pgm"
   )
   tree = list_tree("top")
-  expect tree.batches.flat_map(batch => batch.files.map(file => batch.below + file.name))
+  expect tree.batches.flat_map(batch => batch.files.map(file => batch.folder.below + file.name))
     == pictures.map(file => file.name)
   expect tree.others.size == files.size - pictures.size
   expect tree.unreadable == unreadable
