@@ -1,10 +1,12 @@
 // Whole pictures in memory, for other modules' tests to draw and edit.
 import random
 import sha256
+import system { FileTime }
 import ./likeness { Study }
 import ./netpbm { Channels, Layout }
 import ./orientation { Orientation }
 import ./picture { Picture }
+import ./stamp { Stamp }
 import ./thumbnail { Shrinker, Thumbnail }
 
 pub data Canvas { layout: Layout, samples: List<u8> }
@@ -132,3 +134,9 @@ pub fn album(seed: u16, size: Int) -> List<Canvas> {
 }
 
 pub fn Canvas.study(self) -> Study { Study(@picture(), :same) }
+
+// For a photo that no file holds.
+pub fn no_stamp() -> Stamp {
+  time = FileTime.from_seconds(0)
+  Stamp { id: (0, 0), size: 0, modified: time, changed: time }
+}

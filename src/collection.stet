@@ -7,6 +7,7 @@ import ./load
 import ./netpbm
 import ./picture { Photo }
 import ./spot { Spot, prefix_of }
+import ./stamp { Stamp }
 
 pub data Unreadable { name: Text, reason: Text }
 
@@ -125,13 +126,16 @@ fn Collection.look_in(edit self, place: Path, aside: FileId?, edit plan: Plan) {
 fn Collection.read(
   edit self,
   take name: Text,
-  file_size: Int,
+  listed: Found,
   edit buffer: List<u8>,
   open: fn() -> io.File fails io.Error,
 ) {
   claim @photos.size + @unreadable.size == old @photos.size + old @unreadable.size + 1
 
-  picture = load.read_picture(open(), edit buffer) catch e {
+  (metadata, picture) = {
+    file = open()
+    (file_details.metadata_of(file), load.read_picture(file, edit buffer))
+  } catch e {
     reason: Text = match e {
       netpbm.Problem(problem) => problem.message
       io.Error(error) => "{error.reason}"
@@ -141,7 +145,9 @@ fn Collection.read(
     return
   }
 
-  @photos.push(Photo { name, file_size, picture })
+  // If another file has taken the name since it was listed, this stamp fits neither.
+  stamp = Stamp { ..Stamp(metadata), id: listed.id }
+  @photos.push(Photo { name, file_size: listed.size, stamp, picture })
 }
 
 fn Job.run(self) -> Collection {
@@ -151,7 +157,7 @@ fn Job.run(self) -> Collection {
   var part = Collection {}, buffer = List<u8>()
   match self {
     :named(path, file) => {
-      part.read(file.name, file.size, edit buffer, () => file_details.open_regular_file(path))
+      part.read(file.name, file, edit buffer, () => file_details.open_regular_file(path))
     }
     :below(place, batch) => {
       prefix = prefix_of(place) + batch.folder.below
@@ -164,7 +170,7 @@ fn Job.run(self) -> Collection {
 
       part.photos.reserve(batch.files.size)
       for file in batch.files {
-        part.read(prefix + file.name, file.size, edit buffer, () => folder.open(file.name))
+        part.read(prefix + file.name, file, edit buffer, () => folder.open(file.name))
       }
     }
   }

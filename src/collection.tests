@@ -1,5 +1,6 @@
 import file_details
 import system { FakeDisk }
+import tasks
 
 with Fs, Disk, FileInfo, FileControl = FakeDisk.new()
 
@@ -145,4 +146,22 @@ test "each picture name of a file is kept once, however many paths lead to it" {
   found = gather(["./album/old", "alias", "album"], id_at("aside"))
   expect found.spots.of(id_at("album/a.ppm")).map(name => name.name())
     == ["./album/old/a.ppm", "alias/a.ppm"]
+}
+
+test "a photo's stamp fits its file until that's touched in any way" {
+  make_album()
+  (stamp, file) = (gather(["album/a.ppm"]).photos[0].stamp, Spot { top: "album", below: "a.ppm" })
+  expect file.stamp() == stamp
+  _ = tasks.sleep(1s)
+  match each(0..4) {
+    0 => io.remove("album/a.ppm")
+    1 => file_details.copy_with_times("album/notes.txt", "album/a.ppm")
+    2 => io.open_to_write("album/a.ppm").add("x")
+    else => {
+      io.open_to_write("album/a.ppm").write_at(11, "y")
+      file_details.set_times("album/a.ppm", stamp.modified, stamp.modified)
+    }
+  }
+
+  expect file.stamp() != stamp
 }

@@ -11,6 +11,7 @@ import ./outline { Outline }
 import ./proportions { Shape }
 import ./sharpness { Meter }
 import ./shrinking
+import ./stamp { Stamp }
 import ./thumbnail { Clipped, Lightness, Shrinker, Stored, Thumbnail, cell_count }
 
 // The SHA-256 of a picture's layout and pixels.
@@ -30,7 +31,7 @@ pub type Look = blank(Digest) | detailed(Detail)
 pub data Picture { layout: Layout, sharpness: Int, look: Look }
 
 // A picture and the file that holds it.
-pub data Photo { name: Text, file_size: Int, picture: Picture }
+pub data Photo { name: Text, file_size: Int, stamp: Stamp, picture: Picture }
 
 pub spec fn is_detailed(photos: [Photo], at: Int) -> Bool {
   0 <= at < photos.size and photos[at].picture.look is :detailed(_)

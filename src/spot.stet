@@ -1,5 +1,7 @@
 // One name of a file, and the only way that this program moves one.
+import file_details
 import io
+import ./stamp { Stamp }
 
 // A path below a folder that the user named. `top` may be a link, but none below it is followed.
 pub data Spot { top: Path, below: Text }
@@ -10,6 +12,11 @@ pub data Left { name: Text, reason: Text }
 pub fn prefix_of(place: Path) -> Text { "{place.display().trim_suffix("/")}/" }
 
 pub fn Spot.name(self) -> Text { prefix_of(@top) + @below }
+
+// Returns none if nothing has this name.
+pub fn Spot.stamp(self) -> Stamp? {
+  Stamp(try file_details.metadata_in(io.Folder.open_to_read(@top), @below))
+}
 
 // One rename, so a kill leaves the file whole at either end. It fails if the name is taken, or is
 // on another disk. Nothing is synced, since that would take minutes for a large collection.
