@@ -1,0 +1,87 @@
+import file_details
+import io
+import system { FakeDisk, FsError }
+import tasks
+import ./listing
+
+with Fs, Disk, FileInfo, FileControl = FakeDisk.new()
+
+// The keeper is p/k/large.pgm. One copy has the names p/a.pgm and p/h/a.pgm, and one is p/b.pgm.
+fn search_album() -> Collection {
+  for folder in ["aside", "p/h", "p/k"] { Fs.folders[folder] = true }
+  io.save("p/k/large.pgm", "P5 4 4 255\n00HH00HHddzzddzz")
+  for name in ["a.pgm", "b.pgm"] { io.save("p/{name}", "P5 2 2 255\n0Hdz") }
+  file_details.make_hard_link("p/a.pgm", "p/h/a.pgm")
+  aside = io.stat("aside") else panic("it was just made")
+  var found = collection.gather(["p"], listing.id_of(aside))
+  groups.rank(edit found.photos)
+  _ = tasks.sleep(1s)
+  found
+}
+
+fn move_copies(found: Collection) -> Outcome {
+  set_aside(found, groups.removals(found.photos), "aside")
+}
+
+fn files_in(folder: Path) -> List<Text> {
+  io.walk(folder, _ => true).filter(entry => entry.stat.kind == :file).map(entry => entry.name)
+}
+
+test "a copy moves under every name, and counts once" {
+  expect move_copies(search_album()) == Outcome { copies: 2, bytes: 30 }
+  expect files_in("p") == ["k/large.pgm"]
+  expect files_in("aside") == ["p/a.pgm", "p/b.pgm", "p/h/a.pgm"]
+  expect io.is_same_file("aside/p/a.pgm", "aside/p/h/a.pgm")
+}
+
+test "a copy isn't counted if one name stays, though the other moves" {
+  found = search_album()
+  name = each("p/a.pgm", "p/h/a.pgm")
+  Fs.write_file("aside/{name}", "taken")
+  left = [Left { name, reason: "{FsError.exists}" }]
+  expect move_copies(found) == Outcome { copies: 1, bytes: 15, left }
+  expect files_in("p") == [name.trim_prefix("p/"), "k/large.pgm"]
+}
+
+type Change = removed | replaced | edited_quietly | moved_and_linked
+
+fn make_change(change: Change, path: Path) {
+  before = io.stat(path) else panic("the test made it")
+  match change {
+    :removed => io.remove(path)
+    :replaced => io.save(path, io.read(path))
+    :edited_quietly => {
+      io.open_to_write(path).write_at(11, "!")
+      file_details.set_times(path, before.modified, before.modified)
+    }
+    :moved_and_linked => {
+      io.rename(path, "elsewhere")
+      file_details.make_symlink("/here/elsewhere", path)
+    }
+  }
+}
+
+test "a copy stays if it has gone or changed" {
+  found = search_album()
+  make_change(each(Change.all), "p/b.pgm")
+  left = [Left { name: "p/b.pgm", reason: "it has gone or changed since it was read" }]
+  expect move_copies(found) == Outcome { copies: 1, bytes: 15, left }
+  expect not io.exists("aside/p/b.pgm")
+}
+
+test "every copy stays if its keeper has gone or changed" {
+  found = search_album()
+  make_change(each(Change.all), "p/k/large.pgm")
+  reason = "its keeper has gone or changed since it was read"
+  left = ["p/a.pgm", "p/h/a.pgm", "p/b.pgm"].map(name => Left { name, reason })
+  expect move_copies(found) == Outcome { left }
+  expect io.list_names("aside").is_empty()
+}
+
+test "every copy stays if its keeper's folder is now in ASIDE, behind a link" {
+  found = search_album()
+  io.rename("p/k", "aside/k")
+  file_details.make_symlink("../aside/k", "p/k")
+  expect move_copies(found).left.size == 3
+  expect files_in("aside") == ["k/large.pgm"]
+}
