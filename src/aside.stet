@@ -1,5 +1,6 @@
 // Where a file belongs in ASIDE, and which folders can safely be used with it.
 import io
+import ./listing { FileId }
 
 // The path below ASIDE for a file or folder, which is empty for `.` and `/`.
 pub fn home_of(path: Str) -> Text {
@@ -47,4 +48,11 @@ pub fn check(aside: Path, places: [Path]) {
       fail Refusal { name, problem: :inside_aside }
     }
   }
+}
+
+// Makes `aside` if it's missing, and returns its id.
+pub fn make(aside: Path) -> FileId {
+  claim never uses files except [files.read, io.Folder.open_or_create]
+
+  listing.id_of_folder(io.Folder.open_or_create(aside))
 }

@@ -8,6 +8,11 @@ pub type FileId = (Int, Int)
 
 pub fn id_of(stat: io.Stat) -> FileId { (stat.device, stat.inode) }
 
+pub fn id_of_folder(folder: io.Folder) -> FileId {
+  metadata = file_details.metadata_of(folder)
+  (metadata.device, metadata.inode)
+}
+
 pub data Found { name: Text, id: FileId, size: Int }
 
 // `below` is the folder's path from the top, which ends in a slash unless it's empty.
@@ -79,8 +84,7 @@ fn list_below(top: io.Folder, folder: Subfolder) -> Listing {
 pub fn list_tree(place: Path, left_out: FileId? = none) -> Listing {
   entries = io.list(place)
   top = io.Folder.open_to_read(place)
-  itself = file_details.metadata_of(top)
-  var whole = Listing(Subfolder { below: "", id: (itself.device, itself.inode) }, entries)
+  var whole = Listing(Subfolder { below: "", id: id_of_folder(top) }, entries)
   while not whole.subfolders.is_empty() {
     whole.subfolders.retain(folder => folder.id != left_out)
     level = replace(edit whole.subfolders, [])

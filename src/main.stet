@@ -1,13 +1,14 @@
-// dupes [--put-back ASIDE] PATH...
+// dupes [--move-to ASIDE | --put-back ASIDE] PATH...
 //
 // Exits with 1 if some files couldn't be read or moved, and with 2 if the work couldn't start.
 import cli
 import io
 import ./aside
-import ./collection
-import ./groups
+import ./collection { Collection }
+import ./groups { Removal }
 import ./putting_back
 import ./report
+import ./setting_aside
 import ./spot { Left, Spot }
 
 type Places = List<cli.File> where it.size > 0
@@ -16,22 +17,32 @@ type Places = List<cli.File> where it.size > 0
 // files and folders, and recommends which to keep. Without an option, it never changes a file.
 data Options {
   places: Places,
+  move_to: cli.File?,   // after the report, move the copies in these folders into ASIDE
   put_back: cli.File?,  // compare nothing, and move back what ASIDE holds for these folders
+} where move_to is none or put_back is none, "--move-to and --put-back can't be used together"
+
+Options is cli.Cli {
+  places as "PATH", move_to as "--move-to ASIDE", put_back as "--put-back ASIDE"
 }
 
-Options is cli.Cli { places as "PATH", put_back as "--put-back ASIDE" }
+// Files are only ever moved, and folders made. Nothing is written, replaced or removed.
+claim never uses files except [files.read, Spot.move_to, aside.make]
 
-// Files are only ever moved. None is written, replaced or removed.
-claim never uses files except [files.read, Spot.move_to]
-
-fn search(places: [Path]) -> u8 {
-  var found = collection.gather(places)
+// Ranks the photos, and returns the removals that it reported.
+fn print_report(edit found: Collection) -> List<Removal> {
   for file in found.unreadable {
     io.print_error("dupes: skipped {report.shown_name(file.name)}: {file.reason}")
   }
 
   groups.rank(edit found.photos)
-  Console.print(report.render(found.photos, groups.removals(found.photos), found.passed_over.size))
+  removals = groups.removals(found.photos)
+  Console.print(report.render(found.photos, removals, found.passed_over.size))
+  removals
+}
+
+fn search(places: [Path]) -> u8 {
+  var found = collection.gather(places)
+  _ = print_report(edit found)
   if found.unreadable.is_empty() { 0 } else { 1 }
 }
 
@@ -39,6 +50,21 @@ fn print_left(files: [Left]) {
   for file in files {
     io.print_error("dupes: left {report.shown_name(file.name)}: {file.reason}")
   }
+}
+
+fn move_to(folder: Path, as_typed: Str, places: [Path]) -> u8 {
+  aside.check(folder, places)
+  var found = collection.gather(places, aside.make(folder))
+  removals = print_report(edit found)
+  if Stdout.flush() is :failed(reason) {
+    return io.report(1, "dupes: nothing was moved, since the report was lost: {reason}")
+  }
+
+  outcome = setting_aside.set_aside(found, removals, folder)
+  print_left(outcome.left)
+  moved = "{outcome.copies.with_noun("copy", "copies")} ({outcome.bytes.with_commas()} bytes)"
+  Console.print("Moved {moved} to {report.shown_name(as_typed)}.")
+  if found.unreadable.is_empty() and outcome.left.is_empty() { 0 } else { 1 }
 }
 
 fn put_back(folder: Path, places: [Path]) -> u8 {
@@ -51,9 +77,12 @@ fn put_back(folder: Path, places: [Path]) -> u8 {
 
 fn run(options: Options) -> u8 {
   // Without an option, no file is changed.
-  claim if options.put_back is none { Spot.move_to never called }
+  claim if options.move_to is none and options.put_back is none {
+    Spot.move_to never called and aside.make never called
+  }
 
   places = options.places.map(place => place.path())
+  if options.move_to is some(folder) { return move_to(folder.path(), folder.text(), places) }
   if options.put_back is some(folder) { return put_back(folder.path(), places) }
   search(places)
 }
