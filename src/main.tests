@@ -1,7 +1,10 @@
 // These tests run the real main on a simulated machine.
 import file_details
+import sim
 import system { FsError }
-import server/scenarios { CommandResult, main_host, run_command, start_command, write_file }
+import server/scenarios {
+  CommandResult, main_host, read_file, run_command, start_command, write_file,
+}
 import ./canvas
 import ./orientation { Orientation }
 
@@ -406,5 +409,81 @@ test "nothing is moved if nobody got the report" with scenarios {
 test "the help shows both options" with scenarios {
   with_tool(() => {
     expect run_command("--help").stdout.contains(each("--move-to ASIDE", "--put-back ASIDE"))
+  })
+}
+
+// The names that files have, or had before they were set aside. Each has to be there just once.
+fn snapshot_without_aside() -> Map<Text, (io.Stat, Int?)> {
+  now = snapshot()
+  merged = Map.of_pairs(now.map((name, file) => ("{name.trim_prefix("aside/")}", file)))
+  expect merged.size == now.size
+  merged
+}
+
+fn write_copies() {
+  write_file("p/large.pgm", shallow_4x4)
+  for name in ["p/a/small.pgm", "p/c.pgm"] { write_file(name, shallow_2x2) }
+  file_details.make_hard_link("p/a/small.pgm", "p/hard.pgm")
+}
+
+test "a kill or a failing disk leaves each file whole, at its old path or its new one"
+    with scenarios {
+  option = each("--move-to", "--put-back")
+  with_tool(() => {
+    write_copies()
+    before = snapshot()
+    if option == "--put-back" { expect run_command("--move-to aside p").exit_code == 0 }
+
+    // The ticket asks for moves that survive a kill. They aren't synced, to survive a power loss.
+    ended = simulate(except: [:power_loss], () => run_command("{option} aside p"))
+    expect snapshot_without_aside() == before and io.exists("p/large.pgm")
+    for line in ended.stderr.lines() {
+      rest = line.strip_prefix("dupes: left ") else continue
+      expect io.Folder.open_to_read(".").exists(rest.cut(':').0)
+    }
+
+    expect run_command("--move-to aside p").exit_code == 0
+    expect run_command("--put-back aside p").stdout == "Put back 3 files.\n"
+    expect snapshot() == before
+  })
+}
+
+// More file operations than a run makes for one copy.
+const last_operation = 90
+
+test "a copy that's edited at any moment before its move stays" with scenarios {
+  operation = each(1..=last_operation)
+  with_tool(() => {
+    write_file("p/large.pgm", shallow_4x4)
+    write_file("p/small.pgm", shallow_2x2)
+    (_, was_edited) = sim.pause_at_file_operation(
+      operation,
+      1m,
+      () => run_command("--move-to aside p"),
+      _ => write_file("p/small.pgm", "P5 3 1 255\nz0z"),
+    )
+
+    if operation == last_operation { expect was_edited is none }
+    expect read_file("p/small.pgm") == was_edited.map(_ => "P5 3 1 255\nz0z")
+    expect read_file("aside/p/small.pgm") is none | some(main.shallow_2x2)
+  })
+}
+
+// The shorter path is kept, so each of these keeps the file that the other moves.
+test "two runs at once never move both a copy and its keeper" with scenarios {
+  operation = each(1..=last_operation)
+  with_tool(() => {
+    for name in ["p/a.pgm", "q/a.pgm"] { write_file(name, shallow_2x2) }
+    before = snapshot()
+    (_, second) = sim.pause_at_file_operation(
+      operation,
+      1m,
+      () => run_command("--move-to aside p ./q"),
+      _ => run_command("--move-to aside ./p q"),
+    )
+
+    if operation == last_operation { expect second is none }
+    expect io.exists("p/a.pgm") != io.exists("q/a.pgm")
+    expect snapshot_without_aside() == before
   })
 }

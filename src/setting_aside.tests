@@ -3,6 +3,7 @@ import io
 import system { FakeDisk, FsError }
 import tasks
 import ./listing
+import ./putting_back
 
 with Fs, Disk, FileInfo, FileControl = FakeDisk.new()
 
@@ -84,4 +85,59 @@ test "every copy stays if its keeper's folder is now in ASIDE, behind a link" {
   file_details.make_symlink("../aside/k", "p/k")
   expect move_copies(found).left.size == 3
   expect files_in("aside") == ["k/large.pgm"]
+}
+
+fn all_files() -> Map<Text, io.Stat> {
+  files = io.walk(".", _ => true).filter(entry => entry.stat.kind != :folder)
+  Map.of(files, file => (file.name, file.stat))
+}
+
+type Picks = List<u8> where it.size <= 8
+type NamedPicks = List<u8> where 1 <= it.size <= 3
+
+// Copies and hard links, in folders that several paths lead to.
+fn make_drawn_album(files: Picks) {
+  folders: List<Path> = ["p", "p/a", "p/a/p", "q"]
+  pictures = ["2 2 255\n0Hdz", "4 4 255\n00HH00HHddzzddzz", "2 2 255\ndddd", "2 2 255\nxxxx"]
+  for folder in folders { io.make_folders(folder) }
+  file_details.make_symlink("p/a", "alias")
+  file_details.make_symlink("../q", "p/to-q")
+  var made = List<Path>()
+  for n, pick in files {
+    path: Path = "{folders[pick % 4]}/{n}.pgm"
+    if pick >= 128 and n > 0 {
+      file_details.make_hard_link(made[pick / 4 % n], path)
+    } else {
+      io.save(path, "P5 {pictures[pick / 4 % 4]}")
+    }
+
+    made.push(path)
+  }
+}
+
+test "just the copies move, under all their names, and putting back undoes it" (
+  files: Picks,
+  named: NamedPicks,
+  aside_pick: u8,
+) {
+  make_drawn_album(files)
+  spellings: List<Path> = ["p", "./p/", "p/a", "q", "alias", "alias/p", "p/to-q", "."]
+  asides: List<Path> = ["aside", "p/a/aside", "./alias/new/aside/", "/here/q/p"]
+  (places, folder) = (named.map(pick => spellings[pick % 8]), asides[aside_pick % 4])
+  before = all_files()
+  var found = collection.gather(places, aside.make(folder))
+  groups.rank(edit found.photos)
+  removals = groups.removals(found.photos)
+  copies = Set.of(removals.map(removal => found.photos[removal.duplicate].stamp.id))
+  outcome = set_aside(found, removals, folder)
+  expect outcome.copies == copies.size and outcome.left.is_empty()
+
+  held = io.walk(folder, _ => true).filter(entry => entry.stat.kind != :folder)
+  expect Set.of(held.map(file => listing.id_of(file.stat))) == copies
+  rest = collection.gather(places, aside.make(folder))
+  expect Set.of(rest.photos.map(photo => photo.stamp.id))
+    == Set.of(found.photos.map(photo => photo.stamp.id)).difference(copies)
+
+  expect putting_back.put_back(folder, places) == putting_back.Outcome { files: held.size }
+  expect all_files() == before
 }

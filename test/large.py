@@ -1,9 +1,11 @@
 #!/usr/bin/env python3
 # Runs the built program on many pictures, and on very large ones.
+import glob
 import itertools
 import os
 import random
 import subprocess
+import time
 
 
 def save(path, width, height, pixels):
@@ -61,3 +63,30 @@ for n, cells in enumerate(random.sample(list(itertools.combinations(places, 2)),
     save(f"frames/{n}-copy.pgm", 32, 32, bytes(frame))
     expected[f"frames/{n}-copy.pgm"] = f"frames/{n}.pgm"
 assert keepers_by_removal("frames") == expected
+
+
+# Tens of thousands of moves take seconds, and a kill in the middle of them loses nothing.
+def files_in(folder):
+    return {
+        os.path.relpath(path, folder): os.stat(path).st_ino
+        for path in glob.glob(f"{folder}/**/*.pgm", recursive=True)
+    }
+
+
+for n in range(25_000):
+    save(f"moves/p/{n % 50}/{n % 1000}/{n}.pgm", 16, 16, random.Random(n % 100).randbytes(256))
+before = files_in("moves")
+move = [os.environ["PROGRAM"], "--move-to", "aside", "p"]
+put_back = [os.environ["PROGRAM"], "--put-back", "aside", "p"]
+output = subprocess.check_output(move, cwd="moves", text=True, timeout=60)
+assert output.endswith("Moved 24,900 copies (6,698,100 bytes) to aside.\n")
+assert len(files_in("moves/p")) == 100
+assert subprocess.check_output(put_back, cwd="moves", timeout=60) == b"Put back 24,900 files.\n"
+assert files_in("moves") == before
+
+with subprocess.Popen(move, cwd="moves", stdout=subprocess.DEVNULL) as running:
+    while running.poll() is None and not os.listdir("moves/aside/p/0/0"):
+        time.sleep(0.001)
+    running.kill()
+subprocess.check_output(put_back, cwd="moves", timeout=60)
+assert files_in("moves") == before

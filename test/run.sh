@@ -47,3 +47,31 @@ code=0
 "$PROGRAM" piped.pgm > out 2> err || code=$?
 test "$code" = 1
 echo "dupes: skipped piped.pgm: it's a pipe, a socket or a device that can't be used here" | diff - err
+
+# Copies are set aside and put back through named links, even those that lead out of a named folder.
+# Their permissions, times and hard links stay as they were.
+mkdir -p moves/p/a moves/p/b moves/q moves/r
+cd moves
+printf 'P5 4 4 255\n00HH00HHddzzddzz' > p/large.pgm
+printf 'P5 2 2 255\n0Hdz' > p/a/small.pgm
+printf 'P5 2 2 255\n0Hdz' > "q/$(printf 'odd\n\377').pgm"
+chmod 400 p/a/small.pgm
+ln p/a/small.pgm p/b/small.pgm
+ln -s a/small.pgm p/best.pgm
+ln -s ../q p/to-q
+ln -s ../r p/to-r
+files() { find . ! -type d -printf '%p %i %m %n %s %T@\n' | sort; }
+files > ../before
+"$PROGRAM" p/to-q p > ../report
+"$PROGRAM" --move-to p/to-r p/to-q p > ../out
+echo 'Moved 2 copies (30 bytes) to p/to-r.' | cat ../report - | diff - ../out
+test r/p/a/small.pgm -ef r/p/b/small.pgm
+test "$(find p q -type f)" = p/large.pgm
+test "$("$PROGRAM" --put-back p/to-r p/to-q p p/a)" = 'Put back 3 files.'
+files | diff ../before -
+
+# Nothing is moved if the report can't be written.
+code=0
+"$PROGRAM" --move-to aside p > /dev/full 2> ../err || code=$?
+test "$code" = 1
+files | diff ../before -
