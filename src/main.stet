@@ -30,6 +30,8 @@ claim never uses files except [files.read, Spot.move_to, aside.make]
 
 // Ranks the photos, and returns the removals that it reported.
 fn print_report(edit found: Collection) -> List<Removal> {
+  claim groups.are_safe(result, found.photos)
+
   for file in found.unreadable {
     io.print_error("dupes: skipped {report.shown_name(file.name)}: {file.reason}")
   }

@@ -12,6 +12,10 @@ data Keeper { spot: Spot, stamp: Stamp }
 
 data Obstacle { reason: Text }
 
+spec fn was_seen(spot: Spot, stamp: Stamp) -> Bool {
+  any Spot.stamp(seen) returned now { seen == spot and now == stamp }
+}
+
 fn confirm(subject: Str, spot: Spot, stamp: Stamp) {
   now = spot.stamp() catch e {
     fail Obstacle { reason: "{subject} can't be checked: {e.reason}" }
@@ -25,6 +29,11 @@ fn confirm(subject: Str, spot: Spot, stamp: Stamp) {
 fn Keeper.confirm(self) { confirm("its keeper", @spot, @stamp) }
 
 fn move_if_unchanged(name: Spot, stamp: Stamp, keeper: Keeper, home: Spot) {
+  // A name only moves once it and its keeper have been seen with their stamps.
+  claim before Spot.move_to(from, _) {
+    from == name and was_seen(name, stamp) and was_seen(keeper.spot, keeper.stamp)
+  }
+
   confirm("it", name, stamp)
   keeper.confirm()
   name.move_to(home) catch e { fail Obstacle { reason: "{e.reason}" } }
@@ -43,6 +52,12 @@ fn confirm_arrival(home: Spot, stamp: Stamp) -> Stamp {
 
 // Returns the copy's new stamp.
 fn move_name(name: Spot, stamp: Stamp, keeper: Keeper, aside: Path) -> Stamp {
+  // A move only counts if the keeper was still in place after it.
+  claim if succeeds {
+    Spot.move_to returned _
+      and after Spot.move_to(_, _) returned _ { was_seen(keeper.spot, keeper.stamp) }
+  }
+
   home = Spot { top: aside, below: home_of(name.name()) }
   move_if_unchanged(name, stamp, keeper, home) catch e {
     fail Left { name: name.name(), reason: e.reason }
@@ -78,6 +93,15 @@ fn move_copy(found: Collection, removal: Removal, aside: Path) -> List<Left> {
 
 // `found` comes from a search that left `aside` out.
 pub fn set_aside(found: Collection, removals: [Removal], aside: Path) -> Outcome {
+  proved require groups.are_safe(removals, found.photos)
+
+  // Only the reported copies are set aside, and never one that's kept for another.
+  claim before move_copy(_, removal, _) {
+    removals.has(removal) and every other in removals { other.keeper != removal.duplicate }
+  }
+
+  claim never uses Spot.move_to except [move_copy]
+
   var outcome = Outcome {}
   for removal in removals {
     left = move_copy(found, removal, aside)
