@@ -469,6 +469,33 @@ test "a copy that's edited at any moment before its move stays" with scenarios {
   })
 }
 
+test "a copy that can't be moved back is reported by its name in ASIDE" with scenarios {
+  with_tool(() => {
+    write_file("p/large.pgm", shallow_4x4)
+    write_file("p/small.pgm", shallow_2x2)
+    for operation in 1..last_operation {
+      (ended, _) = sim.pause_at_file_operation(
+        operation,
+        1m,
+        () => run_command("--move-to aside p"),
+        _ => if not io.exists("p/small.pgm") { io.rename("p/large.pgm", "p/small.pgm") },
+      )
+
+      if not io.exists("p/large.pgm") {
+        expect ended.exit_code == 1 and ended.stdout.contains("Moved 0 copies")
+        expect ended.stderr.starts_with("dupes: left aside/p/small.pgm: its keeper has gone")
+        expect read_file("p/small.pgm") == shallow_4x4
+        expect read_file("aside/p/small.pgm") == shallow_2x2
+        return
+      }
+
+      expect run_command("--put-back aside p").exit_code == 0
+    }
+
+    panic("no pause came just after the move")
+  })
+}
+
 // The shorter path is kept, so each of these keeps the file that the other moves.
 test "two runs at once never move both a copy and its keeper" with scenarios {
   operation = each(1..=last_operation)
