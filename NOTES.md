@@ -53,7 +53,7 @@ None.
 - If a copy or its keeper changes during the move itself, the copy is moved back.
 - ASIDE is made before the search, even if there are no copies. If it can't be made or opened, or is
   a link that leads nowhere, the exit status is 2.
-- If the report can't be written, nothing is moved.
+- If the report can't be written, as when its pipe has closed, nothing is moved.
 - ASIDE may be a link to a folder, but no move follows a link below ASIDE or below a PATH. So what
   was set aside through a named link only comes back if that link is named again.
 - A folder in ASIDE that can't be listed is reported as left.

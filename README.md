@@ -1,7 +1,8 @@
 # dupes
 
 Finds resized, brightened, rotated or mirrored copies among binary PPM and PGM pictures, recommends
-which to keep, and totals the space that the rest waste. It only reads: removing is up to you.
+which to keep, and totals the space that the rest waste. It can set the copies aside in one folder,
+and put them back. It never deletes: removing is up to you.
 
     stet build -o tmp/dupes
     mkdir -p tmp/demo
@@ -28,6 +29,35 @@ The better of two pictures is the one with more pixels, then the deeper, then th
 is never suggested for removal under a shallower one, so a 16-bit master and its 8-bit enlargement
 both stay. Depth is the maximum value in the header, so 4095 is deeper than 1023. **The header alone
 decides:** an 8-bit picture that was saved again at 16 bits counts as 16-bit.
+
+## Setting the copies aside
+    tmp/dupes --move-to tmp/aside tmp/demo
+
+prints the same report, moves tmp/demo/small.pgm to tmp/aside/tmp/demo/small.pgm, and ends with
+
+    Moved 1 copy (15 bytes) to tmp/aside.
+
+Look through that folder, ASIDE, and delete what you don't want. Then
+
+    tmp/dupes --put-back tmp/aside tmp/demo
+
+moves back the pictures that ASIDE still holds for the named folders, and prints `Put back 1 file.`
+Name a subfolder to get back only what came from there. Spell the folders as you did before, since a
+file's place in ASIDE is its reported path, without any leading slash or `.` parts.
+
+**A symbolic link to a moved copy is left leading nowhere,** until the copy is put back.
+
+- ASIDE is made if it's missing. It may lie inside a named folder, and `--move-to` doesn't search it.
+- A copy with hard links moves under every picture name that the search finds for it.
+- A copy stays if it or its keeper has gone or changed since it was read.
+- Nothing is replaced, and nothing is copied, so ASIDE has to be on the pictures' disk. A file that
+  can't be moved stays, with the message `dupes: left NAME: REASON` and exit status 1.
+- Each move is one rename, so you can stop either command at any time. 50,000 take a second or two.
+  They aren't synced, so a power cut may undo the latest. On a disk such as NFS, which can't rename
+  without replacing, a kill may leave a file under both names.
+- Each PATH has to be a folder outside ASIDE, with no `..` part, and they have to be all absolute or
+  all relative. Otherwise it exits with 2 and does nothing, as it does if you give both options, if
+  ASIDE isn't a folder, or if there's no ASIDE to put back from.
 
 ## How it works
 1. Each picture is shrunk to a 32x32 color thumbnail, which gives a 256-bit fingerprint of its light
@@ -82,9 +112,17 @@ These proofs start from each picture's header, fingerprint, thumbnail and sharpn
   cores read are only tested.
 - **No sum wraps** in the outlines, the thumbnail or the shrinking of small pictures, where wrapping
   operators are used for speed. The sharpness sum uses none.
+- **Without `--move-to` or `--put-back`,** no file is moved and no folder is made.
+- **Setting aside** acts only on removals from the list that it's given, which has to be as safe as a
+  report's, so never on a keeper. A name is moved into ASIDE only after it and its keeper have been
+  seen with the stamps that they're expected to have, and the move only counts if the keeper is seen
+  again afterward. **Finding each picture's names, and that a stamp (its inode, size and times) shows
+  a change, are only tested.** So are leaving ASIDE out of the search, the refusals, the counts,
+  surviving a kill, and that putting back restores every file.
 
-The compiler checks that the program has no way to change a file. The limits in package.stet, which
-are enforced as it runs, let it read only the paths it's given.
+The compiler checks that the program has no way to change a file, except to make folders and to
+rename without replacing. The limits in package.stet, which are enforced as it runs, let it reach
+only the paths it's given.
 
 The rest is only tested: that the thumbnails, fingerprints and sharpness scores are the right ones
 for the pixels, that the match rule accepts real copies, and the report's other text, such as the
