@@ -1,7 +1,10 @@
 # Notes
 
 ## Open questions
-None.
+- Should a larger or deeper picture elsewhere be removed for an original that it matches? The ticket
+  for `--originals` lets an original win over a sharper picture or a shorter path, and doesn't name
+  size or depth. So rules 5 and 9 still hold for those, and both pictures stay. The other one may be
+  the only full-size or 16-bit version, but it may also be a mere enlargement.
 
 ## Rules that must always hold
 1. A bit distance is exactly what I'd get by counting the differing bits one at a time.
@@ -10,12 +13,12 @@ None.
 3. Nearly blank pictures are grouped only when their pixels are identical.
 4. If I remove all that's suggested, I still have every picture: no file is both kept and removed.
 5. The copy that I keep is the best in its group: it has the most pixels, then the most depth, and
-   then the most sharpness.
+   then the most sharpness. An original needn't be the sharpest.
 6. The wasted space is the total size of the suggested removals, with each file counted once.
 7. Without `--move-to` or `--put-back`, no file is changed. A damaged one is reported without
    stopping the search, and isn't set aside.
-8. A picture that matches a better one that's kept, and at least as deep, is suggested for removal.
-   No shortcut in the search changes the answer.
+8. A picture that matches a better one that's kept, and at least as deep, is suggested for removal,
+   unless it's an original. No shortcut in the search changes the answer.
 9. Every picture that I'm told to remove is listed under one that's at least as deep.
 10. No file that I'm told to keep or remove is a symbolic link.
 11. Setting aside never costs me a picture. Only reported copies move, and each leaves its keeper in
@@ -24,6 +27,8 @@ None.
     every file is whole at its old path or its new one.
 13. If I move copies to an empty ASIDE and then put them back with the same PATHs, every file is
     where it was, with its bytes, permissions, modification time and hard links.
+14. No original is ever listed for removal or moved, under any of its names.
+15. Without `--originals`, no picture is an original, and the option costs no time.
 
 ## Other rules
 - A stretched, cropped, recolored or black-and-white version isn't a copy, though a very slight
@@ -36,10 +41,17 @@ None.
 - A picture with any color in its thumbnail is never grouped with one that has none.
 - Sharpness is the difference between neighboring pixels, relative to the picture's contrast. Noise
   raises it, and areas of pure black or white lower it by up to a sixth.
-- Of copies that differ only in brightness, the darker is usually kept, even if it's the edited one.
+- Of copies that differ only in brightness, the darker is usually kept, even if it's the edited one,
+  unless the other is an original.
 - Of equally large, deep and sharp copies, the one with the shortest path is kept, and then the first
   by its bytes.
 - A picture that matches several better, kept ones goes with the best that's at least as deep.
+- A picture that matches an original with at least its pixels and depth goes with the best such
+  original, even if it also matches a better picture elsewhere.
+- A picture in a FOLDER is an original even if only a PATH leads to it, as when it's named and has
+  no picture's extension. A symbolic link in a FOLDER doesn't make its target an original.
+- ASIDE may lie inside a FOLDER. A later search without `--move-to` then takes what it holds for
+  originals.
 - A group's removals are listed best first.
 - Groups are listed with the most wasteful first. Space is the files' lengths, and a kB is 1,000 bytes.
 - A file with several names is listed once, by the first that's found. Its space is only freed when
