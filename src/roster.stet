@@ -25,7 +25,7 @@ pub spec fn Entry.is_close_to(self, photos: [Photo], at: Size) -> Bool {
 }
 
 // The photo at `at` matches this entry, and isn't deeper than it.
-pub spec fn Entry.is_original_of(self, photos: [Photo], at: Size) -> Bool {
+pub spec fn Entry.can_replace(self, photos: [Photo], at: Size) -> Bool {
   at < photos.size
     and @position < photos.size
     and photos[at].picture.layout.max_value <= photos[@position].picture.layout.max_value
@@ -368,6 +368,6 @@ pub simd fn Roster.suspects(self, photos: [Photo], batch: [Size]) -> List<List<E
 pub spec fn Roster.are_suspects(self, suspects: [Entry], photos: [Photo], at: Size) -> Bool {
   (every entry in suspects { @has(entry) and entry.is_close_to(photos, at) })
     and every entry: Entry {
-      if @has(entry) and entry.is_original_of(photos, at) { suspects.has(entry) }
+      if @has(entry) and entry.can_replace(photos, at) { suspects.has(entry) }
     }
 }

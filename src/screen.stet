@@ -122,7 +122,7 @@ pub fn is_misjudged(duplicate: Picture, original: Picture, way: Orientation) -> 
 
 // The entry is an original of the photo at `duplicate`, and the estimate doesn't misjudge them.
 pub spec fn is_findable(photos: [Photo], duplicate: Size, entry: Entry) -> Bool {
-  entry.is_original_of(photos, duplicate)
+  entry.can_replace(photos, duplicate)
     and not is_misjudged(photos[duplicate].picture, photos[entry.position].picture, entry.way)
 }
 

@@ -354,7 +354,7 @@ pub spec fn is_final(status: Status, at: Size, statuses: [Status], photos: [Phot
       or (status is :removed(entry)
         and entry.position < min(at, statuses.size)
         and statuses[entry.position] is :kept
-        and entry.is_original_of(photos, at)))
+        and entry.can_replace(photos, at)))
     and every other: Entry {
       if other.position < min(first, statuses.size) and is_findable(photos, at, other) {
         statuses[other.position] is :removed(_)

@@ -482,9 +482,7 @@ spec fn Roster.are_suspects_before(
 
   (every entry in list { @has(entry) and entry.is_close_to(photos, at) })
     and every number in 0..min(end, @pages.size) {
-      every entry in @pages[number].entries {
-        not entry.is_original_of(photos, at) or list.has(entry)
-      }
+      every entry in @pages[number].entries { not entry.can_replace(photos, at) or list.has(entry) }
     }
 }
 
@@ -513,7 +511,7 @@ proof fn lane_stands_for_photo(
   require 0 <= lane < page.entries.size, page.shows(lane, photos, typical)
   require at < photos.size, seekers.shows(owner, photos[at].picture, typical)
   claim page.is_near(seekers.queries, owner, lane) == page.entries[lane].is_close_to(photos, at)
-  claim if page.entries[lane].is_original_of(photos, at) {
+  claim if page.entries[lane].can_replace(photos, at) {
     page.is_near(seekers.queries, owner, lane)
       and seekers.spreads[owner].has_match_in(page.spread)
       and page.agrees(seekers.probes, owner, lane)
@@ -554,7 +552,7 @@ proof fn one_more_page(
   prove every lane, entry in page.entries {
     roster.has(entry)
       and page.is_near(seekers.queries, owner, lane) == entry.is_close_to(photos, at)
-      and (list.has(entry) or not entry.is_original_of(photos, at))
+      and (list.has(entry) or not entry.can_replace(photos, at))
   } by {
     lane_stands_for_photo(page, lane, photos, roster.typical, seekers, owner, at)
   }

@@ -26,9 +26,7 @@ spec fn is_first_of(
   at: Size,
 ) -> Bool {
   (if first is some(entry) {
-    suspects.has(entry)
-      and may_try(statuses, at, entry.position)
-      and entry.is_original_of(photos, at)
+    suspects.has(entry) and may_try(statuses, at, entry.position) and entry.can_replace(photos, at)
   } else {
     true
   })
@@ -49,7 +47,7 @@ spec fn is_first_on(
   opaque
 
   (if first is some(entry) {
-    roster.has(entry) and may_try(statuses, at, entry.position) and entry.is_original_of(photos, at)
+    roster.has(entry) and may_try(statuses, at, entry.position) and entry.can_replace(photos, at)
   } else {
     true
   })
@@ -79,7 +77,7 @@ spec fn is_clear(statuses: [Status], photos: [Photo], at: Size, end: Int) -> Boo
 
 spec fn is_first_match(entry: Entry, statuses: [Status], photos: [Photo], at: Size) -> Bool {
   entry.position < at < statuses.size
-    and entry.is_original_of(photos, at)
+    and entry.can_replace(photos, at)
     and is_clear(statuses, photos, at, entry.position)
 }
 
@@ -202,7 +200,7 @@ proof fn first_leaves_none_above(
   claim is_clear(now, photos, at, limit)
   claim if first is none and at < end { is_clear(now, photos, at, at) }
   claim if first is some(entry) {
-    roster.has(entry) and may_try(then, at, entry.position) and entry.is_original_of(photos, at)
+    roster.has(entry) and may_try(then, at, entry.position) and entry.can_replace(photos, at)
   }
 }
 
