@@ -18,12 +18,14 @@ spec fn is_ranked(photos: [Photo]) -> Bool {
   }
 }
 
-// Sorts the best first. Of equals, the shortest name is likeliest to be the original's.
+// Sorts the originals ahead of the rest, and each of those best first. Of equals, the one with the
+// shortest name is likeliest to be the oldest.
 pub fn rank(edit photos: [Photo]) {
   claim is_ranked(photos) and is_permutation(photos, old photos)
 
   photos.sort_by(
     photo => (
+      not photo.is_original,
       -photo.picture.pixel_count(),
       -photo.picture.depth(),
       -photo.picture.sharpness,
@@ -61,7 +63,7 @@ pub spec fn are_safe(removals: [Removal], photos: [Photo]) -> Bool {
 }
 
 // Goes down the ranked photos, and keeps each one unless it's a copy of one that's already kept,
-// and at least as deep.
+// and at least as large and deep. An original is always kept.
 pub fn removals(photos: [Photo], per_round: RoundSize = search.round_size) -> List<Removal> {
   claim every removal in result { is_justified(removal, photos) }
 

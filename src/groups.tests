@@ -95,6 +95,60 @@ test "size comes first, then sharpness, and then the name" {
   expect pairs(photos) == [(1, 0), (2, 0), (3, 0), (4, 0)]
 }
 
+fn original_photo(name: Str, drawn: Canvas) -> Photo {
+  Photo { ..photo(name, drawn), is_original: true }
+}
+
+fn advice(take photos: List<Photo>) -> List<Text> {
+  rank(edit photos)
+  removals(photos).map(it => "{photos[it.duplicate].name} for {photos[it.keeper].name}")
+}
+
+test "a sharper copy goes with the best original, and the other originals stay" {
+  scene = canvas.scene(1)
+  expect advice([
+    photo("sharp", scene),
+    original_photo("softer", scene.blurred().blurred()),
+    original_photo("soft twin", scene.blurred()),
+    original_photo("soft", scene.blurred()),
+  ]) == ["sharp for soft"]
+}
+
+test "a larger or deeper picture stays beside an original, and has copies of its own" {
+  scene = canvas.scene(1)
+  better = if each(true, false) { scene.resized(192, 144) } else { scene.at_depth(65_535) }
+  expect advice([
+    photo("better", better),
+    photo("better twin", better),
+    photo("same", scene),
+    original_photo("original", scene),
+  ]) == ["better twin for better", "same for original"]
+}
+
+test "a copy that's deeper than the best original goes with one that's deep enough" {
+  scene = canvas.scene(1)
+  expect advice([
+    original_photo("poster", scene.resized(192, 144)),
+    original_photo("master", scene.at_depth(65_535)),
+    photo("proof", scene.at_depth(4095)),
+  ]) == ["proof for master"]
+}
+
+test "with any originals, it agrees with the plain rules, in rounds of any size" (seed: u16) {
+  var rng = random.new(seed)
+  drawn = canvas.album(seed, 14).map(each_one => each_one.at_depth(depths[1 + rng.below(2)]))
+  var photos = List.filled_by(14, n => {
+    Photo { ..photo("x".repeat(n), drawn[n]), is_original: rng.below(3) == 0 }
+  })
+
+  rank(edit photos)
+  originals = photos.count(each_one => each_one.is_original)
+  expect photos[..originals].all(each_one => each_one.is_original)
+  found = removals(photos, 1 + seed % 16)
+  expect found.map(it => (Int(it.duplicate), Int(it.keeper), it.way, it.distance))
+    == plain.removals(photos.map(each_one => Model(drawn[each_one.name.size])), originals)
+}
+
 // The names of the pictures that the user is told to remove.
 fn removed(drawn: [(Str, Canvas)]) -> List<Text> {
   var photos = drawn.map(((name, each_one)) => photo(name, each_one))

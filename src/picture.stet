@@ -31,7 +31,13 @@ pub type Look = blank(Digest) | detailed(Detail)
 pub data Picture { layout: Layout, sharpness: Int, look: Look }
 
 // A picture and the file that holds it.
-pub data Photo { name: Text, file_size: Int, stamp: Stamp, picture: Picture }
+pub data Photo {
+  name: Text,
+  file_size: Int,
+  stamp: Stamp,
+  picture: Picture,
+  is_original: Bool = false,  // it's in a folder that the user gave with --originals
+}
 
 pub spec fn is_detailed(photos: [Photo], at: Int) -> Bool {
   0 <= at < photos.size and photos[at].picture.look is :detailed(_)
@@ -139,6 +145,10 @@ pub fn Picture.pixel_count(self) -> Int { @layout.width * @layout.height }
 
 // The header alone decides, whatever tones the pixels use.
 pub fn Picture.depth(self) -> MaxValue { @layout.max_value }
+
+pub fn Picture.is_as_large_and_deep_as(self, other: Picture) -> Bool {
+  @pixel_count() >= other.pixel_count() and @depth() >= other.depth()
+}
 
 pub fn Picture.detail(self) -> read Detail {
   proved require @look is :detailed(_)

@@ -213,13 +213,16 @@ pub fn Model.is_copy_of(self, original: Model, way: Orientation) -> Bool {
 }
 
 // Returns each duplicate's position with its keeper's, how it was turned, and their distance.
-pub fn removals(ranked: [Model]) -> List<(Int, Int, Orientation, Int)> {
+// The first `originals` are never removed.
+pub fn removals(ranked: [Model], originals: Int = 0) -> List<(Int, Int, Orientation, Int)> {
   (blanks, bits) = (ranked.map(Model.is_nearly_blank), ranked.map(Model.bits))
   var kept = List<Int>(), found = List<(Int, Int, Orientation, Int)>()
   for at, mine in ranked {
     var matches = List<(Int, Int, Orientation, Int)>()
     for keeper in kept {
-      if ranked[keeper].layout.max_value < mine.layout.max_value { continue }
+      theirs = ranked[keeper].layout
+      if at < originals or theirs.max_value < mine.layout.max_value { continue }
+      if theirs.width * theirs.height < mine.layout.width * mine.layout.height { continue }
       if blanks[at] or blanks[keeper] {
         if mine == ranked[keeper] { matches.push((at, keeper, :same, 0)) }
         continue

@@ -24,11 +24,12 @@ pub spec fn Entry.is_close_to(self, photos: [Photo], at: Size) -> Bool {
     and photos[at].picture.is_close_to(photos[@position].picture, @way)
 }
 
-// The photo at `at` matches this entry, and isn't deeper than it.
+// The photo at `at` matches this entry, isn't larger or deeper than it, and isn't an original.
 pub spec fn Entry.can_replace(self, photos: [Photo], at: Size) -> Bool {
   at < photos.size
     and @position < photos.size
-    and photos[at].picture.layout.max_value <= photos[@position].picture.layout.max_value
+    and not photos[at].is_original
+    and photos[@position].picture.is_as_large_and_deep_as(photos[at].picture)
     and photos[at].picture.matches(photos[@position].picture, @way)
 }
 

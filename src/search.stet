@@ -44,7 +44,7 @@ inline fn is_eligible(statuses: [Status], at: Size, other: Size) -> Bool {
 }
 
 // Finds the best of the suspects that's eligible, that the photo at `at` is a copy of, and that's
-// at least as deep.
+// at least as large and deep.
 inline fn first_match(
   photos: [Photo],
   statuses: [Status],
@@ -69,7 +69,7 @@ inline fn first_match(
 
     if first is some(best) and best.order() < entry.order() { continue }
     if not is_eligible(statuses, at, entry.position) { continue }
-    if photos[entry.position].picture.depth() < photos[at].picture.depth() { continue }
+    if not photos[entry.position].picture.is_as_large_and_deep_as(photos[at].picture) { continue }
     if suspects.get(i + 2) is some(next) { screen.prefetch(photos, lineup, next) }
     if screen.passes(photos, lineup, at, entry)
         and photos[at].picture.is_copy_of(photos[entry.position].picture, entry.way) {
@@ -278,8 +278,9 @@ fn sweep(
   }
 }
 
-// Settles the nearly blank photos, which only match their identical copies.
-fn settle_blanks(photos: [Photo]) -> List<Status> {
+// Settles the originals, which are all kept, and the nearly blank photos, which only match their
+// identical copies.
+fn first_statuses(photos: [Photo]) -> List<Status> {
   claim never panics
   claim is_sound(result, photos, 0) and is_between_rounds(result, photos, 0)
 
@@ -293,11 +294,12 @@ fn settle_blanks(photos: [Photo]) -> List<Status> {
     invariant every done in 0..at { starts_as(statuses[done], photos[done], done, keepers) }
 
     match photo.picture.look {
-      :detailed(_) => statuses.push(:seeking(0))
+      :detailed(_) => statuses.push(if photo.is_original { :kept } else { :seeking(0) })
       :blank(digest) => {
         keeper = keepers.get_or_insert((photo.picture.layout, digest), at)
+        is_copy = keeper < at and not photo.is_original
         statuses.push(
-          if keeper < at { :removed(Entry { position: keeper, way: :same }) } else { :kept }
+          if is_copy { :removed(Entry { position: keeper, way: :same }) } else { :kept }
         )
       }
     }
@@ -314,13 +316,14 @@ pub fn statuses(photos: [Photo], per_round: RoundSize) -> List<Status> {
   claim never panics
   claim terminates
 
-  var statuses = settle_blanks(photos), lineup = Lineup(), from: Size = 0
+  var statuses = first_statuses(photos), lineup = Lineup(), from: Size = 0
   while from < photos.size {
     invariant from <= photos.size and is_sound(statuses, photos, from)
     invariant is_between_rounds(statuses, photos, from)
 
     end = min(from + per_round, photos.size)
-    round = positions(statuses, from, end, status => status is :seeking(_))
+    detailed = positions(photos, from, end, photo => photo.picture.look is :detailed(_))
+    round = detailed.filter(at => statuses.get(at) is not some(:removed(_)))
     lineup.fill(photos, round)
     settle(photos, lineup, Roster(photos, round), from, end, edit statuses)
     kept = round.filter(at => statuses.get(at) is some(:kept))
@@ -347,7 +350,7 @@ pub fn statuses(photos: [Photo], per_round: RoundSize) -> List<Status> {
 }
 
 // A photo is removed only as a direct copy of a kept one above it. It matches no kept photo above
-// that one, or above itself if it's kept, apart from shallower ones.
+// that one, or above itself if it's kept, apart from those that can't replace it.
 pub spec fn is_final(status: Status, at: Size, statuses: [Status], photos: [Photo]) -> Bool {
   spec first = if status is :removed(entry) { entry.position } else { at }
   (status is :kept
