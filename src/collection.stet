@@ -111,6 +111,10 @@ fn Collection.look_in(edit self, place: Path, aside: FileId?, edit plan: Plan) {
     return plan.add_named(place, Found { name: place.display(), id: id_of(stat), size: stat.size })
   }
 
+  @look_in_folder(place, aside, edit plan)
+}
+
+fn Collection.look_in_folder(edit self, place: Path, aside: FileId?, edit plan: Plan) {
   var tree = listing.list_tree(place, left_out: aside)
   @passed_over.extend(tree.others)
   for (path, reason) in tree.unreadable {
@@ -184,10 +188,12 @@ fn open_below(place: Path, below: Str) -> io.Folder {
   if below.is_empty() { top } else { top.subfolder(below.trim_suffix("/")) }
 }
 
-// Fails only if one of `places` itself can't be found or listed. Nothing in the folder `aside` is
-// searched or counted.
-pub fn gather(places: [Path], aside: FileId? = none) -> Collection {
+// Searches the folders of `originals`, and then `places`. Fails only if one of those itself can't
+// be found or listed. Nothing in the folder `aside` is searched or counted.
+pub fn gather(places: [Path], aside: FileId? = none, originals: [Path] = []) -> Collection {
   var collection = Collection {}, plan = Plan {}
+  for folder in originals { collection.look_in_folder(folder, aside, edit plan) }
+  original_ids = plan.seen
   for place in places { collection.look_in(place, aside, edit plan) }
   Plan { jobs, seen } = take plan
   var photos = List<Photo>()
@@ -208,6 +214,7 @@ pub fn gather(places: [Path], aside: FileId? = none) -> Collection {
 
   failures.sort_by(((number, _)) => number)
   for (_, file) in failures { collection.unreadable.push(file) }
+  for edit photo in all { photo.is_original = original_ids.has(photo.stamp.id) }
   collection.photos = all
   collection
 }

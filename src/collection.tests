@@ -165,3 +165,24 @@ test "a photo's stamp fits its file until that's touched in any way" {
 
   expect file.stamp() != stamp
 }
+
+fn Collection.originals(self) -> Text {
+  @photos.filter(photo => photo.is_original).map(photo => photo.name).sorted().join(" ")
+}
+
+test "a file in a folder of originals is an original, and goes by its name there" {
+  make_album()
+  file_details.make_hard_link("album/old/B.PGM", "album/0.pgm")
+  file_details.make_symlink("../a.ppm", "album/old/soft.ppm")
+  file_details.make_symlink("album/old", "alias")
+  found = gather(["album/0.pgm", "album"], originals: ["alias", "album/old"])
+  expect found.names() == "album/a.ppm alias/B.PGM"
+  expect found.originals() == "alias/B.PGM"
+  expect gather(["album"]).originals() == ""
+}
+
+test "a folder of originals has to be a folder" {
+  make_album()
+  expect gather(["album"], originals: ["nowhere"]) fails io.Error { reason: :missing, .. }
+  expect gather(["album"], originals: ["album/a.ppm"]) fails io.Error { reason: :not_folder, .. }
+}

@@ -1,4 +1,5 @@
-// dupes [--move-to ASIDE | --put-back ASIDE] PATH...
+// dupes [--originals FOLDER]... [--move-to ASIDE] PATH...
+// dupes --put-back ASIDE PATH...
 //
 // Exits with 1 if some files couldn't be read or moved, and with 2 if the work couldn't start.
 import cli
@@ -17,12 +18,18 @@ type Places = List<cli.File> where it.size > 0
 // files and folders, and recommends which to keep. Without an option, it never changes a file.
 data Options {
   places: Places,
-  move_to: cli.File?,   // after the report, move the copies in these folders into ASIDE
-  put_back: cli.File?,  // compare nothing, and move back what ASIDE holds for these folders
-} where move_to is none or put_back is none, "--move-to and --put-back can't be used together"
+  originals: List<cli.File>,  // search FOLDER first, and keep every picture in it
+  move_to: cli.File?,         // after the report, move the copies in these folders into ASIDE
+  put_back: cli.File?,        // compare nothing, and move back what ASIDE holds for these folders
+}
+  where move_to is none or put_back is none, "--move-to and --put-back can't be used together",
+    originals.is_empty() or put_back is none, "--originals and --put-back can't be used together"
 
 Options is cli.Cli {
-  places as "PATH", move_to as "--move-to ASIDE", put_back as "--put-back ASIDE"
+  places as "PATH",
+  originals as "--originals FOLDER",
+  move_to as "--move-to ASIDE",
+  put_back as "--put-back ASIDE"
 }
 
 // Files are only ever moved, and folders made. Nothing is written, replaced or removed.
@@ -42,8 +49,8 @@ fn print_report(edit found: Collection) -> List<Removal> {
   removals
 }
 
-fn search(places: [Path]) -> u8 {
-  var found = collection.gather(places)
+fn search(originals: [Path], places: [Path]) -> u8 {
+  var found = collection.gather(places, originals: originals)
   _ = print_report(edit found)
   if found.unreadable.is_empty() { 0 } else { 1 }
 }
@@ -54,9 +61,9 @@ fn print_left(files: [Left]) {
   }
 }
 
-fn move_to(folder: Path, as_typed: Str, places: [Path]) -> u8 {
-  aside.check(folder, places)
-  var found = collection.gather(places, aside.make(folder))
+fn move_to(folder: Path, as_typed: Str, originals: [Path], places: [Path]) -> u8 {
+  aside.check(folder, originals + places)
+  var found = collection.gather(places, aside.make(folder), originals)
   removals = print_report(edit found)
   if Stdout.flush() is :failed(reason) {
     return io.report(1, "dupes: nothing was moved, since the report was lost: {reason}")
@@ -84,9 +91,13 @@ fn run(options: Options) -> u8 {
   }
 
   places = options.places.map(place => place.path())
-  if options.move_to is some(folder) { return move_to(folder.path(), folder.text(), places) }
+  originals = options.originals.map(folder => folder.path())
+  if options.move_to is some(folder) {
+    return move_to(folder.path(), folder.text(), originals, places)
+  }
+
   if options.put_back is some(folder) { return put_back(folder.path(), places) }
-  search(places)
+  search(originals, places)
 }
 
 fn main() -> u8 {

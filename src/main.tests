@@ -406,9 +406,10 @@ test "nothing is moved if nobody got the report" with scenarios {
   })
 }
 
-test "the help shows both options" with scenarios {
+test "the help shows each option" with scenarios {
   with_tool(() => {
-    expect run_command("--help").stdout.contains(each("--move-to ASIDE", "--put-back ASIDE"))
+    expect run_command("--help").stdout
+      .contains(each("--move-to ASIDE", "--put-back ASIDE", "--originals FOLDER"))
   })
 }
 
@@ -512,5 +513,136 @@ test "two runs at once never move both a copy and its keeper" with scenarios {
     if operation == last_operation { expect second is none }
     expect io.exists("p/a.pgm") != io.exists("q/a.pgm")
     expect snapshot_without_aside() == before
+  })
+}
+
+test "an original is kept in place of a grainy edit that scores as sharper" with scenarios {
+  with_tool(() => {
+    smooth = ["00", "HH", "dd", "zz"].map(pair => pair.repeat(16)).join("")
+    grainy = [".2", "FJ", "bf", "x|"].map(pair => pair.repeat(16)).join("")
+    write_file("camera/2019/beach.pgm", "P5 64 2 255\n{smooth}")
+    write_file("web/grainy.pgm", "P5 64 2 255\n{grainy}")
+    (command, kept, removed) = each(
+      ("--originals camera web", "camera/2019/beach.pgm", "web/grainy.pgm"),
+      ("camera web", "web/grainy.pgm", "camera/2019/beach.pgm"),
+    )
+    stdout = """
+      Group 1 wastes 140 B
+        keep         64x2     140 B  {kept}
+        remove       64x2     140 B  {removed}  (0 bits apart)
+
+      Compared 2 pictures.
+      Found 1 copy in 1 group, wasting 140 B (140 bytes).
+
+      """
+    expect run_command(command) == CommandResult { stdout }
+  })
+}
+
+test "a FOLDER may lie inside a PATH, whose other pictures are grouped as usual" with scenarios {
+  with_tool(() => {
+    for name in ["p/camera/large.pgm", "p/l.pgm"] { write_file(name, shallow_4x4) }
+    for name in ["p/camera/small.pgm", "p/camera-old/small.pgm"] { write_file(name, shallow_2x2) }
+    write_file("p/wide.pgm", "P5 6 2 255\n00zzHH00zzHH")
+    write_file("p/thin.pgm", "P5 3 1 255\n0zH")
+    stdout = """
+      Group 1 wastes 42 B
+        keep          4x4      27 B  ./p/camera/large.pgm
+        remove        4x4      27 B  p/l.pgm  (0 bits apart)
+        remove        2x2      15 B  p/camera-old/small.pgm  (smaller, 0 bits apart)
+
+      Group 2 wastes 14 B
+        keep          6x2      23 B  p/wide.pgm
+        remove        3x1      14 B  p/thin.pgm  (smaller, 0 bits apart)
+
+      Compared 6 pictures.
+      Found 3 copies in 2 groups, wasting 56 B (56 bytes).
+
+      """
+    expect run_command("--originals ./p/camera p") == CommandResult { stdout }
+  })
+}
+
+test "a PATH inside a FOLDER holds only originals" with scenarios {
+  with_tool(() => {
+    write_file("p/large.pgm", shallow_4x4)
+    write_file("p/old/small.pgm", shallow_2x2)
+    expect run_command("--originals p p/old")
+      == CommandResult { stdout: "Compared 2 pictures.\nFound no copies.\n" }
+  })
+}
+
+test "a picture isn't removed for a smaller or shallower original" with scenarios {
+  with_tool(() => {
+    write_file("camera/a.pgm", shallow_2x2)
+    write_file("web/a.pgm", each(shallow_4x4, deep_2x2))
+    expect run_command("--originals camera web")
+      == CommandResult { stdout: "Compared 2 pictures.\nFound no copies.\n" }
+  })
+}
+
+test "the copies of several FOLDERs' originals are set aside, and put back" with scenarios {
+  with_tool(() => {
+    for name in ["scans/a", "phone/a", "a"] { write_file("p/{name}.pgm", shallow_2x2) }
+    for name in ["scans/wall", "scans/wall2", "w", "w2"] {
+      write_file("p/{name}.pgm", "P5 2 2 255\ndddd")
+    }
+
+    before = snapshot()
+    stdout = """
+      Group 1 wastes 30 B
+        keep          2x2      15 B  p/scans/wall.pgm
+        remove        2x2      15 B  p/w.pgm  (nearly blank, identical pixels)
+        remove        2x2      15 B  p/w2.pgm  (nearly blank, identical pixels)
+
+      Group 2 wastes 15 B
+        keep          2x2      15 B  p/phone/a.pgm
+        remove        2x2      15 B  p/a.pgm  (0 bits apart)
+
+      Compared 7 pictures.
+      Found 3 copies in 2 groups, wasting 45 B (45 bytes).
+      Moved 3 copies (45 bytes) to aside.
+
+      """
+    expect run_command("--originals p/scans --originals p/phone --move-to aside p")
+      == CommandResult { stdout }
+    refused = run_command("--originals p/scans --put-back aside p")
+    expect refused.exit_code == 2 and refused.stdout == ""
+    expect refused.stderr.contains("--originals and --put-back can't be used together")
+    expect run_command("--put-back aside p") == CommandResult { stdout: "Put back 3 files.\n" }
+    expect snapshot() == before
+  })
+}
+
+test "a FOLDER that isn't one is refused, and nothing is printed, made or moved" with scenarios {
+  folder = each("nowhere", "p/large.pgm", "p/best.pgm", "broken")
+  option = each("", "--move-to new")
+  with_tool(() => {
+    write_linked_folder()
+    write_link("nowhere", "broken")
+    before = snapshot()
+    refused = run_command("--originals in --originals {folder} {option} p")
+    expect refused.exit_code == 2 and refused.stdout == ""
+    expect refused.stderr.starts_with("dupes: ") and refused.stderr.contains(folder)
+    expect snapshot() == before and not io.exists("new")
+  })
+}
+
+test "a FOLDER has to meet a PATH's conditions for a move, and isn't a PATH" with scenarios {
+  rest = each(
+    "aside/p --move-to aside p",
+    "aside --move-to aside p",
+    "p/../in --move-to new p",
+    "/here/in --move-to new p",
+    "p --move-to new",
+    "p",
+  )
+  with_tool(() => {
+    write_linked_folder()
+    write_file("aside/p/large.pgm", shallow_4x4)
+    before = snapshot()
+    refused = run_command("--originals {rest}")
+    expect refused.exit_code == 2 and refused.stdout == "" and refused.stderr.starts_with("dupes: ")
+    expect snapshot() == before and not io.exists("new")
   })
 }
