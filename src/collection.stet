@@ -95,7 +95,10 @@ fn unseen(take files: List<Found>, edit seen: Set<FileId>) -> List<Found> {
   fresh
 }
 
-fn Collection.look_in(edit self, place: Path, aside: FileId?, edit plan: Plan) {
+// The folders that aren't entered: ASIDE, and those of originals once they've been searched.
+data Bounds { aside: FileId?, left_out: List<FileId> = [] }
+
+fn Collection.look_in(edit self, place: Path, bounds: Bounds, edit plan: Plan) {
   stat = io.stat(place) else fail io.error(place, :missing)
 
   // Removing a link frees nothing. It's counted by its own id, as it is inside a folder.
@@ -111,18 +114,18 @@ fn Collection.look_in(edit self, place: Path, aside: FileId?, edit plan: Plan) {
     return plan.add_named(place, Found { name: place.display(), id: id_of(stat), size: stat.size })
   }
 
-  @look_in_folder(place, aside, edit plan)
+  @look_in_folder(place, bounds, edit plan)
 }
 
-fn Collection.look_in_folder(edit self, place: Path, aside: FileId?, edit plan: Plan) {
-  var tree = listing.list_tree(place, left_out: aside)
+fn Collection.look_in_folder(edit self, place: Path, bounds: Bounds, edit plan: Plan) {
+  var tree = listing.list_tree(place, bounds.left_out)
   @passed_over.extend(tree.others)
   for (path, reason) in tree.unreadable {
     @unreadable.push(Unreadable { name: prefix_of(place) + path, reason })
   }
 
   for batch in take tree.batches {
-    if aside is not none { @spots.add(place, batch) }
+    if bounds.aside is not none { @spots.add(place, batch) }
     plan.add_batch(place, batch)
   }
 }
@@ -191,10 +194,26 @@ fn open_below(place: Path, below: Str) -> io.Folder {
 // Searches the folders of `originals`, and then `places`. Fails only if one of those itself can't
 // be found or listed. Nothing in the folder `aside` is searched or counted.
 pub fn gather(places: [Path], aside: FileId? = none, originals: [Path] = []) -> Collection {
-  var collection = Collection {}, plan = Plan {}
-  for folder in originals { collection.look_in_folder(folder, aside, edit plan) }
+  var collection = Collection {}, plan = Plan {}, bounds = Bounds { aside }
+  if aside is some(id) { bounds.left_out.push(id) }
+  for folder in originals {
+    collection.look_in_folder(folder, bounds, edit plan)
+    bounds.left_out.push(listing.id_of_folder(io.Folder.open_to_read(folder)))
+  }
+
+  // A second look at one of those folders could find a picture that the first missed, such as a new
+  // one. So the places inside them hold originals too, and the other places don't enter them.
+  var elsewhere = List<Path>()
+  for place in places {
+    if originals.any(folder => io.is_within(place, folder)) {
+      collection.look_in(place, bounds, edit plan)
+    } else {
+      elsewhere.push(place)
+    }
+  }
+
   original_ids = plan.seen
-  for place in places { collection.look_in(place, aside, edit plan) }
+  for place in elsewhere { collection.look_in(place, bounds, edit plan) }
   Plan { jobs, seen } = take plan
   var photos = List<Photo>()
   photos.reserve(seen.size)

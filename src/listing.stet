@@ -80,13 +80,13 @@ fn list_below(top: io.Folder, folder: Subfolder) -> Listing {
 }
 
 // Fails only if `place` itself can't be listed. The batches are in the order of their paths. The
-// folder that's `left_out` isn't entered.
-pub fn list_tree(place: Path, left_out: FileId? = none) -> Listing {
+// folders that are `left_out` aren't entered.
+pub fn list_tree(place: Path, left_out: [FileId] = []) -> Listing {
   entries = io.list(place)
   top = io.Folder.open_to_read(place)
   var whole = Listing(Subfolder { below: "", id: id_of_folder(top) }, entries)
   while not whole.subfolders.is_empty() {
-    whole.subfolders.retain(folder => folder.id != left_out)
+    whole.subfolders.retain(folder => not left_out.has(folder.id))
     level = replace(edit whole.subfolders, [])
     for part in take cores.map(level, folder => list_below(top, folder)) {
       Listing { batches, others, unreadable, subfolders } = take part

@@ -646,3 +646,43 @@ test "a FOLDER has to meet a PATH's conditions for a move, and isn't a PATH" wit
     expect snapshot() == before and not io.exists("new")
   })
 }
+
+// Both PATHs lead into the FOLDER a second time.
+const overlapping_move = "--originals p/camera --move-to aside p p/camera/2019"
+
+test "an original stays even if the disk fails as its folder is listed" with scenarios {
+  with_tool(() => {
+    write_file("p/large.pgm", shallow_4x4)
+    write_file("p/camera/2019/may/small.pgm", shallow_2x2)
+    ended = simulate(except: [:power_loss], () => run_command(overlapping_move))
+    expect not ended.stdout.contains("remove") and io.exists("p/camera/2019/may/small.pgm")
+  })
+}
+
+test "a picture that's saved in a FOLDER at any moment stays" with scenarios {
+  operation = each(1..=last_operation)
+  with_tool(() => {
+    write_file("p/large.pgm", shallow_4x4)
+    write_file("p/camera/2019/notes.txt", "notes\n")
+    (ended, was_saved) = sim.pause_at_file_operation(
+      operation,
+      1m,
+      () => run_command(overlapping_move),
+      _ => write_file("p/camera/2019/small.pgm", shallow_2x2),
+    )
+
+    if operation == last_operation { expect was_saved is none }
+    expect ended.stdout.ends_with("Found no copies.\nMoved 0 copies (0 bytes) to aside.\n")
+  })
+}
+
+test "a named picture in a FOLDER is an original, whatever its extension" with scenarios {
+  with_tool(() => {
+    write_file("web/large.pgm", shallow_4x4)
+    write_file("camera/scan.dat", shallow_2x2)
+    file_details.make_hard_link("camera/scan.dat", "web/scan.pgm")
+    expect run_command("--originals camera web ./camera/scan.dat") == CommandResult {
+      stdout: "Compared 2 pictures, and passed over 1 other file.\nFound no copies.\n",
+    }
+  })
+}
