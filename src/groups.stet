@@ -12,9 +12,13 @@ spec fn is_no_worse(a: Picture, b: Picture) -> Bool {
   a.sharpness >= b.sharpness
 }
 
+spec fn may_precede(a: Photo, b: Photo) -> Bool {
+  if a.is_original != b.is_original { a.is_original } else { is_no_worse(a.picture, b.picture) }
+}
+
 spec fn is_ranked(photos: [Photo]) -> Bool {
   every j in 0..photos.size {
-    every i in 0..j { is_no_worse(photos[i].picture, photos[j].picture) }
+    every i in 0..j { may_precede(photos[i], photos[j]) }
   }
 }
 
@@ -38,12 +42,15 @@ pub fn rank(edit photos: [Photo]) {
 // `duplicate` and `keeper` are positions in the ranked list.
 pub data Removal { duplicate: Size, keeper: Size, way: Orientation, distance: Int }
 
-// The duplicate directly matches the keeper, which is ranked above it and is at least as deep. The
-// distance is the plain count for those two pictures, and is within the limit.
+// The duplicate isn't an original. It directly matches the keeper, which is ranked above it and is
+// at least as large and deep. The distance is the plain count for those two pictures, and is within
+// the limit.
 pub spec fn is_justified(removal: Removal, photos: [Photo]) -> Bool {
   if not removal.keeper < removal.duplicate < photos.size { return false }
   (mine, theirs) = (photos[removal.duplicate].picture, photos[removal.keeper].picture)
-  mine.is_copy_of(theirs, removal.way)
+  not photos[removal.duplicate].is_original
+    and mine.is_copy_of(theirs, removal.way)
+    and theirs.layout.width * theirs.layout.height >= mine.layout.width * mine.layout.height
     and theirs.layout.max_value >= mine.layout.max_value
     and removal.distance == mine.bits_apart(theirs, removal.way)
     and removal.distance <= 40
@@ -58,7 +65,8 @@ pub spec fn are_safe(removals: [Removal], photos: [Photo]) -> Bool {
   (every removal in removals {
     is_justified(removal, photos)
       and not is_removed(removal.keeper, removals)
-      and is_no_worse(photos[removal.keeper].picture, photos[removal.duplicate].picture)
+      and (photos[removal.keeper].is_original
+        or is_no_worse(photos[removal.keeper].picture, photos[removal.duplicate].picture))
   }) and every i in 1..removals.size { removals[i - 1].duplicate < removals[i].duplicate }
 }
 
@@ -92,8 +100,8 @@ pub fn removals(photos: [Photo], per_round: RoundSize = search.round_size) -> Li
     }
   }
 
-  // A photo that matches a kept one above it, which is at least as deep, is removed, and goes with
-  // the best such one.
+  // Unless it's an original, a photo that matches a kept one above it, which is at least as large
+  // and deep, is removed, and goes with the first such one.
   // - This leaves out a pair that the estimate misjudges. That it never does is only tested.
   claim every at in 0..photos.size {
     every original: Entry {
@@ -102,6 +110,25 @@ pub fn removals(photos: [Photo], per_round: RoundSize = search.round_size) -> Li
           and not is_removed(original.position, result) {
         any removal in result {
           removal.duplicate == at and removal.keeper <= original.position
+        }
+      }
+    }
+  }
+
+  // No original is removed.
+  claim every at, photo in photos { not (photo.is_original and is_removed(at, result)) }
+
+  // A photo that an original can replace goes with an original that's no worse, whatever its own
+  // sharpness and name, and whatever else it matches.
+  claim every at in 0..photos.size {
+    every entry: Entry {
+      if is_ranked(photos)
+          and is_findable(photos, at, entry)
+          and photos[entry.position].is_original {
+        any removal in result {
+          removal.duplicate == at
+            and photos[removal.keeper].is_original
+            and is_no_worse(photos[removal.keeper].picture, photos[entry.position].picture)
         }
       }
     }

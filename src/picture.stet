@@ -147,6 +147,10 @@ pub fn Picture.pixel_count(self) -> Int { @layout.width * @layout.height }
 pub fn Picture.depth(self) -> MaxValue { @layout.max_value }
 
 pub fn Picture.is_as_large_and_deep_as(self, other: Picture) -> Bool {
+  claim result
+    == (@layout.width * @layout.height >= other.layout.width * other.layout.height
+      and @layout.max_value >= other.layout.max_value)
+
   @pixel_count() >= other.pixel_count() and @depth() >= other.depth()
 }
 

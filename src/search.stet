@@ -54,7 +54,7 @@ inline fn first_match(
   suspects: [Entry],
 ) -> Entry? {
   proved require screen.is_for(photos, lineup), statuses.size == photos.size
-  proved require is_detailed(photos, at)
+  proved require may_seek(photos, at)
   proved require every entry in suspects {
     lineup.has(photos, entry.position) and entry.is_close_to(photos, at)
   }
@@ -88,7 +88,7 @@ fn search_batch(
   batch: [Size],
 ) -> List<Entry?> {
   proved require is_ready(photos, lineup, roster), statuses.size == photos.size
-  proved require batch.size <= largest_batch, every at in batch { is_detailed(photos, at) }
+  proved require batch.size <= largest_batch, every at in batch { may_seek(photos, at) }
   claim never panics
   claim result.size == batch.size
   claim every i, at in batch { is_first_on(result[i], roster, photos, statuses, at) }
@@ -123,7 +123,7 @@ fn first_matches(
   seekers: [Size],
 ) -> List<Entry?> {
   proved require is_ready(photos, lineup, roster), statuses.size == photos.size
-  proved require every at in seekers { is_detailed(photos, at) }
+  proved require every at in seekers { may_seek(photos, at) }
   claim never panics
   claim result.size == seekers.size
   claim every i, at in seekers { is_first_on(result[i], roster, photos, statuses, at) }
@@ -305,7 +305,7 @@ fn first_statuses(photos: [Photo]) -> List<Status> {
     }
   }
 
-  proof blanks_are_settled(statuses, photos, keepers)
+  proof first_are_sound(statuses, photos, keepers)
   statuses
 }
 

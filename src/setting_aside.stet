@@ -100,6 +100,9 @@ pub fn set_aside(found: Collection, removals: [Removal], aside: Path) -> Outcome
     removals.has(removal) and every other in removals { other.keeper != removal.duplicate }
   }
 
+  // No original is set aside.
+  claim before move_copy(_, removal, _) { not found.photos[removal.duplicate].is_original }
+
   claim never uses Spot.move_to except [move_copy]
 
   var outcome = Outcome {}

@@ -7,6 +7,10 @@ spec fn is_ready(photos: [Photo], lineup: Lineup, roster: Roster) -> Bool {
     and every entry: Entry { not roster.has(entry) or lineup.has(photos, entry.position) }
 }
 
+spec fn may_seek(photos: [Photo], at: Int) -> Bool {
+  is_detailed(photos, at) and not photos[at].is_original
+}
+
 spec fn may_try(statuses: [Status], at: Int, other: Int) -> Bool {
   0 <= at < statuses.size
     and statuses[at] is :seeking(from)
@@ -88,11 +92,11 @@ spec fn is_true(statuses: [Status], photos: [Photo], at: Size, from: Int) -> Boo
   if at >= statuses.size { return false }
   match statuses[at] {
     :seeking(start) => {
-      at >= from and is_detailed(photos, at) and is_clear(statuses, photos, at, max(start, from))
+      at >= from and may_seek(photos, at) and is_clear(statuses, photos, at, max(start, from))
     }
     :in_doubt(entry) => {
       entry.position >= from
-        and is_detailed(photos, at)
+        and may_seek(photos, at)
         and is_first_match(entry, statuses, photos, at)
     }
     :removed(entry) =>
@@ -113,7 +117,7 @@ spec fn is_between_rounds(statuses: [Status], photos: [Photo], end: Int) -> Bool
     if at < end {
       is_settled(status)
     } else {
-      status is :seeking(_) | :removed(_) or (status is :kept and not is_detailed(photos, at))
+      status is :seeking(_) | :removed(_) or (status is :kept and not may_seek(photos, at))
     }
   }
 }
@@ -243,7 +247,7 @@ proof fn settled_is_final(statuses: [Status], photos: [Photo], at: Size) {
   claim is_final(statuses[at], at, statuses, photos)
 }
 
-// ---- Nearly blank photos
+// ---- Originals and nearly blank photos
 
 spec fn key_of(photo: Photo) -> (Layout, Digest)? {
   if photo.picture.look is :blank(digest) { (photo.picture.layout, digest) } else { none }
@@ -255,13 +259,18 @@ spec fn starts_as(
   at: Int,
   keepers: Map<(Layout, Digest), Size>,
 ) -> Bool {
-  key = key_of(photo) else return status == :seeking(0)
+  key = key_of(photo) else return status == if photo.is_original { :kept } else { :seeking(0) }
   keepers.get(key) is some(keeper)
     and keeper <= at
-    and status == if keeper < at { :removed(Entry { position: keeper, way: :same }) } else { :kept }
+    and status
+      == if keeper < at and not photo.is_original {
+        :removed(Entry { position: keeper, way: :same })
+      } else {
+        :kept
+      }
 }
 
-proof fn blanks_are_settled(
+proof fn first_are_sound(
   statuses: [Status],
   photos: [Photo],
   keepers: Map<(Layout, Digest), Size>,
