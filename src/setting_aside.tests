@@ -141,3 +141,41 @@ test "just the copies move, under all their names, and putting back undoes it" (
   expect putting_back.put_back(folder, places) == putting_back.Outcome { files: held.size }
   expect all_files() == before
 }
+
+// The files that a plain walk finds below these folders.
+fn ids_below(folders: [Path]) -> Set<(Int, Int)> {
+  var ids = Set<(Int, Int)>()
+  for folder in folders {
+    files = io.walk(folder, _ => true).filter(entry => entry.stat.kind == :file)
+    ids.extend(files.map(file => listing.id_of(file.stat)))
+  }
+
+  ids
+}
+
+test "no file in a FOLDER is listed or moved, under any of its names" (
+  files: Picks,
+  chosen: NamedPicks,
+  named: NamedPicks,
+) {
+  make_drawn_album(files)
+  spellings: List<Path> = ["p", "./p/", "p/a", "q", "alias", "alias/p", "p/to-q", "."]
+  originals = chosen.map(pick => spellings[pick % 8])
+  places = named.map(pick => spellings[pick % 8])
+  (before, precious) = (all_files(), ids_below(originals))
+  var found = collection.gather(places, aside.make("aside"), originals)
+  for photo in found.photos { expect photo.is_original == precious.has(photo.stamp.id) }
+
+  groups.rank(edit found.photos)
+  removals = groups.removals(found.photos)
+  expect not removals.any(removal => precious.has(found.photos[removal.duplicate].stamp.id))
+  outcome = set_aside(found, removals, "aside")
+  expect outcome.copies == removals.size and outcome.left.is_empty()
+  after = all_files()
+  for name, stat in before {
+    if precious.has(listing.id_of(stat)) { expect after.get(name) == stat }
+  }
+
+  expect putting_back.put_back("aside", places).left.is_empty()
+  expect all_files() == before
+}

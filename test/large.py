@@ -14,8 +14,8 @@ def save(path, width, height, pixels):
         file.write(b"P5 %d %d 255\n" % (width, height) + pixels)
 
 
-def keepers_by_removal(folder):
-    report = subprocess.check_output([os.environ["PROGRAM"], folder], text=True)
+def keepers_by_removal(*args):
+    report = subprocess.check_output([os.environ["PROGRAM"], *args], text=True)
     found = {}
     for words in map(str.split, report.splitlines()):
         if words[:1] == ["keep"]:
@@ -38,6 +38,14 @@ for n in range(20_000):
         save(f"many/{n}-turned.pgm", 16, 16, pixels[::-1])
         expected[f"many/{n}-turned.pgm"] = f"many/{n}.pgm"
 assert keepers_by_removal("many") == expected
+
+# Those as originals, over many rounds. They all stay, and take the copies that have shorter paths.
+expected = {}
+for n in range(1, 20_000, 10):
+    with open(f"many/{n}.pgm", "rb") as file:
+        save(f"e/{n}.pgm", 16, 16, file.read()[-256:])
+    expected[f"e/{n}.pgm"] = f"many/{n}.pgm"
+assert keepers_by_removal("--originals", "many", "e") == expected
 
 rows = [random.randbytes(60) for _ in range(40)]
 save("large/small.pgm", 60, 40, b"".join(rows))

@@ -75,3 +75,26 @@ code=0
 "$PROGRAM" --move-to aside p > /dev/full 2> ../err || code=$?
 test "$code" = 1
 files | diff ../before -
+
+# An original stays under all its names, even if its FOLDER is a link that leads out of a PATH.
+ln q/odd* p/0.pgm
+files > ../before
+"$PROGRAM" --originals p/to-q --move-to aside p > ../out
+diff - ../out <<'END'
+Group 1 wastes 15 B
+  keep          2x2      15 B  "p/to-q/odd\n\xff.pgm"
+  remove        2x2      15 B  p/a/small.pgm  (0 bits apart)
+
+Compared 3 pictures, and passed over 3 other files.
+Found 1 copy in 1 group, wasting 15 B (15 bytes).
+Moved 1 copy (15 bytes) to aside.
+END
+test "$("$PROGRAM" --put-back aside p)" = 'Put back 2 files.'
+files | diff ../before -
+
+# A pipe isn't a FOLDER, and nothing waits for it.
+code=0
+"$PROGRAM" --originals ../album/pipe.pgm p > ../out 2> ../err || code=$?
+test "$code" = 2
+test ! -s ../out
+echo "dupes: \"../album/pipe.pgm\": it isn't a folder" | diff - ../err
