@@ -30,6 +30,23 @@ is never suggested for removal under a shallower one, so a 16-bit master and its
 both stay. Depth is the maximum value in the header, so 4095 is deeper than 1023. **The header alone
 decides:** an 8-bit picture that was saved again at 16 bits counts as 16-bit.
 
+## Saying where your originals are
+A darkened or grainy edit often scores as sharper than the picture that it was made from. To keep
+your own files whatever they score, name their folders:
+
+    tmp/dupes --originals camera --originals scans web backups
+
+Each FOLDER is searched first, in that order, and may lie inside a PATH. Every picture in one is an
+original, whatever other names its file has.
+
+- An original is never listed for removal or moved. Originals that match each other all stay.
+- A picture elsewhere that matches an original is listed under it, even if it's sharper or has a
+  shorter path. If it matches several, it goes with the best. The rest are grouped as usual.
+- **No picture is listed under an original that has fewer pixels or less depth.** Both stay.
+- It works with `--move-to`, where each FOLDER has to meet a PATH's conditions, below.
+- It exits with 2 and does nothing if a FOLDER is missing or isn't a folder, if there's no PATH, or
+  if you also give `--put-back`. A named link to a folder is followed.
+
 ## Setting the copies aside
     tmp/dupes --move-to tmp/aside tmp/demo
 
@@ -56,16 +73,17 @@ file's place in ASIDE is its reported path, without any leading slash or `.` par
   They aren't synced, so a power cut may undo the latest. On a disk such as NFS, which can't rename
   without replacing, a kill may leave a file under both names.
 - Each PATH has to be a folder outside ASIDE, with no `..` part, and they have to be all absolute or
-  all relative. Otherwise it exits with 2 and does nothing, as it does if you give both options, if
-  ASIDE isn't a folder, or if there's no ASIDE to put back from.
+  all relative. Otherwise it exits with 2 and does nothing, as it does if you give both `--move-to`
+  and `--put-back`, if ASIDE isn't a folder, or if there's no ASIDE to put back from.
 
 ## How it works
 1. Each picture is shrunk to a 32x32 color thumbnail, which gives a 256-bit fingerprint of its light
    and dark areas. A large picture is streamed, so it's never held whole.
-2. The pictures are ranked by size, depth and sharpness, and settled about 2,000 at a time. Those
-   that are kept are laid out in all eight orientations, and SIMD counts the differing bits between
-   them and each picture below, 512 at a time. Pairs that can't change the result aren't counted:
-   most of those with different proportions, and those with a picture that's already settled as a copy.
+2. The pictures are ranked by size, depth and sharpness, with any originals first, and settled about
+   2,000 at a time. Those that are kept are laid out in all eight orientations, and SIMD counts the
+   differing bits between them and each picture below, 512 at a time. Pairs that can't change the
+   result aren't counted: most of those with different proportions, those of two originals, and those
+   with a picture that's already settled as a copy.
 3. A pair within 40 bits matches if it has the same proportions, one brightness curve turns one
    thumbnail into the other, and each of their 16 patches has the same detail. Quick bounds on that
    curve rule out nearly all look-alikes before it's fitted. Nearly blank pictures are compared by
@@ -83,22 +101,28 @@ of bursts, 53 of a fixed camera's 4,000 frames, and one unrelated picture. Copie
 burnt out or roughly shrunk may be missed.
 
 ## What's proved
-These proofs start from each picture's header, fingerprint, thumbnail and sharpness score.
+These proofs start from each picture's header, fingerprint, thumbnail and sharpness score, and from
+whether it's marked as an original.
 
 - **Distances.** The vector code picks just the pairs that a count of the bits one at a time puts
   within the limit. A removal's distance is that count for its two pictures, with the keeper turned
   the way that the removal says, and is at most 40.
 - **Removals are direct.** Each one passes the match rule directly against its keeper. The keeper
   isn't removed, is at least as deep, and has at least as many pixels. If the two are equal in both,
-  the keeper's sharpness score is no lower. Nothing is removed twice, and no other list of removals
-  can reach the report. A thumbnail with any color is never grouped with one that has none. **That
-  the match rule tells different pictures apart is only tested,** and so is that it never trades a
-  picture for a burnt-out copy.
-- **Copies are found,** with one exception. A picture that matches a kept one above it, which is at
-  least as deep, is removed, and goes with the best such one. So the rounds, and the shape, outline
-  and witness shortcuts, lose no match. The exception is a pair that the estimate of the brightness
-  curve wrongly rules out (`is_misjudged` in src/screen.stet). **That there's no such pair is only
-  tested,** on copies that only just pass, since it rests on bounds for the rounding of floats.
+  the keeper is an original, or its sharpness score is no lower. Nothing is removed twice, and no
+  other list of removals can reach the report. A thumbnail with any color is never grouped with one
+  that has none. **That the match rule tells different pictures apart is only tested,** and so is
+  that it never trades a picture for a burnt-out copy.
+- **Copies are found,** with one exception. A picture that isn't an original and matches a kept one
+  above it, which is at least as large and deep, is removed, and goes with the highest ranked such
+  one. So the rounds, and the shape, outline and witness shortcuts, lose no match. The exception is a
+  pair that the estimate of the brightness curve wrongly rules out (`is_misjudged` in
+  src/screen.stet). **That there's no such pair is only tested,** on copies that only just pass,
+  since it rests on bounds for the rounding of floats.
+- **Originals.** A picture that's marked as an original is never among the removals that are reported
+  or set aside. With the same exception, any other that matches an original with at least its pixels
+  and depth is removed, and goes with the best such original by size, depth and sharpness. **That
+  just the files in the FOLDERs are marked, by whichever name they're found, is only tested.**
 - **The search always ends, and never panics,** whatever the pictures are. It can still run out of
   memory. Parsing a header and rescaling samples can't panic either, but the rest of reading a
   picture, and writing the report, keep some checks at run time.
