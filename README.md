@@ -98,57 +98,52 @@ to be checked: 3,000 scanned pages that are laid out alike take about 14 s.
 on a form or the shift between two shots of a burst, may not be seen. That's likeliest in pictures
 of a few hundred pixels or less. On bench/collection.c it wrongly suggests removing about 4,900 shots
 of bursts, 53 of a fixed camera's 4,000 frames, and one unrelated picture. Copies that are badly
-burnt out or roughly shrunk may be missed.
+burnt out or roughly shrunk may be missed. **Full-size letters, statements or screenshots that share
+a layout can be taken for copies, even if all their text differs.** That's a bug, in REVIEWS.md.
 
 ## What's proved
-These proofs start from each picture's header, fingerprint, thumbnail and sharpness score, and from
-whether it's marked as an original.
+The proofs start from what was read of each picture: its header, fingerprint, thumbnail, sharpness
+score and file size, and whether it's marked as an original. Getting those right is only tested.
 
-- **Distances.** The vector code picks just the pairs that a count of the bits one at a time puts
-  within the limit. A removal's distance is that count for its two pictures, with the keeper turned
-  the way that the removal says, and is at most 40.
-- **Removals are direct.** Each one passes the match rule directly against its keeper. The keeper
-  isn't removed, is at least as deep, and has at least as many pixels. If the two are equal in both,
-  the keeper is an original, or its sharpness score is no lower. Nothing is removed twice, and no
-  other list of removals can reach the report. A thumbnail with any color is never grouped with one
-  that has none. **That the match rule tells different pictures apart is only tested,** and so is
-  that it never trades a picture for a burnt-out copy.
-- **Copies are found,** with one exception. A picture that isn't an original and matches a kept one
-  above it, which is at least as large and deep, is removed, and goes with the highest ranked such
-  one. So the rounds, and the shape, outline and witness shortcuts, lose no match. The exception is a
-  pair that the estimate of the brightness curve wrongly rules out (`is_misjudged` in
-  src/screen.stet). **That there's no such pair is only tested,** on copies that only just pass,
-  since it rests on bounds for the rounding of floats.
-- **Originals.** A picture that's marked as an original is never among the removals that are reported
-  or set aside. With the same exception, any other that matches an original with at least its pixels
-  and depth is removed, and goes with the best such original by size, depth and sharpness. **That
-  just the files in the FOLDERs are marked, by whichever name they're found, is only tested.**
-- **The search always ends, and never panics,** whatever the pictures are. It can still run out of
-  memory. Parsing a header and rescaling samples can't panic either, but the rest of reading a
-  picture, and writing the report, keep some checks at run time.
-- **Nearly blank pictures.** A picture is judged nearly blank just when 31/32 of its thumbnail lies
-  within 12 levels of lightness. It's then grouped only with one that has the same dimensions, depth
-  and digest. Hashing its pixels is only tested.
+Below, one picture *matches* another if it passes the check in step 3 above. **Nothing proves that
+matching pictures are really copies, or that real copies match.** REVIEWS.md has different pages that
+match, and a picture that's removed for its burnt-out copy. A match may also hold in one direction
+only, so an original can match its edit while the edit doesn't match the original.
+
+- **Distances.** The fast count picks just the pairs that counting one bit at a time would. A
+  removal's distance is that count, with the keeper turned as the removal says, and is at most 40.
+- **Removals are direct.** Each removed picture matches its own keeper, and is removed only once.
+  The keeper isn't removed, and has at least as many pixels and as much depth. If they're equal in
+  both, the keeper is an original or scores at least as sharp. A thumbnail with any color is never
+  grouped with one that has none.
+- **Matches are found.** A picture that isn't an original is removed if it matches a kept one that
+  ranks higher and is at least as large and deep. It goes with the highest ranked of those.
+- **Originals.** No picture that's marked as an original is listed for removal. Any other that matches
+  an original with at least its pixels and depth goes with the best such original. **That just the
+  files in the FOLDERs are marked, by whichever name they're found, is only tested.**
+- **One shortcut is only tested.** The last two rules suppose that the quick bounds on the brightness
+  curve never rule out a match (`is_misjudged` in src/screen.stet). If they did, a copy would stay, or
+  go with another picture that it matches.
+- **Nearly blank pictures.** A picture is nearly blank just when 31/32 of its thumbnail lies within
+  12 levels of lightness. It's then grouped only with one that has the same dimensions, depth and
+  hash. Hashing its pixels is only tested.
 - **Wasted space.** The number of bytes that ends the report is the sum of the removed pictures'
-  file sizes, with each picture counted once. The groups divide the removals by their keepers.
-- **Files with several names.** The list of files to read has each device and inode at most once.
-  Listing the folders, passing over symbolic links, taking each file's size and joining what the
-  cores read are only tested.
-- **No sum wraps** in the outlines, the thumbnail or the shrinking of small pictures, where wrapping
-  operators are used for speed. The sharpness sum uses none.
-- **Without `--move-to` or `--put-back`,** no file is moved and no folder is made.
-- **Setting aside** acts only on removals from the list that it's given, which has to be as safe as a
-  report's, so never on a keeper. A name is moved into ASIDE only after it and its keeper have been
-  seen with the stamps that they're expected to have, and the move only counts if the keeper is seen
-  again afterward. **Finding each picture's names, and that a stamp (its inode, size and times) shows
-  a change, are only tested.** So are leaving ASIDE out of the search, the refusals, the counts,
-  surviving a kill, and that putting back restores every file.
+  file sizes, each counted once. Each removal is in its keeper's group. The report's other text, such
+  as its names and rounded sizes, is only tested.
+- **Files with several names** are put on the list to read just once. Listing the folders, passing
+  over symbolic links and collecting what was read are only tested.
+- **Comparing always ends, and never crashes,** unless memory runs out. Parsing a header can't crash
+  either, and the sums that use wrapping operators for speed never wrap. The rest of reading a
+  picture, and writing the report, keep some checks at run time.
+- **Without `--move-to` or `--put-back`,** no file is moved and no folder is made. With them, the
+  program can only make folders, and rename without replacing.
+- **Setting aside** works from a list of removals that holds no keeper and no original. Each file and
+  its keeper are checked before the move, and it only counts as moved if the keeper is checked again
+  afterward. **That the files moved are the ones that the report names, and that the check (of inode,
+  size and times) shows a change, are only tested.** So are where each file goes, leaving ASIDE out
+  of the search, the refusals, the counts, surviving a kill, and that putting back restores every file.
 
-The compiler checks that the program has no way to change a file, except to make folders and to
-rename without replacing. The limits in package.stet, which are enforced as it runs, let it reach
-only the paths it's given.
+The limits in package.stet, which are enforced as it runs, let it reach only the paths it's given.
 
-The rest is only tested: that the thumbnails, fingerprints and sharpness scores are the right ones
-for the pixels, that the match rule accepts real copies, and the report's other text, such as the
-rounded sizes. src/plain.tests has the rules in their plain form, which the tests compare the fast
-code with. Lemmas are in src/proofs/, and `stet prove --list-claims` lists the claims.
+src/plain.tests has the rules in their plain form, which the tests compare the fast code with. Lemmas
+are in src/proofs/, and `stet prove --list-claims` lists the claims.
