@@ -137,3 +137,124 @@ README.md or NOTES.md allows each of these. I saw each happen.
   searched folder. Nothing panicked. The benchmark took 5 s.
 
 I ran as root, so denied permissions weren't tried.
+
+## 2027-01-07, second review, of commit c2cd1d0
+The code is the same as above. This review looked at which copy is kept, pictures on white, denied
+permissions, odd PATHs and other processors.
+
+### Bugs, worst first
+The Python follows the same start as above. The numbers go on from there.
+
+**6. A damaged or pixelated copy is kept, and the intact picture is set aside.** One backup has lost
+a 4 kB disk block to zeros. Another was shrunk to 160x120 and blown up again in blocks.
+
+```python
+def level(x, y):
+    return round(120 + 70 * math.sin(x / 70) * math.cos(y / 50) + 20 * math.sin(x / 5 + y / 7))
+photo = bytes(level(x, y) for y in range(1200) for x in range(1600))
+save("p/photo.pgm", 1600, 1200, photo)
+save("p/damaged.pgm", 1600, 1200, photo[:819200] + bytes(4096) + photo[823296:])
+save("q/photo.pgm", 1600, 1200, photo)
+save("q/blocky.pgm", 1600, 1200,
+     [level(x // 10 * 10 + 5, y // 10 * 10 + 5) for y in range(1200) for x in range(1600)])
+```
+
+- Right: `dupes p` and `dupes q` each keep photo.pgm. SPEC.md keeps the "sharpest", and blocky.pgm has
+  a hundredth of the detail. NOTES.md says that noise raises the score, but no owner would choose the
+  copy with a black stripe across it.
+- Seen: `keep p/damaged.pgm` and `keep q/blocky.pgm`, with `remove` for photo.pgm, and exit status 0.
+  `--move-to` moves photo.pgm. `--originals` helps only if the user already knows which is intact.
+- With 512 or 4,096 bytes of zeros or junk at a random place, the damaged copy was kept in 60 of 60
+  pairs. Twenty of those were of a real video frame, enlarged.
+- With blocks of 2 to 20 pixels, the blocky copy was kept in 41 of 42 drawn pairs, and the other pair
+  wasn't matched. Of 16 real icons, charts, screenshots and video frames, it was kept for 9 when it
+  was made by taking every fourth pixel, and for 1 when it was made by averaging.
+
+**7. Different photos of the sky are called copies.** This is bug 1 in photos, which README.md's
+warning about pages doesn't cover. No two of these have their stars in the same places.
+
+```python
+for n in range(12):
+    r = random.Random(n)
+    sky = bytearray(b"".join(bytes([10 + y // 40]) * 1600 for y in range(1200)))  # a faint glow
+    for _ in range(400):
+        box(sky, 1600, r.randrange(1597), r.randrange(1197), 2, 2, r.randint(120, 255))
+    save(f"p/{n}.pgm", 1600, 1200, sky)
+```
+
+- Right: `dupes p` finds no copies. None is a version of another, and SPEC.md's rule for nearly blank
+  pictures is there to protect ones like these.
+- Seen: `Found 11 copies in 1 group`, 4 to 12 bits apart.
+- So were 11 of twelve 4000x3000 shots of a graded sky, each with a dark 30x15 bird somewhere else.
+
+**8. A brightened copy of a picture on white isn't found.** The copy is 20 levels lighter. The backdrop
+was white already, and no other pixel reaches 240, so nothing is burnt out.
+
+```python
+r, photo = random.Random(8), bytearray([255]) * (640 * 480)
+for _ in range(30):
+    box(photo, 640, r.randrange(540), r.randrange(380), r.randint(5, 100), r.randint(5, 100),
+        r.randrange(40, 220))
+save("camera/a.pgm", 640, 480, photo)
+save("web/a.pgm", 640, 480, [min(255, v + 20) for v in photo])
+```
+
+- Right: `dupes camera web` finds one copy. Finding brightened copies is in SPEC.md's first line, and
+  README.md only excuses those that are "badly burnt out".
+- Seen: `Found no copies.` Nothing is lost. Unlike in bug 3, `--originals camera web` does find it.
+- Over 40 seeds, it missed 13 at 20 levels and 23 at 30 levels.
+- Of 13 real icons, charts and screenshots, it missed 11 at 10 levels and 12 at 5% brighter. In some
+  of those, the palest parts did turn white.
+
+**9. A picture in a FOLDER is listed and moved under its other name, if the FOLDER's search missed it.**
+
+```python
+save("camera/scan", 2, 2, b"0Hdz")
+save("web/a.pgm", 2, 2, b"0Hdz")
+os.link("camera/scan", "web/scan.pgm")
+```
+
+- Right: `dupes --originals camera --move-to aside web` leaves web/scan.pgm. NOTES.md: "A picture in a
+  FOLDER is an original even if only a PATH leads to it", and rule 14, "under any of its names".
+- Seen: `remove web/scan.pgm`, and it's moved, with exit status 0. camera/scan itself stays.
+- A hard link to a .pgm in a subfolder of camera that can't be listed is moved too, with exit status 1.
+
+**10. A missing ASIDE isn't made if its name ends in `/.`.**
+
+```python
+save("p/a.pgm", 2, 2, b"0Hdz")
+```
+
+- Right: `dupes --move-to aside/. p` makes aside. README.md: "ASIDE is made if it's missing."
+- Seen: `dupes: "aside/.": the path or the operation is invalid`, and exit status 2. It works once
+  aside exists.
+
+### For the owner to decide
+README.md or NOTES.md allows each of these. I saw each happen.
+
+7. **Should a blurry enlargement win over the picture that it came from?** I shrank 16 real pictures to
+   a tenth, and enlarged those to 10% over the first size. For 10, the blur was kept and the sharp
+   picture listed for removal, since it has fewer pixels. Question 5 guards only originals from this.
+8. **Should a lossy or brightened version win?** Of the same 16, a version that had been through JPEG
+   at quality 90 was kept over its source for 5, and one cut to 16 levels for 7. One brightened by a
+   gamma of 0.8 was kept for 10, though NOTES.md says that the darker is usually kept.
+9. **Should a private folder stay private in ASIDE?** A copy with mode 644 in p/priv, of mode 700, went
+   to aside/p/priv, of mode 755, where any user who can reach ASIDE may read it.
+10. **Is it all right that look-alikes take minutes?** 3,000 small pages with one layout took 8 s, and
+    12,000 took 105 s, with nothing printed meanwhile.
+
+### Tried, with no fault
+- Denied permissions, by running without root's right to override them: unreadable files, folders that
+  can't be listed, entered or written, and the same for ASIDE, both ways. Each failure had its message
+  and exit status, and no file was lost. `dupes p p` names a denied folder twice.
+- 1,500 drawn trees, moved and put back. Their PATHs, FOLDERs and ASIDE had control characters, invalid
+  UTF-8, backslashes, leading dashes, and extra slashes and dots. Apart from bug 10, the right files
+  stayed and every file came back. So did a tree 1,500 folders deep, with 256 open files allowed.
+- Of the 16 real pictures, all copies that were shrunk to 90%, a half or a quarter, or blurred, were
+  listed under their source. Crops of 2% or 4% from each side stayed, though four of 1% were matched.
+- 3,000 of the benchmark's pictures gave the same report on one core, and without AVX-512 (in valgrind).
+- A 4.9 GB picture, ones of 100,000,000x1 and 1x100,000,000, 50,000 identical symmetric pictures, and a
+  slowly changing series of 12,000 each took 5 s or less.
+
+Not tried: a second real user, or a network disk. The only real photo was the video frame, which is
+three of the 16 pictures: as it is, gray and enlarged.
