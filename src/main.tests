@@ -686,3 +686,28 @@ test "a named picture in a FOLDER is an original, whatever its extension" with s
     }
   })
 }
+
+test "an ASIDE inside a FOLDER is refused, and one that's only inside a PATH isn't" with scenarios {
+  with_tool(() => {
+    write_file("p/cam/2019/wide.pgm", "P5 6 2 255\n00zzHH00zzHH")
+    for name in ["p/a.pgm", "p/bb.pgm"] { write_file(name, shallow_2x2) }
+    before = snapshot()
+    for (folder, aside) in [("p/cam", "p/cam/aside"), ("./p/cam/", "p/cam/2019")] {
+      refused = run_command("--originals {folder} --move-to {aside} p")
+      expect refused.exit_code == 2 and refused.stdout == "" and refused.stderr.contains(aside)
+      expect snapshot() == before and not io.exists("p/cam/aside")
+    }
+
+    stdout = """
+      Group 1 wastes 15 B
+        keep          2x2      15 B  p/a.pgm
+        remove        2x2      15 B  p/bb.pgm  (0 bits apart)
+
+      Compared 3 pictures.
+      Found 1 copy in 1 group, wasting 15 B (15 bytes).
+      Moved 1 copy (15 bytes) to p/cam-aside.
+
+      """
+    expect run_command("--originals p/cam --move-to p/cam-aside p") == CommandResult { stdout }
+  })
+}
