@@ -31,6 +31,12 @@ fn check_spelling(places: [Path]) {
   }
 }
 
+pub spec fn is_outside(aside: Path, folders: [Path]) -> Bool {
+  every folder in folders {
+    any io.is_within(inner, outer) returned false { inner == aside and outer == folder }
+  }
+}
+
 // Fails unless files can be moved between these folders and `aside`, which needn't exist yet.
 pub fn check(aside: Path, places: [Path]) {
   check_spelling(places)

@@ -62,6 +62,10 @@ fn print_left(files: [Left]) {
 }
 
 fn move_to(folder: Path, as_typed: Str, originals: [Path], places: [Path]) -> u8 {
+  // ASIDE isn't made, and nothing is moved, until it's been found to lie outside every FOLDER.
+  claim before aside.make(made) { aside.is_outside(made, originals) }
+  claim before setting_aside.set_aside(_, _, target) { aside.is_outside(target, originals) }
+
   aside.check(folder, originals + places)
   var found = collection.gather(places, aside.make(folder), originals)
   removals = print_report(edit found)

@@ -711,3 +711,43 @@ test "an ASIDE inside a FOLDER is refused, and one that's only inside a PATH isn
     expect run_command("--originals p/cam --move-to p/cam-aside p") == CommandResult { stdout }
   })
 }
+
+// The test knows where each spelling leads, and so whether ASIDE is in the FOLDER.
+test "a FOLDER never gains a file or a folder, however it and ASIDE are spelled" with scenarios {
+  (folder, real_folder) = each(
+    ("p/cam", "p/cam"),
+    ("./p//cam/.", "p/cam"),
+    ("to-cam", "p/cam"),
+    ("to-p/cam/2019", "p/cam/2019"),
+  )
+  (aside, real_aside) = each(
+    ("p/cam/new/deep", "p/cam/new/deep"),
+    ("/here/p/cam/2019/", "p/cam/2019"),
+    ("to-cam/2019/new", "p/cam/2019/new"),
+    ("to-2019", "p/cam/2019"),
+    ("to-2019/../new", "p/cam/new"),
+    ("in/../p/cam/new", "p/cam/new"),
+    ("p/camera", "p/camera"),
+    ("p/cam/../new", "p/new"),
+    ("p/cam/to-in/new", "in/new"),
+  )
+  with_tool(() => {
+    write_file("scans/notes.txt", "notes\n")
+    write_file("p/cam/2019/notes.txt", "notes\n")
+    for name in ["p/a.pgm", "p/bb.pgm"] { write_file(name, shallow_2x2) }
+    write_link("p", "to-p")
+    write_link("p/cam", "to-cam")
+    write_link("p/cam/2019", "to-2019")
+    write_link("../../in", "p/cam/to-in")
+    top: Path = if real_folder == "p/cam" { "p/cam" } else { "p/cam/2019" }
+    before = io.walk(top, _ => true).map(entry => entry.name)
+    ended = run_command("--originals scans --originals {folder} --move-to {aside} p")
+    expect io.walk(top, _ => true).map(entry => entry.name) == before
+    if "{real_aside}/".starts_with("{real_folder}/") {
+      expect ended.exit_code == 2 and ended.stdout == "" and ended.stderr.contains(aside)
+      expect io.exists("p/bb.pgm")
+    } else {
+      expect ended.exit_code == 0 and snapshot().has("{real_aside}/p/bb.pgm")
+    }
+  })
+}
