@@ -1,10 +1,7 @@
 # Notes
 
 ## Open questions
-- Should a larger or deeper picture elsewhere be removed for an original that it matches? The ticket
-  for `--originals` lets an original win over a sharper picture or a shorter path, and doesn't name
-  size or depth. So rules 5 and 9 still hold for those, and both pictures stay. The other one may be
-  the only full-size or 16-bit version, but it may also be a mere enlargement.
+None.
 
 ## Rules that must always hold
 1. A bit distance is exactly what I'd get by counting the differing bits one at a time.
@@ -29,6 +26,7 @@
     where it was, with its bytes, permissions, modification time and hard links.
 14. No original is ever listed for removal or moved, under any of its names.
 15. Without `--originals`, no picture is an original, and the option costs no time.
+16. A run never sets anything aside inside one of its FOLDERs.
 
 ## Other rules
 - A stretched, cropped, recolored or black-and-white version isn't a copy, though a very slight
@@ -50,8 +48,8 @@
   original, even if it also matches a better picture elsewhere.
 - A picture in a FOLDER is an original even if only a PATH leads to it, as when it's named and has
   no picture's extension. A symbolic link in a FOLDER doesn't make its target an original.
-- ASIDE may lie inside a FOLDER. A later search without `--move-to` then takes what it holds for
-  originals.
+- Links and `..` are followed to tell whether ASIDE is inside a FOLDER. A folder that's mounted in two
+  places counts as two.
 - A group's removals are listed best first.
 - Groups are listed with the most wasteful first. Space is the files' lengths, and a kB is 1,000 bytes.
 - A file with several names is listed once, by the first that's found. Its space is only freed when

@@ -43,7 +43,8 @@ original, whatever other names its file has.
 - A picture elsewhere that matches an original is listed under it, even if it's sharper or has a
   shorter path. If it matches several, it goes with the best. The rest are grouped as usual.
 - **No picture is listed under an original that has fewer pixels or less depth.** Both stay.
-- It works with `--move-to`, where each FOLDER has to meet a PATH's conditions, below.
+- It works with `--move-to`, where each FOLDER has to meet a PATH's conditions, below. ASIDE can't lie
+  inside a FOLDER, however either is spelled: that exits with 2, and does nothing.
 - It exits with 2 and does nothing if a FOLDER is missing or isn't a folder, if there's no PATH, or
   if you also give `--put-back`. A named link to a folder is followed.
 
@@ -64,7 +65,10 @@ file's place in ASIDE is its reported path, without any leading slash or `.` par
 
 **A symbolic link to a moved copy is left leading nowhere,** until the copy is put back.
 
-- ASIDE is made if it's missing. It may lie inside a named folder, and `--move-to` doesn't search it.
+**Keep ASIDE outside your collection.** A later search can't recognize an earlier ASIDE. It may keep a
+picture that it finds there and list the one in your album, and emptying that ASIDE then loses both.
+
+- ASIDE is made if it's missing. It may lie inside a PATH, and `--move-to` doesn't search it.
 - A copy with hard links moves under every picture name that the search finds for it.
 - A copy stays if it or its keeper has gone or changed since it was read.
 - Nothing is replaced, and nothing is copied, so ASIDE has to be on the pictures' disk. A file that

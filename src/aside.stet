@@ -10,6 +10,7 @@ pub fn home_of(path: Str) -> Text {
 pub table Problem | message: LogLine {
   not_folder      | "it isn't a folder"
   inside_aside    | "it's ASIDE, or lies inside it"
+  inside_folder   | "ASIDE can't be a FOLDER of originals, or lie inside one"
   climbs          | "a PATH can't have a .. part"
   mixed           | "the PATHs have to be all absolute or all relative"
 }
@@ -34,6 +35,18 @@ fn check_spelling(places: [Path]) {
 pub spec fn is_outside(aside: Path, folders: [Path]) -> Bool {
   every folder in folders {
     any io.is_within(inner, outer) returned false { inner == aside and outer == folder }
+  }
+}
+
+// Fails if `aside` is in a folder of originals, where the next search would take what it holds for
+// originals too. It needn't exist yet.
+pub fn check_outside(aside: Path, originals: [Path]) {
+  claim if succeeds { is_outside(aside, originals) }
+
+  for folder in originals {
+    if io.is_within(aside, folder) {
+      fail Refusal { name: aside.display(), problem: :inside_folder }
+    }
   }
 }
 

@@ -66,6 +66,7 @@ fn move_to(folder: Path, as_typed: Str, originals: [Path], places: [Path]) -> u8
   claim before aside.make(made) { aside.is_outside(made, originals) }
   claim before setting_aside.set_aside(_, _, target) { aside.is_outside(target, originals) }
 
+  aside.check_outside(folder, originals)
   aside.check(folder, originals + places)
   var found = collection.gather(places, aside.make(folder), originals)
   removals = print_report(edit found)

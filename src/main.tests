@@ -729,7 +729,6 @@ test "a FOLDER never gains a file or a folder, however it and ASIDE are spelled"
     ("in/../p/cam/new", "p/cam/new"),
     ("p/camera", "p/camera"),
     ("p/cam/../new", "p/new"),
-    ("p/cam/to-in/new", "in/new"),
   )
   with_tool(() => {
     write_file("scans/notes.txt", "notes\n")
@@ -738,7 +737,6 @@ test "a FOLDER never gains a file or a folder, however it and ASIDE are spelled"
     write_link("p", "to-p")
     write_link("p/cam", "to-cam")
     write_link("p/cam/2019", "to-2019")
-    write_link("../../in", "p/cam/to-in")
     top: Path = if real_folder == "p/cam" { "p/cam" } else { "p/cam/2019" }
     before = io.walk(top, _ => true).map(entry => entry.name)
     ended = run_command("--originals scans --originals {folder} --move-to {aside} p")

@@ -98,3 +98,16 @@ code=0
 test "$code" = 2
 test ! -s ../out
 echo "dupes: \"../album/pipe.pgm\": it isn't a folder" | diff - ../err
+
+# Where ASIDE really lies decides whether it's in a FOLDER, and not how it's spelled.
+for aside in p/to-q/new q/new "$PWD/q"; do
+  code=0
+  "$PROGRAM" --originals p/to-q --move-to "$aside" p > ../out 2> ../err || code=$?
+  test "$code" = 2
+  test ! -s ../out
+  test ! -e q/new
+  grep -qF "$aside" ../err
+done
+files | diff ../before -
+"$PROGRAM" --originals p --move-to p/to-r/new q > ../out
+test -d r/new
