@@ -76,6 +76,13 @@ pub fn Canvas.resized(self, width: Int, height: Int) -> Canvas {
   })
 }
 
+// Averages each square of four pixels.
+pub fn Canvas.halved(self) -> Canvas {
+  draw(@layout.width / 2, @layout.height / 2, @layout.channels, (x, y, color) => {
+    ([0, 1, 2, 3].sum(n => @at(2 * x + n % 2, 2 * y + n / 2, color)) + 2) / 4
+  })
+}
+
 pub fn Canvas.repainted(self, paint: fn(Int, Int, Int) -> Int) -> Canvas {
   draw(@layout.width, @layout.height, @layout.channels, paint)
 }

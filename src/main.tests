@@ -5,7 +5,7 @@ import system { FsError }
 import server/scenarios {
   CommandResult, main_host, read_file, run_command, start_command, write_file,
 }
-import ./canvas
+import ./canvas { Canvas }
 import ./orientation { Orientation }
 
 fn with_tool(scene: fn()) {
@@ -747,5 +747,91 @@ test "a FOLDER never gains a file or a folder, however it and ASIDE are spelled"
     } else {
       expect ended.exit_code == 0 and snapshot().has("{real_aside}/p/bb.pgm")
     }
+  })
+}
+
+// The ticket's pages are set in letters of 3 by 3 pixels, which all take the same amount of ink.
+const glyphs: List<Text> = [
+  "###.#..#.", "#.#.#.#.#", "##.#..##.", "#..#..###", ".##..#.##", ".#.###.#.",
+]
+
+const january: List<Text> = [
+  "ab cdcee efeac eceeb cfe",
+  "dfabc dcccf bcefa efcba ",
+  "ee badaf aedce bfcaf fdc",
+  "fdffb ebfad dbebe bceaf ",
+  "ee fadbf ffdce fbcab ede",
+  "fcecd fbbbe faaba cabba ",
+  "eb dbded fbbfc efbab bae",
+  "cedbb abeed edcbb bbdeb ",
+  "ca fabba cbdcf cccec dad",
+  "cbadd caadb afdff defde ",
+  "ec cdede adcdf babec ace",
+  "acfae fbfeb affbe abfce ",
+]
+
+const february: List<Text> = [
+  "cc cdaff ddbab cbfae fef",
+  "bdbeb dccde deeba baaac ",
+  "ad aabbd bfbae efbdb dde",
+  "aeffe fbaed ebbdf eedbf ",
+  "bf eefad fabde ddfbb bbf",
+  "bbedf aebdf bcdfc afccb ",
+  "fc dbafc badaa cefcc dda",
+  "afccc cccfc ddaaf abfce ",
+  "bc aaccd bfffc ddecd ebb",
+  "fcdeb faeac ffdcc eabbe ",
+  "eb daddd befcf bafcd caa",
+  "acefa bfcaa fecdc babbf ",
+]
+
+fn letter(lines: [Text]) -> Canvas {
+  canvas.draw(128, 128, 1, (x, y, _) => {
+    if not (8 <= x < 120 and 4 <= y < 124) { return 32 }
+    if not (16 <= x < 112 and 16 <= y < 112 and x % 4 < 3 and y % 8 < 3) { return 120 }
+    code = lines[y / 8 - 2][x / 4 - 4]
+    if code != ' ' and glyphs[code - 'a'][y % 8 * 3 + x % 4] == '#' { 35 } else { 120 }
+  })
+}
+
+// In the ticket's cases, white is 126.
+fn write_case(name: Str, drawn: Canvas) {
+  write_file(name, concat(["P5 {drawn.layout.width} {drawn.layout.height} 126\n", drawn.samples]))
+}
+
+test "letters with different text both stay, and a turned copy of one is found" with scenarios {
+  with_tool(() => {
+    write_case("p/jan.pgm", letter(january))
+    write_case("p/feb.pgm", letter(february))
+    write_case("p/jan-turned.pgm", letter(january).oriented(:half_turn))
+    stdout = """
+      Group 1 wastes 16.4 kB
+        keep      128x128   16.4 kB  p/jan.pgm
+        remove    128x128   16.4 kB  p/jan-turned.pgm  (turned upside down, 0 bits apart)
+
+      Compared 3 pictures.
+      Found 1 copy in 1 group, wasting 16.4 kB (16,399 bytes).
+
+      """
+    expect run_command("p") == CommandResult { stdout }
+  })
+}
+
+test "a letter's smaller, lighter copy goes with it, and not with another letter" with scenarios {
+  with_tool(() => {
+    write_case("mail/jan.pgm", letter(january))
+    write_case("mail/jan-small.pgm", letter(january).halved().toned(level => level + 3))
+    stdout = """
+      Group 1 wastes 4.1 kB
+        keep      128x128   16.4 kB  mail/jan.pgm
+        remove      64x64    4.1 kB  mail/jan-small.pgm  (smaller, 0 bits apart)
+
+      Compared 2 pictures.
+      Found 1 copy in 1 group, wasting 4.1 kB (4,109 bytes).
+
+      """
+    expect run_command("mail") == CommandResult { stdout }
+    write_case("mail/jan.pgm", letter(february))
+    expect run_command("mail").stdout == "Compared 2 pictures.\nFound no copies.\n"
   })
 }

@@ -1,0 +1,73 @@
+#!/usr/bin/env python3
+# Runs the built program on full-size pictures whose thumbnails can't tell them apart.
+import os
+import random
+import subprocess
+
+
+def save(path, width, height, pixels):
+    os.makedirs(os.path.dirname(path), exist_ok=True)
+    with open(path, "wb") as file:
+        file.write(b"P5 %d %d 255\n" % (width, height) + bytes(pixels))
+
+
+def box(pixels, width, x, y, across, down, level):
+    for row in range(y, y + down):
+        pixels[row * width + x:row * width + x + across] = bytes([level]) * across
+
+
+def groups(*args):
+    report = subprocess.check_output([os.environ["PROGRAM"], *args], text=True)
+    found = []
+    for words in map(str.split, report.splitlines()):
+        if words[:1] == ["keep"]:
+            found.append([words[4]])
+        elif words[:1] == ["remove"]:
+            found[-1].append(words[4])
+    return sorted(map(sorted, found))
+
+
+def lighter(pixels, levels):
+    return bytes(pixels).translate(bytes(min(255, level + levels) for level in range(256)))
+
+
+# A short letter, scanned with the dark bed showing.
+def letter(seed):
+    rng, page = random.Random(seed), bytearray([20]) * (1240 * 1754)
+    box(page, 1240, 60, 40, 1120, 1670, 240)
+    for line in range(5):
+        x = 120
+        while x < 1000:
+            for _ in range(rng.randint(2, 9)):
+                height = rng.choice([11, 11, 17])
+                box(page, 1240, x, 250 + 30 * line - height, 3, height, 30)
+                x += 9
+            x += 9
+    return page
+
+
+for n in range(12):
+    save(f"letters/{n}.pgm", 1240, 1754, letter(n))
+assert groups("letters") == []
+
+# Each copy goes with its own letter.
+rng = random.Random(0)
+page = letter(3)
+halved = b"".join(page[y * 1240:(y + 1) * 1240:2] for y in range(0, 1754, 2))
+save("copies/3.pgm", 620, 877, halved)
+save("copies/4.pgm", 1240, 1754, letter(4)[::-1])
+save("copies/5.pgm", 1240, 1754, lighter(letter(5), 20))
+save("copies/6.pgm", 1240, 1754, [level + rng.randrange(-12, 13) for level in letter(6)])
+page = letter(7)
+for gap in [1, 1240]:
+    page = bytes(sum(near) // 5 for near in zip(*(page[n * gap:] + page[:n * gap] for n in range(-2, 3))))
+save("copies/7.pgm", 1240, 1754, page)
+assert groups("letters", "copies") == [[f"copies/{n}.pgm", f"letters/{n}.pgm"] for n in range(3, 8)]
+
+for n in range(12):
+    rng = random.Random(n)
+    sky = bytearray(b"".join(bytes([10 + y // 40]) * 1600 for y in range(1200)))
+    for _ in range(400):
+        box(sky, 1600, rng.randrange(1597), rng.randrange(1197), 2, 2, rng.randint(120, 255))
+    save(f"skies/{n}.pgm", 1600, 1200, sky)
+assert groups("skies") == []
