@@ -835,3 +835,24 @@ test "a letter's smaller, lighter copy goes with it, and not with another letter
     expect run_command("mail").stdout == "Compared 2 pictures.\nFound no copies.\n"
   })
 }
+
+test "a photo and its backup with a black stripe both stay" with scenarios {
+  with_tool(() => {
+    photo = canvas.draw(48, 384, 1, (x, y, _) => {
+      (across, down) = (F64(x), F64(y))
+      level = 78.0
+        + 30.0 * (across / 4.0).sin() * (down / 12.0).cos()
+        + 10.0 * (across / 2.0 + down / 3.0).sin()
+      level.round().to_int_clamped(0, 126)
+    })
+
+    write_case("p/photo.pgm", photo)
+    write_case("p/damaged.pgm", photo.repainted((x, y, _) => if y == 193 {
+      1
+    } else {
+      photo.at(x, y, 0)
+    }))
+
+    expect run_command("p") == CommandResult { stdout: "Compared 2 pictures.\nFound no copies.\n" }
+  })
+}

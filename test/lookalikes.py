@@ -1,5 +1,6 @@
 #!/usr/bin/env python3
 # Runs the built program on full-size pictures whose thumbnails can't tell them apart.
+import math
 import os
 import random
 import subprocess
@@ -71,3 +72,14 @@ for n in range(12):
         box(sky, 1600, rng.randrange(1597), rng.randrange(1197), 2, 2, rng.randint(120, 255))
     save(f"skies/{n}.pgm", 1600, 1200, sky)
 assert groups("skies") == []
+
+# One backup has lost a disk block to zeros, and another to junk.
+photo = bytes(
+    round(120 + 70 * math.sin(x / 70) * math.cos(y / 50) + 20 * math.sin(x / 5 + y / 7))
+    for y in range(1200)
+    for x in range(1600)
+)
+save("damage/photo.pgm", 1600, 1200, photo)
+save("damage/zeros.pgm", 1600, 1200, photo[:819200] + bytes(4096) + photo[823296:])
+save("damage/junk.pgm", 1600, 1200, photo[:409600] + rng.randbytes(512) + photo[410112:])
+assert groups("damage") == []
