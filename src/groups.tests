@@ -298,3 +298,86 @@ test "a sharp picture on white isn't removed for a blurred copy that's a little 
 }
 
 expect removals([]).is_empty()
+
+// ---- Differences that are too fine for a thumbnail
+
+type Ground = hills | page | night
+
+// A page's print and a sky's stars are finer than a thumbnail's cells. The seed only places those.
+fn Ground.drawn(self, seed: u16) -> Canvas {
+  (marks, hills) = (canvas.noise(seed, 64, 48, 1), canvas.scene(1))
+  canvas.draw(256, 192, 1, (x, y, _) => match self {
+    :hills => 110 + hills.at(x * 3 / 8, y * 3 / 8, 0) / 3
+    :page => {
+      (column, row) = (x / 8, y / 12)
+      is_print = 3 <= column < 29 and 2 <= row < 6 and y % 12 < 6
+      is_ink = is_print and x % 8 / 2 == marks.at(column, row, 0) % 4
+      if x < 8 or y < 8 or is_ink { 30 } else { 225 }
+    }
+    :night => if x % 4 < 2 and y % 4 < 2 and marks.at(x / 4, y / 4, 0) < 4 {
+      225
+    } else {
+      15 + y / 4
+    }
+  })
+}
+
+// What may have happened to a true copy.
+type Edit = unedited | brightened | darkened | grainy | blurred | enlarged | halved
+
+fn Edit.applied(self, drawn: Canvas, seed: u16) -> Canvas {
+  var rng = random.new(seed)
+  match self {
+    :unedited => drawn
+    :brightened => drawn.toned(level => level + 20)
+    :darkened => drawn.toned(level => level * 2 / 3)
+    :grainy => drawn.toned(level => level + rng.below(13) - 6)
+    :blurred => drawn.blurred().oriented(:turned_left).blurred().oriented(:turned_right)
+    :enlarged => drawn.resized(drawn.layout.width * 5 / 4, drawn.layout.height * 5 / 4)
+    :halved => drawn.halved()
+  }
+}
+
+test "a copy with fine detail is found, however it was edited" (seed: u16, way: Orientation) {
+  set_time_limit(120s)
+  (ground, change) = (Ground.all[seed % 3], Edit.all[seed / 3 % 7])
+  drawn = ground.drawn(seed)
+  expect removed([("a", drawn), ("b", change.applied(drawn, seed).oriented(way))]).size == 1
+}
+
+test "pictures with other print or other stars both stay, however one was edited" (
+  seed: u16,
+  way: Orientation,
+) {
+  set_time_limit(120s)
+  (ground, change) = (Ground.all[1 + seed % 2], Edit.all[seed / 2 % 7])
+  other = change.applied(ground.drawn(seed ^ 1), seed).oriented(way)
+  expect removed([("a", ground.drawn(seed)), ("b", other)]) == []
+}
+
+// The mark is as far from what it covers as it can be: a stripe, a scratch or a speck.
+test "a picture and its marked version both stay, wherever the mark is" (
+  seed: u16,
+  way: Orientation,
+) {
+  set_time_limit(120s)
+  var rng = random.new(seed)
+  (ground, change) = (Ground.all[rng.below(3)].drawn(seed), Edit.all[rng.below(7)])
+  drawn = canvas.draw(256, 768, 1, (x, y, _) => ground.at(x, y % 192, 0))
+
+  // Resizing could drop a mark that doesn't cover a whole pixel of the smaller picture.
+  thin = if change is :enlarged | :halved { 3 } else { 1 }
+  (width, height) = [(256, thin), (thin, 60), (4, 4)][rng.below(3)]
+  (left, top) = (rng.below(257 - width), rng.below(769 - height))
+  marked = drawn.repainted((x, y, _) => {
+    level = drawn.at(x, y, 0)
+    if left <= x < left + width and top <= y < top + height {
+      255 * Int(level < 100)
+    } else {
+      level
+    }
+  })
+
+  (a, b) = if rng.below(2) == 0 { (drawn, marked) } else { (marked, drawn) }
+  expect removed([("a", a), ("b", change.applied(b, seed).oriented(way))]) == []
+}
