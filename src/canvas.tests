@@ -2,10 +2,12 @@
 import random
 import sha256
 import system { FileTime }
+import ./area { Area, Span }
 import ./likeness { Study }
 import ./netpbm { Channels, Layout }
 import ./orientation { Orientation }
 import ./picture { Picture }
+import ./plane { Plane }
 import ./stamp { Stamp }
 import ./thumbnail { Shrinker, Thumbnail }
 
@@ -56,6 +58,15 @@ pub fn Canvas.thumbnail(self) -> Thumbnail {
   shrinker.finish()
 }
 
+// Any part of a picture that isn't empty.
+pub fn Canvas.any_area(self, edit rng: random.Rng) -> Area {
+  (left, top) = (rng.below(@layout.width), rng.below(@layout.height))
+  Area {
+    across: Span { from: left, end: left + 1 + rng.below(@layout.width - left) },
+    down: Span { from: top, end: top + 1 + rng.below(@layout.height - top) },
+  }
+}
+
 // Soft colored hills with a fine grain, which stand in for a photo. Levels are from 20 to 200.
 pub fn scene(seed: u16) -> Canvas {
   hills = noise(seed, 9, 7, 3)
@@ -100,6 +111,19 @@ pub fn Canvas.blurred(self) -> Canvas {
 
 pub fn Canvas.picture(self) -> Picture {
   picture.of_samples(@layout, @samples, () => sha256.sha256(@samples))
+}
+
+pub fn Canvas.whole(self) -> Area { Area(@layout.width, @layout.height) }
+
+pub fn Canvas.plane(self, area: Area) -> Plane {
+  var plane = Plane.filled(area, 0)
+  for y in area.down.from..area.down.end {
+    row = @samples.chunk(y, @layout.row_samples())
+    (from, end) = (area.across.from * @layout.channels, area.across.end * @layout.channels)
+    plane.set_row(y, row[from..end], @layout.channels)
+  }
+
+  plane
 }
 
 pub fn Canvas.file(self) -> List<u8> {
