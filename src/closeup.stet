@@ -1,0 +1,181 @@
+// The third check, which compares two pictures pixel by pixel, at the duplicate's size.
+import ./area { Area, Span }
+import ./exposure { Exposures }
+import ./orientation { Orientation }
+import ./picture { Picture }
+import ./plane { Plane, Range, View }
+import ./steps { Difference, Tile, block_cells }
+import ./thumbnail { Thumbnail, sample_count }
+
+// A large picture is never held whole. It's read in parts, each a row of square tiles. Their widths
+// are in blocks, and change no answer.
+const tile_blocks = 8
+const part_blocks = 16 * tile_blocks
+
+// The corners of the blocks that last set a duplicate apart from others, latest first. They usually
+// set it apart from the next look-alike too, which saves reading the rest. They change no answer.
+pub type Leads { corners: List<(Int, Int)> = [] }
+
+const most_leads = 8
+
+pub fn Leads.new() -> Leads { Leads {} }
+
+fn Leads.add(edit self, block: Area) {
+  corner = (block.across.from, block.down.from)
+  @corners.retain(other => other != corner)
+  @corners.insert(0, corner)
+  @corners.truncate(most_leads)
+}
+
+// `frame` is all of the duplicate once it's been turned back, and `whole` is all of the keeper.
+data Pair { frame: Area, whole: Area, way: Orientation, cell_side: Int, exposures: Exposures }
+
+fn thumbnail_of(picture: Picture) -> Thumbnail {
+  :detailed(detail) = picture.look else panic("a nearly blank picture is compared by its digest")
+  var samples = [u8(0); sample_count]
+  detail.thumbnail.turn_into(edit samples, :same)
+  Thumbnail { samples }
+}
+
+fn Pair.new(duplicate: Picture, keeper: Picture, way: Orientation) -> Pair {
+  (width, height) = (duplicate.layout.width, duplicate.layout.height)
+  Pair {
+    frame: if way.swaps_sides { Area(height, width) } else { Area(width, height) },
+    whole: Area(keeper.layout.width, keeper.layout.height),
+    way,
+    // A cell is at least about two of the keeper's pixels wide, which evens out its grain.
+    cell_side: if keeper.pixel_count() / 7 >= duplicate.pixel_count() / 2 { 1 } else { 2 },
+    exposures: Exposures(thumbnail_of(duplicate), thumbnail_of(keeper)),
+  }
+}
+
+fn Pair.block_side(self) -> Int { block_cells * @cell_side }
+
+// Returns none if the pixel is outside the frame.
+fn Pair.block_at(self, x: Int, y: Int) -> Area? {
+  if x >= @frame.across.end or y >= @frame.down.end { return none }
+  side = @block_side()
+  (left, top) = (x - x % side, y - y % side)
+  Area {
+    across: Span { from: left, end: left + side }.within(@frame.across),
+    down: Span { from: top, end: top + side }.within(@frame.down),
+  }
+}
+
+// Fills out a span to whole blocks, and adds their margin. It may then run past the frame.
+fn Pair.around(self, span: Span) -> Span {
+  margin = steps.margin * @cell_side
+  Span { from: span.from - margin, end: span.end.round_up(@block_side()) + margin }
+}
+
+// The pixels that have a say in an area's blocks, including those that are reflected past the end.
+fn Pair.sources(self, area: Area) -> Area {
+  (across, down) = (@around(area.across), @around(area.down))
+  Area { across: unfolded(across, @frame.across), down: unfolded(down, @frame.down) }
+}
+
+fn unfolded(span: Span, side: Span) -> Span {
+  Span { ..span, from: min(span.from, 2 * side.end - span.end) }.within(side)
+}
+
+fn Pair.view<E>(
+  self,
+  part: Area,
+  load_mine: fn(Area) -> Plane fails E,
+  load_theirs: fn(Area) -> Plane fails E,
+) -> View {
+  area = @sources(part)
+  View {
+    mine: load_mine(area.turned(@frame, @way)).turned_back(area, @way),
+    theirs: Range(area, @frame, @whole, load_theirs),
+  }
+}
+
+// Returns the greatest difference in any block of a part. A stark one becomes a lead.
+fn Pair.difference(self, view: View, part: Area, edit leads: Leads) -> Difference {
+  side = @block_side()
+  var greatest: Difference = :faint
+  for area in part.pieces(tile_blocks * side, tile_blocks * side) {
+    if steps.are_all_faint(view, @sources(area), @exposures) { continue }
+    around = Area { across: @around(area.across), down: @around(area.down) }
+    tile = Tile(view.cut_out(around), @exposures, @cell_side, is_resized: @frame != @whole)
+    for block in area.pieces(side, side) {
+      (x, y) = (block.across.from - around.across.from, block.down.from - around.down.from)
+      match tile.difference(x / @cell_side, y / @cell_side) {
+        :faint => {}
+        :excusable => greatest = :excusable
+        :stark => {
+          leads.add(block)
+          return :stark
+        }
+      }
+    }
+  }
+
+  greatest
+}
+
+// Whether a block is the same in two pictures of one size, and has detail across and down that any
+// blur would have changed.
+fn is_untouched(view: View, block: Area) -> Bool {
+  for y in block.down.from..block.down.end {
+    if view.mine.row(y, block.across) != view.theirs.lowest.row(y, block.across) { return false }
+  }
+
+  bends(view.mine, block, 4, 0) and bends(view.mine, block, 0, 4)
+}
+
+// Whether a pixel is 4 levels or more from the mean of the two that are this far on either side.
+simd fn bends(plane: Plane, block: Area, across: Int, down: Int) -> Bool {
+  size = block.across.size() - 2 * across
+  if size <= 0 { return false }
+  var most: u16 = 0
+  for y in block.down.from + down..block.down.end - down {
+    before = plane.row(y - down, block.across)[..size]
+    here = plane.row(y, block.across)[across..][..size]
+    after = plane.row(y + down, block.across)[2 * across..][..size]
+    for x in 0..size {
+      most = max(most, (i16(before[x]) + i16(after[x]) - 2 * i16(here[x])).abs())
+    }
+  }
+
+  most >= 8
+}
+
+// Whether a duplicate has no stark difference from its keeper, turned that way. Neither may be
+// nearly blank.
+pub fn agree<E>(
+  duplicate: Picture,
+  keeper: Picture,
+  way: Orientation,
+  edit leads: Leads,
+  load_mine: fn(Area) -> Plane fails E,
+  load_theirs: fn(Area) -> Plane fails E,
+) -> Bool {
+  pair = Pair(duplicate, keeper, way)
+  for (x, y) in copy leads.corners {
+    block = pair.block_at(x, y) else continue
+    view = pair.view(block, load_mine, load_theirs)
+    if pair.difference(view, block, edit leads) == :stark { return false }
+  }
+
+  side = pair.block_side()
+  var needs_excuse = false, has_untouched = false
+  for part in pair.frame.pieces(part_blocks * side, tile_blocks * side) {
+    view = pair.view(part, load_mine, load_theirs)
+    match pair.difference(view, part, edit leads) {
+      :faint => {}
+      :excusable => needs_excuse = true
+      :stark => return false
+    }
+
+    // Blur or grain could explain a line of junk, but would have changed the whole picture.
+    if pair.frame == pair.whole and not has_untouched {
+      has_untouched = part.pieces(side, side).any(block => is_untouched(view, block))
+    }
+
+    if needs_excuse and has_untouched { return false }
+  }
+
+  true
+}

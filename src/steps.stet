@@ -1,0 +1,253 @@
+// Whether two pictures differ starkly in a block of cells, which are a pixel or two wide.
+//
+// It compares the steps in lightness from each cell to the next. No change of brightness makes a
+// step or turns one round. So a tall step that only one picture has is a stark difference, unless
+// it's grain, or one picture is softer there and the difference goes away once both are blurred.
+import cpu/simd512
+import ./area { Area }
+import ./exposure { Exposure, Exposures }
+import ./plane { Plane, View }
+
+// These are in cells. The margin is all that has a say in a block, and `reach` is how far outside
+// it an edge may be and still get blurred into it.
+pub const block_cells = 16
+pub const margin = 12
+const reach = 6
+
+// These are in levels of a step that the other picture doesn't explain. Grain raises the second
+// limit, as far as the third.
+const faint: F32 = 24.0
+const stark: F32 = 32.0
+const stark_in_grain: F32 = 96.0
+
+// A change of gamma or a blur may make a step this many times taller or lower.
+const max_stretch: F32 = 3.0
+
+// Resizing or a slight blur may move this share of an edge's height into the next step, and a heavy
+// blur may leave the second share even in the coarsest layer.
+const drift: F32 = 0.25
+const heavy_drift: F32 = 1.5
+
+// One picture is softer if the other's steps have this many times the sum of squares.
+const softer: F32 = 1.25
+
+// These are faster than `min` and `max`, which look out for NaN.
+inline fn lesser(a: F32, b: F32) -> F32 {
+  if a < b { a } else { b }
+}
+
+inline fn greater(a: F32, b: F32) -> F32 {
+  if a > b { a } else { b }
+}
+
+inline fn greatest(values: [F32]) -> F32 {
+  var most = values[0]
+  for value in values { most = greater(most, value) }
+  most
+}
+
+// A shortcut. If the pictures' pixels are all about equally far apart, then so are any cells, and
+// every block's difference is faint.
+pub simd fn are_all_faint(view: View, area: Area, exposures: Exposures) -> Bool {
+  simd512.enable()
+
+  width = area.across.size()
+  var above = List.filled(width, -F32.infinity()), below = List.filled(width, -F32.infinity())
+  for y in area.down.from..area.down.end {
+    mine = view.mine.row(y, area.across)[..width]
+    lowest = view.theirs.lowest.row(y, area.across)[..width]
+    highest = view.theirs.highest.row(y, area.across)[..width]
+    for x in 0..width {
+      level = exposures.mine.apply(mine[x])
+      above[x] = greater(above[x], level - exposures.theirs.apply(highest[x]))
+      below[x] = greater(below[x], exposures.theirs.apply(lowest[x]) - level)
+    }
+  }
+
+  // The spare level covers rounding.
+  greatest(above) + greatest(below) <= faint - 1.0
+}
+
+// The mean level of each cell, row by row.
+simd fn cells_of(plane: Plane, exposure: Exposure, cell_side: Int) -> List<F32> {
+  require cell_side == 1 or cell_side == 2
+
+  simd512.enable()
+
+  if cell_side == 1 { return plane.levels.map(level => exposure.apply(level)) }
+  width = plane.area.across.size() / 2
+  var cells = List.filled(plane.levels.size / 4, F32(0))
+  for y in 0..plane.area.down.size() / 2 {
+    top = plane.levels[4 * y * width..][..2 * width]
+    bottom = plane.levels[(4 * y + 2) * width..][..2 * width]
+    edit row = cells[y * width..][..width]
+    for x in 0..width {
+      left = exposure.apply(top[2 * x]) + exposure.apply(bottom[2 * x])
+      right = exposure.apply(top[2 * x + 1]) + exposure.apply(bottom[2 * x + 1])
+      row[x] = 0.25 * (left + right)
+    }
+  }
+
+  cells
+}
+
+// Mixes each cell with the two that are `gap` places from it. What that does to the cells at the
+// edges doesn't matter, since it stays in the outer part of the margin.
+simd fn mixed(cells: [F32], gap: Size) -> List<F32> {
+  require 2 * gap <= cells.size
+
+  simd512.enable()
+
+  size = cells.size - 2 * gap
+  (before, here, after) = (cells[..size], cells[gap..][..size], cells[2 * gap..][..size])
+  var all = List.filled(cells.size, F32(0))
+  edit inner = all[gap..][..size]
+  for i in 0..size { inner[i] = 0.25 * (before[i] + after[i]) + 0.5 * here[i] }
+  all
+}
+
+// The cells of both pictures, blurred to suit steps that are `gap` cells long.
+type Layer { width: Size, gap: Size, mine: List<F32>, lowest: List<F32>, highest: List<F32> }
+
+fn Layer.blurred(self, cells: [F32]) -> List<F32> { mixed(mixed(cells, @gap), @gap * @width) }
+
+fn Layer.coarser(self) -> Layer {
+  Layer {
+    width: @width,
+    gap: 2 * @gap,
+    mine: @blurred(@mine),
+    lowest: @blurred(@lowest),
+    highest: @blurred(@highest),
+  }
+}
+
+// One step in both pictures. The keeper's has a range, since it may have been shrunk.
+data Step { mine: F32, lowest: F32, highest: F32 }
+
+inline fn Step.nearest(self) -> F32 { lesser(greater(@mine, @lowest), @highest) }
+
+inline fn Step.unexplained(self) -> F32 {
+  (mine, theirs) = (@mine.abs(), @nearest().abs())
+  stretch = if @mine * @nearest() > 0.0 { max_stretch } else { -1.0 }
+  greater(mine, theirs) - stretch * lesser(mine, theirs)
+}
+
+// Passes each step from a square of `n` by `n` cells, with its column. `stride` is 1 for the steps
+// across, and the layer's width for those down.
+inline fn Layer.each_step<n>(self, corner: Int, stride: Int, visit: fn(Int, Step)) {
+  for y in 0..n {
+    from = corner + y * @width - @gap / 2 * stride
+    to = from + @gap * stride
+    (my_start, my_end) = (@mine[from..][..n], @mine[to..][..n])
+    (low_start, low_end) = (@lowest[from..][..n], @lowest[to..][..n])
+    (high_start, high_end) = (@highest[from..][..n], @highest[to..][..n])
+    for k in 0..n {
+      (lowest, highest) = (low_end[k] - high_start[k], high_end[k] - low_start[k])
+      visit(k, Step { mine: my_end[k] - my_start[k], lowest, highest })
+    }
+  }
+}
+
+simd fn Layer.most_unexplained(self, corner: Int) -> F32 {
+  simd512.enable()
+
+  var most = [F32(0); block_cells]
+  for stride in [1, @width] {
+    @each_step<block_cells>(corner, stride, (k, step) => {
+      most[k] = greater(most[k], step.unexplained())
+    })
+  }
+
+  greatest(most)
+}
+
+// Whether grain could change a step by `height`. It would change most of the others a little too.
+simd fn Layer.is_grainy(self, corner: Int, height: F32) -> Bool {
+  simd512.enable()
+
+  var changed = [F32(0); block_cells]
+  for stride in [1, @width] {
+    @each_step<block_cells>(corner, stride, (k, step) => {
+      changed[k] += if (step.mine - step.nearest()).abs() > height / 24.0 { 1.0 } else { 0.0 }
+    })
+  }
+
+  changed.sum() > 0.75 * F32(2 * block_cells * block_cells)
+}
+
+// In and around a block: the height of the edges that both pictures have, and whether one of the
+// pictures is softer, either across or down.
+data Setting { shared_edge: F32, is_one_softer: Bool }
+
+const no_setting = Setting { shared_edge: 0.0, is_one_softer: false }
+const setting_cells = block_cells + 2 * reach
+
+simd fn Layer.setting(self, corner: Int) -> Setting {
+  simd512.enable()
+
+  var my_tallest = [F32(0); setting_cells], their_tallest = [F32(0); setting_cells]
+  var is_one_softer = false
+  for stride in [1, @width] {
+    var my_squares = [F32(0); setting_cells], their_squares = [F32(0); setting_cells]
+    @each_step<setting_cells>(corner - reach * (@width + 1), stride, (k, step) => {
+      theirs = 0.5 * (step.lowest + step.highest)
+      my_tallest[k] = greater(my_tallest[k], step.mine.abs())
+      their_tallest[k] = greater(their_tallest[k], theirs.abs())
+      my_squares[k] += step.mine * step.mine
+      their_squares[k] += theirs * theirs
+    })
+
+    (mine, theirs) = (my_squares.sum(), their_squares.sum())
+    is_one_softer = is_one_softer or max(mine, theirs) > softer * min(mine, theirs)
+  }
+
+  Setting { shared_edge: min(greatest(my_tallest), greatest(their_tallest)), is_one_softer }
+}
+
+// Some whole blocks with a margin around them, as they are and blurred twice.
+pub type Tile { layers: [Layer; 3], is_resized: Bool }
+
+pub fn Tile.new(view: View, exposures: Exposures, cell_side: Int, is_resized: Bool) -> Tile {
+  fine = Layer {
+    width: view.mine.area.across.size() / cell_side,
+    gap: 1,
+    mine: cells_of(view.mine, exposures.mine, cell_side),
+    lowest: cells_of(view.theirs.lowest, exposures.theirs, cell_side),
+    highest: cells_of(view.theirs.highest, exposures.theirs, cell_side),
+  }
+
+  medium = fine.coarser()
+  coarse = medium.coarser()
+  Tile { layers: [fine, medium, coarse], is_resized }
+}
+
+// The middle one is more than faint, but resizing, blur or grain could explain it.
+pub type Difference = faint | excusable | stark
+
+// Judges the block that starts this many cells into the tile.
+pub fn Tile.difference(self, left: Int, top: Int) -> Difference {
+  corner = top * @layers[0].width + left
+  var found: Difference = :faint, limit = stark
+  for n, layer in @layers {
+    most = layer.most_unexplained(corner)
+    if most > faint { found = :excusable }
+    while n == 0 and limit < min(most, stark_in_grain) and layer.is_grainy(corner, limit) {
+      limit += 16.0
+    }
+
+    setting = if most > limit { layer.setting(corner) } else { no_setting }
+    if most <= limit + drift * setting.shared_edge {
+      limit = stark
+      continue
+    }
+
+    // A shrunk keeper's ranges already excuse so much that a heavy blur's share would hide damage.
+    is_beyond_blur = @is_resized or most > limit + heavy_drift * setting.shared_edge
+    if not setting.is_one_softer or (n == @layers.size - 1 and is_beyond_blur) { return :stark }
+
+    // The next layer halves a thin line's height, so one that the other picture lacks stays stark.
+    limit /= 2.0
+  }
+
+  found
+}
