@@ -3,7 +3,9 @@ import ./thumbnail { Thumbnail, cell_count }
 
 pub data Exposure { black: u8 = 0, white: u8 = 255, gain: F32 }
 
-pub inline fn Exposure.apply(self, level: u8) -> F32 { F32(min(max(level, @black), @white)) * @gain }
+pub inline fn Exposure.apply(self, level: u8) -> F32 {
+  F32(min(max(level, @black), @white)) * @gain
+}
 
 // Both get the higher of their contrasts. The keeper is also clipped as the change of brightness
 // would have clipped it, since only the duplicate may have lost detail to black or white.

@@ -23,10 +23,15 @@ const stark_in_grain: F32 = 96.0
 // A change of gamma or a blur may make a step this many times taller or lower.
 const max_stretch: F32 = 3.0
 
-// Resizing or a slight blur may move this share of an edge's height into the next step, and a heavy
-// blur may leave the second share even in the coarsest layer.
-const drift: F32 = 0.25
+// A slight blur may move this share of an edge's height into the next step. A shrunk keeper's
+// ranges already cover part of that.
+fn drift(is_resized: Bool) -> F32 {
+  if is_resized { 0.25 } else { 0.33 }
+}
+
+// Even in the last layer, a heavy blur may leave this share unexplained, up to this many levels.
 const heavy_drift: F32 = 1.5
+const heavy_blur: F32 = 32.0
 
 // One picture is softer if the other's steps have this many times the sum of squares.
 const softer: F32 = 1.25
@@ -132,12 +137,16 @@ inline fn Step.unexplained(self) -> F32 {
   greater(mine, theirs) - stretch * lesser(mine, theirs)
 }
 
-// Passes each step from a square of `n` by `n` cells, with its column. `stride` is 1 for the steps
-// across, and the layer's width for those down.
-inline fn Layer.each_step<n>(self, corner: Int, stride: Int, visit: fn(Int, Step)) {
+// The steps from a block's cells in one direction. `corner` is its first cell, and `stride` is 1
+// for the steps across, or the layer's width for those down.
+data Steps { corner: Int, stride: Int }
+
+// Passes each step from a square of `n` by `n` cells, centered on the block, with its column.
+inline fn Layer.each_step<n>(self, steps: Steps, visit: fn(Int, Step)) {
+  first = steps.corner - (n - block_cells) / 2 * (@width + 1) - @gap / 2 * steps.stride
   for y in 0..n {
-    from = corner + y * @width - @gap / 2 * stride
-    to = from + @gap * stride
+    from = first + y * @width
+    to = from + @gap * steps.stride
     (my_start, my_end) = (@mine[from..][..n], @mine[to..][..n])
     (low_start, low_end) = (@lowest[from..][..n], @lowest[to..][..n])
     (high_start, high_end) = (@highest[from..][..n], @highest[to..][..n])
@@ -148,60 +157,50 @@ inline fn Layer.each_step<n>(self, corner: Int, stride: Int, visit: fn(Int, Step
   }
 }
 
-simd fn Layer.most_unexplained(self, corner: Int) -> F32 {
+simd fn Layer.most_unexplained(self, steps: Steps) -> F32 {
   simd512.enable()
 
   var most = [F32(0); block_cells]
-  for stride in [1, @width] {
-    @each_step<block_cells>(corner, stride, (k, step) => {
-      most[k] = greater(most[k], step.unexplained())
-    })
-  }
-
+  @each_step<block_cells>(steps, (k, step) => { most[k] = greater(most[k], step.unexplained()) })
   greatest(most)
 }
 
 // Whether grain could change a step by `height`. It would change most of the others a little too.
-simd fn Layer.is_grainy(self, corner: Int, height: F32) -> Bool {
+simd fn Layer.is_grainy(self, steps: Steps, height: F32) -> Bool {
   simd512.enable()
 
   var changed = [F32(0); block_cells]
-  for stride in [1, @width] {
-    @each_step<block_cells>(corner, stride, (k, step) => {
-      changed[k] += if (step.mine - step.nearest()).abs() > height / 24.0 { 1.0 } else { 0.0 }
-    })
-  }
+  @each_step<block_cells>(steps, (k, step) => {
+    changed[k] += if (step.mine - step.nearest()).abs() > height / 24.0 { 1.0 } else { 0.0 }
+  })
 
-  changed.sum() > 0.75 * F32(2 * block_cells * block_cells)
+  changed.sum() > 0.75 * F32(block_cells * block_cells)
 }
 
 // In and around a block: the height of the edges that both pictures have, and whether one of the
-// pictures is softer, either across or down.
-data Setting { shared_edge: F32, is_one_softer: Bool }
+// pictures is softer.
+data Setting { shared_edge: F32 = 0.0, is_one_softer: Bool = false }
 
-const no_setting = Setting { shared_edge: 0.0, is_one_softer: false }
 const setting_cells = block_cells + 2 * reach
 
-simd fn Layer.setting(self, corner: Int) -> Setting {
+simd fn Layer.setting(self, steps: Steps) -> Setting {
   simd512.enable()
 
   var my_tallest = [F32(0); setting_cells], their_tallest = [F32(0); setting_cells]
-  var is_one_softer = false
-  for stride in [1, @width] {
-    var my_squares = [F32(0); setting_cells], their_squares = [F32(0); setting_cells]
-    @each_step<setting_cells>(corner - reach * (@width + 1), stride, (k, step) => {
-      theirs = 0.5 * (step.lowest + step.highest)
-      my_tallest[k] = greater(my_tallest[k], step.mine.abs())
-      their_tallest[k] = greater(their_tallest[k], theirs.abs())
-      my_squares[k] += step.mine * step.mine
-      their_squares[k] += theirs * theirs
-    })
+  var my_squares = [F32(0); setting_cells], their_squares = [F32(0); setting_cells]
+  @each_step<setting_cells>(steps, (k, step) => {
+    theirs = 0.5 * (step.lowest + step.highest)
+    my_tallest[k] = greater(my_tallest[k], step.mine.abs())
+    their_tallest[k] = greater(their_tallest[k], theirs.abs())
+    my_squares[k] += step.mine * step.mine
+    their_squares[k] += theirs * theirs
+  })
 
-    (mine, theirs) = (my_squares.sum(), their_squares.sum())
-    is_one_softer = is_one_softer or max(mine, theirs) > softer * min(mine, theirs)
+  (mine, theirs) = (my_squares.sum(), their_squares.sum())
+  Setting {
+    shared_edge: min(greatest(my_tallest), greatest(their_tallest)),
+    is_one_softer: max(mine, theirs) > softer * min(mine, theirs),
   }
-
-  Setting { shared_edge: min(greatest(my_tallest), greatest(their_tallest)), is_one_softer }
 }
 
 // Some whole blocks with a margin around them, as they are and blurred twice.
@@ -227,27 +226,33 @@ pub type Difference = faint | excusable | stark
 // Judges the block that starts this many cells into the tile.
 pub fn Tile.difference(self, left: Int, top: Int) -> Difference {
   corner = top * @layers[0].width + left
-  var found: Difference = :faint, limit = stark
+  (across, down) = (Steps { corner, stride: 1 }, Steps { corner, stride: @layers[0].width })
+  is_faint =
+    [across, down].all(steps => @layers.all(layer => layer.most_unexplained(steps) <= faint))
+  if is_faint { return :faint }
+  if @are_stark(across, down) or @are_stark(down, across) { :stark } else { :excusable }
+}
+
+// `others` are the block's steps in the other direction.
+fn Tile.are_stark(self, steps: Steps, others: Steps) -> Bool {
+  var limit = stark
+  while limit < stark_in_grain and @layers[0].is_grainy(steps, limit) { limit += 16.0 }
   for n, layer in @layers {
-    most = layer.most_unexplained(corner)
-    if most > faint { found = :excusable }
-    while n == 0 and limit < min(most, stark_in_grain) and layer.is_grainy(corner, limit) {
-      limit += 16.0
-    }
-
-    setting = if most > limit { layer.setting(corner) } else { no_setting }
-    if most <= limit + drift * setting.shared_edge {
+    most = layer.most_unexplained(steps)
+    setting = if most > limit { layer.setting(steps) } else { Setting {} }
+    if most <= limit + drift(@is_resized) * setting.shared_edge {
       limit = stark
-      continue
+    } else if not setting.is_one_softer and not layer.setting(others).is_one_softer {
+      return true
+    } else if n < @layers.size - 1 {
+      // The next layer halves a thin line's height, so one that the other picture lacks stays
+      // stark.
+      limit /= 2.0
+    } else {
+      // A shrunk keeper's ranges already excuse so much that allowing for this would hide damage.
+      return @is_resized or most > limit + min(heavy_drift * setting.shared_edge, heavy_blur)
     }
-
-    // A shrunk keeper's ranges already excuse so much that a heavy blur's share would hide damage.
-    is_beyond_blur = @is_resized or most > limit + heavy_drift * setting.shared_edge
-    if not setting.is_one_softer or (n == @layers.size - 1 and is_beyond_blur) { return :stark }
-
-    // The next layer halves a thin line's height, so one that the other picture lacks stays stark.
-    limit /= 2.0
   }
 
-  found
+  false
 }
