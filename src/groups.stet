@@ -1,9 +1,12 @@
 // Chooses which pictures to keep, and which are copies of those.
+must only panic explicitly
+
+import ./answers { Answers }
+import ./closeup { Leads }
 import ./orientation { Orientation }
 import ./picture { Photo, Picture }
 import ./roster { Entry }
-import ./screen { is_findable }
-import ./search { RoundSize }
+import ./search { RoundSize, is_contender }
 
 spec fn is_no_worse(a: Picture, b: Picture) -> Bool {
   (a_pixels, b_pixels) = (a.layout.width * a.layout.height, b.layout.width * b.layout.height)
@@ -16,7 +19,7 @@ spec fn may_precede(a: Photo, b: Photo) -> Bool {
   if a.is_original != b.is_original { a.is_original } else { is_no_worse(a.picture, b.picture) }
 }
 
-spec fn is_ranked(photos: [Photo]) -> Bool {
+pub spec fn is_ranked(photos: [Photo]) -> Bool {
   every j in 0..photos.size {
     every i in 0..j { may_precede(photos[i], photos[j]) }
   }
@@ -70,22 +73,41 @@ pub spec fn are_safe(removals: [Removal], photos: [Photo]) -> Bool {
   }) and every i in 1..removals.size { removals[i - 1].duplicate < removals[i].duplicate }
 }
 
+spec fn is_confirmed(removal: Removal, photos: [Photo], answers: Answers) -> Bool {
+  search.is_confirmed(photos, answers, removal.duplicate, Entry {
+    position: removal.keeper,
+    way: removal.way,
+  })
+}
+
+pub data Advice { removals: List<Removal>, answers: Answers }
+
 // Goes down the ranked photos, and keeps each one unless it's a copy of one that's already kept,
-// and at least as large and deep. An original is always kept.
-pub fn removals(photos: [Photo], per_round: RoundSize = search.round_size) -> List<Removal> {
-  claim every removal in result { is_justified(removal, photos) }
+// and at least as large and deep. An original is always kept. `look` is the third check, of the
+// photo at a position and a keeper.
+pub fn removals(
+  photos: [Photo],
+  look: concurrent fn(Size, Entry, edit Leads) -> Bool,
+  per_round: RoundSize = search.round_size,
+) -> Advice {
+  claim every removal in result.removals { is_justified(removal, photos) }
 
   // Making every removal still leaves each keeper, and no photo's space is counted twice.
-  claim every removal in result {
-    every other in result { other.duplicate != removal.keeper }
+  claim every removal in result.removals {
+    every other in result.removals { other.duplicate != removal.keeper }
   }
 
-  claim every i in 1..result.size { result[i - 1].duplicate < result[i].duplicate }
+  claim every i in 1..result.removals.size {
+    result.removals[i - 1].duplicate < result.removals[i].duplicate
+  }
 
-  claim if is_ranked(photos) { are_safe(result, photos) }
+  claim if is_ranked(photos) { are_safe(result.removals, photos) }
+
+  // The third check has passed each pair, unless they're nearly blank.
+  claim every removal in result.removals { is_confirmed(removal, photos, result.answers) }
 
   // A nearly blank photo is only ever grouped with one that has the same layout and digest.
-  claim every removal in result {
+  claim every removal in result.removals {
     spec (mine, theirs) = (photos[removal.duplicate].picture, photos[removal.keeper].picture)
     if mine.look is :blank(_) or theirs.look is :blank(_) {
       mine.look is :blank(digest) and theirs.look == :blank(digest) and mine.layout == theirs.layout
@@ -93,7 +115,7 @@ pub fn removals(photos: [Photo], per_round: RoundSize = search.round_size) -> Li
   }
 
   // A photo that shows any color is never grouped with a black-and-white one.
-  claim every removal in result {
+  claim every removal in result.removals {
     spec (mine, theirs) = (photos[removal.duplicate].picture, photos[removal.keeper].picture)
     if mine.look is :detailed(a) and theirs.look is :detailed(b) {
       a.thumbnail.has_color() == b.thumbnail.has_color()
@@ -102,13 +124,14 @@ pub fn removals(photos: [Photo], per_round: RoundSize = search.round_size) -> Li
 
   // Unless it's an original, a photo that matches a kept one above it, which is at least as large
   // and deep, is removed, and goes with the first such one.
+  // - A pair that the third check has refused doesn't match.
   // - This leaves out a pair that the estimate misjudges. That it never does is only tested.
   claim every at in 0..photos.size {
     every original: Entry {
       if original.position < at
-          and is_findable(photos, at, original)
-          and not is_removed(original.position, result) {
-        any removal in result {
+          and is_contender(photos, result.answers, at, original)
+          and not is_removed(original.position, result.removals) {
+        any removal in result.removals {
           removal.duplicate == at and removal.keeper <= original.position
         }
       }
@@ -116,16 +139,16 @@ pub fn removals(photos: [Photo], per_round: RoundSize = search.round_size) -> Li
   }
 
   // No original is removed.
-  claim every at, photo in photos { not (photo.is_original and is_removed(at, result)) }
+  claim every at, photo in photos { not (photo.is_original and is_removed(at, result.removals)) }
 
   // A photo that an original can replace goes with an original that's no worse, whatever its own
   // sharpness and name, and whatever else it matches.
   claim every at in 0..photos.size {
     every entry: Entry {
       if is_ranked(photos)
-          and is_findable(photos, at, entry)
+          and is_contender(photos, result.answers, at, entry)
           and photos[entry.position].is_original {
-        any removal in result {
+        any removal in result.removals {
           removal.duplicate == at
             and photos[removal.keeper].is_original
             and is_no_worse(photos[removal.keeper].picture, photos[entry.position].picture)
@@ -134,16 +157,13 @@ pub fn removals(photos: [Photo], per_round: RoundSize = search.round_size) -> Li
     }
   }
 
-  // It gives an answer for any collection that fits in memory.
-  claim never panics
-  claim terminates
-
-  statuses = search.statuses(photos, per_round)
+  (statuses, answers) = search.statuses(photos, per_round, look)
   var found = List<Removal>()
   for at, status in statuses {
     invariant every removal in found {
       removal.duplicate < at
         and is_justified(removal, photos)
+        and is_confirmed(removal, photos, answers)
         and statuses[removal.keeper] is :kept
         and statuses[removal.duplicate] is :removed(_)
     }
@@ -156,11 +176,11 @@ pub fn removals(photos: [Photo], per_round: RoundSize = search.round_size) -> Li
       }
     }
 
-    prove search.is_final(status, at, statuses, photos)
+    prove search.is_final(status, at, statuses, photos, answers)
     :removed(Entry { position, way }) = status else continue
     distance = photos[at].picture.distance_from(photos[position].picture, way)
     found.push(Removal { duplicate: at, keeper: position, way, distance })
   }
 
-  found
+  Advice { removals: found, answers }
 }

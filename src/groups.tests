@@ -1,5 +1,6 @@
 import random
 import ./canvas { Canvas }
+import ./closeup
 import ./netpbm { Layout, MaxValue }
 import ./plain { Model }
 
@@ -16,8 +17,13 @@ fn fade(step: Int) -> Photo {
   )
 }
 
+// Leaves out the third check.
+fn by_thumbnails(photos: [Photo], per_round: RoundSize = search.round_size) -> List<Removal> {
+  removals(photos, (_, _, _) => true, per_round).removals
+}
+
 fn pairs(photos: [Photo]) -> List<(Int, Int)> {
-  removals(photos).map(removal => (Int(removal.duplicate), Int(removal.keeper)))
+  by_thumbnails(photos).map(removal => (Int(removal.duplicate), Int(removal.keeper)))
 }
 
 test "a copy of a copy is kept if it doesn't match what's kept" {
@@ -45,9 +51,32 @@ test "it agrees with trying each kept photo in turn" (steps: [u8; 36]) {
 
 test "it agrees with the plain rules, in rounds of any size" (seed: u16) {
   drawn = canvas.album(seed, 14)
-  found = removals(drawn.map(each_one => photo("", each_one)), 1 + seed % 16)
+  found = by_thumbnails(drawn.map(each_one => photo("", each_one)), 1 + seed % 16)
   expect found.map(it => (Int(it.duplicate), Int(it.keeper), it.way, it.distance))
     == plain.removals(drawn.map(Model.new))
+}
+
+// Stands in for the third check, and refuses about half of the pairs.
+fn is_passed(seed: u16, at: Int, keeper: Int, way: Orientation) -> Bool {
+  var rng = random.new(((Int(seed) * 64 + at) * 64 + keeper) * 8 + Int(way))
+  rng.below(2) == 0
+}
+
+test "it agrees with the plain rules, whichever pairs the third check refuses" (seed: u16) {
+  var rng = random.new(seed), drawn = canvas.album(seed, 8)
+  while drawn.size < 16 { drawn.push(drawn[rng.below(drawn.size)]) }
+  found = removals(
+    drawn.map(each_one => photo("", each_one)),
+    (at, entry, _) => is_passed(seed, at, entry.position, entry.way),
+    1 + seed % 16,
+  )
+
+  expect found.removals.map(it => (Int(it.duplicate), Int(it.keeper), it.way, it.distance))
+    == plain.removals_if(
+      drawn.map(Model.new),
+      0,
+      (at, keeper, way) => is_passed(seed, at, keeper, way),
+    )
 }
 
 // Only the header's depth changes, since a picture's samples are scaled to 8 bits as it's read.
@@ -60,7 +89,7 @@ const depths: List<MaxValue> = [15, 255, 256, 1023, 4095, 65_535]
 test "at any mix of depths, each copy goes with the best kept one that's as deep" (seed: u16) {
   var rng = random.new(seed)
   drawn = canvas.album(seed, 14).map(each_one => each_one.at_depth(depths[rng.below(depths.size)]))
-  found = removals(drawn.map(each_one => photo("", each_one)), 1 + seed % 16)
+  found = by_thumbnails(drawn.map(each_one => photo("", each_one)), 1 + seed % 16)
   for removal in found {
     expect drawn[removal.keeper].layout.max_value >= drawn[removal.duplicate].layout.max_value
   }
@@ -101,7 +130,7 @@ fn original_photo(name: Str, drawn: Canvas) -> Photo {
 
 fn advice(take photos: List<Photo>) -> List<Text> {
   rank(edit photos)
-  removals(photos).map(it => "{photos[it.duplicate].name} for {photos[it.keeper].name}")
+  by_thumbnails(photos).map(it => "{photos[it.duplicate].name} for {photos[it.keeper].name}")
 }
 
 test "a sharper copy goes with the best original, and the other originals stay" {
@@ -144,7 +173,7 @@ test "with any originals, it agrees with the plain rules, in rounds of any size"
   rank(edit photos)
   originals = photos.count(each_one => each_one.is_original)
   expect photos[..originals].all(each_one => each_one.is_original)
-  found = removals(photos, 1 + seed % 16)
+  found = by_thumbnails(photos, 1 + seed % 16)
   expect found.map(it => (Int(it.duplicate), Int(it.keeper), it.way, it.distance))
     == plain.removals(photos.map(each_one => Model(drawn[each_one.name.size])), originals)
 }
@@ -153,7 +182,23 @@ test "with any originals, it agrees with the plain rules, in rounds of any size"
 fn removed(drawn: [(Str, Canvas)]) -> List<Text> {
   var photos = drawn.map(((name, each_one)) => photo(name, each_one))
   rank(edit photos)
-  removals(photos).map(removal => photos[removal.duplicate].name)
+  canvases = photos.map(
+    ranked => drawn[
+      drawn.find_where(((name, _)) => name == ranked.name) else panic("it was drawn")
+    ].1
+  )
+  found = removals(photos, (at, entry, edit leads) => {
+    closeup.agree(
+      photos[at].picture,
+      photos[entry.position].picture,
+      entry.way,
+      edit leads,
+      area => canvases[at].plane(area),
+      area => canvases[entry.position].plane(area),
+    )
+  })
+
+  found.removals.map(removal => photos[removal.duplicate].name)
 }
 
 test "a night picture isn't removed for a larger copy that's burnt out" {
@@ -297,17 +342,17 @@ test "a sharp picture on white isn't removed for a blurred copy that's a little 
   expect removed([("sharp", sharp), ("blurred", blurred)]) == ["blurred"]
 }
 
-expect removals([]).is_empty()
+expect by_thumbnails([]).is_empty()
 
 // ---- Differences that are too fine for a thumbnail
 
 type Ground = hills | page | night
 
 // A page's print and a sky's stars are finer than a thumbnail's cells. The seed only places those.
-fn Ground.drawn(self, seed: u16) -> Canvas {
-  (marks, hills) = (canvas.noise(seed, 64, 48, 1), canvas.scene(1))
-  canvas.draw(256, 192, 1, (x, y, _) => match self {
-    :hills => 110 + hills.at(x * 3 / 8, y * 3 / 8, 0) / 3
+fn Ground.drawn(self, seed: u16, width: Int = 512, height: Int = 384) -> Canvas {
+  (marks, hills) = (canvas.noise(seed, width / 4, height / 4, 1), canvas.scene(1))
+  canvas.draw(width, height, 1, (x, y, _) => match self {
+    :hills => 110 + hills.at(x * 96 / width, y * 72 / height, 0) / 3
     :page => {
       (column, row) = (x / 8, y / 12)
       is_print = 3 <= column < 29 and 2 <= row < 6 and y % 12 < 6
@@ -317,7 +362,7 @@ fn Ground.drawn(self, seed: u16) -> Canvas {
     :night => if x % 4 < 2 and y % 4 < 2 and marks.at(x / 4, y / 4, 0) < 4 {
       225
     } else {
-      15 + y / 4
+      15 + 48 * y / height
     }
   })
 }
@@ -362,12 +407,16 @@ test "a picture and its marked version both stay, wherever the mark is" (
 ) {
   set_time_limit(120s)
   var rng = random.new(seed)
-  (ground, change) = (Ground.all[rng.below(3)].drawn(seed), Edit.all[rng.below(7)])
-  drawn = canvas.draw(256, 768, 1, (x, y, _) => ground.at(x, y % 192, 0))
+  (drawn, change) = (Ground.all[rng.below(3)].drawn(seed, 256, 768), Edit.all[rng.below(7)])
 
-  // Resizing could drop a mark that doesn't cover a whole pixel of the smaller picture.
-  thin = if change is :enlarged | :halved { 3 } else { 1 }
-  (width, height) = [(256, thin), (thin, 60), (4, 4)][rng.below(3)]
+  // These are the smallest that README.md says are seen, in pixels of the smaller picture.
+  (thin, speck) = match change {
+    :unedited => (1, 4)
+    :halved => (6, 16)
+    else => (3, 8)
+  }
+
+  (width, height) = [(256, thin), (thin, 60), (speck, speck)][rng.below(3)]
   (left, top) = (rng.below(257 - width), rng.below(769 - height))
   marked = drawn.repainted((x, y, _) => {
     level = drawn.at(x, y, 0)

@@ -44,7 +44,7 @@ fn print_report(edit found: Collection) -> List<Removal> {
   }
 
   groups.rank(edit found.photos)
-  removals = groups.removals(found.photos)
+  removals = groups.removals(found.photos, (_, _, _) => true).removals
   Console.print(report.render(found.photos, removals, found.passed_over.size))
   removals
 }

@@ -28,7 +28,7 @@ pub data Detail {
 // Nearly blank pictures all look alike once they're shrunk, whatever small thing each one shows.
 pub type Look = blank(Digest) | detailed(Detail)
 
-pub data Picture { layout: Layout, sharpness: Int, look: Look }
+pub data Picture { layout: Layout, sharpness: Size, look: Look }
 
 // A picture and the file that holds it.
 pub data Photo {

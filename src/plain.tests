@@ -215,6 +215,15 @@ pub fn Model.is_copy_of(self, original: Model, way: Orientation) -> Bool {
 // Returns each duplicate's position with its keeper's, how it was turned, and their distance.
 // The first `originals` are never removed.
 pub fn removals(ranked: [Model], originals: Int = 0) -> List<(Int, Int, Orientation, Int)> {
+  removals_if(ranked, originals, (_, _, _) => true)
+}
+
+// `is_passed` is the third check, of a duplicate, a keeper and a way to turn that.
+pub fn removals_if(
+  ranked: [Model],
+  originals: Int,
+  is_passed: fn(Int, Int, Orientation) -> Bool,
+) -> List<(Int, Int, Orientation, Int)> {
   (blanks, bits) = (ranked.map(Model.is_nearly_blank), ranked.map(Model.bits))
   var kept = List<Int>(), found = List<(Int, Int, Orientation, Int)>()
   for at, mine in ranked {
@@ -230,7 +239,10 @@ pub fn removals(ranked: [Model], originals: Int = 0) -> List<(Int, Int, Orientat
 
       for turn in Orientation.all {
         apart = distance(bits[at], turn, bits[keeper])
-        if matches.is_empty() and apart <= 40 and mine.is_copy_of(ranked[keeper], turn.inverse()) {
+        if matches.is_empty()
+            and apart <= 40
+            and mine.is_copy_of(ranked[keeper], turn.inverse())
+            and is_passed(at, keeper, turn.inverse()) {
           matches.push((at, keeper, turn.inverse(), apart))
         }
       }

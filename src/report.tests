@@ -10,7 +10,9 @@ test "each copy is listed under its keeper, and the totals add up" (files: [(u8,
     Photo { name: "{at}", file_size: files[at].1, stamp: canvas.no_stamp(), picture }
   })
 
-  lines = render(photos, groups.removals(photos), 0).lines().map(line => "{line}")
+  lines = render(photos, groups.removals(photos, (_, _, _) => true).removals, 0)
+    .lines()
+    .map(line => "{line}")
   var keeper = -1, listed = List<Int>(), stated = List<Int>(), added = List<Int>()
   for line in lines {
     match line.words().list() {

@@ -26,16 +26,19 @@ spec fn is_first_of(
   first: Entry?,
   suspects: [Entry],
   photos: [Photo],
+  answers: Answers,
   statuses: [Status],
   at: Size,
 ) -> Bool {
   (if first is some(entry) {
-    suspects.has(entry) and may_try(statuses, at, entry.position) and entry.can_replace(photos, at)
+    suspects.has(entry)
+      and may_try(statuses, at, entry.position)
+      and is_confirmed(photos, answers, at, entry)
   } else {
     true
   })
     and every other in suspects {
-      if may_try(statuses, at, other.position) and is_findable(photos, at, other) {
+      if may_try(statuses, at, other.position) and is_contender(photos, answers, at, other) {
         is_at_or_above(first, other.position)
       }
     }
@@ -45,20 +48,23 @@ spec fn is_first_on(
   first: Entry?,
   roster: Roster,
   photos: [Photo],
+  answers: Answers,
   statuses: [Status],
   at: Size,
 ) -> Bool {
   opaque
 
   (if first is some(entry) {
-    roster.has(entry) and may_try(statuses, at, entry.position) and entry.can_replace(photos, at)
+    roster.has(entry)
+      and may_try(statuses, at, entry.position)
+      and is_confirmed(photos, answers, at, entry)
   } else {
     true
   })
     and every other: Entry {
       if roster.has(other)
           and may_try(statuses, at, other.position)
-          and is_findable(photos, at, other) {
+          and is_contender(photos, answers, at, other) {
         is_at_or_above(first, other.position)
       }
     }
@@ -69,46 +75,67 @@ spec fn is_first_on(
 spec fn is_settled(status: Status) -> Bool { status is :kept | :removed(_) }
 
 // Each photo above `end` that the one at `at` matches has been removed.
-spec fn is_clear(statuses: [Status], photos: [Photo], at: Size, end: Int) -> Bool {
+spec fn is_clear(
+  statuses: [Status],
+  photos: [Photo],
+  answers: Answers,
+  at: Size,
+  end: Int,
+) -> Bool {
   opaque
 
   every other: Entry {
-    if other.position < min(min(end, at), statuses.size) and is_findable(photos, at, other) {
+    if other.position < min(min(end, at), statuses.size)
+        and is_contender(photos, answers, at, other) {
       statuses[other.position] is :removed(_)
     }
   }
 }
 
-spec fn is_first_match(entry: Entry, statuses: [Status], photos: [Photo], at: Size) -> Bool {
+spec fn is_first_match(
+  entry: Entry,
+  statuses: [Status],
+  photos: [Photo],
+  answers: Answers,
+  at: Size,
+) -> Bool {
   entry.position < at < statuses.size
-    and entry.can_replace(photos, at)
-    and is_clear(statuses, photos, at, entry.position)
+    and is_confirmed(photos, answers, at, entry)
+    and is_clear(statuses, photos, answers, at, entry.position)
 }
 
 // What a photo's status says is true, in the round that starts at `from`.
-spec fn is_true(statuses: [Status], photos: [Photo], at: Size, from: Int) -> Bool {
+spec fn is_true(
+  statuses: [Status],
+  photos: [Photo],
+  answers: Answers,
+  at: Size,
+  from: Int,
+) -> Bool {
   opaque
 
   if at >= statuses.size { return false }
   match statuses[at] {
     :seeking(start) => {
-      at >= from and may_seek(photos, at) and is_clear(statuses, photos, at, max(start, from))
+      at >= from
+        and may_seek(photos, at)
+        and is_clear(statuses, photos, answers, at, max(start, from))
     }
     :in_doubt(entry) => {
       entry.position >= from
         and may_seek(photos, at)
-        and is_first_match(entry, statuses, photos, at)
+        and is_first_match(entry, statuses, photos, answers, at)
     }
     :removed(entry) =>
-      is_first_match(entry, statuses, photos, at) and statuses[entry.position] is :kept
-    :kept => is_clear(statuses, photos, at, at)
+      is_first_match(entry, statuses, photos, answers, at) and statuses[entry.position] is :kept
+    :kept => is_clear(statuses, photos, answers, at, at)
   }
 }
 
-spec fn is_sound(statuses: [Status], photos: [Photo], from: Int) -> Bool {
+spec fn is_sound(statuses: [Status], photos: [Photo], answers: Answers, from: Int) -> Bool {
   statuses.size == photos.size
     and (every at in 0..min(from, statuses.size) { is_settled(statuses[at]) })
-    and every at in 0..statuses.size { is_true(statuses, photos, at, from) }
+    and every at in 0..statuses.size { is_true(statuses, photos, answers, at, from) }
 }
 
 // All is settled above `end`, and from there on a photo is either untried or settled without a fit.
@@ -168,20 +195,47 @@ spec fn is_resolved(statuses: [Status], before: [Status], at: Size) -> Bool {
 }
 
 // What has to be true before a photo that isn't settled is given this status.
-spec fn may_become(status: Status, before: [Status], photos: [Photo], at: Size, from: Int) -> Bool {
+spec fn may_become(
+  status: Status,
+  before: [Status],
+  photos: [Photo],
+  answers: Answers,
+  at: Size,
+  from: Int,
+) -> Bool {
   match status {
-    :seeking(start) => is_clear(before, photos, at, max(start, from))
-    :in_doubt(entry) => entry.position >= from and is_first_match(entry, before, photos, at)
-    :removed(entry) => is_first_match(entry, before, photos, at) and before[entry.position] is :kept
-    :kept => is_clear(before, photos, at, at)
+    :seeking(start) => is_clear(before, photos, answers, at, max(start, from))
+    :in_doubt(entry) =>
+      entry.position >= from and is_first_match(entry, before, photos, answers, at)
+    :removed(entry) =>
+      is_first_match(entry, before, photos, answers, at) and before[entry.position] is :kept
+    :kept => is_clear(before, photos, answers, at, at)
   }
 }
 
-proof fn one_changes(before: [Status], statuses: [Status], photos: [Photo], at: Size, from: Int) {
-  require is_sound(before, photos, from), at < before.size, not is_settled(before[at])
+proof fn stays_sound(
+  statuses: [Status],
+  photos: [Photo],
+  earlier: Answers,
+  answers: Answers,
+  from: Int,
+) {
+  require is_sound(statuses, photos, earlier, from), answers.includes(earlier)
+  claim is_sound(statuses, photos, answers, from)
+}
+
+proof fn one_changes(
+  before: [Status],
+  statuses: [Status],
+  photos: [Photo],
+  answers: Answers,
+  at: Size,
+  from: Int,
+) {
+  require is_sound(before, photos, answers, from), at < before.size, not is_settled(before[at])
   require has_moved_on(statuses, before, at, at + 1),
-    may_become(statuses[at], before, photos, at, from)
-  claim is_sound(statuses, photos, from)
+    may_become(statuses[at], before, photos, answers, at, from)
+  claim is_sound(statuses, photos, answers, from)
 }
 
 // `first` was found when the statuses were `then`.
@@ -189,6 +243,7 @@ proof fn first_leaves_none_above(
   first: Entry?,
   roster: Roster,
   photos: [Photo],
+  answers: Answers,
   then: [Status],
   now: [Status],
   at: Size,
@@ -197,54 +252,67 @@ proof fn first_leaves_none_above(
 ) {
   spec limit = if first is some(entry) { min(entry.position, end) } else { end }
 
-  require is_first_on(first, roster, photos, then, at), is_sound(then, photos, from)
+  require is_first_on(first, roster, photos, answers, then, at),
+    is_sound(then, photos, answers, from)
   require covers(roster, then, photos, from, end), keeps_settled(now, then)
   require at < then.size, then[at] is :seeking(_)
 
-  claim is_clear(now, photos, at, limit)
-  claim if first is none and at < end { is_clear(now, photos, at, at) }
+  claim is_clear(now, photos, answers, at, limit)
+  claim if first is none and at < end { is_clear(now, photos, answers, at, at) }
   claim if first is some(entry) {
-    roster.has(entry) and may_try(then, at, entry.position) and entry.can_replace(photos, at)
+    roster.has(entry)
+      and may_try(then, at, entry.position)
+      and is_confirmed(photos, answers, at, entry)
   }
 }
 
 proof fn doubt_can_be_settled(
   statuses: [Status],
   photos: [Photo],
+  answers: Answers,
   at: Size,
   from: Int,
   entry: Entry,
 ) {
-  require is_sound(statuses, photos, from), at < statuses.size, statuses[at] == :in_doubt(entry)
-  claim is_first_match(entry, statuses, photos, at) and entry.position >= from
+  require is_sound(statuses, photos, answers, from),
+    at < statuses.size,
+    statuses[at] == :in_doubt(entry)
+  claim is_first_match(entry, statuses, photos, answers, at) and entry.position >= from
   claim if statuses[entry.position] is :removed(_) {
-    is_clear(statuses, photos, at, entry.position + 1)
+    is_clear(statuses, photos, answers, at, entry.position + 1)
   }
 }
 
-proof fn empty_round_is_clear(statuses: [Status], photos: [Photo], at: Size, from: Int, end: Int) {
-  require is_sound(statuses, photos, from), 0 <= from <= end <= at < statuses.size
+proof fn empty_round_is_clear(
+  statuses: [Status],
+  photos: [Photo],
+  answers: Answers,
+  at: Size,
+  from: Int,
+  end: Int,
+) {
+  require is_sound(statuses, photos, answers, from), 0 <= from <= end <= at < statuses.size
   require every other in from..end {
     statuses[other] is :removed(_) or not is_detailed(photos, other)
   }
 
-  claim statuses[at] is not :seeking(_) or is_clear(statuses, photos, at, end)
+  claim statuses[at] is not :seeking(_) or is_clear(statuses, photos, answers, at, end)
 }
 
-proof fn round_is_over(statuses: [Status], photos: [Photo], from: Int, end: Int) {
+proof fn round_is_over(statuses: [Status], photos: [Photo], answers: Answers, from: Int, end: Int) {
   require 0 <= from <= end,
-    is_sound(statuses, photos, from),
+    is_sound(statuses, photos, answers, from),
     is_between_rounds(statuses, photos, end)
   require every at in end..photos.size {
-    statuses[at] is not :seeking(_) or is_clear(statuses, photos, at, end)
+    statuses[at] is not :seeking(_) or is_clear(statuses, photos, answers, at, end)
   }
 
-  claim is_sound(statuses, photos, end)
+  claim is_sound(statuses, photos, answers, end)
 }
 
-proof fn settled_is_final(statuses: [Status], photos: [Photo], at: Size) {
-  require is_sound(statuses, photos, photos.size), at < photos.size
-  claim is_final(statuses[at], at, statuses, photos)
+proof fn settled_is_final(statuses: [Status], photos: [Photo], answers: Answers, at: Size) {
+  require is_sound(statuses, photos, answers, photos.size), at < photos.size
+  claim is_final(statuses[at], at, statuses, photos, answers)
 }
 
 // ---- Originals and nearly blank photos
@@ -273,6 +341,7 @@ spec fn starts_as(
 proof fn first_are_sound(
   statuses: [Status],
   photos: [Photo],
+  answers: Answers,
   keepers: Map<(Layout, Digest), Size>,
 ) {
   require statuses.size == photos.size
@@ -281,5 +350,5 @@ proof fn first_are_sound(
   }
 
   require every at in 0..photos.size { starts_as(statuses[at], photos[at], at, keepers) }
-  claim is_sound(statuses, photos, 0) and is_between_rounds(statuses, photos, 0)
+  claim is_sound(statuses, photos, answers, 0) and is_between_rounds(statuses, photos, 0)
 }
