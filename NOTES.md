@@ -27,6 +27,8 @@ None.
 14. No original is ever listed for removal or moved, under any of its names.
 15. Without `--originals`, no picture is an original, and the option costs no time.
 16. A run never sets anything aside inside one of its FOLDERs.
+17. A picture is never listed for removal under one that differs starkly from it, within the limits
+    that README.md gives.
 
 ## Other rules
 - A stretched, cropped, recolored or black-and-white version isn't a copy, though a very slight
@@ -58,6 +60,8 @@ None.
 - A named link to a pipe or a device is skipped with a message, as the pipe or device would be.
 - A file with anything after its pixels is skipped with a message, since that may be a second picture.
 - A name with control characters or invalid UTF-8 is shown in quotes, with escapes.
+- A file that has gone or changed when it's read again for a closer look is skipped with a message,
+  and that pair isn't a match. It still counts as compared.
 - A file counts as changed even if only its permissions, owner or names have.
 - If one name of a copy can't be moved, its other names still are.
 - If a copy or its keeper changes during the move itself, the copy is moved back.

@@ -6,7 +6,7 @@ import ./area { Area, Span }
 import ./likeness { Study }
 import ./netpbm { Channels, Layout }
 import ./orientation { Orientation }
-import ./picture { Picture }
+import ./picture { Photo, Picture }
 import ./plane { Plane }
 import ./stamp { Stamp }
 import ./thumbnail { Shrinker, Thumbnail }
@@ -166,8 +166,9 @@ pub fn album(seed: u16, size: Int) -> List<Canvas> {
 
 pub fn Canvas.study(self) -> Study { Study(@picture(), :same) }
 
-// For a photo that no file holds.
-pub fn no_stamp() -> Stamp {
+// A photo that no file holds.
+pub fn photo(name: Str, file_size: Int, picture: Picture) -> Photo {
   time = FileTime.from_seconds(0)
-  Stamp { id: (0, 0), size: 0, modified: time, changed: time }
+  stamp = Stamp { id: (0, 0), size: 0, modified: time, changed: time }
+  Photo { name, source: :named("nowhere"), file_size, stamp, picture }
 }

@@ -5,7 +5,7 @@ import io
 import ./listing { Batch, FileId, Found, id_of }
 import ./load
 import ./netpbm
-import ./picture { Photo }
+import ./picture { Photo, Source }
 import ./spot { Spot, prefix_of }
 import ./stamp { Stamp }
 
@@ -133,6 +133,7 @@ fn Collection.look_in_folder(edit self, place: Path, bounds: Bounds, edit plan: 
 fn Collection.read(
   edit self,
   take name: Text,
+  take source: Source,
   listed: Found,
   edit buffer: List<u8>,
   open: fn() -> io.File fails io.Error,
@@ -154,7 +155,7 @@ fn Collection.read(
 
   // If another file has taken the name since it was listed, this stamp fits neither.
   stamp = Stamp { ..Stamp(metadata), id: listed.id }
-  @photos.push(Photo { name, file_size: listed.size, stamp, picture })
+  @photos.push(Photo { name, source, file_size: listed.size, stamp, picture })
 }
 
 fn Job.run(self) -> Collection {
@@ -164,7 +165,13 @@ fn Job.run(self) -> Collection {
   var part = Collection {}, buffer = List<u8>()
   match self {
     :named(path, file) => {
-      part.read(file.name, file, edit buffer, () => file_details.open_regular_file(path))
+      part.read(
+        file.name,
+        :named(path),
+        file,
+        edit buffer,
+        () => file_details.open_regular_file(path),
+      )
     }
     :below(place, batch) => {
       prefix = prefix_of(place) + batch.folder.below
@@ -177,7 +184,8 @@ fn Job.run(self) -> Collection {
 
       part.photos.reserve(batch.files.size)
       for file in batch.files {
-        part.read(prefix + file.name, file, edit buffer, () => folder.open(file.name))
+        source = Source.below(Spot { top: place, below: batch.folder.below + file.name })
+        part.read(prefix + file.name, source, file, edit buffer, () => folder.open(file.name))
       }
     }
   }

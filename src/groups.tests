@@ -5,7 +5,7 @@ import ./netpbm { Layout, MaxValue }
 import ./plain { Model }
 
 fn photo(name: Str, drawn: Canvas) -> Photo {
-  Photo { name, file_size: drawn.samples.size, stamp: canvas.no_stamp(), picture: drawn.picture() }
+  canvas.photo(name, drawn.samples.size, drawn.picture())
 }
 
 // One scene fading into another. Neighboring steps match, and distant ones don't.

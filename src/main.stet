@@ -9,6 +9,7 @@ import ./collection { Collection }
 import ./groups { Removal }
 import ./putting_back
 import ./report
+import ./rereading
 import ./setting_aside
 import ./spot { Left, Spot }
 
@@ -39,12 +40,12 @@ claim never uses files except [files.read, Spot.move_to, aside.make]
 fn print_report(edit found: Collection) -> List<Removal> {
   claim groups.are_safe(result, found.photos)
 
+  groups.rank(edit found.photos)
+  removals = rereading.removals(found.photos, edit found.unreadable)
   for file in found.unreadable {
     io.print_error("dupes: skipped {report.shown_name(file.name)}: {file.reason}")
   }
 
-  groups.rank(edit found.photos)
-  removals = groups.removals(found.photos, (_, _, _) => true).removals
   Console.print(report.render(found.photos, removals, found.passed_over.size))
   removals
 }

@@ -450,7 +450,7 @@ test "a kill or a failing disk leaves each file whole, at its old path or its ne
 }
 
 // More file operations than a run makes for one copy.
-const last_operation = 90
+const last_operation = 110
 
 test "a copy that's edited at any moment before its move stays" with scenarios {
   operation = each(1..=last_operation)

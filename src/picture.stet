@@ -11,6 +11,7 @@ import ./outline { Outline }
 import ./proportions { Shape }
 import ./sharpness { Meter }
 import ./shrinking
+import ./spot { Spot }
 import ./stamp { Stamp }
 import ./thumbnail { Clipped, Lightness, Shrinker, Stored, Thumbnail, cell_count }
 
@@ -30,9 +31,13 @@ pub type Look = blank(Digest) | detailed(Detail)
 
 pub data Picture { layout: Layout, sharpness: Size, look: Look }
 
+// How to open a picture's file again.
+pub type Source = named(Path) | below(Spot)
+
 // A picture and the file that holds it.
 pub data Photo {
   name: Text,
+  source: Source,
   file_size: Int,
   stamp: Stamp,
   picture: Picture,

@@ -7,7 +7,7 @@ test "each copy is listed under its keeper, and the totals add up" (files: [(u8,
   kinds = files.map(file => file.0 % 3)
   photos = List.filled_by(12, at => {
     picture = canvas.draw(1, 1, 1, (_, _, _) => kinds[at]).picture()
-    Photo { name: "{at}", file_size: files[at].1, stamp: canvas.no_stamp(), picture }
+    canvas.photo("{at}", files[at].1, picture)
   })
 
   lines = render(photos, groups.removals(photos, (_, _, _) => true).removals, 0)
