@@ -856,3 +856,19 @@ test "a photo and its backup with a black stripe both stay" with scenarios {
     expect run_command("p") == CommandResult { stdout: "Compared 2 pictures.\nFound no copies.\n" }
   })
 }
+
+test "a photo with a pale weave and its larger, burnt-out copy both stay" with scenarios {
+  with_tool(() => {
+    photo = canvas.draw(64, 64, 1, (x, y, _) => {
+      if y < 26 {
+        return if (x / 2 + (y + 1) / 2) % 2 == 0 { 122 } else { 116 }
+      }
+
+      (66.0 + 30.0 * (F64(x) / 6.0).sin() * (F64(y) / 6.0).cos()).round().to_int_clamped(0, 126)
+    })
+
+    write_case("p/photo.pgm", photo)
+    write_case("p/burnt.pgm", photo.resized(128, 128).toned(level => min(level + 15, 126)))
+    expect run_command("p") == CommandResult { stdout: "Compared 2 pictures.\nFound no copies.\n" }
+  })
+}

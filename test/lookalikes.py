@@ -83,3 +83,16 @@ save("damage/photo.pgm", 1600, 1200, photo)
 save("damage/zeros.pgm", 1600, 1200, photo[:819200] + bytes(4096) + photo[823296:])
 save("damage/junk.pgm", 1600, 1200, photo[:409600] + rng.randbytes(512) + photo[410112:])
 assert groups("damage") == []
+
+
+# The top has a pale weave, which is pure white in the larger copy.
+def woven(x, y):
+    if y < 200:
+        return round(242 + 12 * math.sin(x / 2) * math.cos(y / 2))
+    return max(0, round(50 + 70 * math.sin(x / 30) * math.cos(y / 30)))
+
+
+save("burnt/photo.pgm", 640, 480, [woven(x, y) for y in range(480) for x in range(640)])
+enlarged = bytes(woven(x // 2, y // 2) for y in range(960) for x in range(1280))
+save("burnt/burnt.pgm", 1280, 960, lighter(enlarged, 30))
+assert groups("burnt") == []
