@@ -430,3 +430,41 @@ test "a picture and its marked version both stay, wherever the mark is" (
   (a, b) = if rng.below(2) == 0 { (drawn, marked) } else { (marked, drawn) }
   expect removed([("a", a), ("b", change.applied(b, seed).oriented(way))]) == []
 }
+
+// ---- Pictures that reach white or black
+
+// What the palest part of a picture shows. Only the first has nothing to lose.
+type Highlight = flat | weave | stripes | haze
+
+// A band across the picture lies between levels 232 and 252, or as near to black. The keeper is
+// larger, and has lost all of that.
+test "a picture is only listed under a burnt-out or blacked-out copy if it shows no more" (
+  seed: u16,
+  highlight: Highlight,
+  is_dark: Bool,
+  way: Orientation,
+) {
+  set_time_limit(120s)
+  var rng = random.new(seed)
+  (scene, top, rows, period) =
+    (canvas.scene(seed), rng.below(140), 28 + rng.below(24), 1 + rng.below(3))
+  drawn = canvas.draw(256, 192, 1, (x, y, _) => {
+    if not top <= y < top + rows { return scene.at(x * 3 / 8, y * 3 / 8, 0) }
+    232 + match highlight {
+      :flat => 10
+      :weave => 12 * ((x / period + y / period) % 2)
+      :stripes => 20 * (x / period % 2)
+      :haze => x * 20 / 255
+    }
+  })
+
+  burnt = drawn.resized(384, 288).toned(level => level + 25).oriented(way)
+  pair = [drawn, burnt].map(each_one => each_one.toned(level => if is_dark {
+    255 - level
+  } else {
+    level
+  }))
+
+  listed = removed([("photo", pair[0]), ("burnt", pair[1])])
+  expect listed.size == Int(highlight == :flat)
+}
