@@ -27,8 +27,8 @@ None.
 14. No original is ever listed for removal or moved, under any of its names.
 15. Without `--originals`, no picture is an original, and the option costs no time.
 16. A run never sets anything aside inside one of its FOLDERs.
-17. A picture is never listed for removal under one that differs starkly from it, within the limits
-    that README.md gives.
+17. A picture is never listed for removal under one that differs starkly from it, or has burnt out what
+    it shows, within the limits that README.md gives.
 
 ## Other rules
 - A stretched, cropped, recolored or black-and-white version isn't a copy, though a very slight

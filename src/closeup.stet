@@ -1,5 +1,6 @@
 // The third check, which compares two pictures pixel by pixel, at the duplicate's size.
 import ./area { Area, Span }
+import ./burnout { Burnout }
 import ./exposure { Exposures }
 import ./orientation { Orientation }
 import ./picture { Picture }
@@ -142,8 +143,8 @@ simd fn bends(plane: Plane, block: Area, across: Int, down: Int) -> Bool {
   most >= 8
 }
 
-// Whether a duplicate has no stark difference from its keeper, turned that way. Neither may be
-// nearly blank.
+// Whether a duplicate has no stark difference from its keeper, turned that way, and shows little
+// that the keeper has burnt out or blacked out. Neither may be nearly blank.
 pub fn agree<E>(
   duplicate: Picture,
   keeper: Picture,
@@ -160,7 +161,7 @@ pub fn agree<E>(
   }
 
   side = pair.block_side()
-  var needs_excuse = false, has_untouched = false
+  var needs_excuse = false, has_untouched = false, burnout = Burnout()
   for part in pair.frame.pieces(part_blocks * side, tile_blocks * side) {
     view = pair.view(part, load_mine, load_theirs)
     match pair.difference(view, part, edit leads) {
@@ -175,7 +176,8 @@ pub fn agree<E>(
     }
 
     if needs_excuse and has_untouched { return false }
+    burnout.add(view, part)
   }
 
-  true
+  not burnout.is_too_much(duplicate.pixel_count())
 }
