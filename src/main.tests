@@ -872,3 +872,53 @@ test "a photo with a pale weave and its larger, burnt-out copy both stay" with s
     expect run_command("p") == CommandResult { stdout: "Compared 2 pictures.\nFound no copies.\n" }
   })
 }
+
+// Each box has its left, top, width, height and level. The first is in front.
+const boxes_on_white: List<(Int, Int, Int, Int, Int)> = [
+  (15, 48, 24, 21, 48),
+  (18, 6, 24, 12, 85),
+  (24, 18, 24, 9, 103),
+  (6, 42, 24, 12, 77),
+  (30, 33, 21, 9, 63),
+  (57, 33, 18, 10, 47),
+  (1, 27, 12, 15, 81),
+  (66, 78, 15, 12, 98),
+  (60, 0, 6, 24, 89),
+  (12, 0, 21, 9, 99),
+  (66, 63, 9, 15, 79),
+  (56, 43, 6, 18, 106),
+  (36, 27, 15, 6, 42),
+  (62, 51, 4, 21, 94),
+  (24, 27, 27, 6, 103),
+  (62, 43, 13, 5, 47),
+  (42, 9, 6, 9, 103),
+  (75, 69, 6, 9, 98),
+  (13, 39, 38, 3, 77),
+  (57, 63, 3, 15, 79),
+  (60, 72, 21, 6, 79),
+  (60, 61, 6, 11, 94),
+]
+
+test "a brightened, larger copy of a picture on white is found" with scenarios {
+  with_tool(() => {
+    photo = canvas.draw(96, 96, 1, (x, y, _) => {
+      box = boxes_on_white.first_where(
+        ((left, top, width, height, _)) => left <= x < left + width and top <= y < top + height
+      )
+      box?.4 else 126
+    })
+
+    write_case("camera/a.pgm", photo)
+    write_case("web/a.pgm", photo.resized(192, 192).toned(level => min(level + 10, 126)))
+    stdout = """
+      Group 1 wastes 9.2 kB
+        keep      192x192   36.9 kB  web/a.pgm
+        remove      96x96    9.2 kB  camera/a.pgm  (smaller, 0 bits apart)
+
+      Compared 2 pictures.
+      Found 1 copy in 1 group, wasting 9.2 kB (9,229 bytes).
+
+      """
+    expect run_command("camera web") == CommandResult { stdout }
+  })
+}

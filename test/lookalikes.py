@@ -96,3 +96,13 @@ save("burnt/photo.pgm", 640, 480, [woven(x, y) for y in range(480) for x in rang
 enlarged = bytes(woven(x // 2, y // 2) for y in range(960) for x in range(1280))
 save("burnt/burnt.pgm", 1280, 960, lighter(enlarged, 30))
 assert groups("burnt") == []
+
+# The backdrop was white already, and nothing is burnt out.
+for n in range(40):
+    rng, photo = random.Random(n), bytearray([255]) * (640 * 480)
+    for _ in range(30):
+        x, y = rng.randrange(540), rng.randrange(380)
+        box(photo, 640, x, y, rng.randint(5, 100), rng.randint(5, 100), rng.randrange(40, 220))
+    save(f"white/{n}.pgm", 640, 480, photo)
+    save(f"white/{n}b.pgm", 640, 480, lighter(photo, 20))
+assert groups("white") == sorted([f"white/{n}.pgm", f"white/{n}b.pgm"] for n in range(40))
