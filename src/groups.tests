@@ -468,3 +468,31 @@ test "a picture is only listed under a burnt-out or blacked-out copy if it shows
   listed = removed([("photo", pair[0]), ("burnt", pair[1])])
   expect listed.size == Int(highlight == :flat)
 }
+
+type Lift = Int where 1 <= it <= 20
+
+// The subject stays clear of white, so neither picture has lost anything.
+test "a copy that's toned toward its white or black backdrop is found, whichever is larger" (
+  seed: u16,
+  lift: Lift,
+  is_dark: Bool,
+  way: Orientation,
+) {
+  set_time_limit(120s)
+  var rng = random.new(seed), drawn = canvas.draw(192, 144, 1, (_, _, _) => 255)
+  for _ in 0..20 {
+    (left, top, size, level) =
+      (rng.below(162), rng.below(114), 5 + rng.below(26), 40 + rng.below(180))
+    drawn = drawn.repainted((x, y, _) => {
+      if left <= x < left + size and top <= y < top + size { level } else { drawn.at(x, y, 0) }
+    })
+  }
+
+  (first, second) = [(1, 1), (1, 2), (2, 1)][rng.below(3)]
+  lifted = drawn.toned(level => level + lift).resized(192 * second, 144 * second).oriented(way)
+  pair = [drawn.resized(192 * first, 144 * first), lifted].map(each_one => {
+    each_one.toned(level => if is_dark { 255 - level } else { level })
+  })
+
+  expect removed([("a", pair[0]), ("b", pair[1])]).size == 1
+}
