@@ -67,7 +67,20 @@ pub fn Study.new(picture: Picture, way: Orientation) -> Study {
 // Resizing moves an edge by up to a pixel or so, which changes a cell by this share of the edge's
 // height. That's next to nothing for a full-size photo. Between pictures of one size nothing has
 // moved, though a change of brightness still alters a cell on an edge a little.
-pub fn edge_drift(a: Study, b: Study) -> F64 { drift_for(a.shorter_side, b.shorter_side) }
+pub fn resize_drift(a: Study, b: Study) -> F64 { drift_for(a.shorter_side, b.shorter_side) }
+
+// A backdrop that's white already can't be brightened, so a cell that's partly backdrop changes by
+// less than the curve says. The same goes for darkening a black one.
+const backdrop_drift = 0.2
+
+// The share of an edge's height by which a cell may miss the curve.
+pub fn edge_drift(a: Study, b: Study) -> F64 {
+  if a.clipped.shares_backdrop_with(b.clipped) {
+    max(resize_drift(a, b), backdrop_drift)
+  } else {
+    resize_drift(a, b)
+  }
+}
 
 fn drift_for(a: Side, b: Side) -> F64 {
   claim 0.0 <= result <= 0.75
@@ -154,7 +167,8 @@ pub fn is_copy(duplicate: Picture, original: Picture, way: Orientation) -> Bool 
   (mine, theirs) = (Study(duplicate, :same), Study(original, way))
   if not texture.agrees(mine, theirs) { return false }
 
-  // The curve can follow a change of gamma without being able to undo it. So try the other
-  // direction too, unless `original` has lost more to black, or more to white.
-  is_derived(mine, theirs) or (theirs.clipped.is_within(mine.clipped) and is_derived(theirs, mine))
+  // The curve can follow a change of gamma, or one that stops at a white backdrop, without being
+  // able to undo it. So try the other direction too. The textures and the third check see to it
+  // that `original` hasn't lost anything.
+  is_derived(mine, theirs) or is_derived(theirs, mine)
 }

@@ -203,13 +203,13 @@ pub fn Model.is_copy_of(self, original: Model, way: Orientation) -> Bool {
   shortest_side = min(min(width, height), min(@layout.width, @layout.height))
   is_resized = min(width, height) != min(@layout.width, @layout.height)
   drift = min(0.05 + 48.0 / F64(shortest_side), if is_resized { 0.75 } else { 0.1 })
+  is_on_black = [@small, theirs].all(small => small.count(level => level <= 2) >= 384)
+  is_on_white = [@small, theirs].all(small => small.count(level => level >= 253) >= 384)
+  leeway = if is_on_black or is_on_white { max(drift, 0.2) } else { drift }
   is_gray(@small) == is_gray(theirs)
     and outlines_agree(@small, theirs)
     and textures_agree(@small, theirs, drift)
-    and (is_derived(@small, theirs, drift)
-      or (theirs.count(level => level <= 2) <= @small.count(level => level <= 2)
-        and theirs.count(level => level >= 253) <= @small.count(level => level >= 253)
-        and is_derived(theirs, @small, drift)))
+    and (is_derived(@small, theirs, leeway) or is_derived(theirs, @small, leeway))
 }
 
 // Returns each duplicate's position with its keeper's, how it was turned, and their distance.

@@ -161,8 +161,7 @@ pub fn Screen.passes(
   theirs = lineup.studies[entry.position - lineup.from].value
   proof copies_are_not_ruled_out(photos, duplicate, entry, @mine, theirs)
   may_be_derived(@mine, theirs, edit @my_lead)
-    or (theirs.clipped.is_within(@mine.clipped)
-      and may_be_derived(theirs, @mine, edit @their_leads[entry.position - lineup.from]))
+    or may_be_derived(theirs, @mine, edit @their_leads[entry.position - lineup.from])
 }
 
 // Starts loading an entry that's about to be screened.

@@ -29,8 +29,7 @@ fn is_accepted(duplicate: Canvas, original: Picture, way: Orientation) -> Bool {
   picture = duplicate.picture()
   if picture.look is :blank(_) { return false }
   (mine, theirs) = (Study(picture, :same), Study(original, way))
-  likeness.is_derived(mine, theirs)
-    or (theirs.clipped.is_within(mine.clipped) and likeness.is_derived(theirs, mine))
+  likeness.is_derived(mine, theirs) or likeness.is_derived(theirs, mine)
 }
 
 // A bound that's too tight shows at the limit, so this looks for the worst copy that's accepted.

@@ -82,7 +82,7 @@ pub fn agrees(mine: Study, theirs: Study) -> Bool {
   claim terminates
 
   gain = F32(mine.small.contrast() / theirs.small.contrast())
-  drift = F32(likeness.edge_drift(mine, theirs))
+  drift = F32(likeness.resize_drift(mine, theirs))
   var row = Row(mine, theirs, 0)
   for top in 0..side by patch_side {
     var band = Band { unmatched: [0.0; row_samples], heights: [0.0; row_samples] }

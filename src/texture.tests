@@ -11,7 +11,7 @@ test "it agrees with the plain rule" (seed: u16) {
   expect agrees(mine, theirs) == plain.textures_agree(
     mine.small.samples.map(level => Int(level)),
     theirs.small.samples.map(level => Int(level)),
-    likeness.edge_drift(mine, theirs),
+    likeness.resize_drift(mine, theirs),
   )
 }
 

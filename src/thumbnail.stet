@@ -56,9 +56,9 @@ pub data Clipped { black: u16 = 0, white: u16 = 0 }
 
 pub fn Clipped.total(self) -> Int { Int(@black) + @white }
 
-// Each end counts by itself, since lifting the shadows doesn't make up for burning the highlights.
-pub fn Clipped.is_within(self, other: Clipped) -> Bool {
-  @black <= other.black and @white <= other.white
+// Whether an eighth or more of both thumbnails is black, or of both is white.
+pub fn Clipped.shares_backdrop_with(self, other: Clipped) -> Bool {
+  max(min(@black, other.black), min(@white, other.white)) >= sample_count / 8
 }
 
 pub simd fn Thumbnail.clipped(self) -> Clipped {

@@ -17,9 +17,7 @@ proof fn copies_are_not_ruled_out(
   require mine_back.is_of(photos[duplicate].picture, entry.way.inverse())
   require theirs_back.is_of(photos[entry.position].picture, :same)
   claim if is_findable(photos, duplicate, entry) {
-    not is_ruled_out(mine_back, theirs_back)
-      or (theirs_back.clipped.is_within(mine_back.clipped)
-        and not is_ruled_out(theirs_back, mine_back))
+    not is_ruled_out(mine_back, theirs_back) or not is_ruled_out(theirs_back, mine_back)
   }
 
   if is_findable(photos, duplicate, entry) {
