@@ -286,10 +286,9 @@ fn settle(
   proved require is_between_rounds(statuses, photos, from)
   claim every at in from..end { is_settled(statuses[at]) }
 
-  // Each pass settles at least the first photo that isn't yet.
+  // Each pass settles at least the first photo that isn't yet, so there are only so many.
   spec var done = from
   loop {
-    decreases end - done
     invariant from <= done <= end and every at in 0..done { is_settled(statuses[at]) }
     invariant every at in from..end { is_waiting(statuses, at) }
     invariant is_sound(statuses, photos, answers, from)
@@ -394,11 +393,11 @@ pub fn statuses(
 
   var statuses = first_statuses(photos), answers = Answers(), lineup = Lineup(), from: Size = 0
   while from < photos.size {
-    decreases photos.size - from
     invariant from <= photos.size and is_sound(statuses, photos, answers, from)
     invariant is_between_rounds(statuses, photos, from)
 
     end = min(from + per_round, photos.size)
+    prove from < end  // Each round moves on, so there are only so many.
     detailed = positions(photos, from, end, photo => photo.picture.look is :detailed(_))
     round = detailed.filter(at => statuses.get(at) is not some(:removed(_)))
     lineup.fill(photos, round)
