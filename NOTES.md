@@ -1,7 +1,9 @@
 # Notes
 
 ## Open questions
-None.
+- Does "twice the time" have to hold for every collection? It does for bench/collection.c, at about 1.4
+  times. Each copy and its keeper are now read again, so full-size photos that are already in the
+  disk's cache, a third of them copies, take two to three times as long as they did.
 
 ## Rules that must always hold
 1. A bit distance is exactly what I'd get by counting the differing bits one at a time.
@@ -24,7 +26,8 @@ None.
     every file is whole at its old path or its new one.
 13. If I move copies to an empty ASIDE and then put them back with the same PATHs, every file is
     where it was, with its bytes, permissions, modification time and hard links.
-14. No original is ever listed for removal or moved, under any of its names.
+14. No original is ever listed for removal or moved, under any of its names. README.md says which
+    pictures in a FOLDER may not be known as originals.
 15. Without `--originals`, no picture is an original, and the option costs no time.
 16. A run never sets anything aside inside one of its FOLDERs.
 17. A picture is never listed for removal under one that differs starkly from it, or has burnt out what
@@ -33,7 +36,10 @@ None.
 ## Other rules
 - A stretched, cropped, recolored or black-and-white version isn't a copy, though a very slight
   change of color passes for one.
-- A burnt-out or blacked-out copy and a smaller picture that still shows the lost parts both stay.
+- A burnt-out or blacked-out copy and a smaller picture that still shows the lost parts both stay,
+  by README.md's measure. So do two of one size, if the copy ranks higher.
+- A copy with just a part blurred or painted out isn't a copy, if that changes it by more than a
+  faint amount and the rest is identical.
 - A picture is nearly blank if 31/32 of its thumbnail lies within 12 of the 256 levels of lightness.
 - Identical pixels means the same width, height, channels, depth and samples, so a turned blank
   picture isn't a copy. Comments in the header don't matter.
@@ -42,7 +48,8 @@ None.
 - Sharpness is the difference between neighboring pixels, relative to the picture's contrast. Noise
   raises it, and areas of pure black or white lower it by up to a sixth.
 - Of copies that differ only in brightness, the darker is usually kept, even if it's the edited one,
-  unless the other is an original.
+  unless the other is an original. After a change of gamma, or on a white backdrop, it's often the
+  lighter.
 - Of equally large, deep and sharp copies, the one with the shortest path is kept, and then the first
   by its bytes.
 - A picture that matches several better, kept ones goes with the best that's at least as deep.
@@ -56,6 +63,8 @@ None.
 - Groups are listed with the most wasteful first. Space is the files' lengths, and a kB is 1,000 bytes.
 - A file with several names is listed once, by the first that's found. Its space is only freed when
   its hard links are all gone.
+- A picture with no picture's extension that's both named and in a named folder is counted as compared,
+  and as passed over too.
 - A symbolic link that's passed over counts as one other file, however often it's named or found.
 - A named link to a pipe or a device is skipped with a message, as the pipe or device would be.
 - A file with anything after its pixels is skipped with a message, since that may be a second picture.
