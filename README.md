@@ -38,8 +38,8 @@ stars, and a photo and its backup with a black stripe. These differences may sti
 - **Faint ones,** of under 32 of the 256 levels of lightness. That limit rises by a third of the height
   of any edge that both pictures have nearby, and to as much as 96 in heavy grain. A change of color
   alone, or one that's spread softly over more than about 8 pixels, has to show in a thumbnail.
-- **Small ones.** At 110 levels or more, a line 3 pixels thick or a speck of 8x8 is seen. If the
-  pictures are otherwise identical, and have some detail, so is a line of 1 pixel or a speck of 4x4.
+- **Small ones.** Away from such edges, and at 110 levels or more, a line of 3x60 pixels or a speck of
+  8x8 is seen. If the pictures are otherwise identical, and have some detail, so is one of 1x60 or 4x4.
   A mark that's smaller or fainter may be taken for something that a blur wiped out.
 - **Those that the smaller picture is too small to show.** The sizes above are in its pixels. So a
   thin stripe in a full-size backup may pass against an intact half-size copy, which is then listed,
@@ -102,7 +102,8 @@ file's place in ASIDE is its reported path, without any leading slash or `.` par
 picture that it finds there and list the one in your album, and emptying that ASIDE then loses both.
 
 - ASIDE is made if it's missing, unless its name ends in `/.`. It may lie inside a PATH, and
-  `--move-to` doesn't search it. Its folders aren't private, even if those that the copies came from are.
+  `--move-to` doesn't search it. Its folders aren't private, even if those that the copies came from
+  are.
 - A copy with hard links moves under every picture name that the search finds for it.
 - A copy stays if it or its keeper has gone or changed since it was read.
 - Nothing is replaced, and nothing is copied, so ASIDE has to be on the pictures' disk. A file that
@@ -190,4 +191,5 @@ tested.** A match may also hold in one direction only.
 The limits in package.stet, which are enforced as it runs, let it reach only the paths it's given.
 
 src/plain.tests has the rules in their plain form, which the tests compare the fast code with. It
-leaves out the third check, which is tested on drawn marks and edits. Lemmas are in src/proofs/, and `stet prove --list-claims` lists the claims.
+leaves out the third check, which is tested on drawn marks and edits. Lemmas are in src/proofs/, and
+`stet prove --list-claims` lists the claims.

@@ -152,6 +152,8 @@ pub fn Picture.pixel_count(self) -> Int { @layout.width * @layout.height }
 pub fn Picture.depth(self) -> MaxValue { @layout.max_value }
 
 pub fn Picture.is_as_large_and_deep_as(self, other: Picture) -> Bool {
+  claim never panics
+  claim terminates
   claim result
     == (@layout.width * @layout.height >= other.layout.width * other.layout.height
       and @layout.max_value >= other.layout.max_value)
@@ -174,6 +176,8 @@ pub spec fn Picture.bits_apart(self, original: Picture, way: Orientation) -> Int
 }
 
 pub fn Picture.distance_from(self, original: Picture, way: Orientation) -> Int {
+  claim never panics
+  claim terminates
   claim result == @bits_apart(original, way)
 
   (:detailed(mine), :detailed(theirs)) = (@look, original.look) else return 0

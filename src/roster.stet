@@ -116,6 +116,7 @@ fn Page.new(members: [Member], turns: [Turn], typical: Fingerprint) -> Page {
 pub fn Roster.new(photos: [Photo], positions: [Size]) -> Roster {
   proved require every at in positions { is_detailed(photos, at) }
   claim never panics
+  claim terminates
   claim result.is_of(photos)
   claim every entry: Entry { result.has(entry) == positions.has(entry.position) }
 
@@ -332,6 +333,7 @@ pub simd fn Roster.suspects(self, photos: [Photo], batch: [Size]) -> List<List<E
   proved require @is_of(photos), batch.size <= largest_batch
   proved require every at in batch { is_detailed(photos, at) }
   claim never panics
+  claim terminates
   claim result.size == batch.size
   claim every i, at in batch { @are_suspects(result[i], photos, at) }
 

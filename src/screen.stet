@@ -30,6 +30,7 @@ pub fn Lineup.fill(edit self, photos: [Photo], positions: [Size]) {
   }
 
   claim never panics
+  claim terminates
   claim every at in positions { @has(photos, at) }
 
   @from = positions.first() else return
@@ -70,6 +71,8 @@ pub spec fn Screen.is_for(self, photos: [Photo], lineup: Lineup) -> Bool {
 }
 
 pub fn Screen.new(lineup: Lineup) -> Screen {
+  claim never panics
+  claim terminates
   claim every photos: List<Photo> { result.is_for(photos, lineup) }
 
   Screen { their_leads: List<Run?>.filled(lineup.studies.size, none) }
@@ -150,6 +153,7 @@ pub fn Screen.passes(
   proved require @is_for(photos, lineup), lineup.has(photos, entry.position)
   proved require is_detailed(photos, duplicate)
   claim never panics
+  claim terminates
   claim @is_for(photos, lineup)
   claim if is_findable(photos, duplicate, entry) { result }
 
@@ -168,6 +172,7 @@ pub fn Screen.passes(
 pub fn Screen.prefetch(self, _photos: [Photo], lineup: Lineup, entry: Entry) {
   proved require @is_for(_photos, lineup), lineup.has(_photos, entry.position)
   claim never panics
+  claim terminates
 
   at = entry.position - lineup.from
   study = lineup.studies[at].value

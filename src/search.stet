@@ -241,6 +241,7 @@ fn resolve(
 
   claim every at in from..end { is_resolved(statuses, old statuses, at) }
   claim never panics
+  claim terminates
 
   var is_open = false
   for at in from..end {
@@ -355,6 +356,7 @@ fn sweep(
 // identical copies.
 fn first_statuses(photos: [Photo]) -> List<Status> {
   claim never panics
+  claim terminates
   claim is_sound(result, photos, Answers(), 0) and is_between_rounds(result, photos, 0)
 
   var statuses = List<Status>(), keepers = Map<(Layout, Digest), Size>()
