@@ -56,11 +56,11 @@ test "the real curve is within the estimate's bounds" (seed: u32) {
 
 test "it never rules out what the check accepts, whatever its lead" (seed: u16, run: Run) {
   var rng = random.new(seed), lead: Run? = run
-  original = if seed % 2 == 0 { canvas.landscape(seed) } else { canvas.scene(seed) }
+  keeper = if seed % 2 == 0 { canvas.landscape(seed) } else { canvas.scene(seed) }
   for _ in 0..6 {
-    edited = original.edited(edit rng).edited(edit rng)
+    edited = keeper.edited(edit rng).edited(edit rng)
     if edited.picture().look is :blank(_) { continue }
-    (after, before) = (edited.study(), original.study())
+    (after, before) = (edited.study(), keeper.study())
     if not likeness.is_derived(after, before) { continue }
     expect not Estimate.exactly(likeness.fit(before, after)).rules_out(after, before, edit lead)
     expect after.clipped.total() > 0

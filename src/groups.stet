@@ -127,12 +127,12 @@ pub fn removals(
   // - A pair that the third check has refused doesn't match.
   // - This leaves out a pair that the estimate misjudges. That it never does is only tested.
   claim every at in 0..photos.size {
-    every original: Entry {
-      if original.position < at
-          and is_contender(photos, result.answers, at, original)
-          and not is_removed(original.position, result.removals) {
+    every entry: Entry {
+      if entry.position < at
+          and is_contender(photos, result.answers, at, entry)
+          and not is_removed(entry.position, result.removals) {
         any removal in result.removals {
-          removal.duplicate == at and removal.keeper <= original.position
+          removal.duplicate == at and removal.keeper <= entry.position
         }
       }
     }

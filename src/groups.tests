@@ -221,15 +221,15 @@ test "no picture is removed for an edit that has wiped out part of it" (
   is_enlarged: Bool,
   way: Orientation,
 ) {
-  original = canvas.draw(64, 64, 1, (x, y, _) => {
+  intact = canvas.draw(64, 64, 1, (x, y, _) => {
     is_white = backdrop == :white or (backdrop == :black_and_white and x < 16)
     if y < rows { 255 * Int(is_white) } else { 30 + 195 * x / 63 }
   })
 
   shift = if is_brightened { 30 + loss } else { -30 - loss }
   size = if is_enlarged { 128 } else { 64 }
-  edited = original.resized(size, size).toned(level => level + shift).oriented(way)
-  expect not removed([("original", original), ("edited", edited)]).has("original")
+  edited = intact.resized(size, size).toned(level => level + shift).oriented(way)
+  expect not removed([("intact", intact), ("edited", edited)]).has("intact")
 }
 
 // A page of small print, with the scanner's dark bed showing below it.

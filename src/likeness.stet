@@ -1,7 +1,7 @@
 // The second check: whether one thumbnail is another with its brightness changed.
 //
-// It has a direction. Brightening can wipe out detail but can't add any, so a washed-out picture is
-// a copy of its original, and the original isn't a copy of it.
+// It has a direction. Brightening can wipe out detail but can't add any, so a washed-out picture
+// passes as a duplicate of the intact one, and the intact one doesn't pass as a duplicate of it.
 part proofs/likeness
 
 import ./surroundings
@@ -158,17 +158,17 @@ pub simd fn is_derived(after: Study, before: Study) -> Bool {
   (squares.sum() / F64(sample_count)).sqrt() <= overall_limit(after)
 }
 
-// Whether `duplicate` shows the same as `original` turned that way, and nothing more.
-pub fn is_copy(duplicate: Picture, original: Picture, way: Orientation) -> Bool {
-  proved require duplicate.look is :detailed(_), original.look is :detailed(_)
+// Whether `duplicate` shows the same as `keeper` turned that way, and nothing more.
+pub fn is_copy(duplicate: Picture, keeper: Picture, way: Orientation) -> Bool {
+  proved require duplicate.look is :detailed(_), keeper.look is :detailed(_)
   claim never panics
   claim terminates
 
-  (mine, theirs) = (Study(duplicate, :same), Study(original, way))
+  (mine, theirs) = (Study(duplicate, :same), Study(keeper, way))
   if not texture.agrees(mine, theirs) { return false }
 
   // The curve can follow a change of gamma, or one that stops at a white backdrop, without being
   // able to undo it. So try the other direction too. The textures and the third check see to it
-  // that `original` hasn't lost anything.
+  // that `keeper` hasn't lost anything.
   is_derived(mine, theirs) or is_derived(theirs, mine)
 }

@@ -1,7 +1,7 @@
 import ./canvas { Canvas }
 
-fn comes_from(duplicate: Canvas, original: Canvas) -> Bool {
-  is_copy(duplicate.picture(), original.picture(), :same)
+fn comes_from(duplicate: Canvas, keeper: Canvas) -> Bool {
+  is_copy(duplicate.picture(), keeper.picture(), :same)
 }
 
 fn are_unrelated(a: Canvas, b: Canvas) -> Bool { not comes_from(a, b) and not comes_from(b, a) }
@@ -36,7 +36,7 @@ test "other colors make another picture" {
   expect are_unrelated(photo, photo.repainted((x, y, color) => photo.at(x, y, 2 - color)))
 }
 
-test "an original isn't a copy of its washed-out version" {
+test "a picture isn't a copy of its washed-out version" {
   photo = canvas.scene(1)
   washed_out = photo.toned(level => level + 125)
   expect comes_from(washed_out, photo) and not comes_from(photo, washed_out)

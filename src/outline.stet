@@ -47,20 +47,20 @@ pub simd fn Outline.oriented(self, way: Orientation) -> Outline {
   Outline { levels: turned }
 }
 
-// Whether at most a twentieth of the steps, by height, go the other way in `original`.
-pub spec fn agree(mine: Outline, original: Outline) -> Bool {
+// Whether at most a twentieth of the steps, by height, go the other way in `keeper`.
+pub spec fn agree(mine: Outline, keeper: Outline) -> Bool {
   opaque
 
-  opposition(mine, original, step_count) <= 0
+  opposition(mine, keeper, step_count) <= 0
 }
 
-pub simd fn Outline.agrees_with(self, original: Outline) -> Bool {
-  claim result == agree(self, original)
+pub simd fn Outline.agrees_with(self, keeper: Outline) -> Bool {
+  claim result == agree(self, keeper)
 
-  (mine, theirs) = (@steps(), original.steps())
+  (mine, theirs) = (@steps(), keeper.steps())
   var total = 0, opposed = 0
   for i in 0..step_count {
-    invariant 20 * opposed - total == opposition(self, original, i)
+    invariant 20 * opposed - total == opposition(self, keeper, i)
 
     height = min(mine[i].abs(), theirs[i].abs())
     total += height

@@ -169,63 +169,63 @@ pub fn Picture.detail(self) -> read Detail {
   detail
 }
 
-// The bits in which this picture's fingerprint differs from that of `original`, turned that way.
-pub spec fn Picture.bits_apart(self, original: Picture, way: Orientation) -> Int {
-  (:detailed(mine), :detailed(theirs)) = (@look, original.look) else return 0
+// The bits in which this picture's fingerprint differs from that of `keeper`, turned that way.
+pub spec fn Picture.bits_apart(self, keeper: Picture, way: Orientation) -> Int {
+  (:detailed(mine), :detailed(theirs)) = (@look, keeper.look) else return 0
   distance.plain_count_turned(mine.print, theirs.print, way)
 }
 
-pub fn Picture.distance_from(self, original: Picture, way: Orientation) -> Int {
+pub fn Picture.distance_from(self, keeper: Picture, way: Orientation) -> Int {
   claim never panics
   claim terminates
-  claim result == @bits_apart(original, way)
+  claim result == @bits_apart(keeper, way)
 
-  (:detailed(mine), :detailed(theirs)) = (@look, original.look) else return 0
+  (:detailed(mine), :detailed(theirs)) = (@look, keeper.look) else return 0
   distance.after_turning(mine.print, theirs.print, way)
 }
 
-pub spec fn Picture.is_close_to(self, original: Picture, way: Orientation) -> Bool {
+pub spec fn Picture.is_close_to(self, keeper: Picture, way: Orientation) -> Bool {
   opaque
 
-  @bits_apart(original, way) <= 40
+  @bits_apart(keeper, way) <= 40
 }
 
 // The whole rule: the fingerprints are close, and the pair passes the second check.
-pub spec fn Picture.matches(self, original: Picture, way: Orientation) -> Bool {
+pub spec fn Picture.matches(self, keeper: Picture, way: Orientation) -> Bool {
   opaque
 
-  @is_close_to(original, way) and @is_copy_of(original, way)
+  @is_close_to(keeper, way) and @is_copy_of(keeper, way)
 }
 
-// Whether this is `original` after it's been turned in that way, and perhaps resized or brightened.
-pub fn Picture.is_copy_of(self, original: Picture, way: Orientation) -> Bool {
+// Whether this is `keeper` after it's been turned in that way, and perhaps resized or brightened.
+pub fn Picture.is_copy_of(self, keeper: Picture, way: Orientation) -> Bool {
   claim never panics
   claim terminates
 
   // A nearly blank picture matches just the ones with the same layout and digest.
-  claim if @look is :blank(_) or original.look is :blank(_) {
+  claim if @look is :blank(_) or keeper.look is :blank(_) {
     result
       == (@look is :blank(mine)
-        and original.look is :blank(theirs)
+        and keeper.look is :blank(theirs)
         and mine == theirs
-        and @layout == original.layout
+        and @layout == keeper.layout
         and way == :same)
   }
 
-  claim if result and @look is :detailed(mine) and original.look is :detailed(theirs) {
-    Shape(@layout).matches(Shape(original.layout, way))
+  claim if result and @look is :detailed(mine) and keeper.look is :detailed(theirs) {
+    Shape(@layout).matches(Shape(keeper.layout, way))
       and mine.thumbnail.has_color() == theirs.thumbnail.has_color()
       and outline.agree(mine.outline, theirs.outline.oriented(way))
-      and likeness.is_copy(self, original, way)
+      and likeness.is_copy(self, keeper, way)
   }
 
-  match (@look, original.look) {
-    (:blank(mine), :blank(theirs)) => way == :same and @layout == original.layout and mine == theirs
+  match (@look, keeper.look) {
+    (:blank(mine), :blank(theirs)) => way == :same and @layout == keeper.layout and mine == theirs
     (:detailed(mine), :detailed(theirs)) => {
-      Shape(@layout).matches(Shape(original.layout, way))
+      Shape(@layout).matches(Shape(keeper.layout, way))
         and mine.thumbnail.has_color() == theirs.thumbnail.has_color()
         and mine.outline.agrees_with(theirs.outline.oriented(way))
-        and likeness.is_copy(self, original, way)
+        and likeness.is_copy(self, keeper, way)
     }
     else => false
   }

@@ -6,9 +6,9 @@ test "a turned, resized and brightened copy matches in just its own orientation"
   way: Orientation,
 ) {
   photo = canvas.scene(seed)
-  original = photo.picture()
+  keeper = photo.picture()
   duplicate = photo.resized(70, 52).toned(level => level + 30).oriented(way).picture()
-  expect Orientation.all.filter(tried => duplicate.is_copy_of(original, tried)) == [way]
+  expect Orientation.all.filter(tried => duplicate.is_copy_of(keeper, tried)) == [way]
 }
 
 test "a stretched picture isn't a copy" {

@@ -192,14 +192,14 @@ pub fn textures_agree(mine: [Int], theirs: [Int], drift: F64) -> Bool {
 }
 
 // For pictures that aren't nearly blank.
-pub fn Model.is_copy_of(self, original: Model, way: Orientation) -> Bool {
-  Layout { width, height, .. } = original.layout
+pub fn Model.is_copy_of(self, keeper: Model, way: Orientation) -> Bool {
+  Layout { width, height, .. } = keeper.layout
   (across, down) = if way.swaps_sides { (height, width) } else { (width, height) }
   (a, b) = (@layout.width * down, @layout.height * across)
   longest_side = max(max(width, height), max(@layout.width, @layout.height))
   if (a - b).abs() > max(a, b) / 50 + longest_side { return false }
 
-  theirs = List.filled_by(3072, i => original.small[3 * way.source_of(i / 3, 32) + i % 3])
+  theirs = List.filled_by(3072, i => keeper.small[3 * way.source_of(i / 3, 32) + i % 3])
   shortest_side = min(min(width, height), min(@layout.width, @layout.height))
   is_resized = min(width, height) != min(@layout.width, @layout.height)
   drift = min(0.05 + 48.0 / F64(shortest_side), if is_resized { 0.75 } else { 0.1 })

@@ -2,14 +2,14 @@ fn shape(width: Int, height: Int) -> Shape { Shape { width, height } }
 
 test "a spread never rules out a shape that matches" (sides: [u8; 4], scale: u16) {
   [width, height, other_width, other_height] = sides
-  original = shape((1 + Int(width)) * (1 + Int(scale)), (1 + Int(height)) * (1 + Int(scale)))
-  spread = Spread([original, shape(1 + Int(other_width), 1 + Int(other_height))])
+  keeper = shape((1 + Int(width)) * (1 + Int(scale)), (1 + Int(height)) * (1 + Int(scale)))
+  spread = Spread([keeper, shape(1 + Int(other_width), 1 + Int(other_height))])
   for down in [1, 2, 3, 36, 1 + Int(other_height)] {
     for across in 1..=400 {
       small = shape(across, down)
-      if small.matches(original) {
+      if small.matches(keeper) {
         expect spread.may_match(Spread([small]))
-        expect Spread([small]).may_match(Spread([original]))
+        expect Spread([small]).may_match(Spread([keeper]))
       }
     }
   }

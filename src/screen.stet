@@ -111,19 +111,19 @@ fn is_ever_ruled_out(after: Study, before: Study) -> Bool {
 // Whether the estimate could rule out a direction in which the second check accepts this pair. Its
 // bounds on rounding are meant to make this always false. That's the one thing that the proofs
 // about finding copies leave to the tests. The program never calls it.
-pub fn is_misjudged(duplicate: Picture, original: Picture, way: Orientation) -> Bool {
+pub fn is_misjudged(duplicate: Picture, keeper: Picture, way: Orientation) -> Bool {
   claim never panics
   claim terminates
 
-  if duplicate.look is :blank(_) or original.look is :blank(_) { return false }
+  if duplicate.look is :blank(_) or keeper.look is :blank(_) { return false }
 
-  (mine, theirs) = (Study(duplicate, :same), Study(original, way))
-  (mine_back, theirs_back) = (Study(duplicate, way.inverse()), Study(original, :same))
+  (mine, theirs) = (Study(duplicate, :same), Study(keeper, way))
+  (mine_back, theirs_back) = (Study(duplicate, way.inverse()), Study(keeper, :same))
   (likeness.is_derived(mine, theirs) and is_ever_ruled_out(mine_back, theirs_back))
     or (likeness.is_derived(theirs, mine) and is_ever_ruled_out(theirs_back, mine_back))
 }
 
-// The entry is an original of the photo at `duplicate`, and the estimate doesn't misjudge them.
+// The entry can replace the photo at `duplicate`, and the estimate doesn't misjudge them.
 pub spec fn is_findable(photos: [Photo], duplicate: Size, entry: Entry) -> Bool {
   entry.can_replace(photos, duplicate)
     and not is_misjudged(photos[duplicate].picture, photos[entry.position].picture, entry.way)

@@ -25,10 +25,10 @@ fn Canvas.marred(self, seed: u16, amount: Int) -> Canvas {
 }
 
 // Leaves out the textures, which would refuse most marred copies well before the curve's limit.
-fn is_accepted(duplicate: Canvas, original: Picture, way: Orientation) -> Bool {
+fn is_accepted(duplicate: Canvas, keeper: Picture, way: Orientation) -> Bool {
   picture = duplicate.picture()
   if picture.look is :blank(_) { return false }
-  (mine, theirs) = (Study(picture, :same), Study(original, way))
+  (mine, theirs) = (Study(picture, :same), Study(keeper, way))
   likeness.is_derived(mine, theirs) or likeness.is_derived(theirs, mine)
 }
 
@@ -42,15 +42,15 @@ test "the estimate doesn't misjudge a copy that only just passes" (seed: u16, wa
 
   // Edges are allowed to drift much further if the sizes differ.
   times = 1 + rng.below(2)
-  original = drawn.resized(times * drawn.layout.width, times * drawn.layout.height).picture()
-  if original.look is :blank(_) or not is_accepted(toned, original, way) { return }
+  keeper = drawn.resized(times * drawn.layout.width, times * drawn.layout.height).picture()
+  if keeper.look is :blank(_) or not is_accepted(toned, keeper, way) { return }
 
   var amount = 0
   for bit in reverse 0..7 {
-    if is_accepted(toned.marred(seed, amount + (1 << bit)), original, way) { amount += 1 << bit }
+    if is_accepted(toned.marred(seed, amount + (1 << bit)), keeper, way) { amount += 1 << bit }
   }
 
-  expect not is_misjudged(toned.marred(seed, amount).picture(), original, way)
+  expect not is_misjudged(toned.marred(seed, amount).picture(), keeper, way)
 }
 
 test "a picture's exact copy is never misjudged" (levels: [u8; 6], way: Orientation) {

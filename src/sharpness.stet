@@ -57,7 +57,7 @@ simd fn squared_differences(a: [u8], b: [u8]) -> Int {
 
 // A change of brightness mustn't pass for sharpening, so the score is relative to the picture's
 // contrast. It leans toward the picture with less black and white, and toward the darker one, so
-// that an original comes ahead of its brightened copy. But it mustn't lean far enough to outweigh a
+// that a picture comes ahead of its brightened copy. But it mustn't lean far enough to outweigh a
 // blur, since the black or white may be a backdrop that was always there.
 pub fn Meter.score(self, small: Thumbnail) -> Int {
   detail = (F64(@energy) / F64(@layout.row_samples() * @layout.height)).sqrt()

@@ -42,7 +42,7 @@ test "a long row of the largest differences is summed exactly" {
     == size * 255 * 255
 }
 
-test "an original scores above its brightened copy" (seed: u16) {
+test "a picture scores above its brightened copy" (seed: u16) {
   photo = canvas.scene(seed)
   expect score_of(photo.toned(level => level + 20)) < score_of(photo)
   expect score_of(photo.toned(level => level * 6 / 5)) < score_of(photo)

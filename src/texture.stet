@@ -51,7 +51,7 @@ fn Row.neighbors(self) -> Row {
 data Band { unmatched: [F32; row_samples], heights: [F32; row_samples] }
 
 // Adds the step from each sample of one row to the same one of another. `gain` is how many times
-// the original's contrast the duplicate has.
+// the keeper's contrast the duplicate has.
 simd fn Band.add(edit self, from: Row, to: Row, gain: F32, drift: F32) {
   simd512.enable()
 
@@ -62,7 +62,7 @@ simd fn Band.add(edit self, from: Row, to: Row, gain: F32, drift: F32) {
       step = F32(end - start)
       expected = (F32(to.theirs[x]) - F32(from.theirs[x])) * gain
 
-      // The duplicate may have lost a step to black or white. The original may not.
+      // The duplicate may have lost a step to black or white. The keeper may not.
       is_lost = (min(start, end) <= tone.black) | (max(start, end) >= tone.white)
       gentlest = if is_lost { 0.0 } else { expected * (1.0 / max_stretch) }
       steepest = expected * max_stretch
@@ -76,7 +76,7 @@ simd fn Band.add(edit self, from: Row, to: Row, gain: F32, drift: F32) {
 
 fn typical(squares: [F32]) -> F64 { (F64(squares.sum()) / F64(patch_steps)).sqrt() }
 
-// Whether each patch of the duplicate, `mine`, shows just what the original does there.
+// Whether each patch of the duplicate, `mine`, shows just what the keeper does there.
 pub fn agrees(mine: Study, theirs: Study) -> Bool {
   claim never panics
   claim terminates

@@ -4,10 +4,10 @@ import ./plain
 
 test "it agrees with the plain rule" (seed: u16) {
   var rng = random.new(seed)
-  original = canvas.scene(seed).resized(320, 240)
-  edited = original.edited(edit rng).edited(edit rng)
+  keeper = canvas.scene(seed).resized(320, 240)
+  edited = keeper.edited(edit rng).edited(edit rng)
   if edited.picture().look is :blank(_) { return }
-  (mine, theirs) = (edited.study(), original.study())
+  (mine, theirs) = (edited.study(), keeper.study())
   expect agrees(mine, theirs) == plain.textures_agree(
     mine.small.samples.map(level => Int(level)),
     theirs.small.samples.map(level => Int(level)),

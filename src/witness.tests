@@ -24,11 +24,11 @@ test "equal levels may end up twice the local limit apart, and no more" {
 
 test "it never rules out what the check accepts" (seed: u16, run: Run) {
   var rng = random.new(seed), lead: Run? = run
-  original = if seed % 2 == 0 { canvas.landscape(seed) } else { canvas.scene(seed) }
+  keeper = if seed % 2 == 0 { canvas.landscape(seed) } else { canvas.scene(seed) }
   for _ in 0..8 {
-    edited = original.edited(edit rng).edited(edit rng)
+    edited = keeper.edited(edit rng).edited(edit rng)
     if edited.picture().look is :blank(_) { continue }
-    (after, before) = (edited.study(), original.study())
+    (after, before) = (edited.study(), keeper.study())
     drift = likeness.edge_drift(after, before)
     if rules_out(after, before, drift, edit lead) or rules_out_at(after, before, drift, run) {
       expect not likeness.is_derived(after, before)

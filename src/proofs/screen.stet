@@ -5,7 +5,7 @@ spec fn is_ruled_out(after: Study, before: Study) -> Bool {
     or any lead: Run? { estimate_rules_out_from(after, before, lead) }
 }
 
-// The screen turns the duplicate back, where the second check turns the original.
+// The screen turns the duplicate back, where the second check turns the keeper.
 proof fn copies_are_not_ruled_out(
   photos: [Photo],
   duplicate: Size,
@@ -21,15 +21,14 @@ proof fn copies_are_not_ruled_out(
   }
 
   if is_findable(photos, duplicate, entry) {
-    (picture, original, way) =
-      (photos[duplicate].picture, photos[entry.position].picture, entry.way)
-    (mine, theirs) = (Study(picture, :same), Study(original, way))
+    (picture, keeper, way) = (photos[duplicate].picture, photos[entry.position].picture, entry.way)
+    (mine, theirs) = (Study(picture, :same), Study(keeper, way))
     likeness.studies_are_alike(mine_back, Study(picture, way.inverse()), picture, way.inverse())
-    likeness.studies_are_alike(theirs_back, Study(original, :same), original, :same)
+    likeness.studies_are_alike(theirs_back, Study(keeper, :same), keeper, :same)
 
     // The screen's pair is the rule's pair with both turned back.
     likeness.studies_turn(mine_back, mine, picture, way.inverse())
-    likeness.studies_turn(theirs, theirs_back, original, way)
+    likeness.studies_turn(theirs, theirs_back, keeper, way)
 
     // So a clash in the screen's pair is one in the rule's, in either direction.
     likeness.clashes_turn(mine, theirs, mine_back, theirs_back, way.inverse())
