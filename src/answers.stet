@@ -1,7 +1,7 @@
 // What the third check has said, for the claims about a search to go by.
 //
 // That check reads files, so a claim can't ask it. An answer only gets on record by being given.
-import ./closeup { Leads }
+import ./closeup { Telltales }
 import ./roster { Entry }
 
 // Each has a duplicate's position, a keeper, and whether they agreed. None of it is ever stored.
@@ -21,12 +21,12 @@ pub fn Answers.ask(
   edit self,
   at: Size,
   entry: Entry,
-  edit leads: Leads,
-  look: fn(Size, Entry, edit Leads) -> Bool,
+  edit telltales: Telltales,
+  third_check: fn(Size, Entry, edit Telltales) -> Bool,
 ) -> Bool {
   claim @includes(old self) and @has(at, entry, result)
 
-  agrees = look(at, entry, edit leads)
+  agrees = third_check(at, entry, edit telltales)
   @given = proof_only(@given + [(at, entry, agrees)])
   agrees
 }

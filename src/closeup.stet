@@ -15,17 +15,17 @@ const part_blocks = 16 * tile_blocks
 
 // The corners of the blocks that last set a duplicate apart from others, latest first. They usually
 // set it apart from the next look-alike too, which saves reading the rest. They change no answer.
-pub type Leads { corners: List<(Int, Int)> = [] }
+pub type Telltales { corners: List<(Int, Int)> = [] }
 
-const most_leads = 8
+const most_telltales = 8
 
-pub fn Leads.new() -> Leads { Leads {} }
+pub fn Telltales.new() -> Telltales { Telltales {} }
 
-fn Leads.add(edit self, block: Area) {
+fn Telltales.add(edit self, block: Area) {
   corner = (block.across.from, block.down.from)
   @corners.retain(other => other != corner)
   @corners.insert(0, corner)
-  @corners.truncate(most_leads)
+  @corners.truncate(most_telltales)
 }
 
 // `frame` is all of the duplicate once it's been turned back, and `whole` is all of the keeper.
@@ -92,8 +92,8 @@ fn Pair.view<E>(
   }
 }
 
-// Returns the greatest difference in any block of a part. A stark one becomes a lead.
-fn Pair.difference(self, view: View, part: Area, edit leads: Leads) -> Difference {
+// Returns the greatest difference in any block of a part. A stark one becomes a telltale.
+fn Pair.difference(self, view: View, part: Area, edit telltales: Telltales) -> Difference {
   side = @block_side()
   var greatest: Difference = :faint
   for area in part.pieces(tile_blocks * side, tile_blocks * side) {
@@ -106,7 +106,7 @@ fn Pair.difference(self, view: View, part: Area, edit leads: Leads) -> Differenc
         :faint => {}
         :excusable => greatest = :excusable
         :stark => {
-          leads.add(block)
+          telltales.add(block)
           return :stark
         }
       }
@@ -149,22 +149,22 @@ pub fn agree<E>(
   duplicate: Picture,
   keeper: Picture,
   way: Orientation,
-  edit leads: Leads,
+  edit telltales: Telltales,
   load_mine: fn(Area) -> Plane fails E,
   load_theirs: fn(Area) -> Plane fails E,
 ) -> Bool {
   pair = Pair(duplicate, keeper, way)
-  for (x, y) in copy leads.corners {
+  for (x, y) in copy telltales.corners {
     block = pair.block_at(x, y) else continue
     view = pair.view(block, load_mine, load_theirs)
-    if pair.difference(view, block, edit leads) == :stark { return false }
+    if pair.difference(view, block, edit telltales) == :stark { return false }
   }
 
   side = pair.block_side()
   var needs_excuse = false, has_untouched = false, burnout = Burnout()
   for part in pair.frame.pieces(part_blocks * side, tile_blocks * side) {
     view = pair.view(part, load_mine, load_theirs)
-    match pair.difference(view, part, edit leads) {
+    match pair.difference(view, part, edit telltales) {
       :faint => {}
       :excusable => needs_excuse = true
       :stark => return false

@@ -1,20 +1,25 @@
 import random
 import ./canvas { Canvas }
 
-fn agree_with(duplicate: Canvas, keeper: Canvas, way: Orientation, edit leads: Leads) -> Bool {
+fn agree_with(
+  duplicate: Canvas,
+  keeper: Canvas,
+  way: Orientation,
+  edit telltales: Telltales,
+) -> Bool {
   agree(
     duplicate.picture(),
     keeper.picture(),
     way,
-    edit leads,
+    edit telltales,
     area => duplicate.plane(area),
     area => keeper.plane(area),
   )
 }
 
 fn passes(duplicate: Canvas, keeper: Canvas, way: Orientation = :same) -> Bool {
-  var leads = Leads()
-  agree_with(duplicate, keeper, way, edit leads)
+  var telltales = Telltales()
+  agree_with(duplicate, keeper, way, edit telltales)
 }
 
 fn Canvas.with_box(self, left: Int, top: Int, width: Int, height: Int, level: Int) -> Canvas {
@@ -111,28 +116,28 @@ test "a faint line only counts if the rest of the picture is untouched" {
   expect passes(lined.toned(level => level + 5), drawn)
 }
 
-test "leads don't change the answer" (seed: u16, way: Orientation) {
-  var rng = random.new(seed), leads = Leads()
+test "telltales don't change the answer" (seed: u16, way: Orientation) {
+  var rng = random.new(seed), telltales = Telltales()
   drawn = chart(seed)
   for _ in 0..4 {
     marked = drawn.with_box(rng.below(160), rng.below(120), 1 + rng.below(8), 3, rng.below(256))
     duplicate =
       [marked.halved(), marked.softened(1), marked.resized(133, 100)][rng.below(3)].oriented(way)
-    leads.corners.push((rng.below(200), rng.below(200)))
-    expect agree_with(duplicate, drawn, way, edit leads) == passes(duplicate, drawn, way)
+    telltales.corners.push((rng.below(200), rng.below(200)))
+    expect agree_with(duplicate, drawn, way, edit telltales) == passes(duplicate, drawn, way)
   }
 }
 
-test "a lead saves reading the rest" {
+test "a telltale saves reading the rest" {
   drawn = slope(600, 600)
   marked = drawn.with_box(500, 500, 6, 6, 0)
-  var leads = Leads(), pixels = 0
-  expect not agree_with(marked, drawn, :same, edit leads)
+  var telltales = Telltales(), pixels = 0
+  expect not agree_with(marked, drawn, :same, edit telltales)
   expect not agree(
     marked.picture(),
     drawn.picture(),
     :same,
-    edit leads,
+    edit telltales,
     area => marked.plane(area),
     area => {
       pixels += area.across.size() * area.down.size()

@@ -32,11 +32,11 @@ pub spec fn is_turned(turned: Fingerprint, print: Fingerprint, way: Orientation)
 pub type Fingerprints = [Fingerprint; 8]
 
 // The lightness of each area, which is that of its four cells.
-pub type Areas = [Area; bit_count]
-type Area = i32 where 0 <= it < 1 << 18
+pub type AreaLevels = [AreaLevel; bit_count]
+type AreaLevel = i32 where 0 <= it < 1 << 18
 
-pub simd fn areas_of(cells: Lightness) -> Areas {
-  var areas = [Area(0); bit_count]
+pub simd fn areas_of(cells: Lightness) -> AreaLevels {
+  var areas = [AreaLevel(0); bit_count]
   for y in 0..side {
     (top, bottom) = (cells.chunk(2 * y, 2 * side), cells.chunk(2 * y + 1, 2 * side))
     for x in 0..side {
@@ -49,7 +49,7 @@ pub simd fn areas_of(cells: Lightness) -> Areas {
 }
 
 // Finds the two in the middle a bit at a time, since counting is much faster than sorting.
-inline fn median(areas: Areas) -> i32 {
+inline fn median(areas: AreaLevels) -> i32 {
   var lower: i32 = 0, upper: i32 = 0
   for bit in reverse 0..18 {
     (lower_guess, upper_guess) = (lower | i32(1 << bit), upper | i32(1 << bit))
@@ -69,7 +69,7 @@ inline fn median(areas: Areas) -> i32 {
 // The level above which an area is light. Brightening keeps each area on its side of the median,
 // but the median lies within any large flat background, whose bits would then be noise. So divide a
 // little below it, or a little above if the background is the darkest part.
-inline fn dividing_level(areas: Areas) -> i32 {
+inline fn dividing_level(areas: AreaLevels) -> i32 {
   middle = median(areas)
   var spread = 0, darkest = i32.max_value()
   for area in areas {
@@ -81,7 +81,7 @@ inline fn dividing_level(areas: Areas) -> i32 {
   max(middle - margin, darkest + margin)
 }
 
-pub simd fn of(areas: Areas) -> Fingerprint {
+pub simd fn of(areas: AreaLevels) -> Fingerprint {
   simd512.enable()
 
   level = dividing_level(areas)

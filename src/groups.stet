@@ -2,7 +2,7 @@
 must only panic explicitly
 
 import ./answers { Answers }
-import ./closeup { Leads }
+import ./closeup { Telltales }
 import ./orientation { Orientation }
 import ./picture { Photo, Picture }
 import ./roster { Entry }
@@ -52,7 +52,7 @@ pub spec fn is_justified(removal: Removal, photos: [Photo]) -> Bool {
   if not removal.keeper < removal.duplicate < photos.size { return false }
   (mine, theirs) = (photos[removal.duplicate].picture, photos[removal.keeper].picture)
   not photos[removal.duplicate].is_original
-    and mine.is_copy_of(theirs, removal.way)
+    and mine.passes_second_check(theirs, removal.way)
     and theirs.layout.width * theirs.layout.height >= mine.layout.width * mine.layout.height
     and theirs.layout.max_value >= mine.layout.max_value
     and removal.distance == mine.bits_apart(theirs, removal.way)
@@ -83,11 +83,11 @@ spec fn is_confirmed(removal: Removal, photos: [Photo], answers: Answers) -> Boo
 pub data Advice { removals: List<Removal>, answers: Answers }
 
 // Goes down the ranked photos, and keeps each one unless it's a copy of one that's already kept,
-// and at least as large and deep. An original is always kept. `look` is the third check, of the
-// photo at a position and a keeper.
+// and at least as large and deep. An original is always kept. `third_check` is the third check, of
+// the photo at a position and a keeper.
 pub fn removals(
   photos: [Photo],
-  look: concurrent fn(Size, Entry, edit Leads) -> Bool,
+  third_check: concurrent fn(Size, Entry, edit Telltales) -> Bool,
   per_round: RoundSize = search.round_size,
 ) -> Advice {
   claim every removal in result.removals { is_justified(removal, photos) }
@@ -157,7 +157,7 @@ pub fn removals(
     }
   }
 
-  (statuses, answers) = search.statuses(photos, per_round, look)
+  (statuses, answers) = search.statuses(photos, per_round, third_check)
   var found = List<Removal>()
   for at, status in statuses {
     invariant every removal in found {

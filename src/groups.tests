@@ -28,7 +28,7 @@ fn pairs(photos: [Photo]) -> List<(Int, Int)> {
 
 test "a copy of a copy is kept if it doesn't match what's kept" {
   photos = [fade(0), fade(1), fade(2)]
-  expect photos[2].picture.is_copy_of(photos[1].picture, :same)
+  expect photos[2].picture.passes_second_check(photos[1].picture, :same)
   expect pairs(photos) == [(1, 0)]
 }
 
@@ -40,7 +40,9 @@ test "it agrees with trying each kept photo in turn" (steps: [u8; 36]) {
   photos = steps.map(step => fade(step % 31))
   var kept = List<Int>(), expected = List<(Int, Int)>()
   for at, each_photo in photos {
-    match kept.first_where(other => each_photo.picture.is_copy_of(photos[other].picture, :same)) {
+    match kept.first_where(
+      other => each_photo.picture.passes_second_check(photos[other].picture, :same)
+    ) {
       some(keeper) => expected.push((at, keeper))
       none => kept.push(at)
     }
@@ -187,12 +189,12 @@ fn removed(drawn: [(Str, Canvas)]) -> List<Text> {
       drawn.find_where(((name, _)) => name == ranked.name) else panic("it was drawn")
     ].1
   )
-  found = removals(photos, (at, entry, edit leads) => {
+  found = removals(photos, (at, entry, edit telltales) => {
     closeup.agree(
       photos[at].picture,
       photos[entry.position].picture,
       entry.way,
-      edit leads,
+      edit telltales,
       area => canvases[at].plane(area),
       area => canvases[entry.position].plane(area),
     )
@@ -328,7 +330,8 @@ test "pictures of one size match just when their enlargements do" (seed: u16) {
   for shift in 0..4 {
     other = [paint[0] + rng.below(121) - 60, paint[1] + rng.below(121) - 60, paint[2]]
     (b, times) = (frame(left + shift, other).picture(), 2 + rng.below(12))
-    expect b.is_copy_of(a, :same) == b.enlarged(times).is_copy_of(a.enlarged(times), :same)
+    expect b.passes_second_check(a, :same)
+      == b.enlarged(times).passes_second_check(a.enlarged(times), :same)
   }
 }
 

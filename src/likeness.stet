@@ -158,8 +158,8 @@ pub simd fn is_derived(after: Study, before: Study) -> Bool {
   (squares.sum() / F64(sample_count)).sqrt() <= overall_limit(after)
 }
 
-// Whether `duplicate` shows the same as `keeper` turned that way, and nothing more.
-pub fn is_copy(duplicate: Picture, keeper: Picture, way: Orientation) -> Bool {
+// Whether the duplicate's thumbnail shows the same as the keeper's turned that way, and no more.
+pub fn thumbnails_agree(duplicate: Picture, keeper: Picture, way: Orientation) -> Bool {
   proved require duplicate.look is :detailed(_), keeper.look is :detailed(_)
   claim never panics
   claim terminates

@@ -1,7 +1,7 @@
 import ./canvas { Canvas }
 
 fn comes_from(duplicate: Canvas, keeper: Canvas) -> Bool {
-  is_copy(duplicate.picture(), keeper.picture(), :same)
+  thumbnails_agree(duplicate.picture(), keeper.picture(), :same)
 }
 
 fn are_unrelated(a: Canvas, b: Canvas) -> Bool { not comes_from(a, b) and not comes_from(b, a) }

@@ -29,10 +29,10 @@ test "a 16-bit picture looks like its 8-bit version" {
 test "blank pictures that differ in the lowest bit of one sample don't match" (at: u8) {
   var pixels = List.filled(512, u8(200))
   blank = loaded(concat(["P5 16 16 65535\n", pixels]))
-  expect loaded(concat(["P5 # again\n16 16 65535\n", pixels])).is_copy_of(blank, :same)
-  expect not loaded(concat(["P5 32 8 65535\n", pixels])).is_copy_of(blank, :same)
+  expect loaded(concat(["P5 # again\n16 16 65535\n", pixels])).passes_second_check(blank, :same)
+  expect not loaded(concat(["P5 32 8 65535\n", pixels])).passes_second_check(blank, :same)
   pixels[2 * Int(at) + 1] = 201
-  expect not loaded(concat(["P5 16 16 65535\n", pixels])).is_copy_of(blank, :same)
+  expect not loaded(concat(["P5 16 16 65535\n", pixels])).passes_second_check(blank, :same)
 }
 
 test "a damaged file is read or refused, and never panics" (position: u8, new_byte: u8?) {

@@ -5,7 +5,7 @@
 part proofs/outline
 
 import cpu/simd512
-import ./fingerprint { Areas }
+import ./fingerprint { AreaLevels }
 import ./orientation { Orientation }
 import ./panel
 
@@ -15,7 +15,7 @@ const side = 8
 pub type Outline { levels: [u8; side * side] }
 
 // Each of its areas is four of a fingerprint's, or 16 cells.
-pub fn Outline.new(areas: Areas) -> Outline {
+pub fn Outline.new(areas: AreaLevels) -> Outline {
   var levels = [u8(0); side * side]
   for y in 0..side {
     (top, bottom) = (areas.chunk(2 * y, 2 * side), areas.chunk(2 * y + 1, 2 * side))

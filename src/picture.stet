@@ -1,4 +1,8 @@
-// What's remembered of each picture, and the rule for when one is a copy of another.
+// What's remembered of each picture, and the two checks that need no more than that.
+//
+// A duplicate matches its keeper if the pair passes three checks. The first compares their
+// fingerprints, and the second their thumbnails. The third, in closeup.stet, reads their pixels
+// again, and can still refuse a pair that has passed both of these.
 part proofs/picture
 
 import ./distance
@@ -184,25 +188,25 @@ pub fn Picture.distance_from(self, keeper: Picture, way: Orientation) -> Int {
   distance.after_turning(mine.print, theirs.print, way)
 }
 
+// The first check.
 pub spec fn Picture.is_close_to(self, keeper: Picture, way: Orientation) -> Bool {
   opaque
 
   @bits_apart(keeper, way) <= 40
 }
 
-// The whole rule: the fingerprints are close, and the pair passes the second check.
-pub spec fn Picture.matches(self, keeper: Picture, way: Orientation) -> Bool {
+pub spec fn Picture.passes_first_two_checks(self, keeper: Picture, way: Orientation) -> Bool {
   opaque
 
-  @is_close_to(keeper, way) and @is_copy_of(keeper, way)
+  @is_close_to(keeper, way) and @passes_second_check(keeper, way)
 }
 
-// Whether this is `keeper` after it's been turned in that way, and perhaps resized or brightened.
-pub fn Picture.is_copy_of(self, keeper: Picture, way: Orientation) -> Bool {
+// Whether this looks like `keeper` turned that way, and perhaps resized or brightened.
+pub fn Picture.passes_second_check(self, keeper: Picture, way: Orientation) -> Bool {
   claim never panics
   claim terminates
 
-  // A nearly blank picture matches just the ones with the same layout and digest.
+  // A nearly blank picture passes against just the ones with the same layout and digest.
   claim if @look is :blank(_) or keeper.look is :blank(_) {
     result
       == (@look is :blank(mine)
@@ -216,7 +220,7 @@ pub fn Picture.is_copy_of(self, keeper: Picture, way: Orientation) -> Bool {
     Shape(@layout).matches(Shape(keeper.layout, way))
       and mine.thumbnail.has_color() == theirs.thumbnail.has_color()
       and outline.agree(mine.outline, theirs.outline.oriented(way))
-      and likeness.is_copy(self, keeper, way)
+      and likeness.thumbnails_agree(self, keeper, way)
   }
 
   match (@look, keeper.look) {
@@ -225,7 +229,7 @@ pub fn Picture.is_copy_of(self, keeper: Picture, way: Orientation) -> Bool {
       Shape(@layout).matches(Shape(keeper.layout, way))
         and mine.thumbnail.has_color() == theirs.thumbnail.has_color()
         and mine.outline.agrees_with(theirs.outline.oriented(way))
-        and likeness.is_copy(self, keeper, way)
+        and likeness.thumbnails_agree(self, keeper, way)
     }
     else => false
   }

@@ -8,12 +8,12 @@ test "a turned, resized and brightened copy matches in just its own orientation"
   photo = canvas.scene(seed)
   keeper = photo.picture()
   duplicate = photo.resized(70, 52).toned(level => level + 30).oriented(way).picture()
-  expect Orientation.all.filter(tried => duplicate.is_copy_of(keeper, tried)) == [way]
+  expect Orientation.all.filter(tried => duplicate.passes_second_check(keeper, tried)) == [way]
 }
 
 test "a stretched picture isn't a copy" {
   photo = canvas.scene(1)
-  expect not photo.resized(96, 66).picture().is_copy_of(photo.picture(), :same)
+  expect not photo.resized(96, 66).picture().passes_second_check(photo.picture(), :same)
 }
 
 test "a gray picture matches itself saved with three channels, unless that has some color" (
@@ -22,17 +22,17 @@ test "a gray picture matches itself saved with three channels, unless that has s
 ) {
   gray = canvas.noise(seed, 32, 32, 1).toned(level => level / 2)
   var saved = canvas.draw(32, 32, 3, (x, y, _) => gray.at(x, y, 0))
-  expect saved.picture().is_copy_of(gray.picture(), :same)
+  expect saved.picture().passes_second_check(gray.picture(), :same)
   saved.samples[cell % 3072] += 1
-  expect not saved.picture().is_copy_of(gray.picture(), :same)
-  expect not gray.picture().is_copy_of(saved.picture(), :same)
+  expect not saved.picture().passes_second_check(gray.picture(), :same)
+  expect not gray.picture().passes_second_check(saved.picture(), :same)
 }
 
 test "any picture matches itself" (levels: [u8; 6], width: u8, height: u8) {
   odd = canvas
     .draw(1 + width % 40, 1 + height % 40, 1, (x, y, _) => levels[(x / 3 + y) % 6])
     .picture()
-  expect odd.is_copy_of(odd, :same)
+  expect odd.passes_second_check(odd, :same)
 }
 
 test "plain, faint and barely marked pictures are nearly blank" {

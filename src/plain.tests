@@ -192,7 +192,7 @@ pub fn textures_agree(mine: [Int], theirs: [Int], drift: F64) -> Bool {
 }
 
 // For pictures that aren't nearly blank.
-pub fn Model.is_copy_of(self, keeper: Model, way: Orientation) -> Bool {
+pub fn Model.passes_second_check(self, keeper: Model, way: Orientation) -> Bool {
   Layout { width, height, .. } = keeper.layout
   (across, down) = if way.swaps_sides { (height, width) } else { (width, height) }
   (a, b) = (@layout.width * down, @layout.height * across)
@@ -241,7 +241,7 @@ pub fn removals_if(
         apart = distance(bits[at], turn, bits[keeper])
         if matches.is_empty()
             and apart <= 40
-            and mine.is_copy_of(ranked[keeper], turn.inverse())
+            and mine.passes_second_check(ranked[keeper], turn.inverse())
             and is_passed(at, keeper, turn.inverse()) {
           matches.push((at, keeper, turn.inverse(), apart))
         }

@@ -85,12 +85,12 @@ pub fn removals(photos: [Photo], edit unreadable: List<Unreadable>) -> List<Remo
   claim if groups.is_ranked(photos) { groups.are_safe(result, photos) }
 
   with Lapses = LapseList {} {
-    advice = groups.removals(photos, (at, entry, edit leads) => {
+    advice = groups.removals(photos, (at, entry, edit telltales) => {
       closeup.agree(
         photos[at].picture,
         photos[entry.position].picture,
         entry.way,
-        edit leads,
+        edit telltales,
         area => read_again(photos, at, area),
         area => read_again(photos, entry.position, area),
       ) catch lapse {

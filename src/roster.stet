@@ -24,13 +24,14 @@ pub spec fn Entry.is_close_to(self, photos: [Photo], at: Size) -> Bool {
     and photos[at].picture.is_close_to(photos[@position].picture, @way)
 }
 
-// The photo at `at` matches this entry, isn't larger or deeper than it, and isn't an original.
+// The photo at `at` passes the first two checks against this entry, isn't larger or deeper than it,
+// and isn't an original.
 pub spec fn Entry.can_replace(self, photos: [Photo], at: Size) -> Bool {
   at < photos.size
     and @position < photos.size
     and not photos[at].is_original
     and photos[@position].picture.is_as_large_and_deep_as(photos[at].picture)
-    and photos[at].picture.matches(photos[@position].picture, @way)
+    and photos[at].picture.passes_first_two_checks(photos[@position].picture, @way)
 }
 
 // The most photos that are compared with a roster at a time.
@@ -367,7 +368,8 @@ pub simd fn Roster.suspects(self, photos: [Photo], batch: [Size]) -> List<List<E
   suspects
 }
 
-// Each suspect is on the roster and within the limit, and no entry that matches is left out.
+// Each suspect is on the roster and within the limit, and no entry that can replace the photo is
+// left out.
 pub spec fn Roster.are_suspects(self, suspects: [Entry], photos: [Photo], at: Size) -> Bool {
   (every entry in suspects { @has(entry) and entry.is_close_to(photos, at) })
     and every entry: Entry {

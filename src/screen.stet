@@ -54,6 +54,7 @@ pub fn Lineup.fill(edit self, photos: [Photo], positions: [Size]) {
   })
 }
 
+// A picture's lead is the run of samples that last set it apart from another, which is tried first.
 pub type Screen {
   mine: Study = Study {},
   examined: (Size, Orientation)? = none,
@@ -142,7 +143,7 @@ fn may_be_derived(after: Study, before: Study, edit lead: Run?) -> Bool {
   not estimate_rules_out(after, before, edit lead)
 }
 
-// False only if the photo at `duplicate` isn't a copy of the entry.
+// False only if the entry can't replace the photo at `duplicate`, or the estimate misjudges them.
 pub fn Screen.passes(
   edit self,
   photos: [Photo],

@@ -4,15 +4,15 @@
 // are compared with those that it kept. So nothing is compared with a photo that was removed in an
 // earlier round, and only one round at a time has to be laid out for comparing.
 //
-// `look` is the third check. It reads files, so it's only asked about pairs that pass the other
-// two.
+// `third_check` is the third check. It reads files, so it's only asked about pairs that pass the
+// other two.
 must only panic explicitly
 
 part proofs/search
 
 import cores
 import ./answers { Answers }
-import ./closeup { Leads }
+import ./closeup { Telltales }
 import ./netpbm { Layout }
 import ./picture { Digest, Photo, is_detailed }
 import ./roster { Entry, Roster, largest_batch }
@@ -61,7 +61,7 @@ inline fn first_match(
   at: Size,
   suspects: [Entry],
   edit answers: Answers,
-  look: concurrent fn(Size, Entry, edit Leads) -> Bool,
+  third_check: concurrent fn(Size, Entry, edit Telltales) -> Bool,
 ) -> Entry? {
   proved require screen.is_for(photos, lineup), statuses.size == photos.size
   proved require may_seek(photos, at)
@@ -73,7 +73,7 @@ inline fn first_match(
   claim screen.is_for(photos, lineup)
     and is_first_of(result, suspects, photos, answers, statuses, at)
 
-  var first: Entry? = none, leads = Leads()
+  var first: Entry? = none, telltales = Telltales()
   for i, entry in suspects {
     invariant screen.is_for(photos, lineup)
       and is_first_of(first, suspects[..i], photos, answers, statuses, at)
@@ -83,8 +83,8 @@ inline fn first_match(
     if not photos[entry.position].picture.is_as_large_and_deep_as(photos[at].picture) { continue }
     if suspects.get(i + 2) is some(next) { screen.prefetch(photos, lineup, next) }
     if screen.passes(photos, lineup, at, entry)
-        and photos[at].picture.is_copy_of(photos[entry.position].picture, entry.way)
-        and answers.ask(at, entry, edit leads, look) {
+        and photos[at].picture.passes_second_check(photos[entry.position].picture, entry.way)
+        and answers.ask(at, entry, edit telltales, third_check) {
       first = entry
     }
   }
@@ -98,7 +98,7 @@ fn search_batch(
   lineup: Lineup,
   roster: Roster,
   batch: [Size],
-  look: concurrent fn(Size, Entry, edit Leads) -> Bool,
+  third_check: concurrent fn(Size, Entry, edit Telltales) -> Bool,
 ) -> (List<Entry?>, Answers) {
   proved require is_ready(photos, lineup, roster), statuses.size == photos.size
   proved require batch.size <= largest_batch, every at in batch { may_seek(photos, at) }
@@ -122,8 +122,16 @@ fn search_batch(
       for entry in suspects[next].first_items(2) { screen.prefetch(photos, lineup, entry) }
     }
 
-    found[i] =
-      first_match(photos, statuses, lineup, edit screen, batch[i], suspects[i], edit answers, look)
+    found[i] = first_match(
+      photos,
+      statuses,
+      lineup,
+      edit screen,
+      batch[i],
+      suspects[i],
+      edit answers,
+      third_check,
+    )
   }
 
   (found, answers)
@@ -137,7 +145,7 @@ fn first_matches(
   roster: Roster,
   seekers: [Size],
   edit answers: Answers,
-  look: concurrent fn(Size, Entry, edit Leads) -> Bool,
+  third_check: concurrent fn(Size, Entry, edit Telltales) -> Bool,
 ) -> List<Entry?> {
   proved require is_ready(photos, lineup, roster), statuses.size == photos.size
   proved require every at in seekers { may_seek(photos, at) }
@@ -149,7 +157,7 @@ fn first_matches(
   // A short list is cut finer, so that the cores finish together.
   size = (seekers.size / 64).clamp(2, largest_batch)
   batches = cores.map(List.filled_by(seekers.size.ceil_div(size), n => n), n => {
-    search_batch(photos, statuses, lineup, roster, seekers.chunk_up_to(n, size), look)
+    search_batch(photos, statuses, lineup, roster, seekers.chunk_up_to(n, size), third_check)
   })
 
   for n, batch in batches {
@@ -185,7 +193,7 @@ fn seek(
   end: Size,
   edit statuses: [Status],
   edit answers: Answers,
-  look: concurrent fn(Size, Entry, edit Leads) -> Bool,
+  third_check: concurrent fn(Size, Entry, edit Telltales) -> Bool,
 ) {
   proved require is_ready(photos, lineup, roster), from <= end <= photos.size
   proved require is_sound(statuses, photos, answers, from),
@@ -196,7 +204,7 @@ fn seek(
   claim every at in from..end { is_fresh(statuses[at], old statuses, at) }
 
   seekers = positions(statuses, from, end, status => status is :seeking(_))
-  found = first_matches(photos, statuses, lineup, roster, seekers, edit answers, look)
+  found = first_matches(photos, statuses, lineup, roster, seekers, edit answers, third_check)
   proof stays_sound(statuses, photos, old answers, answers, from)
   for i, at in seekers {
     invariant is_sound(statuses, photos, answers, from)
@@ -277,7 +285,7 @@ fn settle(
   end: Size,
   edit statuses: [Status],
   edit answers: Answers,
-  look: concurrent fn(Size, Entry, edit Leads) -> Bool,
+  third_check: concurrent fn(Size, Entry, edit Telltales) -> Bool,
 ) {
   proved require is_ready(photos, lineup, roster), from <= end <= photos.size
   proved require is_sound(statuses, photos, answers, from),
@@ -295,7 +303,7 @@ fn settle(
     invariant is_sound(statuses, photos, answers, from)
       and has_moved_on(statuses, old statuses, from, end)
 
-    seek(photos, lineup, roster, from, end, edit statuses, edit answers, look)
+    seek(photos, lineup, roster, from, end, edit statuses, edit answers, third_check)
     if not resolve(proof_only(photos), answers, from, end, edit statuses) { return }
     spec done += 1
   }
@@ -310,7 +318,7 @@ fn sweep(
   end: Size,
   edit statuses: [Status],
   edit answers: Answers,
-  look: concurrent fn(Size, Entry, edit Leads) -> Bool,
+  third_check: concurrent fn(Size, Entry, edit Telltales) -> Bool,
 ) {
   proved require is_ready(photos, lineup, roster), from <= end <= photos.size
   proved require is_sound(statuses, photos, answers, from),
@@ -319,7 +327,7 @@ fn sweep(
   claim is_sound(statuses, photos, answers, end) and is_between_rounds(statuses, photos, end)
 
   later = positions(statuses, end, photos.size, status => status is :seeking(_))
-  found = first_matches(photos, statuses, lineup, roster, later, edit answers, look)
+  found = first_matches(photos, statuses, lineup, roster, later, edit answers, third_check)
   proof stays_sound(statuses, photos, old answers, answers, from)
   for i, at in later {
     invariant is_sound(statuses, photos, answers, from) and is_between_rounds(statuses, photos, end)
@@ -388,7 +396,7 @@ fn first_statuses(photos: [Photo]) -> List<Status> {
 pub fn statuses(
   photos: [Photo],
   per_round: RoundSize,
-  look: concurrent fn(Size, Entry, edit Leads) -> Bool,
+  third_check: concurrent fn(Size, Entry, edit Telltales) -> Bool,
 ) -> (List<Status>, Answers) {
   claim result.0.size == photos.size
   claim every at, status in result.0 { is_final(status, at, result.0, photos, result.1) }
@@ -403,10 +411,28 @@ pub fn statuses(
     detailed = positions(photos, from, end, photo => photo.picture.look is :detailed(_))
     round = detailed.filter(at => statuses.get(at) is not some(:removed(_)))
     lineup.fill(photos, round)
-    settle(photos, lineup, Roster(photos, round), from, end, edit statuses, edit answers, look)
+    settle(
+      photos,
+      lineup,
+      Roster(photos, round),
+      from,
+      end,
+      edit statuses,
+      edit answers,
+      third_check,
+    )
     kept = round.filter(at => statuses.get(at) is some(:kept))
     if end < photos.size and not kept.is_empty() {
-      sweep(photos, lineup, Roster(photos, kept), from, end, edit statuses, edit answers, look)
+      sweep(
+        photos,
+        lineup,
+        Roster(photos, kept),
+        from,
+        end,
+        edit statuses,
+        edit answers,
+        third_check,
+      )
     } else {
       prove every at in end..photos.size {
         statuses[at] is not :seeking(_) or is_clear(statuses, photos, answers, at, end)

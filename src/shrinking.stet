@@ -10,13 +10,18 @@ const lanes = 32
 const strip = 8
 
 // The pixels that a cell touches along one side, and the 32nds of the end ones that lie outside it.
-data Span { first: Size, last: Size, lead: Share, trail: Share }
+data Footprint { first: Size, last: Size, cut_from_first: Share, cut_from_last: Share }
 type Share = u8 where it < side
 
-inline fn Span.new(cell: Size, length: Size) -> Span {
+inline fn Footprint.new(cell: Size, length: Size) -> Footprint {
   (start, end) = (cell * length, (cell + 1) * length)
   (first, last) = (start / side, (end - 1) / side)
-  Span { first, last, lead: u8(start - first * side), trail: u8((last + 1) * side - end) }
+  Footprint {
+    first,
+    last,
+    cut_from_first: u8(start - first * side),
+    cut_from_last: u8((last + 1) * side - end),
+  }
 }
 
 // Within these sizes a cell touches at most 34 rows and 66 columns, so its sums fit in narrow
@@ -29,23 +34,24 @@ const most_in_column = 34 * side * 255
 type Weight = i32 where 0 <= it <= side
 type Column = i32 where -most_in_column <= it <= most_in_column
 
-// Adds up each column of the rows in `span`, in 32nds.
-inline fn sum_down(samples: [u8], row_size: Size, span: Span, edit columns: [Column]) {
-  require row_size >= lanes, span.first <= span.last < span.first + 34
+// Adds up each column of the rows in `footprint`, in 32nds.
+inline fn sum_down(samples: [u8], row_size: Size, footprint: Footprint, edit columns: [Column]) {
+  require row_size >= lanes, footprint.first <= footprint.last < footprint.first + 34
 
   for from in 0..row_size by lanes {
     x = min(from, row_size - lanes)  // The last vector overlaps the one before it.
-    top = samples[span.first * row_size + x..][..lanes]
-    bottom = samples[span.last * row_size + x..][..lanes]
+    top = samples[footprint.first * row_size + x..][..lanes]
+    bottom = samples[footprint.last * row_size + x..][..lanes]
     var sums = [u16(0); lanes], outside = [u16(0); lanes]
     for k in 0..lanes {
       sums[k] = top[k]
-      outside[k] = u16(top[k]) * u16(span.lead) + u16(bottom[k]) * u16(span.trail)
+      outside[k] =
+        u16(top[k]) * u16(footprint.cut_from_first) + u16(bottom[k]) * u16(footprint.cut_from_last)
     }
 
-    for y in span.first + 1..span.last + 1 {
+    for y in footprint.first + 1..footprint.last + 1 {
       // This is what lets the sums go without a guard.
-      invariant every k in 0..lanes { sums[k] <= 255 * (y - span.first) }
+      invariant every k in 0..lanes { sums[k] <= 255 * (y - footprint.first) }
 
       row = samples[y * row_size + x..][..lanes]
       for k in 0..lanes { sums[k] = sums[k] + u16(row[k]) }
@@ -65,25 +71,29 @@ inline fn add_pixel(edit sums: [i32; 4], pixel: [Column], weight: Weight) {
   for k in 0..4 { sums[k] = sums[k] +% weight * pixel[k] }
 }
 
-// Adds up the pixels in `span` for each row of a strip, in 32nds. A pixel is loaded as four
+// Adds up the pixels in `footprint` for each row of a strip, in 32nds. A pixel is loaded as four
 // numbers, whatever its channels, and the spare ones are dropped later.
 inline fn sum_across(
   columns: [Column],
   stride: Size,
   channels: Size,
-  span: Span,
+  footprint: Footprint,
 ) -> [[i32; 4]; strip] {
-  require span.first <= span.last < span.first + 66
+  require footprint.first <= footprint.last < footprint.first + 66
 
   var sums = [[i32(0); 4]; strip]
-  for x in span.first..span.last + 1 {
-    spec most = side * most_in_column * (x - span.first)
+  for x in footprint.first..footprint.last + 1 {
+    spec most = side * most_in_column * (x - footprint.first)
 
     invariant every n in 0..strip {
       every k in 0..4 { -most <= sums[n][k] <= most }
     }
 
-    weight = Weight(side - Int(x == span.first) * span.lead - Int(x == span.last) * span.trail)
+    weight = Weight(
+      side
+        - Int(x == footprint.first) * footprint.cut_from_first
+        - Int(x == footprint.last) * footprint.cut_from_last
+    )
     for n in 0..strip {
       add_pixel(edit sums[n], columns[n * stride + x * channels..][..4], weight)
     }
@@ -99,12 +109,12 @@ simd fn shrink_suited(layout: Layout, samples: [u8]) -> Thumbnail {
   var columns = List.filled(strip * stride, Column(0)), totals = [i32(0); sample_count + side]
   for top in 0..side by strip {
     for n in 0..strip {
-      sum_down(samples, row_size, Span(top + n, layout.height), edit columns[n * stride..])
+      sum_down(samples, row_size, Footprint(top + n, layout.height), edit columns[n * stride..])
     }
 
     for cell in 0..side {
-      span = Span(cell, layout.width)
-      sums = sum_across(columns, stride, layout.channels, span)
+      footprint = Footprint(cell, layout.width)
+      sums = sum_across(columns, stride, layout.channels, footprint)
       for n in 0..strip {
         edit out = totals[(top + n) * (3 * side + 1) + 3 * cell..][..4]
         for k in 0..4 {
