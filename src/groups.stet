@@ -1,12 +1,11 @@
 // Chooses which pictures to keep, and which are copies of those.
 must only panic explicitly
 
-import ./answers { Answers }
-import ./closeup { Telltales }
 import ./orientation { Orientation }
 import ./picture { Photo, Picture }
 import ./roster { Entry }
 import ./search { RoundSize, is_contender }
+import ./third_check { Answers, ThirdCheck }
 
 spec fn is_no_worse(a: Picture, b: Picture) -> Bool {
   (a_pixels, b_pixels) = (a.layout.width * a.layout.height, b.layout.width * b.layout.height)
@@ -83,11 +82,10 @@ spec fn is_confirmed(removal: Removal, photos: [Photo], answers: Answers) -> Boo
 pub data Advice { removals: List<Removal>, answers: Answers }
 
 // Goes down the ranked photos, and keeps each one unless it's a copy of one that's already kept,
-// and at least as large and deep. An original is always kept. `third_check` is the third check, of
-// the photo at a position and a keeper.
+// and at least as large and deep. An original is always kept.
 pub fn removals(
   photos: [Photo],
-  third_check: concurrent fn(Size, Entry, edit Telltales) -> Bool,
+  third_check: ThirdCheck,
   per_round: RoundSize = search.round_size,
 ) -> Advice {
   claim every removal in result.removals { is_justified(removal, photos) }

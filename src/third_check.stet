@@ -1,10 +1,15 @@
-// What the third check has said, for the claims about a search to go by.
-//
-// That check reads files, so a claim can't ask it. An answer only gets on record by being given.
+// The third check as the search sees it, and a record of its answers for the claims to go by.
 import ./closeup { Telltales }
 import ./roster { Entry }
 
-// Each has a duplicate's position, a keeper, and whether they agreed. None of it is ever stored.
+// Whether the photo at a position passes against a keeper. The program answers with
+// `closeup.agree`, which reads both files, so the search only asks about pairs that pass the other
+// two checks.
+pub type ThirdCheck = concurrent fn(Size, Entry, edit Telltales) -> Bool
+
+// A claim can't ask a check that reads files, so it goes by these. Each has a duplicate's position,
+// a keeper, and whether they passed. One only gets on record by being given, and none is ever
+// stored.
 pub type Answers { given: ProofOnly<List<(Size, Entry, Bool)>> = proof_only([]) }
 
 pub fn Answers.new() -> Answers { Answers {} }
@@ -22,11 +27,11 @@ pub fn Answers.ask(
   at: Size,
   entry: Entry,
   edit telltales: Telltales,
-  third_check: fn(Size, Entry, edit Telltales) -> Bool,
+  check: ThirdCheck,
 ) -> Bool {
   claim @includes(old self) and @has(at, entry, result)
 
-  agrees = third_check(at, entry, edit telltales)
+  agrees = check(at, entry, edit telltales)
   @given = proof_only(@given + [(at, entry, agrees)])
   agrees
 }
