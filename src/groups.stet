@@ -155,7 +155,8 @@ pub fn removals(
     }
   }
 
-  (statuses, answers) = search.statuses(photos, per_round, third_check)
+  done = search.run(photos, per_round, third_check)
+  (statuses, answers) = (done.statuses, done.answers)
   var found = List<Removal>()
   for at, status in statuses {
     invariant every removal in found {
@@ -166,10 +167,10 @@ pub fn removals(
         and statuses[removal.duplicate] is :removed(_)
     }
 
-    invariant every done in 0..at {
-      if statuses[done] is :removed(entry) {
+    invariant every earlier in 0..at {
+      if statuses[earlier] is :removed(entry) {
         any removal in found {
-          removal.duplicate == done and removal.keeper == entry.position
+          removal.duplicate == earlier and removal.keeper == entry.position
         }
       }
     }

@@ -3,7 +3,10 @@ part of search
 
 // The photos in `from..end`. The lineup and the roster hold those of them that may be keepers.
 type Round { photos: [Photo], from: Size, end: Size, lineup: read Lineup, roster: Roster }
-  claim @from <= @end <= @photos.size and is_ready(@photos, @lineup, @roster)
+  claim @from <= @end <= @photos.size
+
+// A seeker's first match, if it has one. `answers` is what the third check said on the way.
+data Finding { first: Entry? = none, answers: Answers = Answers() }
 
 // Whether a photo that's seeking should try the one at `other`.
 inline fn is_eligible(statuses: [Status], at: Size, other: Size) -> Bool {
@@ -11,44 +14,42 @@ inline fn is_eligible(statuses: [Status], at: Size, other: Size) -> Bool {
   from <= other < at and statuses[other] is not :removed(_)
 }
 
-// Finds the best of the suspects that's eligible, that the photo at `at` is a copy of, and that's
-// at least as large and deep.
+// Finds the best of the suspects that's eligible, is at least as large and deep as the photo at
+// `at`, and passes the second and third checks. Being a suspect, it has passed the first.
 inline fn Round.first_match(
   self,
   statuses: [Status],
-  edit screen: Screen,
   at: Size,
   suspects: [Entry],
-  edit answers: Answers,
+  edit screen: Screen,
   third_check: ThirdCheck,
-) -> Entry? {
+) -> Finding {
   proved require screen.is_for(@photos, @lineup), statuses.size == @photos.size
   proved require may_seek(@photos, at)
   proved require every entry in suspects {
     @lineup.has(@photos, entry.position) and entry.is_close_to(@photos, at)
   }
 
-  claim answers.includes(old answers)
-  claim screen.is_for(@photos, @lineup)
-    and is_first_of(result, suspects, @photos, answers, statuses, at)
+  claim screen.is_for(@photos, @lineup) and result.is_first_of(suspects, @photos, statuses, at)
 
-  var first: Entry? = none, telltales = Telltales()
+  var finding = Finding {}, telltales = Telltales()
   for i, entry in suspects {
     invariant screen.is_for(@photos, @lineup)
-      and is_first_of(first, suspects[..i], @photos, answers, statuses, at)
+    invariant finding.is_first_of(suspects[..i], @photos, statuses, at)
 
-    if first is some(best) and best.order() < entry.order() { continue }
+    if finding.first is some(best) and best.order() < entry.order() { continue }
     if not is_eligible(statuses, at, entry.position) { continue }
-    if not @photos[entry.position].picture.is_as_large_and_deep_as(@photos[at].picture) { continue }
+    (duplicate, keeper) = (@photos[at].picture, @photos[entry.position].picture)
+    if not keeper.is_as_large_and_deep_as(duplicate) { continue }
     if suspects.get(i + 2) is some(next) { screen.prefetch(@photos, @lineup, next) }
     if screen.passes(@photos, @lineup, at, entry)
-        and @photos[at].picture.passes_second_check(@photos[entry.position].picture, entry.way)
-        and answers.ask(at, entry, edit telltales, third_check) {
-      first = entry
+        and duplicate.passes_second_check(keeper, entry.way)
+        and finding.answers.ask(third_check, at, entry, edit telltales) {
+      finding.first = entry
     }
   }
 
-  first
+  finding
 }
 
 fn Round.search_batch(
@@ -56,21 +57,19 @@ fn Round.search_batch(
   statuses: [Status],
   batch: [Size],
   third_check: ThirdCheck,
-) -> (List<Entry?>, Answers) {
-  proved require statuses.size == @photos.size
-  proved require batch.size <= largest_batch, every at in batch { may_seek(@photos, at) }
-  claim result.0.size == batch.size
-  claim every i, at in batch {
-    is_first_on(result.0[i], @roster, @photos, result.1, statuses, at)
-  }
+) -> List<Finding> {
+  proved require @is_ready(), statuses.size == @photos.size, batch.size <= largest_batch
+  proved require every at in batch { may_seek(@photos, at) }
+  claim result.size == batch.size
+  claim every i, at in batch { result[i].is_first_in(self, statuses, at) }
 
-  var found = List<Entry?>.filled(batch.size, none), screen = Screen(@lineup), answers = Answers()
+  var findings = List.filled(batch.size, Finding {}), screen = Screen(@lineup)
   suspects = @roster.suspects(@photos, batch)
   busy = positions(suspects, 0, batch.size, entries => not entries.is_empty())
   for n, i in busy {
     invariant every j, at in batch {
       if suspects[j].is_empty() or busy[..n].has(j) {
-        is_first_of(found[j], suspects[j], @photos, answers, statuses, at)
+        findings[j].is_first_of(suspects[j], @photos, statuses, at)
       }
     }
 
@@ -79,26 +78,23 @@ fn Round.search_batch(
       for entry in suspects[next].first_items(2) { screen.prefetch(@photos, @lineup, entry) }
     }
 
-    found[i] = @first_match(statuses, edit screen, batch[i], suspects[i], edit answers, third_check)
+    findings[i] = @first_match(statuses, batch[i], suspects[i], edit screen, third_check)
   }
 
-  (found, answers)
+  findings
 }
 
-// Finds the first eligible match on the roster for each of `seekers`.
+// Finds the first eligible match on the roster for each of `seekers`, on all cores.
 fn Round.first_matches(
   self,
   statuses: [Status],
   seekers: [Size],
-  edit answers: Answers,
   third_check: ThirdCheck,
-) -> List<Entry?> {
-  proved require statuses.size == @photos.size
+) -> List<Finding> {
+  proved require @is_ready(), statuses.size == @photos.size
   proved require every at in seekers { may_seek(@photos, at) }
-  claim result.size == seekers.size and answers.includes(old answers)
-  claim every i, at in seekers {
-    is_first_on(result[i], @roster, @photos, answers, statuses, at)
-  }
+  claim result.size == seekers.size
+  claim every i, at in seekers { result[i].is_first_in(self, statuses, at) }
 
   // A short list is cut finer, so that the cores finish together.
   size = (seekers.size / 64).clamp(2, largest_batch)
@@ -106,26 +102,10 @@ fn Round.first_matches(
     @search_batch(statuses, seekers.chunk_up_to(n, size), third_check)
   })
 
-  for n, batch in batches {
-    invariant answers.includes(old answers)
-    invariant every done in 0..n { answers.includes(batches[done].1) }
-
-    answers.add_all(batch.1)
-  }
-
-  prove every i, at in seekers {
-    is_first_on(batches[i / size].0[i % size], @roster, @photos, answers, statuses, at)
-  } by {
+  prove every i in 0..seekers.size { i % size < batches[i / size].size }
+  prove every i, at in seekers { batches[i / size][i % size].is_first_in(self, statuses, at) } by {
     prove seekers.chunk_up_to(i / size, size)[i % size] == at
-    prove is_first_on(
-      batches[i / size].0[i % size],
-      @roster,
-      @photos,
-      batches[i / size].1,
-      statuses,
-      at,
-    )
   }
 
-  List.filled_by(seekers.size, i => batches[i / size].0[i % size])
+  List.filled_by(seekers.size, i => batches[i / size][i % size])
 }

@@ -42,148 +42,151 @@ inline fn positions<T>(items: [T], from: Size, end: Size, passes: fn(T) -> Bool)
   found
 }
 
-// Has each seeker in a round look for its first match there. One that has none is kept.
-fn seek(round: Round, edit statuses: [Status], edit answers: Answers, third_check: ThirdCheck) {
-  proved require is_sound(statuses, round.photos, answers, round.from),
-    covers(round.roster, statuses, round.photos, round.from, round.end)
-  claim is_sound(statuses, round.photos, answers, round.from)
-    and has_moved_on(statuses, old statuses, round.from, round.end)
-  claim every at in round.from..round.end { statuses[at] is not :seeking(_) }
-  claim every at in round.from..round.end { is_fresh(statuses[at], old statuses, at) }
+// How far a search has got. Only claims can read `answers`.
+pub type Progress { pub readonly statuses: List<Status>, pub readonly answers: Answers }
 
-  seekers = positions(statuses, round.from, round.end, status => status is :seeking(_))
-  found = round.first_matches(statuses, seekers, edit answers, third_check)
-  proof stays_sound(statuses, round.photos, old answers, answers, round.from)
+// Gives a new status to a photo that isn't settled.
+inline fn Progress.set(edit self, _round: Round, at: Size, status: Status) {
+  proved require @is_sound_in(_round), @may_set(_round, at, status)
+  claim @is_sound_in(_round)
+
+  spec before = @statuses
+  @statuses[at] = status
+  proof one_changes(before, @statuses, _round.photos, @answers, at, _round.from)
+}
+
+// Adds the answers that a finding rests on.
+inline fn Progress.accept(edit self, _round: Round, finding: Finding) {
+  proved require @is_sound_in(_round)
+  claim @is_sound_in(_round) and @answers.includes(old @answers)
+  claim @answers.includes(finding.answers)
+
+  @answers.add_all(finding.answers)
+  proof stays_sound(@statuses, _round.photos, old @answers, @answers, _round.from)
+}
+
+// Has each seeker in a round look for its first match there. One that has none is kept.
+fn Progress.seek(edit self, round: Round, third_check: ThirdCheck) {
+  proved require @is_sound_in(round), round.is_ready(), round.covers(@statuses)
+  claim @has_moved_on(old self, round)
+  claim every at in round.from..round.end { @statuses[at] is not :seeking(_) }
+  claim every at in round.from..round.end { is_fresh(@statuses[at], old @statuses, at) }
+
+  seekers = positions(@statuses, round.from, round.end, status => status is :seeking(_))
+  findings = round.first_matches(@statuses, seekers, third_check)
   for i, at in seekers {
-    invariant is_sound(statuses, round.photos, answers, round.from)
-      and has_moved_on(statuses, old statuses, round.from, round.end)
+    invariant @has_moved_on(old self, round)
     invariant every other in round.from..round.end {
-      is_fresh(statuses[other], old statuses, other)
+      is_fresh(@statuses[other], old @statuses, other)
     }
 
-    invariant every later in i..seekers.size { statuses[seekers[later]] is :seeking(_) }
+    invariant every j, seeker in seekers { (@statuses[seeker] is :seeking(_)) == (j >= i) }
 
-    spec before = statuses
-    statuses[at] = if found[i] is some(entry) { :in_doubt(entry) } else { :kept }
-    proof first_leaves_none_above(
-      found[i],
-      round.roster,
-      round.photos,
-      answers,
-      old statuses,
-      before,
-      at,
-      round.from,
-      round.end,
-    )
-    proof one_changes(before, statuses, round.photos, answers, at, round.from)
+    @accept(round, findings[i])
+    proof first_leaves_none_above(findings[i], round, old self, self, at)
+    @set(round, at, if findings[i].first is some(entry) { :in_doubt(entry) } else { :kept })
   }
 }
 
 // Settles each match in a round whose keeper is settled. If that's a copy itself, the photo has to
 // search on from there. Returns whether any has to.
-fn resolve(round: Round, answers: Answers, edit statuses: [Status]) -> Bool {
-  proved require is_sound(statuses, round.photos, answers, round.from)
-  proved require every at in round.from..round.end { statuses[at] is not :seeking(_) }
-  claim is_sound(statuses, round.photos, answers, round.from)
-    and has_moved_on(statuses, old statuses, round.from, round.end)
-  claim result or every at in round.from..round.end { is_settled(statuses[at]) }
-  claim if result {
-    any at in round.from..round.end { not is_settled(statuses[at]) }
-  }
-
-  claim every at in round.from..round.end { is_resolved(statuses, old statuses, at) }
+fn Progress.resolve(edit self, round: Round) -> Bool {
+  proved require @is_sound_in(round)
+  proved require every at in round.from..round.end { @statuses[at] is not :seeking(_) }
+  claim @has_moved_on(old self, round)
+  claim result == any at in round.from..round.end { not is_settled(@statuses[at]) }
+  claim every at in round.from..round.end { is_resolved(@statuses, old @statuses, at) }
   claim never panics
   claim terminates
 
   var is_open = false
   for at in round.from..round.end {
     // A keeper comes before its copies, so if nothing has to search on, no doubt is left.
-    invariant is_open or every done in 0..at { is_settled(statuses[done]) }
-    invariant every later in at..round.end { statuses[later] == (old statuses)[later] }
+    invariant is_open or every done in 0..at { is_settled(@statuses[done]) }
+    invariant every later in at..round.end { @statuses[later] == (old @statuses)[later] }
     invariant if is_open {
-      any done in round.from..at { not is_settled(statuses[done]) }
+      any done in round.from..at { not is_settled(@statuses[done]) }
     }
 
-    spec before = statuses
-    :in_doubt(entry) = statuses[at] else continue
-    proof doubt_can_be_settled(statuses, round.photos, answers, at, round.from, entry)
-    match statuses[entry.position] {
-      :kept => statuses[at] = :removed(entry)
-      :removed(_) => (statuses[at], is_open) = (:seeking(entry.position + 1), true)
+    :in_doubt(entry) = @statuses[at] else continue
+    proof doubt_can_be_settled(self, round, at, entry)
+    match @statuses[entry.position] {
+      :kept => @set(round, at, :removed(entry))
+      :removed(_) => {
+        @set(round, at, :seeking(entry.position + 1))
+        is_open = true
+      }
       :seeking(_) | :in_doubt(_) => {}
     }
-
-    proof one_changes(before, statuses, round.photos, answers, at, round.from)
   }
 
   is_open
 }
 
-// Settles the photos in `from..end`. They all look for a match at once, before it's known which are
-// kept, so a match is in doubt until its keeper is settled.
-fn settle(round: Round, edit statuses: [Status], edit answers: Answers, third_check: ThirdCheck) {
-  proved require is_sound(statuses, round.photos, answers, round.from),
-    covers(round.roster, statuses, round.photos, round.from, round.end)
-  claim is_sound(statuses, round.photos, answers, round.from)
-    and has_moved_on(statuses, old statuses, round.from, round.end)
-  proved require is_between_rounds(statuses, round.photos, round.from)
-  claim every at in round.from..round.end { is_settled(statuses[at]) }
+// Settles a round's photos. They all look for a match at once, before it's known which are kept, so
+// a match is in doubt until its keeper is settled.
+fn Progress.settle(edit self, round: Round, third_check: ThirdCheck) {
+  proved require @is_sound_in(round), round.is_ready(), round.covers(@statuses)
+  proved require is_between_rounds(@statuses, round.photos, round.from)
+  claim @has_moved_on(old self, round)
+  claim every at in round.from..round.end { is_settled(@statuses[at]) }
 
   // Each pass settles at least the first photo that isn't yet, so there are only so many.
   spec var done = round.from
   loop {
-    invariant round.from <= done <= round.end and every at in 0..done { is_settled(statuses[at]) }
-    invariant every at in round.from..round.end { is_waiting(statuses, at) }
-    invariant is_sound(statuses, round.photos, answers, round.from)
-      and has_moved_on(statuses, old statuses, round.from, round.end)
+    invariant round.from <= done <= round.end and every at in 0..done { is_settled(@statuses[at]) }
+    invariant every at in round.from..round.end { is_waiting(@statuses, at) }
+    invariant @has_moved_on(old self, round)
 
-    seek(round, edit statuses, edit answers, third_check)
-    if not resolve(round, answers, edit statuses) { return }
+    @seek(round, third_check)
+    if not @resolve(round) { return }
     spec done += 1
   }
 }
 
-// Compares the photos from `end` on with those that a round kept.
-fn sweep(round: Round, edit statuses: [Status], edit answers: Answers, third_check: ThirdCheck) {
-  proved require is_sound(statuses, round.photos, answers, round.from),
-    covers(round.roster, statuses, round.photos, round.from, round.end)
-  proved require is_between_rounds(statuses, round.photos, round.end)
-  claim is_sound(statuses, round.photos, answers, round.end)
-    and is_between_rounds(statuses, round.photos, round.end)
+// Compares the photos after a round with those that it kept.
+fn Progress.sweep(edit self, round: Round, third_check: ThirdCheck) {
+  proved require @is_sound_in(round), round.is_ready(), round.covers(@statuses)
+  proved require is_between_rounds(@statuses, round.photos, round.end)
+  claim @is_done_above(round.photos, round.end)
 
-  later = positions(statuses, round.end, round.photos.size, status => status is :seeking(_))
-  found = round.first_matches(statuses, later, edit answers, third_check)
-  proof stays_sound(statuses, round.photos, old answers, answers, round.from)
+  later = positions(@statuses, round.end, round.photos.size, status => status is :seeking(_))
+  findings = round.first_matches(@statuses, later, third_check)
   for i, at in later {
-    invariant is_sound(statuses, round.photos, answers, round.from)
-      and is_between_rounds(statuses, round.photos, round.end)
-    invariant every done in 0..i {
-      statuses[later[done]] is :removed(_)
-        or is_clear(old statuses, round.photos, answers, later[done], round.end)
-    }
+    invariant @is_sound_in(round) and is_between_rounds(@statuses, round.photos, round.end)
+    invariant every done in 0..i { @is_past(round, later[done]) }
+    invariant every next in i..later.size { @statuses[later[next]] is :seeking(_) }
 
-    invariant every next in i..later.size { statuses[later[next]] is :seeking(_) }
-
-    spec before = statuses
-    proof first_leaves_none_above(
-      found[i],
-      round.roster,
-      round.photos,
-      answers,
-      old statuses,
-      before,
-      at,
-      round.from,
-      round.end,
-    )
-    entry = found[i] else continue
-    statuses[at] = :removed(entry)
-    proof one_changes(before, statuses, round.photos, answers, at, round.from)
+    @accept(round, findings[i])
+    proof first_leaves_none_above(findings[i], round, old self, self, at)
+    if findings[i].first is some(entry) { @set(round, at, :removed(entry)) }
   }
 
-  prove every at in round.end..round.photos.size {
-    statuses[at] is not :seeking(_) or is_clear(statuses, round.photos, answers, at, round.end)
+  proof round_is_over(self, round)
+}
+
+// Settles the photos in `from..end`, and removes the later copies of those that it keeps. `lineup`
+// is only for reuse.
+fn Progress.run_round(
+  edit self,
+  photos: [Photo],
+  from: Size,
+  end: Size,
+  edit lineup: Lineup,
+  third_check: ThirdCheck,
+) {
+  proved require from <= end <= photos.size, @is_done_above(photos, from)
+  claim @is_done_above(photos, end)
+
+  detailed = positions(photos, from, end, photo => photo.picture.look is :detailed(_))
+  members = detailed.filter(at => @statuses.get(at) is not some(:removed(_)))
+  lineup.fill(photos, members)
+  @settle(Round { photos, from, end, lineup, roster: Roster(photos, members) }, third_check)
+  kept = members.filter(at => @statuses.get(at) is some(:kept))
+  if end < photos.size and not kept.is_empty() {
+    @sweep(Round { photos, from, end, lineup, roster: Roster(photos, kept) }, third_check)
+  } else {
+    proof nothing_is_left_to_sweep(self, photos, from, end)
   }
 }
 
@@ -220,48 +223,25 @@ fn first_statuses(photos: [Photo]) -> List<Status> {
 }
 
 // Says of each photo that it's kept, or which entry it's removed as a copy of.
-pub fn statuses(
-  photos: [Photo],
-  per_round: RoundSize,
-  third_check: ThirdCheck,
-) -> (List<Status>, Answers) {
-  claim result.0.size == photos.size
-  claim every at, status in result.0 { is_final(status, at, result.0, photos, result.1) }
+pub fn run(photos: [Photo], per_round: RoundSize, third_check: ThirdCheck) -> Progress {
+  claim result.statuses.size == photos.size
+  claim every at, status in result.statuses {
+    is_final(status, at, result.statuses, photos, result.answers)
+  }
 
-  var statuses = first_statuses(photos), answers = Answers(), lineup = Lineup(), from: Size = 0
+  var progress = Progress { statuses: first_statuses(photos), answers: Answers() }
+  var lineup = Lineup(), from: Size = 0
   while from < photos.size {
-    invariant from <= photos.size and is_sound(statuses, photos, answers, from)
-    invariant is_between_rounds(statuses, photos, from)
+    invariant from <= photos.size and progress.is_done_above(photos, from)
 
     end = min(from + per_round, photos.size)
     prove from < end  // Each round moves on, so there are only so many.
-    detailed = positions(photos, from, end, photo => photo.picture.look is :detailed(_))
-    unremoved = detailed.filter(at => statuses.get(at) is not some(:removed(_)))
-    lineup.fill(photos, unremoved)
-    round = Round { photos, from, end, lineup, roster: Roster(photos, unremoved) }
-    settle(round, edit statuses, edit answers, third_check)
-    kept = unremoved.filter(at => statuses.get(at) is some(:kept))
-    if end < photos.size and not kept.is_empty() {
-      keepers = Round { photos, from, end, lineup, roster: Roster(photos, kept) }
-      sweep(keepers, edit statuses, edit answers, third_check)
-    } else {
-      prove every at in end..photos.size {
-        statuses[at] is not :seeking(_) or is_clear(statuses, photos, answers, at, end)
-      } by {
-        empty_round_is_clear(statuses, photos, answers, at, from, end)
-      }
-
-      proof round_is_over(statuses, photos, answers, from, end)
-    }
-
+    progress.run_round(photos, from, end, edit lineup, third_check)
     from = end
   }
 
-  prove every at, status in statuses { is_final(status, at, statuses, photos, answers) } by {
-    settled_is_final(statuses, photos, answers, at)
-  }
-
-  (statuses, answers)
+  proof settled_is_final(progress, photos)
+  progress
 }
 
 // The photo at `at` passes every check against this entry. A nearly blank one needs no third.

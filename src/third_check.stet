@@ -24,10 +24,10 @@ pub spec fn Answers.includes(self, earlier: Answers) -> Bool {
 
 pub fn Answers.ask(
   edit self,
+  check: ThirdCheck,
   at: Size,
   entry: Entry,
   edit telltales: Telltales,
-  check: ThirdCheck,
 ) -> Bool {
   claim @includes(old self) and @has(at, entry, result)
 

@@ -2,9 +2,10 @@ part of search
 
 // ---- Finding a first match
 
-spec fn is_ready(photos: [Photo], lineup: Lineup, roster: Roster) -> Bool {
-  roster.is_of(photos)
-    and every entry: Entry { not roster.has(entry) or lineup.has(photos, entry.position) }
+spec fn Round.is_ready(self) -> Bool {
+  @roster.is_of(@photos) and every entry: Entry {
+    not @roster.has(entry) or @lineup.has(@photos, entry.position)
+  }
 }
 
 spec fn may_seek(photos: [Photo], at: Int) -> Bool {
@@ -22,50 +23,42 @@ spec fn is_at_or_above(first: Entry?, position: Int) -> Bool {
   first is some(entry) and entry.position <= position
 }
 
-spec fn is_first_of(
-  first: Entry?,
+spec fn Finding.is_first_of(
+  self,
   suspects: [Entry],
   photos: [Photo],
-  answers: Answers,
   statuses: [Status],
   at: Size,
 ) -> Bool {
-  (if first is some(entry) {
+  (if @first is some(entry) {
     suspects.has(entry)
       and may_try(statuses, at, entry.position)
-      and is_confirmed(photos, answers, at, entry)
+      and is_confirmed(photos, @answers, at, entry)
   } else {
     true
   })
     and every other in suspects {
-      if may_try(statuses, at, other.position) and is_contender(photos, answers, at, other) {
-        is_at_or_above(first, other.position)
+      if may_try(statuses, at, other.position) and is_contender(photos, @answers, at, other) {
+        is_at_or_above(@first, other.position)
       }
     }
 }
 
-spec fn is_first_on(
-  first: Entry?,
-  roster: Roster,
-  photos: [Photo],
-  answers: Answers,
-  statuses: [Status],
-  at: Size,
-) -> Bool {
+spec fn Finding.is_first_in(self, round: Round, statuses: [Status], at: Size) -> Bool {
   opaque
 
-  (if first is some(entry) {
-    roster.has(entry)
+  (if @first is some(entry) {
+    round.roster.has(entry)
       and may_try(statuses, at, entry.position)
-      and is_confirmed(photos, answers, at, entry)
+      and is_confirmed(round.photos, @answers, at, entry)
   } else {
     true
   })
     and every other: Entry {
-      if roster.has(other)
+      if round.roster.has(other)
           and may_try(statuses, at, other.position)
-          and is_contender(photos, answers, at, other) {
-        is_at_or_above(first, other.position)
+          and is_contender(round.photos, @answers, at, other) {
+        is_at_or_above(@first, other.position)
       }
     }
 }
@@ -160,14 +153,35 @@ spec fn has_moved_on(statuses: [Status], before: [Status], from: Int, end: Int) 
     and every at in 0..before.size { from <= at < end or statuses[at] == before[at] }
 }
 
+spec fn Progress.is_sound_in(self, round: Round) -> Bool {
+  is_sound(@statuses, round.photos, @answers, round.from)
+}
+
+// It's still sound, and only the round's photos that weren't settled have changed.
+spec fn Progress.has_moved_on(self, before: Progress, round: Round) -> Bool {
+  @is_sound_in(round) and has_moved_on(@statuses, before.statuses, round.from, round.end)
+}
+
+// A round can start at `end`.
+spec fn Progress.is_done_above(self, photos: [Photo], end: Int) -> Bool {
+  is_sound(@statuses, photos, @answers, end) and is_between_rounds(@statuses, photos, end)
+}
+
+// A later photo has nothing more to find in this round.
+spec fn Progress.is_past(self, round: Round, at: Size) -> Bool {
+  at < @statuses.size
+    and (@statuses[at] is not :seeking(_)
+      or is_clear(@statuses, round.photos, @answers, at, round.end))
+}
+
 // The roster has each photo of the round that could be a keeper, and none from outside it.
-spec fn covers(roster: Roster, statuses: [Status], photos: [Photo], from: Int, end: Int) -> Bool {
-  (every entry: Entry { not roster.has(entry) or from <= entry.position < end })
+spec fn Round.covers(self, statuses: [Status]) -> Bool {
+  (every entry: Entry { not @roster.has(entry) or @from <= entry.position < @end })
     and every entry: Entry {
-      if from <= entry.position < min(end, statuses.size)
-          and is_detailed(photos, entry.position)
+      if @from <= entry.position < min(@end, statuses.size)
+          and is_detailed(@photos, entry.position)
           and statuses[entry.position] is not :removed(_) {
-        roster.has(entry)
+        @roster.has(entry)
       }
     }
 }
@@ -213,6 +227,12 @@ spec fn may_become(
   }
 }
 
+spec fn Progress.may_set(self, round: Round, at: Size, status: Status) -> Bool {
+  at < @statuses.size
+    and not is_settled(@statuses[at])
+    and may_become(status, @statuses, round.photos, @answers, at, round.from)
+}
+
 proof fn stays_sound(
   statuses: [Status],
   photos: [Photo],
@@ -238,81 +258,77 @@ proof fn one_changes(
   claim is_sound(statuses, photos, answers, from)
 }
 
-// `first` was found when the statuses were `then`.
+// The finding was made when the search had got as far as `then`.
 proof fn first_leaves_none_above(
-  first: Entry?,
-  roster: Roster,
-  photos: [Photo],
-  answers: Answers,
-  then: [Status],
-  now: [Status],
+  finding: Finding,
+  round: Round,
+  then: Progress,
+  now: Progress,
   at: Size,
-  from: Int,
-  end: Int,
 ) {
-  spec limit = if first is some(entry) { min(entry.position, end) } else { end }
+  spec limit = if finding.first is some(entry) { min(entry.position, round.end) } else { round.end }
 
-  require is_first_on(first, roster, photos, answers, then, at),
-    is_sound(then, photos, answers, from)
-  require covers(roster, then, photos, from, end), keeps_settled(now, then)
-  require at < then.size, then[at] is :seeking(_)
+  require finding.is_first_in(round, then.statuses, at), then.is_sound_in(round)
+  require round.covers(then.statuses), keeps_settled(now.statuses, then.statuses)
+  require now.answers.includes(then.answers), now.answers.includes(finding.answers)
+  require at < then.statuses.size, then.statuses[at] is :seeking(_)
 
-  claim is_clear(now, photos, answers, at, limit)
-  claim if first is none and at < end { is_clear(now, photos, answers, at, at) }
-  claim if first is some(entry) {
-    roster.has(entry)
-      and may_try(then, at, entry.position)
-      and is_confirmed(photos, answers, at, entry)
+  claim is_clear(now.statuses, round.photos, now.answers, at, limit)
+  claim if finding.first is none and at < round.end {
+    is_clear(now.statuses, round.photos, now.answers, at, at)
   }
+
+  claim if finding.first is some(entry) {
+    round.roster.has(entry)
+      and may_try(then.statuses, at, entry.position)
+      and is_confirmed(round.photos, now.answers, at, entry)
+  }
+
+  // More answers only leave fewer contenders.
+  prove Finding { ..finding, answers: now.answers }.is_first_in(round, then.statuses, at)
+  stays_sound(then.statuses, round.photos, then.answers, now.answers, round.from)
+  prove is_clear(then.statuses, round.photos, now.answers, at, limit)
 }
 
-proof fn doubt_can_be_settled(
-  statuses: [Status],
-  photos: [Photo],
-  answers: Answers,
-  at: Size,
-  from: Int,
-  entry: Entry,
-) {
-  require is_sound(statuses, photos, answers, from),
-    at < statuses.size,
-    statuses[at] == :in_doubt(entry)
-  claim is_first_match(entry, statuses, photos, answers, at) and entry.position >= from
+proof fn doubt_can_be_settled(progress: Progress, round: Round, at: Size, entry: Entry) {
+  spec (statuses, answers) = (progress.statuses, progress.answers)
+
+  require progress.is_sound_in(round), at < statuses.size, statuses[at] == :in_doubt(entry)
+
+  claim is_first_match(entry, statuses, round.photos, answers, at) and entry.position >= round.from
   claim if statuses[entry.position] is :removed(_) {
-    is_clear(statuses, photos, answers, at, entry.position + 1)
+    is_clear(statuses, round.photos, answers, at, entry.position + 1)
   }
 }
 
-proof fn empty_round_is_clear(
-  statuses: [Status],
-  photos: [Photo],
-  answers: Answers,
-  at: Size,
-  from: Int,
-  end: Int,
-) {
-  require is_sound(statuses, photos, answers, from), 0 <= from <= end <= at < statuses.size
-  require every other in from..end {
+proof fn round_is_over(progress: Progress, round: Round) {
+  require progress.is_sound_in(round), is_between_rounds(progress.statuses, round.photos, round.end)
+  require every at in round.end..round.photos.size { progress.is_past(round, at) }
+  claim progress.is_done_above(round.photos, round.end)
+}
+
+// The round is the last, or it kept nothing that a later photo could match.
+proof fn nothing_is_left_to_sweep(progress: Progress, photos: [Photo], from: Int, end: Int) {
+  spec (statuses, answers) = (progress.statuses, progress.answers)
+
+  require 0 <= from <= end <= photos.size, is_sound(statuses, photos, answers, from)
+  require is_between_rounds(statuses, photos, end)
+  require end == photos.size or every other in from..end {
     statuses[other] is :removed(_) or not is_detailed(photos, other)
   }
 
-  claim statuses[at] is not :seeking(_) or is_clear(statuses, photos, answers, at, end)
-}
+  claim progress.is_done_above(photos, end)
 
-proof fn round_is_over(statuses: [Status], photos: [Photo], answers: Answers, from: Int, end: Int) {
-  require 0 <= from <= end,
-    is_sound(statuses, photos, answers, from),
-    is_between_rounds(statuses, photos, end)
-  require every at in end..photos.size {
+  prove every at in end..photos.size {
     statuses[at] is not :seeking(_) or is_clear(statuses, photos, answers, at, end)
   }
-
-  claim is_sound(statuses, photos, answers, end)
 }
 
-proof fn settled_is_final(statuses: [Status], photos: [Photo], answers: Answers, at: Size) {
-  require is_sound(statuses, photos, answers, photos.size), at < photos.size
-  claim is_final(statuses[at], at, statuses, photos, answers)
+proof fn settled_is_final(progress: Progress, photos: [Photo]) {
+  require progress.is_done_above(photos, photos.size)
+  claim every at, status in progress.statuses {
+    is_final(status, at, progress.statuses, photos, progress.answers)
+  }
 }
 
 // ---- Originals and nearly blank photos
