@@ -2,10 +2,11 @@
 must only panic explicitly
 
 import ./orientation { Orientation }
-import ./picture { Photo, Picture }
+import ./picture { Photo, Picture, is_detailed }
 import ./roster { Entry }
-import ./search { RoundSize, is_contender }
-import ./third_check { Answers, ThirdCheck }
+import ./screen { is_findable }
+import ./search { RoundSize, Status }
+import ./third_check { ThirdCheck }
 
 spec fn is_no_worse(a: Picture, b: Picture) -> Bool {
   (a_pixels, b_pixels) = (a.layout.width * a.layout.height, b.layout.width * b.layout.height)
@@ -72,14 +73,21 @@ pub spec fn are_safe(removals: [Removal], photos: [Photo]) -> Bool {
   }) and every i in 1..removals.size { removals[i - 1].duplicate < removals[i].duplicate }
 }
 
-spec fn is_confirmed(removal: Removal, photos: [Photo], answers: Answers) -> Bool {
-  search.is_confirmed(photos, answers, removal.duplicate, Entry {
-    position: removal.keeper,
-    way: removal.way,
-  })
+// The search asked the third check about this pair, and got that answer.
+spec fn was_answered(at: Size, entry: Entry, passes: Bool) -> Bool {
+  any search.run returned done { done.answers.has(at, entry, passes) }
 }
 
-pub data Advice { removals: List<Removal>, answers: Answers }
+// The pair passes all three checks. A nearly blank one needs no third.
+spec fn is_confirmed(removal: Removal, photos: [Photo]) -> Bool {
+  spec (at, entry) = (removal.duplicate, Entry { position: removal.keeper, way: removal.way })
+  entry.can_replace(photos, at) and (was_answered(at, entry, true) or not is_detailed(photos, at))
+}
+
+// The pair passes the first two checks, and the third hasn't refused it.
+spec fn is_contender(photos: [Photo], at: Size, entry: Entry) -> Bool {
+  is_findable(photos, at, entry) and not was_answered(at, entry, false)
+}
 
 // Goes down the ranked photos, and keeps each one unless it's a copy of one that's already kept,
 // and at least as large and deep. An original is always kept.
@@ -87,25 +95,23 @@ pub fn removals(
   photos: [Photo],
   third_check: ThirdCheck,
   per_round: RoundSize = search.round_size,
-) -> Advice {
-  claim every removal in result.removals { is_justified(removal, photos) }
+) -> List<Removal> {
+  claim every removal in result { is_justified(removal, photos) }
 
   // Making every removal still leaves each keeper, and no photo's space is counted twice.
-  claim every removal in result.removals {
-    every other in result.removals { other.duplicate != removal.keeper }
+  claim every removal in result {
+    every other in result { other.duplicate != removal.keeper }
   }
 
-  claim every i in 1..result.removals.size {
-    result.removals[i - 1].duplicate < result.removals[i].duplicate
-  }
+  claim every i in 1..result.size { result[i - 1].duplicate < result[i].duplicate }
 
-  claim if is_ranked(photos) { are_safe(result.removals, photos) }
+  claim if is_ranked(photos) { are_safe(result, photos) }
 
   // The third check has passed each pair, unless they're nearly blank.
-  claim every removal in result.removals { is_confirmed(removal, photos, result.answers) }
+  claim every removal in result { is_confirmed(removal, photos) }
 
   // A nearly blank photo is only ever grouped with one that has the same layout and digest.
-  claim every removal in result.removals {
+  claim every removal in result {
     spec (mine, theirs) = (photos[removal.duplicate].picture, photos[removal.keeper].picture)
     if mine.look is :blank(_) or theirs.look is :blank(_) {
       mine.look is :blank(digest) and theirs.look == :blank(digest) and mine.layout == theirs.layout
@@ -113,7 +119,7 @@ pub fn removals(
   }
 
   // A photo that shows any color is never grouped with a black-and-white one.
-  claim every removal in result.removals {
+  claim every removal in result {
     spec (mine, theirs) = (photos[removal.duplicate].picture, photos[removal.keeper].picture)
     if mine.look is :detailed(a) and theirs.look is :detailed(b) {
       a.thumbnail.has_color() == b.thumbnail.has_color()
@@ -127,26 +133,24 @@ pub fn removals(
   claim every at in 0..photos.size {
     every entry: Entry {
       if entry.position < at
-          and is_contender(photos, result.answers, at, entry)
-          and not is_removed(entry.position, result.removals) {
-        any removal in result.removals {
-          removal.duplicate == at and removal.keeper <= entry.position
-        }
+          and is_contender(photos, at, entry)
+          and not is_removed(entry.position, result) {
+        any removal in result { removal.duplicate == at and removal.keeper <= entry.position }
       }
     }
   }
 
   // No original is removed.
-  claim every at, photo in photos { not (photo.is_original and is_removed(at, result.removals)) }
+  claim every at, photo in photos { not (photo.is_original and is_removed(at, result)) }
 
   // A photo that an original can replace goes with an original that's no worse, whatever its own
   // sharpness and name, and whatever else it matches.
   claim every at in 0..photos.size {
     every entry: Entry {
       if is_ranked(photos)
-          and is_contender(photos, result.answers, at, entry)
+          and is_contender(photos, at, entry)
           and photos[entry.position].is_original {
-        any removal in result.removals {
+        any removal in result {
           removal.duplicate == at
             and photos[removal.keeper].is_original
             and is_no_worse(photos[removal.keeper].picture, photos[entry.position].picture)
@@ -156,30 +160,51 @@ pub fn removals(
   }
 
   done = search.run(photos, per_round, third_check)
-  (statuses, answers) = (done.statuses, done.answers)
+  found = removals_in(done.statuses, photos)
+
+  // These keep the proof fast.
+  prove every removal in found {
+    done.statuses[removal.keeper] is :kept and done.statuses[removal.duplicate] is :removed(_)
+  }
+
+  prove every removal in found {
+    is_justified(removal, photos) and is_confirmed(removal, photos)
+  }
+
+  found
+}
+
+fn removals_in(statuses: [Status], photos: [Photo]) -> List<Removal> {
+  proved require statuses.size == photos.size
+  proved require every status in statuses {
+    if status is :removed(entry) { entry.position < photos.size }
+  }
+
+  claim every removal in result { is_taken_from(removal, statuses, photos) }
+  claim every i in 1..result.size { result[i - 1].duplicate < result[i].duplicate }
+  claim every at, status in statuses {
+    if status is :removed(entry) {
+      any removal in result { removal.duplicate == at and removal.keeper == entry.position }
+    }
+  }
+
   var found = List<Removal>()
   for at, status in statuses {
     invariant every removal in found {
-      removal.duplicate < at
-        and is_justified(removal, photos)
-        and is_confirmed(removal, photos, answers)
-        and statuses[removal.keeper] is :kept
-        and statuses[removal.duplicate] is :removed(_)
+      removal.duplicate < at and is_taken_from(removal, statuses, photos)
     }
 
-    invariant every earlier in 0..at {
-      if statuses[earlier] is :removed(entry) {
-        any removal in found {
-          removal.duplicate == earlier and removal.keeper == entry.position
-        }
-      }
-    }
-
-    prove search.is_final(status, at, statuses, photos, answers)
     :removed(Entry { position, way }) = status else continue
     distance = photos[at].picture.distance_from(photos[position].picture, way)
     found.push(Removal { duplicate: at, keeper: position, way, distance })
   }
 
-  Advice { removals: found, answers }
+  found
+}
+
+spec fn is_taken_from(removal: Removal, statuses: [Status], photos: [Photo]) -> Bool {
+  Removal { duplicate, keeper, way, distance } = removal
+  max(duplicate, keeper) < min(statuses.size, photos.size)
+    and statuses[duplicate] == :removed(Entry { position: keeper, way })
+    and distance == photos[duplicate].picture.bits_apart(photos[keeper].picture, way)
 }

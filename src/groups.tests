@@ -19,7 +19,7 @@ fn fade(step: Int) -> Photo {
 
 // Leaves out the third check.
 fn by_thumbnails(photos: [Photo], per_round: RoundSize = search.round_size) -> List<Removal> {
-  removals(photos, (_, _, _) => true, per_round).removals
+  removals(photos, (_, _, _) => true, per_round)
 }
 
 fn pairs(photos: [Photo]) -> List<(Int, Int)> {
@@ -73,7 +73,7 @@ test "it agrees with the plain rules, whichever pairs the third check refuses" (
     1 + seed % 16,
   )
 
-  expect found.removals.map(it => (Int(it.duplicate), Int(it.keeper), it.way, it.distance))
+  expect found.map(it => (Int(it.duplicate), Int(it.keeper), it.way, it.distance))
     == plain.removals_if(
       drawn.map(Model.new),
       0,
@@ -200,7 +200,7 @@ fn removed(drawn: [(Str, Canvas)]) -> List<Text> {
     )
   })
 
-  found.removals.map(removal => photos[removal.duplicate].name)
+  found.map(removal => photos[removal.duplicate].name)
 }
 
 test "a night picture isn't removed for a larger copy that's burnt out" {

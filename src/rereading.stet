@@ -85,7 +85,7 @@ pub fn removals(photos: [Photo], edit unreadable: List<Unreadable>) -> List<Remo
   claim if groups.is_ranked(photos) { groups.are_safe(result, photos) }
 
   with Lapses = LapseList {} {
-    advice = groups.removals(photos, (at, entry, edit telltales) => {
+    found = groups.removals(photos, (at, entry, edit telltales) => {
       closeup.agree(
         photos[at].picture,
         photos[entry.position].picture,
@@ -103,6 +103,6 @@ pub fn removals(photos: [Photo], edit unreadable: List<Unreadable>) -> List<Remo
       unreadable.push(Unreadable { name: photos[lapse.key].name, reason: lapse.value })
     }
 
-    advice.removals
+    found
   }
 }

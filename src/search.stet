@@ -245,13 +245,13 @@ pub fn run(photos: [Photo], per_round: RoundSize, third_check: ThirdCheck) -> Pr
 }
 
 // The photo at `at` passes every check against this entry. A nearly blank one needs no third.
-pub spec fn is_confirmed(photos: [Photo], answers: Answers, at: Size, entry: Entry) -> Bool {
+spec fn is_confirmed(photos: [Photo], answers: Answers, at: Size, entry: Entry) -> Bool {
   entry.can_replace(photos, at) and (answers.has(at, entry, true) or not is_detailed(photos, at))
 }
 
 // The photo at `at` passes the first two checks against this entry, and the third hasn't refused
 // it.
-pub spec fn is_contender(photos: [Photo], answers: Answers, at: Size, entry: Entry) -> Bool {
+spec fn is_contender(photos: [Photo], answers: Answers, at: Size, entry: Entry) -> Bool {
   is_findable(photos, at, entry) and not answers.has(at, entry, false)
 }
 

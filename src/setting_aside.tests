@@ -21,7 +21,7 @@ fn search_album() -> Collection {
 }
 
 fn move_copies(found: Collection) -> Outcome {
-  set_aside(found, groups.removals(found.photos, (_, _, _) => true).removals, "aside")
+  set_aside(found, groups.removals(found.photos, (_, _, _) => true), "aside")
 }
 
 fn files_in(folder: Path) -> List<Text> {
@@ -127,7 +127,7 @@ test "just the copies move, under all their names, and putting back undoes it" (
   before = all_files()
   var found = collection.gather(places, aside.make(folder))
   groups.rank(edit found.photos)
-  removals = groups.removals(found.photos, (_, _, _) => true).removals
+  removals = groups.removals(found.photos, (_, _, _) => true)
   copies = Set.of(removals.map(removal => found.photos[removal.duplicate].stamp.id))
   outcome = set_aside(found, removals, folder)
   expect outcome.copies == copies.size and outcome.left.is_empty()
@@ -167,7 +167,7 @@ test "no file in a FOLDER is listed or moved, under any of its names" (
   for photo in found.photos { expect photo.is_original == precious.has(photo.stamp.id) }
 
   groups.rank(edit found.photos)
-  removals = groups.removals(found.photos, (_, _, _) => true).removals
+  removals = groups.removals(found.photos, (_, _, _) => true)
   expect not removals.any(removal => precious.has(found.photos[removal.duplicate].stamp.id))
   outcome = set_aside(found, removals, "aside")
   expect outcome.copies == removals.size and outcome.left.is_empty()
