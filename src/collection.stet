@@ -8,12 +8,11 @@ import ./netpbm
 import ./picture { Photo, Source }
 import ./spot { Spot, prefix_of }
 import ./stamp { Stamp }
-
-pub data Unreadable { name: Text, reason: Text }
+import ./trouble { Trouble }
 
 pub data Collection {
   photos: List<Photo> = [],  // in no particular order
-  unreadable: List<Unreadable> = [],
+  unreadable: List<Trouble> = [],
   passed_over: Set<FileId> = Set(),  // links, and files whose names aren't a picture's
   spots: Spots = Spots {},           // only for a search that has an ASIDE
 }
@@ -120,8 +119,8 @@ fn Collection.look_in(edit self, place: Path, bounds: Bounds, edit plan: Plan) {
 fn Collection.look_in_folder(edit self, place: Path, bounds: Bounds, edit plan: Plan) {
   var tree = listing.list_tree(place, bounds.left_out)
   @passed_over.extend(tree.others)
-  for (path, reason) in tree.unreadable {
-    @unreadable.push(Unreadable { name: prefix_of(place) + path, reason })
+  for folder in tree.unreadable {
+    @unreadable.push(Trouble { ..folder, name: prefix_of(place) + folder.name })
   }
 
   for batch in take tree.batches {
@@ -149,7 +148,7 @@ fn Collection.read(
       io.Error(error) => "{error.reason}"
     }
 
-    @unreadable.push(Unreadable { name, reason })
+    @unreadable.push(Trouble { name, reason })
     return
   }
 
@@ -178,7 +177,7 @@ fn Job.run(self) -> Collection {
       folder = open_below(place, batch.folder.below) catch e {
         reason = "{e.reason}"
         return Collection {
-          unreadable: batch.files.map(file => Unreadable { name: prefix + file.name, reason }),
+          unreadable: batch.files.map(file => Trouble { name: prefix + file.name, reason }),
         }
       }
 
@@ -231,7 +230,7 @@ pub fn gather(places: [Path], aside: FileId? = none, originals: [Path] = []) -> 
   var (all, failures) = cores.fold(
     List.filled_by(jobs.size, number => number),
     :any_order,
-    (photos, List<(Int, Unreadable)>()),
+    (photos, List<(Int, Trouble)>()),
     number => (number, jobs[number].run()),
     (edit total, take done) => {
       total.0.append(take done.1.photos)

@@ -33,8 +33,8 @@ test "what can't be read is listed, and the rest is still gathered" {
   found = gather(["album"])
   expect found.names() == "album/a.ppm"
   expect found.unreadable == [
-    Unreadable { name: "album/old", reason: "access is denied" },
-    Unreadable { name: "album/0.ppm", reason: "it ends too soon" },
+    Trouble { name: "album/old", reason: "access is denied" },
+    Trouble { name: "album/0.ppm", reason: "it ends too soon" },
   ]
 }
 

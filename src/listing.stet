@@ -2,6 +2,7 @@
 import cores
 import file_details
 import io
+import ./trouble { Trouble }
 
 // The same for every name that a file has.
 pub type FileId = (Int, Int)
@@ -26,8 +27,8 @@ const batch_bytes = 1 << 22
 
 pub data Listing {
   batches: List<Batch> = [],
-  others: List<FileId> = [],            // links, and files whose names aren't a picture's
-  unreadable: List<(Text, Text)> = [],  // each folder's path from the top, with the reason
+  others: List<FileId> = [],       // links, and files whose names aren't a picture's
+  unreadable: List<Trouble> = [],  // folders, each named by its path from the top
   subfolders: List<Subfolder> = [],
 }
 
@@ -73,7 +74,7 @@ fn list_below(top: io.Folder, folder: Subfolder) -> Listing {
   path = folder.below.trim_suffix("/")
   entries = top.list(path) catch e {
     if e.reason is :missing { return Listing {} }
-    return Listing { unreadable: [(path, "{e.reason}")] }
+    return Listing { unreadable: [Trouble { name: path, reason: "{e.reason}" }] }
   }
 
   Listing(folder, entries)
@@ -99,8 +100,9 @@ pub fn list_tree(place: Path, left_out: [FileId] = []) -> Listing {
 
   whole.batches.sort_by(batch => batch.folder.below + batch.files[0].name)
 
-  // These have always been reported last folder first.
-  whole.unreadable.sort_by(((path, _)) => path.split('/').list())
+  // The user is told of these in reverse order of their paths, which are compared a name at a time,
+  // by bytes. So b comes first, then a-, and then a/z. It's the order that `io.walk` gives.
+  whole.unreadable.sort_by(folder => folder.name.split('/').list())
   whole.unreadable.reverse()
   whole
 }

@@ -17,8 +17,12 @@ test "it finds what a plain walk does, in the same order" (picks: List<u8>, deni
     Fs.denied.push("top/{path}")
   }
 
-  var unreadable = List<(Text, Text)>()
-  entries = io.walk("top", _ => true, (below, e) => unreadable.push((below, "{e.reason}")))
+  var unreadable = List<Trouble>()
+  entries = io.walk(
+    "top",
+    _ => true,
+    (below, e) => unreadable.push(Trouble { name: below, reason: "{e.reason}" }),
+  )
   files = entries.filter(entry => entry.stat.kind == :file)
   pictures = files.filter(
     file => not file.name.ends_with("txt")

@@ -11,7 +11,8 @@ import ./putting_back
 import ./report
 import ./rereading
 import ./setting_aside
-import ./spot { Left, Spot }
+import ./spot { Spot }
+import ./trouble { Trouble }
 
 type Places = List<cli.File> where it.size > 0
 
@@ -36,16 +37,19 @@ Options is cli.Cli {
 // Files are only ever moved, and folders made. Nothing is written, replaced or removed.
 claim never uses files except [files.read, Spot.move_to, aside.make]
 
+fn print_troubles(verb: Str, troubles: [Trouble]) {
+  for file in troubles {
+    io.print_error("dupes: {verb} {report.shown_name(file.name)}: {file.reason}")
+  }
+}
+
 // Ranks the photos, and returns the removals that it reported.
 fn print_report(edit found: Collection) -> List<Removal> {
   claim groups.are_safe(result, found.photos)
 
   groups.rank(edit found.photos)
   removals = rereading.removals(found.photos, edit found.unreadable)
-  for file in found.unreadable {
-    io.print_error("dupes: skipped {report.shown_name(file.name)}: {file.reason}")
-  }
-
+  print_troubles("skipped", found.unreadable)
   Console.print(report.render(found.photos, removals, found.passed_over.size))
   removals
 }
@@ -54,12 +58,6 @@ fn search(originals: [Path], places: [Path]) -> u8 {
   var found = collection.gather(places, originals: originals)
   _ = print_report(edit found)
   if found.unreadable.is_empty() { 0 } else { 1 }
-}
-
-fn print_left(files: [Left]) {
-  for file in files {
-    io.print_error("dupes: left {report.shown_name(file.name)}: {file.reason}")
-  }
 }
 
 fn move_to(folder: Path, as_typed: Str, originals: [Path], places: [Path]) -> u8 {
@@ -76,7 +74,7 @@ fn move_to(folder: Path, as_typed: Str, originals: [Path], places: [Path]) -> u8
   }
 
   outcome = setting_aside.set_aside(found, removals, folder)
-  print_left(outcome.left)
+  print_troubles("left", outcome.left)
   moved = "{outcome.copies.with_noun("copy", "copies")} ({outcome.bytes.with_commas()} bytes)"
   Console.print("Moved {moved} to {report.shown_name(as_typed)}.")
   if found.unreadable.is_empty() and outcome.left.is_empty() { 0 } else { 1 }
@@ -85,7 +83,7 @@ fn move_to(folder: Path, as_typed: Str, originals: [Path], places: [Path]) -> u8
 fn put_back(folder: Path, places: [Path]) -> u8 {
   aside.check(folder, places)
   outcome = putting_back.put_back(folder, places)
-  print_left(outcome.left)
+  print_troubles("left", outcome.left)
   Console.print("Put back {outcome.files.with_noun("file", "files")}.")
   if outcome.left.is_empty() { 0 } else { 1 }
 }

@@ -3,9 +3,10 @@ import io
 import system { FsError }
 import ./aside { home_of }
 import ./listing
-import ./spot { Left, Spot }
+import ./spot { Spot }
+import ./trouble { Trouble }
 
-pub data Outcome { files: Int = 0, left: List<Left> = [] }
+pub data Outcome { files: Int = 0, left: List<Trouble> = [] }
 
 // What ASIDE holds, by its path there. That counts each name once, however the folders overlap.
 type Held { destinations: Map<Text, Spot> = Map(), unreadable: Map<Text, FsError> = Map() }
@@ -41,13 +42,13 @@ pub fn put_back(aside: Path, places: [Path]) -> Outcome {
   }
 
   for below, reason in held.unreadable {
-    outcome.left.push(Left { name: Spot { top: aside, below }.name(), reason: "{reason}" })
+    outcome.left.push(Trouble { name: Spot { top: aside, below }.name(), reason: "{reason}" })
   }
 
   for below, destination in held.destinations {
     from = Spot { top: aside, below }
     from.move_to(destination) catch e {
-      outcome.left.push(Left { name: from.name(), reason: "{e.reason}" })
+      outcome.left.push(Trouble { name: from.name(), reason: "{e.reason}" })
       continue
     }
 

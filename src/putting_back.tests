@@ -21,7 +21,7 @@ test "only what's held for the named folders comes back, at any depth" {
 test "each name counts once, however the folders overlap" {
   write_files("aside/p/a/a.pgm aside/p/a/taken.pgm p/a/taken.pgm")
   file_details.make_hard_link("aside/p/a/a.pgm", "aside/p/hard.pgm")
-  left = [Left { name: "aside/p/a/taken.pgm", reason: "{FsError.exists}" }]
+  left = [Trouble { name: "aside/p/a/taken.pgm", reason: "{FsError.exists}" }]
   expect put_back("aside", ["p/a", ".", "p", "./p"]) == Outcome { files: 2, left }
   expect io.is_same_file("p/a/a.pgm", "p/hard.pgm")
   expect io.read_text("p/a/taken.pgm") == "p/a/taken.pgm"
@@ -51,6 +51,6 @@ test "a folder that can't be listed is reported once, and the rest comes back" {
   write_files("aside/p/a.pgm aside/p/shut/b.pgm")
   io.make_folders("p/shut")
   file_details.chmod("aside/p/shut", 0)
-  left = [Left { name: "aside/p/shut", reason: "access is denied" }]
+  left = [Trouble { name: "aside/p/shut", reason: "access is denied" }]
   expect put_back("aside", ["p", "p/shut"]) == Outcome { files: 1, left }
 }

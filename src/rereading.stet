@@ -3,12 +3,12 @@ import file_details
 import io
 import ./area { Area }
 import ./closeup
-import ./collection { Unreadable }
 import ./groups { Removal }
 import ./netpbm
 import ./picture { Photo }
 import ./plane { Plane }
 import ./stamp { Stamp }
+import ./trouble { Trouble }
 
 // One call reads up to about this many bytes, and reads across gaps of up to this many.
 const band_bytes = 1 << 16
@@ -81,7 +81,7 @@ LapseList is Lapses {
 }
 
 // A pair that can't be read again isn't a match, and the file at fault is added to `unreadable`.
-pub fn removals(photos: [Photo], edit unreadable: List<Unreadable>) -> List<Removal> {
+pub fn removals(photos: [Photo], edit unreadable: List<Trouble>) -> List<Removal> {
   claim if groups.is_ranked(photos) { groups.are_safe(result, photos) }
 
   with Lapses = LapseList {} {
@@ -100,7 +100,7 @@ pub fn removals(photos: [Photo], edit unreadable: List<Unreadable>) -> List<Remo
     })
 
     for lapse in Lapses.reasons().entry_list().sorted_by(lapse => lapse.key) {
-      unreadable.push(Unreadable { name: photos[lapse.key].name, reason: lapse.value })
+      unreadable.push(Trouble { name: photos[lapse.key].name, reason: lapse.value })
     }
 
     found

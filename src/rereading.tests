@@ -42,5 +42,5 @@ test "a file that has gone or changed is reported once, and is neither kept for 
     removal => (found.photos[removal.duplicate].name, found.photos[removal.keeper].name)
   ) == [("p/c.ppm", if name == "a.ppm" { "p/b.ppm" } else { "p/a.ppm" })]
   reason = if change == 0 { FsError.missing } else { FsError.changed }
-  expect found.unreadable == [Unreadable { name: "p/{name}", reason: "{reason}" }]
+  expect found.unreadable == [Trouble { name: "p/{name}", reason: "{reason}" }]
 }

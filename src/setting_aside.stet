@@ -2,11 +2,12 @@
 import ./aside { home_of }
 import ./collection { Collection }
 import ./groups { Removal }
-import ./spot { Left, Spot }
+import ./spot { Spot }
 import ./stamp { Stamp }
+import ./trouble { Trouble }
 
 // `copies` and `bytes` count only the copies whose names all moved.
-pub data Outcome { copies: Int = 0, bytes: Int = 0, left: List<Left> = [] }
+pub data Outcome { copies: Int = 0, bytes: Int = 0, left: List<Trouble> = [] }
 
 data Keeper { spot: Spot, stamp: Stamp }
 
@@ -60,7 +61,7 @@ fn move_name(name: Spot, stamp: Stamp, keeper: Keeper, aside: Path) -> Stamp {
 
   home = Spot { top: aside, below: home_of(name.name()) }
   move_if_unchanged(name, stamp, keeper, home) catch e {
-    fail Left { name: name.name(), reason: e.reason }
+    fail Trouble { name: name.name(), reason: e.reason }
   }
 
   // Look again, or two runs at once could each move the file that the other keeps.
@@ -69,18 +70,18 @@ fn move_name(name: Spot, stamp: Stamp, keeper: Keeper, aside: Path) -> Stamp {
     confirm_arrival(home, stamp)
   } catch e {
     home.move_to(name) catch error {
-      fail Left { name: home.name(), reason: "{e.reason}, and it can't go back: {error.reason}" }
+      fail Trouble { name: home.name(), reason: "{e.reason}, and it can't go back: {error.reason}" }
     }
 
-    fail Left { name: name.name(), reason: e.reason }
+    fail Trouble { name: name.name(), reason: e.reason }
   }
 }
 
 // Returns the names that didn't move.
-fn move_copy(found: Collection, removal: Removal, aside: Path) -> List<Left> {
+fn move_copy(found: Collection, removal: Removal, aside: Path) -> List<Trouble> {
   kept = found.photos[removal.keeper].stamp
   keeper = Keeper { spot: found.spots.of(kept.id)[0], stamp: kept }
-  var stamp = found.photos[removal.duplicate].stamp, left = List<Left>()
+  var stamp = found.photos[removal.duplicate].stamp, left = List<Trouble>()
   for name in found.spots.of(stamp.id) {
     stamp = move_name(name, stamp, keeper, aside) catch file {
       left.push(file)

@@ -39,7 +39,7 @@ test "a copy isn't counted if one name stays, though the other moves" {
   found = search_album()
   name = each("p/a.pgm", "p/h/a.pgm")
   Fs.write_file("aside/{name}", "taken")
-  left = [Left { name, reason: "{FsError.exists}" }]
+  left = [Trouble { name, reason: "{FsError.exists}" }]
   expect move_copies(found) == Outcome { copies: 1, bytes: 15, left }
   expect files_in("p") == [name.trim_prefix("p/"), "k/large.pgm"]
 }
@@ -65,7 +65,7 @@ fn make_change(change: Change, path: Path) {
 test "a copy stays if it has gone or changed" {
   found = search_album()
   make_change(each(Change.all), "p/b.pgm")
-  left = [Left { name: "p/b.pgm", reason: "it has gone or changed since it was read" }]
+  left = [Trouble { name: "p/b.pgm", reason: "it has gone or changed since it was read" }]
   expect move_copies(found) == Outcome { copies: 1, bytes: 15, left }
   expect not io.exists("aside/p/b.pgm")
 }
@@ -74,7 +74,7 @@ test "every copy stays if its keeper has gone or changed" {
   found = search_album()
   make_change(each(Change.all), "p/k/large.pgm")
   reason = "its keeper has gone or changed since it was read"
-  left = ["p/a.pgm", "p/h/a.pgm", "p/b.pgm"].map(name => Left { name, reason })
+  left = ["p/a.pgm", "p/h/a.pgm", "p/b.pgm"].map(name => Trouble { name, reason })
   expect move_copies(found) == Outcome { left }
   expect io.list_names("aside").is_empty()
 }

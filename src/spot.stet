@@ -6,9 +6,6 @@ import ./stamp { Stamp }
 // A path below a folder that the user named. `top` may be a link, but none below it is followed.
 pub data Spot { top: Path, below: Text }
 
-// A file that couldn't be moved, by the name that it still has.
-pub data Left { name: Text, reason: Text }
-
 pub fn prefix_of(place: Path) -> Text { "{place.display().trim_suffix("/")}/" }
 
 pub fn Spot.name(self) -> Text { prefix_of(@top) + @below }
