@@ -28,11 +28,7 @@ fn survey_pixels(file: io.File, header: Header) -> Survey {
     edit band = buffer[..min(band_rows, layout.height - top) * layout.row_bytes()]
     size = file.read_at(header.size + top * layout.row_bytes(), edit band)
     if size < band.size { fail Problem.cut_short }
-    if layout.max_value == 255 {
-      survey.add_rows(band)
-    } else {
-      survey.add_rows(netpbm.to_eight_bits(band, layout.max_value))
-    }
+    netpbm.with_eight_bits(band, layout.max_value, samples => survey.add_rows(samples))
   }
 
   survey
@@ -60,9 +56,9 @@ fn from_bytes(bytes: [u8]) -> Picture {
   header = netpbm.parse_header(bytes)
   header.check_file_size(bytes.size)
   (layout, stored) = (header.layout, bytes[header.size..])
-  scaled = if layout.max_value == 255 { [] } else { netpbm.to_eight_bits(stored, layout.max_value) }
-  samples = if layout.max_value == 255 { stored } else { scaled[..] }
-  picture.of_samples(layout, samples, () => start_digest(layout).digest_with(stored))
+  netpbm.with_eight_bits(stored, layout.max_value, samples => {
+    picture.of_samples(layout, samples, () => start_digest(layout).digest_with(stored))
+  })
 }
 
 // A file that's no larger than a band is read with one call, into `buffer`, which is only for

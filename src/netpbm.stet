@@ -86,8 +86,18 @@ pub fn Header.check_file_size(self, file_size: Int) {
   if file_size > expected { fail Problem.extra_data }
 }
 
+// Passes on samples with one byte each, and 255 as white. Most pictures are stored that way, and
+// then nothing is copied.
+pub inline fn with_eight_bits<R: Owned, E>(
+  stored: [u8],
+  max_value: MaxValue,
+  use: fn([u8]) -> R fails E,
+) -> R {
+  if max_value == 255 { use(stored) } else { use(to_eight_bits(stored, max_value)) }
+}
+
 // Rescales samples as they're stored to one byte each, with 255 as white.
-pub simd fn to_eight_bits(stored: [u8], max_value: MaxValue) -> List<u8> {
+simd fn to_eight_bits(stored: [u8], max_value: MaxValue) -> List<u8> {
   // Multiplying is much faster than dividing. The extra half keeps each quotient so far from a
   // whole number that rounding can't cross one.
   share = 1.0 / F64(max_value)

@@ -28,14 +28,10 @@ fn read_area(file: io.File, photo: Photo, area: Area) -> Plane {
     if size < bytes.size { fail file.error(:changed) }
     for y in band.from..band.end {
       stored = bytes[(y - band.from) * row_bytes..][..wanted]
-      if layout.max_value == 255 {
-        plane.set_row(y, stored, layout.channels)
-      } else {
-        scaled = netpbm.to_eight_bits(stored, layout.max_value) catch _ {
-          fail file.error(:changed)
-        }
-
-        plane.set_row(y, scaled, layout.channels)
+      netpbm.with_eight_bits(stored, layout.max_value, samples => {
+        plane.set_row(y, samples, layout.channels)
+      }) catch _ {
+        fail file.error(:changed)  // Its samples were all in range when it was first read.
       }
     }
   }
