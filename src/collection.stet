@@ -2,10 +2,11 @@
 import cores
 import file_details
 import io
-import ./listing { Batch, FileId, Found, id_of }
+import ./listing { Batch, FileId, Found, Subfolder, id_of }
 import ./load
 import ./netpbm
-import ./picture { Photo, Source }
+import ./picture { Photo }
+import ./source { Source }
 import ./spot { Spot, prefix_of }
 import ./stamp { Stamp }
 import ./trouble { Trouble }
@@ -36,14 +37,19 @@ pub fn Spots.of(self, id: FileId) -> [Spot] {
   @by_file.get(id) else panic("a file that was found in a folder has a name")
 }
 
-// What one core reads at a time: a file that the user named, or some files below a folder.
-type Job = named(Path, Found) | below(Path, Batch)
+// What one core reads at a time: some files in one folder below `place`. If there's no folder, it's
+// just `place` itself, which the user named.
+data Job { place: Path, folder: Subfolder?, files: List<Found> }
 
-spec fn Job.files(self) -> [Found] {
-  match self {
-    :named(_, file) => [file]
-    :below(_, batch) => batch.files
-  }
+fn Job.source_of(self, file: Found) -> Source {
+  folder = @folder else return :named(@place)
+  :below(Spot { top: @place, below: folder.below + file.name })
+}
+
+fn Job.open_folder(self) -> io.Folder? {
+  below = (try @folder).below
+  top = io.Folder.open_to_read(@place)
+  if below.is_empty() { top } else { top.subfolder(below.trim_suffix("/")) }
 }
 
 // The files to read. Links and overlapping folders lead to one file twice, and it mustn't be called
@@ -51,7 +57,7 @@ spec fn Job.files(self) -> [Found] {
 type Plan { jobs: List<Job> = [], seen: Set<FileId> = Set() }
   // Each file that's been seen is read once, however many names it has.
   claim every id: FileId {
-    @jobs.sum(job => times_in(job.files(), id)) == Int(@seen.has(id))
+    @jobs.sum(job => times_in(job.files, id)) == Int(@seen.has(id))
   }
 
 spec fn times_in(files: [Found], id: FileId) -> Int { files.count(file => file.id == id) }
@@ -59,7 +65,7 @@ spec fn times_in(files: [Found], id: FileId) -> Int { files.count(file => file.i
 fn Plan.add_named(edit self, place: Path, take file: Found) {
   claim every id: FileId { @seen.has(id) == ((old @seen).has(id) or id == file.id) }
 
-  if @seen.add(file.id) { @jobs.push(:named(place, file)) }
+  if @seen.add(file.id) { @jobs.push(Job { place, folder: none, files: [file] }) }
 }
 
 fn Plan.add_batch(edit self, place: Path, take batch: Batch) {
@@ -68,7 +74,7 @@ fn Plan.add_batch(edit self, place: Path, take batch: Batch) {
   }
 
   files = unseen(take batch.files, edit @seen)
-  @jobs.push(:below(place, Batch { folder: take batch.folder, files }))
+  @jobs.push(Job { place, folder: take batch.folder, files })
 }
 
 // Leaves out the files that are in `seen`, and adds the rest to it.
@@ -131,16 +137,16 @@ fn Collection.look_in_folder(edit self, place: Path, bounds: Bounds, edit plan: 
 
 fn Collection.read(
   edit self,
-  take name: Text,
   take source: Source,
   listed: Found,
+  own_folder: io.Folder?,
   edit buffer: List<u8>,
-  open: fn() -> io.File fails io.Error,
 ) {
   claim @photos.size + @unreadable.size == old @photos.size + old @unreadable.size + 1
 
+  name = source.name()
   (metadata, picture) = {
-    file = open()
+    file = source.open(own_folder)
     (file_details.metadata_of(file), load.read_picture(file, edit buffer))
   } catch e {
     reason: Text = match e {
@@ -159,43 +165,19 @@ fn Collection.read(
 
 fn Job.run(self) -> Collection {
   // Each file gives one photo or one message, so a damaged one doesn't stop the rest.
-  claim result.photos.size + result.unreadable.size == @files().size
+  claim result.photos.size + result.unreadable.size == @files.size
 
-  var part = Collection {}, buffer = List<u8>()
-  match self {
-    :named(path, file) => {
-      part.read(
-        file.name,
-        :named(path),
-        file,
-        edit buffer,
-        () => file_details.open_regular_file(path),
-      )
-    }
-    :below(place, batch) => {
-      prefix = prefix_of(place) + batch.folder.below
-      folder = open_below(place, batch.folder.below) catch e {
-        reason = "{e.reason}"
-        return Collection {
-          unreadable: batch.files.map(file => Trouble { name: prefix + file.name, reason }),
-        }
-      }
-
-      part.photos.reserve(batch.files.size)
-      for file in batch.files {
-        source = Source.below(Spot { top: place, below: batch.folder.below + file.name })
-        part.read(prefix + file.name, source, file, edit buffer, () => folder.open(file.name))
-      }
+  folder = @open_folder() catch e {
+    reason = "{e.reason}"
+    return Collection {
+      unreadable: @files.map(file => Trouble { name: @source_of(file).name(), reason }),
     }
   }
 
+  var part = Collection {}, buffer = List<u8>()
+  part.photos.reserve(@files.size)
+  for file in @files { part.read(@source_of(file), file, folder, edit buffer) }
   part
-}
-
-// Opening files from their own folder saves looking up the whole path for each.
-fn open_below(place: Path, below: Str) -> io.Folder {
-  top = io.Folder.open_to_read(place)
-  if below.is_empty() { top } else { top.subfolder(below.trim_suffix("/")) }
 }
 
 // Searches the folders of `originals`, and then `places`. Fails only if one of those itself can't

@@ -15,7 +15,7 @@ import ./outline { Outline }
 import ./proportions { Shape }
 import ./sharpness { Meter }
 import ./shrinking
-import ./spot { Spot }
+import ./source { Source }
 import ./stamp { Stamp }
 import ./thumbnail { Clipped, Lightness, Shrinker, Stored, Thumbnail, cell_count }
 
@@ -35,10 +35,11 @@ pub type Look = blank(Digest) | detailed(Detail)
 
 pub data Picture { layout: Layout, sharpness: Size, look: Look }
 
-// How to open a picture's file again.
-pub type Source = named(Path) | below(Spot)
-
 // A picture and the file that holds it.
+//
+// `file_size` is from when the file was listed, and is what the report shows and adds up. The
+// stamp's size is from when it was opened, and so fits the pixels that were read. The two only
+// differ if the file changed in between.
 pub data Photo {
   name: Text,
   source: Source,

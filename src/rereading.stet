@@ -39,13 +39,6 @@ fn read_area(file: io.File, photo: Photo, area: Area) -> Plane {
   plane
 }
 
-fn open(photo: Photo) -> io.File {
-  match photo.source {
-    :named(path) => file_details.open_regular_file(path)
-    :below(spot) => io.Folder.open_to_read(spot.top).open(spot.below)
-  }
-}
-
 // The photo at this position couldn't be read again.
 data Lapse { position: Size, reason: Text }
 
@@ -53,7 +46,7 @@ data Lapse { position: Size, reason: Text }
 fn read_again(photos: [Photo], position: Size, area: Area) -> Plane {
   photo = photos[position]
   {
-    file = open(photo)
+    file = photo.source.open()
     plane = read_area(file, photo, area)
     now = Stamp(file_details.metadata_of(file))
     if Stamp { ..now, id: photo.stamp.id } != photo.stamp { fail file.error(:changed) }

@@ -10,6 +10,8 @@ pub fn prefix_of(place: Path) -> Text { "{place.display().trim_suffix("/")}/" }
 
 pub fn Spot.name(self) -> Text { prefix_of(@top) + @below }
 
+pub fn Spot.file_name(self) -> Str { @below.cut_last('/').1 else @below }
+
 // Returns none if nothing has this name.
 pub fn Spot.stamp(self) -> Stamp? {
   Stamp(try file_details.metadata_in(io.Folder.open_to_read(@top), @below))
