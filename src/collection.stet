@@ -101,7 +101,11 @@ fn unseen(take files: List<Found>, edit seen: Set<FileId>) -> List<Found> {
 }
 
 // The folders that aren't entered: ASIDE, and those of originals once they've been searched.
-data Bounds { aside: FileId?, left_out: List<FileId> = [] }
+data Bounds { has_aside: Bool = false, left_out: List<FileId> = [] }
+
+fn Bounds.new(aside: FileId?) -> Bounds {
+  if aside is some(id) { Bounds { has_aside: true, left_out: [id] } } else { Bounds {} }
+}
 
 fn Collection.look_in(edit self, place: Path, bounds: Bounds, edit plan: Plan) {
   stat = io.stat(place) else fail io.error(place, :missing)
@@ -130,9 +134,36 @@ fn Collection.look_in_folder(edit self, place: Path, bounds: Bounds, edit plan: 
   }
 
   for batch in take tree.batches {
-    if bounds.aside is not none { @spots.add(place, batch) }
+    if bounds.has_aside { @spots.add(place, batch) }
     plan.add_batch(place, batch)
   }
+}
+
+// Plans to read all the originals, and returns the places that are left to search.
+fn Collection.look_for_originals(
+  edit self,
+  folders: [Path],
+  places: [Path],
+  edit bounds: Bounds,
+  edit plan: Plan,
+) -> List<Path> {
+  for folder in folders {
+    @look_in_folder(folder, bounds, edit plan)
+    bounds.left_out.push(listing.id_of_folder(io.Folder.open_to_read(folder)))
+  }
+
+  // A second look at one of those folders could find a picture that the first missed, such as a new
+  // one. So the places inside them hold originals too, and the other places don't enter them.
+  var elsewhere = List<Path>()
+  for place in places {
+    if folders.any(folder => io.is_within(place, folder)) {
+      @look_in(place, bounds, edit plan)
+    } else {
+      elsewhere.push(place)
+    }
+  }
+
+  elsewhere
 }
 
 fn Collection.read(
@@ -180,39 +211,18 @@ fn Job.run(self) -> Collection {
   part
 }
 
-// Searches the folders of `originals`, and then `places`. Fails only if one of those itself can't
-// be found or listed. Nothing in the folder `aside` is searched or counted.
-pub fn gather(places: [Path], aside: FileId? = none, originals: [Path] = []) -> Collection {
-  var collection = Collection {}, plan = Plan {}, bounds = Bounds { aside }
-  if aside is some(id) { bounds.left_out.push(id) }
-  for folder in originals {
-    collection.look_in_folder(folder, bounds, edit plan)
-    bounds.left_out.push(listing.id_of_folder(io.Folder.open_to_read(folder)))
-  }
-
-  // A second look at one of those folders could find a picture that the first missed, such as a new
-  // one. So the places inside them hold originals too, and the other places don't enter them.
-  var elsewhere = List<Path>()
-  for place in places {
-    if originals.any(folder => io.is_within(place, folder)) {
-      collection.look_in(place, bounds, edit plan)
-    } else {
-      elsewhere.push(place)
-    }
-  }
-
-  original_ids = plan.seen
-  for place in elsewhere { collection.look_in(place, bounds, edit plan) }
-  Plan { jobs, seen } = take plan
-  var photos = List<Photo>()
-  photos.reserve(seen.size)
+// Runs the jobs on all cores. The messages are in the plan's order, whichever job ends first.
+fn Plan.run(take self) -> (List<Photo>, List<Trouble>) {
+  Plan { jobs, seen } = take self
+  var room = List<Photo>()
+  room.reserve(seen.size)
   _ = take seen
 
   // A map would hold every photo twice, and an ordered fold would wait for each large picture.
-  var (all, failures) = cores.fold(
+  var (photos, troubles) = cores.fold(
     List.filled_by(jobs.size, number => number),
     :any_order,
-    (photos, List<(Int, Trouble)>()),
+    (room, List<(Int, Trouble)>()),
     number => (number, jobs[number].run()),
     (edit total, take done) => {
       total.0.append(take done.1.photos)
@@ -220,9 +230,21 @@ pub fn gather(places: [Path], aside: FileId? = none, originals: [Path] = []) -> 
     },
   )
 
-  failures.sort_by(((number, _)) => number)
-  for (_, file) in failures { collection.unreadable.push(file) }
-  for edit photo in all { photo.is_original = original_ids.has(photo.stamp.id) }
-  collection.photos = all
+  troubles.sort_by(((number, _)) => number)
+  (photos, troubles.map(((_, file)) => file))
+}
+
+// Searches the folders of `originals`, and then `places`. Fails only if one of those itself can't
+// be found or listed. Nothing in the folder `aside` is searched or counted.
+pub fn gather(places: [Path], aside: FileId? = none, originals: [Path] = []) -> Collection {
+  var collection = Collection {}, plan = Plan {}, bounds = Bounds(aside)
+  elsewhere = collection.look_for_originals(originals, places, edit bounds, edit plan)
+  original_ids = plan.seen
+  for place in elsewhere { collection.look_in(place, bounds, edit plan) }
+
+  var (photos, unreadable) = plan.run()
+  for edit photo in photos { photo.is_original = original_ids.has(photo.stamp.id) }
+  collection.photos = photos
+  collection.unreadable.append(unreadable)
   collection
 }
