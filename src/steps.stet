@@ -20,6 +20,17 @@ const faint: F32 = 24.0
 const stark: F32 = 32.0
 const stark_in_grain: F32 = 96.0
 
+// Grain is spread all over, and a mark isn't. So grain only gets the blame for a tall step if this
+// share of the block's steps have changed too, each by more than its height over `grain_peak`. In
+// ordinary, bell-shaped grain, three steps in four change by over a third of the standard
+// deviation. So that excuses a step of up to about eight deviations, which grain alone never
+// reaches.
+const grainy_share: F32 = 0.75
+const grain_peak: F32 = 24.0
+
+// The limit in grain is found by trying heights that are this many levels apart.
+const grain_notch: F32 = 16.0
+
 // A change of gamma or a blur may make a step this many times taller or lower.
 const max_stretch: F32 = 3.0
 
@@ -165,16 +176,24 @@ simd fn Layer.most_unexplained(self, steps: Steps) -> F32 {
   greatest(most)
 }
 
-// Whether grain could change a step by `height`. It would change most of the others a little too.
+// Whether grain could change a step by `height`.
 simd fn Layer.is_grainy(self, steps: Steps, height: F32) -> Bool {
   simd512.enable()
 
   var changed = [F32(0); block_cells]
   @each_step<block_cells>(steps, (k, step) => {
-    changed[k] += if (step.mine - step.nearest()).abs() > height / 24.0 { 1.0 } else { 0.0 }
+    changed[k] += if (step.mine - step.nearest()).abs() > height / grain_peak { 1.0 } else { 0.0 }
   })
 
-  changed.sum() > 0.75 * F32(block_cells * block_cells)
+  changed.sum() > grainy_share * F32(block_cells * block_cells)
+}
+
+// The lowest limit that the block's grain couldn't reach by itself, if that's under
+// `stark_in_grain`.
+fn Layer.limit_in_grain(self, steps: Steps) -> F32 {
+  var limit = stark
+  while limit < stark_in_grain and @is_grainy(steps, limit) { limit += grain_notch }
+  limit
 }
 
 // In and around a block: the height of the edges that both pictures have, and whether one of the
@@ -201,6 +220,33 @@ simd fn Layer.setting(self, steps: Steps) -> Setting {
     shared_edge: min(greatest(my_tallest), greatest(their_tallest)),
     is_one_softer: max(mine, theirs) > softer * min(mine, theirs),
   }
+}
+
+// A block's most unexplained step, when that's too tall to have drifted from an edge nearby.
+data Excess { height: F32, setting: Setting }
+
+fn Layer.excess(self, steps: Steps, limit: F32, is_resized: Bool) -> Excess? {
+  height = @most_unexplained(steps)
+  if height <= limit { return none }  // Most blocks end here, and the setting is slow to work out.
+  setting = @setting(steps)
+  if height <= limit + drift(is_resized) * setting.shared_edge { return none }
+  Excess { height, setting }
+}
+
+// Whether it could be what's left of an edge that's blurred further than the last layer is. A
+// shrunk keeper's ranges already excuse so much that allowing for this too would hide damage.
+fn Excess.may_be_heavy_blur(self, limit: F32, is_resized: Bool) -> Bool {
+  not is_resized and @height <= limit + min(heavy_drift * @setting.shared_edge, heavy_blur)
+}
+
+// The limit for the layer after one that had this limit.
+// - If that one had an excess, the question is whether blurring both pictures gets rid of it.
+//   Blurring also halves a thin line's height, so the limit is halved too, or a line that only one
+//   picture has would pass for a blur.
+// - If not, the next layer looks afresh, for a soft mark that has no tall step until it's seen from
+//   further off. Blurring has evened out the grain, so that no longer raises the limit.
+fn next_limit(limit: F32, had_excess: Bool) -> F32 {
+  if had_excess { limit / 2.0 } else { stark }
 }
 
 // Some whole blocks with a margin around them, as they are and blurred twice.
@@ -233,25 +279,22 @@ pub fn Tile.difference(self, left: Int, top: Int) -> Difference {
   if @are_stark(across, down) or @are_stark(down, across) { :stark } else { :excusable }
 }
 
-// `others` are the block's steps in the other direction.
+// An excess in any layer is stark, unless one picture is softer there. Then it may only be a blur,
+// and the next layer decides. `others` are the block's steps in the other direction. Being softer
+// in either direction will do.
 fn Tile.are_stark(self, steps: Steps, others: Steps) -> Bool {
-  var limit = stark
-  while limit < stark_in_grain and @layers[0].is_grainy(steps, limit) { limit += 16.0 }
+  var limit = @layers[0].limit_in_grain(steps)
   for n, layer in @layers {
-    most = layer.most_unexplained(steps)
-    setting = if most > limit { layer.setting(steps) } else { Setting {} }
-    if most <= limit + drift(@is_resized) * setting.shared_edge {
-      limit = stark
-    } else if not setting.is_one_softer and not layer.setting(others).is_one_softer {
-      return true
-    } else if n < @layers.size - 1 {
-      // The next layer halves a thin line's height, so one that the other picture lacks stays
-      // stark.
-      limit /= 2.0
-    } else {
-      // A shrunk keeper's ranges already excuse so much that allowing for this would hide damage.
-      return @is_resized or most > limit + min(heavy_drift * setting.shared_edge, heavy_blur)
+    found = layer.excess(steps, limit, @is_resized)
+    if found is some(excess) {
+      if not excess.setting.is_one_softer and not layer.setting(others).is_one_softer {
+        return true
+      }
+
+      if n == @layers.size - 1 { return not excess.may_be_heavy_blur(limit, @is_resized) }
     }
+
+    limit = next_limit(limit, had_excess: found is not none)
   }
 
   false
