@@ -6,7 +6,6 @@ import ./orientation { Orientation }
 import ./picture { Picture }
 import ./plane { Plane, Range, View }
 import ./steps { Difference, Tile, block_cells }
-import ./thumbnail { Thumbnail, sample_count }
 
 // A large picture is never held whole. It's read in parts, each a row of square tiles. Their widths
 // are in blocks, and change no answer.
@@ -31,26 +30,44 @@ fn Telltales.add(edit self, block: Area) {
 // `frame` is all of the duplicate once it's been turned back, and `whole` is all of the keeper.
 data Pair { frame: Area, whole: Area, way: Orientation, cell_side: Int, exposures: Exposures }
 
-fn thumbnail_of(picture: Picture) -> Thumbnail {
-  :detailed(detail) = picture.look else panic("a nearly blank picture is compared by its digest")
-  var samples = [u8(0); sample_count]
-  detail.thumbnail.turn_into(edit samples, :same)
-  Thumbnail { samples }
+// A cell is at least about two of the keeper's pixels wide, which evens out its grain. So it can be
+// one of the duplicate's if the keeper has four times as many. Seven to two will do, since the
+// sides of a half-size copy may have been rounded up.
+const large_keeper = 7
+const small_duplicate = 2
+
+fn cell_side_for(duplicate: Picture, keeper: Picture) -> Int {
+  // Multiplying could overflow.
+  if keeper.pixel_count() / large_keeper >= duplicate.pixel_count() / small_duplicate {
+    1
+  } else {
+    2
+  }
 }
 
 fn Pair.new(duplicate: Picture, keeper: Picture, way: Orientation) -> Pair {
+  require duplicate.look is :detailed(_), keeper.look is :detailed(_)
+
   (width, height) = (duplicate.layout.width, duplicate.layout.height)
   Pair {
     frame: if way.swaps_sides { Area(height, width) } else { Area(width, height) },
     whole: Area(keeper.layout.width, keeper.layout.height),
     way,
-    // A cell is at least about two of the keeper's pixels wide, which evens out its grain.
-    cell_side: if keeper.pixel_count() / 7 >= duplicate.pixel_count() / 2 { 1 } else { 2 },
-    exposures: Exposures(thumbnail_of(duplicate), thumbnail_of(keeper)),
+    cell_side: cell_side_for(duplicate, keeper),
+    exposures: Exposures(
+      duplicate.detail().thumbnail.unpacked(),
+      keeper.detail().thumbnail.unpacked(),
+    ),
   }
 }
 
+fn Pair.is_resized(self) -> Bool { @frame != @whole }
+
 fn Pair.block_side(self) -> Int { block_cells * @cell_side }
+
+fn Pair.parts(self) -> List<Area> {
+  @frame.pieces(part_blocks * @block_side(), tile_blocks * @block_side())
+}
 
 // Returns none if the pixel is outside the frame.
 fn Pair.block_at(self, x: Int, y: Int) -> Area? {
@@ -99,7 +116,7 @@ fn Pair.difference(self, view: View, part: Area, edit telltales: Telltales) -> D
   for area in part.pieces(tile_blocks * side, tile_blocks * side) {
     if steps.are_all_faint(view, @sources(area), @exposures) { continue }
     around = Area { across: @around(area.across), down: @around(area.down) }
-    tile = Tile(view.cut_out(around), @exposures, @cell_side, is_resized: @frame != @whole)
+    tile = Tile(view.cut_out(around), @exposures, @cell_side, @is_resized())
     for block in area.pieces(side, side) {
       (x, y) = (block.across.from - around.across.from, block.down.from - around.down.from)
       match tile.difference(x / @cell_side, y / @cell_side) {
@@ -116,6 +133,22 @@ fn Pair.difference(self, view: View, part: Area, edit telltales: Telltales) -> D
   greatest
 }
 
+// Whether the pair differs starkly in a block that has set the duplicate apart before.
+fn Pair.differs_at_telltale<E>(
+  self,
+  edit telltales: Telltales,
+  load_mine: fn(Area) -> Plane fails E,
+  load_theirs: fn(Area) -> Plane fails E,
+) -> Bool {
+  for (x, y) in copy telltales.corners {
+    block = @block_at(x, y) else continue
+    view = @view(block, load_mine, load_theirs)
+    if @difference(view, block, edit telltales) == :stark { return true }
+  }
+
+  false
+}
+
 // Whether a block is the same in two pictures of one size, and has detail across and down that any
 // blur would have changed.
 fn is_untouched(view: View, block: Area) -> Bool {
@@ -123,24 +156,53 @@ fn is_untouched(view: View, block: Area) -> Bool {
     if view.mine.row(y, block.across) != view.theirs.lowest.row(y, block.across) { return false }
   }
 
-  bends(view.mine, block, 4, 0) and bends(view.mine, block, 0, 4)
+  bends(view.mine, block, bend_reach, 0) and bends(view.mine, block, 0, bend_reach)
 }
 
-// Whether a pixel is 4 levels or more from the mean of the two that are this far on either side.
+// A blur leaves a flat area or an even slope as it was, so only a bend shows that there's been
+// none. That's a pixel which is `least_bend` levels or more from the mean of the two that are
+// `bend_reach` pixels to either side. Rounding a slope to whole levels can't make one.
+const bend_reach = 4
+const least_bend = 4
+
+// Whether a block has a bend between pixels that are this far across and down from each other.
 simd fn bends(plane: Plane, block: Area, across: Int, down: Int) -> Bool {
   size = block.across.size() - 2 * across
   if size <= 0 { return false }
-  var most: u16 = 0
+  var doubled: u16 = 0  // Doubling the greatest bend saves halving each sum.
   for y in block.down.from + down..block.down.end - down {
     before = plane.row(y - down, block.across)[..size]
     here = plane.row(y, block.across)[across..][..size]
     after = plane.row(y + down, block.across)[2 * across..][..size]
     for x in 0..size {
-      most = max(most, (i16(before[x]) + i16(after[x]) - 2 * i16(here[x])).abs())
+      doubled = max(doubled, (i16(before[x]) + i16(after[x]) - 2 * i16(here[x])).abs())
     }
   }
 
-  most >= 8
+  doubled >= 2 * least_bend
+}
+
+// What the parts that have been compared so far show.
+type Evidence { greatest: Difference = :faint, has_untouched_block: Bool = false }
+
+fn Evidence.add(edit self, pair: Pair, view: View, part: Area, edit telltales: Telltales) {
+  difference = pair.difference(view, part, edit telltales)
+  if @greatest == :faint or difference == :stark { @greatest = difference }
+
+  // A stark difference settles it, one untouched block is enough, and resizing leaves none.
+  if @greatest == :stark or @has_untouched_block or pair.is_resized() { return }
+  side = pair.block_side()
+  @has_untouched_block = part.pieces(side, side).any(block => is_untouched(view, block))
+}
+
+fn Evidence.sets_them_apart(self) -> Bool {
+  match @greatest {
+    :faint => false
+
+    // Blur or grain could explain a line of junk, but would have changed the whole picture.
+    :excusable => @has_untouched_block
+    :stark => true
+  }
 }
 
 // Whether a duplicate has no stark difference from its keeper, turned that way, and shows little
@@ -154,28 +216,14 @@ pub fn agree<E>(
   load_theirs: fn(Area) -> Plane fails E,
 ) -> Bool {
   pair = Pair(duplicate, keeper, way)
-  for (x, y) in copy telltales.corners {
-    block = pair.block_at(x, y) else continue
-    view = pair.view(block, load_mine, load_theirs)
-    if pair.difference(view, block, edit telltales) == :stark { return false }
-  }
+  if pair.differs_at_telltale(edit telltales, load_mine, load_theirs) { return false }
 
-  side = pair.block_side()
-  var needs_excuse = false, has_untouched = false, burnout = Burnout()
-  for part in pair.frame.pieces(part_blocks * side, tile_blocks * side) {
+  // One loop serves both questions, so that each part is only read once.
+  var evidence = Evidence {}, burnout = Burnout()
+  for part in pair.parts() {
     view = pair.view(part, load_mine, load_theirs)
-    match pair.difference(view, part, edit telltales) {
-      :faint => {}
-      :excusable => needs_excuse = true
-      :stark => return false
-    }
-
-    // Blur or grain could explain a line of junk, but would have changed the whole picture.
-    if pair.frame == pair.whole and not has_untouched {
-      has_untouched = part.pieces(side, side).any(block => is_untouched(view, block))
-    }
-
-    if needs_excuse and has_untouched { return false }
+    evidence.add(pair, view, part, edit telltales)
+    if evidence.sets_them_apart() { return false }
     burnout.add(view, part)
   }
 

@@ -177,6 +177,12 @@ pub simd fn Stored.turn_into(self, edit turned: Samples, way: Orientation) {
   }
 }
 
+pub fn Stored.unpacked(self) -> Thumbnail {
+  var samples = [u8(0); sample_count]
+  @turn_into(edit samples, :same)
+  Thumbnail { samples }
+}
+
 pub inline fn Stored.prefetch(self) {
   match self {
     :color(small) => small.prefetch()
