@@ -6,11 +6,26 @@ import ./tone
 // Pictures are judged in squares of this many pixels a side.
 const square_side = 4
 
-// Where the keeper is pure white, a duplicate that shows nothing more is flat, to within this many
-// levels. Too much is lost if over one in 200 of its pixels are there, and outside the fullest
-// band.
+// Where the keeper is pure white or black, a duplicate that shows nothing more is flat, to within
+// this many levels. Too much is lost if over one in 200 of its pixels are there, and outside the
+// fullest band.
 const flat_band = 10
 const lost_one_in = 200
+
+// Black is judged just as white is. Each has its own level, and a range of those that count as
+// pure.
+table Extreme | level: u8 | lowest: u8 | highest: u8 {
+  white       | 255       | tone.white | 255
+  black       | 0         | 0          | tone.black
+}
+
+inline fn Extreme.has(self, level: u8) -> Bool { (level >= @lowest) & (level <= @highest) }
+
+simd fn Extreme.is_anywhere_in(self, plane: Plane) -> Bool {
+  var found: u8 = 0
+  for level in plane.levels { found |= u8(Int(@has(level))) }
+  found != 0
+}
 
 // How many of the duplicate's pixels have each level, where the keeper is white and where it's
 // black.
@@ -20,14 +35,8 @@ pub fn Burnout.new() -> Burnout { Burnout {} }
 
 // Counts the pixels of `part`. The view goes on for a square around it, or to the picture's edge.
 pub fn Burnout.add(edit self, view: View, part: Area) {
-  count_hidden(edit @under_white, view.mine, view.theirs.lowest, part, 0)
-  count_hidden(edit @under_black, view.mine, view.theirs.highest, part, 255)
-}
-
-simd fn has_white(plane: Plane, flip: u8) -> Bool {
-  var most: u8 = 0
-  for level in plane.levels { most = max(most, level ^ flip) }
-  most >= tone.white
+  count_hidden(edit @under_white, view.mine, view.theirs.lowest, part, :white)
+  count_hidden(edit @under_black, view.mine, view.theirs.highest, part, :black)
 }
 
 // The whole squares that are in a span, or next to it.
@@ -36,16 +45,14 @@ fn squares_near(span: Span, limits: Span) -> Span {
   Span { ..near, end: near.end - near.size() % square_side }
 }
 
-// How many white pixels each square has, row by row.
-simd fn whites(plane: Plane, area: Area, flip: u8) -> List<u8> {
+// How many pure pixels each square has, row by row.
+simd fn pure_counts(plane: Plane, area: Area, extreme: Extreme) -> List<u8> {
   var squares = List<u8>(), columns = List.filled(area.across.size(), u8(0))
   for top in area.down.from..area.down.end by square_side {
     columns.fill(0)
     for y in top..top + square_side {
       row = plane.row(y, area.across)[..columns.size]
-      for x in 0..columns.size {
-        columns[x] = columns[x] + u8(Int(row[x] ^ flip >= tone.white))
-      }
+      for x in 0..columns.size { columns[x] = columns[x] + u8(Int(extreme.has(row[x]))) }
     }
 
     for x in 0..columns.size by square_side {
@@ -56,35 +63,35 @@ simd fn whites(plane: Plane, area: Area, flip: u8) -> List<u8> {
   squares
 }
 
-// Each level is XORed with `flip`, which can turn black into white.
-fn count_hidden(edit counts: [Int; 256], mine: Plane, theirs: Plane, part: Area, flip: u8) {
-  if not has_white(theirs, flip) { return }
+// Adds my levels to `counts`, wherever theirs are pure.
+fn count_hidden(edit counts: [Int; 256], mine: Plane, theirs: Plane, part: Area, extreme: Extreme) {
+  if not extreme.is_anywhere_in(theirs) { return }
   area = Area {
     across: squares_near(part.across, mine.area.across),
     down: squares_near(part.down, mine.area.down),
   }
 
-  (my_whites, their_whites) = (whites(mine, area, flip), whites(theirs, area, flip))
+  (my_pure, their_pure) = (pure_counts(mine, area, extreme), pure_counts(theirs, area, extreme))
   (width, full) = (area.across.size() / square_side, square_side * square_side)
 
-  // A blur spreads what's beside a white area into it, so the squares on its rim don't count.
+  // A blur spreads what's beside a pure area into it, so the squares on its rim don't count.
   for row in 1..area.down.size() / square_side - 1 {
     for column in 1..width - 1 {
       at = row * width + column
-      if not [at, at - width, at + width].all(i => their_whites[i - 1..i + 2].all(n => n == full)) {
+      if not [at, at - width, at + width].all(i => their_pure[i - 1..i + 2].all(n => n == full)) {
         continue
       }
 
-      // Grain on white leaves some of each square white.
-      if my_whites[at] > 0 {
-        counts[255] += full
+      // Grain on white or black leaves some of each square pure.
+      if my_pure[at] > 0 {
+        counts[extreme.level] += full
         continue
       }
 
       (left, top) = (area.across.from + column * square_side, area.down.from + row * square_side)
       for y in top..top + square_side {
         for level in mine.row(y, Span { from: left, end: left + square_side }) {
-          counts[level ^ flip] += 1
+          counts[level] += 1
         }
       }
     }
