@@ -3,6 +3,7 @@ import cpu/simd512
 import ./area { Area, Span }
 import ./netpbm { Channels }
 import ./orientation { Orientation }
+import ./thumbnail
 
 pub data Plane { area: Area, levels: List<u8> }
 
@@ -17,7 +18,7 @@ pub inline fn Plane.row(self, y: Int, across: Span) -> edit [u8] {
   ][..across.size()]
 }
 
-// Takes a byte for each sample, and weighs the colors as a thumbnail does.
+// Takes a byte for each sample.
 pub simd fn Plane.set_row(edit self, y: Int, samples: [u8], channels: Channels) {
   simd512.enable()
 
@@ -26,7 +27,7 @@ pub simd fn Plane.set_row(edit self, y: Int, samples: [u8], channels: Channels) 
   colors = samples[..3 * levels.size]
   for x in 0..levels.size {
     (red, green, blue) = (colors[3 * x], colors[3 * x + 1], colors[3 * x + 2])
-    levels[x] = u8((77 * u16(red) + 150 * u16(green) + 29 * u16(blue) + 128) >> 8)
+    levels[x] = u8((thumbnail.lightness_of(red, green, blue) + 128) >> 8)
   }
 }
 

@@ -16,7 +16,12 @@ pub type Samples = [u8; sample_count]
 // The red, green and blue of each cell, row by row.
 pub data Thumbnail { samples: Samples }
 
-// How light each cell looks, in 256ths of a sample's step.
+// How light a color looks, in 256ths of a sample's step.
+pub inline fn lightness_of(red: u8, green: u8, blue: u8) -> u16 {
+  77 * u16(red) + 150 * u16(green) + 29 * u16(blue)
+}
+
+// That of each cell.
 pub type Lightness = [u16; cell_count]
 
 pub simd fn Thumbnail.lightness(self) -> Lightness {
@@ -25,7 +30,7 @@ pub simd fn Thumbnail.lightness(self) -> Lightness {
   var cells = [u16(0); cell_count]
   for cell in 0..cell_count {
     (red, green, blue) = (@samples[3 * cell], @samples[3 * cell + 1], @samples[3 * cell + 2])
-    cells[cell] = 77 * u16(red) + 150 * u16(green) + 29 * u16(blue)
+    cells[cell] = lightness_of(red, green, blue)
   }
 
   cells
