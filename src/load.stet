@@ -1,7 +1,7 @@
 // Reads a picture file, a band of rows at a time.
 import io
 import sha256 { Sha256 }
-import ./netpbm { Header, Layout, Problem }
+import ./netpbm { EightBits, Header, Layout, Problem }
 import ./picture { Picture, Survey }
 
 // Small enough to stay in the processor's cache while it's worked on.
@@ -28,7 +28,7 @@ fn survey_pixels(file: io.File, header: Header) -> Survey {
     edit band = buffer[..min(band_rows, layout.height - top) * layout.row_bytes()]
     size = file.read_at(header.size + top * layout.row_bytes(), edit band)
     if size < band.size { fail Problem.cut_short }
-    netpbm.with_eight_bits(band, layout.max_value, samples => survey.add_rows(samples))
+    survey.add_rows(EightBits(band, layout.max_value).samples())
   }
 
   survey
@@ -56,9 +56,8 @@ fn from_bytes(bytes: [u8]) -> Picture {
   header = netpbm.parse_header(bytes)
   header.check_file_size(bytes.size)
   (layout, stored) = (header.layout, bytes[header.size..])
-  netpbm.with_eight_bits(stored, layout.max_value, samples => {
-    picture.of_samples(layout, samples, () => start_digest(layout).digest_with(stored))
-  })
+  pixels = EightBits(stored, layout.max_value)
+  picture.of_samples(layout, pixels.samples(), () => start_digest(layout).digest_with(stored))
 }
 
 // A file that's no larger than a band is read with one call, into `buffer`, which is only for

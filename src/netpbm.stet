@@ -86,14 +86,19 @@ pub fn Header.check_file_size(self, file_size: Int) {
   if file_size > expected { fail Problem.extra_data }
 }
 
-// Passes on samples with one byte each, and 255 as white. Most pictures are stored that way, and
-// then nothing is copied.
-pub inline fn with_eight_bits<R: Owned, E>(
-  stored: [u8],
-  max_value: MaxValue,
-  use: fn([u8]) -> R fails E,
-) -> R {
-  if max_value == 255 { use(stored) } else { use(to_eight_bits(stored, max_value)) }
+// Samples with one byte each, and 255 as white. Most pictures are stored that way, and aren't
+// copied.
+pub type EightBits = as_stored([u8]) | rescaled(List<u8>)
+
+pub fn EightBits.new(stored: [u8], max_value: MaxValue) -> EightBits {
+  if max_value == 255 { :as_stored(stored) } else { :rescaled(to_eight_bits(stored, max_value)) }
+}
+
+pub fn EightBits.samples(self) -> [u8] {
+  match self {
+    :as_stored(samples) => samples
+    :rescaled(samples) => samples
+  }
 }
 
 // Rescales samples as they're stored to one byte each, with 255 as white.

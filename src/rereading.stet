@@ -4,7 +4,7 @@ import io
 import ./area { Area }
 import ./closeup
 import ./groups { Removal }
-import ./netpbm
+import ./netpbm { EightBits }
 import ./picture { Photo }
 import ./plane { Plane }
 import ./stamp { Stamp }
@@ -28,11 +28,11 @@ fn read_area(file: io.File, photo: Photo, area: Area) -> Plane {
     if size < bytes.size { fail file.error(:changed) }
     for y in band.from..band.end {
       stored = bytes[(y - band.from) * row_bytes..][..wanted]
-      netpbm.with_eight_bits(stored, layout.max_value, samples => {
-        plane.set_row(y, samples, layout.channels)
-      }) catch _ {
+      pixels = EightBits(stored, layout.max_value) catch _ {
         fail file.error(:changed)  // Its samples were all in range when it was first read.
       }
+
+      plane.set_row(y, pixels.samples(), layout.channels)
     }
   }
 
