@@ -12,19 +12,19 @@ const square_side = 4
 const flat_band = 10
 const lost_one_in = 200
 
-// Black is judged just as white is. Each has its own level, and a range of those that count as
-// pure.
-table Extreme | level: u8 | lowest: u8 | highest: u8 {
-  white       | 255       | tone.white | 255
-  black       | 0         | 0          | tone.black
+// Black is judged just as white is. A level is pure if it's within `leeway` of one of them.
+table Extreme | level: u8 | leeway: u8 {
+  white       | 255       | 255 - tone.white
+  black       | 0         | tone.black
 }
 
-inline fn Extreme.has(self, level: u8) -> Bool { (level >= @lowest) & (level <= @highest) }
+// An XOR with 255 subtracts from it, and one with 0 changes nothing. Either is one instruction.
+inline fn Extreme.distance_to(self, level: u8) -> u8 { level ^ @level }
 
 simd fn Extreme.is_anywhere_in(self, plane: Plane) -> Bool {
-  var found: u8 = 0
-  for level in plane.levels { found |= u8(Int(@has(level))) }
-  found != 0
+  var nearest: u8 = 255
+  for level in plane.levels { nearest = min(nearest, @distance_to(level)) }
+  nearest <= @leeway
 }
 
 // How many of the duplicate's pixels have each level, where the keeper is white and where it's
@@ -52,7 +52,9 @@ simd fn pure_counts(plane: Plane, area: Area, extreme: Extreme) -> List<u8> {
     columns.fill(0)
     for y in top..top + square_side {
       row = plane.row(y, area.across)[..columns.size]
-      for x in 0..columns.size { columns[x] = columns[x] + u8(Int(extreme.has(row[x]))) }
+      for x in 0..columns.size {
+        columns[x] = columns[x] + u8(Int(extreme.distance_to(row[x]) <= extreme.leeway))
+      }
     }
 
     for x in 0..columns.size by square_side {
