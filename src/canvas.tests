@@ -98,15 +98,44 @@ pub fn Canvas.repainted(self, paint: fn(Int, Int, Int) -> Int) -> Canvas {
   draw(@layout.width, @layout.height, @layout.channels, paint)
 }
 
+pub fn Canvas.with_box(self, left: Int, top: Int, width: Int, height: Int, level: Int) -> Canvas {
+  @with_toned_box(left, top, width, height, _ => level)
+}
+
+pub fn Canvas.with_toned_box(
+  self,
+  left: Int,
+  top: Int,
+  width: Int,
+  height: Int,
+  change: fn(Int) -> Int,
+) -> Canvas {
+  @repainted((x, y, color) => {
+    level = @at(x, y, color)
+    if left <= x < left + width and top <= y < top + height { change(level) } else { level }
+  })
+}
+
 pub fn Canvas.toned(self, change: fn(Int) -> Int) -> Canvas {
   @repainted((x, y, color) => change(@at(x, y, color)))
 }
 
+// Blurs it across only.
 pub fn Canvas.blurred(self) -> Canvas {
   @repainted((x, y, color) => {
     (@at(x, y, color) + @at(max(x - 1, 0), y, color) + @at(min(x + 1, @layout.width - 1), y, color))
       / 3
   })
+}
+
+// Blurs it across and down, this many times.
+pub fn Canvas.softened(self, times: Int) -> Canvas {
+  var drawn = self
+  for _ in 0..times {
+    drawn = drawn.blurred().oriented(:mirrored_left).blurred().oriented(:mirrored_left)
+  }
+
+  drawn
 }
 
 pub fn Canvas.picture(self) -> Picture {
@@ -150,9 +179,7 @@ pub fn Canvas.edited(self, edit rng: random.Rng) -> Canvas {
     3 => @toned(level => level * (100 + amount) / 100)
     4 => @toned(level => level + rng.below(2 + amount.abs() / 4))
     5 => draw(width, height, 1, (x, y, _) => @at(x, y, 1))
-    else => @repainted((x, y, color) => {
-      @at(x, y, color) + amount * Int(left <= x < left + 3 and top <= y < top + 3)
-    })
+    else => @with_toned_box(left, top, 3, 3, level => level + amount)
   }
 }
 

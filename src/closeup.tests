@@ -22,12 +22,6 @@ fn passes(duplicate: Canvas, keeper: Canvas, way: Orientation = :same) -> Bool {
   agree_with(duplicate, keeper, way, edit telltales)
 }
 
-fn Canvas.with_box(self, left: Int, top: Int, width: Int, height: Int, level: Int) -> Canvas {
-  @repainted((x, y, color) => {
-    if left <= x < left + width and top <= y < top + height { level } else { @at(x, y, color) }
-  })
-}
-
 // A smooth slope from 100 to 200.
 fn slope(width: Int, height: Int) -> Canvas {
   canvas.draw(width, height, 1, (x, y, _) => 100 + 100 * (x + y) / (width + height))
@@ -39,15 +33,6 @@ fn chart(seed: u16) -> Canvas {
   for n in 0..12 {
     (width, height) = (if n < 2 { 1 } else { 5 + rng.below(40) }, 5 + rng.below(40))
     drawn = drawn.with_box(rng.below(150), rng.below(110), width, height, 20 + rng.below(210))
-  }
-
-  drawn
-}
-
-fn Canvas.softened(self, times: Int) -> Canvas {
-  var drawn = self
-  for _ in 0..times {
-    drawn = drawn.blurred().oriented(:mirrored_left).blurred().oriented(:mirrored_left)
   }
 
   drawn

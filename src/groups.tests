@@ -17,8 +17,8 @@ fn fade(step: Int) -> Photo {
   )
 }
 
-// Leaves out the third check.
-fn by_thumbnails(photos: [Photo], per_round: RoundSize = search.round_size) -> List<Removal> {
+// The removals that the first two checks alone give, for tests that aren't about the third.
+pub fn by_thumbnails(photos: [Photo], per_round: RoundSize = search.round_size) -> List<Removal> {
   removals(photos, (_, _, _) => true, per_round)
 }
 
@@ -249,10 +249,7 @@ test "different pages that were scanned on a dark bed are all kept" {
 
 test "a slide isn't removed for a larger one that lacks its figure" {
   empty = canvas.draw(320, 240, 1, (_, y, _) => if y < 60 { 30 } else { 230 })
-  figure = empty.repainted((x, y, _) => {
-    if 96 <= x < 192 and 120 <= y < 180 { 120 } else { empty.at(x, y, 0) }
-  })
-
+  figure = empty.with_box(96, 120, 96, 60, 120)
   expect removed([("empty", empty), ("figure", figure.resized(256, 192))]) == []
 }
 
@@ -380,7 +377,7 @@ fn Edit.applied(self, drawn: Canvas, seed: u16) -> Canvas {
     :brightened => drawn.toned(level => level + 20)
     :darkened => drawn.toned(level => level * 2 / 3)
     :grainy => drawn.toned(level => level + rng.below(13) - 6)
-    :blurred => drawn.blurred().oriented(:turned_left).blurred().oriented(:turned_right)
+    :blurred => drawn.softened(1)
     :enlarged => drawn.resized(drawn.layout.width * 5 / 4, drawn.layout.height * 5 / 4)
     :halved => drawn.halved()
   }
@@ -421,15 +418,7 @@ test "a picture and its marked version both stay, wherever the mark is" (
 
   (width, height) = [(256, thin), (thin, 60), (speck, speck)][rng.below(3)]
   (left, top) = (rng.below(257 - width), rng.below(769 - height))
-  marked = drawn.repainted((x, y, _) => {
-    level = drawn.at(x, y, 0)
-    if left <= x < left + width and top <= y < top + height {
-      255 * Int(level < 100)
-    } else {
-      level
-    }
-  })
-
+  marked = drawn.with_toned_box(left, top, width, height, level => 255 * Int(level < 100))
   (a, b) = if rng.below(2) == 0 { (drawn, marked) } else { (marked, drawn) }
   expect removed([("a", a), ("b", change.applied(b, seed).oriented(way))]) == []
 }
@@ -486,9 +475,7 @@ test "a copy that's toned toward its white or black backdrop is found, whichever
   for _ in 0..20 {
     (left, top, size, level) =
       (rng.below(162), rng.below(114), 5 + rng.below(26), 40 + rng.below(180))
-    drawn = drawn.repainted((x, y, _) => {
-      if left <= x < left + size and top <= y < top + size { level } else { drawn.at(x, y, 0) }
-    })
+    drawn = drawn.with_box(left, top, size, size, level)
   }
 
   (first, second) = [(1, 1), (1, 2), (2, 1)][rng.below(3)]

@@ -21,12 +21,7 @@ test "another picture doesn't pass" (seed: u16) {
 
 test "the same view with something small added is another picture" {
   photo = canvas.scene(each(1, 2, 3))
-  visited = photo.repainted((x, y, color) => if x / 6 == 5 and y / 6 == 5 {
-    240
-  } else {
-    photo.at(x, y, color)
-  })
-
+  visited = photo.with_box(30, 30, 6, 6, 240)
   expect are_unrelated(photo, visited)
 }
 

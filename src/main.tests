@@ -6,6 +6,7 @@ import server/scenarios {
   CommandResult, main_host, read_file, run_command, start_command, write_file,
 }
 import ./canvas { Canvas }
+import ./disk { snapshot }
 import ./orientation { Orientation }
 
 fn with_tool(scene: fn()) {
@@ -163,8 +164,8 @@ test "blank pictures of different depths both stay" with scenarios {
 }
 
 fn write_link(target: Path, at: Path) {
-  main_host().edit_disk(disk => {
-    with Fs, Disk, FileInfo, FileControl = edit disk { file_details.make_symlink(target, at) }
+  main_host().edit_disk(fake => {
+    with Fs, Disk, FileInfo, FileControl = edit fake { file_details.make_symlink(target, at) }
   })
 }
 
@@ -242,12 +243,6 @@ test "putting back counts the files, and names those that are left" with scenari
     expect run_command("--put-back aside in in/notes.txt")
       == CommandResult { exit_code: 2, stderr: "dupes: \"in/notes.txt\": it isn't a folder\n" }
   })
-}
-
-// Every name in the working folder but those of folders, with what a move has to keep.
-fn snapshot() -> Map<Text, (io.Stat, Int?)> {
-  files = io.walk(".", _ => true).filter(entry => entry.stat.kind != :folder)
-  Map.of(files, file => (file.name, (file.stat, file_details.metadata(file.path, false)?.mode)))
 }
 
 test "copies are set aside, and those of one folder are put back" with scenarios {
@@ -847,12 +842,7 @@ test "a photo and its backup with a black stripe both stay" with scenarios {
     })
 
     write_case("p/photo.pgm", photo)
-    write_case("p/damaged.pgm", photo.repainted((x, y, _) => if y == 193 {
-      1
-    } else {
-      photo.at(x, y, 0)
-    }))
-
+    write_case("p/damaged.pgm", photo.with_box(0, 193, 48, 1, 1))
     expect run_command("p") == CommandResult { stdout: "Compared 2 pictures.\nFound no copies.\n" }
   })
 }

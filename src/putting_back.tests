@@ -7,14 +7,14 @@ fn write_files(names: Str) {
   for name in names.words() { Fs.write_file(name, name) }
 }
 
-fn all_files() -> Text { Fs.files.keys().sorted().join(" ") }
+fn file_names() -> Text { Fs.files.keys().sorted().join(" ") }
 
 test "only what's held for the named folders comes back, at any depth" {
   write_files("aside/p/a.pgm aside/p/old/b.PPM aside/p/old/c/d/e.pnm aside/p/older/f.pgm")
   io.make_folders("p/old")
   io.make_folders("q")
   expect put_back("aside", ["./p//old/", "q"]) == Outcome { files: 2 }
-  expect all_files() == "aside/p/a.pgm aside/p/older/f.pgm p/old/b.PPM p/old/c/d/e.pnm"
+  expect file_names() == "aside/p/a.pgm aside/p/older/f.pgm p/old/b.PPM p/old/c/d/e.pnm"
   expect Fs.is_folder("aside/p/old/c/d")
 }
 
@@ -44,7 +44,7 @@ test "a file only goes back through a link that's named" {
   expect put_back("aside", ["p"]).left.map(file => file.name) == ["aside/p/link/a.pgm"]
   places: List<Path> = if each(true, false) { ["p", "p/link"] } else { ["p/link", "./p//////"] }
   expect put_back("aside", places) == Outcome { files: 1 }
-  expect all_files() == "q/a.pgm"
+  expect file_names() == "q/a.pgm"
 }
 
 test "a folder that can't be listed is reported once, and the rest comes back" {

@@ -10,8 +10,7 @@ test "each copy is listed under its keeper, and the totals add up" (files: [(u8,
     canvas.photo("{at}", files[at].1, picture)
   })
 
-  lines =
-    render(photos, groups.removals(photos, (_, _, _) => true), 0).lines().map(line => "{line}")
+  lines = render(photos, groups.by_thumbnails(photos), 0).lines().map(line => "{line}")
   var keeper = -1, listed = List<Int>(), stated = List<Int>(), added = List<Int>()
   for line in lines {
     match line.words().list() {

@@ -2,6 +2,7 @@ import file_details
 import io
 import system { FakeDisk, FsError }
 import tasks
+import ./disk { snapshot }
 import ./listing
 import ./putting_back
 
@@ -21,7 +22,7 @@ fn search_album() -> Collection {
 }
 
 fn move_copies(found: Collection) -> Outcome {
-  set_aside(found, groups.removals(found.photos, (_, _, _) => true), "aside")
+  set_aside(found, groups.by_thumbnails(found.photos), "aside")
 }
 
 fn files_in(folder: Path) -> List<Text> {
@@ -87,11 +88,6 @@ test "every copy stays if its keeper's folder is now in ASIDE, behind a link" {
   expect files_in("aside") == ["k/large.pgm"]
 }
 
-fn all_files() -> Map<Text, io.Stat> {
-  files = io.walk(".", _ => true).filter(entry => entry.stat.kind != :folder)
-  Map.of(files, file => (file.name, file.stat))
-}
-
 type Picks = List<u8> where it.size <= 8
 type NamedPicks = List<u8> where 1 <= it.size <= 3
 
@@ -124,10 +120,10 @@ test "just the copies move, under all their names, and putting back undoes it" (
   spellings: List<Path> = ["p", "./p/", "p/a", "q", "alias", "alias/p", "p/to-q", "."]
   asides: List<Path> = ["aside", "p/a/aside", "./alias/new/aside/", "/here/q/p"]
   (places, folder) = (named.map(pick => spellings[pick % 8]), asides[aside_pick % 4])
-  before = all_files()
+  before = snapshot()
   var found = collection.gather(places, aside.make(folder))
   groups.rank(edit found.photos)
-  removals = groups.removals(found.photos, (_, _, _) => true)
+  removals = groups.by_thumbnails(found.photos)
   copies = Set.of(removals.map(removal => found.photos[removal.duplicate].stamp.id))
   outcome = set_aside(found, removals, folder)
   expect outcome.copies == copies.size and outcome.left.is_empty()
@@ -139,7 +135,7 @@ test "just the copies move, under all their names, and putting back undoes it" (
     == Set.of(found.photos.map(photo => photo.stamp.id)).difference(copies)
 
   expect putting_back.put_back(folder, places) == putting_back.Outcome { files: held.size }
-  expect all_files() == before
+  expect snapshot() == before
 }
 
 // The files that a plain walk finds below these folders.
@@ -162,20 +158,20 @@ test "no file in a FOLDER is listed or moved, under any of its names" (
   spellings: List<Path> = ["p", "./p/", "p/a", "q", "alias", "alias/p", "p/to-q", "."]
   originals = chosen.map(pick => spellings[pick % 8])
   places = named.map(pick => spellings[pick % 8])
-  (before, precious) = (all_files(), ids_below(originals))
+  (before, precious) = (snapshot(), ids_below(originals))
   var found = collection.gather(places, aside.make("aside"), originals)
   for photo in found.photos { expect photo.is_original == precious.has(photo.stamp.id) }
 
   groups.rank(edit found.photos)
-  removals = groups.removals(found.photos, (_, _, _) => true)
+  removals = groups.by_thumbnails(found.photos)
   expect not removals.any(removal => precious.has(found.photos[removal.duplicate].stamp.id))
   outcome = set_aside(found, removals, "aside")
   expect outcome.copies == removals.size and outcome.left.is_empty()
-  after = all_files()
-  for name, stat in before {
-    if precious.has(listing.id_of(stat)) { expect after.get(name) == stat }
+  after = snapshot()
+  for name, file in before {
+    if precious.has(listing.id_of(file.0)) { expect after.get(name) == file }
   }
 
   expect putting_back.put_back("aside", places).left.is_empty()
-  expect all_files() == before
+  expect snapshot() == before
 }

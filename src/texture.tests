@@ -18,10 +18,7 @@ test "it agrees with the plain rule" (seed: u16) {
 test "a faint mark that only the duplicate has counts wherever it is" {
   (left, top) = (each(0, 7, 8, 30), each(8, 15, 16, 30))
   blank = canvas.draw(32, 32, 1, (_, y, _) => if y < 4 { 20 } else { 200 })
-  marked = blank.repainted((x, y, _) => {
-    blank.at(x, y, 0) - 16 * Int(left <= x < left + 2 and top <= y < top + 2)
-  })
-
+  marked = blank.with_toned_box(left, top, 2, 2, level => level - 16)
   expect not agrees(marked.study(), blank.study())
 }
 
