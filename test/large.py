@@ -7,22 +7,7 @@ import random
 import subprocess
 import time
 
-
-def save(path, width, height, pixels):
-    os.makedirs(os.path.dirname(path), exist_ok=True)
-    with open(path, "wb") as file:
-        file.write(b"P5 %d %d 255\n" % (width, height) + pixels)
-
-
-def keepers_by_removal(*args):
-    report = subprocess.check_output([os.environ["PROGRAM"], *args], text=True)
-    found = {}
-    for words in map(str.split, report.splitlines()):
-        if words[:1] == ["keep"]:
-            keeper = words[4]
-        elif words[:1] == ["remove"]:
-            found[words[4]] = keeper
-    return found
+from common import keepers_by_removal, save
 
 
 def stretched(pixels, times):

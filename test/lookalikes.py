@@ -1,15 +1,9 @@
 #!/usr/bin/env python3
 # Runs the built program on full-size pictures whose thumbnails can't tell them apart.
 import math
-import os
 import random
-import subprocess
 
-
-def save(path, width, height, pixels):
-    os.makedirs(os.path.dirname(path), exist_ok=True)
-    with open(path, "wb") as file:
-        file.write(b"P5 %d %d 255\n" % (width, height) + bytes(pixels))
+from common import keepers_by_removal, save
 
 
 def box(pixels, width, x, y, across, down, level):
@@ -17,15 +11,12 @@ def box(pixels, width, x, y, across, down, level):
         pixels[row * width + x:row * width + x + across] = bytes([level]) * across
 
 
+# The names in each group, whichever of them is kept.
 def groups(*args):
-    report = subprocess.check_output([os.environ["PROGRAM"], *args], text=True)
-    found = []
-    for words in map(str.split, report.splitlines()):
-        if words[:1] == ["keep"]:
-            found.append([words[4]])
-        elif words[:1] == ["remove"]:
-            found[-1].append(words[4])
-    return sorted(map(sorted, found))
+    found = {}
+    for removal, keeper in keepers_by_removal(*args).items():
+        found.setdefault(keeper, [keeper]).append(removal)
+    return sorted(map(sorted, found.values()))
 
 
 def lighter(pixels, levels):
