@@ -1,208 +1,17 @@
-// These tests run the real main on a simulated machine.
+// These tests run the real main on a simulated machine. This file has its command line and exit
+// codes, and end_to_end/ has the rest, by subject.
 import file_details
 import sim
 import system { FsError }
-import server/scenarios {
-  CommandResult, main_host, read_file, run_command, start_command, write_file,
-}
+import server/scenarios { CommandResult, read_file, run_command, start_command, write_file }
 import ./canvas { Canvas }
 import ./disk { snapshot }
-import ./orientation { Orientation }
+import ./end_to_end/samples {
+  last_operation, shallow_2x2, shallow_4x4, deep_2x2, write_link, write_linked_folder,
+}
 
-fn with_tool(scene: fn()) {
+pub fn with_tool(scene: fn()) {
   scenarios.run(main, autostart: false, files: [("in/notes.txt", "hello")], scene)
-}
-
-test "copies are grouped around the best one, and their space is totaled" with scenarios {
-  with_tool(() => {
-    (beach, hill) = (canvas.scene(1), canvas.scene(2))
-    write_file("in/beach.ppm", beach.file())
-    write_file("in/b.ppm", beach.resized(48, 36).file())
-    write_file("in/hill.ppm", hill.file())
-    write_file("in/h1.ppm", hill.blurred().file())
-    write_file("in/hill-2.ppm", hill.toned(level => level + 40).oriented(:turned_left).file())
-    write_file("in/other.ppm", canvas.scene(3).file())
-    stdout = """
-      Group 1 wastes 41.5 kB
-        keep        96x72   20.7 kB  in/hill.ppm
-        remove      72x96   20.7 kB  in/hill-2.ppm  (turned left, 0 bits apart)
-        remove      96x72   20.7 kB  in/h1.ppm  (0 bits apart)
-
-      Group 2 wastes 5.2 kB
-        keep        96x72   20.7 kB  in/beach.ppm
-        remove      48x36    5.2 kB  in/b.ppm  (smaller, 5 bits apart)
-
-      Compared 6 pictures, and passed over 1 other file.
-      Found 3 copies in 2 groups, wasting 46.7 kB (46,695 bytes).
-
-      """
-    expect run_command("in") == CommandResult { stdout }
-  })
-}
-
-test "a copy is found in every orientation" with scenarios {
-  way = each(Orientation.all[1..])
-  with_tool(() => {
-    write_file("in/a.ppm", canvas.scene(1).file())
-    write_file("in/b.ppm", canvas.scene(1).oriented(way).file())
-    expect run_command("in").stdout.contains("in/b.ppm  ({way.label}, 0 bits apart)")
-  })
-}
-
-test "blank pictures are grouped only when identical" with scenarios {
-  with_tool(() => {
-    for (name, pixels) in [("a", "xxxy"), ("b", "xxxy"), ("c", "xxyx"), ("d", "xxxx")] {
-      write_file("in/{name}.pgm", "P5 2 2 255\n{pixels}")
-    }
-
-    stdout = run_command("in").stdout
-    expect stdout.contains("in/b.pgm  (nearly blank, identical pixels)")
-    expect stdout.contains("Found 1 copy in 1 group, wasting 15 B")
-  })
-}
-
-// One gray picture at several sizes, with 8 bits and with 16.
-const shallow_2x2 = "P5 2 2 255\n0Hdz"
-const shallow_4x4 = "P5 4 4 255\n00HH00HHddzzddzz"
-const deep_2x2 = "P5 2 2 65535\n00HHddzz"
-const deep_4x4 = "P5 4 4 65535\n0000HHHH0000HHHHddddzzzzddddzzzz"
-
-test "a master is kept in place of its export" with scenarios {
-  with_tool(() => {
-    write_file("p/master.pgm", deep_2x2)
-    write_file("p/web.pgm", shallow_2x2)
-    stdout = """
-      Group 1 wastes 15 B
-        keep          2x2      21 B  p/master.pgm
-        remove        2x2      15 B  p/web.pgm  (0 bits apart)
-
-      Compared 2 pictures.
-      Found 1 copy in 1 group, wasting 15 B (15 bytes).
-
-      """
-    expect run_command("p") == CommandResult { stdout }
-  })
-}
-
-test "an original is kept in place of a 4-bit version that passes for sharper" with scenarios {
-  with_tool(() => {
-    smooth = [34, 51, 85, 102].flat_map(level => List.filled(32, u8(level)))
-    rough = [1, 2, 4, 5].flat_map(level => List.filled_by(32, x => u8(level + x % 2 * 2)))
-    write_file("p/original.pgm", concat(["P5 64 2 255\n", smooth]))
-    write_file("p/rough-4-bit.pgm", concat(["P5 64 2 15\n", rough]))
-    stdout = """
-      Group 1 wastes 139 B
-        keep         64x2     140 B  p/original.pgm
-        remove       64x2     139 B  p/rough-4-bit.pgm  (0 bits apart)
-
-      Compared 2 pictures.
-      Found 1 copy in 1 group, wasting 139 B (139 bytes).
-
-      """
-    expect run_command("p") == CommandResult { stdout }
-  })
-}
-
-test "a master and its shallower enlargement both stay" with scenarios {
-  with_tool(() => {
-    write_file("p/master.pgm", deep_2x2)
-    write_file("p/poster.pgm", shallow_4x4)
-    expect run_command("p") == CommandResult { stdout: "Compared 2 pictures.\nFound no copies.\n" }
-  })
-}
-
-test "a copy goes with the best kept picture that's at least as deep" with scenarios {
-  with_tool(() => {
-    write_file("p/poster.pgm", "P5 8 8 255\n{"0000HHHH".repeat(4)}{"ddddzzzz".repeat(4)}")
-    write_file("p/master.pgm", deep_4x4)
-    write_file("p/proof.pgm", deep_2x2)
-    write_file("p/web.pgm", shallow_2x2)
-    stdout = """
-      Group 1 wastes 21 B
-        keep          4x4      45 B  p/master.pgm
-        remove        2x2      21 B  p/proof.pgm  (smaller, 0 bits apart)
-
-      Group 2 wastes 15 B
-        keep          8x8      75 B  p/poster.pgm
-        remove        2x2      15 B  p/web.pgm  (smaller, 0 bits apart)
-
-      Compared 4 pictures.
-      Found 2 copies in 2 groups, wasting 36 B (36 bytes).
-
-      """
-    expect run_command("p") == CommandResult { stdout }
-  })
-}
-
-test "12 bits are deeper than 10, though both take two bytes" with scenarios {
-  with_tool(() => {
-    ten: List<u8> = [1, 17, 1, 85, 2, 18, 3, 18]
-    twelve: List<u8> = [4, 68, 5, 85, 8, 72, 12, 76]
-    write_file("p/ten.pgm", concat(["P5 2 2 1023\n", ten]))
-    write_file("p/twelve.pgm", concat(["P5 2 2 4095\n", twelve]))
-    write_file("p/twelve-copy.pgm", concat(["P5 2 2 4095\n", twelve]))
-    stdout = """
-      Group 1 wastes 40 B
-        keep          2x2      20 B  p/twelve.pgm
-        remove        2x2      20 B  p/twelve-copy.pgm  (0 bits apart)
-        remove        2x2      20 B  p/ten.pgm  (0 bits apart)
-
-      Compared 3 pictures.
-      Found 2 copies in 1 group, wasting 40 B (40 bytes).
-
-      """
-    expect run_command("p") == CommandResult { stdout }
-  })
-}
-
-test "blank pictures of different depths both stay" with scenarios {
-  with_tool(() => {
-    write_file("p/wall.pgm", "P5 2 2 255\ndddd")
-    write_file("p/wall-16.pgm", "P5 2 2 65535\ndddddddd")
-    expect run_command("p") == CommandResult { stdout: "Compared 2 pictures.\nFound no copies.\n" }
-  })
-}
-
-fn write_link(target: Path, at: Path) {
-  main_host().edit_disk(fake => {
-    with Fs, Disk, FileInfo, FileControl = edit fake { file_details.make_symlink(target, at) }
-  })
-}
-
-fn write_linked_folder() {
-  write_file("p/small.pgm", shallow_2x2)
-  write_file("p/large.pgm", shallow_4x4)
-  write_link("small.pgm", "p/best.pgm")
-}
-
-test "a named link to a file is passed over, and counted once" with scenarios {
-  command = each("p/best.pgm p/large.pgm p/small.pgm", "p/best.pgm p p/best.pgm")
-  with_tool(() => {
-    write_linked_folder()
-    stdout = """
-      Group 1 wastes 15 B
-        keep          4x4      27 B  p/large.pgm
-        remove        2x2      15 B  p/small.pgm  (smaller, 0 bits apart)
-
-      Compared 2 pictures, and passed over 1 other file.
-      Found 1 copy in 1 group, wasting 15 B (15 bytes).
-
-      """
-    expect run_command(command) == CommandResult { stdout }
-  })
-}
-
-test "a named link is passed over even if nothing else leads to its target" with scenarios {
-  with_tool(() => {
-    write_linked_folder()
-    stdout = "Compared 1 picture, and passed over 1 other file.\nFound no copies.\n"
-    expect run_command("p/best.pgm p/large.pgm") == CommandResult { stdout }
-  })
-}
-
-test "a name can't forge a line" {
-  expect report.shown_name("a\n  remove b") == `"a\n  remove b"`
-  expect report.shown_name("été 2009.ppm") == "été 2009.ppm"
 }
 
 test "each exit code" with scenarios {
@@ -444,9 +253,6 @@ test "a kill or a failing disk leaves each file whole, at its old path or its ne
   })
 }
 
-// More file operations than a run makes for one copy.
-const last_operation = 110
-
 test "a copy that's edited at any moment before its move stays" with scenarios {
   operation = each(1..=last_operation)
   with_tool(() => {
@@ -461,7 +267,7 @@ test "a copy that's edited at any moment before its move stays" with scenarios {
 
     if operation == last_operation { expect was_edited is none }
     expect read_file("p/small.pgm") == was_edited.map(_ => "P5 3 1 255\nz0z")
-    expect read_file("aside/p/small.pgm") is none | some(main.shallow_2x2)
+    expect read_file("aside/p/small.pgm") is none | some(samples.shallow_2x2)
   })
 }
 

@@ -35,3 +35,8 @@ test "each copy is listed under its keeper, and the totals add up" (files: [(u8,
   expect stated == added and stated.reversed().is_sorted()
   expect lines[lines.size - 1].ends_with("wasting {total} B ({total} bytes).")
 }
+
+test "a name can't forge a line" {
+  expect shown_name("a\n  remove b") == `"a\n  remove b"`
+  expect shown_name("été 2009.ppm") == "été 2009.ppm"
+}
