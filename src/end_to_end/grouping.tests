@@ -70,7 +70,7 @@ test "a master is kept in place of its export" with scenarios {
   })
 }
 
-test "an original is kept in place of a 4-bit version that passes for sharper" with scenarios {
+test "a picture is kept in place of a 4-bit version that passes for sharper" with scenarios {
   with_tool(() => {
     smooth = [34, 51, 85, 102].flat_map(level => List.filled(32, u8(level)))
     rough = [1, 2, 4, 5].flat_map(level => List.filled_by(32, x => u8(level + x % 2 * 2)))
