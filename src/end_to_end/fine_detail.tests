@@ -121,6 +121,41 @@ test "a photo with a pale weave and its larger, burnt-out copy both stay" with s
   })
 }
 
+test "a blacked-out copy replaces a photo whose shadows are flat, but not one with a weave"
+    with scenarios {
+  with_tool(() => {
+    woven = canvas.draw(64, 64, 1, (x, y, _) => {
+      if y < 26 {
+        return if (x / 2 + (y + 1) / 2) % 2 == 0 { 5 } else { 11 }
+      }
+
+      (62.0 + 30.0 * (F64(x) / 6.0).sin() * (F64(y) / 6.0).cos()).round().to_int_clamped(0, 126)
+    })
+
+    flat = canvas.draw(64, 48, 1, (x, y, _) => {
+      if y < 20 { return 8 }
+      (62.0 + 30.0 * (F64(x) / 9.0).cos() * (F64(y) / 5.0).sin()).round().to_int_clamped(0, 126)
+    })
+
+    for (name, photo) in [("woven", woven), ("flat", flat)] {
+      larger = photo.resized(2 * photo.layout.width, 2 * photo.layout.height)
+      write_picture("p/{name}.pgm", photo)
+      write_picture("p/{name}-dark.pgm", larger.toned(level => max(level - 15, 1)))
+    }
+
+    stdout = """
+      Group 1 wastes 3.1 kB
+        keep       128x96   12.3 kB  p/flat-dark.pgm
+        remove      64x48    3.1 kB  p/flat.pgm  (smaller, 3 bits apart)
+
+      Compared 4 pictures.
+      Found 1 copy in 1 group, wasting 3.1 kB (3,085 bytes).
+
+      """
+    expect run_command("p") == CommandResult { stdout }
+  })
+}
+
 // Each box has its left, top, width, height and level. The first is in front.
 const boxes_on_white: List<(Int, Int, Int, Int, Int)> = [
   (15, 48, 24, 21, 48),

@@ -41,6 +41,83 @@ test "a copy is found in every orientation" with scenarios {
   })
 }
 
+test "all eight orientations make one group, and the report names each" with scenarios {
+  with_tool(() => {
+    pixels = "FJ6kPU9541PZwIpm3EXYNHnBq6GDyx1rfpGpHCAJIetkzssu"
+      + "N5scLgOWFBFUH5yxqtyZrJ0wIajuJsmWCQRcIRSAEJGqp252"
+    drawn = canvas.draw(8, 4, 3, (x, y, color) => pixels[24 * y + 3 * x + color])
+    for n, name in ["a.ppm", "b.ppm", "c.PPM", "d.pnm", "e.ppm", "f.ppm", "g.ppm", "h.ppm"] {
+      turned = drawn.oriented(Orientation.all[n])
+      header = "P6 {turned.layout.width} {turned.layout.height} 255\n"
+      write_file("p/{name}", concat([header, turned.samples]))
+    }
+
+    stdout = """
+      Group 1 wastes 749 B
+        keep          8x4     107 B  p/a.ppm
+        remove        4x8     107 B  p/b.ppm  (turned right, 0 bits apart)
+        remove        8x4     107 B  p/c.PPM  (turned upside down, 0 bits apart)
+        remove        4x8     107 B  p/d.pnm  (turned left, 0 bits apart)
+        remove        8x4     107 B  p/e.ppm  (mirrored, 0 bits apart)
+        remove        4x8     107 B  p/f.ppm  (mirrored and turned right, 0 bits apart)
+        remove        8x4     107 B  p/g.ppm  (mirrored top to bottom, 0 bits apart)
+        remove        4x8     107 B  p/h.ppm  (mirrored and turned left, 0 bits apart)
+
+      Compared 8 pictures.
+      Found 7 copies in 1 group, wasting 749 B (749 bytes).
+
+      """
+    expect run_command("p") == CommandResult { stdout }
+  })
+}
+
+// One scene at three widths. Each has nearly the proportions of the next.
+const waves = embed "waves/"
+
+test "a copy of a copy stays, unless it matches the picture that's kept" with scenarios {
+  with_tool(() => {
+    for (name, bytes) in waves { write_file("p/{name}", bytes) }
+    stdout = """
+      Group 1 wastes 2.0 kB
+        keep        64x32    2.1 kB  p/64.pgm
+        remove      62x32    2.0 kB  p/62.pgm  (smaller, 5 bits apart)
+
+      Compared 3 pictures.
+      Found 1 copy in 1 group, wasting 2.0 kB (1,997 bytes).
+
+      """
+    expect run_command("p") == CommandResult { stdout }
+    narrow = """
+      Group 1 wastes 1.9 kB
+        keep        62x32    2.0 kB  p/62.pgm
+        remove      60x32    1.9 kB  p/60.pgm  (smaller, 3 bits apart)
+
+      Compared 2 pictures.
+      Found 1 copy in 1 group, wasting 1.9 kB (1,933 bytes).
+
+      """
+    expect run_command("p/60.pgm p/62.pgm") == CommandResult { stdout: narrow }
+  })
+}
+
+test "gray that's saved in three channels is a copy, unless it's tinted" with scenarios {
+  with_tool(() => {
+    write_file("scan", shallow_4x4)
+    write_file("p/three\nchannels.ppm", "P6 2 2 255\n000HHHdddzzz")
+    write_file("p/tinted.ppm", "P6 2 2 255\n200JHHfdd|zz")
+    stdout = """
+      Group 1 wastes 23 B
+        keep          4x4      27 B  scan
+        remove        2x2      23 B  "p/three\\nchannels.ppm"  (smaller, 0 bits apart)
+
+      Compared 3 pictures.
+      Found 1 copy in 1 group, wasting 23 B (23 bytes).
+
+      """
+    expect run_command("p scan") == CommandResult { stdout }
+  })
+}
+
 test "blank pictures are grouped only when identical" with scenarios {
   with_tool(() => {
     for (name, pixels) in [("a", "xxxy"), ("b", "xxxy"), ("c", "xxyx"), ("d", "xxxx")] {
@@ -50,6 +127,26 @@ test "blank pictures are grouped only when identical" with scenarios {
     stdout = run_command("in").stdout
     expect stdout.contains("in/b.pgm  (nearly blank, identical pixels)")
     expect stdout.contains("Found 1 copy in 1 group, wasting 15 B")
+  })
+}
+
+test "a blank picture is a copy whatever its comments, but not if it's turned or lighter"
+    with scenarios {
+  with_tool(() => {
+    write_file("p/a.pgm", "P5 2 2 255\nddde")
+    write_file("p/b.pgm", "P5\n# again\n2 2\n255\nddde")
+    write_file("p/turned.pgm", "P5 2 2 255\neddd")
+    write_file("p/lighter.pgm", "P5 2 2 255\neeef")
+    stdout = """
+      Group 1 wastes 23 B
+        keep          2x2      15 B  p/a.pgm
+        remove        2x2      23 B  p/b.pgm  (nearly blank, identical pixels)
+
+      Compared 4 pictures.
+      Found 1 copy in 1 group, wasting 23 B (23 bytes).
+
+      """
+    expect run_command("p") == CommandResult { stdout }
   })
 }
 

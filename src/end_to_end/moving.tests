@@ -169,6 +169,17 @@ test "a refused command prints, makes and moves nothing" with scenarios {
   })
 }
 
+test "a PATH that ends in .. is refused by name" with scenarios {
+  with_tool(() => {
+    write_file("p/large.pgm", shallow_4x4)
+    write_file("p/old/small.pgm", shallow_2x2)
+    before = snapshot()
+    refused = run_command("--move-to aside p/old/..")
+    expect refused.exit_code == 2 and refused.stdout == "" and refused.stderr.contains("p/old/..")
+    expect snapshot() == before and not io.exists("aside")
+  })
+}
+
 test "nothing is moved if nobody got the report" with scenarios {
   with_tool(() => {
     write_linked_folder()
