@@ -35,7 +35,8 @@ None.
 ## Other rules
 What counts as a copy:
 - A stretched, cropped, recolored or black-and-white version isn't a copy, though a very slight
-  change of color passes for one.
+  change of color passes for one. So may a crop of 1% from each side, or a little more in a picture
+  with no fine detail.
 - A copy's proportions may be off by 2%, and by the rounding of its sides.
 - A copy with just a part blurred or painted out isn't a copy, if that changes it by more than a
   faint amount and the rest is identical.
@@ -64,6 +65,7 @@ The report and its messages:
 - A file with anything after its pixels is skipped with a message, since that may be a second picture.
 - A file that has gone or changed when it's read again for the third check is skipped with a message,
   and that pair isn't a match. It still counts as compared.
+- A folder that can't be listed is reported once for each PATH that leads to it.
 - A name with control characters or invalid UTF-8 is shown in quotes, with escapes.
 
 Setting aside and putting back:
