@@ -162,13 +162,9 @@ pub fn removals(
   done = search.run(photos, per_round, third_check)
   found = removals_in(done.statuses, photos)
 
-  // These keep the proof fast.
+  // This keeps the proof fast.
   prove every removal in found {
     done.statuses[removal.keeper] is :kept and done.statuses[removal.duplicate] is :removed(_)
-  }
-
-  prove every removal in found {
-    is_justified(removal, photos) and is_confirmed(removal, photos)
   }
 
   found
@@ -190,10 +186,6 @@ fn removals_in(statuses: [Status], photos: [Photo]) -> List<Removal> {
 
   var found = List<Removal>()
   for at, status in statuses {
-    invariant every removal in found {
-      removal.duplicate < at and is_taken_from(removal, statuses, photos)
-    }
-
     :removed(Entry { position, way }) = status else continue
     distance = photos[at].picture.distance_from(photos[position].picture, way)
     found.push(Removal { duplicate: at, keeper: position, way, distance })

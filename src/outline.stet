@@ -178,12 +178,7 @@ inline fn gaps_in(a: [u8; 64], b: [u8; 64]) -> [u64; 8] {
   claim total(result) == gaps(a, b, 64)
   claim every sum in result { sum <= 8 * 255 }
 
-  sums = simd512.sum_abs_diff_u8x64(a, b)
-  prove every k in 0..8 { sums[k] == gaps(a, b, 8 * k + 8) - gaps(a, b, 8 * k) } by {
-    eight_gaps(a, b, 8 * k, 8)
-  }
-
-  sums
+  simd512.sum_abs_diff_u8x64(a, b)
 }
 
 // Sums the differences from the probe's slopes in the low half of each number, and those from their

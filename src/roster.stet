@@ -191,9 +191,6 @@ inline fn Page.keep_near(
   var kept = 0
   for i in 0..count {
     invariant every later in i..count { owners[later] == (old owners)[later] }
-    invariant every done in 0..i {
-      if @is_near_any(queries, (old owners)[done]) { is_listed((old owners)[done], owners, kept) }
-    }
 
     row = @panel.near(queries[owners[i]])
     (owners[kept], rows[kept]) = (owners[i], row)

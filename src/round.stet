@@ -34,7 +34,6 @@ inline fn Round.first_match(
 
   var finding = Finding {}, telltales = Telltales()
   for i, entry in suspects {
-    invariant screen.is_for(@photos, @lineup)
     invariant finding.is_first_of(suspects[..i], @photos, statuses, at)
 
     if finding.first is some(best) and best.order() < entry.order() { continue }
@@ -103,9 +102,6 @@ fn Round.first_matches(
   })
 
   prove every i in 0..seekers.size { i % size < batches[i / size].size }
-  prove every i, at in seekers { batches[i / size][i % size].is_first_in(self, statuses, at) } by {
-    prove seekers.chunk_up_to(i / size, size)[i % size] == at
-  }
 
   List.filled_by(seekers.size, i => batches[i / size][i % size])
 }

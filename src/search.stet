@@ -45,14 +45,13 @@ inline fn positions<T>(items: [T], from: Size, end: Size, passes: fn(T) -> Bool)
 // How far a search has got. Only claims can read `answers`.
 pub type Progress { pub readonly statuses: List<Status>, pub readonly answers: Answers }
 
-// Gives a new status to a photo that isn't settled.
+// Gives a new status to a photo that isn't settled. Here and in `accept`, only the proof reads the
+// round.
 inline fn Progress.set(edit self, _round: Round, at: Size, status: Status) {
   proved require @is_sound_in(_round), @may_set(_round, at, status)
   claim @is_sound_in(_round)
 
-  spec before = @statuses
   @statuses[at] = status
-  proof one_changes(before, @statuses, _round.photos, @answers, at, _round.from)
 }
 
 // Adds the answers that a finding rests on.
@@ -62,7 +61,6 @@ inline fn Progress.accept(edit self, _round: Round, finding: Finding) {
   claim @answers.includes(finding.answers)
 
   @answers.add_all(finding.answers)
-  proof stays_sound(@statuses, _round.photos, old @answers, @answers, _round.from)
 }
 
 // Has each seeker in a round look for its first match there. One that has none is kept.
@@ -109,7 +107,6 @@ fn Progress.resolve(edit self, round: Round) -> Bool {
     }
 
     :in_doubt(entry) = @statuses[at] else continue
-    proof doubt_can_be_settled(self, round, at, entry)
     match @statuses[entry.position] {
       :kept => @set(round, at, :removed(entry))
       :removed(_) => {
@@ -136,7 +133,6 @@ fn Progress.settle(edit self, round: Round, third_check: ThirdCheck) {
   loop {
     invariant round.from <= done <= round.end and every at in 0..done { is_settled(@statuses[at]) }
     invariant every at in round.from..round.end { is_waiting(@statuses, at) }
-    invariant @has_moved_on(old self, round)
 
     @seek(round, third_check)
     if not @resolve(round) { return }
@@ -161,8 +157,6 @@ fn Progress.sweep(edit self, round: Round, third_check: ThirdCheck) {
     proof first_leaves_none_above(findings[i], round, old self, self, at)
     if findings[i].first is some(entry) { @set(round, at, :removed(entry)) }
   }
-
-  proof round_is_over(self, round)
 }
 
 // Settles the photos in `from..end`, and removes the later copies of those that it keeps. `lineup`
@@ -232,6 +226,7 @@ pub fn run(photos: [Photo], per_round: RoundSize, third_check: ThirdCheck) -> Pr
   var progress = Progress { statuses: first_statuses(photos), answers: Answers() }
   var lineup = Lineup(), from: Size = 0
   while from < photos.size {
+    // The photos above `from` are settled, and no later seeker matches one that was kept.
     invariant from <= photos.size and progress.is_done_above(photos, from)
 
     end = min(from + per_round, photos.size)

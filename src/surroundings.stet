@@ -61,10 +61,6 @@ inline fn fill(edit values: Samples, small: Thumbnail, value: fn(u8, u8) -> u8) 
       }
 
       for k in 0..32 {
-        invariant every i in 0..y * row_samples + 32 * part + k {
-          values[i] == value(lowest(small.samples, i), highest(small.samples, i))
-        }
-
         low = min(min(above.0[part][k], here.0[part][k]), below.0[part][k])
         high = max(max(above.1[part][k], here.1[part][k]), below.1[part][k])
         values[y * row_samples + 32 * part + k] = value(low, high)

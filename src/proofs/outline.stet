@@ -75,14 +75,6 @@ spec fn Probe.is_balanced(self, theirs: Slopes, height: Int) -> Bool {
   all_gaps(theirs, @slopes) - 19 * all_gaps(theirs, @reversed) + 18 * height <= @allowance
 }
 
-proof fn eight_gaps(a: [u8; 64], b: [u8; 64], from: Int, count: Int) {
-  require from >= 0, count >= 0
-  claim range_list(0, count).sum(i => gap(a, b, from + i))
-    == gaps(a, b, from + count) - gaps(a, b, from)
-
-  if count > 0 { eight_gaps(a, b, from, count - 1) }
-}
-
 proof fn halves_unpack(both: u64, low: Int, high: Int) {
   require 0 <= low < 1 << 16, 0 <= high < 1 << 16, both == low + (1 << 32) * high
   claim u16.wrap(both) == low and u16.wrap(both >> 32) == high

@@ -14,13 +14,12 @@ proof fn ratios_are_near(a: Shape, b: Shape, wider: Int, narrower: Int, pixel: I
   (x, y, both) = (a.width * b.height, a.height * b.width, a.height * b.height)
   longest = max(max(a.width, a.height), max(b.width, b.height))
   prove both > 0 and wider * both <= one * x and one * y <= narrower * both
-  scales(narrower, wider, both)
   prove y <= x and 49 * x - 50 * y <= 50 * longest
 
   // Each side is at most a pixel's share of `x` or of `both`.
   scales(one, pixel * b.height, a.width)
   scales(one, pixel * b.height, a.height)
-  scales(one, pixel * a.height, b.width)
+  scales(one, pixel * a.height, b.width)  // The prover can skip this side, but a reader can't.
 
   // The hard case is where the longest side is a width, and neither height is just one pixel.
   if pixel * 50 < 49 * one and one * longest > pixel * both {

@@ -244,20 +244,6 @@ proof fn stays_sound(
   claim is_sound(statuses, photos, answers, from)
 }
 
-proof fn one_changes(
-  before: [Status],
-  statuses: [Status],
-  photos: [Photo],
-  answers: Answers,
-  at: Size,
-  from: Int,
-) {
-  require is_sound(before, photos, answers, from), at < before.size, not is_settled(before[at])
-  require has_moved_on(statuses, before, at, at + 1),
-    may_become(statuses[at], before, photos, answers, at, from)
-  claim is_sound(statuses, photos, answers, from)
-}
-
 // The finding was made when the search had got as far as `then`.
 proof fn first_leaves_none_above(
   finding: Finding,
@@ -287,24 +273,6 @@ proof fn first_leaves_none_above(
   // More answers only leave fewer contenders.
   prove Finding { ..finding, answers: now.answers }.is_first_in(round, then.statuses, at)
   stays_sound(then.statuses, round.photos, then.answers, now.answers, round.from)
-  prove is_clear(then.statuses, round.photos, now.answers, at, limit)
-}
-
-proof fn doubt_can_be_settled(progress: Progress, round: Round, at: Size, entry: Entry) {
-  spec (statuses, answers) = (progress.statuses, progress.answers)
-
-  require progress.is_sound_in(round), at < statuses.size, statuses[at] == :in_doubt(entry)
-
-  claim is_first_match(entry, statuses, round.photos, answers, at) and entry.position >= round.from
-  claim if statuses[entry.position] is :removed(_) {
-    is_clear(statuses, round.photos, answers, at, entry.position + 1)
-  }
-}
-
-proof fn round_is_over(progress: Progress, round: Round) {
-  require progress.is_sound_in(round), is_between_rounds(progress.statuses, round.photos, round.end)
-  require every at in round.end..round.photos.size { progress.is_past(round, at) }
-  claim progress.is_done_above(round.photos, round.end)
 }
 
 // The round is the last, or it kept nothing that a later photo could match.
@@ -318,10 +286,6 @@ proof fn nothing_is_left_to_sweep(progress: Progress, photos: [Photo], from: Int
   }
 
   claim progress.is_done_above(photos, end)
-
-  prove every at in end..photos.size {
-    statuses[at] is not :seeking(_) or is_clear(statuses, photos, answers, at, end)
-  }
 }
 
 proof fn settled_is_final(progress: Progress, photos: [Photo]) {

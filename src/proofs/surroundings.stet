@@ -119,9 +119,6 @@ proof fn cell_turns(
 ) {
   require is_turned(turned, samples, way), 0 <= color < 3
   claim cell(turned, x, y, color) == cell(samples, source_x(way, x, y), source_y(way, x, y), color)
-
-  (column, row) = (x.clamp(0, side - 1), y.clamp(0, side - 1))
-  thumbnail.source_is(way, column, row, color)
 }
 
 proof fn surroundings_turn(
